@@ -1,0 +1,1 @@
+// Finds the few slices of traffic that explain a rise in errors.
