@@ -1,0 +1,55 @@
+// Request and error counts, and the exact arithmetic on them.
+
+// What was counted in one span of time. It comes from outside, so it may be nonsense.
+pub data Window { requests: Int, errors: Int }
+
+// What was counted for the same traffic before the incident and during it.
+pub data Counts { before: Window, during: Window }
+
+pub fn Window.is_valid(self) -> Bool { 0 <= @errors <= @requests }
+
+pub fn Counts.is_valid(self) -> Bool { @before.is_valid() and @during.is_valid() }
+
+// Says whether these could be some of the requests in `whole`. A part can't have more errors than
+// the whole, and it can't have more successes either.
+pub fn Window.fits_in(self, whole: Window) -> Bool {
+  claim result
+    == (0 <= @errors <= whole.errors and 0 <= @requests - @errors <= whole.requests - whole.errors)
+
+  @is_valid()
+    and whole.is_valid()
+    and @errors <= whole.errors
+    and @requests - @errors <= whole.requests - whole.errors
+}
+
+pub fn Counts.fits_in(self, whole: Counts) -> Bool {
+  @before.fits_in(whole.before) and @during.fits_in(whole.during)
+}
+
+fn Window.without(self, part: Window) -> Window {
+  require part.fits_in(self)
+
+  Window { requests: @requests - part.requests, errors: @errors - part.errors }
+}
+
+pub fn Counts.without(self, part: Counts) -> Counts {
+  require part.fits_in(self)
+  claim result.is_valid()
+
+  Counts { before: @before.without(part.before), during: @during.without(part.during) }
+}
+
+pub fn Counts.has_sample(self, min_sample: Int) -> Bool {
+  @before.requests >= min_sample and @during.requests >= min_sample
+}
+
+// Returns the errors that the incident's requests would have had at the earlier rate. It rounds up,
+// so that rounding never makes an unchanged rate look worse.
+pub fn Counts.expected_errors(self) -> Int {
+  require @is_valid(), @before.requests > 0
+  claim 0 <= result <= @during.requests
+  claim (result - 1) * @before.requests < @during.requests * @before.errors
+  claim @during.requests * @before.errors <= result * @before.requests
+
+  @during.requests.mul_div(@before.errors, @before.requests, :ceiling) else never
+}
