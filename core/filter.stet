@@ -1,0 +1,42 @@
+// Describes slices of traffic, in the form that the metrics service is asked about them.
+
+pub data Condition { attribute: Text, value: Text }
+
+// The requests that meet every condition. With no conditions, that's all traffic.
+pub data Slice { conditions: List<Condition> }
+
+// The requests that are in `slice`, and in none of `excluded`.
+pub data Filter { slice: Slice, excluded: List<Slice> }
+
+// A request is described by its value for each attribute that it has.
+pub spec fn is_in(request: Map<Text, Text>, slice: Slice) -> Bool {
+  every condition in slice.conditions { request.get(condition.attribute) == condition.value }
+}
+
+// This is what the service is trusted to count.
+pub spec fn passes(request: Map<Text, Text>, filter: Filter) -> Bool {
+  is_in(request, filter.slice) and every other in filter.excluded { not is_in(request, other) }
+}
+
+pub fn Slice.everything() -> Slice { Slice { conditions: [] } }
+
+pub fn Slice.names(self, attribute: Str) -> Bool {
+  @conditions.any(condition => condition.attribute == attribute)
+}
+
+// The conditions are kept sorted, so that a slice is the same whichever way it was reached.
+pub fn Slice.narrowed(self, attribute: Str, value: Str) -> Slice {
+  var conditions = copy @conditions
+  conditions.push(Condition { attribute, value })
+  conditions.sort_by(condition => condition.attribute[..])
+  Slice { conditions }
+}
+
+// Says whether the slices want different values of one attribute, and so share no request.
+pub fn Slice.is_apart_from(self, other: Slice) -> Bool {
+  claim if result {
+    every request: Map<Text, Text> { not (is_in(request, self) and is_in(request, other)) }
+  }
+
+  @conditions.any(a => other.conditions.any(b => a.attribute == b.attribute and a.value != b.value))
+}

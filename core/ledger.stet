@@ -1,0 +1,99 @@
+// Keeps the account of which slice is credited with which errors. The search only proposes slices,
+// and this module decides, so its rules hold however the search is changed.
+
+import ./counts { Counts }
+import ./filter { Filter, Slice, is_in, passes }
+
+pub type MinSample = Int where it >= 1
+
+// A slice whose error rate got worse.
+pub data Finding {
+  // The slice, without any overlapping slices that were credited before it.
+  filter: Filter,
+  counts: Counts,
+
+  // How many of its errors during the incident are put down to its worse rate.
+  excess: Int,
+}
+
+// Why a slice wasn't ranked.
+pub type Reason = too_small | inconsistent | only_busier
+
+// The sample is large enough, the counts are possible, the error rate rose, and the errors that
+// aren't credited cover all that the old rate would give for the new traffic.
+pub spec fn is_fair(finding: Finding, min_sample: Int) -> Bool {
+  before = finding.counts.before
+  during = finding.counts.during
+  before.requests >= min_sample
+    and during.requests >= min_sample
+    and 0 <= before.errors <= before.requests
+    and 1 <= finding.excess <= during.errors <= during.requests
+    and during.errors * before.requests > before.errors * during.requests
+    and (during.errors - finding.excess) * before.requests >= before.errors * during.requests
+}
+
+pub spec fn never_overlap(findings: [Finding]) -> Bool {
+  every request: Map<Text, Text> { findings.count(each => passes(request, each.filter)) <= 1 }
+}
+
+pub spec fn add_up(findings: [Finding], rest: Counts, total: Counts) -> Bool {
+  findings.sum(each => each.counts.before.requests) + rest.before.requests == total.before.requests
+    and findings.sum(each => each.counts.before.errors) + rest.before.errors == total.before.errors
+    and findings.sum(each => each.counts.during.requests) + rest.during.requests
+      == total.during.requests
+    and findings.sum(each => each.counts.during.errors) + rest.during.errors == total.during.errors
+}
+
+pub type Ledger {
+  pub readonly total: Counts,
+  pub readonly min_sample: MinSample,
+  pub readonly findings: List<Finding>,
+
+  // The traffic that's in no finding.
+  pub readonly rest: Counts,
+}
+  claim @rest.is_valid() and add_up(@findings, @rest, @total)
+  claim every finding in @findings { is_fair(finding, @min_sample) }
+  claim never_overlap(@findings)
+
+pub fn Ledger.new(total: Counts, min_sample: MinSample) -> Ledger {
+  require total.is_valid()
+
+  Ledger { total, min_sample, findings: [], rest: total }
+}
+
+// Returns a filter for the requests in `slice` that aren't yet in a finding.
+pub fn Ledger.uncredited(self, slice: Slice) -> Filter {
+  claim result.slice == slice
+  claim every request: Map<Text, Text> {
+    if passes(request, result) {
+      every each in @findings { not passes(request, each.filter) }
+    }
+  }
+
+  var excluded = List<Slice>()
+  for finding in @findings {
+    if not slice.is_apart_from(finding.filter.slice) { excluded.push(finding.filter.slice) }
+  }
+
+  Filter { slice, excluded }
+}
+
+// Credits a slice with its errors beyond those expected, or says why it can't be. `counts` are for
+// `uncredited(slice)`. The search passes the errors that it expects, given how traffic moved inside
+// the slice, which can lower the credit but never raise it.
+pub fn Ledger.credit(edit self, slice: Slice, counts: Counts, expected: Int) -> Reason? {
+  claim @total == old @total and @min_sample == old @min_sample
+  claim @findings.size == old @findings.size + if result is none { 1 } else { 0 }
+
+  if not counts.fits_in(@rest) { return :inconsistent }
+  if not counts.has_sample(@min_sample) { return :too_small }
+
+  excess = counts.during.errors - max(counts.expected_errors(), expected)
+  if excess <= 0 { return :only_busier }
+
+  finding = Finding { filter: @uncredited(slice), counts, excess }
+  @rest = @rest.without(counts)
+  @findings.push(finding)
+  none
+}

@@ -1,0 +1,48 @@
+import ./helpers { counts, slice }
+
+fn ledger() -> Ledger { Ledger.new(counts((100, 10_000), (900, 10_000)), 100) }
+
+test "a slice is credited with the errors beyond its old rate" {
+  var book = ledger()
+  expect book.credit(slice("region=eu"), counts((10, 1000), (500, 2000)), 0) is none
+  expect book.findings.map(each => each.excess) == [480]
+  expect book.rest == counts((90, 9000), (400, 8000))
+}
+
+test "the search can lower a credit, but not raise it" {
+  (expected, excess) = each((300, 200), (20, 480), (19, 480), (Int.min_value(), 480))
+  var book = ledger()
+  expect book.credit(slice("region=eu"), counts((10, 1000), (500, 2000)), expected) is none
+  expect book.findings[0].excess == excess
+}
+
+test "a later slice leaves out the earlier ones that it may overlap" {
+  var book = ledger()
+  expect book.credit(slice("region=eu"), counts((10, 1000), (500, 2000)), 0) is none
+  expect book.uncredited(slice("version=v2")).excluded == [slice("region=eu")]
+  expect book.uncredited(slice("region=us")).excluded == []
+}
+
+test "a refused slice changes nothing" {
+  (offered, reason) = each(
+    (counts((50, 1000), (250, 5000)), Reason.only_busier),
+    (counts((0, 99), (50, 100)), Reason.too_small),
+    (counts((0, 100), (50, 99)), Reason.too_small),
+    (counts((0, 100), (101, 100)), Reason.inconsistent),
+    (counts((0, 1000), (901, 1000)), Reason.inconsistent),
+  )
+  var book = ledger()
+  expect book.credit(slice("region=eu"), offered, 0) == reason
+  expect book.findings == [] and book.rest == book.total
+}
+
+test "a slice of exactly the minimum sample is ranked" {
+  var book = ledger()
+  expect book.credit(slice("region=eu"), counts((0, 100), (50, 100)), 0) is none
+}
+
+test "errors that are already credited can't be claimed again" {
+  var book = ledger()
+  expect book.credit(slice("region=eu"), counts((10, 1000), (500, 1000)), 0) is none
+  expect book.credit(slice("version=v2"), counts((10, 1000), (500, 1000)), 0) == :inconsistent
+}
