@@ -1,0 +1,79 @@
+// Estimates whether an error rate really got worse. These floats only steer the search, and the
+// ledger checks whatever it proposes in whole numbers. All counts here have to be valid.
+
+import ./counts { Counts, Window }
+
+// A rise has to be this many standard deviations above chance. That's strict because a search makes
+// hundreds of comparisons.
+const min_deviations = 4.0
+
+// What some parts of the traffic show, when each is compared only with its own past. Traffic that
+// moves from one part to another therefore doesn't look like a worse rate.
+pub data Evidence {
+  // The errors that the parts would have had at their old rates.
+  expected: F64 = 0.0,
+
+  // The errors beyond those, and their variance. They're weighted as in the Cochran-Mantel-Haenszel
+  // test, so that a part with hardly any past has hardly any say.
+  signal: F64 = 0.0,
+  variance: F64 = 0.0,
+}
+
+// Weighs some parts of `whole`. One that had no requests before, such as a new version, is compared
+// with the past of the whole.
+pub fn weigh(parts: [Counts], whole: Counts) -> Evidence {
+  var evidence = Evidence {}
+  for part in parts {
+    before = if part.before.requests > 0 { part.before } else { whole.before }
+    compared = Counts { before, during: part.during }
+    if not compared.has_sample(1) { continue }
+
+    weight = F64(before.requests) / (F64(before.requests) + F64(part.during.requests))
+    evidence.expected += F64(part.during.requests) * rate(before)
+    evidence.signal += weight * excess(compared)
+    evidence.variance += weight * weight * excess_variance(compared)
+  }
+
+  evidence
+}
+
+pub fn Evidence.shows_worsening(self) -> Bool { is_beyond_chance(@signal, @variance) }
+
+pub fn is_worse(counts: Counts) -> Bool { weigh([counts], counts).shows_worsening() }
+
+// Returns how much the error rate went up.
+pub fn rise(counts: Counts) -> F64 { rate(counts.during) - rate(counts.before) }
+
+// Says whether the rate rose more in `part` than in `others`, beyond chance. Nothing stands out
+// from traffic that's missing from either window.
+pub fn stands_out(part: Counts, others: Counts) -> Bool {
+  part.has_sample(1)
+    and others.has_sample(1)
+    and is_beyond_chance(rise(part) - rise(others), rise_variance(part) + rise_variance(others))
+}
+
+// Scores a slice that got worse. Of two with the same excess, the one with less traffic scores
+// higher, since it's closer to the cause.
+pub fn promise(counts: Counts) -> F64 { excess(counts) * rise(counts) }
+
+fn rate(window: Window) -> F64 {
+  if window.requests == 0 { 0.0 } else { F64(window.errors) / F64(window.requests) }
+}
+
+fn excess(counts: Counts) -> F64 { F64(counts.during.requests) * rise(counts) }
+
+// The first term is the chance in the errors themselves, and the second is the doubt about the old
+// rate. That uses both windows' errors, since a short past may have had none just by luck.
+fn excess_variance(counts: Counts) -> F64 {
+  (past, present) = (F64(counts.before.requests), F64(counts.during.requests))
+  pooled = (F64(counts.before.errors) + F64(counts.during.errors)) / (past + present)
+  F64(counts.during.errors) + present * present * pooled * (1.0 - pooled) / past
+}
+
+fn rise_variance(counts: Counts) -> F64 {
+  excess_variance(counts) / F64(counts.during.requests).powi(2)
+}
+
+fn is_beyond_chance(signal: F64, variance: F64) -> Bool {
+  signal > min_deviations * variance.sqrt()
+}

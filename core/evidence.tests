@@ -1,0 +1,48 @@
+import ./helpers { counts }
+
+test "a clear rise is worse, and noise isn't" {
+  expect is_worse(counts((100, 10_000), (200, 10_000)))
+  expect not is_worse(counts((100, 10_000), (130, 10_000)))
+  expect not is_worse(counts((200, 10_000), (100, 10_000)))
+}
+
+test "thin evidence isn't enough" {
+  expect not is_worse(counts((10, 1_000_000), (2, 100)))
+  expect not is_worse(counts((0, 100), (50_000, 1_000_000)))
+  expect not is_worse(counts((0, 0), (500, 1000)))
+  expect not is_worse(counts((0, 1000), (0, 0)))
+}
+
+test "a total outage is worse" { expect is_worse(counts((0, 100), (100, 100))) }
+
+test "a flaky part that got busier isn't worse once it's weighed apart" {
+  steady = counts((90, 90_000), (90, 90_000))
+  flaky = counts((2000, 10_000), (10_000, 50_000))
+  whole = counts((2090, 100_000), (10_090, 140_000))
+  expect is_worse(whole)
+
+  evidence = weigh([steady, flaky], whole)
+  expect not evidence.shows_worsening() and evidence.expected.round() == 10_090.0
+}
+
+test "a part with hardly any past neither hides a rise nor makes one" {
+  canary = counts((0, 3), (5000, 50_000))
+  whole = counts((100, 100_003), (0, 0))
+  expect weigh([counts((100, 100_000), (900, 50_000)), canary], whole).shows_worsening()
+  expect not weigh([counts((100, 100_000), (50, 50_000)), canary], whole).shows_worsening()
+}
+
+test "a rise is still seen when one version has replaced another" {
+  parts = [counts((100, 100_000), (0, 0)), counts((0, 0), (900, 50_000))]
+  evidence = weigh(parts, counts((100, 100_000), (900, 50_000)))
+  expect evidence.shows_worsening() and evidence.expected.round() == 50.0
+}
+
+test "a part stands out only if it rose more than the others" {
+  part = counts((100, 10_000), (600, 10_000))
+  expect stands_out(part, counts((100, 10_000), (110, 10_000)))
+  expect not stands_out(part, counts((100, 10_000), (580, 10_000)))
+  expect not stands_out(part, counts((0, 0), (0, 0)))
+}
+
+expect promise(counts((0, 1000), (100, 1000))) > promise(counts((0, 9000), (100, 9000)))
