@@ -40,3 +40,21 @@ pub fn Slice.is_apart_from(self, other: Slice) -> Bool {
 
   @conditions.any(a => other.conditions.any(b => a.attribute == b.attribute and a.value != b.value))
 }
+
+pub fn Filter.everything() -> Filter { Filter { slice: Slice.everything(), excluded: [] } }
+
+// Drops the exclusions that no longer matter, so that a question that was asked before them is
+// recognized.
+pub fn Filter.narrowed(self, attribute: Str, value: Str) -> Filter {
+  slice = @slice.narrowed(attribute, value)
+  Filter { slice, excluded: @excluded.filter(other => not slice.is_apart_from(other)) }
+}
+
+// Says whether the whole slice is excluded, so that there's nothing to ask about.
+pub fn Filter.is_empty(self) -> Bool {
+  claim if result {
+    every request: Map<Text, Text> { not passes(request, self) }
+  }
+
+  @excluded.any(other => other.conditions.all(condition => @slice.conditions.has(condition)))
+}

@@ -9,3 +9,10 @@ test "slices are apart only if they disagree about an attribute" {
   expect not slice("region=eu").is_apart_from(slice("region=eu version=v1"))
   expect not slice("").is_apart_from(slice("region=eu"))
 }
+
+test "narrowing drops the exclusions that are apart, and may leave nothing" {
+  filter = Filter { slice: slice("version=v2"), excluded: [slice("region=eu")] }
+  expect filter.narrowed("region", "us").excluded == []
+  expect filter.narrowed("region", "eu").is_empty()
+  expect not filter.narrowed("client", "ios").is_empty()
+}

@@ -1,0 +1,71 @@
+// Divides some traffic by the values of one attribute, and checks that the counts agree.
+
+import ./counts { Counts }
+import ./evidence { Evidence, weigh }
+import ./filter { Filter }
+import ./meter { Meter, Metrics, Stop }
+
+// A way to slice the traffic. The values needn't cover all of it.
+pub data Attribute { name: Text, values: List<Text> }
+
+pub data Part { filter: Filter, counts: Counts }
+
+pub data Split {
+  attribute: Text,
+  whole: Counts,
+
+  // The parts whose counts are consistent, and the traffic that's in none of those.
+  parts: List<Part>,
+  others: Counts,
+
+  inconsistent: List<Part>,
+
+  // True if parts that make sense by themselves don't fit in the whole, so that the whole's counts
+  // may be the wrong ones.
+  contradicts_whole: Bool,
+}
+
+pub fn split(edit meter: Meter, whole: Part, attribute: Attribute) -> Split fails Stop {
+  var answers = List<Part>()
+  for value in attribute.values {
+    filter = whole.filter.narrowed(attribute.name, value)
+    if not filter.is_empty() { answers.push(Part { filter, counts: meter.count(filter) }) }
+  }
+
+  reconcile(attribute.name, whole.counts, answers)
+}
+
+fn reconcile(attribute: Str, whole: Counts, answers: [Part]) -> Split {
+  claim every part in result.parts { part.counts.fits_in(whole) }
+
+  parts = answers.filter(part => part.counts.fits_in(whole))
+  if left_over(whole, parts) is some(others) {
+    inconsistent = answers.filter(part => not part.counts.fits_in(whole))
+    contradicts_whole = inconsistent.any(part => part.counts.is_valid())
+    return Split { attribute, whole, parts, others, inconsistent, contradicts_whole }
+  }
+
+  // Together they're more than the whole, and nothing says which of them is wrong.
+  Split {
+    attribute,
+    whole,
+    parts: [],
+    others: whole,
+    inconsistent: answers,
+    contradicts_whole: true,
+  }
+}
+
+fn left_over(whole: Counts, parts: [Part]) -> Counts? {
+  var left = whole
+  for part in parts {
+    if not part.counts.fits_in(left) { return none }
+    left = left.without(part.counts)
+  }
+
+  left
+}
+
+pub fn Split.evidence(self) -> Evidence {
+  weigh(@parts.map(part => part.counts) + [@others], @whole)
+}
