@@ -17,7 +17,15 @@ pub data Finding {
 }
 
 // Why a slice wasn't ranked.
-pub type Reason = too_small | inconsistent | only_busier
+pub type Reason =
+  // It has fewer requests than the minimum sample in one of the windows.
+  | too_small
+  // Its counts are impossible, or contradict those of the traffic around it or inside it.
+  | inconsistent
+  // Its rise can't be told apart from a shift in traffic.
+  | traffic_shift
+  // It looks worse, but the search had to stop before it was checked.
+  | unchecked
 
 // The sample is large enough, the counts are possible, the error rate rose, and the errors that
 // aren't credited cover all that the old rate would give for the new traffic.
@@ -90,7 +98,7 @@ pub fn Ledger.credit(edit self, slice: Slice, counts: Counts, expected: Int) -> 
   if not counts.has_sample(@min_sample) { return :too_small }
 
   excess = counts.during.errors - max(counts.expected_errors(), expected)
-  if excess <= 0 { return :only_busier }
+  if excess <= 0 { return :traffic_shift }
 
   finding = Finding { filter: @uncredited(slice), counts, excess }
   @rest = @rest.without(counts)

@@ -25,7 +25,7 @@ test "a later slice leaves out the earlier ones that it may overlap" {
 
 test "a refused slice changes nothing" {
   (offered, reason) = each(
-    (counts((50, 1000), (250, 5000)), Reason.only_busier),
+    (counts((50, 1000), (250, 5000)), Reason.traffic_shift),
     (counts((0, 99), (50, 100)), Reason.too_small),
     (counts((0, 100), (50, 99)), Reason.too_small),
     (counts((0, 100), (101, 100)), Reason.inconsistent),

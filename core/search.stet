@@ -1,0 +1,144 @@
+// Decides which slices to ask about, and which to propose to the ledger.
+//
+// It first counts every value of every attribute. Those that got worse are its leads, which it
+// follows in order of their promise.
+
+import ./counts { Counts }
+import ./evidence { is_worse, promise, stands_out }
+import ./filter { Filter, Slice }
+import ./ledger { Ledger, Reason }
+import ./meter { Meter, Metrics, Stop }
+import ./split { Attribute, Part, Split, split }
+
+// A slice that may matter, but wasn't ranked.
+pub data Unranked { filter: Filter, counts: Counts, reason: Reason }
+
+pub type Search {
+  pub readonly meter: Meter,
+  pub readonly ledger: Ledger,
+  pub readonly unranked: Map<Slice, Unranked> = Map(),
+
+  // These have only the values whose overall counts are consistent.
+  attributes: List<Attribute> = [],
+}
+
+// What the parts of a slice say about it. `worse` has the errors that it was expected to have.
+type Verdict = worse(F64) | refused(Reason)
+
+pub fn Search.new(take meter: Meter, take ledger: Ledger) -> Search { Search { meter, ledger } }
+
+// If this has to stop, what it has found so far stands.
+pub fn Search.run(edit self, attributes: [Attribute], max_slices: Int) fails Stop {
+  var leads = @scan(attributes), waiting = List<Part>()
+  while @ledger.findings.size < max_slices {
+    best = leads.find_max_by(lead => promise(lead.counts)) else return
+    lead = leads.remove(best)
+    filter = @ledger.uncredited(lead.filter.slice)
+    if filter != lead.filter {
+      // It may only have looked bad because it overlaps a slice that has since been credited.
+      if @recount(lead, filter) is some(rest) { leads.push(rest) }
+    } else if not lead.counts.fits_in(@ledger.rest) {
+      @set_aside(lead, :inconsistent)
+    } else if not stands_out(lead.counts, @ledger.rest.without(lead.counts)) {
+      waiting.push(lead)
+    } else if @follow(lead) {
+      // The lead may hold a second cause, and others may stand out now that this one is gone.
+      leads.push(lead)
+      leads.append(replace(edit waiting, []))
+    }
+  }
+}
+
+// Splits all the traffic by each attribute, and returns the leads.
+fn Search.scan(edit self, attributes: [Attribute]) -> List<Part> fails Stop {
+  everything = Part { filter: Filter.everything(), counts: @ledger.total }
+  var leads = List<Part>()
+  for attribute in attributes {
+    found = @divide(everything, attribute)
+    values = found.parts.map(part => part.filter.slice.conditions[0].value)
+    @attributes.push(Attribute { name: attribute.name, values })
+    for part in found.parts {
+      if @is_lead(part.counts) {
+        leads.push(part)
+      } else if @is_small_but_failing(part.counts) {
+        @set_aside(part, :too_small)
+      }
+    }
+  }
+
+  leads
+}
+
+fn Search.is_lead(self, counts: Counts) -> Bool {
+  counts.has_sample(@ledger.min_sample) and is_worse(counts)
+}
+
+// A new version has no past and can't be ranked, but it's worth a mention if it's failing.
+fn Search.is_small_but_failing(self, counts: Counts) -> Bool {
+  not counts.has_sample(@ledger.min_sample)
+    and is_worse(Counts { before: @ledger.total.before, during: counts.during })
+}
+
+// Returns the part of a lead that passes a tighter filter, if that's still a lead.
+fn Search.recount(edit self, lead: Part, filter: Filter) -> Part? fails Stop {
+  if filter.is_empty() { return none }
+
+  rest = Part { filter, counts: @meter.count(filter) }
+  if not rest.counts.fits_in(lead.counts) {
+    @set_aside(rest, :inconsistent)
+    return none
+  }
+
+  if @is_lead(rest.counts) { rest } else { none }
+}
+
+// Returns true if the lead ends in a finding.
+fn Search.follow(edit self, lead: Part) -> Bool fails Stop {
+  verdict = @examine(lead, @attributes) catch stop {
+    @set_aside(lead, :unchecked)
+    fail stop
+  }
+
+  refusal = match verdict {
+    :worse(expected) => @credit(lead, expected)
+    :refused(reason) => reason
+  }
+
+  if refusal is some(reason) { @set_aside(lead, reason) }
+  refusal is none
+}
+
+// A slice's rate also rises when a flaky part of it gets busier. So it's only called worse if it
+// still is when it's compared part by part, whichever attribute it's split by.
+fn Search.examine(edit self, suspect: Part, attributes: [Attribute]) -> Verdict fails Stop {
+  var expected = 0.0
+  for attribute in attributes {
+    if suspect.filter.slice.names(attribute.name) { continue }
+
+    found = @divide(suspect, attribute)
+    if found.contradicts_whole { return :refused(:inconsistent) }
+
+    evidence = found.evidence()
+    if not evidence.shows_worsening() { return :refused(:traffic_shift) }
+    expected = max(expected, evidence.expected)
+  }
+
+  :worse(expected)
+}
+
+fn Search.credit(edit self, suspect: Part, expected: F64) -> Reason? {
+  if expected >= F64(suspect.counts.during.errors) { return :traffic_shift }
+
+  errors = expected.round().to_int() else panic("it's less than a count")
+  @ledger.credit(suspect.filter.slice, suspect.counts, errors)
+}
+
+fn Search.divide(edit self, whole: Part, attribute: Attribute) -> Split fails Stop {
+  found = split(edit @meter, whole, attribute)
+  for part in found.inconsistent { @set_aside(part, :inconsistent) }
+  found
+}
+
+fn Search.set_aside(edit self, part: Part, reason: Reason) {
+  @unranked[part.filter.slice] = Unranked { filter: part.filter, counts: part.counts, reason }
+}

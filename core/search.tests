@@ -1,0 +1,90 @@
+import ./helpers { counts, slice }
+import ./traffic { Traffic, attributes, calm }
+
+fn searched(traffic: Traffic) -> Search {
+  total = traffic.true_counts(Filter.everything())
+  var search = Search.new(Meter.new(0, 1000), Ledger.new(total, 100))
+  with Metrics = traffic { search.run(attributes(), 5) }
+  search
+}
+
+fn Search.credits(self) -> List<(Slice, Int)> {
+  @ledger.findings.map(finding => (finding.filter.slice, finding.excess))
+}
+
+fn Search.reason_for(self, text: Str) -> Reason? { @unranked.get(slice(text))?.reason }
+
+test "one bad region is found, and the slices that overlap it aren't" {
+  var traffic = calm()
+  traffic.worsen("region=eu", 500)
+  expect searched(traffic).credits() == [(slice("region=eu"), 4500)]
+}
+
+test "two causes that overlap don't share their errors" {
+  var traffic = calm()
+  traffic.worsen("region=eu", 500)
+  traffic.worsen("version=v2", 400)
+  search = searched(traffic)
+  expect search.credits() == [(slice("region=eu"), 5700), (slice("version=v2"), 2400)]
+  expect search.ledger.findings[1].filter.excluded == [slice("region=eu")]
+}
+
+test "a small cause is found behind a large one" {
+  var traffic = calm()
+  traffic.worsen("region=eu", 3000)
+  traffic.worsen("region=us", 50)
+  expect searched(traffic).credits() == [(slice("region=eu"), 27_000), (slice("region=us"), 450)]
+}
+
+test "an even rise is no slice's fault" {
+  var traffic = calm()
+  traffic.worsen("", 500)
+  expect searched(traffic).credits() == []
+}
+
+test "a flaky slice that got busier isn't blamed, and nor is the region that it's in" {
+  var traffic = calm()
+  traffic.make_flaky("client=legacy")
+  traffic.make_busier("client=legacy region=eu", 10)
+  search = searched(traffic)
+  expect search.credits() == []
+  expect search.reason_for("region=eu") == :traffic_shift
+}
+
+test "a slice that got both busier and worse is only credited with the worsening" {
+  var traffic = calm()
+  traffic.make_flaky("client=legacy")
+  traffic.make_busier("client=legacy region=eu", 2)
+  traffic.worsen("region=eu", 1000)
+  expect searched(traffic).credits() == [(slice("region=eu"), 9000)]
+}
+
+test "a new version that fails is mentioned, but not ranked" {
+  var traffic = calm()
+  traffic.worsen("version=v3", 500)
+  for edit cell in traffic.cells {
+    if cell.is_in(slice("version=v3")) { cell.counts.before = counts((0, 0), (0, 0)).before }
+  }
+
+  search = searched(traffic)
+  expect search.credits() == []
+  expect search.reason_for("version=v3") == :too_small
+}
+
+test "a slice with impossible counts isn't ranked, and the others still are" {
+  var traffic = calm()
+  traffic.worsen("region=eu", 500)
+  traffic.lies[slice("version=v3")] = counts((0, 1000), each((2000, 1000), (900, 900_000)))
+  search = searched(traffic)
+  expect search.credits() == [(slice("region=eu"), 4500)]
+  expect search.reason_for("version=v3") == :inconsistent
+}
+
+test "a slice that its own parts contradict isn't ranked" {
+  var traffic = calm()
+  traffic.worsen("region=eu", 500)
+  traffic.lies[slice("region=eu")] = counts((90, 90_000), (4000, 80_000))
+  search = searched(traffic)
+  expect not search.credits().any(((found, _)) => found == slice("region=eu"))
+  expect search.reason_for("region=eu") == :inconsistent
+}
