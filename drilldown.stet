@@ -1,1 +1,122 @@
 // Finds the few slices of traffic that explain a rise in errors.
+
+import ./core/counts { Counts }
+import ./core/filter { Filter }
+import ./core/ledger { Finding, Ledger, MinSample }
+import ./core/meter { Budget, Meter, Metrics, Source }
+import ./core/search { Search, Unranked }
+import ./core/split { Attribute }
+
+pub type SliceCount = Int where it >= 1
+
+pub data Options {
+  // The most queries that the service may be sent.
+  budget: Budget = 1000,
+
+  // The fewest requests that a ranked slice may have, in each window.
+  min_sample: MinSample = 100,
+
+  max_slices: SliceCount = 5,
+}
+
+// Why the search ended.
+pub type Ending = no_more_leads | list_full | out_of_budget | source_failed
+
+pub data Report {
+  total: Counts,
+
+  // The errors during the incident beyond those that the overall rate before it would give. It's
+  // negative if the rate fell.
+  excess: Int,
+
+  // The slices that got worse, with the largest excess first.
+  findings: List<Finding>,
+
+  // The findings' part of the excess, and the rest of it. That's negative if the findings explain
+  // more than the whole excess, as they do when other traffic improved.
+  explained: Int,
+  remaining: Int,
+
+  // The traffic that's in no finding.
+  rest: Counts,
+
+  // Those with the most errors during the incident come first.
+  unranked: List<Unranked>,
+
+  // The attributes that had too many values for the budget, and so weren't looked at.
+  skipped_attributes: List<Text>,
+
+  queries: Int,
+  ending: Ending,
+}
+
+// Why there's no report. Each is about the first query, which counts all the traffic.
+pub type Problem = source_failed | inconsistent_total | no_baseline
+
+// Looks for the slices that explain a rise in errors. List the most useful attributes first, since
+// the later ones are skipped if the budget is short.
+export fn explain(source: Source, attributes: [Attribute], options: Options) -> Report
+    fails Problem {
+  var meter = Meter.new(source, options.budget)
+  total = meter.count(Filter.everything()) catch _ { fail Problem.source_failed }
+  if not total.is_valid() { fail Problem.inconsistent_total }
+  if total.before.requests == 0 { fail Problem.no_baseline }
+
+  (chosen, skipped_attributes) = affordable(merged(attributes), meter.left())
+  var search = Search.new(meter, Ledger.new(total, options.min_sample))
+  ending = run(edit search, chosen, options.max_slices)
+
+  findings = search.ledger.findings.sorted_by(finding => -finding.excess)
+  excess = total.during.errors - total.expected_errors()
+  explained = findings.sum(finding => finding.excess)
+  Report {
+    total,
+    excess,
+    findings,
+    explained,
+    remaining: excess - explained,
+    rest: search.ledger.rest,
+    unranked: search.unranked.values().sorted_by(each => -i128(each.counts.during.errors)),
+    skipped_attributes,
+    queries: search.meter.used,
+    ending,
+  }
+}
+
+fn run(edit search: Search, attributes: [Attribute], max_slices: SliceCount) -> Ending {
+  search.run(attributes, max_slices) catch stop {
+    return match stop {
+      :out_of_budget => :out_of_budget
+      :source_failed => :source_failed
+    }
+  }
+
+  if search.ledger.findings.size == max_slices { :list_full } else { :no_more_leads }
+}
+
+// A name or a value that's given twice means the same as once, and mustn't be counted twice.
+fn merged(attributes: [Attribute]) -> List<Attribute> {
+  var known = Map<Text, Set<Text>>()
+  for attribute in attributes {
+    known.get_or_insert(attribute.name, Set()).extend(attribute.values)
+  }
+
+  known.map((name, values) => Attribute { name, values: values.keys() })
+}
+
+// Returns the attributes to search, and the names of the others. Each value is asked about once to
+// find the leads, perhaps again to narrow one, and once more to check it. So only a third as many
+// values as queries can be afforded.
+fn affordable(attributes: [Attribute], queries: Int) -> (List<Attribute>, List<Text>) {
+  var chosen = List<Attribute>(), skipped = List<Text>(), room = queries / 3
+  for attribute in attributes {
+    if attribute.values.size <= room {
+      room -= attribute.values.size
+      chosen.push(attribute)
+    } else {
+      skipped.push(attribute.name)
+    }
+  }
+
+  (chosen, skipped)
+}
