@@ -44,6 +44,13 @@ pub fn is_worse(counts: Counts) -> Bool { weigh([counts], counts).shows_worsenin
 // Returns how much the error rate went up.
 pub fn rise(counts: Counts) -> F64 { rate(counts.during) - rate(counts.before) }
 
+// Returns the most that the rate may really have gone up, allowing for chance.
+pub fn highest_rise(counts: Counts) -> F64 {
+  if not counts.has_sample(1) { return F64.infinity() }
+
+  rise(counts) + min_deviations * rise_variance(counts).sqrt()
+}
+
 // Says whether the rate rose more in `part` than in `others`, beyond chance. Nothing stands out
 // from traffic that's missing from either window.
 pub fn stands_out(part: Counts, others: Counts) -> Bool {

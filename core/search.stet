@@ -1,14 +1,19 @@
 // Decides which slices to ask about, and which to propose to the ledger.
 //
 // It first counts every value of every attribute. Those that got worse are its leads, which it
-// follows in order of their promise.
+// follows in order of their promise. It narrows a lead for as long as the rise is concentrated in
+// one part of it, and checks the slice that's left against every attribute before proposing it.
 
 import ./counts { Counts }
-import ./evidence { is_worse, promise, stands_out }
+import ./evidence { highest_rise, is_worse, promise, rise, stands_out }
 import ./filter { Filter, Slice }
 import ./ledger { Ledger, Reason }
 import ./meter { Meter, Metrics, Stop }
 import ./split { Attribute, Part, Split, split }
+
+// A slice is narrowed to one part if the rate there rose this many times more than in the rest of
+// it. A lower number would break a broad cause into many small findings.
+const min_concentration = 4.0
 
 // A slice that may matter, but wasn't ranked.
 pub data Unranked { filter: Filter, counts: Counts, reason: Reason }
@@ -20,10 +25,16 @@ pub type Search {
 
   // These have only the values whose overall counts are consistent.
   attributes: List<Attribute> = [],
+
+  // The attributes that have a value that stands out, which are tried first when narrowing.
+  promising: List<Attribute> = [],
+
+  // For each attribute, the counts of the value whose rate rose least.
+  calmest: Map<Text, Counts> = Map(),
 }
 
 // What the parts of a slice say about it. `worse` has the errors that it was expected to have.
-type Verdict = worse(F64) | refused(Reason)
+type Verdict = worse(F64) | narrower(Part) | refused(Reason)
 
 pub fn Search.new(take meter: Meter, take ledger: Ledger) -> Search { Search { meter, ledger } }
 
@@ -39,7 +50,7 @@ pub fn Search.run(edit self, attributes: [Attribute], max_slices: Int) fails Sto
       if @recount(lead, filter) is some(rest) { leads.push(rest) }
     } else if not lead.counts.fits_in(@ledger.rest) {
       @set_aside(lead, :inconsistent)
-    } else if not stands_out(lead.counts, @ledger.rest.without(lead.counts)) {
+    } else if not @is_distinct(lead) {
       waiting.push(lead)
     } else if @follow(lead) {
       // The lead may hold a second cause, and others may stand out now that this one is gone.
@@ -56,7 +67,16 @@ fn Search.scan(edit self, attributes: [Attribute]) -> List<Part> fails Stop {
   for attribute in attributes {
     found = @divide(everything, attribute)
     values = found.parts.map(part => part.filter.slice.conditions[0].value)
-    @attributes.push(Attribute { name: attribute.name, values })
+    usable = Attribute { name: attribute.name, values }
+    @attributes.push(usable)
+    if found.parts.any(part => stands_out(part.counts, found.whole.without(part.counts))) {
+      @promising.push(usable)
+    }
+
+    if found.parts.min_by(part => highest_rise(part.counts)) is some(part) {
+      @calmest[attribute.name] = part.counts
+    }
+
     for part in found.parts {
       if @is_lead(part.counts) {
         leads.push(part)
@@ -79,6 +99,13 @@ fn Search.is_small_but_failing(self, counts: Counts) -> Bool {
     and is_worse(Counts { before: @ledger.total.before, during: counts.during })
 }
 
+// A rise that all traffic shares is no slice's fault. A shift in traffic can inflate the rise in
+// the rest, so it's also enough to stand out from another value of the same attribute.
+fn Search.is_distinct(self, lead: Part) -> Bool {
+  calmest = @calmest.get(lead.filter.slice.conditions[0].attribute) else panic("leads are scanned")
+  stands_out(lead.counts, @ledger.rest.without(lead.counts)) or stands_out(lead.counts, calmest)
+}
+
 // Returns the part of a lead that passes a tighter filter, if that's still a lead.
 fn Search.recount(edit self, lead: Part, filter: Filter) -> Part? fails Stop {
   if filter.is_empty() { return none }
@@ -94,24 +121,40 @@ fn Search.recount(edit self, lead: Part, filter: Filter) -> Part? fails Stop {
 
 // Returns true if the lead ends in a finding.
 fn Search.follow(edit self, lead: Part) -> Bool fails Stop {
-  verdict = @examine(lead, @attributes) catch stop {
-    @set_aside(lead, :unchecked)
-    fail stop
-  }
+  var suspect = lead
+  loop {
+    verdict = @judge(suspect) catch stop {
+      @set_aside(suspect, :unchecked)
+      fail stop
+    }
 
-  refusal = match verdict {
-    :worse(expected) => @credit(lead, expected)
-    :refused(reason) => reason
-  }
+    refusal = match verdict {
+      :narrower(part) => {
+        suspect = part
+        continue
+      }
+      :worse(expected) => @credit(suspect, expected)
+      :refused(reason) => reason
+    }
 
-  if refusal is some(reason) { @set_aside(lead, reason) }
-  refusal is none
+    if refusal is some(reason) { @set_aside(suspect, reason) }
+    return refusal is none
+  }
+}
+
+// The promising attributes are usually enough to narrow a slice or to clear it, so the others are
+// only paid for when it's about to be blamed.
+fn Search.judge(edit self, suspect: Part) -> Verdict fails Stop {
+  if @unranked.get(suspect.filter.slice) is some(earlier) { return :refused(earlier.reason) }
+
+  verdict = @examine(suspect, @promising)
+  if verdict is :worse(_) { @examine(suspect, @attributes) } else { verdict }
 }
 
 // A slice's rate also rises when a flaky part of it gets busier. So it's only called worse if it
 // still is when it's compared part by part, whichever attribute it's split by.
 fn Search.examine(edit self, suspect: Part, attributes: [Attribute]) -> Verdict fails Stop {
-  var expected = 0.0
+  var expected = 0.0, hot_spots = List<Part>()
   for attribute in attributes {
     if suspect.filter.slice.names(attribute.name) { continue }
 
@@ -121,9 +164,22 @@ fn Search.examine(edit self, suspect: Part, attributes: [Attribute]) -> Verdict 
     evidence = found.evidence()
     if not evidence.shows_worsening() { return :refused(:traffic_shift) }
     expected = max(expected, evidence.expected)
+    hot_spots.append(found.parts.filter(part => @is_hot_spot(part.counts, suspect.counts)))
   }
 
+  if hot_spots.max_by(part => promise(part.counts)) is some(part) { return :narrower(part) }
   :worse(expected)
+}
+
+// Says whether a slice's rise is concentrated in this part of it. A rise that the traffic outside
+// the slice shares says nothing about where in the slice to look, so that's taken off first.
+fn Search.is_hot_spot(self, part: Counts, whole: Counts) -> Bool {
+  others = whole.without(part)
+  outside = rise(@ledger.rest.without(whole))
+  background = if 0.0 < outside < rise(whole) { outside } else { 0.0 }
+  @is_lead(part)
+    and stands_out(part, others)
+    and rise(part) - background >= min_concentration * (rise(others) - background)
 }
 
 fn Search.credit(edit self, suspect: Part, expected: F64) -> Reason? {

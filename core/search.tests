@@ -88,3 +88,54 @@ test "a slice that its own parts contradict isn't ranked" {
   expect not search.credits().any(((found, _)) => found == slice("region=eu"))
   expect search.reason_for("region=eu") == :inconsistent
 }
+
+test "a cause is narrowed to its exact combination" {
+  cause = each("region=eu version=v2", "region=ap version=v3 client=ios")
+  var traffic = calm()
+  traffic.worsen(cause, 500)
+  expect searched(traffic).credits().map(((found, _)) => found) == [slice(cause)]
+}
+
+test "two combinations in one region are both found" {
+  var traffic = calm()
+  traffic.worsen("region=eu version=v2 client=ios", 3000)
+  traffic.worsen("region=eu version=v1 client=web", 400)
+  expect searched(traffic).credits() == [
+    (slice("region=eu version=v2 client=ios"), 3000),
+    (slice("region=eu version=v1 client=web"), 400),
+  ]
+}
+
+test "a combination is found on top of an even rise" {
+  var traffic = calm()
+  traffic.worsen("", 200)
+  traffic.worsen("region=eu version=v2", 400)
+  expect searched(traffic).credits() == [(slice("region=eu version=v2"), 1800)]
+}
+
+test "a real cause is found beside a larger shift in traffic" {
+  var traffic = calm()
+  traffic.make_flaky("client=legacy")
+  traffic.make_busier("client=legacy region=us", 10)
+  traffic.worsen("region=eu client=ios", 300)
+  expect searched(traffic).credits() == [(slice("region=eu client=ios"), 900)]
+}
+
+test "narrowing stops above the minimum sample" {
+  var traffic = calm()
+  for edit cell in traffic.cells {
+    if cell.is_in(slice("region=eu version=v2")) { cell.counts = counts((0, 30), (0, 30)) }
+  }
+
+  traffic.worsen("region=eu version=v2", 30)
+  expect searched(traffic).credits().map(((found, _)) => found.conditions.size) == [1]
+}
+
+test "a combination with impossible counts is passed over for a wider slice" {
+  var traffic = calm()
+  traffic.worsen("region=eu version=v2", 500)
+  traffic.lies[slice("region=eu version=v2")] = counts((30, 30_000), (1530, -1))
+  search = searched(traffic)
+  expect search.credits() == [(slice("region=eu"), 1500)]
+  expect search.reason_for("region=eu version=v2") == :inconsistent
+}
