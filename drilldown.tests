@@ -70,3 +70,40 @@ test "when the service fails, what was found is kept and the rest isn't blamed" 
     == [(slice("version=v2"), :unchecked)]
   expect found.ending == :source_failed
 }
+
+type Rate = healthy | shaky | flaky
+type Volume = Int where 0 <= it <= 20
+
+// Returns traffic in which each cell keeps its error rate, and only the volumes change.
+fn shuffled(cells: [(Rate, Volume, Volume); 27]) -> Traffic {
+  var traffic = calm()
+  for at, (rate, before, during) in cells {
+    errors = match rate {
+      :healthy => 1
+      :shaky => 50
+      :flaky => 400
+    }
+
+    past = before + 1
+    traffic.cells[at].counts =
+      counts((errors * past, 1000 * past), (errors * during, 1000 * during))
+  }
+
+  traffic
+}
+
+test "however traffic moves, nothing is blamed if no rate changed" (
+  cells: [(Rate, Volume, Volume); 27],
+) {
+  expect report(shuffled(cells)).findings == []
+}
+
+test "a shift that no single attribute shows isn't blamed" {
+  var traffic = calm()
+  for cell in ["version=v1 client=web", "version=v2 client=ios", "version=v3 client=legacy"] {
+    traffic.make_flaky("region=eu {cell}")
+    traffic.make_busier("region=eu {cell}", 5)
+  }
+
+  expect report(traffic).findings == []
+}

@@ -5,7 +5,7 @@
 // one part of it, and checks the slice that's left against every attribute before proposing it.
 
 import ./counts { Counts }
-import ./evidence { highest_rise, is_worse, promise, rise, stands_out }
+import ./evidence { highest_rise, is_worse, promise, rise, stands_out, weigh }
 import ./filter { Filter, Slice }
 import ./ledger { Ledger, Reason }
 import ./meter { Meter, Metrics, Stop }
@@ -147,8 +147,11 @@ fn Search.follow(edit self, lead: Part) -> Bool fails Stop {
 fn Search.judge(edit self, suspect: Part) -> Verdict fails Stop {
   if @unranked.get(suspect.filter.slice) is some(earlier) { return :refused(earlier.reason) }
 
-  verdict = @examine(suspect, @promising)
-  if verdict is :worse(_) { @examine(suspect, @attributes) } else { verdict }
+  first = @examine(suspect, @promising)
+  if first is not :worse(_) { return first }
+
+  second = @examine(suspect, @attributes)
+  if second is :worse(expected) { @cross_examine(suspect, expected) } else { second }
 }
 
 // A slice's rate also rises when a flaky part of it gets busier. So it's only called worse if it
@@ -180,6 +183,41 @@ fn Search.is_hot_spot(self, part: Counts, whole: Counts) -> Bool {
   @is_lead(part)
     and stands_out(part, others)
     and rise(part) - background >= min_concentration * (rise(others) - background)
+}
+
+// Traffic can also move between combinations in a way that no one attribute shows. So this splits a
+// slice by several at once, and compares it cell by cell.
+fn Search.cross_examine(edit self, suspect: Part, expected: F64) -> Verdict fails Stop {
+  var cells: List<Part> = [suspect], others = List<Counts>(), room = @meter.left() / 10
+  for attribute in @most_shifted_first(suspect) {
+    queries = cells.size * attribute.values.size
+    if queries == 0 or queries > room { continue }
+
+    room -= queries
+    for cell in replace(edit cells, []) {
+      found = @divide(cell, attribute)
+      if found.contradicts_whole { return :refused(:inconsistent) }
+
+      cells.append(found.parts.filter(part => part.counts.during.requests > 0))
+      others.push(found.others)
+    }
+  }
+
+  evidence = weigh(cells.map(cell => cell.counts) + others, suspect.counts)
+  if not evidence.shows_worsening() { return :refused(:traffic_shift) }
+  :worse(max(expected, evidence.expected))
+}
+
+// Returns the attributes that a slice can be split by. It has been already, so this costs no
+// queries.
+fn Search.most_shifted_first(edit self, suspect: Part) -> List<Attribute> fails Stop {
+  var shifts = List<(F64, Attribute)>()
+  for attribute in @attributes {
+    if suspect.filter.slice.names(attribute.name) { continue }
+    shifts.push((split(edit @meter, suspect, attribute).shift().abs(), attribute))
+  }
+
+  shifts.sorted_by(((shift, _)) => -shift).map(((_, attribute)) => attribute)
 }
 
 fn Search.credit(edit self, suspect: Part, expected: F64) -> Reason? {

@@ -69,3 +69,6 @@ fn left_over(whole: Counts, parts: [Part]) -> Counts? {
 pub fn Split.evidence(self) -> Evidence {
   weigh(@parts.map(part => part.counts) + [@others], @whole)
 }
+
+// Returns how many more errors there would be just because traffic moved between the parts.
+pub fn Split.shift(self) -> F64 { @evidence().expected - weigh([@whole], @whole).expected }
