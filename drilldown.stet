@@ -4,7 +4,7 @@ import ./core/counts { Counts }
 import ./core/filter { Filter }
 import ./core/ledger { Finding, Ledger, MinSample }
 import ./core/meter { Budget, Meter, Metrics, Source }
-import ./core/search { Search, Unranked }
+import ./core/search { Search, Shift, Unranked }
 import ./core/split { Attribute }
 
 pub type SliceCount = Int where it >= 1
@@ -36,6 +36,10 @@ pub data Report {
   // more than the whole excess, as they do when other traffic improved.
   explained: Int,
   remaining: Int,
+
+  // The attribute whose shift in traffic added most to the excess, if any did. Those errors aren't
+  // credited to a finding, so they're among the remaining ones.
+  shift: Shift?,
 
   // The traffic that's in no finding.
   rest: Counts,
@@ -75,6 +79,7 @@ export fn explain(source: Source, attributes: [Attribute], options: Options) -> 
     findings,
     explained,
     remaining: excess - explained,
+    shift: search.largest_shift,
     rest: search.ledger.rest,
     unranked: search.unranked.values().sorted_by(each => -i128(each.counts.during.errors)),
     skipped_attributes,

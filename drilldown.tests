@@ -30,6 +30,17 @@ test "more traffic at the same rate is no excess" {
   expect found.excess == 0 and found.findings == []
 }
 
+test "a shift in traffic is reported apart from a worse rate" {
+  var traffic = calm()
+  traffic.make_flaky("client=legacy")
+  traffic.make_busier("client=legacy", 4)
+  traffic.worsen("region=eu client=ios", 300)
+  found = report(traffic)
+  expect (found.excess, found.explained, found.remaining) == (36_720, 900, 35_820)
+  expect found.shift == Shift { attribute: "client", errors: 35_820 }
+  expect report(two_causes()).shift is none
+}
+
 test "the list is cut short at max_slices" {
   found = report(two_causes(), Options { max_slices: 1 })
   expect (found.explained, found.remaining, found.ending) == (5700, 2400, :list_full)

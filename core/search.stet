@@ -18,10 +18,14 @@ const min_concentration = 4.0
 // A slice that may matter, but wasn't ranked.
 pub data Unranked { filter: Filter, counts: Counts, reason: Reason }
 
+// An estimate of the errors that come from traffic moving to an attribute's flakier values.
+pub data Shift { attribute: Text, errors: Int }
+
 pub type Search {
   pub readonly meter: Meter,
   pub readonly ledger: Ledger,
   pub readonly unranked: Map<Slice, Unranked> = Map(),
+  pub readonly largest_shift: Shift? = none,
 
   // These have only the values whose overall counts are consistent.
   attributes: List<Attribute> = [],
@@ -66,17 +70,7 @@ fn Search.scan(edit self, attributes: [Attribute]) -> List<Part> fails Stop {
   var leads = List<Part>()
   for attribute in attributes {
     found = @divide(everything, attribute)
-    values = found.parts.map(part => part.filter.slice.conditions[0].value)
-    usable = Attribute { name: attribute.name, values }
-    @attributes.push(usable)
-    if found.parts.any(part => stands_out(part.counts, found.whole.without(part.counts))) {
-      @promising.push(usable)
-    }
-
-    if found.parts.min_by(part => highest_rise(part.counts)) is some(part) {
-      @calmest[attribute.name] = part.counts
-    }
-
+    @learn_from(found)
     for part in found.parts {
       if @is_lead(part.counts) {
         leads.push(part)
@@ -87,6 +81,26 @@ fn Search.scan(edit self, attributes: [Attribute]) -> List<Part> fails Stop {
   }
 
   leads
+}
+
+// Notes what a split of all the traffic shows about its attribute.
+fn Search.learn_from(edit self, found: Split) {
+  values = found.parts.map(part => part.filter.slice.conditions[0].value)
+  usable = Attribute { name: found.attribute, values }
+  @attributes.push(usable)
+  if found.parts.any(part => stands_out(part.counts, found.whole.without(part.counts))) {
+    @promising.push(usable)
+  }
+
+  if found.parts.min_by(part => highest_rise(part.counts)) is some(part) {
+    @calmest[found.attribute] = part.counts
+  }
+
+  // The shift can't be more than a count, but near the largest one a float may round above it.
+  errors = found.shift().round().to_int_clamped()
+  if errors > (@largest_shift?.errors else 0) {
+    @largest_shift = Shift { attribute: found.attribute, errors }
+  }
 }
 
 fn Search.is_lead(self, counts: Counts) -> Bool {
