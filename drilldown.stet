@@ -2,7 +2,7 @@
 
 import ./core/counts { Counts }
 import ./core/filter { Filter }
-import ./core/ledger { Finding, Ledger, MinSample }
+import ./core/ledger { Finding, Ledger, MinSample, add_up, is_fair, never_overlap }
 import ./core/meter { Budget, Meter, Metrics, Source }
 import ./core/search { Search, Shift, Unranked }
 import ./core/split { Attribute }
@@ -57,10 +57,56 @@ pub data Report {
 // Why there's no report. Each is about the first query, which counts all the traffic.
 pub type Problem = source_failed | inconsistent_total | no_baseline
 
+// The errors that aren't excess are the fewest that reach the old rate.
+spec fn is_excess_of(excess: Int, total: Counts) -> Bool {
+  expected = total.during.errors - excess
+  (expected - 1) * total.before.requests
+    < total.before.errors * total.during.requests
+    <= expected * total.before.requests
+}
+
 // Looks for the slices that explain a rise in errors. List the most useful attributes first, since
 // the later ones are skipped if the budget is short.
 export fn explain(source: Source, attributes: [Attribute], options: Options) -> Report
     fails Problem {
+  claim Metrics.count.calls.size <= options.budget
+  claim if succeeds { result.queries == Metrics.count.calls.size }
+
+  // There's a report whenever the first answer is a usable total.
+  claim succeeds
+    == (Metrics.count.calls[0].result is some(some(first))
+      and first.is_valid()
+      and first.before.requests > 0)
+  claim if succeeds {
+    Metrics.count.calls[0].result is some(some(first)) and first == result.total
+  }
+
+  // No error is credited twice, and no slice is credited unfairly.
+  claim if succeeds { never_overlap(result.findings) }
+  claim if succeeds {
+    every finding in result.findings { is_fair(finding, options.min_sample) }
+  }
+
+  // Everything adds up, and no more errors are explained than there were.
+  claim if succeeds { is_excess_of(result.excess, result.total) }
+  claim if succeeds {
+    result.explained == result.findings.sum(finding => finding.excess)
+  }
+
+  claim if succeeds { result.explained + result.remaining == result.excess }
+  claim if succeeds {
+    result.rest.is_valid() and add_up(result.findings, result.rest, result.total)
+  }
+
+  claim if succeeds { 0 <= result.explained <= result.total.during.errors }
+
+  claim if succeeds { result.findings.size <= options.max_slices }
+  claim if succeeds {
+    every i in 1..result.findings.size {
+      result.findings[i - 1].excess >= result.findings[i].excess
+    }
+  }
+
   var meter = Meter.new(source, options.budget)
   total = meter.count(Filter.everything()) catch _ { fail Problem.source_failed }
   if not total.is_valid() { fail Problem.inconsistent_total }

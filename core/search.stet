@@ -36,6 +36,13 @@ pub type Search {
   // For each attribute, the counts of the value whose rate rose least.
   calmest: Map<Text, Counts> = Map(),
 }
+  // Every query goes through this one meter.
+  claim every method {
+    Metrics.count.calls.size == @meter.used - old @meter.used and @meter.budget == old @meter.budget
+  }
+  claim every method { Metrics.count.calls.size <= old @meter.left() }
+  // The search adds one finding at a time, so it can stop when the list is full.
+  claim every method except [run] { @ledger.findings.size <= old @ledger.findings.size + 1 }
 
 // What the parts of a slice say about it. `worse` has the errors that it was expected to have.
 type Verdict = worse(F64) | narrower(Part) | refused(Reason)
@@ -44,6 +51,8 @@ pub fn Search.new(take meter: Meter, take ledger: Ledger) -> Search { Search { m
 
 // If this has to stop, what it has found so far stands.
 pub fn Search.run(edit self, attributes: [Attribute], max_slices: Int) fails Stop {
+  claim @ledger.findings.size <= max(max_slices, old @ledger.findings.size)
+
   var leads = @scan(attributes), waiting = List<Part>()
   while @ledger.findings.size < max_slices {
     best = leads.find_max_by(lead => promise(lead.counts)) else return
@@ -204,11 +213,15 @@ fn Search.is_hot_spot(self, part: Counts, whole: Counts) -> Bool {
 fn Search.cross_examine(edit self, suspect: Part, expected: F64) -> Verdict fails Stop {
   var cells: List<Part> = [suspect], others = List<Counts>(), room = @meter.left() / 10
   for attribute in @most_shifted_first(suspect) {
+    invariant Metrics.count.calls.size + @meter.left() == old @meter.left()
+
     queries = cells.size * attribute.values.size
     if queries == 0 or queries > room { continue }
 
     room -= queries
     for cell in replace(edit cells, []) {
+      invariant Metrics.count.calls.size + @meter.left() == old @meter.left()
+
       found = @divide(cell, attribute)
       if found.contradicts_whole { return :refused(:inconsistent) }
 

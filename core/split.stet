@@ -26,6 +26,10 @@ pub data Split {
 }
 
 pub fn split(edit meter: Meter, whole: Part, attribute: Attribute) -> Split fails Stop {
+  claim Metrics.count.calls.size == meter.used - old meter.used
+  claim Metrics.count.calls.size <= old meter.left()
+  claim meter.budget == old meter.budget
+
   var answers = List<Part>()
   for value in attribute.values {
     filter = whole.filter.narrowed(attribute.name, value)
