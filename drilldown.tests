@@ -1,3 +1,4 @@
+import ./core/filter { Slice }
 import ./core/helpers { counts, slice }
 import ./core/traffic { Traffic, attributes, calm }
 
@@ -117,4 +118,101 @@ test "a shift that no single attribute shows isn't blamed" {
   }
 
   expect report(traffic).findings == []
+}
+
+type Extra = Int where 0 <= it <= 600
+type SmallBudget = Int where 1 <= it <= 150
+
+test "each credit is for the finding's own cells, and no cell is in two findings" (
+  cells: [(Rate, Volume, Volume); 27],
+  causes: [(u8, Extra); 3],
+  budget: SmallBudget,
+) {
+  slices = ["region=eu", "version=v2", "client=ios", "region=eu client=web", "region=us version=v2"]
+  var traffic = shuffled(cells)
+  for (choice, extra) in causes {
+    for edit cell in traffic.cells {
+      if cell.is_in(slice(slices[choice % slices.size])) {
+        cell.counts.during.errors += extra * cell.counts.during.requests / 4000
+      }
+    }
+  }
+
+  found = report(traffic, Options { budget })
+  for finding in found.findings { expect finding.counts == traffic.true_counts(finding.filter) }
+  for cell in traffic.cells {
+    expect found.findings.count(finding => cell.passes(finding.filter)) <= 1
+  }
+
+  credited = found.findings.map(finding => finding.filter.slice)
+  expect found.rest == traffic.true_counts(Filter { slice: slice(""), excluded: credited })
+  expect not found.unranked.any(each => each.reason == :inconsistent)
+}
+
+type Lie = anything(Counts) | errors_off_by(i16) | requests_off_by(i16)
+type Depth = Int where 1 <= it <= 3
+
+test "whatever the service says, a finding has its answer and isn't also set aside" (
+  lies: List<(u8, Depth, Lie)>,
+) {
+  var traffic = two_causes()
+  traffic.worsen("region=us client=ios", 900)
+  for (cell, depth, lie) in lies {
+    target = Slice { conditions: traffic.cells[cell % 27].labels.conditions.last_items(depth) }
+    var answer = traffic.true_counts(Filter { slice: target, excluded: [] })
+    match lie {
+      :anything(other) => answer = other
+      :errors_off_by(errors) => answer.during.errors += errors
+      :requests_off_by(requests) => answer.during.requests += requests
+    }
+
+    traffic.lies[target] = answer
+  }
+
+  found = report(traffic)
+  for finding in found.findings {
+    expect finding.counts == traffic.answer(finding.filter)
+    expect not found.unranked.any(each => each.filter.slice == finding.filter.slice)
+  }
+}
+
+test "wherever the budget runs out, the suspect at hand is left unchecked and not blamed" {
+  var traffic = two_causes()
+  traffic.worsen("client=ios", 300)
+  full = report(traffic)
+  var unchecked = Set<Slice>()
+  for budget in 28..full.queries {
+    found = report(traffic, Options { budget })
+    if found.ending == :no_more_leads {
+      // The cell-by-cell check shrinks to fit, so a smaller budget may still be enough.
+      expect found.findings == full.findings
+      continue
+    }
+
+    expect found.queries == budget and found.ending == :out_of_budget
+    expect found.findings == full.findings[..found.findings.size]
+    for each in found.unranked {
+      expect each.reason == :unchecked and found.findings.size == 2
+      unchecked.add(each.filter.slice)
+    }
+  }
+
+  expect unchecked.keys() == [slice("client=ios")]
+}
+
+test "counts near the largest Int are handled exactly" {
+  var traffic = calm()
+  traffic.worsen("region=eu version=v2", 9000)
+  scale = Int.max_value() / 270_000
+  for edit cell in traffic.cells {
+    Counts { before, during } = cell.counts
+    cell.counts = counts(
+      (before.errors * scale, before.requests * scale),
+      (during.errors * scale, during.requests * scale),
+    )
+  }
+
+  found = report(traffic)
+  expect found.findings.map(finding => finding.filter.slice) == [slice("region=eu version=v2")]
+  expect found.excess == 27_000 * scale and 0 <= found.remaining < 1000
 }

@@ -17,9 +17,11 @@ pub data Traffic {
 }
 
 pub Traffic is Metrics {
-  fn count(self, _source: Source, filter: Filter) -> Counts? {
-    if @lies.get(filter.slice) is some(lie) { lie } else { @true_counts(filter) }
-  }
+  fn count(self, _source: Source, filter: Filter) -> Counts? { @answer(filter) }
+}
+
+pub fn Traffic.answer(self, filter: Filter) -> Counts? {
+  if @lies.get(filter.slice) is some(lie) { lie } else { @true_counts(filter) }
 }
 
 pub fn Cell.is_in(self, wanted: Slice) -> Bool {
