@@ -9,14 +9,18 @@ import ./core/split { Attribute }
 
 pub type SliceCount = Int where it >= 1
 
+export const default_budget = 1000
+export const default_min_sample = 100
+export const default_max_slices = 5
+
 pub data Options {
   // The most queries that the service may be sent.
-  budget: Budget = 1000,
+  budget: Budget = default_budget,
 
   // The fewest requests that a ranked slice may have, in each window.
-  min_sample: MinSample = 100,
+  min_sample: MinSample = default_min_sample,
 
-  max_slices: SliceCount = 5,
+  max_slices: SliceCount = default_max_slices,
 }
 
 // Why the search ended.

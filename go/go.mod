@@ -1,0 +1,3 @@
+module drilldown
+
+go 1.24
