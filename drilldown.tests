@@ -179,6 +179,7 @@ test "whatever the service says, a finding has its answer and isn't also set asi
 test "wherever the budget runs out, the suspect at hand is left unchecked and not blamed" {
   var traffic = two_causes()
   traffic.worsen("client=ios", 300)
+  traffic.worsen("region=us", 100)
   full = report(traffic)
   var unchecked = Set<Slice>()
   for budget in 28..full.queries {
@@ -192,12 +193,12 @@ test "wherever the budget runs out, the suspect at hand is left unchecked and no
     expect found.queries == budget and found.ending == :out_of_budget
     expect found.findings == full.findings[..found.findings.size]
     for each in found.unranked {
-      expect each.reason == :unchecked and found.findings.size == 2
+      expect each.reason == :unchecked and found.findings.size == 3
       unchecked.add(each.filter.slice)
     }
   }
 
-  expect unchecked.keys() == [slice("client=ios")]
+  expect unchecked.keys() == [slice("region=us")]
 }
 
 test "counts near the largest Int are handled exactly" {

@@ -59,9 +59,14 @@ pub fn stands_out(part: Counts, others: Counts) -> Bool {
     and is_beyond_chance(rise(part) - rise(others), rise_variance(part) + rise_variance(others))
 }
 
-// Scores a slice that got worse. Of two with the same excess, the one with less traffic scores
-// higher, since it's closer to the cause.
-pub fn promise(counts: Counts) -> F64 { excess(counts) * rise(counts) }
+// Scores how well a part separates the rise from the rest of `whole`, as a regression tree would. A
+// part that just has its share of a cause scores about 0, and one that rose less scores below that.
+pub fn promise(part: Counts, whole: Counts) -> F64 {
+  others = whole.without(part)
+  gap = rise(part) - rise(others)
+  share = F64(others.during.requests) / F64(whole.during.requests)
+  F64(part.during.requests) * share * gap * gap.abs()
+}
 
 fn rate(window: Window) -> F64 {
   if window.requests == 0 { 0.0 } else { F64(window.errors) / F64(window.requests) }

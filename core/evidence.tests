@@ -45,4 +45,11 @@ test "a part stands out only if it rose more than the others" {
   expect not stands_out(part, counts((0, 0), (0, 0)))
 }
 
-expect promise(counts((0, 1000), (100, 1000))) > promise(counts((0, 9000), (100, 9000)))
+test "of two parts with the same excess, the one with less traffic is more promising" {
+  whole = counts((0, 10_000), (100, 10_000))
+  narrow = promise(counts((0, 1000), (100, 1000)), whole)
+  wide = promise(counts((0, 9000), (100, 9000)), whole)
+  expect narrow > wide > 0.0
+  expect promise(counts((0, 5000), (50, 5000)), whole) == 0.0
+  expect promise(counts((0, 5000), (10, 5000)), whole) < 0.0
+}

@@ -30,7 +30,7 @@ pub type Search {
   // These have only the values whose overall counts are consistent.
   attributes: List<Attribute> = [],
 
-  // The attributes that have a value that stands out, which are tried first when narrowing.
+  // The attributes that show a shift or a value that stands out, which are tried first.
   promising: List<Attribute> = [],
 
   // For each attribute, the counts of the value whose rate rose least.
@@ -44,6 +44,8 @@ pub type Search {
   // The search adds one finding at a time, so it can stop when the list is full.
   claim every method except [run] { @ledger.findings.size <= old @ledger.findings.size + 1 }
 
+type Lead { part: Part, promise: F64 }
+
 // What the parts of a slice say about it. `worse` has the errors that it was expected to have.
 type Verdict = worse(F64) | narrower(Part) | refused(Reason)
 
@@ -53,36 +55,37 @@ pub fn Search.new(take meter: Meter, take ledger: Ledger) -> Search { Search { m
 pub fn Search.run(edit self, attributes: [Attribute], max_slices: Int) fails Stop {
   claim @ledger.findings.size <= max(max_slices, old @ledger.findings.size)
 
-  var leads = @scan(attributes), waiting = List<Part>()
+  var leads = Heap.of(@scan(attributes), is_more_promising), waiting = List<Lead>()
   while @ledger.findings.size < max_slices {
-    best = leads.find_max_by(lead => promise(lead.counts)) else return
-    lead = leads.remove(best)
-    filter = @ledger.uncredited(lead.filter.slice)
-    if filter != lead.filter {
+    lead = leads.pop(is_more_promising) else return
+    filter = @ledger.uncredited(lead.part.filter.slice)
+    if filter != lead.part.filter {
       // It may only have looked bad because it overlaps a slice that has since been credited.
-      if @recount(lead, filter) is some(rest) { leads.push(rest) }
-    } else if not lead.counts.fits_in(@ledger.rest) {
-      @set_aside(lead, :inconsistent)
-    } else if not @is_distinct(lead) {
+      if @recount(lead.part, filter) is some(rest) { leads.push(rest, is_more_promising) }
+    } else if not lead.part.counts.fits_in(@ledger.rest) {
+      @set_aside(lead.part, :inconsistent)
+    } else if not @is_distinct(lead.part) {
       waiting.push(lead)
-    } else if @follow(lead) {
+    } else if @follow(lead.part) {
       // The lead may hold a second cause, and others may stand out now that this one is gone.
-      leads.push(lead)
-      leads.append(replace(edit waiting, []))
+      waiting.push(lead)
+      while waiting.pop() is some(next) { leads.push(next, is_more_promising) }
     }
   }
 }
 
+fn is_more_promising(a: Lead, b: Lead) -> Bool { a.promise > b.promise }
+
 // Splits all the traffic by each attribute, and returns the leads.
-fn Search.scan(edit self, attributes: [Attribute]) -> List<Part> fails Stop {
+fn Search.scan(edit self, attributes: [Attribute]) -> List<Lead> fails Stop {
   everything = Part { filter: Filter.everything(), counts: @ledger.total }
-  var leads = List<Part>()
+  var leads = List<Lead>()
   for attribute in attributes {
     found = @divide(everything, attribute)
     @learn_from(found)
     for part in found.parts {
       if @is_lead(part.counts) {
-        leads.push(part)
+        leads.push(Lead { part, promise: promise(part.counts, found.whole) })
       } else if @is_small_but_failing(part.counts) {
         @set_aside(part, :too_small)
       }
@@ -109,6 +112,10 @@ fn Search.learn_from(edit self, found: Split) {
   errors = found.shift().round().to_int_clamped()
   if errors > (@largest_shift?.errors else 0) {
     @largest_shift = Shift { attribute: found.attribute, errors }
+
+    // This is the likeliest to clear a slice, which then costs no more queries.
+    @promising.retain(other => other.name != usable.name)
+    @promising.insert(0, usable)
   }
 }
 
@@ -130,16 +137,17 @@ fn Search.is_distinct(self, lead: Part) -> Bool {
 }
 
 // Returns the part of a lead that passes a tighter filter, if that's still a lead.
-fn Search.recount(edit self, lead: Part, filter: Filter) -> Part? fails Stop {
+fn Search.recount(edit self, lead: Part, filter: Filter) -> Lead? fails Stop {
   if filter.is_empty() { return none }
 
   rest = Part { filter, counts: @meter.count(filter) }
-  if not rest.counts.fits_in(lead.counts) {
+  if not rest.counts.fits_in(lead.counts) or not rest.counts.fits_in(@ledger.rest) {
     @set_aside(rest, :inconsistent)
     return none
   }
 
-  if @is_lead(rest.counts) { rest } else { none }
+  if not @is_lead(rest.counts) { return none }
+  Lead { part: rest, promise: promise(rest.counts, @ledger.rest) }
 }
 
 // Returns true if the lead ends in a finding.
@@ -193,7 +201,10 @@ fn Search.examine(edit self, suspect: Part, attributes: [Attribute]) -> Verdict 
     hot_spots.append(found.parts.filter(part => @is_hot_spot(part.counts, suspect.counts)))
   }
 
-  if hot_spots.max_by(part => promise(part.counts)) is some(part) { return :narrower(part) }
+  if hot_spots.max_by(part => promise(part.counts, suspect.counts)) is some(part) {
+    return :narrower(part)
+  }
+
   :worse(expected)
 }
 
