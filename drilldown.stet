@@ -48,7 +48,7 @@ pub data Report {
   // The traffic that's in no finding.
   rest: Counts,
 
-  // Those with the most errors during the incident come first.
+  // These are grouped by reason, with the most errors during the incident first.
   unranked: List<Unranked>,
 
   // The attributes that had too many values for the budget, and so weren't looked at.
@@ -131,7 +131,7 @@ export fn explain(source: Source, attributes: [Attribute], options: Options) -> 
     remaining: excess - explained,
     shift: search.largest_shift,
     rest: search.ledger.rest,
-    unranked: search.unranked.values().sorted_by(each => -i128(each.counts.during.errors)),
+    unranked: search.unranked.values().sorted_by(reading_order),
     skipped_attributes,
     queries: search.meter.used,
     ending,
@@ -147,6 +147,11 @@ fn run(edit search: Search, attributes: [Attribute], max_slices: SliceCount) -> 
   }
 
   if search.ledger.findings.size == max_slices { :list_full } else { :no_more_leads }
+}
+
+// An inconsistent count may be any Int, so it's widened before it's negated.
+fn reading_order(slice: Unranked) -> (Int, i128) {
+  (Int(slice.reason), -i128(slice.counts.during.errors))
 }
 
 // A name or a value that's given twice means the same as once, and mustn't be counted twice.

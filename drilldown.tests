@@ -1,6 +1,6 @@
 import ./core/filter { Slice }
 import ./core/helpers { counts, slice }
-import ./core/traffic { Traffic, attributes, calm }
+import ./core/traffic { Cell, Traffic, attributes, calm }
 
 fn report(traffic: Traffic, options: Options = Options {}) -> Report {
   with Metrics = traffic { explain(0, attributes(), options) }
@@ -40,6 +40,16 @@ test "a shift in traffic is reported apart from a worse rate" {
   expect (found.excess, found.explained, found.remaining) == (36_720, 900, 35_820)
   expect found.shift == Shift { attribute: "client", errors: 35_820 }
   expect report(two_causes()).shift is none
+}
+
+test "a new version that fails isn't buried under slices that only got busier" {
+  var traffic = calm()
+  traffic.make_flaky("client=legacy")
+  traffic.make_busier("client=legacy region=eu", 10)
+  traffic.cells.push(Cell { labels: slice("version=v4"), counts: counts((0, 0), (900, 1000)) })
+  newer = Attribute { name: "version", values: ["v4"] }
+  found = with Metrics = traffic { explain(0, attributes() + [newer], Options {}) }
+  expect found.unranked.map(each => each.reason).first_items(2) == [:too_small, :traffic_shift]
 }
 
 test "the list is cut short at max_slices" {

@@ -16,16 +16,16 @@ pub data Finding {
   excess: Int,
 }
 
-// Why a slice wasn't ranked.
+// Why a slice wasn't ranked, in the order that they're reported.
 pub type Reason =
   // It has fewer requests than the minimum sample in one of the windows.
   | too_small
   // Its counts are impossible, or contradict those of the traffic around it or inside it.
   | inconsistent
-  // Its rise can't be told apart from a shift in traffic.
-  | traffic_shift
   // It looks worse, but the search had to stop before it was checked.
   | unchecked
+  // Its rise can't be told apart from a shift in traffic.
+  | traffic_shift
 
 // The sample is large enough, the counts are possible, the error rate rose, and the errors that
 // aren't credited cover all that the old rate would give for the new traffic.

@@ -100,7 +100,7 @@ type Report struct {
 	Shift     *Shift    // The largest shift in traffic, if any added errors. They're in Remaining.
 	Rest      Counts    // The traffic that's in no finding.
 
-	Unranked          []Unranked // The most errors during the incident come first.
+	Unranked          []Unranked // Grouped by reason, with the most errors during the incident first.
 	SkippedAttributes []string   // These had too many values for the budget, and weren't looked at.
 
 	Queries int64
