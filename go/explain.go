@@ -27,6 +27,10 @@ var _ string
 // ends after the first answer, it returns the report so far along with the error. Any number of
 // goroutines may call it at once.
 func Explain(ctx context.Context, source Source, attributes []Attribute, options Options) (*Report, error) {
+	if min(options.Budget, options.MinSample, options.MaxSlices) < 0 {
+		return nil, fmt.Errorf("drilldown: an option is negative in %+v", options)
+	}
+
 	// The reason that a call stopped belongs to its thread.
 	runtime.LockOSThread()
 	defer runtime.UnlockOSThread()
