@@ -139,6 +139,8 @@ export fn explain(source: Source, attributes: [Attribute], options: Options) -> 
 }
 
 fn run(edit search: Search, attributes: [Attribute], max_slices: SliceCount) -> Ending {
+  claim search.ledger.findings.size <= max(max_slices, old search.ledger.findings.size)
+
   search.run(attributes, max_slices) catch stop {
     return match stop {
       :out_of_budget => :out_of_budget

@@ -68,7 +68,7 @@ pub fn promise(part: Counts, whole: Counts) -> F64 {
   F64(part.during.requests) * share * gap * gap.abs()
 }
 
-fn rate(window: Window) -> F64 {
+pub fn rate(window: Window) -> F64 {
   if window.requests == 0 { 0.0 } else { F64(window.errors) / F64(window.requests) }
 }
 

@@ -4,9 +4,9 @@
 // follows in order of their promise. It narrows a lead for as long as the rise is concentrated in
 // one part of it, and checks the slice that's left against every attribute before proposing it.
 
-import ./counts { Counts }
-import ./evidence { highest_rise, is_worse, promise, rise, stands_out, weigh }
-import ./filter { Filter, Slice }
+import ./counts { Counts, Window }
+import ./evidence { Evidence, highest_rise, is_worse, promise, rate, rise, stands_out, weigh }
+import ./filter { Condition, Filter, Slice }
 import ./ledger { Ledger, Reason }
 import ./meter { Meter, Metrics, Stop }
 import ./split { Attribute, Part, Split, split }
@@ -35,6 +35,9 @@ pub type Search {
 
   // For each attribute, the counts of the value whose rate rose least.
   calmest: Map<Text, Counts> = Map(),
+
+  // How all the traffic with each value did before the incident.
+  pasts: Map<Condition, Window> = Map(),
 }
   // Every query goes through this one meter.
   claim every method {
@@ -104,6 +107,7 @@ fn Search.learn_from(edit self, found: Split) {
     @promising.push(usable)
   }
 
+  for part in found.parts { @pasts[part.filter.slice.conditions[0]] = part.counts.before }
   if found.parts.min_by(part => highest_rise(part.counts)) is some(part) {
     @calmest[found.attribute] = part.counts
   }
@@ -195,7 +199,7 @@ fn Search.examine(edit self, suspect: Part, attributes: [Attribute]) -> Verdict 
     found = @divide(suspect, attribute)
     if found.contradicts_whole { return :refused(:inconsistent) }
 
-    evidence = found.evidence()
+    evidence = @weigh_inside(suspect, found.parts, [found.others])
     if not evidence.shows_worsening() { return :refused(:traffic_shift) }
     expected = max(expected, evidence.expected)
     hot_spots.append(found.parts.filter(part => @is_hot_spot(part.counts, suspect.counts)))
@@ -206,6 +210,28 @@ fn Search.examine(edit self, suspect: Part, attributes: [Attribute]) -> Verdict 
   }
 
   :worse(expected)
+}
+
+fn Search.weigh_inside(self, suspect: Part, parts: [Part], others: [Counts]) -> Evidence {
+  var compared = parts.map(part => Counts { ..part.counts, before: @past_of(part, suspect) })
+  compared.extend(others)
+  weigh(compared, suspect.counts)
+}
+
+// Traffic that's new to a slice may have been flaky somewhere else, as when a client fails over to
+// another region. So it's compared with the worst past that it could have come from.
+fn Search.past_of(self, part: Part, suspect: Part) -> Window {
+  if part.counts.before.requests > 0 { return part.counts.before }
+
+  var worst = suspect.counts.before
+  for condition in part.filter.slice.conditions {
+    past = @pasts.get(condition) else panic("every value was scanned")
+    if not suspect.filter.slice.names(condition.attribute) and rate(past) > rate(worst) {
+      worst = past
+    }
+  }
+
+  worst
 }
 
 // Says whether a slice's rise is concentrated in this part of it. A rise that the traffic outside
@@ -241,7 +267,7 @@ fn Search.cross_examine(edit self, suspect: Part, expected: F64) -> Verdict fail
     }
   }
 
-  evidence = weigh(cells.map(cell => cell.counts) + others, suspect.counts)
+  evidence = @weigh_inside(suspect, cells, others)
   if not evidence.shows_worsening() { return :refused(:traffic_shift) }
   :worse(max(expected, evidence.expected))
 }

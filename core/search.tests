@@ -139,3 +139,17 @@ test "a combination with impossible counts is passed over for a wider slice" {
   expect search.credits() == [(slice("region=eu"), 1500)]
   expect search.reason_for("region=eu version=v2") == :inconsistent
 }
+
+test "a region isn't blamed for taking over flaky traffic that it never had before" {
+  var traffic = calm()
+  traffic.make_flaky("client=legacy")
+  for edit cell in traffic.cells {
+    if cell.is_in(slice("client=legacy region=eu")) { cell.counts = counts((0, 0), (2000, 10_000)) }
+  }
+
+  traffic.make_busier("client=legacy region=us", 0)
+  expect searched(traffic).credits() == []
+
+  traffic.worsen("region=eu", 1000)
+  expect searched(traffic).credits() == [(slice("region=eu"), 9000)]
+}

@@ -1,7 +1,7 @@
 // Divides some traffic by the values of one attribute, and checks that the counts agree.
 
 import ./counts { Counts }
-import ./evidence { Evidence, weigh }
+import ./evidence { weigh }
 import ./filter { Filter }
 import ./meter { Meter, Metrics, Stop }
 
@@ -70,9 +70,8 @@ fn left_over(whole: Counts, parts: [Part]) -> Counts? {
   left
 }
 
-pub fn Split.evidence(self) -> Evidence {
-  weigh(@parts.map(part => part.counts) + [@others], @whole)
-}
-
 // Returns how many more errors there would be just because traffic moved between the parts.
-pub fn Split.shift(self) -> F64 { @evidence().expected - weigh([@whole], @whole).expected }
+pub fn Split.shift(self) -> F64 {
+  apart = weigh(@parts.map(part => part.counts) + [@others], @whole)
+  apart.expected - weigh([@whole], @whole).expected
+}
