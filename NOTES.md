@@ -16,3 +16,21 @@
 3. A slice is never blamed merely for getting busier.
 4. A slice with too few requests, or with counts that can't be right, is never ranked.
 5. The metrics service is never asked more often than the budget allows.
+
+## Other rules
+- A rise has to be four standard deviations above chance to count.
+- A rise that all traffic shares evenly is no slice's fault, and is left in the remaining errors.
+- Errors where two causes overlap go to the slice that was found first. The other's filter excludes it,
+  even if that one ends up higher in the list.
+- A slice is narrowed to a part where the rate rose at least four times as much as in the rest of it.
+- Expected errors are rounded up, so rounding never adds to an excess.
+- Counts are inconsistent if one is negative, if there are more errors than requests, or if a part has
+  more errors or successes than its whole. If an attribute's values add up to more than the whole, none
+  of them is ranked, and nor is the whole. They may add up to less.
+- Traffic that's new to a slice is compared with the worse of the slice's past and its own past
+  elsewhere. So a region that gets a failing new version may be ranked, though the version isn't.
+- A slice that's too small is only listed as unranked if it has a single condition, and fails clearly
+  more often than all traffic did before.
+- A slice that the search had no budget left to check is listed as unranked, and not blamed.
+- The first failed query ends the search, with no retry. No filter is asked about twice.
+- An attribute or a value that's given twice counts once. Names and values have to be UTF-8.

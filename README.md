@@ -1,3 +1,85 @@
 # drilldown
+A library for Go that finds the few slices of traffic that explain a rise in errors. You give it the
+ways to slice the traffic, and a service that counts requests and errors for a filter, before and
+during the incident. It drills into the promising combinations within a query budget, and says how
+many of the excess errors each slice explains. The logic is written in Stet, and go/ calls it through
+cgo.
 
-A library for Go that finds the few slices of traffic that explain a rise in errors.
+## Try it
+    stet release drilldown.stet --lib c -o go/lib
+    cd go
+    go run ./cmd/drilldown < cmd/drilldown/testdata/incident.csv
+
+The command stands a CSV table in for the service, and prints errors/requests before and during:
+
+        8398  excess errors in all traffic (2900/1000000 -> 10140/600400)
+        4590  region=eu version=v2 (348/120000 -> 5004/72000)
+        1980  client=ios, not (region=eu version=v2) (264/264000 -> 2112/132000)
+        1828  remaining
+
+    About 1709 errors come from a shift in traffic by client.
+    Not ranked: version=v3 (0/0 -> 120/400): too few requests.
+    Queries: 43 (no more leads).
+
+The *excess* is the errors beyond what the earlier rate would give for the same requests. **Read the
+unranked slices too:** a version that's new in the incident has no earlier rate, so it's listed there.
+
+## Use it
+Build go/lib as above, and add the package to your module, with the path to this project's go/:
+
+    go mod edit -require drilldown@v0.0.0 -replace drilldown=../drilldown/go
+
+Give your service a method `Count(ctx, drilldown.Filter) (drilldown.Counts, error)`. It counts the
+requests that meet all the conditions of `filter.Slice` and aren't in any of `filter.Excluded`, which
+`filter.Passes` spells out. Both windows have to stay fixed during a search. Then:
+
+```go
+report, err := drilldown.Explain(ctx, service, []drilldown.Attribute{
+	{Name: "region", Values: []string{"eu", "us", "ap"}},
+	{Name: "version", Values: []string{"v1", "v2", "v3"}},
+}, drilldown.Options{Budget: 500})
+if err != nil {
+	return err // If the service failed partway, report still has what was found.
+}
+for _, finding := range report.Findings {
+	fmt.Println(finding.Filter, "explains", finding.Excess, "of", report.Excess)
+}
+for _, slice := range report.Unranked {
+	fmt.Println(slice.Filter, "isn't ranked:", slice.Reason)
+}
+```
+
+| Option | Default | Meaning |
+|-|-|-|
+| `Budget` | 1,000 | The most queries to send. Allow one for each attribute value to start, and about one and a half more for each value and finding. |
+| `MinSample` | 100 | The fewest requests that a ranked slice may have, in each window. |
+| `MaxSlices` | 5 | The most findings to return. |
+
+Attributes are taken in order while their values fit in a third of the budget. The others are named
+in `SkippedAttributes`. A shift in traffic along an attribute that's skipped or not listed can't be
+seen, and looks like a worse rate. go/drilldown.go describes the rest of the report.
+
+## What's proved
+These hold for every report, whatever the service answers:
+- No request passes the filters of two findings. So if the service counts what it's asked, no error is
+  credited to two slices.
+- The explained errors are the sum of the findings', and explained plus remaining is exactly the
+  excess, which is worked out from the service's first answer. The findings' counts and the rest's add
+  up to the total, and none is negative.
+- A finding's own error rate rose, and it's never credited with errors that its old rate would give
+  for its new traffic.
+- A finding has the minimum sample in both windows, and no more errors than requests.
+- The service is asked at most `Budget` times, and the report says how many.
+- There are at most `MaxSlices` findings, with the largest first.
+- A call is refused only for a bad argument, or a first answer that's missing, impossible or has no
+  requests before the incident.
+
+## What's only tested
+- That the right slices are found at all. The search is greedy, so it can miss a cause or give a wider
+  slice. It's tested on planted causes, including noisy traffic with 24 attributes.
+- That a slice isn't blamed when its rate rose only because a flaky part of it got busier. It's checked
+  against each attribute, and against as many combinations as a tenth of the remaining budget covers.
+- That a finding's counts are the service's answer for its filter, and that a slice isn't ranked when
+  the counts of its parts contradict it.
+- The estimate of the shift, the unranked list, and everything in go/.
+- That a search ends, and doesn't panic. A panic in the library would reach Go as an error.
