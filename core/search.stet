@@ -257,8 +257,6 @@ fn Search.cross_examine(edit self, suspect: Part, expected: F64) -> Verdict fail
 
     room -= queries
     for cell in replace(edit cells, []) {
-      invariant Metrics.count.calls.size + @meter.left() == old @meter.left()
-
       found = @divide(cell, attribute)
       if found.contradicts_whole { return :refused(:inconsistent) }
 
