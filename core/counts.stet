@@ -8,7 +8,13 @@ pub data Counts { before: Window, during: Window }
 
 pub fn Window.is_valid(self) -> Bool { 0 <= @errors <= @requests }
 
-pub fn Counts.is_valid(self) -> Bool { @before.is_valid() and @during.is_valid() }
+pub fn Counts.is_valid(self) -> Bool {
+  // The report's claims call this, so what it means is spelled out.
+  claim result
+    == (0 <= @before.errors <= @before.requests and 0 <= @during.errors <= @during.requests)
+
+  @before.is_valid() and @during.is_valid()
+}
 
 // Says whether these could be some of the requests in `whole`. A part can't have more errors than
 // the whole, and it can't have more successes either.
