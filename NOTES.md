@@ -1,14 +1,7 @@
 # Notes
 
 ## Open questions
-- **Should a slice with no past be ranked?** A version that was first deployed during the incident
-  has no requests before it, so nothing shows that its rate got worse. The minimum sample is applied
-  to both windows, and such a slice isn't ranked. If it fails often, it's listed among the unranked
-  slices with its counts, so that a bad deploy is still seen.
-- **What is "the excess"?** It's taken to be the errors during the incident beyond what the overall
-  rate before it would give for the same number of requests. The windows may then differ in length.
-- **Does "any filter" include "not"?** It's taken to. Slices that overlap are kept apart by asking
-  for one slice without the requests of another.
+None.
 
 ## Rules that must always hold
 1. No error is credited to two slices.
@@ -18,6 +11,12 @@
 5. The metrics service is never asked more often than the budget allows.
 
 ## Other rules
+- The excess is the errors during the incident beyond what the overall rate before it would give for
+  the same number of requests. The windows may differ in length.
+- A filter may have exclusions. Slices that overlap are kept apart by asking for one slice without the
+  requests of another.
+- The minimum sample applies to both windows, so a slice with no past, such as a new version, isn't
+  ranked. If it fails often, it's listed as unranked with its counts.
 - A rise has to be four standard deviations above chance to count.
 - A rise that all traffic shares evenly is no slice's fault, and is left in the remaining errors.
 - Errors where two causes overlap go to the slice that was found first. The other's filter excludes it,
