@@ -1,5 +1,6 @@
 import ./core/filter { Slice }
 import ./core/helpers { counts, slice }
+import ./core/ledger { Reason }
 import ./core/traffic { Cell, Traffic, attributes, calm }
 
 fn report(traffic: Traffic, options: Options = Options {}) -> Report {
@@ -226,4 +227,60 @@ test "counts near the largest Int are handled exactly" {
   found = report(traffic)
   expect found.findings.map(finding => finding.filter.slice) == [slice("region=eu version=v2")]
   expect found.excess == 27_000 * scale and 0 <= found.remaining < 1000
+}
+
+fn report_by(traffic: Traffic, names: Str, budget: Budget = default_budget) -> Report {
+  with Metrics = traffic { explain(0, traffic.listing(names), Options { budget }) }
+}
+
+fn Report.credits(self) -> List<(Slice, Int)> {
+  @findings.map(finding => (finding.filter.slice, finding.excess))
+}
+
+fn Report.reasons(self) -> List<(Slice, Reason)> {
+  @unranked.map(each => (each.filter.slice, each.reason))
+}
+
+// Returns customers c1 to c399, who each send 1,000 requests to each region in both windows. One of
+// those failed before, and each region comes with the number that fail during the incident.
+fn customers(regions: [(Str, Int)]) -> Traffic {
+  var traffic = Traffic { cells: [] }
+  for (region, errors) in regions {
+    for n in 1..400 {
+      traffic.add("region={region} customer=c{n}", (1, 1000), (errors, 1000))
+    }
+  }
+
+  traffic
+}
+
+test "a region isn't blamed because one of very many customers got busier" {
+  var traffic = customers([("eu", 1), ("us", 1)])
+  traffic.add("region=eu customer=c0", (3000, 10_000), (30_000, 100_000))
+  found = report_by(traffic, "region customer")
+  expect found.credits() == [] and found.remaining == 26_576
+  expect found.reasons() == [(slice("region=eu"), :traffic_shift)]
+  expect found.skipped_attributes == ["customer"]
+}
+
+fn bad_region_with_many_customers() -> Traffic {
+  var traffic = customers([("eu", 51), ("us", 1)])
+  traffic.add("region=eu customer=c0", (3000, 10_000), (3500, 10_000))
+  traffic
+}
+
+test "a region that's worse for each of very many customers is found" {
+  found = report_by(bad_region_with_many_customers(), "region customer", each(403, 1000))
+  expect found.credits() == [(slice("region=eu"), 20_450)] and found.remaining == 0
+  expect found.skipped_attributes == ["customer"]
+}
+
+test "a region isn't blamed if the budget can't cover its customers" {
+  traffic = bad_region_with_many_customers()
+  budget = each(300, 402)
+  found = report_by(traffic, "region customer", budget)
+  expect found.credits() == [] and found.remaining == 20_450
+  expect found.reasons() == [(slice("region=eu"), :unchecked)]
+  expect found.skipped_attributes == ["customer"] and found.queries == 3
+  expect report_by(traffic, "region", budget).credits() == [(slice("region=eu"), 20_450)]
 }

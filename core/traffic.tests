@@ -82,3 +82,17 @@ pub fn Traffic.make_busier(edit self, text: Str, times: Int) {
     }
   }
 }
+
+// Adds a cell, with its errors and requests before the incident and during it.
+pub fn Traffic.add(edit self, text: Str, before: (Int, Int), during: (Int, Int)) {
+  @cells.push(Cell { labels: slice(text), counts: counts(before, during) })
+}
+
+// Returns the named attributes, with the values that the cells have for them.
+pub fn Traffic.listing(self, names: Str) -> List<Attribute> {
+  conditions = @cells.flat_map(cell => cell.labels.conditions)
+  names.words().map(name => {
+    values = conditions.filter(each => each.attribute == name).map(each => each.value)
+    Attribute { name, values: Set.of(values).keys() }
+  })
+}
