@@ -94,19 +94,20 @@ test "when the service fails, what was found is kept and the rest isn't blamed" 
   expect found.ending == :source_failed
 }
 
-type Rate = healthy | shaky | flaky
+// The errors in 1,000 requests.
+table Rate | errors: Int {
+  healthy  | 1
+  shaky    | 50
+  flaky    | 400
+}
+
 type Volume = Int where 0 <= it <= 20
 
 // Returns traffic in which each cell keeps its error rate, and only the volumes change.
 fn shuffled(cells: [(Rate, Volume, Volume); 27]) -> Traffic {
   var traffic = calm()
   for at, (rate, before, during) in cells {
-    errors = match rate {
-      :healthy => 1
-      :shaky => 50
-      :flaky => 400
-    }
-
+    errors = rate.errors
     past = before + 1
     traffic.cells[at].counts =
       counts((errors * past, 1000 * past), (errors * during, 1000 * during))
@@ -134,16 +135,23 @@ test "a shift that no single attribute shows isn't blamed" {
 type Extra = Int where 0 <= it <= 600
 type SmallBudget = Int where 1 <= it <= 150
 
+const likely_causes: List<Text> = [
+  "region=eu",
+  "version=v2",
+  "client=ios",
+  "region=eu client=web",
+  "region=us version=v2",
+]
+
 test "each credit is for the finding's own cells, and no cell is in two findings" (
   cells: [(Rate, Volume, Volume); 27],
   causes: [(u8, Extra); 3],
   budget: SmallBudget,
 ) {
-  slices = ["region=eu", "version=v2", "client=ios", "region=eu client=web", "region=us version=v2"]
   var traffic = shuffled(cells)
   for (choice, extra) in causes {
     for edit cell in traffic.cells {
-      if cell.is_in(slice(slices[choice % slices.size])) {
+      if cell.is_in(slice(likely_causes[choice % likely_causes.size])) {
         cell.counts.during.errors += extra * cell.counts.during.requests / 4000
       }
     }
@@ -283,4 +291,91 @@ test "a region isn't blamed if the budget can't cover its customers" {
   expect found.reasons() == [(slice("region=eu"), :unchecked)]
   expect found.skipped_attributes == ["customer"] and found.queries == 3
   expect report_by(traffic, "region", budget).credits() == [(slice("region=eu"), 20_450)]
+}
+
+// A customer's rate, and its volumes before and during the incident in its home and the other
+// region.
+type Customer = (Rate, Bool, [Volume; 4])
+
+test "whatever the budget, nothing is blamed if no customer's rate changed" (
+  drawn: [Customer; 12],
+  is_region_first: Bool,
+) {
+  var traffic = Traffic { cells: [] }
+  for n, (rate, is_european, volumes) in drawn {
+    (home, away) = if is_european { ("eu", "us") } else { ("us", "eu") }
+    cells: [(Str, Int, Int); 2] = [
+      (home, volumes[0] + 1, volumes[1]),
+      (away, volumes[2], volumes[3]),
+    ]
+    for (region, before, during) in cells {
+      traffic.add(
+        "region={region} customer=c{n}",
+        (rate.errors * before, 1000 * before),
+        (rate.errors * during, 1000 * during),
+      )
+    }
+  }
+
+  names = if is_region_first { "region customer" } else { "customer region" }
+  for budget in 1..50 { expect report_by(traffic, names, budget).credits() == [] }
+}
+
+// Answers from `traffic`, and remembers the slices that it was asked about.
+type Witness { traffic: Traffic, asked: Set<Slice> = Set() }
+
+Witness is Metrics {
+  fn count(edit self, _source: Source, filter: Filter) -> Counts? {
+    @asked.add(filter.slice)
+    @traffic.answer(filter)
+  }
+}
+
+test "a finding has been split by each listed value of each attribute that it doesn't name" (
+  causes: [(u8, Extra); 3],
+  budget: SmallBudget,
+  host_count: Volume,
+  is_overcounted: Bool,
+) {
+  var traffic = calm()
+  for (choice, extra) in causes {
+    traffic.worsen(likely_causes[choice % likely_causes.size], extra)
+  }
+
+  if is_overcounted {
+    traffic.lies[slice("client=web")] = counts((200, 200_000), (200, 200_000))
+  }
+
+  hosts = Attribute { name: "host", values: List.filled_by(3 * host_count, n => "h{n}") }
+  listed = attributes() + [hosts]
+  var witness = Witness { traffic }
+  found = with Metrics = edit witness { explain(0, listed, Options { budget }) }
+  for finding in found.findings {
+    for attribute in listed.filter(each => not finding.filter.slice.names(each.name)) {
+      for value in attribute.values {
+        part = finding.filter.narrowed(attribute.name, value)
+        expect part.is_empty() or witness.asked.has(part.slice)
+      }
+    }
+  }
+}
+
+test "when a slice costs too much to check, the search goes on to the other leads" {
+  var traffic = Traffic { cells: [] }
+  for n in 0..30 {
+    for (region, errors) in [("eu", 900), ("us", 800), ("ap", 700), ("sa", 1), ("af", 1)] {
+      traffic.add("region={region} customer=c{n}", (1, 10_000), (errors, 10_000))
+    }
+  }
+
+  // The budget covers two regions' customers, and then one customer's regions.
+  traffic.add("region=af customer=solo", (1, 1000), (200, 1000))
+  found = report_by(traffic, "region customer", 120)
+  expect found.findings.map(finding => finding.filter.slice)
+    == [slice("region=eu"), slice("region=us"), slice("customer=solo")]
+  expect found.reasons() == [(slice("region=ap"), :unchecked)]
+
+  // Here the customers aren't searched, and no region can be checked.
+  expect report_by(traffic, "region customer", 30).reasons()
+    == ["eu", "us", "ap"].map(region => (slice("region={region}"), Reason.unchecked))
 }
