@@ -9,6 +9,8 @@ None.
 3. A slice is never blamed merely for getting busier.
 4. A slice with too few requests, or with counts that can't be right, is never ranked.
 5. The metrics service is never asked more often than the budget allows.
+6. A slice is never a finding until it's been checked against every listed attribute that it doesn't
+   name, however many values that has.
 
 ## Other rules
 - The excess is the errors during the incident beyond what the overall rate before it would give for
@@ -30,6 +32,10 @@ None.
   elsewhere. So a region that gets a failing new version may be ranked, though the version isn't.
 - A slice that's too small is only listed as unranked if it has a single condition, and fails clearly
   more often than all traffic did before.
-- A slice that the search had no budget left to check is listed as unranked, and not blamed.
+- If the queries that are left can't cover a slice's check, it's listed as unranked and not checked,
+  and the search goes on to its other leads. The ending is "out of budget" if it was the searched
+  attributes that couldn't be covered. A skipped one doesn't change the ending.
+- A skipped attribute can clear a slice or lower its credit, but no finding names it. An attribute
+  whose overall counts are inconsistent is checked in the same way.
 - The first failed query ends the search, with no retry. No filter is asked about twice.
 - An attribute or a value that's given twice counts once. Names and values have to be UTF-8.

@@ -55,9 +55,17 @@ for _, slice := range report.Unranked {
 | `MinSample` | 100 | The fewest requests that a ranked slice may have, in each window. |
 | `MaxSlices` | 5 | The most findings to return. |
 
-Attributes are taken in order while their values fit in a third of the budget. The others are named
-in `SkippedAttributes`. A shift in traffic along an attribute that's skipped or not listed can't be
-seen, and looks like a worse rate. go/drilldown.go describes the rest of the report.
+go/drilldown.go describes the rest of the report.
+
+## Limits
+**An attribute with many values is costly.** Attributes are searched for leads in order, while their
+values fit in a third of the budget. The others are named in `SkippedAttributes`, but a slice is still
+checked against them before it's blamed. That costs a query for each value, for each slice, and one
+more for a value that's new to the slice. So with 400 customers, the default budget checks two slices
+at most. A slice that it can't cover is listed as unranked and not checked. You can then raise the
+budget, or leave the attribute out.
+
+**A shift in traffic along an attribute that isn't listed can't be seen,** and looks like a worse rate.
 
 ## What's proved
 These hold for every report, whatever the service answers:

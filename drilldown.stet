@@ -51,7 +51,8 @@ pub data Report {
   // These are grouped by reason, with the most errors during the incident first.
   unranked: List<Unranked>,
 
-  // The attributes that had too many values for the budget, and so weren't looked at.
+  // The attributes that had too many values for the budget, and so weren't searched for leads.
+  // Each finding is still checked against them.
   skipped_attributes: List<Text>,
 
   queries: Int,
@@ -70,7 +71,7 @@ spec fn is_excess_of(excess: Int, total: Counts) -> Bool {
 }
 
 // Looks for the slices that explain a rise in errors. List the most useful attributes first, since
-// the later ones are skipped if the budget is short.
+// the later ones aren't searched for leads if the budget is short.
 export fn explain(source: Source, attributes: [Attribute], options: Options) -> Report
     fails Problem {
   claim Metrics.count.calls.size <= options.budget
@@ -116,8 +117,8 @@ export fn explain(source: Source, attributes: [Attribute], options: Options) -> 
   if not total.is_valid() { fail Problem.inconsistent_total }
   if total.before.requests == 0 { fail Problem.no_baseline }
 
-  (chosen, skipped_attributes) = affordable(merged(attributes), meter.left())
-  var search = Search.new(meter, Ledger.new(total, options.min_sample))
+  (chosen, skipped) = affordable(merged(attributes), meter.left())
+  var search = Search.new(meter, Ledger.new(total, options.min_sample), skipped)
   ending = run(edit search, chosen, options.max_slices)
 
   findings = search.ledger.findings.sorted_by(finding => -finding.excess)
@@ -132,7 +133,7 @@ export fn explain(source: Source, attributes: [Attribute], options: Options) -> 
     shift: search.largest_shift,
     rest: search.ledger.rest,
     unranked: search.unranked.values().sorted_by(reading_order),
-    skipped_attributes,
+    skipped_attributes: skipped.map(attribute => attribute.name),
     queries: search.meter.used,
     ending,
   }
@@ -166,17 +167,17 @@ fn merged(attributes: [Attribute]) -> List<Attribute> {
   known.map((name, values) => Attribute { name, values: values.keys() })
 }
 
-// Returns the attributes to search, and the names of the others. Each value is asked about once to
+// Returns the attributes to search, and the others. Each value is asked about once to
 // find the leads, perhaps again to narrow one, and once more to check it. So only a third as many
 // values as queries can be afforded.
-fn affordable(attributes: [Attribute], queries: Int) -> (List<Attribute>, List<Text>) {
-  var chosen = List<Attribute>(), skipped = List<Text>(), room = queries / 3
+fn affordable(attributes: [Attribute], queries: Int) -> (List<Attribute>, List<Attribute>) {
+  var chosen = List<Attribute>(), skipped = List<Attribute>(), room = queries / 3
   for attribute in attributes {
     if attribute.values.size <= room {
       room -= attribute.values.size
       chosen.push(attribute)
     } else {
-      skipped.push(attribute.name)
+      skipped.push(attribute)
     }
   }
 

@@ -283,6 +283,17 @@ test "a region that's worse for each of very many customers is found" {
   expect found.skipped_attributes == ["customer"]
 }
 
+test "a region isn't blamed for taking over one flaky customer of very many" {
+  var traffic = customers([("eu", 1), ("us", 1)])
+  traffic.add("region=us customer=c0", (3000, 10_000), (0, 0))
+  traffic.add("region=eu customer=c0", (0, 0), (3000, 10_000))
+
+  // It takes one more query to learn how that customer did before.
+  (budget, reason) = each((403, Reason.unchecked), (404, Reason.traffic_shift))
+  found = report_by(traffic, "region customer", budget)
+  expect found.credits() == [] and found.reasons() == [(slice("region=eu"), reason)]
+}
+
 test "a region isn't blamed if the budget can't cover its customers" {
   traffic = bad_region_with_many_customers()
   budget = each(300, 402)
@@ -377,5 +388,5 @@ test "when a slice costs too much to check, the search goes on to the other lead
 
   // Here the customers aren't searched, and no region can be checked.
   expect report_by(traffic, "region customer", 30).reasons()
-    == ["eu", "us", "ap"].map(region => (slice("region={region}"), Reason.unchecked))
+    == ["eu", "us", "ap", "af"].map(region => (slice("region={region}"), Reason.unchecked))
 }

@@ -22,7 +22,7 @@ pub type Reason =
   | too_small
   // Its counts are impossible, or contradict those of the traffic around it or inside it.
   | inconsistent
-  // It looks worse, but the search had to stop before it was checked.
+  // It looks worse, but the budget couldn't cover its checks, or the service failed during them.
   | unchecked
   // Its rise can't be told apart from a shift in traffic.
   | traffic_shift

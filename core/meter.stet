@@ -1,7 +1,7 @@
 // Asks the metrics service for counts, within a budget.
 
 import ./counts { Counts }
-import ./filter { Filter }
+import ./filter { Condition, Filter, Slice }
 
 // Identifies the service to the host, which may be running several searches at once.
 pub type Source = u64
@@ -19,16 +19,27 @@ pub type Stop = out_of_budget | source_failed
 pub type Meter {
   source: Source,
   answers: Map<Filter, Counts>,
+
+  // How many of the answers are about each condition.
+  mentions: Map<Condition, Int>,
+
   pub readonly budget: Budget,
   pub readonly used: Int,
 }
   claim 0 <= @used <= @budget
 
 pub fn Meter.new(source: Source, budget: Budget) -> Meter {
-  Meter { source, answers: Map(), budget, used: 0 }
+  Meter { source, answers: Map(), mentions: Map(), budget, used: 0 }
 }
 
 pub fn Meter.left(self) -> Int { @budget - @used }
+
+pub fn Meter.knows(self, filter: Filter) -> Bool { @answers.has(filter) }
+
+// Returns an upper bound on the number of answers that are about parts of a slice.
+pub fn Meter.most_known_in(self, slice: Slice) -> Int {
+  slice.conditions.map(condition => @mentions.get(condition) else 0).min() else @used
+}
 
 // An answer is remembered, so asking again is free, and can't contradict it.
 pub fn Meter.count(edit self, filter: Filter) -> Counts fails Stop {
@@ -41,5 +52,6 @@ pub fn Meter.count(edit self, filter: Filter) -> Counts fails Stop {
   @used += 1
   counts = Metrics.count(@source, filter) else fail :source_failed
   @answers[filter] = counts
+  for condition in filter.slice.conditions { @mentions.increment(condition) }
   counts
 }

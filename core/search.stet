@@ -6,10 +6,10 @@
 
 import ./counts { Counts, Window }
 import ./evidence { Evidence, highest_rise, is_worse, promise, rate, rise, stands_out, weigh }
-import ./filter { Condition, Filter, Slice }
+import ./filter { Filter, Slice }
 import ./ledger { Ledger, Reason }
 import ./meter { Meter, Metrics, Stop }
-import ./split { Attribute, Part, Split, split }
+import ./split { Attribute, Part, Split, require_budget, split }
 
 // A slice is narrowed to one part if the rate there rose this many times more than in the rest of
 // it. A lower number would break a broad cause into many small findings.
@@ -28,16 +28,20 @@ pub type Search {
   pub readonly largest_shift: Shift? = none,
 
   // These have only the values whose overall counts are consistent.
-  attributes: List<Attribute> = [],
+  attributes: Attributes = Frozen.of([]),
+
+  // These give no leads, because they have too many values or their overall counts are
+  // inconsistent. A slice still has to be checked against them.
+  unsearched: Attributes,
 
   // The attributes that show a shift or a value that stands out, which are tried first.
-  promising: List<Attribute> = [],
+  promising: Attributes = Frozen.of([]),
 
   // For each attribute, the counts of the value whose rate rose least.
   calmest: Map<Text, Counts> = Map(),
 
-  // How all the traffic with each value did before the incident.
-  pasts: Map<Condition, Window> = Map(),
+  // True if a lead was left because its split by the searched attributes cost too much.
+  is_over_budget: Bool = false,
 }
   // Every query goes through this one meter.
   claim every method {
@@ -47,12 +51,17 @@ pub type Search {
   // The search adds one finding at a time, so it can stop when the list is full.
   claim every method except [run] { @ledger.findings.size <= old @ledger.findings.size + 1 }
 
+// These may have very many values, so they're shared and not copied for each lead.
+type Attributes = Frozen<List<Attribute>>
+
 type Lead { part: Part, promise: F64 }
 
 // What the parts of a slice say about it. `worse` has the errors that it was expected to have.
 type Verdict = worse(F64) | narrower(Part) | refused(Reason)
 
-pub fn Search.new(take meter: Meter, take ledger: Ledger) -> Search { Search { meter, ledger } }
+pub fn Search.new(take meter: Meter, take ledger: Ledger, take skipped: List<Attribute>) -> Search {
+  Search { meter, ledger, unsearched: Frozen.of(skipped) }
+}
 
 // If this has to stop, what it has found so far stands.
 pub fn Search.run(edit self, attributes: [Attribute], max_slices: Int) fails Stop {
@@ -60,7 +69,11 @@ pub fn Search.run(edit self, attributes: [Attribute], max_slices: Int) fails Sto
 
   var leads = Heap.of(@scan(attributes), is_more_promising), waiting = List<Lead>()
   while @ledger.findings.size < max_slices {
-    lead = leads.pop(is_more_promising) else return
+    lead = leads.pop(is_more_promising) else {
+      if @is_over_budget { fail :out_of_budget }
+      return
+    }
+
     filter = @ledger.uncredited(lead.part.filter.slice)
     if filter != lead.part.filter {
       // It may only have looked bad because it overlaps a slice that has since been credited.
@@ -86,6 +99,9 @@ fn Search.scan(edit self, attributes: [Attribute]) -> List<Lead> fails Stop {
   for attribute in attributes {
     found = @divide(everything, attribute)
     @learn_from(found)
+
+    // A single value that's dropped is still compared, as the traffic that's left over.
+    if found.inconsistent.size > 1 { @unsearched.edit_value(list => list.push(attribute)) }
     for part in found.parts {
       if @is_lead(part.counts) {
         leads.push(Lead { part, promise: promise(part.counts, found.whole) })
@@ -102,12 +118,11 @@ fn Search.scan(edit self, attributes: [Attribute]) -> List<Lead> fails Stop {
 fn Search.learn_from(edit self, found: Split) {
   values = found.parts.map(part => part.filter.slice.conditions[0].value)
   usable = Attribute { name: found.attribute, values }
-  @attributes.push(usable)
+  @attributes.edit_value(list => list.push(usable))
   if found.parts.any(part => stands_out(part.counts, found.whole.without(part.counts))) {
-    @promising.push(usable)
+    @promising.edit_value(list => list.push(usable))
   }
 
-  for part in found.parts { @pasts[part.filter.slice.conditions[0]] = part.counts.before }
   if found.parts.min_by(part => highest_rise(part.counts)) is some(part) {
     @calmest[found.attribute] = part.counts
   }
@@ -118,8 +133,7 @@ fn Search.learn_from(edit self, found: Split) {
     @largest_shift = Shift { attribute: found.attribute, errors }
 
     // This is the likeliest to clear a slice, which then costs no more queries.
-    @promising.retain(other => other.name != usable.name)
-    @promising.insert(0, usable)
+    @promising = Frozen.of([usable] + @promising.filter(other => other.name != usable.name))
   }
 }
 
@@ -160,7 +174,11 @@ fn Search.follow(edit self, lead: Part) -> Bool fails Stop {
   loop {
     verdict = @judge(suspect) catch stop {
       @set_aside(suspect, :unchecked)
-      fail stop
+      if stop is :source_failed { fail stop }
+
+      // Another lead may be cheaper to check.
+      @is_over_budget = true
+      return false
     }
 
     refusal = match verdict {
@@ -186,12 +204,29 @@ fn Search.judge(edit self, suspect: Part) -> Verdict fails Stop {
   if first is not :worse(_) { return first }
 
   second = @examine(suspect, @attributes)
-  if second is :worse(expected) { @cross_examine(suspect, expected) } else { second }
+  :worse(expected) = second else return second
+
+  third = @cross_examine(suspect, expected)
+  :worse(at_least) = third else return third
+
+  // These can clear a slice or lower its credit, but they don't narrow it.
+  last = @examine(suspect, @unsearched, may_narrow: false) catch :out_of_budget {
+    :refused(:unchecked)
+  }
+
+  if last is :worse(more) { :worse(max(at_least, more)) } else { last }
 }
 
 // A slice's rate also rises when a flaky part of it gets busier. So it's only called worse if it
 // still is when it's compared part by part, whichever attribute it's split by.
-fn Search.examine(edit self, suspect: Part, attributes: [Attribute]) -> Verdict fails Stop {
+fn Search.examine(
+  edit self,
+  suspect: Part,
+  attributes: Attributes,
+  may_narrow: Bool = true,
+) -> Verdict fails Stop {
+  require_budget(@meter, suspect.filter, attributes)
+
   var expected = 0.0, hot_spots = List<Part>()
   for attribute in attributes {
     if suspect.filter.slice.names(attribute.name) { continue }
@@ -202,7 +237,9 @@ fn Search.examine(edit self, suspect: Part, attributes: [Attribute]) -> Verdict 
     evidence = @weigh_inside(suspect, found.parts, [found.others])
     if not evidence.shows_worsening() { return :refused(:traffic_shift) }
     expected = max(expected, evidence.expected)
-    hot_spots.append(found.parts.filter(part => @is_hot_spot(part.counts, suspect.counts)))
+    if may_narrow {
+      hot_spots.append(found.parts.filter(part => @is_hot_spot(part.counts, suspect.counts)))
+    }
   }
 
   if hot_spots.max_by(part => promise(part.counts, suspect.counts)) is some(part) {
@@ -212,22 +249,32 @@ fn Search.examine(edit self, suspect: Part, attributes: [Attribute]) -> Verdict 
   :worse(expected)
 }
 
-fn Search.weigh_inside(self, suspect: Part, parts: [Part], others: [Counts]) -> Evidence {
-  var compared = parts.map(part => Counts { ..part.counts, before: @past_of(part, suspect) })
+fn Search.weigh_inside(edit self, suspect: Part, parts: [Part], others: [Counts]) -> Evidence
+    fails Stop {
+  var compared = List<Counts>()
+  for part in parts {
+    compared.push(Counts { ..part.counts, before: @past_of(part, suspect) })
+  }
+
   compared.extend(others)
   weigh(compared, suspect.counts)
 }
 
 // Traffic that's new to a slice may have been flaky somewhere else, as when a client fails over to
 // another region. So it's compared with the worst past that it could have come from.
-fn Search.past_of(self, part: Part, suspect: Part) -> Window {
-  if part.counts.before.requests > 0 { return part.counts.before }
+fn Search.past_of(edit self, part: Part, suspect: Part) -> Window fails Stop {
+  if part.counts.before.requests > 0 or part.counts.during.requests == 0 {
+    return part.counts.before
+  }
 
   var worst = suspect.counts.before
   for condition in part.filter.slice.conditions {
-    past = @pasts.get(condition) else panic("every value was scanned")
-    if not suspect.filter.slice.names(condition.attribute) and rate(past) > rate(worst) {
-      worst = past
+    if suspect.filter.slice.names(condition.attribute) { continue }
+
+    // This only costs a query if the attribute was skipped.
+    overall = @meter.count(Filter.everything().narrowed(condition.attribute, condition.value))
+    if overall.fits_in(@ledger.total) and rate(overall.before) > rate(worst) {
+      worst = overall.before
     }
   }
 

@@ -39,6 +39,29 @@ pub fn split(edit meter: Meter, whole: Part, attribute: Attribute) -> Split fail
   reconcile(attribute.name, whole.counts, answers)
 }
 
+// Fails unless the queries that are left cover a split by each attribute that `whole` doesn't name.
+// Half a check is no use, so its queries are better left for another.
+pub fn require_budget(meter: Meter, whole: Filter, attributes: [Attribute]) fails Stop {
+  parts = attributes.sum(each => if whole.slice.names(each.name) { 0 } else { each.values.size })
+  if parts <= meter.left() { return }
+
+  // A part is free if it's known or excluded. This saves looking up each of very many values.
+  most_free = meter.most_known_in(whole.slice) + whole.excluded.size
+  if parts - most_free > meter.left() { fail :out_of_budget }
+
+  var queries = 0
+  for attribute in attributes {
+    if whole.slice.names(attribute.name) { continue }
+
+    for value in attribute.values {
+      part = whole.narrowed(attribute.name, value)
+      if not part.is_empty() and not meter.knows(part) { queries += 1 }
+    }
+  }
+
+  if queries > meter.left() { fail :out_of_budget }
+}
+
 fn reconcile(attribute: Str, whole: Counts, answers: [Part]) -> Split {
   claim every part in result.parts { part.counts.fits_in(whole) }
 

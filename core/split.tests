@@ -18,6 +18,20 @@ test "traffic with a value that wasn't listed is left over" {
   expect found.inconsistent == [] and not found.contradicts_whole
 }
 
+test "a split only has to pay for the parts that aren't known or excluded" {
+  version = Attribute { name: "version", values: ["v1", "v2", "v3", "v4"] }
+  whole = Filter { slice: slice("region=eu"), excluded: [slice("version=v1")] }
+  (budget, is_enough) = each((2, false), (3, true))
+  var meter = Meter.new(0, budget)
+  Metrics.count.answer_next(steady(1, 10))
+  _ = meter.count(whole.narrowed("version", "v2"))
+  if is_enough {
+    expect require_budget(meter, whole, [version]) succeeds
+  } else {
+    expect require_budget(meter, whole, [version]) fails :out_of_budget
+  }
+}
+
 test "a part that's nonsense is set aside alone" {
   found = by_region(steady(30, 20), steady(20, 400))
   expect found.inconsistent.map(part => part.filter.slice) == [slice("region=eu")]

@@ -101,7 +101,7 @@ type Report struct {
 	Rest      Counts    // The traffic that's in no finding.
 
 	Unranked          []Unranked // Grouped by reason, with the most errors during the incident first.
-	SkippedAttributes []string   // These had too many values for the budget, and weren't looked at.
+	SkippedAttributes []string   // These had too many values for the budget, and weren't searched for leads.
 
 	Queries int64
 	Ending  Ending

@@ -21,7 +21,7 @@ import (
 var _ string
 
 // Explain looks for the slices that explain a rise in errors. List the most useful attributes
-// first, since the later ones are skipped if the budget is short.
+// first, since the later ones aren't searched for leads if the budget is short.
 //
 // It asks the source one question at a time, on the calling goroutine. If the source fails or ctx
 // ends after the first answer, it returns the report so far along with the error. Any number of

@@ -8,10 +8,7 @@ import (
 // Every one of 100,000 customers is a lead here, since each has some traffic in the bad region.
 func TestAnAttributeWithVeryManyValues(t *testing.T) {
 	const customers = 100_000
-	customer := Attribute{Name: "customer"}
-	for i := range customers {
-		customer.Values = append(customer.Values, strconv.Itoa(i))
-	}
+	customer := numbered("customer", customers)
 	region := Attribute{"region", []string{"eu", "us"}}
 
 	source := sourceFunc(func(filter Filter) (Counts, error) {
@@ -39,5 +36,34 @@ func TestAnAttributeWithVeryManyValues(t *testing.T) {
 	if len(report.Findings) != 1 || report.Findings[0].Filter.String() != "region=eu" ||
 		report.Explained != 500*customers || report.Remaining != 0 || report.Ending != NoMoreLeads {
 		t.Errorf("got %+v", report)
+	}
+}
+
+func numbered(name string, values int) Attribute {
+	attribute := Attribute{Name: name}
+	for i := range values {
+		attribute.Values = append(attribute.Values, strconv.Itoa(i))
+	}
+	return attribute
+}
+
+// Every other customer is a lead here, and none of them can be checked against the hosts.
+func TestVeryManyLeadsThatCannotBeChecked(t *testing.T) {
+	const customers = 100_000
+	source := sourceFunc(func(filter Filter) (Counts, error) {
+		if len(filter.Slice) == 0 {
+			return Counts{Window{10_000 * customers, 0}, Window{10_000 * customers, 250 * customers}}, nil
+		}
+		n, err := strconv.Atoi(filter.Slice[0].Value)
+		return Counts{Window{10_000, 0}, Window{10_000, int64(n % 2 * 500)}}, err
+	})
+
+	listed := []Attribute{numbered("customer", customers), numbered("host", 3*customers)}
+	report, err := Explain(t.Context(), source, listed, Options{Budget: 3*customers + 1})
+	if err != nil {
+		t.Fatal(err)
+	}
+	if len(report.Findings) != 0 || len(report.Unranked) != customers/2 || report.Queries != customers+1 {
+		t.Errorf("got %d findings, %d unranked and %d queries", len(report.Findings), len(report.Unranked), report.Queries)
 	}
 }
