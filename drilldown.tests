@@ -390,3 +390,69 @@ test "when a slice costs too much to check, the search goes on to the other lead
   expect report_by(traffic, "region customer", 30).reasons()
     == ["eu", "us", "ap", "af"].map(region => (slice("region={region}"), Reason.unchecked))
 }
+
+test "a tier isn't blamed for having a little more of a bad deploy" {
+  var traffic = Traffic { cells: [] }
+  traffic.add("tier=free version=v1", (4000, 4_000_000), (790, 790_000))
+  traffic.add("tier=free version=v2", (0, 0), (10_500, 210_000))
+  traffic.add("tier=paid version=v1", (4000, 4_000_000), (810, 810_000))
+  traffic.add("tier=paid version=v2", (0, 0), (9500, 190_000))
+  found = report_by(traffic, "tier version")
+  expect found.credits() == [] and found.remaining == 19_600
+  expect found.reasons() == [(slice("version=v2"), :too_small)]
+}
+
+// Each region has a million requests in both windows. 1,000 failed before, and this many fail now.
+fn regions(errors: [(Str, Int)]) -> Traffic {
+  var traffic = Traffic { cells: [] }
+  for (region, during) in errors {
+    traffic.add("region={region}", (1000, 1_000_000), (during, 1_000_000))
+  }
+
+  traffic
+}
+
+test "a region isn't blamed for rising a little more than the others" {
+  found = report_by(regions([("eu", 52_000), ("us", 50_000), ("ap", 50_000)]), "region")
+  expect found.credits() == [] and found.remaining == 149_000 and found.unranked == []
+}
+
+test "exactly twice the rise is enough" {
+  found = report_by(regions([("eu", 41_000), ("us", 21_000)]), "region")
+  expect found.credits() == [(slice("region=eu"), 40_000)] and found.remaining == 20_000
+}
+
+test "less than twice the rise isn't enough" {
+  (errors, remaining) = each((40_000, 59_000), (40_999, 59_999))
+  found = report_by(regions([("eu", errors), ("us", 21_000)]), "region")
+  expect found.credits() == [] and found.remaining == remaining
+}
+
+// Returns 16 combinations that each go from 100 errors in 100,000 requests to 5,100.
+fn outage() -> Traffic {
+  var traffic = Traffic { cells: [] }
+  for region in ["eu", "us", "ap", "sa"] {
+    for n in 1..=4 {
+      traffic.add("region={region} version=v{n}", (100, 100_000), (5100, 100_000))
+    }
+  }
+
+  traffic
+}
+
+test "a bad combination is found on top of a shared rise" {
+  var traffic = outage()
+  traffic.worsen("region=eu version=v1", 15_000)
+  found = report_by(traffic, "region version")
+  expect found.credits() == [(slice("region=eu version=v1"), 20_000)] and found.remaining == 75_000
+}
+
+test "a real cause is found beside a larger shift that all regions share" {
+  var traffic = Traffic { cells: [] }
+  traffic.add("region=eu client=web", (1000, 1_000_000), (11_000, 1_000_000))
+  traffic.add("region=eu client=bot", (3000, 10_000), (31_000, 100_000))
+  traffic.add("region=us client=web", (1000, 1_000_000), (1000, 1_000_000))
+  traffic.add("region=us client=bot", (3000, 10_000), (30_000, 100_000))
+  found = report_by(traffic, "region client")
+  expect found.credits() == [(slice("region=eu"), 11_000)] and found.remaining == 53_287
+}
