@@ -456,3 +456,87 @@ test "a real cause is found beside a larger shift that all regions share" {
   found = report_by(traffic, "region client")
   expect found.credits() == [(slice("region=eu"), 11_000)] and found.remaining == 53_287
 }
+
+// Adds this many errors to each 1,000 of a cell's requests during the incident.
+fn raise(edit cell: Cell, points: Int) {
+  cell.counts.during.errors += points * cell.counts.during.requests / 1000
+}
+
+type NearFifty = Int where 40 <= it <= 60
+
+test "however traffic moves, nothing is blamed if every rate rose by about the same" (
+  cells: [(Rate, Volume, Volume); 27],
+  rises: [NearFifty; 27],
+) {
+  var traffic = shuffled(cells)
+  for at, points in rises { raise(edit traffic.cells[at], points) }
+  expect report(traffic).credits() == []
+}
+
+// Returns the errors beyond each cell's own old rate, and the requests, in the cells that pass.
+fn true_rise(traffic: Traffic, filter: Filter) -> (Int, Int) {
+  cells = traffic.cells.filter(cell => cell.passes(filter)).map(cell => cell.counts)
+  usual = cells.sum(each => each.during.requests * each.before.errors / each.before.requests)
+  (cells.sum(each => each.during.errors) - usual, cells.sum(each => each.during.requests))
+}
+
+type Points = Int where 0 <= it <= 100
+
+test "a finding rose twice as much as the traffic outside it, or as another value" (
+  cells: [(Rate, Volume, Volume); 27],
+  everywhere: Points,
+  causes: [(u8, Points); 3],
+) {
+  var traffic = shuffled(cells)
+  for edit cell in traffic.cells {
+    raise(edit cell, everywhere)
+    for (choice, points) in causes {
+      if cell.is_in(slice(likely_causes[choice % likely_causes.size])) { raise(edit cell, points) }
+    }
+  }
+
+  // The ledger has the findings in the order that they were found.
+  total = traffic.true_counts(Filter.everything())
+  var search = Search.new(Meter.new(0, 1000), Ledger.new(total, 100), []), taken = List<Slice>()
+  with Metrics = traffic { search.run(attributes(), 5) }
+  for finding in search.ledger.findings {
+    own = finding.filter.slice
+    taken.push(own)
+    var others: List<Filter> = [Filter { slice: slice(""), excluded: taken }]
+    for attribute in attributes().filter(each => own.names(each.name)) {
+      values = attribute.values.map(value => slice("{attribute.name}={value}"))
+      others.append(values
+        .filter(each => each.is_apart_from(own))
+        .map(each => Filter { slice: each, excluded: [] }))
+    }
+
+    (errors, requests) = true_rise(traffic, finding.filter)
+    expect others
+      .map(other => true_rise(traffic, other))
+      .any(
+        ((other_errors, other_requests)) => other_requests > 0
+          and errors * other_requests >= 2 * other_errors * requests
+      )
+  }
+}
+
+test "of regions of any size, just those that rose twice as much as another are found" (
+  drawn: [(Volume, Volume, Volume); 4],
+) {
+  var traffic = Traffic { cells: [] }
+  for n, (before, during, points) in drawn {
+    (past, present) = (7 * (before + 1), 3 * (during + 1))
+    traffic.add(
+      "region=r{n}",
+      (100 * past, 30_000 * past),
+      ((100 + 300 * points) * present, 30_000 * present),
+    )
+  }
+
+  least = drawn.map(each => each.2).min() else panic("there are four")
+  found = report_by(traffic, "region")
+  for n, (_, _, points) in drawn {
+    is_found = found.findings.any(finding => finding.filter.slice == slice("region=r{n}"))
+    expect is_found == (points > 0 and points >= 2 * least)
+  }
+}

@@ -21,6 +21,7 @@ const (
 type cohort struct {
 	values                         [attributeCount]int
 	rate, addedRate, volume, surge float64
+	isNew                          bool
 	counts                         Counts
 }
 
@@ -82,6 +83,9 @@ func (w *world) draw(requests, rate float64) Window {
 func (w *world) explain(t *testing.T) *Report {
 	w.change(nil, func(c *cohort) {
 		c.counts = Counts{w.draw(4*c.volume, c.rate), w.draw(c.volume*c.surge, c.rate+c.addedRate)}
+		if c.isNew {
+			c.counts.Before = Window{}
+		}
 	})
 	report, err := Explain(t.Context(), w, w.attributes, Options{})
 	if err != nil {
@@ -143,6 +147,45 @@ func TestNoisyIncidents(t *testing.T) {
 				}
 				if !slices.Equal(got, want) {
 					t.Errorf("seed %d: found %q, want %q (%s, %d queries)", seed, got, want, report.Ending, report.Queries)
+				}
+			}
+		})
+	}
+}
+
+// deploy moves 15% to 25% of each cohort, depending on its "b", to a new value of "a". That fails
+// 5% more often.
+func (w *world) deploy() {
+	w.attributes[0].Values = append(w.attributes[0].Values, fmt.Sprint(valueCount))
+	var shares [valueCount]float64
+	for i := range shares {
+		shares[i] = 0.15 + 0.1*w.random.Float64()
+	}
+	for i, c := range w.cohorts {
+		c.values[0], c.isNew, c.addedRate, c.surge = valueCount, true, 0.05, shares[c.values[1]]
+		w.cohorts[i].surge -= c.surge
+		w.cohorts = append(w.cohorts, c)
+	}
+}
+
+// outage raises each cohort's rate by 4 to 6 points, depending on two of its attributes.
+func (w *world) outage() {
+	var added [valueCount][valueCount]float64
+	for i := range valueCount * valueCount {
+		added[i/valueCount][i%valueCount] = 0.04 + 0.02*w.random.Float64()
+	}
+	w.change(nil, func(c *cohort) { c.addedRate = added[c.values[0]][c.values[1]] })
+}
+
+func TestARiseThatAllTrafficSharesIsNotBlamed(t *testing.T) {
+	for name, incident := range map[string]func(*world){"deploy": (*world).deploy, "outage": (*world).outage} {
+		t.Run(name, func(t *testing.T) {
+			t.Parallel()
+			for seed := range uint64(40) {
+				w := newWorld(seed)
+				incident(w)
+				if report := w.explain(t); len(report.Findings) > 0 {
+					t.Errorf("seed %d: %v was blamed", seed, report.Findings[0].Filter)
 				}
 			}
 		})
