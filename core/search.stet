@@ -9,7 +9,7 @@ import ./evidence { Evidence, highest_rise, is_worse, promise, rate, rise, stand
 import ./filter { Filter, Slice }
 import ./ledger { Ledger, Reason }
 import ./meter { Meter, Metrics, Stop }
-import ./split { Attribute, Part, Split, require_budget, split }
+import ./split { Attribute, Cells, Part, Split, require_budget, split, split_into_cells }
 
 // A slice is narrowed to one part if the rate there rose this many times more than in the rest of
 // it. A lower number would break a broad cause into many small findings.
@@ -53,6 +53,9 @@ pub type Search {
 
 // These may have very many values, so they're shared and not copied for each lead.
 type Attributes = Frozen<List<Attribute>>
+
+// For each attribute, the errors that come from traffic moving between its values.
+type Shifts = Map<Text, F64>
 
 type Lead { part: Part, promise: F64 }
 
@@ -206,15 +209,16 @@ fn Search.judge(edit self, suspect: Part) -> Verdict fails Stop {
   second = @examine(suspect, @attributes)
   :worse(expected) = second else return second
 
-  third = @cross_examine(suspect, expected)
-  :worse(at_least) = third else return third
+  cells = split_into_cells(edit @meter, suspect, @most_shifted_first(@shifts_in(suspect)))
+  third = @cross_examine(suspect, cells)
+  :worse(by_cells) = third else return third
 
   // These can clear a slice or lower its credit, but they don't narrow it.
   last = @examine(suspect, @unsearched, may_narrow: false) catch :out_of_budget {
     :refused(:unchecked)
   }
 
-  if last is :worse(more) { :worse(max(at_least, more)) } else { last }
+  if last is :worse(more) { :worse(max(expected, max(by_cells, more))) } else { last }
 }
 
 // A slice's rate also rises when a flaky part of it gets busier. So it's only called worse if it
@@ -292,41 +296,32 @@ fn Search.is_hot_spot(self, part: Counts, whole: Counts) -> Bool {
     and rise(part) - background >= min_concentration * (rise(others) - background)
 }
 
-// Traffic can also move between combinations in a way that no one attribute shows. So this splits a
-// slice by several at once, and compares it cell by cell.
-fn Search.cross_examine(edit self, suspect: Part, expected: F64) -> Verdict fails Stop {
-  var cells: List<Part> = [suspect], others = List<Counts>(), room = @meter.left() / 10
-  for attribute in @most_shifted_first(suspect) {
-    invariant Metrics.count.calls.size + @meter.left() == old @meter.left()
+// Traffic can also move between combinations in a way that no one attribute shows. So this compares
+// a slice cell by cell.
+fn Search.cross_examine(edit self, suspect: Part, cells: Cells) -> Verdict fails Stop {
+  for part in cells.inconsistent { @set_aside(part, :inconsistent) }
+  if cells.contradicts_whole { return :refused(:inconsistent) }
 
-    queries = cells.size * attribute.values.size
-    if queries == 0 or queries > room { continue }
-
-    room -= queries
-    for cell in replace(edit cells, []) {
-      found = @divide(cell, attribute)
-      if found.contradicts_whole { return :refused(:inconsistent) }
-
-      cells.append(found.parts.filter(part => part.counts.during.requests > 0))
-      others.push(found.others)
-    }
-  }
-
-  evidence = @weigh_inside(suspect, cells, others)
-  if not evidence.shows_worsening() { return :refused(:traffic_shift) }
-  :worse(max(expected, evidence.expected))
+  evidence = @weigh_inside(suspect, cells.parts, cells.others)
+  if evidence.shows_worsening() { :worse(evidence.expected) } else { :refused(:traffic_shift) }
 }
 
-// Returns the attributes that a slice can be split by. It has been already, so this costs no
-// queries.
-fn Search.most_shifted_first(edit self, suspect: Part) -> List<Attribute> fails Stop {
-  var shifts = List<(F64, Attribute)>()
+// Splits some traffic by each searched attribute that it doesn't name. A suspect has been already,
+// so that costs no queries.
+fn Search.shifts_in(edit self, whole: Part) -> Shifts fails Stop {
+  require_budget(@meter, whole.filter, @attributes)
+
+  var shifts = Shifts()
   for attribute in @attributes {
-    if suspect.filter.slice.names(attribute.name) { continue }
-    shifts.push((split(edit @meter, suspect, attribute).shift().abs(), attribute))
+    if whole.filter.slice.names(attribute.name) { continue }
+    shifts[attribute.name] = split(edit @meter, whole, attribute).shift()
   }
 
-  shifts.sorted_by(((shift, _)) => -shift).map(((_, attribute)) => attribute)
+  shifts
+}
+
+fn Search.most_shifted_first(self, shifts: Shifts) -> List<Attribute> {
+  @attributes.filter(each => shifts.has(each.name)).sorted_by(each => -shifts[each.name].abs())
 }
 
 fn Search.credit(edit self, suspect: Part, expected: F64) -> Reason? {

@@ -98,3 +98,46 @@ pub fn Split.shift(self) -> F64 {
   apart = weigh(@parts.map(part => part.counts) + [@others], @whole)
   apart.expected - weigh([@whole], @whole).expected
 }
+
+// Some traffic that has been split by several attributes at once.
+pub data Cells {
+  attributes: List<Text> = [],
+  parts: List<Part>,
+  others: List<Counts> = [],
+  inconsistent: List<Part> = [],
+
+  // If this is true, the traffic is left whole.
+  contradicts_whole: Bool = false,
+}
+
+// Takes the attributes in order, and passes over those that would use up more than a tenth of the
+// queries that are left.
+pub fn split_into_cells(edit meter: Meter, whole: Part, attributes: [Attribute]) -> Cells
+    fails Stop {
+  claim Metrics.count.calls.size == meter.used - old meter.used
+  claim Metrics.count.calls.size <= old meter.left()
+  claim meter.budget == old meter.budget
+
+  var cells = Cells { parts: [whole] }, room = meter.left() / 10
+  for attribute in attributes {
+    invariant Metrics.count.calls.size + meter.left() == old meter.left()
+
+    queries = cells.parts.size * attribute.values.size
+    if queries == 0 or queries > room { continue }
+
+    room -= queries
+    cells.attributes.push(attribute.name)
+    for cell in replace(edit cells.parts, []) {
+      found = split(edit meter, cell, attribute)
+      cells.inconsistent.extend(found.inconsistent)
+      if found.contradicts_whole {
+        return Cells { parts: [whole], inconsistent: cells.inconsistent, contradicts_whole: true }
+      }
+
+      cells.parts.append(found.parts.filter(part => part.counts.during.requests > 0))
+      cells.others.push(found.others)
+    }
+  }
+
+  cells
+}
