@@ -1,7 +1,11 @@
 # Notes
 
 ## Open questions
-None.
+- **Which traffic is "another value"?** It's taken to be all the requests with that value. So
+  `region=eu version=v1` may be compared with all of `region=us`, including any that's in a finding.
+- **Is a shift along a skipped attribute "visible" in the other traffic?** It's taken to be, since it
+  could hide a shared rise. If it might matter and the budget can't cover it, the slice is listed as not
+  checked, even though its own check was covered.
 
 ## Rules that must always hold
 1. No error is credited to two slices.
@@ -11,6 +15,7 @@ None.
 5. The metrics service is never asked more often than the budget allows.
 6. A slice is never a finding until it's been checked against every listed attribute that it doesn't
    name, however many values that has.
+7. A rise that all traffic shares, near enough, is no slice's fault. README.md gives the limit.
 
 ## Other rules
 - The excess is the errors during the incident beyond what the overall rate before it would give for
@@ -20,7 +25,11 @@ None.
 - The minimum sample applies to both windows, so a slice with no past, such as a new version, isn't
   ranked. If it fails often, it's listed as unranked with its counts.
 - A rise has to be four standard deviations above chance to count.
-- A rise that all traffic shares evenly is no slice's fault, and is left in the remaining errors.
+- A slice that didn't rise twice as much as other traffic isn't listed as unranked for that. It's
+  narrowed to a part that did, if it has one.
+- The gap between the two rises has to be beyond chance too, so a few lucky requests don't count as
+  other traffic. Nor does traffic that's missing from either window.
+- A slice is compared with the ten values of an attribute that rose least, and no others.
 - Errors where two causes overlap go to the slice that was found first. The other's filter excludes it,
   even if that one ends up higher in the list.
 - A slice is narrowed to a part where the rate rose at least four times as much as in the rest of it.

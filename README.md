@@ -19,7 +19,7 @@ The command stands a CSV table in for the service, and prints errors/requests be
 
     About 1709 errors come from a shift in traffic by client.
     Not ranked: version=v3 (0/0 -> 120/400): too few requests.
-    Queries: 43 (no more leads).
+    Queries: 80 (no more leads).
 
 The *excess* is the errors beyond what the earlier rate would give for the same requests. **Read the
 unranked slices too:** a version that's new in the incident has no earlier rate, so it's listed there.
@@ -58,12 +58,19 @@ for _, slice := range report.Unranked {
 go/drilldown.go describes the rest of the report.
 
 ## Limits
+**A slice has to rise twice as much as some other traffic.** Its rise is its error rate during the
+incident less its rate before. That must be at least twice the rise of the traffic outside it that's in
+no earlier finding, or of another value of an attribute that it names. What a visible shift in traffic
+accounts for is left out of both. So a rise that all traffic shares, near enough, gives no finding, and
+its errors are among the remaining ones. So are those of a real cause that falls short.
+
 **An attribute with many values is costly.** Attributes are searched for leads in order, while their
 values fit in a third of the budget. The others are named in `SkippedAttributes`, but a slice is still
 checked against them before it's blamed. That costs a query for each value, for each slice, and one
 more for a value that's new to the slice. So with 400 customers, the default budget checks two slices
-at most. A slice that it can't cover is listed as unranked and not checked. You can then raise the
-budget, or leave the attribute out.
+at most. The traffic that a slice is compared with costs as much again, unless the slice's rise is
+twice that traffic's whole error rate. A slice that the budget can't cover is listed as unranked and
+not checked. You can then raise the budget, or leave the attribute out.
 
 **A shift in traffic along an attribute that isn't listed can't be seen,** and looks like a worse rate.
 
@@ -86,7 +93,10 @@ These hold for every report, whatever the service answers:
 - That the right slices are found at all. The search is greedy, so it can miss a cause or give a wider
   slice. It's tested on planted causes, including noisy traffic with 24 attributes.
 - That a slice isn't blamed when its rate rose only because a flaky part of it got busier. It's checked
-  against each attribute, and against as many combinations as a tenth of the remaining budget covers.
+  against each listed attribute, and against as many combinations of the searched ones as a tenth of the
+  remaining budget covers.
+- That a finding rose twice as much as some other traffic. It's tested on drawn traffic against rises
+  worked out from the cells, and on noisy bad deploys and outages.
 - That a finding's counts are the service's answer for its filter, and that a slice isn't ranked when
   the counts of its parts contradict it.
 - The estimate of the shift, the unranked list, and everything in go/.

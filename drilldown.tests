@@ -457,6 +457,54 @@ test "a real cause is found beside a larger shift that all regions share" {
   expect found.credits() == [(slice("region=eu"), 11_000)] and found.remaining == 53_287
 }
 
+test "a combination is found inside a slice that falls short" {
+  var traffic = outage()
+  traffic.worsen("region=eu", 3000)
+  traffic.worsen("version=v1", 3000)
+  traffic.worsen("region=eu version=v1", 2000)
+  expect report_by(traffic, "region version").credits() == [(slice("region=eu version=v1"), 13_000)]
+}
+
+test "a few lucky requests don't make a shared rise look like a slice's fault" {
+  var traffic = regions([("eu", 52_000), ("us", 50_000)])
+  traffic.add("region=ap", (0, 200), (1, 200))
+  expect report_by(traffic, "region").credits() == []
+}
+
+test "a real cause is found when a larger shift is only in the other traffic" {
+  var traffic = Traffic { cells: [] }
+  traffic.add("region=eu client=web", (1000, 1_000_000), (11_000, 1_000_000))
+  traffic.add("region=us client=web", (1000, 1_000_000), (1000, 1_000_000))
+  traffic.add("region=us client=bot", (3000, 10_000), (30_000, 100_000))
+  expect report_by(traffic, "region client").findings.map(each => (each.counts, each.excess))
+    == [(traffic.cells[0].counts, 10_000)]
+}
+
+test "a cause that a shift masks as a whole is still found in its healthy parts" {
+  var traffic = calm()
+  traffic.make_flaky("client=legacy")
+  traffic.make_busier("client=legacy region=us", 10)
+  traffic.make_busier("client=legacy region=ap", 10)
+  traffic.worsen("region=eu", 100)
+
+  // The legacy client's 300 are within chance, since it already had 6,000 errors there.
+  expect report(traffic).credits()
+    == [(slice("region=eu client=ios"), 300), (slice("region=eu client=web"), 300)]
+}
+
+test "a real cause is found beside a larger shift along a skipped attribute" {
+  var traffic = customers([("eu", 11), ("us", 1)])
+  traffic.add("region=eu customer=c0", (3000, 10_000), (31_000, 100_000))
+  traffic.add("region=us customer=c0", (3000, 10_000), (30_000, 100_000))
+  expect report_by(traffic, "region customer").credits() == [(slice("region=eu"), 4990)]
+}
+
+test "a flaky customer that went quiet doesn't hide that a rise is shared" {
+  var traffic = customers([("eu", 51), ("us", 51)])
+  traffic.add("region=us customer=c0", (30_000, 100_000), (0, 0))
+  expect report_by(traffic, "region customer", each(500, 1000, 2000)).credits() == []
+}
+
 // Adds this many errors to each 1,000 of a cell's requests during the incident.
 fn raise(edit cell: Cell, points: Int) {
   cell.counts.during.errors += points * cell.counts.during.requests / 1000

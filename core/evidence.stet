@@ -7,6 +7,9 @@ import ./counts { Counts, Window }
 // hundreds of comparisons.
 const min_deviations = 4.0
 
+// Exactly twice a rise is enough, so this allows for a float's relative error.
+const max_rounding = 1e-13
+
 // What some parts of the traffic show, when each is compared only with its own past. Traffic that
 // moves from one part to another therefore doesn't look like a worse rate.
 pub data Evidence {
@@ -57,6 +60,32 @@ pub fn stands_out(part: Counts, others: Counts) -> Bool {
   part.has_sample(1)
     and others.has_sample(1)
     and is_beyond_chance(rise(part) - rise(others), rise_variance(part) + rise_variance(others))
+}
+
+// A rise in the error rate. `shift` is the part of it that comes from traffic moving between
+// flakier and healthier parts, and may be negative. The counts have requests in both windows.
+pub data Rise { counts: Counts, shift: F64 }
+
+// Takes the errors that the traffic would have had if each part of it had kept its old rate.
+pub fn Rise.beyond(counts: Counts, expected: F64) -> Rise {
+  Rise { counts, shift: expected / F64(counts.during.requests) - rate(counts.before) }
+}
+
+// However the traffic moved, no more than all of its errors can be new.
+pub fn Rise.at_most(counts: Counts) -> Rise { Rise.beyond(counts, 0.0) }
+
+pub fn Rise.shifted_errors(self) -> F64 { @shift * F64(@counts.during.requests) }
+
+// Says whether this is at least twice the other rise, when the shifts are left out of both. The gap
+// also has to be beyond chance, or a few lucky requests would make any slice look guilty.
+pub fn Rise.is_twice(self, other: Rise) -> Bool {
+  (high, low) = (rise(@counts) - @shift, rise(other.counts) - other.shift)
+  slack = max_rounding * (rate(@counts.during) + rate(other.counts.during))
+
+  // Traffic with few errors has a low variance, so it's also judged as if it had shared the rise.
+  if_shared = (rate(other.counts.during) + high - low) / F64(other.counts.during.requests)
+  variance = max(rise_variance(@counts) + rise_variance(other.counts), if_shared)
+  high + slack >= 2.0 * low and is_beyond_chance(high - low, variance)
 }
 
 // Scores how well a part separates the rise from the rest of `whole`, as a regression tree would. A

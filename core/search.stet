@@ -2,10 +2,13 @@
 //
 // It first counts every value of every attribute. Those that got worse are its leads, which it
 // follows in order of their promise. It narrows a lead for as long as the rise is concentrated in
-// one part of it, and checks the slice that's left against every attribute before proposing it.
+// one part of it, and checks the slice that's left against every attribute, and against other
+// traffic, before proposing it.
+
+part contrast
 
 import ./counts { Counts, Window }
-import ./evidence { Evidence, highest_rise, is_worse, promise, rate, rise, stands_out, weigh }
+import ./evidence { Evidence, Rise, highest_rise, is_worse, promise, rate, rise, stands_out, weigh }
 import ./filter { Filter, Slice }
 import ./ledger { Ledger, Reason }
 import ./meter { Meter, Metrics, Stop }
@@ -14,6 +17,14 @@ import ./split { Attribute, Cells, Part, Split, require_budget, split, split_int
 // A slice is narrowed to one part if the rate there rose this many times more than in the rest of
 // it. A lower number would break a broad cause into many small findings.
 const min_concentration = 4.0
+
+// A slice is compared with at most this many values of an attribute, since each may take a split by
+// every other attribute.
+const max_calm_values = 10
+
+// A slice may only seem to fall short because of a shift that takes many queries to see. So when
+// the leads run out, this many of those slices get a second look, with whatever is left.
+const max_second_looks = 20
 
 // A slice that may matter, but wasn't ranked.
 pub data Unranked { filter: Filter, counts: Counts, reason: Reason }
@@ -37,8 +48,14 @@ pub type Search {
   // The attributes that show a shift or a value that stands out, which are tried first.
   promising: Attributes = Frozen.of([]),
 
-  // For each attribute, the counts of the value whose rate rose least.
-  calmest: Map<Text, Counts> = Map(),
+  // For each attribute, the values whose rates rose least, with the calmest first.
+  calmest: Map<Text, List<Part>> = Map(),
+
+  // The shifts in all traffic.
+  shifts: Shifts = Map(),
+
+  // The most that an unsearched attribute has been seen to add to a slice's rise.
+  unsearched_shift: F64 = 0.0,
 
   // True if a lead was left because its split by the searched attributes cost too much.
   is_over_budget: Bool = false,
@@ -59,8 +76,11 @@ type Shifts = Map<Text, F64>
 
 type Lead { part: Part, promise: F64 }
 
-// What the parts of a slice say about it. `worse` has the errors that it was expected to have.
-type Verdict = worse(F64) | narrower(Part) | refused(Reason)
+// What the parts of a slice say about it. `worse` has the errors that it was expected to have,
+// and `shared` means that it didn't rise twice as much as other traffic.
+type Verdict = worse(F64) | narrower(Part) | shared | refused(Reason)
+
+type Outcome = found | fell_short | set_aside
 
 pub fn Search.new(take meter: Meter, take ledger: Ledger, take skipped: List<Attribute>) -> Search {
   Search { meter, ledger, unsearched: Frozen.of(skipped) }
@@ -71,8 +91,18 @@ pub fn Search.run(edit self, attributes: [Attribute], max_slices: Int) fails Sto
   claim @ledger.findings.size <= max(max_slices, old @ledger.findings.size)
 
   var leads = Heap.of(@scan(attributes), is_more_promising), waiting = List<Lead>()
+  var fell_short = Heap<Lead>(), second_looks = 0
   while @ledger.findings.size < max_slices {
-    lead = leads.pop(is_more_promising) else {
+    is_second_look = leads.is_empty() and second_looks < max_second_looks
+    if is_second_look { second_looks += 1 }
+
+    next = if is_second_look {
+      fell_short.pop(is_more_promising)
+    } else {
+      leads.pop(is_more_promising)
+    }
+
+    lead = next else {
       if @is_over_budget { fail :out_of_budget }
       return
     }
@@ -83,12 +113,24 @@ pub fn Search.run(edit self, attributes: [Attribute], max_slices: Int) fails Sto
       if @recount(lead.part, filter) is some(rest) { leads.push(rest, is_more_promising) }
     } else if not lead.part.counts.fits_in(@ledger.rest) {
       @set_aside(lead.part, :inconsistent)
-    } else if not @is_distinct(lead.part) {
-      waiting.push(lead)
-    } else if @follow(lead.part) {
-      // The lead may hold a second cause, and others may stand out now that this one is gone.
-      waiting.push(lead)
-      while waiting.pop() is some(next) { leads.push(next, is_more_promising) }
+    } else if not is_second_look and not @is_distinct(lead.part) {
+      if @may_be_masked(lead.part) {
+        fell_short.push(lead, is_more_promising)
+      } else {
+        waiting.push(lead)
+      }
+    } else {
+      match @follow(lead.part, is_second_look) {
+        :found => {
+          // The lead may hold a second cause, and others may stand out now that this one is gone.
+          waiting.push(lead)
+          waiting.append(replace(edit fell_short, Heap()).into_list())
+          while waiting.pop() is some(again) { leads.push(again, is_more_promising) }
+        }
+        :fell_short if is_second_look => waiting.push(lead)
+        :fell_short => fell_short.push(lead, is_more_promising)
+        :set_aside => {}
+      }
     }
   }
 }
@@ -126,12 +168,12 @@ fn Search.learn_from(edit self, found: Split) {
     @promising.edit_value(list => list.push(usable))
   }
 
-  if found.parts.min_by(part => highest_rise(part.counts)) is some(part) {
-    @calmest[found.attribute] = part.counts
-  }
+  calmest = found.parts.sorted_by(part => highest_rise(part.counts))
+  @calmest[found.attribute] = copy calmest.first_items(max_calm_values)
+  @shifts[found.attribute] = found.shift()
 
   // The shift can't be more than a count, but near the largest one a float may round above it.
-  errors = found.shift().round().to_int_clamped()
+  errors = @shifts[found.attribute].round().to_int_clamped()
   if errors > (@largest_shift?.errors else 0) {
     @largest_shift = Shift { attribute: found.attribute, errors }
 
@@ -150,11 +192,17 @@ fn Search.is_small_but_failing(self, counts: Counts) -> Bool {
     and is_worse(Counts { before: @ledger.total.before, during: counts.during })
 }
 
-// A rise that all traffic shares is no slice's fault. A shift in traffic can inflate the rise in
-// the rest, so it's also enough to stand out from another value of the same attribute.
+// A lead is only worth following if it rose more than other traffic. A shift can inflate the rise
+// in the rest, so it's also enough to stand out from another value of the same attribute.
 fn Search.is_distinct(self, lead: Part) -> Bool {
   calmest = @calmest.get(lead.filter.slice.conditions[0].attribute) else panic("leads are scanned")
-  stands_out(lead.counts, @ledger.rest.without(lead.counts)) or stands_out(lead.counts, calmest)
+  stands_out(lead.counts, @ledger.rest.without(lead.counts))
+    or stands_out(lead.counts, calmest[0].counts)
+}
+
+// Says whether a lead may only fail to stand out because of a larger shift in other traffic.
+fn Search.may_be_masked(self, lead: Part) -> Bool {
+  @looks_twice(lead, Rise { counts: lead.counts, shift: 0.0 }, @likely_shift(lead, @shifts))
 }
 
 // Returns the part of a lead that passes a tighter filter, if that's still a lead.
@@ -171,17 +219,20 @@ fn Search.recount(edit self, lead: Part, filter: Filter) -> Lead? fails Stop {
   Lead { part: rest, promise: promise(rest.counts, @ledger.rest) }
 }
 
-// Returns true if the lead ends in a finding.
-fn Search.follow(edit self, lead: Part) -> Bool fails Stop {
+// A lead that's on its second look never looked guilty, so it isn't listed if that comes to
+// nothing.
+fn Search.follow(edit self, lead: Part, is_second_look: Bool) -> Outcome fails Stop {
   var suspect = lead
   loop {
-    verdict = @judge(suspect) catch stop {
+    verdict = @judge(suspect, is_second_look) catch stop {
+      if is_second_look and stop is :out_of_budget { return :fell_short }
+
       @set_aside(suspect, :unchecked)
       if stop is :source_failed { fail stop }
 
       // Another lead may be cheaper to check.
       @is_over_budget = true
-      return false
+      return :set_aside
     }
 
     refusal = match verdict {
@@ -189,36 +240,71 @@ fn Search.follow(edit self, lead: Part) -> Bool fails Stop {
         suspect = part
         continue
       }
+      :shared => return :fell_short
+      :refused(:traffic_shift) if is_second_look => return :fell_short
       :worse(expected) => @credit(suspect, expected)
       :refused(reason) => reason
     }
 
-    if refusal is some(reason) { @set_aside(suspect, reason) }
-    return refusal is none
+    reason = refusal else return :found
+    @set_aside(suspect, reason)
+    return :set_aside
   }
 }
 
 // The promising attributes are usually enough to narrow a slice or to clear it, so the others are
 // only paid for when it's about to be blamed.
-fn Search.judge(edit self, suspect: Part) -> Verdict fails Stop {
+fn Search.judge(edit self, suspect: Part, is_second_look: Bool) -> Verdict fails Stop {
   if @unranked.get(suspect.filter.slice) is some(earlier) { return :refused(earlier.reason) }
 
   first = @examine(suspect, @promising)
   if first is not :worse(_) { return first }
 
   second = @examine(suspect, @attributes)
-  :worse(expected) = second else return second
+  :worse(by_parts) = second else return second
 
-  cells = split_into_cells(edit @meter, suspect, @most_shifted_first(@shifts_in(suspect)))
+  shifts = @shifts_in(suspect)
+  cells = split_into_cells(edit @meter, suspect, @most_shifted_first(shifts))
   third = @cross_examine(suspect, cells)
   :worse(by_cells) = third else return third
 
-  // These can clear a slice or lower its credit, but they don't narrow it.
-  last = @examine(suspect, @unsearched, may_narrow: false) catch :out_of_budget {
-    :refused(:unchecked)
+  own = @rise_of(suspect, cells, shifts)
+  outside = @shifts_outside(shifts)
+  likely_shift = @likely_shift(suspect, outside)
+  looks_twice = @looks_twice(suspect, own, likely_shift)
+  if not looks_twice and not is_second_look { return @fall_short(suspect, own, likely_shift) }
+
+  last = @confirm(
+    suspect,
+    own,
+    outside,
+    if is_second_look { none } else { likely_shift },
+  ) catch :out_of_budget {
+    if looks_twice { :refused(:unchecked) } else { :shared }
   }
 
-  if last is :worse(more) { :worse(max(expected, max(by_cells, more))) } else { last }
+  match last {
+    :worse(by_unsearched) => :worse(max(by_parts, max(by_cells, by_unsearched)))
+    :shared => @fall_short(suspect, own, likely_shift)
+    :narrower(_) | :refused(_) => last
+  }
+}
+
+// The last checks can be the most costly. An attribute that wasn't searched can clear a slice or
+// lower its credit, but doesn't narrow it.
+fn Search.confirm(
+  edit self,
+  suspect: Part,
+  searched: Rise,
+  outside: Shifts,
+  likely_shift: F64?,
+) -> Verdict fails Stop {
+  verdict = @examine(suspect, @unsearched, may_narrow: false)
+  if verdict is not :worse(_) { return verdict }
+
+  own = @refine(searched, suspect, @unsearched)
+  @unsearched_shift = max(@unsearched_shift, own.shift - searched.shift)
+  if @is_twice_another(suspect, own, outside, likely_shift) { verdict } else { :shared }
 }
 
 // A slice's rate also rises when a flaky part of it gets busier. So it's only called worse if it

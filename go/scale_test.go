@@ -67,3 +67,26 @@ func TestVeryManyLeadsThatCannotBeChecked(t *testing.T) {
 		t.Errorf("got %d findings, %d unranked and %d queries", len(report.Findings), len(report.Unranked), report.Queries)
 	}
 }
+
+// A tenth of the customers rose clearly more than the others here, but not twice as much.
+func TestVeryManyLeadsThatFallShort(t *testing.T) {
+	const customers = 100_000
+	source := sourceFunc(func(filter Filter) (Counts, error) {
+		if len(filter.Slice) == 0 {
+			return Counts{Window{100_000 * customers, 0}, Window{100_000 * customers, 4200 * customers}}, nil
+		}
+		n, err := strconv.Atoi(filter.Slice[0].Value)
+		if n%10 == 0 {
+			return Counts{Window{100_000, 0}, Window{100_000, 6000}}, err
+		}
+		return Counts{Window{100_000, 0}, Window{100_000, 4000}}, err
+	})
+
+	report, err := Explain(t.Context(), source, []Attribute{numbered("customer", customers)}, Options{Budget: 1_000_000})
+	if err != nil {
+		t.Fatal(err)
+	}
+	if len(report.Findings) != 0 || len(report.Unranked) != 0 || report.Ending != NoMoreLeads {
+		t.Errorf("got %d findings and %d unranked (%s)", len(report.Findings), len(report.Unranked), report.Ending)
+	}
+}

@@ -28,7 +28,7 @@ func TestTheSampleIncident(t *testing.T) {
 
 About 1709 errors come from a shift in traffic by client.
 Not ranked: version=v3 (0/0 -> 120/400): too few requests.
-Queries: 43 (no more leads).
+Queries: 80 (no more leads).
 `
 	if output.String() != want {
 		t.Errorf("got\n%s\nwant\n%s", &output, want)

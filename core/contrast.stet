@@ -1,0 +1,115 @@
+// Decides whether a slice rose twice as much as some other traffic. If it didn't, its rise is one
+// that all traffic shares, near enough, and isn't its fault.
+
+part of search
+
+// Returns the traffic that a slice may be compared with. The first is all that's outside it and in
+// no finding, and the others are values of the attributes that it names.
+fn Search.other_traffic(self, suspect: Part) -> List<Part> {
+  var outside = @ledger.uncredited(Slice.everything())
+  outside.excluded.push(suspect.filter.slice)
+
+  var others: List<Part> = [Part { filter: outside, counts: @ledger.rest.without(suspect.counts) }]
+  for condition in suspect.filter.slice.conditions {
+    values = @calmest.get(condition.attribute) else panic("a suspect only names what was scanned")
+    others.append(values.filter(value => value.filter.slice.is_apart_from(suspect.filter.slice)))
+  }
+
+  others.filter(other => other.counts.has_sample(1))
+}
+
+// Guesses the shifts outside a slice from those inside it, which costs no queries.
+fn Search.shifts_outside(self, inside: Shifts) -> Shifts {
+  Map.of_pairs(@shifts.map((name, overall) => (name, overall - (inside.get(name) else 0.0))))
+}
+
+// Returns how much of the rise in other traffic may well turn out to be a shift.
+fn Search.likely_shift(self, suspect: Part, outside: Shifts) -> F64 {
+  requests = @ledger.rest.without(suspect.counts).during.requests
+  if requests == 0 { return @unsearched_shift }
+
+  outside.values().sum(errors => max(errors, 0.0)) / F64(requests) + @unsearched_shift
+}
+
+// Says whether it's worth paying to compare a slice.
+fn Search.looks_twice(self, suspect: Part, own: Rise, likely_shift: F64) -> Bool {
+  @other_traffic(suspect)
+    .any(other => own.is_twice(Rise { counts: other.counts, shift: likely_shift }))
+}
+
+// A shift can hide the rise in other traffic as well as inflate it, so that's measured before it
+// counts. Without a `likely_shift`, even the traffic that looks hopeless is measured.
+fn Search.is_twice_another(
+  edit self,
+  suspect: Part,
+  own: Rise,
+  outside: Shifts,
+  likely_shift: F64?,
+) -> Bool fails Stop {
+  var others = @other_traffic(suspect)
+  if others.any(other => own.is_twice(Rise.at_most(other.counts))) { return true }
+
+  // The outside is otherwise the cheapest, but now the budget may only cover one of them.
+  if not @unsearched.is_empty() { others.sort_by(other => rise(other.counts)) }
+
+  for other in others {
+    if likely_shift is some(shift) and not own.is_twice(Rise { counts: other.counts, shift }) {
+      continue
+    }
+
+    require_budget(@meter, other.filter, @unsearched)
+    shifts = if other.filter.slice == Slice.everything() { outside } else { @shifts_in(other) }
+    cells = split_into_cells(edit @meter, other, @most_shifted_first(shifts))
+    searched = @rise_of(other, cells, shifts)
+    if own.is_twice(@refine(searched, other, @unsearched)) { return true }
+  }
+
+  false
+}
+
+// Leaves out the shift that the cells show, or a larger one along an attribute that they lack.
+fn Search.rise_of(edit self, whole: Part, cells: Cells, shifts: Shifts) -> Rise fails Stop {
+  by_cells = Rise.beyond(whole.counts, @weigh_inside(whole, cells.parts, cells.others).expected)
+
+  // A shift that's smaller than the chance in the errors isn't worth a split.
+  least = max(by_cells.shifted_errors().abs(), F64(whole.counts.during.errors).sqrt())
+  larger = @most_shifted_first(shifts)
+    .filter(each => not cells.attributes.has(each.name) and shifts[each.name].abs() > least)
+  @refine(by_cells, whole, Frozen.of(copy larger.first_items(1)))
+}
+
+// Returns `known`, unless one of the attributes shows a larger shift.
+fn Search.refine(edit self, known: Rise, whole: Part, attributes: Attributes) -> Rise fails Stop {
+  require_budget(@meter, whole.filter, attributes)
+
+  var best = known
+  for attribute in attributes {
+    if whole.filter.slice.names(attribute.name) { continue }
+
+    found = split(edit @meter, whole, attribute)
+    next = Rise.beyond(whole.counts, @weigh_inside(whole, found.parts, [found.others]).expected)
+    if next.shift.abs() > best.shift.abs() { best = next }
+  }
+
+  best
+}
+
+// A slice that falls short may still hold a combination that doesn't. It has been split already, so
+// looking costs no queries.
+fn Search.fall_short(edit self, suspect: Part, own: Rise, likely_shift: F64) -> Verdict fails Stop {
+  var parts = List<Part>()
+  for attribute in @attributes {
+    if suspect.filter.slice.names(attribute.name) { continue }
+
+    for part in split(edit @meter, suspect, attribute).parts {
+      if @is_lead(part.counts)
+          and stands_out(part.counts, suspect.counts.without(part.counts))
+          and @looks_twice(part, Rise { ..own, counts: part.counts }, likely_shift) {
+        parts.push(part)
+      }
+    }
+  }
+
+  best = parts.max_by(part => promise(part.counts, suspect.counts)) else return :shared
+  :narrower(best)
+}
