@@ -93,6 +93,8 @@ pub fn Search.run(edit self, attributes: [Attribute], max_slices: Int) fails Sto
   var leads = Heap.of(@scan(attributes), is_more_promising), waiting = List<Lead>()
   var fell_short = Heap<Lead>(), second_looks = 0
   while @ledger.findings.size < max_slices {
+    invariant Metrics.count.calls.size + @meter.left() == old @meter.left()
+
     is_second_look = leads.is_empty() and second_looks < max_second_looks
     if is_second_look { second_looks += 1 }
 
