@@ -29,7 +29,9 @@
   narrowed to a part that did, if it has one.
 - The gap between the two rises has to be beyond chance too, so a few lucky requests don't count as
   other traffic. Nor does traffic that's missing from either window.
-- A slice is compared with the ten values of an attribute that rose least, and no others.
+- A slice is compared with the ten values of an attribute that rose least, and no others. Once 50 slices
+  have fallen short in spite of a possible shift, the less promising ones are mostly passed over,
+  unless their rise is twice the other traffic's whole error rate.
 - Errors where two causes overlap go to the slice that was found first. The other's filter excludes it,
   even if that one ends up higher in the list.
 - A slice is narrowed to a part where the rate rose at least four times as much as in the rest of it.

@@ -48,6 +48,7 @@ fn Search.is_twice_another(
 ) -> Bool fails Stop {
   var others = @other_traffic(suspect)
   if others.any(other => own.is_twice(Rise.at_most(other.counts))) { return true }
+  if likely_shift is not none and @false_alarms >= max_false_alarms { return false }
 
   // The outside is otherwise the cheapest, but now the budget may only cover one of them.
   if not @unsearched.is_empty() { others.sort_by(other => rise(other.counts)) }
@@ -64,6 +65,7 @@ fn Search.is_twice_another(
     if own.is_twice(@refine(searched, other, @unsearched)) { return true }
   }
 
+  @false_alarms += 1
   false
 }
 

@@ -26,6 +26,10 @@ const max_calm_values = 10
 // the leads run out, this many of those slices get a second look, with whatever is left.
 const max_second_looks = 20
 
+// Measuring other traffic may go through every value of an attribute. Known answers are free, so
+// the budget doesn't stop very many leads from each doing that in vain, and this does.
+const max_false_alarms = 50
+
 // A slice that may matter, but wasn't ranked.
 pub data Unranked { filter: Filter, counts: Counts, reason: Reason }
 
@@ -56,6 +60,9 @@ pub type Search {
 
   // The most that an unsearched attribute has been seen to add to a slice's rise.
   unsearched_shift: F64 = 0.0,
+
+  // How many slices looked twice as bad as other traffic, until that was measured.
+  false_alarms: Int = 0,
 
   // True if a lead was left because its split by the searched attributes cost too much.
   is_over_budget: Bool = false,

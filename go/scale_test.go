@@ -2,6 +2,7 @@ package drilldown
 
 import (
 	"strconv"
+	"strings"
 	"testing"
 )
 
@@ -88,5 +89,64 @@ func TestVeryManyLeadsThatFallShort(t *testing.T) {
 	}
 	if len(report.Findings) != 0 || len(report.Unranked) != 0 || report.Ending != NoMoreLeads {
 		t.Errorf("got %d findings and %d unranked (%s)", len(report.Findings), len(report.Unranked), report.Ending)
+	}
+}
+
+// The same shift shows by customer and by region here, so each customer that rose a little more than
+// the others looks guilty until the rest of the traffic has been measured.
+func TestVeryManyLeadsBesideALargeShift(t *testing.T) {
+	const customers = 100_000
+	add := func(sum *Counts, part Counts, sign int64) {
+		sum.Before.Requests += sign * part.Before.Requests
+		sum.Before.Errors += sign * part.Before.Errors
+		sum.During.Requests += sign * part.During.Requests
+		sum.During.Errors += sign * part.During.Errors
+	}
+	cell := func(customer string) (map[string]string, Counts) {
+		request := map[string]string{"customer": customer, "region": "us"}
+		switch {
+		case customer == "1":
+			request["region"] = "eu"
+			return request, Counts{Window{100e6, 30e6}, Window{600e6, 204e6}}
+		case strings.HasSuffix(customer, "0"):
+			return request, Counts{Window{100_000, 0}, Window{100_000, 6000}}
+		}
+		return request, Counts{Window{100_000, 0}, Window{100_000, 4000}}
+	}
+
+	listed := []Attribute{numbered("customer", customers), {"region", []string{"eu", "us"}}}
+	totals := map[string]*Counts{"eu": {}, "us": {}}
+	for _, customer := range listed[0].Values {
+		request, counts := cell(customer)
+		add(totals[request["region"]], counts, 1)
+	}
+
+	// A slice's conditions are sorted, so a customer comes first.
+	source := sourceFunc(func(filter Filter) (sum Counts, _ error) {
+		if len(filter.Slice) > 0 && filter.Slice[0].Attribute == "customer" {
+			if request, counts := cell(filter.Slice[0].Value); filter.Passes(request) {
+				sum = counts
+			}
+			return sum, nil
+		}
+		for region, counts := range totals {
+			if filter.Passes(map[string]string{"region": region}) {
+				add(&sum, *counts, 1)
+			}
+		}
+		for _, excluded := range filter.Excluded {
+			if request, counts := cell(excluded[0].Value); excluded[0].Attribute == "customer" && filter.Slice.Has(request) {
+				add(&sum, counts, -1)
+			}
+		}
+		return sum, nil
+	})
+
+	report, err := Explain(t.Context(), source, listed, Options{Budget: 1_000_000})
+	if err != nil {
+		t.Fatal(err)
+	}
+	if len(report.Findings) != 0 || report.Ending != NoMoreLeads {
+		t.Errorf("got %d findings (%s)", len(report.Findings), report.Ending)
 	}
 }
