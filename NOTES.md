@@ -39,6 +39,11 @@
 - Counts are inconsistent if one is negative, if there are more errors than requests, or if a part has
   more errors or successes than its whole. If an attribute's values add up to more than the whole, none
   of them is ranked, and nor is the whole. They may add up to less.
+- A finding is compared with every answer about wider or narrower traffic, even one that comes later. It
+  isn't ranked if it doesn't fit in a wider answer, as it can't in an impossible one, or if a narrower
+  answer that's possible doesn't fit in it, or if it and its siblings add up to more than their whole.
+- When a finding is withdrawn, the later ones are looked for again. If the search stops first, they're
+  listed as not checked. It stops after 20 such rounds, and the ending is then "out of budget".
 - Traffic that's new to a slice is compared with the worse of the slice's past and its own past
   elsewhere. So a region that gets a failing new version may be ranked, though the version isn't.
 - A slice that's too small is only listed as unranked if it has a single condition, and fails clearly

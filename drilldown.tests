@@ -332,12 +332,12 @@ test "whatever the budget, nothing is blamed if no customer's rate changed" (
   for budget in 1..50 { expect report_by(traffic, names, budget).credits() == [] }
 }
 
-// Answers from `traffic`, and remembers the slices that it was asked about.
-type Witness { traffic: Traffic, asked: Set<Slice> = Set() }
+// Answers from `traffic`, and remembers what it was asked.
+type Witness { traffic: Traffic, asked: List<Filter> = [] }
 
 Witness is Metrics {
   fn count(edit self, _source: Source, filter: Filter) -> Counts? {
-    @asked.add(filter.slice)
+    @asked.push(filter)
     @traffic.answer(filter)
   }
 }
@@ -365,7 +365,7 @@ test "a finding has been split by each listed value of each attribute that it do
     for attribute in listed.filter(each => not finding.filter.slice.names(each.name)) {
       for value in attribute.values {
         part = finding.filter.narrowed(attribute.name, value)
-        expect part.is_empty() or witness.asked.has(part.slice)
+        expect part.is_empty() or witness.asked.has(part)
       }
     }
   }
@@ -587,4 +587,132 @@ test "of regions of any size, just those that rose twice as much as another are 
     is_found = found.findings.any(finding => finding.filter.slice == slice("region=r{n}"))
     expect is_found == (points > 0 and points >= 2 * least)
   }
+}
+
+// The service wrongly says that us has no errors outside v3.
+fn hidden_errors() -> Traffic {
+  var traffic = Traffic { cells: [] }
+  traffic.add("region=eu version=v1", (200, 100_000), (12, 1000))
+  traffic.add("region=eu version=v2", (1, 1000), (11, 1000))
+  traffic.add("region=eu version=v3", (5, 5000), (1555, 5000))
+  traffic.add("region=us version=v2", (5, 1000), (6100, 20_000))
+  wider = Filter { slice: slice("region=us"), excluded: [slice("version=v3")] }
+  traffic.slips[wider] = counts((5, 1000), (0, 20_000))
+  traffic
+}
+
+test "a slice isn't ranked with more errors than a wider one" {
+  found = report_by(hidden_errors(), "region version")
+  expect found.credits() == [(slice("version=v3"), 1550)]
+  expect found.reasons()
+    == [(slice("region=us version=v2"), :inconsistent), (slice("region=us"), :inconsistent)]
+}
+
+// Returns the questions that a search asks, and its report.
+fn witnessed(traffic: Traffic, budget: Budget) -> (List<Filter>, Report) {
+  var witness = Witness { traffic }
+  found = with Metrics = edit witness { explain(0, attributes(), Options { budget }) }
+  (witness.asked, found)
+}
+
+type Slip = no_errors | no_successes | tripled | failure
+
+// Returns traffic with some causes, and a service that's wrong about a few of the things that a
+// search asks it.
+fn slipping(causes: [(u8, Extra)], slips: [(u8, Slip)], budget: Budget) -> Traffic {
+  var traffic = calm()
+  traffic.worsen("region=us version=v3", 900)
+  for (choice, extra) in causes {
+    traffic.worsen(likely_causes[choice % likely_causes.size], extra)
+  }
+
+  for (choice, slip) in slips {
+    (asked, _) = witnessed(traffic, budget)
+    filter = asked[1 + (37 * Int(choice)) % (asked.size - 1)]
+    var answer = traffic.true_counts(filter)
+    match slip {
+      :no_errors => answer.during.errors = 0
+      :no_successes => answer.during.requests = answer.during.errors
+      :tripled => answer.during.errors *= 3
+      :failure => {}
+    }
+
+    traffic.slips[filter] = if slip == :failure { none } else { answer }
+  }
+
+  traffic
+}
+
+// Says whether each request that passes one filter passes the other. Some have unlisted values.
+fn is_inside(inner: Filter, outer: Filter) -> Bool {
+  var requests: List<Slice> = [inner.slice]
+  for attribute in attributes().filter(each => not inner.slice.names(each.name)) {
+    values = attribute.values + ["unlisted"]
+    requests = requests.flat_map(each => values.map(value => each.narrowed(attribute.name, value)))
+  }
+
+  requests
+    .map(labels => Cell { labels, counts: counts((0, 0), (0, 0)) })
+    .all(cell => not cell.passes(inner) or cell.passes(outer))
+}
+
+test "whichever answers are wrong, none about wider or narrower traffic contradicts a finding" (
+  causes: [(u8, Extra); 3],
+  slips: [(u8, Slip); 2],
+  spare: SmallBudget,
+) {
+  traffic = slipping(causes, slips, 27 + spare)
+  (asked, found) = witnessed(traffic, 27 + spare)
+  for finding in found.findings {
+    expect finding.counts == traffic.answer(finding.filter)
+    expect not found.unranked.any(each => each.filter.slice == finding.filter.slice)
+    for filter in asked {
+      answer = traffic.answer(filter) else continue
+      expect finding.counts.fits_in(answer) or not is_inside(finding.filter, filter)
+      expect answer.fits_in(finding.counts) or not is_inside(filter, finding.filter)
+    }
+  }
+
+  // Nothing is asked twice, or after a failure.
+  expect Set.of(asked).size == asked.size
+  expect asked[..asked.size - 1].all(filter => traffic.answer(filter) is not none)
+}
+
+// The cause in ap is found last, after one that a wider answer contradicts.
+fn hidden_errors_and_a_real_cause() -> Traffic {
+  var traffic = calm()
+  traffic.worsen("version=v3", 5000)
+  traffic.worsen("region=us version=v2", 3000)
+  traffic.worsen("region=ap version=v1", 1500)
+  wider = Filter { slice: slice("region=us"), excluded: [slice("version=v3")] }
+  traffic.slips[wider] = counts((60, 60_000), (0, 60_000))
+  traffic
+}
+
+test "a cause that was found after a withdrawn finding is found again, or listed" {
+  traffic = hidden_errors_and_a_real_cause()
+  ap = slice("region=ap version=v1")
+  found = report(traffic)
+  expect found.credits() == [(slice("version=v3"), 45_000), (ap, 4500)]
+
+  // Here the service fails once both have been found, so there's no second round.
+  (asked, _) = witnessed(traffic, default_budget)
+  var failing = copy traffic
+  failing.slips[asked.first_where(each => each.excluded.has(ap)) else panic("it's found")] = none
+  expect report(failing).credits() == [(slice("version=v3"), 45_000)]
+  expect report(failing).reasons().has((ap, :unchecked))
+}
+
+test "a slice isn't ranked if it and its siblings add up to more than their whole" {
+  var traffic = calm()
+  traffic.worsen("region=eu version=v2", 3000)
+  traffic.worsen("region=us version=v2", 2000)
+  traffic.worsen("region=eu", 200)
+
+  // This has room for either cause, but not for both, which are reached through their regions.
+  traffic.slips[Filter { slice: slice("version=v2"), excluded: [] }] =
+    counts((90, 90_000), (9690, 84_000))
+  found = report(traffic)
+  expect not found.credits().any(((own, _)) => own.names("region") and own.names("version"))
+  expect found.reasons().has((slice("region=eu version=v2"), :inconsistent))
 }

@@ -45,6 +45,14 @@ pub fn Counts.without(self, part: Counts) -> Counts {
   Counts { before: @before.without(part.before), during: @during.without(part.during) }
 }
 
+fn Window.plus(self, other: Window) -> Window {
+  Window { requests: @requests + other.requests, errors: @errors + other.errors }
+}
+
+pub fn Counts.plus(self, other: Counts) -> Counts {
+  Counts { before: @before.plus(other.before), during: @during.plus(other.during) }
+}
+
 pub fn Counts.has_sample(self, min_sample: Int) -> Bool {
   @before.requests >= min_sample and @during.requests >= min_sample
 }

@@ -58,3 +58,24 @@ pub fn Filter.is_empty(self) -> Bool {
 
   @excluded.any(other => other.conditions.all(condition => @slice.conditions.has(condition)))
 }
+
+// Says whether every request that passes this filter also passes the wider one.
+pub fn Filter.lies_in(self, wider: Filter) -> Bool {
+  claim if result {
+    every request: Map<Text, Text> { not passes(request, self) or passes(request, wider) }
+  }
+
+  wider.slice.conditions.all(condition => @slice.conditions.has(condition))
+    and wider.excluded.all(other => @leaves_out(other))
+}
+
+fn Filter.leaves_out(self, other: Slice) -> Bool {
+  claim if result {
+    every request: Map<Text, Text> { not (passes(request, self) and is_in(request, other)) }
+  }
+
+  @slice.is_apart_from(other)
+    or @excluded.any(
+      own => own.conditions.all(each => other.conditions.has(each) or @slice.conditions.has(each))
+    )
+}

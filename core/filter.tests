@@ -16,3 +16,43 @@ test "narrowing drops the exclusions that are apart, and may leave nothing" {
   expect filter.narrowed("region", "eu").is_empty()
   expect not filter.narrowed("client", "ios").is_empty()
 }
+
+// Returns every slice that has one of the values, or none, for each of two attributes.
+fn small_slices(values: Str) -> List<Slice> {
+  var slices: List<Slice> = [Slice.everything()]
+  for name in ["region", "version"] {
+    slices.append(slices.flat_map(each => values.words().map(value => each.narrowed(name, value))))
+  }
+
+  slices
+}
+
+fn has(outer: Slice, request: Slice) -> Bool {
+  outer.conditions.all(condition => request.conditions.has(condition))
+}
+
+fn admits(filter: Filter, request: Slice) -> Bool {
+  has(filter.slice, request) and not filter.excluded.any(other => has(other, request))
+}
+
+test "a filter lies in another exactly when all of its requests pass that one" {
+  slices = small_slices("a b")
+  var filters = List<Filter>()
+  for own in slices {
+    filters.push(Filter { slice: own, excluded: [] })
+    for at, first in slices {
+      for second in slices[at..] {
+        filters.push(Filter { slice: own, excluded: [first, second] })
+      }
+    }
+  }
+
+  // A request may have a value that no filter names.
+  requests = small_slices("a b c")
+  for inner in filters.filter(each => not each.is_empty()) {
+    inside = requests.filter(request => admits(inner, request))
+    for outer in filters {
+      expect inner.lies_in(outer) == inside.all(request => admits(outer, request))
+    }
+  }
+}

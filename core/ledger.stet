@@ -105,3 +105,15 @@ pub fn Ledger.credit(edit self, slice: Slice, counts: Counts, expected: Int) -> 
   @findings.push(finding)
   none
 }
+
+// Takes back the latest finding. An earlier one can't go first, since the later ones' filters may
+// leave it out.
+pub fn Ledger.withdraw(edit self) -> Finding {
+  require @findings.size > 0
+  claim @total == old @total and @min_sample == old @min_sample
+  claim @findings + [result] == old @findings
+
+  finding = @findings.remove(@findings.size - 1)
+  @rest = @rest.plus(finding.counts)
+  finding
+}

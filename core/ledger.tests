@@ -46,3 +46,12 @@ test "errors that are already credited can't be claimed again" {
   expect book.credit(slice("region=eu"), counts((10, 1000), (500, 1000)), 0) is none
   expect book.credit(slice("version=v2"), counts((10, 1000), (500, 1000)), 0) == :inconsistent
 }
+
+test "a finding that's withdrawn gives its traffic back" {
+  var book = ledger()
+  expect book.credit(slice("region=eu"), counts((10, 1000), (500, 2000)), 0) is none
+  earlier = book
+  expect book.credit(slice("version=v2"), counts((10, 1000), (300, 1000)), 0) is none
+  expect book.withdraw().filter.slice == slice("version=v2")
+  expect book == earlier
+}

@@ -18,7 +18,7 @@ pub type Stop = out_of_budget | source_failed
 
 pub type Meter {
   source: Source,
-  answers: Map<Filter, Counts>,
+  pub readonly answers: Map<Filter, Counts>,
 
   // How many of the answers are about each condition.
   mentions: Map<Condition, Int>,
@@ -35,6 +35,15 @@ pub fn Meter.new(source: Source, budget: Budget) -> Meter {
 pub fn Meter.left(self) -> Int { @budget - @used }
 
 pub fn Meter.knows(self, filter: Filter) -> Bool { @answers.has(filter) }
+
+// Says whether these counts for a filter don't fit in the answer about some wider traffic, or have
+// no room for a part that makes sense by itself.
+pub fn Meter.contradicts(self, filter: Filter, counts: Counts) -> Bool {
+  @answers.any(
+    (other, answer) => (not counts.fits_in(answer) and filter.lies_in(other))
+      or (answer.is_valid() and not answer.fits_in(counts) and other.lies_in(filter))
+  )
+}
 
 // Returns an upper bound on the number of answers that are about parts of a slice.
 pub fn Meter.most_known_in(self, slice: Slice) -> Int {

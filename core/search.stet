@@ -3,16 +3,18 @@
 // It first counts every value of every attribute. Those that got worse are its leads, which it
 // follows in order of their promise. It narrows a lead for as long as the rise is concentrated in
 // one part of it, and checks the slice that's left against every attribute, and against other
-// traffic, before proposing it.
+// traffic, before proposing it. When the leads run out, it reviews its findings.
 
-part contrast
+part contrast, review
 
 import ./counts { Counts, Window }
 import ./evidence { Evidence, Rise, highest_rise, is_worse, promise, rate, rise, stands_out, weigh }
 import ./filter { Filter, Slice }
-import ./ledger { Ledger, Reason }
+import ./ledger { Finding, Ledger, Reason }
 import ./meter { Meter, Metrics, Stop }
-import ./split { Attribute, Cells, Part, Split, require_budget, split, split_into_cells }
+import ./split {
+  Attribute, Cells, Part, Split, is_overcounted, require_budget, split, split_into_cells,
+}
 
 // A slice is narrowed to one part if the rate there rose this many times more than in the rest of
 // it. A lower number would break a broad cause into many small findings.
@@ -29,6 +31,10 @@ const max_second_looks = 20
 // Measuring other traffic may go through every value of an attribute. Known answers are free, so
 // the budget doesn't stop very many leads from each doing that in vain, and this does.
 const max_false_alarms = 50
+
+// The leads are followed again after a finding is withdrawn. Known answers are free, so this limits
+// the work.
+const max_rounds = 20
 
 // A slice that may matter, but wasn't ranked.
 pub data Unranked { filter: Filter, counts: Counts, reason: Reason }
@@ -66,6 +72,9 @@ pub type Search {
 
   // True if a lead was left because its split by the searched attributes cost too much.
   is_over_budget: Bool = false,
+
+  // The findings that were taken back in a review, which are leads again.
+  withdrawn: List<Lead> = [],
 }
   // Every query goes through this one meter.
   claim every method {
@@ -73,7 +82,9 @@ pub type Search {
   }
   claim every method { Metrics.count.calls.size <= old @meter.left() }
   // The search adds one finding at a time, so it can stop when the list is full.
-  claim every method except [run] { @ledger.findings.size <= old @ledger.findings.size + 1 }
+  claim every method except [run, follow_all] {
+    @ledger.findings.size <= old @ledger.findings.size + 1
+  }
 
 // These may have very many values, so they're shared and not copied for each lead.
 type Attributes = Frozen<List<Attribute>>
@@ -93,11 +104,29 @@ pub fn Search.new(take meter: Meter, take ledger: Ledger, take skipped: List<Att
   Search { meter, ledger, unsearched: Frozen.of(skipped) }
 }
 
-// If this has to stop, what it has found so far stands.
+// If this has to stop, what it has found so far is still reviewed, and stands.
 pub fn Search.run(edit self, attributes: [Attribute], max_slices: Int) fails Stop {
   claim @ledger.findings.size <= max(max_slices, old @ledger.findings.size)
 
-  var leads = Heap.of(@scan(attributes), is_more_promising), waiting = List<Lead>()
+  leads = @scan(attributes)
+  var stop: Stop? = none
+  for _ in 0..max_rounds {
+    stop = none
+    @follow_all(leads, max_slices) catch why { stop = why }
+
+    if @review() or stop == :source_failed { break }
+    stop = :out_of_budget
+  }
+
+  why = stop else return
+  @list_withdrawn()
+  fail why
+}
+
+fn Search.follow_all(edit self, scanned: [Lead], max_slices: Int) fails Stop {
+  claim @ledger.findings.size <= max(max_slices, old @ledger.findings.size)
+
+  var leads = Heap.of(scanned + @withdrawn, is_more_promising), waiting = List<Lead>()
   var fell_short = Heap<Lead>(), second_looks = 0
   while @ledger.findings.size < max_slices {
     invariant Metrics.count.calls.size + @meter.left() == old @meter.left()
@@ -214,12 +243,14 @@ fn Search.may_be_masked(self, lead: Part) -> Bool {
   @looks_twice(lead, Rise { counts: lead.counts, shift: 0.0 }, @likely_shift(lead, @shifts))
 }
 
-// Returns the part of a lead that passes a tighter filter, if that's still a lead.
+// Returns the part of a lead that passes a newer filter, if that's still a lead. The filter is
+// tighter, unless a finding has been withdrawn.
 fn Search.recount(edit self, lead: Part, filter: Filter) -> Lead? fails Stop {
   if filter.is_empty() { return none }
 
   rest = Part { filter, counts: @meter.count(filter) }
-  if not rest.counts.fits_in(lead.counts) or not rest.counts.fits_in(@ledger.rest) {
+  exceeds_lead = not rest.counts.fits_in(lead.counts) and filter.lies_in(lead.filter)
+  if exceeds_lead or not rest.counts.fits_in(@ledger.rest) {
     @set_aside(rest, :inconsistent)
     return none
   }

@@ -2,7 +2,7 @@
 
 import ./counts { Counts }
 import ./evidence { weigh }
-import ./filter { Filter }
+import ./filter { Filter, Slice }
 import ./meter { Meter, Metrics, Stop }
 
 // A way to slice the traffic. The values needn't cover all of it.
@@ -37,6 +37,27 @@ pub fn split(edit meter: Meter, whole: Part, attribute: Attribute) -> Split fail
   }
 
   reconcile(attribute.name, whole.counts, answers)
+}
+
+// Says whether `part` is one value of an attribute in some traffic whose values, as far as they've
+// been asked about, add up to more than the whole.
+pub fn is_overcounted(meter: Meter, part: Filter, attribute: Attribute) -> Bool {
+  own = part.slice.conditions.first_where(each => each.attribute == attribute.name)
+    else return false
+  wider = Slice { conditions: part.slice.conditions.filter(each => each != own) }
+  for whole, counts in meter.answers {
+    if whole.slice != wider or not part.lies_in(whole) { continue }
+
+    known = attribute.values
+      .map(value => whole.narrowed(attribute.name, value))
+      .filter_map(filter => meter.answers.get(filter).map(each => Part { filter, counts: each }))
+    if reconcile(attribute.name, counts, known).inconsistent
+        .any(each => part.lies_in(each.filter)) {
+      return true
+    }
+  }
+
+  false
 }
 
 // Fails unless the queries that are left cover a split by each attribute that `whole` doesn't name.

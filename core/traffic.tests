@@ -14,6 +14,9 @@ pub data Traffic {
 
   // Wrong answers, for any filter on these slices.
   lies: Map<Slice, Counts?> = Map(),
+
+  // Wrong answers for just these filters.
+  slips: Map<Filter, Counts?> = Map(),
 }
 
 pub Traffic is Metrics {
@@ -21,6 +24,7 @@ pub Traffic is Metrics {
 }
 
 pub fn Traffic.answer(self, filter: Filter) -> Counts? {
+  if @slips.get(filter) is some(slip) { return slip }
   if @lies.get(filter.slice) is some(lie) { lie } else { @true_counts(filter) }
 }
 
