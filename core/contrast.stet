@@ -37,18 +37,23 @@ fn Search.looks_twice(self, suspect: Part, own: Rise, likely_shift: F64) -> Bool
     .any(other => own.is_twice(Rise { counts: other.counts, shift: likely_shift }))
 }
 
+// Returns some other traffic that the slice rose twice as much as.
+//
 // A shift can hide the rise in other traffic as well as inflate it, so that's measured before it
 // counts. Without a `likely_shift`, even the traffic that looks hopeless is measured.
-fn Search.is_twice_another(
+fn Search.find_contrast(
   edit self,
   suspect: Part,
   own: Rise,
   outside: Shifts,
   likely_shift: F64?,
-) -> Bool fails Stop {
+) -> Contrast? fails Stop {
   var others = @other_traffic(suspect)
-  if others.any(other => own.is_twice(Rise.at_most(other.counts))) { return true }
-  if likely_shift is not none and @false_alarms >= max_false_alarms { return false }
+  if others.first_where(other => own.is_twice(Rise.at_most(other.counts))) is some(calm) {
+    return Contrast { own, other: Rise.at_most(calm.counts), other_filter: calm.filter }
+  }
+
+  if likely_shift is not none and @false_alarms >= max_false_alarms { return none }
 
   // The outside is otherwise the cheapest, but now the budget may only cover one of them.
   if not @unsearched.is_empty() { others.sort_by(other => rise(other.counts)) }
@@ -62,11 +67,14 @@ fn Search.is_twice_another(
     shifts = if other.filter.slice == Slice.everything() { outside } else { @shifts_in(other) }
     cells = split_into_cells(edit @meter, other, @most_shifted_first(shifts))
     searched = @rise_of(other, cells, shifts)
-    if own.is_twice(@refine(searched, other, @unsearched)) { return true }
+    measured = @refine(searched, other, @unsearched)
+    if own.is_twice(measured) {
+      return Contrast { own, other: measured, other_filter: other.filter }
+    }
   }
 
   @false_alarms += 1
-  false
+  none
 }
 
 // Leaves out the shift that the cells show, or a larger one along an attribute that they lack.

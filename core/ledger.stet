@@ -2,6 +2,7 @@
 // and this module decides, so its rules hold however the search is changed.
 
 import ./counts { Counts }
+import ./evidence { Rise }
 import ./filter { Filter, Slice, is_in, passes }
 
 pub type MinSample = Int where it >= 1
@@ -15,6 +16,9 @@ pub data Finding {
   // How many of its errors during the incident are put down to its worse rate.
   excess: Int,
 }
+
+// A slice's rise, and the other traffic that it rose twice as much as.
+pub data Contrast { own: Rise, other: Rise, other_filter: Filter }
 
 // Why a slice wasn't ranked, in the order that they're reported.
 pub type Reason =
@@ -57,17 +61,21 @@ pub type Ledger {
   pub readonly min_sample: MinSample,
   pub readonly findings: List<Finding>,
 
+  // There's one of these for each finding.
+  pub readonly contrasts: List<Contrast>,
+
   // The traffic that's in no finding.
   pub readonly rest: Counts,
 }
   claim @rest.is_valid() and add_up(@findings, @rest, @total)
   claim every finding in @findings { is_fair(finding, @min_sample) }
   claim never_overlap(@findings)
+  claim @contrasts.size == @findings.size
 
 pub fn Ledger.new(total: Counts, min_sample: MinSample) -> Ledger {
   require total.is_valid()
 
-  Ledger { total, min_sample, findings: [], rest: total }
+  Ledger { total, min_sample, findings: [], contrasts: [], rest: total }
 }
 
 // Returns a filter for the requests in `slice` that aren't yet in a finding.
@@ -90,7 +98,13 @@ pub fn Ledger.uncredited(self, slice: Slice) -> Filter {
 // Credits a slice with its errors beyond those expected, or says why it can't be. `counts` are for
 // `uncredited(slice)`. The search passes the errors that it expects, given how traffic moved inside
 // the slice, which can lower the credit but never raise it.
-pub fn Ledger.credit(edit self, slice: Slice, counts: Counts, expected: Int) -> Reason? {
+pub fn Ledger.credit(
+  edit self,
+  slice: Slice,
+  counts: Counts,
+  expected: Int,
+  contrast: Contrast,
+) -> Reason? {
   claim @total == old @total and @min_sample == old @min_sample
   claim @findings.size == old @findings.size + if result is none { 1 } else { 0 }
 
@@ -103,6 +117,7 @@ pub fn Ledger.credit(edit self, slice: Slice, counts: Counts, expected: Int) -> 
   finding = Finding { filter: @uncredited(slice), counts, excess }
   @rest = @rest.without(counts)
   @findings.push(finding)
+  @contrasts.push(contrast)
   none
 }
 
@@ -114,6 +129,7 @@ pub fn Ledger.withdraw(edit self) -> Finding {
   claim @findings + [result] == old @findings
 
   finding = @findings.remove(@findings.size - 1)
+  @contrasts.truncate(@findings.size)
   @rest = @rest.plus(finding.counts)
   finding
 }

@@ -2,9 +2,20 @@ import ./helpers { counts, slice }
 
 fn ledger() -> Ledger { Ledger.new(counts((100, 10_000), (900, 10_000)), 100) }
 
+// Offers a slice as if the rest of the traffic hadn't risen at all.
+fn Ledger.offer(edit self, own: Slice, found: Counts, expected: Int) -> Reason? {
+  contrast = Contrast {
+    own: Rise { counts: found, shift: 0.0 },
+    other: Rise { counts: counts((10, 1000), (10, 1000)), shift: 0.0 },
+    other_filter: Filter { slice: slice("region=ap"), excluded: [] },
+  }
+
+  @credit(own, found, expected, contrast)
+}
+
 test "a slice is credited with the errors beyond its old rate" {
   var book = ledger()
-  expect book.credit(slice("region=eu"), counts((10, 1000), (500, 2000)), 0) is none
+  expect book.offer(slice("region=eu"), counts((10, 1000), (500, 2000)), 0) is none
   expect book.findings.map(each => each.excess) == [480]
   expect book.rest == counts((90, 9000), (400, 8000))
 }
@@ -12,13 +23,13 @@ test "a slice is credited with the errors beyond its old rate" {
 test "the search can lower a credit, but not raise it" {
   (expected, excess) = each((300, 200), (20, 480), (19, 480), (Int.min_value(), 480))
   var book = ledger()
-  expect book.credit(slice("region=eu"), counts((10, 1000), (500, 2000)), expected) is none
+  expect book.offer(slice("region=eu"), counts((10, 1000), (500, 2000)), expected) is none
   expect book.findings[0].excess == excess
 }
 
 test "a later slice leaves out the earlier ones that it may overlap" {
   var book = ledger()
-  expect book.credit(slice("region=eu"), counts((10, 1000), (500, 2000)), 0) is none
+  expect book.offer(slice("region=eu"), counts((10, 1000), (500, 2000)), 0) is none
   expect book.uncredited(slice("version=v2")).excluded == [slice("region=eu")]
   expect book.uncredited(slice("region=us")).excluded == []
 }
@@ -32,26 +43,26 @@ test "a refused slice changes nothing" {
     (counts((0, 1000), (901, 1000)), Reason.inconsistent),
   )
   var book = ledger()
-  expect book.credit(slice("region=eu"), offered, 0) == reason
+  expect book.offer(slice("region=eu"), offered, 0) == reason
   expect book.findings == [] and book.rest == book.total
 }
 
 test "a slice of exactly the minimum sample is ranked" {
   var book = ledger()
-  expect book.credit(slice("region=eu"), counts((0, 100), (50, 100)), 0) is none
+  expect book.offer(slice("region=eu"), counts((0, 100), (50, 100)), 0) is none
 }
 
 test "errors that are already credited can't be claimed again" {
   var book = ledger()
-  expect book.credit(slice("region=eu"), counts((10, 1000), (500, 1000)), 0) is none
-  expect book.credit(slice("version=v2"), counts((10, 1000), (500, 1000)), 0) == :inconsistent
+  expect book.offer(slice("region=eu"), counts((10, 1000), (500, 1000)), 0) is none
+  expect book.offer(slice("version=v2"), counts((10, 1000), (500, 1000)), 0) == :inconsistent
 }
 
 test "a finding that's withdrawn gives its traffic back" {
   var book = ledger()
-  expect book.credit(slice("region=eu"), counts((10, 1000), (500, 2000)), 0) is none
+  expect book.offer(slice("region=eu"), counts((10, 1000), (500, 2000)), 0) is none
   earlier = book
-  expect book.credit(slice("version=v2"), counts((10, 1000), (300, 1000)), 0) is none
+  expect book.offer(slice("version=v2"), counts((10, 1000), (300, 1000)), 0) is none
   expect book.withdraw().filter.slice == slice("version=v2")
   expect book == earlier
 }

@@ -10,7 +10,7 @@ part contrast, review
 import ./counts { Counts, Window }
 import ./evidence { Evidence, Rise, highest_rise, is_worse, promise, rate, rise, stands_out, weigh }
 import ./filter { Filter, Slice }
-import ./ledger { Finding, Ledger, Reason }
+import ./ledger { Contrast, Finding, Ledger, Reason }
 import ./meter { Meter, Metrics, Stop }
 import ./split {
   Attribute, Cells, Part, Split, is_overcounted, require_budget, split, split_into_cells,
@@ -94,9 +94,12 @@ type Shifts = Map<Text, F64>
 
 type Lead { part: Part, promise: F64 }
 
-// What the parts of a slice say about it. `worse` has the errors that it was expected to have,
-// and `shared` means that it didn't rise twice as much as other traffic.
-type Verdict = worse(F64) | narrower(Part) | shared | refused(Reason)
+// What a slice's checks come to. `guilty` has the errors that it was expected to have, and `shared`
+// means that it didn't rise twice as much as other traffic.
+type Verdict = guilty(F64, Contrast) | narrower(Part) | shared | refused(Reason)
+
+// What one check says. If the slice still looks `worse`, it goes on to the next.
+type Check = worse(F64) | decided(Verdict)
 
 type Outcome = found | fell_short | set_aside
 
@@ -282,7 +285,7 @@ fn Search.follow(edit self, lead: Part, is_second_look: Bool) -> Outcome fails S
       }
       :shared => return :fell_short
       :refused(:traffic_shift) if is_second_look => return :fell_short
-      :worse(expected) => @credit(suspect, expected)
+      :guilty(expected, contrast) => @credit(suspect, expected, contrast)
       :refused(reason) => reason
     }
 
@@ -297,16 +300,19 @@ fn Search.follow(edit self, lead: Part, is_second_look: Bool) -> Outcome fails S
 fn Search.judge(edit self, suspect: Part, is_second_look: Bool) -> Verdict fails Stop {
   if @unranked.get(suspect.filter.slice) is some(earlier) { return :refused(earlier.reason) }
 
-  first = @examine(suspect, @promising)
-  if first is not :worse(_) { return first }
+  if @examine(suspect, @promising) is :decided(verdict) { return verdict }
 
-  second = @examine(suspect, @attributes)
-  :worse(by_parts) = second else return second
+  by_parts = match @examine(suspect, @attributes) {
+    :worse(expected) => expected
+    :decided(verdict) => return verdict
+  }
 
   shifts = @shifts_in(suspect)
   cells = split_into_cells(edit @meter, suspect, @most_shifted_first(shifts))
-  third = @cross_examine(suspect, cells)
-  :worse(by_cells) = third else return third
+  by_cells = match @cross_examine(suspect, cells) {
+    :worse(expected) => expected
+    :decided(verdict) => return verdict
+  }
 
   own = @rise_of(suspect, cells, shifts)
   outside = @shifts_outside(shifts)
@@ -324,7 +330,7 @@ fn Search.judge(edit self, suspect: Part, is_second_look: Bool) -> Verdict fails
   }
 
   match last {
-    :worse(by_unsearched) => :worse(max(by_parts, max(by_cells, by_unsearched)))
+    :guilty(expected, contrast) => :guilty(max(by_parts, max(by_cells, expected)), contrast)
     :shared => @fall_short(suspect, own, likely_shift)
     :narrower(_) | :refused(_) => last
   }
@@ -339,12 +345,15 @@ fn Search.confirm(
   outside: Shifts,
   likely_shift: F64?,
 ) -> Verdict fails Stop {
-  verdict = @examine(suspect, @unsearched, may_narrow: false)
-  if verdict is not :worse(_) { return verdict }
+  by_unsearched = match @examine(suspect, @unsearched, may_narrow: false) {
+    :worse(expected) => expected
+    :decided(verdict) => return verdict
+  }
 
   own = @refine(searched, suspect, @unsearched)
   @unsearched_shift = max(@unsearched_shift, own.shift - searched.shift)
-  if @is_twice_another(suspect, own, outside, likely_shift) { verdict } else { :shared }
+  contrast = @find_contrast(suspect, own, outside, likely_shift) else return :shared
+  :guilty(by_unsearched, contrast)
 }
 
 // A slice's rate also rises when a flaky part of it gets busier. So it's only called worse if it
@@ -354,7 +363,7 @@ fn Search.examine(
   suspect: Part,
   attributes: Attributes,
   may_narrow: Bool = true,
-) -> Verdict fails Stop {
+) -> Check fails Stop {
   require_budget(@meter, suspect.filter, attributes)
 
   var expected = 0.0, hot_spots = List<Part>()
@@ -362,10 +371,10 @@ fn Search.examine(
     if suspect.filter.slice.names(attribute.name) { continue }
 
     found = @divide(suspect, attribute)
-    if found.contradicts_whole { return :refused(:inconsistent) }
+    if found.contradicts_whole { return :decided(:refused(:inconsistent)) }
 
     evidence = @weigh_inside(suspect, found.parts, [found.others])
-    if not evidence.shows_worsening() { return :refused(:traffic_shift) }
+    if not evidence.shows_worsening() { return :decided(:refused(:traffic_shift)) }
     expected = max(expected, evidence.expected)
     if may_narrow {
       hot_spots.append(found.parts.filter(part => @is_hot_spot(part.counts, suspect.counts)))
@@ -373,7 +382,7 @@ fn Search.examine(
   }
 
   if hot_spots.max_by(part => promise(part.counts, suspect.counts)) is some(part) {
-    return :narrower(part)
+    return :decided(:narrower(part))
   }
 
   :worse(expected)
@@ -424,12 +433,13 @@ fn Search.is_hot_spot(self, part: Counts, whole: Counts) -> Bool {
 
 // Traffic can also move between combinations in a way that no one attribute shows. So this compares
 // a slice cell by cell.
-fn Search.cross_examine(edit self, suspect: Part, cells: Cells) -> Verdict fails Stop {
+fn Search.cross_examine(edit self, suspect: Part, cells: Cells) -> Check fails Stop {
   for part in cells.inconsistent { @set_aside(part, :inconsistent) }
-  if cells.contradicts_whole { return :refused(:inconsistent) }
+  if cells.contradicts_whole { return :decided(:refused(:inconsistent)) }
 
   evidence = @weigh_inside(suspect, cells.parts, cells.others)
-  if evidence.shows_worsening() { :worse(evidence.expected) } else { :refused(:traffic_shift) }
+  if not evidence.shows_worsening() { return :decided(:refused(:traffic_shift)) }
+  :worse(evidence.expected)
 }
 
 // Splits some traffic by each searched attribute that it doesn't name. A suspect has been already,
@@ -450,11 +460,11 @@ fn Search.most_shifted_first(self, shifts: Shifts) -> List<Attribute> {
   @attributes.filter(each => shifts.has(each.name)).sorted_by(each => -shifts[each.name].abs())
 }
 
-fn Search.credit(edit self, suspect: Part, expected: F64) -> Reason? {
+fn Search.credit(edit self, suspect: Part, expected: F64, contrast: Contrast) -> Reason? {
   if expected >= F64(suspect.counts.during.errors) { return :traffic_shift }
 
   errors = expected.round().to_int() else panic("it's less than a count")
-  @ledger.credit(suspect.filter.slice, suspect.counts, errors)
+  @ledger.credit(suspect.filter.slice, suspect.counts, errors, contrast)
 }
 
 fn Search.divide(edit self, whole: Part, attribute: Attribute) -> Split fails Stop {
