@@ -44,6 +44,12 @@
   answer that's possible doesn't fit in it, or if it and its siblings add up to more than their whole.
 - When a finding is withdrawn, the later ones are looked for again. If the search stops first, they're
   listed as not checked. It stops after 20 such rounds, and the ending is then "out of budget".
+- When the leads run out, each finding is compared with its past in every combination of the other
+  attributes, searched or skipped, if there are no more of those than queries left. The other findings
+  share what's left of the first half of the budget. The traffic that they were compared with comes
+  last, unless a finding's rise is twice its whole error rate. None of this follows a failed query.
+- That closer look withdraws a finding that no longer looks worse or twice as bad, or whose credit is
+  too high by more than the square root of its errors. The slice is then judged again.
 - Traffic that's new to a slice is compared with the worse of the slice's past and its own past
   elsewhere. So a region that gets a failing new version may be ranked, though the version isn't.
 - A slice that's too small is only listed as unranked if it has a single condition, and fails clearly

@@ -93,8 +93,7 @@ These hold for every report, whatever the service answers:
 - That the right slices are found at all. The search is greedy, so it can miss a cause or give a wider
   slice. It's tested on planted causes, including noisy traffic with 24 attributes.
 - That a slice isn't blamed when its rate rose only because a flaky part of it got busier. It's checked
-  against each listed attribute, and against as many combinations of the searched ones as a tenth of the
-  remaining budget covers.
+  against each listed attribute, and against as many of their combinations as the budget covers.
 - That a finding rose twice as much as some other traffic. It's tested on drawn traffic against rises
   worked out from the cells, and on noisy bad deploys and outages.
 - That a finding's counts are the service's answer for its filter, and that a slice isn't ranked when

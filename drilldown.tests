@@ -1,3 +1,4 @@
+import arrays
 import ./core/filter { Slice }
 import ./core/helpers { counts, slice }
 import ./core/ledger { Reason }
@@ -715,4 +716,103 @@ test "a slice isn't ranked if it and its siblings add up to more than their whol
   found = report(traffic)
   expect not found.credits().any(((own, _)) => own.names("region") and own.names("version"))
   expect found.reasons().has((slice("region=eu version=v2"), :inconsistent))
+}
+
+// No combination's rate changes here, but in eu each client and each version looks worse.
+fn hidden_shift() -> Traffic {
+  var traffic = Traffic { cells: [] }
+  traffic.add("region=us client=web version=v2", (2, 1000), (2, 1000))
+  traffic.add("region=eu client=bot version=v1", (1, 1000), (1, 1000))
+  traffic.add("region=eu client=bot version=v2", (100, 1000), (10_000, 100_000))
+  traffic.add("region=eu client=web version=v1", (100, 1000), (500, 5000))
+  traffic.add("region=eu client=web version=v2", (100, 100_000), (1, 1000))
+  traffic
+}
+
+test "a shift between combinations isn't blamed while the budget could show it" {
+  for budget in 1..=100 {
+    found = report_by(hidden_shift(), "region client version", budget)
+
+    // It takes four queries to count eu's combinations.
+    expect found.credits() == [] or (budget < 20 and budget - found.queries < 4)
+    if budget >= 20 {
+      expect found.reasons().has((slice("region=eu"), :traffic_shift))
+    }
+  }
+}
+
+// Returns eu's cells as in `hidden_shift`, beside a large, calm us.
+fn hidden_shift_beside_us() -> Traffic {
+  var traffic = hidden_shift()
+  traffic.cells.remove(0)
+  for cell in ["bot version=v1", "bot version=v2", "web version=v1", "web version=v2"] {
+    traffic.add("region=us client={cell}", (100, 100_000), (100, 100_000))
+  }
+
+  traffic
+}
+
+fn raise_all(edit traffic: Traffic, text: Str, points: Int) {
+  for edit cell in traffic.cells {
+    if cell.is_in(slice(text)) { raise(edit cell, points) }
+  }
+}
+
+test "a slice that got worse isn't also credited with a shift between its combinations" {
+  var traffic = hidden_shift_beside_us()
+  raise_all(edit traffic, "region=eu", 50)
+  found = report_by(traffic, "region client version", each(45, 60, 1000))
+  expect found.credits() == [(slice("region=eu"), 5350)]
+}
+
+test "a shift between combinations doesn't make a shared rise look like a slice's fault" {
+  var traffic = hidden_shift_beside_us()
+  raise_all(edit traffic, "", 20)
+  expect report_by(traffic, "region client version", each(45, 60, 1000)).credits() == []
+}
+
+test "nor does one that hides the rise in the other traffic" {
+  // Here eu's traffic moves the other way, to its healthy combinations.
+  var traffic = hidden_shift_beside_us()
+  for edit cell in traffic.cells { swap(edit cell.counts.before, edit cell.counts.during) }
+  raise_all(edit traffic, "", 100)
+  expect report_by(traffic, "region client version", each(45, 60, 1000)).credits() == []
+}
+
+// Each of eu's clients moves from its healthy versions to its one flaky version, which is a
+// different one for each. That takes too many queries for a first check to see.
+test "a shift between two large attributes isn't blamed, though a third can't be covered" {
+  var traffic = Traffic { cells: [] }
+  for client in 0..12 {
+    for version in 0..12 {
+      cell = "client=c{client} version=v{version} host=h{(client + 2 * version) % 12}"
+      (before, during) = if client == version {
+        ((100, 1000), (2000, 20_000))
+      } else {
+        ((1, 1000), (1, 1000))
+      }
+
+      traffic.add("region=eu {cell}", before, during)
+    }
+  }
+
+  traffic.add("region=us client=c0 version=v1 host=h2", (1000, 1_000_000), (1000, 1_000_000))
+  found = report_by(traffic, "region client version host")
+  expect found.credits() == [] and found.reasons().has((slice("region=eu"), :traffic_shift))
+}
+
+test "if no rate changed, a slice is only blamed when its combinations cost more than is left" (
+  cells: [(Rate, Bool, Bool); 27],
+) {
+  traffic = shuffled(
+    arrays.map(cells, ((rate, was_busy, is_busy)) => (rate, volume(was_busy), volume(is_busy)))
+  )
+  for budget in 20..120 by 9 {
+    found = report(traffic, Options { budget })
+    expect found.findings == [] or budget - found.queries < 9
+  }
+}
+
+fn volume(is_busy: Bool) -> Volume {
+  if is_busy { 20 } else { 1 }
 }

@@ -67,7 +67,7 @@ fn Search.find_contrast(
     shifts = if other.filter.slice == Slice.everything() { outside } else { @shifts_in(other) }
     cells = split_into_cells(edit @meter, other, @most_shifted_first(shifts))
     searched = @rise_of(other, cells, shifts)
-    measured = @refine(searched, other, @unsearched)
+    measured = @after_look(other.filter, @refine(searched, other, @unsearched))
     if own.is_twice(measured) {
       return Contrast { own, other: measured, other_filter: other.filter }
     }

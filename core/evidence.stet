@@ -101,7 +101,7 @@ pub fn rate(window: Window) -> F64 {
   if window.requests == 0 { 0.0 } else { F64(window.errors) / F64(window.requests) }
 }
 
-fn excess(counts: Counts) -> F64 { F64(counts.during.requests) * rise(counts) }
+pub fn excess(counts: Counts) -> F64 { F64(counts.during.requests) * rise(counts) }
 
 // The first term is the chance in the errors themselves, and the second is the doubt about the old
 // rate. That uses both windows' errors, since a short past may have had none just by luck.

@@ -2,19 +2,25 @@
 
 part of search
 
-// Returns true if every finding stands. Otherwise it withdraws the first that doesn't, and the
-// later ones too, since they were judged without that one's traffic.
-fn Search.review(edit self) -> Bool {
+// What some traffic shows in the finest cells that the budget covered. It's complete if those are
+// the combinations of all the attributes.
+type Look { evidence: Evidence, is_complete: Bool }
+
+// The order in which the queries that are left get spent: on the findings whose combinations can
+// all be counted, on the other findings, and on the traffic that they were compared with. With
+// dozens of attributes no budget is enough, so a costly look stops once half of it has gone.
+type Turn = affordable | costly | other_traffic
+
+// Withdraws the findings whose counts are contradicted, and returns true if there were none.
+fn Search.withdraw_refuted(edit self) -> Bool {
   var sound = @ledger.findings.size
   for at, part in @ledger.findings.map(part_of) {
-    if @is_contradicted(part) {
-      @set_aside(part, :inconsistent)
-      sound = min(sound, at)
-    }
+    if @is_contradicted(part) { @set_aside(part, :inconsistent) }
+    if @unranked.has(part.filter.slice) { sound = min(sound, at) }
   }
 
   if sound == @ledger.findings.size { return true }
-  while @ledger.findings.size > sound { @withdraw() }
+  @withdraw_from(sound)
   false
 }
 
@@ -25,13 +31,118 @@ fn Search.is_contradicted(self, part: Part) -> Bool {
 
 fn part_of(finding: Finding) -> Part { Part { filter: finding.filter, counts: finding.counts } }
 
-// A slice that was set aside without this finding's traffic gets another chance with it.
-fn Search.withdraw(edit self) {
-  part = part_of(@ledger.withdraw())
-  @unranked.retain(
-    (_, each) => each.reason == :inconsistent or not each.filter.excluded.has(part.filter.slice)
-  )
-  @withdrawn.push(Lead { part, promise: promise(part.counts, @ledger.total) })
+// A slice's first check had to leave queries for the other leads. Now they can go on finer cells.
+// Returns true if no finding had to be withdrawn.
+fn Search.look_closer(edit self) -> Bool fails Stop {
+  for turn in Turn.all {
+    for at in 0..@ledger.findings.size {
+      (finding, contrast) = (@ledger.findings[at], @ledger.contrasts[at])
+      spare = @meter.budget / 2 - @meter.used
+      match turn {
+        :affordable => @look_at(part_of(finding), 0)
+        :costly => {
+          waiting = @ledger.findings[at + 1..].count(later => not @looks.has(later.filter))
+          @look_at(part_of(finding), spare / (waiting + 1))
+        }
+        :other_traffic if @beats_any_shift(finding, contrast) => {}
+        :other_traffic =>
+          @look_at(Part { filter: contrast.other_filter, counts: contrast.other.counts }, spare)
+      }
+
+      if not @holds_up(finding, contrast) {
+        @withdraw_from(at)
+        return false
+      }
+    }
+  }
+
+  true
+}
+
+// Counts every combination if the queries that are left cover them, and otherwise spends at most
+// `share`. This only fails if the service does.
+fn Search.look_at(edit self, whole: Part, share: Int) fails Stop {
+  if @looks.has(whole.filter) { return }
+
+  attributes = @worth_combining(whole)
+  room = if can_combine(attributes, @meter.left()) { @meter.left() } else { share }
+  if room <= 0 { return }
+
+  cells = split_finely(edit @meter, whole, attributes, room)
+  for part in cells.inconsistent { @set_aside(part, :inconsistent) }
+  if cells.contradicts_whole and whole.filter.slice != Slice.everything() {
+    @set_aside(whole, :inconsistent)
+  }
+
+  evidence = @weigh_inside(whole, cells.parts, cells.others) catch :out_of_budget { return }
+  is_complete = cells.attributes.size == attributes.size
+  @looks[whole.filter] = Look { evidence, is_complete }
+}
+
+fn can_combine(attributes: [Attribute], queries: Int) -> Bool {
+  var each = queries
+  for attribute in attributes { each /= max(attribute.values.size, 1) }
+  each >= 1
+}
+
+// Returns the attributes that `whole` doesn't name, without the values that it's known not to have.
+// The most shifted come first, unless they have too many values to be combined with another.
+fn Search.worth_combining(self, whole: Part) -> List<Attribute> {
+  var ranked = List<((Bool, F64, F64), Attribute)>()
+  for attribute in @unsearched.value + @attributes.value {
+    is_listed = ranked.any(each => each.1.name == attribute.name)
+    if is_listed or whole.filter.slice.names(attribute.name) { continue }
+
+    values = attribute.values.filter(value => {
+      known = @meter.answers.get(whole.filter.narrowed(attribute.name, value)) else return true
+      known.before.requests != 0 or known.during.requests != 0
+    })
+
+    if values.is_empty() { continue }
+
+    inside = known_split(@meter, whole, attribute).shift()
+    overall = @shifts.get(attribute.name) else 0.0
+    rank = (values.size > @meter.left(), -inside.abs(), -overall.abs())
+    ranked.push((rank, Attribute { name: attribute.name, values }))
+  }
+
+  ranked.sorted_by(each => each.0).map(each => each.1)
+}
+
+// A credit isn't worked out again for a difference that's smaller than the chance in its errors.
+fn Search.holds_up(self, finding: Finding, contrast: Contrast) -> Bool {
+  if @looks.get(finding.filter) is some(look) {
+    errors = F64(finding.counts.during.errors)
+    if not look.evidence.shows_worsening() { return false }
+    if F64(finding.excess) > errors - look.evidence.expected + errors.sqrt() { return false }
+  }
+
+  own = @after_look(finding.filter, contrast.own)
+  @beats_any_shift(finding, contrast)
+    or own.is_twice(@after_look(contrast.other_filter, contrast.other))
+}
+
+fn Search.beats_any_shift(self, finding: Finding, contrast: Contrast) -> Bool {
+  @after_look(finding.filter, contrast.own).is_twice(Rise.at_most(contrast.other.counts))
+}
+
+// Returns `known`, unless a closer look has shown a larger shift, or all of the shift.
+fn Search.after_look(self, filter: Filter, known: Rise) -> Rise {
+  look = @looks.get(filter) else return known
+  seen = Rise.beyond(known.counts, look.evidence.expected)
+  if look.is_complete or seen.shift.abs() > known.shift.abs() { seen } else { known }
+}
+
+// The later findings go too, since they were judged without this one's traffic. So were some slices
+// that were set aside, which get another chance.
+fn Search.withdraw_from(edit self, first: Size) {
+  while @ledger.findings.size > first {
+    part = part_of(@ledger.withdraw())
+    @unranked.retain(
+      (_, each) => each.reason == :inconsistent or not each.filter.excluded.has(part.filter.slice)
+    )
+    @withdrawn.push(Lead { part, promise: promise(part.counts, @ledger.total) })
+  }
 }
 
 // A search that stops short may not have come back to a finding that it withdrew.

@@ -13,7 +13,8 @@ import ./filter { Filter, Slice }
 import ./ledger { Contrast, Finding, Ledger, Reason }
 import ./meter { Meter, Metrics, Stop }
 import ./split {
-  Attribute, Cells, Part, Split, is_overcounted, require_budget, split, split_into_cells,
+  Attribute, Cells, Part, Split, is_overcounted, known_split, require_budget, split, split_finely,
+  split_into_cells,
 }
 
 // A slice is narrowed to one part if the rate there rose this many times more than in the rest of
@@ -75,6 +76,9 @@ pub type Search {
 
   // The findings that were taken back in a review, which are leads again.
   withdrawn: List<Lead> = [],
+
+  // The traffic that a review has split into finer cells.
+  looks: Map<Filter, Look> = Map(),
 }
   // Every query goes through this one meter.
   claim every method {
@@ -117,7 +121,18 @@ pub fn Search.run(edit self, attributes: [Attribute], max_slices: Int) fails Sto
     stop = none
     @follow_all(leads, max_slices) catch why { stop = why }
 
-    if @review() or stop == :source_failed { break }
+    var stands = @withdraw_refuted()
+    if stands and stop != :source_failed {
+      stands = @look_closer() catch why {
+        stop = why
+        true
+      }
+
+      // The new answers may contradict a finding too.
+      if not @withdraw_refuted() { stands = false }
+    }
+
+    if stands or stop == :source_failed { break }
     stop = :out_of_budget
   }
 
@@ -300,6 +315,11 @@ fn Search.follow(edit self, lead: Part, is_second_look: Bool) -> Outcome fails S
 fn Search.judge(edit self, suspect: Part, is_second_look: Bool) -> Verdict fails Stop {
   if @unranked.get(suspect.filter.slice) is some(earlier) { return :refused(earlier.reason) }
 
+  look = @looks.get(suspect.filter)
+  if look is some(closer) and not closer.evidence.shows_worsening() {
+    return :refused(:traffic_shift)
+  }
+
   if @examine(suspect, @promising) is :decided(verdict) { return verdict }
 
   by_parts = match @examine(suspect, @attributes) {
@@ -330,7 +350,10 @@ fn Search.judge(edit self, suspect: Part, is_second_look: Bool) -> Verdict fails
   }
 
   match last {
-    :guilty(expected, contrast) => :guilty(max(by_parts, max(by_cells, expected)), contrast)
+    :guilty(by_unsearched, contrast) => {
+      by_look = look?.evidence.expected else 0.0
+      :guilty(max(max(by_parts, by_cells), max(by_unsearched, by_look)), contrast)
+    }
     :shared => @fall_short(suspect, own, likely_shift)
     :narrower(_) | :refused(_) => last
   }
@@ -350,8 +373,9 @@ fn Search.confirm(
     :decided(verdict) => return verdict
   }
 
-  own = @refine(searched, suspect, @unsearched)
-  @unsearched_shift = max(@unsearched_shift, own.shift - searched.shift)
+  refined = @refine(searched, suspect, @unsearched)
+  @unsearched_shift = max(@unsearched_shift, refined.shift - searched.shift)
+  own = @after_look(suspect.filter, refined)
   contrast = @find_contrast(suspect, own, outside, likely_shift) else return :shared
   :guilty(by_unsearched, contrast)
 }

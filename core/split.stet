@@ -1,7 +1,7 @@
 // Divides some traffic by the values of one attribute, and checks that the counts agree.
 
 import ./counts { Counts }
-import ./evidence { weigh }
+import ./evidence { excess, weigh }
 import ./filter { Filter, Slice }
 import ./meter { Meter, Metrics, Stop }
 
@@ -39,6 +39,17 @@ pub fn split(edit meter: Meter, whole: Part, attribute: Attribute) -> Split fail
   reconcile(attribute.name, whole.counts, answers)
 }
 
+// Splits some traffic as far as the answers so far allow, which costs no queries.
+pub fn known_split(meter: Meter, whole: Part, attribute: Attribute) -> Split {
+  var answers = List<Part>()
+  for value in attribute.values {
+    filter = whole.filter.narrowed(attribute.name, value)
+    if meter.answers.get(filter) is some(counts) { answers.push(Part { filter, counts }) }
+  }
+
+  reconcile(attribute.name, whole.counts, answers)
+}
+
 // Says whether `part` is one value of an attribute in some traffic whose values, as far as they've
 // been asked about, add up to more than the whole.
 pub fn is_overcounted(meter: Meter, part: Filter, attribute: Attribute) -> Bool {
@@ -48,13 +59,8 @@ pub fn is_overcounted(meter: Meter, part: Filter, attribute: Attribute) -> Bool 
   for whole, counts in meter.answers {
     if whole.slice != wider or not part.lies_in(whole) { continue }
 
-    known = attribute.values
-      .map(value => whole.narrowed(attribute.name, value))
-      .filter_map(filter => meter.answers.get(filter).map(each => Part { filter, counts: each }))
-    if reconcile(attribute.name, counts, known).inconsistent
-        .any(each => part.lies_in(each.filter)) {
-      return true
-    }
+    found = known_split(meter, Part { filter: whole, counts }, attribute)
+    if found.inconsistent.any(each => part.lies_in(each.filter)) { return true }
   }
 
   false
@@ -72,15 +78,17 @@ pub fn require_budget(meter: Meter, whole: Filter, attributes: [Attribute]) fail
 
   var queries = 0
   for attribute in attributes {
-    if whole.slice.names(attribute.name) { continue }
-
-    for value in attribute.values {
-      part = whole.narrowed(attribute.name, value)
-      if not part.is_empty() and not meter.knows(part) { queries += 1 }
-    }
+    if not whole.slice.names(attribute.name) { queries += unknown_parts(meter, whole, attribute) }
   }
 
   if queries > meter.left() { fail :out_of_budget }
+}
+
+fn unknown_parts(meter: Meter, whole: Filter, attribute: Attribute) -> Int {
+  attribute.values.count(value => {
+    part = whole.narrowed(attribute.name, value)
+    not part.is_empty() and not meter.knows(part)
+  })
 }
 
 fn reconcile(attribute: Str, whole: Counts, answers: [Part]) -> Split {
@@ -122,6 +130,7 @@ pub fn Split.shift(self) -> F64 {
 
 // Some traffic that has been split by several attributes at once.
 pub data Cells {
+  // These are the ones that all of it was split by.
   attributes: List<Text> = [],
   parts: List<Part>,
   others: List<Counts> = [],
@@ -149,16 +158,67 @@ pub fn split_into_cells(edit meter: Meter, whole: Part, attributes: [Attribute])
     room -= queries
     cells.attributes.push(attribute.name)
     for cell in replace(edit cells.parts, []) {
-      found = split(edit meter, cell, attribute)
-      cells.inconsistent.extend(found.inconsistent)
-      if found.contradicts_whole {
-        return Cells { parts: [whole], inconsistent: cells.inconsistent, contradicts_whole: true }
-      }
-
-      cells.parts.append(found.parts.filter(part => part.counts.during.requests > 0))
-      cells.others.push(found.others)
+      cells.add(split(edit meter, cell, attribute))
+      if cells.contradicts_whole { return cells.undone(whole) }
     }
   }
 
   cells
+}
+
+// Splits as finely as `room` more queries allow, with known answers for free. It takes each
+// attribute that it can afford for all the cells, and then the others for the cells whose rates
+// changed most.
+pub fn split_finely(edit meter: Meter, whole: Part, attributes: [Attribute], room: Int) -> Cells
+    fails Stop {
+  claim Metrics.count.calls.size == meter.used - old meter.used
+  claim Metrics.count.calls.size <= old meter.left()
+  claim meter.budget == old meter.budget
+
+  var cells = Cells { parts: [whole] }
+  reserve = meter.left() - room.clamp(0, meter.left())
+  for may_stop_partway in [false, true] {
+    for attribute in attributes {
+      if cells.attributes.has(attribute.name) { continue }
+
+      if can_afford(meter, cells.parts, attribute, reserve) {
+        cells.attributes.push(attribute.name)
+      } else if not may_stop_partway {
+        continue
+      }
+
+      for cell in replace(edit cells.parts, []).sorted_by(each => -excess(each.counts).abs()) {
+        if attribute.values.size <= meter.left() - reserve or cells.attributes.has(attribute.name) {
+          cells.add(split(edit meter, cell, attribute))
+          if cells.contradicts_whole { return cells.undone(whole) }
+        } else {
+          cells.parts.push(cell)
+        }
+      }
+    }
+  }
+
+  cells
+}
+
+// Says whether all the cells can be split with `reserve` queries to spare.
+fn can_afford(meter: Meter, cells: [Part], attribute: Attribute, reserve: Int) -> Bool {
+  var left = meter.left()
+  for cell in cells {
+    left -= unknown_parts(meter, cell.filter, attribute)
+    if left < reserve { return false }
+  }
+
+  true
+}
+
+fn Cells.add(edit self, found: Split) {
+  @parts.append(found.parts.filter(part => part.counts.during.requests > 0))
+  @others.push(found.others)
+  @inconsistent.extend(found.inconsistent)
+  if found.contradicts_whole { @contradicts_whole = true }
+}
+
+fn Cells.undone(self, whole: Part) -> Cells {
+  Cells { parts: [whole], inconsistent: @inconsistent, contradicts_whole: true }
 }
