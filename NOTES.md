@@ -48,7 +48,9 @@
   attributes, searched or skipped, if there are no more of those than queries left. The other findings
   share what's left of the first half of the budget. The traffic that they were compared with comes
   last, unless a finding's rise is twice its whole error rate. None of this follows a failed query.
-- That closer look withdraws a finding that no longer looks worse or twice as bad, or whose credit is
+- In that closer look, the values that an attribute doesn't list count as one more value. They're asked
+  about by excluding the listed ones, unless the traffic has more than 50 of those.
+- The closer look withdraws a finding that no longer looks worse or twice as bad, or whose credit is
   too high by more than the square root of its errors. The slice is then judged again.
 - Traffic that's new to a slice is compared with the worse of the slice's past and its own past
   elsewhere. So a region that gets a failing new version may be ranked, though the version isn't.

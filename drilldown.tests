@@ -816,3 +816,13 @@ test "if no rate changed, a slice is only blamed when its combinations cost more
 fn volume(is_busy: Bool) -> Volume {
   if is_busy { 20 } else { 1 }
 }
+
+test "a shift between combinations isn't blamed when some of their values aren't listed" {
+  listed: List<Attribute> = [
+    Attribute { name: "region", values: ["us", "eu"] },
+    Attribute { name: "client", values: [each("bot", "web")] },
+    Attribute { name: "version", values: [each("v1", "v2")] },
+  ]
+  found = with Metrics = hidden_shift_beside_us() { explain(0, listed, Options {}) }
+  expect found.credits() == []
+}

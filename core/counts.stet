@@ -53,6 +53,8 @@ pub fn Counts.plus(self, other: Counts) -> Counts {
   Counts { before: @before.plus(other.before), during: @during.plus(other.during) }
 }
 
+pub fn Counts.has_requests(self) -> Bool { @before.requests != 0 or @during.requests != 0 }
+
 pub fn Counts.has_sample(self, min_sample: Int) -> Bool {
   @before.requests >= min_sample and @during.requests >= min_sample
 }

@@ -75,7 +75,8 @@ fn Search.look_at(edit self, whole: Part, share: Int) fails Stop {
   }
 
   evidence = @weigh_inside(whole, cells.parts, cells.others) catch :out_of_budget { return }
-  is_complete = cells.attributes.size == attributes.size
+  is_complete =
+    cells.attributes.size == attributes.size and cells.others.all(each => each.during.requests == 0)
   @looks[whole.filter] = Look { evidence, is_complete }
 }
 
@@ -95,7 +96,7 @@ fn Search.worth_combining(self, whole: Part) -> List<Attribute> {
 
     values = attribute.values.filter(value => {
       known = @meter.answers.get(whole.filter.narrowed(attribute.name, value)) else return true
-      known.before.requests != 0 or known.during.requests != 0
+      known.has_requests()
     })
 
     if values.is_empty() { continue }

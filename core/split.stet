@@ -5,6 +5,9 @@ import ./evidence { excess, weigh }
 import ./filter { Filter, Slice }
 import ./meter { Meter, Metrics, Stop }
 
+// Asking about the values that aren't listed takes an exclusion for each one that is.
+const max_left_out = 50
+
 // A way to slice the traffic. The values needn't cover all of it.
 pub data Attribute { name: Text, values: List<Text> }
 
@@ -189,7 +192,7 @@ pub fn split_finely(edit meter: Meter, whole: Part, attributes: [Attribute], roo
 
       for cell in replace(edit cells.parts, []).sorted_by(each => -excess(each.counts).abs()) {
         if attribute.values.size <= meter.left() - reserve or cells.attributes.has(attribute.name) {
-          cells.add(split(edit meter, cell, attribute))
+          cells.add(with_unlisted(split(edit meter, cell, attribute), cell.filter))
           if cells.contradicts_whole { return cells.undone(whole) }
         } else {
           cells.parts.push(cell)
@@ -199,6 +202,17 @@ pub fn split_finely(edit meter: Meter, whole: Part, attributes: [Attribute], roo
   }
 
   cells
+}
+
+// Makes a part of the traffic that has none of the listed values, so that it can be split further.
+fn with_unlisted(take found: Split, whole: Filter) -> Split {
+  listed = found.parts.filter(part => part.counts.has_requests()).map(part => part.filter.slice)
+  if found.others.during.requests == 0 or listed.size > max_left_out { return found }
+
+  filter = Filter { slice: whole.slice, excluded: whole.excluded + listed }
+  found.parts.push(Part { filter, counts: found.others })
+  found.others = found.others.without(found.others)
+  found
 }
 
 // Says whether all the cells can be split with `reserve` queries to spare.
