@@ -60,6 +60,6 @@
   and the search goes on to its other leads. The ending is "out of budget" if it was the searched
   attributes that couldn't be covered. A skipped one doesn't change the ending.
 - A skipped attribute can clear a slice or lower its credit, but no finding names it. An attribute
-  whose overall counts are inconsistent is checked in the same way.
+  with a value whose overall counts are inconsistent is checked in the same way.
 - The first failed query ends the search, with no retry. No filter is asked about twice.
 - An attribute or a value that's given twice counts once. Names and values have to be UTF-8.

@@ -826,3 +826,17 @@ test "a shift between combinations isn't blamed when some of their values aren't
   found = with Metrics = hidden_shift_beside_us() { explain(0, listed, Options {}) }
   expect found.credits() == []
 }
+
+test "a slice is checked against a value whose overall counts are impossible" {
+  var traffic = Traffic { cells: [] }
+  for region in ["eu", "us"] {
+    traffic.add("region={region} client=web", (100, 100_000), (100, 100_000))
+    traffic.add("region={region} client=unlisted", (100, 100_000), (100, 100_000))
+  }
+
+  traffic.add("region=eu client=bot", (300, 1000), (3000, 10_000))
+  traffic.lies[slice("client=bot")] = counts((300, 1000), (3000, -1))
+  listed = traffic.listing("region") + [Attribute { name: "client", values: ["web", "bot"] }]
+  found = with Metrics = traffic { explain(0, listed, Options {}) }
+  expect found.credits() == [] and found.reasons().has((slice("region=eu"), :traffic_shift))
+}

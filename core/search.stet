@@ -201,8 +201,8 @@ fn Search.scan(edit self, attributes: [Attribute]) -> List<Lead> fails Stop {
     found = @divide(everything, attribute)
     @learn_from(found)
 
-    // A single value that's dropped is still compared, as the traffic that's left over.
-    if found.inconsistent.size > 1 { @unsearched.edit_value(list => list.push(attribute)) }
+    // The values that are dropped give no leads, but they may still clear a slice.
+    if not found.inconsistent.is_empty() { @unsearched.edit_value(list => list.push(attribute)) }
     for part in found.parts {
       if @is_lead(part.counts) {
         leads.push(Lead { part, promise: promise(part.counts, found.whole) })
