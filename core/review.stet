@@ -13,6 +13,8 @@ type Turn = affordable | costly | other_traffic
 
 // Withdraws the findings whose counts are contradicted, and returns true if there were none.
 fn Search.withdraw_refuted(edit self) -> Bool {
+  claim @ledger.findings.size <= old @ledger.findings.size
+
   var sound = @ledger.findings.size
   for at, part in @ledger.findings.map(part_of) {
     if @is_contradicted(part) { @set_aside(part, :inconsistent) }
@@ -34,8 +36,14 @@ fn part_of(finding: Finding) -> Part { Part { filter: finding.filter, counts: fi
 // A slice's first check had to leave queries for the other leads. Now they can go on finer cells.
 // Returns true if no finding had to be withdrawn.
 fn Search.look_closer(edit self) -> Bool fails Stop {
+  claim @ledger.findings.size <= old @ledger.findings.size
+
   for turn in Turn.all {
+    invariant Metrics.count.calls.size + @meter.left() == old @meter.left()
+
     for at in 0..@ledger.findings.size {
+      invariant Metrics.count.calls.size + @meter.left() == old @meter.left()
+
       (finding, contrast) = (@ledger.findings[at], @ledger.contrasts[at])
       spare = @meter.budget / 2 - @meter.used
       match turn {

@@ -118,6 +118,9 @@ pub fn Search.run(edit self, attributes: [Attribute], max_slices: Int) fails Sto
   leads = @scan(attributes)
   var stop: Stop? = none
   for _ in 0..max_rounds {
+    invariant Metrics.count.calls.size + @meter.left() == old @meter.left()
+    invariant @ledger.findings.size <= max(max_slices, old @ledger.findings.size)
+
     stop = none
     @follow_all(leads, max_slices) catch why { stop = why }
 

@@ -181,7 +181,11 @@ pub fn split_finely(edit meter: Meter, whole: Part, attributes: [Attribute], roo
   var cells = Cells { parts: [whole] }
   reserve = meter.left() - room.clamp(0, meter.left())
   for may_stop_partway in [false, true] {
+    invariant Metrics.count.calls.size + meter.left() == old meter.left()
+
     for attribute in attributes {
+      invariant Metrics.count.calls.size + meter.left() == old meter.left()
+
       if cells.attributes.has(attribute.name) { continue }
 
       if can_afford(meter, cells.parts, attribute, reserve) {
@@ -191,6 +195,8 @@ pub fn split_finely(edit meter: Meter, whole: Part, attributes: [Attribute], roo
       }
 
       for cell in replace(edit cells.parts, []).sorted_by(each => -excess(each.counts).abs()) {
+        invariant Metrics.count.calls.size + meter.left() == old meter.left()
+
         if attribute.values.size <= meter.left() - reserve or cells.attributes.has(attribute.name) {
           cells.add(with_unlisted(split(edit meter, cell, attribute), cell.filter))
           if cells.contradicts_whole { return cells.undone(whole) }
