@@ -3,7 +3,7 @@
 import ./core/counts { Counts }
 import ./core/filter { Filter }
 import ./core/ledger { Finding, Ledger, MinSample, add_up, is_fair, never_overlap }
-import ./core/meter { Budget, Meter, Metrics, Source }
+import ./core/meter { Budget, Meter, Metrics, Source, agrees_with, is_orderly, sent }
 import ./core/search { Search, Shift, Unranked }
 import ./core/split { Attribute }
 
@@ -77,6 +77,8 @@ export fn explain(source: Source, attributes: [Attribute], options: Options) -> 
   claim Metrics.count.calls.size <= options.budget
   claim if succeeds { result.queries == Metrics.count.calls.size }
 
+  claim if succeeds { is_orderly(sent()) }
+
   // There's a report whenever the first answer is a usable total.
   claim succeeds
     == (Metrics.count.calls[0].result is some(some(first))
@@ -90,6 +92,11 @@ export fn explain(source: Source, attributes: [Attribute], options: Options) -> 
   claim if succeeds { never_overlap(result.findings) }
   claim if succeeds {
     every finding in result.findings { is_fair(finding, options.min_sample) }
+  }
+
+  // No finding is contradicted by anything that the service said.
+  claim if succeeds {
+    every finding in result.findings { agrees_with(sent(), finding.filter, finding.counts) }
   }
 
   // Everything adds up, and no more errors are explained than there were.
@@ -140,6 +147,8 @@ export fn explain(source: Source, attributes: [Attribute], options: Options) -> 
 }
 
 fn run(edit search: Search, attributes: [Attribute], max_slices: SliceCount) -> Ending {
+  proved require search.ledger.findings.is_empty()
+  claim search.is_consistent() and search.meter.log == old search.meter.log + sent()
   claim search.ledger.findings.size <= max(max_slices, old search.ledger.findings.size)
 
   search.run(attributes, max_slices) catch stop {

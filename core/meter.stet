@@ -16,6 +16,14 @@ pub port Metrics {
 // Why no more can be asked.
 pub type Stop = out_of_budget | source_failed
 
+// A question to the service, and what it said.
+pub data Query { filter: Filter, answer: Counts? }
+
+// The queries that a function has sent so far.
+pub spec fn sent() -> [Query] {
+  Metrics.count.calls.map(call => Query { filter: call.args.filter, answer: call.result else none })
+}
+
 pub type Meter {
   source: Source,
   pub readonly answers: Map<Filter, Counts>,
@@ -25,8 +33,40 @@ pub type Meter {
 
   pub readonly budget: Budget,
   pub readonly used: Int,
+
+  has_failed: Bool = false,
+
+  // Every query so far, with what the service said.
+  pub readonly log: ProofOnly<List<Query>> = proof_only([]),
 }
   claim 0 <= @used <= @budget
+  // It has kept each answer, and made none up.
+  claim every query in @log {
+    if query.answer is some(counts) { @answers.get(query.filter) == counts }
+  }
+  claim every filter, counts in @answers { @log.has(Query { filter, answer: counts }) }
+  claim @has_failed or every query in @log { query.answer is not none }
+  claim is_orderly(@log)
+
+// No filter is asked about twice, and nothing is asked after a failure.
+pub spec fn is_orderly(log: [Query]) -> Bool {
+  every later in 0..log.size {
+    every earlier in 0..later {
+      log[earlier].answer is not none and log[earlier].filter != log[later].filter
+    }
+  }
+}
+
+// The counts fit in each answer about wider traffic, and each possible answer about narrower
+// traffic fits in them.
+pub spec fn agrees_with(log: [Query], filter: Filter, counts: Counts) -> Bool {
+  every query in log {
+    if query.answer is some(answer) {
+      (not filter.lies_in(query.filter) or counts.fits_in(answer))
+        and (not query.filter.lies_in(filter) or not answer.is_valid() or answer.fits_in(counts))
+    }
+  }
+}
 
 pub fn Meter.new(source: Source, budget: Budget) -> Meter {
   Meter { source, answers: Map(), mentions: Map(), budget, used: 0 }
@@ -39,6 +79,8 @@ pub fn Meter.knows(self, filter: Filter) -> Bool { @answers.has(filter) }
 // Says whether these counts for a filter don't fit in the answer about some wider traffic, or have
 // no room for a part that makes sense by itself.
 pub fn Meter.contradicts(self, filter: Filter, counts: Counts) -> Bool {
+  claim result != agrees_with(@log, filter, counts)
+
   @answers.any(
     (other, answer) => (not counts.fits_in(answer) and filter.lies_in(other))
       or (answer.is_valid() and not answer.fits_in(counts) and other.lies_in(filter))
@@ -54,12 +96,18 @@ pub fn Meter.most_known_in(self, slice: Slice) -> Int {
 pub fn Meter.count(edit self, filter: Filter) -> Counts fails Stop {
   claim Metrics.count.calls.size == @used - old @used
   claim @budget == old @budget
+  claim @log == old @log + sent()
+  claim if succeeds { @answers.get(filter) == result }
 
   if @answers.get(filter) is some(known) { return known }
+  if @has_failed { fail :source_failed }
   if @used == @budget { fail :out_of_budget }
 
   @used += 1
-  counts = Metrics.count(@source, filter) else fail :source_failed
+  answer = Metrics.count(@source, filter)
+  @log = proof_only(@log + [Query { filter, answer }])
+  @has_failed = answer is none
+  counts = answer else fail :source_failed
   @answers[filter] = counts
   for condition in filter.slice.conditions { @mentions.increment(condition) }
   counts

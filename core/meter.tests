@@ -17,3 +17,11 @@ test "a query that fails still counts against the budget" {
   expect meter.count(only("region=eu")) fails :source_failed
   expect meter.left() == 4
 }
+
+test "nothing new is asked after a failure" {
+  var meter = Meter.new(7, 5)
+  Metrics.count.answer_next(none)
+  expect meter.count(only("region=eu")) fails :source_failed
+  expect meter.count(only("region=us")) fails :source_failed
+  expect Metrics.count.calls.size == 1
+}

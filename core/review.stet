@@ -13,10 +13,17 @@ type Turn = affordable | costly | other_traffic
 
 // Withdraws the findings whose counts are contradicted, and returns true if there were none.
 fn Search.withdraw_refuted(edit self) -> Bool {
+  claim @is_consistent()
   claim @ledger.findings.size <= old @ledger.findings.size
 
   var sound = @ledger.findings.size
   for at, part in @ledger.findings.map(part_of) {
+    invariant identical(@ledger, old @ledger) and identical(@meter, old @meter)
+    invariant 0 <= sound <= @ledger.findings.size
+    invariant every finding in @ledger.findings[..min(at, sound)] {
+      agrees_with(@meter.log, finding.filter, finding.counts)
+    }
+
     if @is_contradicted(part) { @set_aside(part, :inconsistent) }
     if @unranked.has(part.filter.slice) { sound = min(sound, at) }
   }
@@ -145,6 +152,8 @@ fn Search.after_look(self, filter: Filter, known: Rise) -> Rise {
 // The later findings go too, since they were judged without this one's traffic. So were some slices
 // that were set aside, which get another chance.
 fn Search.withdraw_from(edit self, first: Size) {
+  claim @ledger.findings == (old @ledger.findings)[..min(first, old @ledger.findings.size)]
+
   while @ledger.findings.size > first {
     part = part_of(@ledger.withdraw())
     @unranked.retain(

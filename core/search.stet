@@ -11,7 +11,7 @@ import ./counts { Counts, Window }
 import ./evidence { Evidence, Rise, highest_rise, is_worse, promise, rate, rise, stands_out, weigh }
 import ./filter { Filter, Slice }
 import ./ledger { Contrast, Finding, Ledger, Reason }
-import ./meter { Meter, Metrics, Stop }
+import ./meter { Meter, Metrics, Stop, agrees_with, sent }
 import ./split {
   Attribute, Cells, Part, Split, is_overcounted, known_split, require_budget, split, split_finely,
   split_into_cells,
@@ -85,6 +85,7 @@ pub type Search {
     Metrics.count.calls.size == @meter.used - old @meter.used and @meter.budget == old @meter.budget
   }
   claim every method { Metrics.count.calls.size <= old @meter.left() }
+  claim every method { @meter.log == old @meter.log + sent() }
   // The search adds one finding at a time, so it can stop when the list is full.
   claim every method except [run, follow_all] {
     @ledger.findings.size <= old @ledger.findings.size + 1
@@ -111,15 +112,24 @@ pub fn Search.new(take meter: Meter, take ledger: Ledger, take skipped: List<Att
   Search { meter, ledger, unsearched: Frozen.of(skipped) }
 }
 
+// No answer so far contradicts a finding.
+pub spec fn Search.is_consistent(self) -> Bool {
+  every finding in @ledger.findings { agrees_with(@meter.log, finding.filter, finding.counts) }
+}
+
 // If this has to stop, what it has found so far is still reviewed, and stands.
 pub fn Search.run(edit self, attributes: [Attribute], max_slices: Int) fails Stop {
+  proved require @ledger.findings.is_empty()
   claim @ledger.findings.size <= max(max_slices, old @ledger.findings.size)
+  claim @is_consistent()
 
   leads = @scan(attributes)
   var stop: Stop? = none
   for _ in 0..max_rounds {
     invariant Metrics.count.calls.size + @meter.left() == old @meter.left()
     invariant @ledger.findings.size <= max(max_slices, old @ledger.findings.size)
+
+    invariant @is_consistent()
 
     stop = none
     @follow_all(leads, max_slices) catch why { stop = why }

@@ -3,7 +3,7 @@
 import ./counts { Counts }
 import ./evidence { excess, weigh }
 import ./filter { Filter, Slice }
-import ./meter { Meter, Metrics, Stop }
+import ./meter { Meter, Metrics, Stop, sent }
 
 // Asking about the values that aren't listed takes an exclusion for each one that is.
 const max_left_out = 50
@@ -32,6 +32,7 @@ pub fn split(edit meter: Meter, whole: Part, attribute: Attribute) -> Split fail
   claim Metrics.count.calls.size == meter.used - old meter.used
   claim Metrics.count.calls.size <= old meter.left()
   claim meter.budget == old meter.budget
+  claim meter.log == old meter.log + sent()
 
   var answers = List<Part>()
   for value in attribute.values {
@@ -150,6 +151,7 @@ pub fn split_into_cells(edit meter: Meter, whole: Part, attributes: [Attribute])
   claim Metrics.count.calls.size == meter.used - old meter.used
   claim Metrics.count.calls.size <= old meter.left()
   claim meter.budget == old meter.budget
+  claim meter.log == old meter.log + sent()
 
   var cells = Cells { parts: [whole] }, room = meter.left() / 10
   for attribute in attributes {
@@ -177,14 +179,17 @@ pub fn split_finely(edit meter: Meter, whole: Part, attributes: [Attribute], roo
   claim Metrics.count.calls.size == meter.used - old meter.used
   claim Metrics.count.calls.size <= old meter.left()
   claim meter.budget == old meter.budget
+  claim meter.log == old meter.log + sent()
 
   var cells = Cells { parts: [whole] }
   reserve = meter.left() - room.clamp(0, meter.left())
   for may_stop_partway in [false, true] {
     invariant Metrics.count.calls.size + meter.left() == old meter.left()
+    invariant meter.log == old meter.log + sent()
 
     for attribute in attributes {
       invariant Metrics.count.calls.size + meter.left() == old meter.left()
+      invariant meter.log == old meter.log + sent()
 
       if cells.attributes.has(attribute.name) { continue }
 
@@ -196,6 +201,7 @@ pub fn split_finely(edit meter: Meter, whole: Part, attributes: [Attribute], roo
 
       for cell in replace(edit cells.parts, []).sorted_by(each => -excess(each.counts).abs()) {
         invariant Metrics.count.calls.size + meter.left() == old meter.left()
+        invariant meter.log == old meter.log + sent()
 
         if attribute.values.size <= meter.left() - reserve or cells.attributes.has(attribute.name) {
           cells.add(with_unlisted(split(edit meter, cell, attribute), cell.filter))
