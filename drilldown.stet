@@ -3,7 +3,7 @@
 import ./core/counts { Counts }
 import ./core/filter { Filter }
 import ./core/ledger { Finding, Ledger, MinSample, add_up, is_fair, never_overlap }
-import ./core/meter { Budget, Meter, Metrics, Source, agrees_with, is_orderly, sent }
+import ./core/meter { Budget, Meter, Metrics, Source, agrees_with, has_answer, is_orderly, sent }
 import ./core/search { Search, Shift, Unranked }
 import ./core/split { Attribute }
 
@@ -94,7 +94,12 @@ export fn explain(source: Source, attributes: [Attribute], options: Options) -> 
     every finding in result.findings { is_fair(finding, options.min_sample) }
   }
 
-  // No finding is contradicted by anything that the service said.
+  // A finding's counts are the service's answer for its filter, and no other answer contradicts
+  // them.
+  claim if succeeds {
+    every finding in result.findings { has_answer(sent(), finding.filter, finding.counts) }
+  }
+
   claim if succeeds {
     every finding in result.findings { agrees_with(sent(), finding.filter, finding.counts) }
   }
@@ -128,7 +133,10 @@ export fn explain(source: Source, attributes: [Attribute], options: Options) -> 
   var search = Search.new(meter, Ledger.new(total, options.min_sample), skipped)
   ending = run(edit search, chosen, options.max_slices)
 
+  prove search.meter.log == sent()
+  spec found = search.ledger.findings
   findings = search.ledger.findings.sorted_by(finding => -finding.excess)
+  prove every finding in findings { found.has(finding) }
   excess = total.during.errors - total.expected_errors()
   explained = findings.sum(finding => finding.excess)
   Report {
@@ -149,6 +157,10 @@ export fn explain(source: Source, attributes: [Attribute], options: Options) -> 
 fn run(edit search: Search, attributes: [Attribute], max_slices: SliceCount) -> Ending {
   proved require search.ledger.findings.is_empty()
   claim search.is_consistent() and search.meter.log == old search.meter.log + sent()
+  claim every finding in search.ledger.findings {
+    has_answer(search.meter.log, finding.filter, finding.counts)
+  }
+
   claim search.ledger.findings.size <= max(max_slices, old search.ledger.findings.size)
 
   search.run(attributes, max_slices) catch stop {

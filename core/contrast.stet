@@ -10,8 +10,8 @@ fn Search.other_traffic(self, suspect: Part) -> List<Part> {
   outside.excluded.push(suspect.filter.slice)
 
   var others: List<Part> = [Part { filter: outside, counts: @ledger.rest.without(suspect.counts) }]
-  for condition in suspect.filter.slice.conditions {
-    values = @calmest.get(condition.attribute) else panic("a suspect only names what was scanned")
+  for name, values in @calmest {
+    if not suspect.filter.slice.names(name) { continue }
     others.append(values.filter(value => value.filter.slice.is_apart_from(suspect.filter.slice)))
   }
 
@@ -59,6 +59,8 @@ fn Search.find_contrast(
   if not @unsearched.is_empty() { others.sort_by(other => rise(other.counts)) }
 
   for other in others {
+    invariant keeps(@meter.answers, old @meter.answers)
+
     if likely_shift is some(shift) and not own.is_twice(Rise { counts: other.counts, shift }) {
       continue
     }
@@ -66,6 +68,7 @@ fn Search.find_contrast(
     require_budget(@meter, other.filter, @unsearched)
     shifts = if other.filter.slice == Slice.everything() { outside } else { @shifts_in(other) }
     cells = split_into_cells(edit @meter, other, @most_shifted_first(shifts))
+    prove keeps(@meter.answers, old @meter.answers)
     searched = @rise_of(other, cells, shifts)
     measured = @after_look(other.filter, @refine(searched, other, @unsearched))
     if own.is_twice(measured) {
@@ -107,11 +110,18 @@ fn Search.refine(edit self, known: Rise, whole: Part, attributes: Attributes) ->
 // A slice that falls short may still hold a combination that doesn't. It has been split already, so
 // looking costs no queries.
 fn Search.fall_short(edit self, suspect: Part, own: Rise, likely_shift: F64) -> Verdict fails Stop {
+  claim if succeeds {
+    result is :shared or (result is :narrower(part) and @is_inside(part, suspect))
+  }
+
   var parts = List<Part>()
   for attribute in @attributes {
+    invariant every part in parts { @is_inside(part, suspect) }
+
     if suspect.filter.slice.names(attribute.name) { continue }
 
-    for part in split(edit @meter, suspect, attribute).parts {
+    found = split(edit @meter, suspect, attribute)
+    for part in found.parts {
       if @is_lead(part.counts)
           and stands_out(part.counts, suspect.counts.without(part.counts))
           and @looks_twice(part, Rise { ..own, counts: part.counts }, likely_shift) {

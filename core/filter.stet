@@ -18,6 +18,13 @@ pub spec fn passes(request: Map<Text, Text>, filter: Filter) -> Bool {
   is_in(request, filter.slice) and every other in filter.excluded { not is_in(request, other) }
 }
 
+// `part` passes just the requests of `whole` that have this value.
+pub spec fn is_part_of(part: Filter, whole: Filter, attribute: Str, value: Str) -> Bool {
+  every request: Map<Text, Text> {
+    passes(request, part) == (passes(request, whole) and request.get(attribute) == value)
+  }
+}
+
 pub fn Slice.everything() -> Slice { Slice { conditions: [] } }
 
 pub fn Slice.names(self, attribute: Str) -> Bool {
@@ -26,6 +33,11 @@ pub fn Slice.names(self, attribute: Str) -> Bool {
 
 // The conditions are kept sorted, so that a slice is the same whichever way it was reached.
 pub fn Slice.narrowed(self, attribute: Str, value: Str) -> Slice {
+  claim result.conditions.size == @conditions.size + 1
+  claim every request: Map<Text, Text> {
+    is_in(request, result) == (is_in(request, self) and request.get(attribute) == value)
+  }
+
   var conditions = copy @conditions
   conditions.push(Condition { attribute, value })
   conditions.sort_by(condition => condition.attribute[..])
@@ -46,6 +58,8 @@ pub fn Filter.everything() -> Filter { Filter { slice: Slice.everything(), exclu
 // Drops the exclusions that no longer matter, so that a question that was asked before them is
 // recognized.
 pub fn Filter.narrowed(self, attribute: Str, value: Str) -> Filter {
+  claim is_part_of(result, self, attribute, value)
+
   slice = @slice.narrowed(attribute, value)
   Filter { slice, excluded: @excluded.filter(other => not slice.is_apart_from(other)) }
 }

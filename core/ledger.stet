@@ -4,6 +4,7 @@
 import ./counts { Counts }
 import ./evidence { Rise }
 import ./filter { Filter, Slice, is_in, passes }
+import ./meter { Answers, keeps }
 
 pub type MinSample = Int where it >= 1
 
@@ -66,11 +67,25 @@ pub type Ledger {
 
   // The traffic that's in no finding.
   pub readonly rest: Counts,
+
+  // The answers that the findings rest on.
+  pub readonly answers: ProofOnly<Answers> = proof_only(Map()),
 }
   claim @rest.is_valid() and add_up(@findings, @rest, @total)
   claim every finding in @findings { is_fair(finding, @min_sample) }
   claim never_overlap(@findings)
   claim @contrasts.size == @findings.size
+  claim every finding in @findings { @answers.get(finding.filter) == finding.counts }
+
+// No request that passes the filter is in a finding.
+pub spec fn Ledger.is_uncredited(self, filter: Filter) -> Bool {
+  opaque
+  every request: Map<Text, Text> {
+    if passes(request, filter) {
+      every each in @findings { not passes(request, each.filter) }
+    }
+  }
+}
 
 pub fn Ledger.new(total: Counts, min_sample: MinSample) -> Ledger {
   require total.is_valid()
@@ -81,11 +96,7 @@ pub fn Ledger.new(total: Counts, min_sample: MinSample) -> Ledger {
 // Returns a filter for the requests in `slice` that aren't yet in a finding.
 pub fn Ledger.uncredited(self, slice: Slice) -> Filter {
   claim result.slice == slice
-  claim every request: Map<Text, Text> {
-    if passes(request, result) {
-      every each in @findings { not passes(request, each.filter) }
-    }
-  }
+  claim @is_uncredited(result)
 
   var excluded = List<Slice>()
   for finding in @findings {
@@ -95,16 +106,20 @@ pub fn Ledger.uncredited(self, slice: Slice) -> Filter {
   Filter { slice, excluded }
 }
 
-// Credits a slice with its errors beyond those expected, or says why it can't be. `counts` are for
-// `uncredited(slice)`. The search passes the errors that it expects, given how traffic moved inside
-// the slice, which can lower the credit but never raise it.
+// Credits a slice with its errors beyond those expected, or says why it can't be. The search passes
+// the errors that it expects, given how traffic moved inside the slice, which can lower the credit
+// but never raise it.
 pub fn Ledger.credit(
   edit self,
-  slice: Slice,
+  filter: Filter,
   counts: Counts,
   expected: Int,
   contrast: Contrast,
+  answers: ProofOnly<Answers>,
 ) -> Reason? {
+  proved require @is_uncredited(filter)
+  proved require keeps(answers, @answers) and answers.get(filter) == counts
+  claim identical(@answers, if result is none { answers } else { old @answers })
   claim @total == old @total and @min_sample == old @min_sample
   claim @findings.size == old @findings.size + if result is none { 1 } else { 0 }
 
@@ -114,10 +129,11 @@ pub fn Ledger.credit(
   excess = counts.during.errors - max(counts.expected_errors(), expected)
   if excess <= 0 { return :traffic_shift }
 
-  finding = Finding { filter: @uncredited(slice), counts, excess }
+  finding = Finding { filter, counts, excess }
   @rest = @rest.without(counts)
   @findings.push(finding)
   @contrasts.push(contrast)
+  @answers = answers
   none
 }
 
@@ -126,7 +142,8 @@ pub fn Ledger.credit(
 pub fn Ledger.withdraw(edit self) -> Finding {
   require @findings.size > 0
   claim @total == old @total and @min_sample == old @min_sample
-  claim @findings + [result] == old @findings
+  claim @findings + [result] == old @findings and identical(@answers, old @answers)
+  claim result.counts.fits_in(@rest) and @answers.get(result.filter) == result.counts
 
   finding = @findings.remove(@findings.size - 1)
   @contrasts.truncate(@findings.size)

@@ -24,9 +24,11 @@ pub spec fn sent() -> [Query] {
   Metrics.count.calls.map(call => Query { filter: call.args.filter, answer: call.result else none })
 }
 
+pub type Answers = Map<Filter, Counts>
+
 pub type Meter {
   source: Source,
-  pub readonly answers: Map<Filter, Counts>,
+  pub readonly answers: Answers,
 
   // How many of the answers are about each condition.
   mentions: Map<Condition, Int>,
@@ -44,9 +46,19 @@ pub type Meter {
   claim every query in @log {
     if query.answer is some(counts) { @answers.get(query.filter) == counts }
   }
-  claim every filter, counts in @answers { @log.has(Query { filter, answer: counts }) }
+  claim every filter, counts in @answers { has_answer(@log, filter, counts) }
   claim @has_failed or every query in @log { query.answer is not none }
   claim is_orderly(@log)
+
+pub spec fn has_answer(log: [Query], filter: Filter, counts: Counts) -> Bool {
+  opaque
+  any query in log { query.filter == filter and query.answer == counts }
+}
+
+// Each of the earlier answers is still there.
+pub spec fn keeps(answers: Answers, earlier: Answers) -> Bool {
+  every filter, counts in earlier { answers.get(filter) == counts }
+}
 
 // No filter is asked about twice, and nothing is asked after a failure.
 pub spec fn is_orderly(log: [Query]) -> Bool {
@@ -60,6 +72,7 @@ pub spec fn is_orderly(log: [Query]) -> Bool {
 // The counts fit in each answer about wider traffic, and each possible answer about narrower
 // traffic fits in them.
 pub spec fn agrees_with(log: [Query], filter: Filter, counts: Counts) -> Bool {
+  opaque
   every query in log {
     if query.answer is some(answer) {
       (not filter.lies_in(query.filter) or counts.fits_in(answer))
@@ -97,6 +110,7 @@ pub fn Meter.count(edit self, filter: Filter) -> Counts fails Stop {
   claim Metrics.count.calls.size == @used - old @used
   claim @budget == old @budget
   claim @log == old @log + sent()
+  claim keeps(@answers, old @answers)
   claim if succeeds { @answers.get(filter) == result }
 
   if @answers.get(filter) is some(known) { return known }

@@ -159,7 +159,7 @@ fn Search.withdraw_from(edit self, first: Size) {
     @unranked.retain(
       (_, each) => each.reason == :inconsistent or not each.filter.excluded.has(part.filter.slice)
     )
-    @withdrawn.push(Lead { part, promise: promise(part.counts, @ledger.total) })
+    @withdrawn.push(Lead { part, promise: promise(part.counts, @ledger.rest) })
   }
 }
 

@@ -11,10 +11,10 @@ import ./counts { Counts, Window }
 import ./evidence { Evidence, Rise, highest_rise, is_worse, promise, rate, rise, stands_out, weigh }
 import ./filter { Filter, Slice }
 import ./ledger { Contrast, Finding, Ledger, Reason }
-import ./meter { Meter, Metrics, Stop, agrees_with, sent }
+import ./meter { Meter, Metrics, Stop, Answers, agrees_with, keeps, sent }
 import ./split {
-  Attribute, Cells, Part, Split, is_overcounted, known_split, require_budget, split, split_finely,
-  split_into_cells,
+  Attribute, Cells, Part, Split, is_answered, is_narrower, is_overcounted, known_split,
+  require_budget, split, split_finely, split_into_cells,
 }
 
 // A slice is narrowed to one part if the rate there rose this many times more than in the rest of
@@ -86,6 +86,9 @@ pub type Search {
   }
   claim every method { Metrics.count.calls.size <= old @meter.left() }
   claim every method { @meter.log == old @meter.log + sent() }
+  claim every method { keeps(@meter.answers, old @meter.answers) }
+  // The findings, and those that were withdrawn, have the service's own counts.
+  claim keeps(@meter.answers, @ledger.answers) and are_answered(@ledger.answers, @withdrawn)
   // The search adds one finding at a time, so it can stop when the list is full.
   claim every method except [run, follow_all] {
     @ledger.findings.size <= old @ledger.findings.size + 1
@@ -106,9 +109,28 @@ type Verdict = guilty(F64, Contrast) | narrower(Part) | shared | refused(Reason)
 // What one check says. If the slice still looks `worse`, it goes on to the next.
 type Check = worse(F64) | decided(Verdict)
 
+spec fn are_answered(answers: Answers, leads: [Lead]) -> Bool {
+  every lead in leads { is_answered(answers, lead.part) }
+}
+
+// Only traffic with the service's own counts, that's in no finding, is ever judged.
+spec fn Search.is_suspect(self, part: Part) -> Bool {
+  is_answered(@meter.answers, part)
+    and @ledger.is_uncredited(part.filter)
+    and part.counts.fits_in(@ledger.rest)
+}
+
+spec fn Search.is_inside(self, part: Part, whole: Part) -> Bool {
+  is_answered(@meter.answers, part)
+    and is_narrower(part.filter, whole.filter)
+    and part.counts.fits_in(whole.counts)
+}
+
 type Outcome = found | fell_short | set_aside
 
 pub fn Search.new(take meter: Meter, take ledger: Ledger, take skipped: List<Attribute>) -> Search {
+  proved require ledger.answers.is_empty()
+
   Search { meter, ledger, unsearched: Frozen.of(skipped) }
 }
 
@@ -128,8 +150,7 @@ pub fn Search.run(edit self, attributes: [Attribute], max_slices: Int) fails Sto
   for _ in 0..max_rounds {
     invariant Metrics.count.calls.size + @meter.left() == old @meter.left()
     invariant @ledger.findings.size <= max(max_slices, old @ledger.findings.size)
-
-    invariant @is_consistent()
+    invariant @is_consistent() and are_answered(@meter.answers, leads)
 
     stop = none
     @follow_all(leads, max_slices) catch why { stop = why }
@@ -155,11 +176,15 @@ pub fn Search.run(edit self, attributes: [Attribute], max_slices: Int) fails Sto
 }
 
 fn Search.follow_all(edit self, scanned: [Lead], max_slices: Int) fails Stop {
+  proved require are_answered(@meter.answers, scanned)
   claim @ledger.findings.size <= max(max_slices, old @ledger.findings.size)
 
   var leads = Heap.of(scanned + @withdrawn, is_more_promising), waiting = List<Lead>()
   var fell_short = Heap<Lead>(), second_looks = 0
   while @ledger.findings.size < max_slices {
+    invariant are_answered(@meter.answers, leads.items())
+      and are_answered(@meter.answers, waiting)
+      and are_answered(@meter.answers, fell_short.items())
     invariant Metrics.count.calls.size + @meter.left() == old @meter.left()
 
     is_second_look = leads.is_empty() and second_looks < max_second_looks
@@ -194,7 +219,12 @@ fn Search.follow_all(edit self, scanned: [Lead], max_slices: Int) fails Stop {
           // The lead may hold a second cause, and others may stand out now that this one is gone.
           waiting.push(lead)
           waiting.append(replace(edit fell_short, Heap()).into_list())
-          while waiting.pop() is some(again) { leads.push(again, is_more_promising) }
+          while waiting.pop() is some(again) {
+            invariant are_answered(@meter.answers, leads.items())
+              and are_answered(@meter.answers, waiting)
+
+            leads.push(again, is_more_promising)
+          }
         }
         :fell_short if is_second_look => waiting.push(lead)
         :fell_short => fell_short.push(lead, is_more_promising)
@@ -208,15 +238,26 @@ fn is_more_promising(a: Lead, b: Lead) -> Bool { a.promise > b.promise }
 
 // Splits all the traffic by each attribute, and returns the leads.
 fn Search.scan(edit self, attributes: [Attribute]) -> List<Lead> fails Stop {
+  claim if succeeds { are_answered(@meter.answers, result) }
+
   everything = Part { filter: Filter.everything(), counts: @ledger.total }
   var leads = List<Lead>()
   for attribute in attributes {
-    found = @divide(everything, attribute)
-    @learn_from(found)
+    invariant are_answered(@meter.answers, leads)
 
-    // The values that are dropped give no leads, but they may still clear a slice.
-    if not found.inconsistent.is_empty() { @unsearched.edit_value(list => list.push(attribute)) }
+    found = @divide(everything, attribute)
+    if found.inconsistent.is_empty() {
+      @learn_from(found, attribute)
+    } else {
+      // The values that are dropped give no leads, but they may still clear a slice.
+      values = found.parts.flat_map(part => part.filter.slice.conditions.map(each => each.value))
+      @learn_from(found, Attribute { name: attribute.name, values })
+      @unsearched.edit_value(list => list.push(attribute))
+    }
+
     for part in found.parts {
+      invariant are_answered(@meter.answers, leads)
+
       if @is_lead(part.counts) {
         leads.push(Lead { part, promise: promise(part.counts, found.whole) })
       } else if @is_small_but_failing(part.counts) {
@@ -229,9 +270,7 @@ fn Search.scan(edit self, attributes: [Attribute]) -> List<Lead> fails Stop {
 }
 
 // Notes what a split of all the traffic shows about its attribute.
-fn Search.learn_from(edit self, found: Split) {
-  values = found.parts.map(part => part.filter.slice.conditions[0].value)
-  usable = Attribute { name: found.attribute, values }
+fn Search.learn_from(edit self, found: Split, usable: Attribute) {
   @attributes.edit_value(list => list.push(usable))
   if found.parts.any(part => stands_out(part.counts, found.whole.without(part.counts))) {
     @promising.edit_value(list => list.push(usable))
@@ -264,9 +303,12 @@ fn Search.is_small_but_failing(self, counts: Counts) -> Bool {
 // A lead is only worth following if it rose more than other traffic. A shift can inflate the rise
 // in the rest, so it's also enough to stand out from another value of the same attribute.
 fn Search.is_distinct(self, lead: Part) -> Bool {
-  calmest = @calmest.get(lead.filter.slice.conditions[0].attribute) else panic("leads are scanned")
   stands_out(lead.counts, @ledger.rest.without(lead.counts))
-    or stands_out(lead.counts, calmest[0].counts)
+    or @calmest.any(
+      (name, values) => lead.filter.slice.names(name)
+        and values.first() is some(calm)
+        and stands_out(lead.counts, calm.counts)
+    )
 }
 
 // Says whether a lead may only fail to stand out because of a larger shift in other traffic.
@@ -277,6 +319,8 @@ fn Search.may_be_masked(self, lead: Part) -> Bool {
 // Returns the part of a lead that passes a newer filter, if that's still a lead. The filter is
 // tighter, unless a finding has been withdrawn.
 fn Search.recount(edit self, lead: Part, filter: Filter) -> Lead? fails Stop {
+  claim if succeeds and result is some(rest) { is_answered(@meter.answers, rest.part) }
+
   if filter.is_empty() { return none }
 
   rest = Part { filter, counts: @meter.count(filter) }
@@ -293,8 +337,12 @@ fn Search.recount(edit self, lead: Part, filter: Filter) -> Lead? fails Stop {
 // A lead that's on its second look never looked guilty, so it isn't listed if that comes to
 // nothing.
 fn Search.follow(edit self, lead: Part, is_second_look: Bool) -> Outcome fails Stop {
+  proved require @is_suspect(lead)
+
   var suspect = lead
   loop {
+    invariant @is_suspect(suspect)
+
     verdict = @judge(suspect, is_second_look) catch stop {
       if is_second_look and stop is :out_of_budget { return :fell_short }
 
@@ -326,6 +374,9 @@ fn Search.follow(edit self, lead: Part, is_second_look: Bool) -> Outcome fails S
 // The promising attributes are usually enough to narrow a slice or to clear it, so the others are
 // only paid for when it's about to be blamed.
 fn Search.judge(edit self, suspect: Part, is_second_look: Bool) -> Verdict fails Stop {
+  proved require @is_suspect(suspect)
+  claim if succeeds and result is :narrower(part) { @is_inside(part, suspect) }
+
   if @unranked.get(suspect.filter.slice) is some(earlier) { return :refused(earlier.reason) }
 
   look = @looks.get(suspect.filter)
@@ -340,6 +391,7 @@ fn Search.judge(edit self, suspect: Part, is_second_look: Bool) -> Verdict fails
     :decided(verdict) => return verdict
   }
 
+  prove keeps(@meter.answers, old @meter.answers)
   shifts = @shifts_in(suspect)
   cells = split_into_cells(edit @meter, suspect, @most_shifted_first(shifts))
   by_cells = match @cross_examine(suspect, cells) {
@@ -347,7 +399,9 @@ fn Search.judge(edit self, suspect: Part, is_second_look: Bool) -> Verdict fails
     :decided(verdict) => return verdict
   }
 
+  prove keeps(@meter.answers, old @meter.answers)
   own = @rise_of(suspect, cells, shifts)
+  prove keeps(@meter.answers, old @meter.answers)
   outside = @shifts_outside(shifts)
   likely_shift = @likely_shift(suspect, outside)
   looks_twice = @looks_twice(suspect, own, likely_shift)
@@ -362,6 +416,7 @@ fn Search.judge(edit self, suspect: Part, is_second_look: Bool) -> Verdict fails
     if looks_twice { :refused(:unchecked) } else { :shared }
   }
 
+  prove keeps(@meter.answers, old @meter.answers)
   match last {
     :guilty(by_unsearched, contrast) => {
       by_look = look?.evidence.expected else 0.0
@@ -381,6 +436,8 @@ fn Search.confirm(
   outside: Shifts,
   likely_shift: F64?,
 ) -> Verdict fails Stop {
+  claim if succeeds and result is :narrower(part) { @is_inside(part, suspect) }
+
   by_unsearched = match @examine(suspect, @unsearched, may_narrow: false) {
     :worse(expected) => expected
     :decided(verdict) => return verdict
@@ -401,10 +458,16 @@ fn Search.examine(
   attributes: Attributes,
   may_narrow: Bool = true,
 ) -> Check fails Stop {
+  claim if succeeds and result is :decided(verdict) {
+    verdict is :refused(_) or (verdict is :narrower(part) and @is_inside(part, suspect))
+  }
+
   require_budget(@meter, suspect.filter, attributes)
 
   var expected = 0.0, hot_spots = List<Part>()
   for attribute in attributes {
+    invariant every part in hot_spots { @is_inside(part, suspect) }
+
     if suspect.filter.slice.names(attribute.name) { continue }
 
     found = @divide(suspect, attribute)
@@ -471,6 +534,8 @@ fn Search.is_hot_spot(self, part: Counts, whole: Counts) -> Bool {
 // Traffic can also move between combinations in a way that no one attribute shows. So this compares
 // a slice cell by cell.
 fn Search.cross_examine(edit self, suspect: Part, cells: Cells) -> Check fails Stop {
+  claim if succeeds and result is :decided(verdict) { verdict is :refused(_) }
+
   for part in cells.inconsistent { @set_aside(part, :inconsistent) }
   if cells.contradicts_whole { return :decided(:refused(:inconsistent)) }
 
@@ -498,13 +563,19 @@ fn Search.most_shifted_first(self, shifts: Shifts) -> List<Attribute> {
 }
 
 fn Search.credit(edit self, suspect: Part, expected: F64, contrast: Contrast) -> Reason? {
+  proved require @is_suspect(suspect)
+
   if expected >= F64(suspect.counts.during.errors) { return :traffic_shift }
 
   errors = expected.round().to_int() else panic("it's less than a count")
-  @ledger.credit(suspect.filter.slice, suspect.counts, errors, contrast)
+  @ledger.credit(suspect.filter, suspect.counts, errors, contrast, proof_only(@meter.answers))
 }
 
 fn Search.divide(edit self, whole: Part, attribute: Attribute) -> Split fails Stop {
+  claim if succeeds {
+    result.whole == whole.counts and every part in result.parts { @is_inside(part, whole) }
+  }
+
   found = split(edit @meter, whole, attribute)
   for part in found.inconsistent { @set_aside(part, :inconsistent) }
   found

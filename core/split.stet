@@ -2,8 +2,8 @@
 
 import ./counts { Counts }
 import ./evidence { excess, weigh }
-import ./filter { Filter, Slice }
-import ./meter { Meter, Metrics, Stop, sent }
+import ./filter { Filter, Slice, passes }
+import ./meter { Meter, Metrics, Answers, Stop, keeps, sent }
 
 // Asking about the values that aren't listed takes an exclusion for each one that is.
 const max_left_out = 50
@@ -28,16 +28,40 @@ pub data Split {
   contradicts_whole: Bool,
 }
 
+pub spec fn is_answered(answers: Answers, part: Part) -> Bool {
+  answers.get(part.filter) == part.counts
+}
+
+pub spec fn is_narrower(part: Filter, whole: Filter) -> Bool {
+  opaque
+  every request: Map<Text, Text> { not passes(request, part) or passes(request, whole) }
+}
+
 pub fn split(edit meter: Meter, whole: Part, attribute: Attribute) -> Split fails Stop {
+  claim if succeeds { result.whole == whole.counts }
+  claim if succeeds {
+    every part in result.parts {
+      is_answered(meter.answers, part)
+        and part.counts.fits_in(whole.counts)
+        and is_narrower(part.filter, whole.filter)
+    }
+  }
+
   claim Metrics.count.calls.size == meter.used - old meter.used
   claim Metrics.count.calls.size <= old meter.left()
   claim meter.budget == old meter.budget
-  claim meter.log == old meter.log + sent()
+  claim meter.log == old meter.log + sent() and keeps(meter.answers, old meter.answers)
 
   var answers = List<Part>()
   for value in attribute.values {
+    invariant every part in answers {
+      is_answered(meter.answers, part) and is_narrower(part.filter, whole.filter)
+    }
+
     filter = whole.filter.narrowed(attribute.name, value)
-    if not filter.is_empty() { answers.push(Part { filter, counts: meter.count(filter) }) }
+    if filter.is_empty() { continue }
+
+    answers.push(Part { filter, counts: meter.count(filter) })
   }
 
   reconcile(attribute.name, whole.counts, answers)
@@ -96,7 +120,8 @@ fn unknown_parts(meter: Meter, whole: Filter, attribute: Attribute) -> Int {
 }
 
 fn reconcile(attribute: Str, whole: Counts, answers: [Part]) -> Split {
-  claim every part in result.parts { part.counts.fits_in(whole) }
+  claim every part in result.parts { part.counts.fits_in(whole) and answers.has(part) }
+  claim result.whole == whole
 
   parts = answers.filter(part => part.counts.fits_in(whole))
   if left_over(whole, parts) is some(others) {
@@ -151,7 +176,7 @@ pub fn split_into_cells(edit meter: Meter, whole: Part, attributes: [Attribute])
   claim Metrics.count.calls.size == meter.used - old meter.used
   claim Metrics.count.calls.size <= old meter.left()
   claim meter.budget == old meter.budget
-  claim meter.log == old meter.log + sent()
+  claim meter.log == old meter.log + sent() and keeps(meter.answers, old meter.answers)
 
   var cells = Cells { parts: [whole] }, room = meter.left() / 10
   for attribute in attributes {
@@ -179,17 +204,17 @@ pub fn split_finely(edit meter: Meter, whole: Part, attributes: [Attribute], roo
   claim Metrics.count.calls.size == meter.used - old meter.used
   claim Metrics.count.calls.size <= old meter.left()
   claim meter.budget == old meter.budget
-  claim meter.log == old meter.log + sent()
+  claim meter.log == old meter.log + sent() and keeps(meter.answers, old meter.answers)
 
   var cells = Cells { parts: [whole] }
   reserve = meter.left() - room.clamp(0, meter.left())
   for may_stop_partway in [false, true] {
     invariant Metrics.count.calls.size + meter.left() == old meter.left()
-    invariant meter.log == old meter.log + sent()
+    invariant meter.log == old meter.log + sent() and keeps(meter.answers, old meter.answers)
 
     for attribute in attributes {
       invariant Metrics.count.calls.size + meter.left() == old meter.left()
-      invariant meter.log == old meter.log + sent()
+      invariant meter.log == old meter.log + sent() and keeps(meter.answers, old meter.answers)
 
       if cells.attributes.has(attribute.name) { continue }
 
@@ -201,7 +226,7 @@ pub fn split_finely(edit meter: Meter, whole: Part, attributes: [Attribute], roo
 
       for cell in replace(edit cells.parts, []).sorted_by(each => -excess(each.counts).abs()) {
         invariant Metrics.count.calls.size + meter.left() == old meter.left()
-        invariant meter.log == old meter.log + sent()
+        invariant meter.log == old meter.log + sent() and keeps(meter.answers, old meter.answers)
 
         if attribute.values.size <= meter.left() - reserve or cells.attributes.has(attribute.name) {
           cells.add(with_unlisted(split(edit meter, cell, attribute), cell.filter))
