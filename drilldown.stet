@@ -1,11 +1,13 @@
 // Finds the few slices of traffic that explain a rise in errors.
 
 import ./core/counts { Counts }
-import ./core/filter { Filter }
+import ./core/filter { Filter, is_part_of, rules_out }
 import ./core/ledger { Finding, Ledger, MinSample, add_up, is_fair, never_overlap }
-import ./core/meter { Budget, Meter, Metrics, Source, agrees_with, has_answer, is_orderly, sent }
+import ./core/meter {
+  Budget, Meter, Metrics, Query, Source, agrees_with, has_answer, is_orderly, sent,
+}
 import ./core/search { Search, Shift, Unranked }
-import ./core/split { Attribute }
+import ./core/split { Attribute, is_split_by_all, splits_last }
 
 pub type SliceCount = Int where it >= 1
 
@@ -70,6 +72,34 @@ spec fn is_excess_of(excess: Int, total: Counts) -> Bool {
     <= expected * total.before.requests
 }
 
+// The service answered about each listed value within the filter, apart from the attributes that
+// the filter names and the values that it rules out.
+spec fn was_checked(log: [Query], filter: Filter, attributes: [Attribute]) -> Bool {
+  opaque
+  every attribute in attributes {
+    filter.slice.names(attribute.name) or every value in attribute.values {
+      rules_out(filter, attribute.name, value) or any query in log {
+        query.answer is not none and is_part_of(query.filter, filter, attribute.name, value)
+      }
+    }
+  }
+}
+
+spec fn lists_all(listed: [Attribute], attributes: [Attribute]) -> Bool {
+  every attribute in attributes {
+    every value in attribute.values {
+      any other in listed { other.name == attribute.name and other.values.has(value) }
+    }
+  }
+}
+
+proof fn checks_are_logged(meter: Meter, listed: [Attribute], attributes: [Attribute]) {
+  require lists_all(listed, attributes)
+  claim every filter: Filter {
+    not is_split_by_all(meter.answers, filter, listed) or was_checked(meter.log, filter, attributes)
+  }
+}
+
 // Looks for the slices that explain a rise in errors. List the most useful attributes first, since
 // the later ones aren't searched for leads if the budget is short.
 export fn explain(source: Source, attributes: [Attribute], options: Options) -> Report
@@ -104,6 +134,10 @@ export fn explain(source: Source, attributes: [Attribute], options: Options) -> 
     every finding in result.findings { agrees_with(sent(), finding.filter, finding.counts) }
   }
 
+  claim if succeeds {
+    every finding in result.findings { was_checked(sent(), finding.filter, attributes) }
+  }
+
   // Everything adds up, and no more errors are explained than there were.
   claim if succeeds { is_excess_of(result.excess, result.total) }
   claim if succeeds {
@@ -129,11 +163,13 @@ export fn explain(source: Source, attributes: [Attribute], options: Options) -> 
   if not total.is_valid() { fail Problem.inconsistent_total }
   if total.before.requests == 0 { fail Problem.no_baseline }
 
-  (chosen, skipped) = affordable(merged(attributes), meter.left())
-  var search = Search.new(meter, Ledger.new(total, options.min_sample), skipped)
+  listed = merged(attributes)
+  (chosen, skipped) = affordable(listed, meter.left())
+  var search = Search.new(meter, Ledger.new(total, options.min_sample, proof_only(listed)), skipped)
   ending = run(edit search, chosen, options.max_slices)
 
   prove search.meter.log == sent()
+  proof checks_are_logged(search.meter, listed, attributes)
   spec found = search.ledger.findings
   findings = search.ledger.findings.sorted_by(finding => -finding.excess)
   prove every finding in findings { found.has(finding) }
@@ -155,7 +191,11 @@ export fn explain(source: Source, attributes: [Attribute], options: Options) -> 
 }
 
 fn run(edit search: Search, attributes: [Attribute], max_slices: SliceCount) -> Ending {
-  proved require search.ledger.findings.is_empty()
+  proved require search.ledger.findings.is_empty() and search.covers(attributes)
+  claim every finding in search.ledger.findings {
+    is_split_by_all(search.meter.answers, finding.filter, old search.ledger.listed)
+  }
+
   claim search.is_consistent() and search.meter.log == old search.meter.log + sent()
   claim every finding in search.ledger.findings {
     has_answer(search.meter.log, finding.filter, finding.counts)
@@ -164,12 +204,14 @@ fn run(edit search: Search, attributes: [Attribute], max_slices: SliceCount) -> 
   claim search.ledger.findings.size <= max(max_slices, old search.ledger.findings.size)
 
   search.run(attributes, max_slices) catch stop {
+    proof splits_last(search.meter.answers, search.ledger.answers)
     return match stop {
       :out_of_budget => :out_of_budget
       :source_failed => :source_failed
     }
   }
 
+  proof splits_last(search.meter.answers, search.ledger.answers)
   if search.ledger.findings.size == max_slices { :list_full } else { :no_more_leads }
 }
 
@@ -180,8 +222,14 @@ fn reading_order(slice: Unranked) -> (Int, i128) {
 
 // A name or a value that's given twice means the same as once, and mustn't be counted twice.
 fn merged(attributes: [Attribute]) -> List<Attribute> {
+  claim lists_all(result, attributes)
+
   var known = Map<Text, Set<Text>>()
-  for attribute in attributes {
+  for at, attribute in attributes {
+    invariant every done in attributes[..at] {
+      every value in done.values { known.get(done.name) is some(values) and values.has(value) }
+    }
+
     known.get_or_insert(attribute.name, Set()).extend(attribute.values)
   }
 
@@ -192,6 +240,8 @@ fn merged(attributes: [Attribute]) -> List<Attribute> {
 // find the leads, perhaps again to narrow one, and once more to check it. So only a third as many
 // values as queries can be afforded.
 fn affordable(attributes: [Attribute], queries: Int) -> (List<Attribute>, List<Attribute>) {
+  claim every attribute in attributes { result.0.has(attribute) or result.1.has(attribute) }
+
   var chosen = List<Attribute>(), skipped = List<Attribute>(), room = queries / 3
   for attribute in attributes {
     if attribute.values.size <= room {

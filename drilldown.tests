@@ -546,7 +546,8 @@ test "a finding rose twice as much as the traffic outside it, or as another valu
 
   // The ledger has the findings in the order that they were found.
   total = traffic.true_counts(Filter.everything())
-  var search = Search.new(Meter.new(0, 1000), Ledger.new(total, 100), []), taken = List<Slice>()
+  var search = Search.new(Meter.new(0, 1000), Ledger.new(total, 100, proof_only(attributes())), [])
+  var taken = List<Slice>()
   with Metrics = traffic { search.run(attributes(), 5) }
   for finding in search.ledger.findings {
     own = finding.filter.slice

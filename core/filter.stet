@@ -20,14 +20,25 @@ pub spec fn passes(request: Map<Text, Text>, filter: Filter) -> Bool {
 
 // `part` passes just the requests of `whole` that have this value.
 pub spec fn is_part_of(part: Filter, whole: Filter, attribute: Str, value: Str) -> Bool {
+  opaque
   every request: Map<Text, Text> {
     passes(request, part) == (passes(request, whole) and request.get(attribute) == value)
+  }
+}
+
+// No request of `whole` can have this value.
+pub spec fn rules_out(whole: Filter, attribute: Str, value: Str) -> Bool {
+  opaque
+  every request: Map<Text, Text> {
+    not passes(request, whole) or request.get(attribute) != value
   }
 }
 
 pub fn Slice.everything() -> Slice { Slice { conditions: [] } }
 
 pub fn Slice.names(self, attribute: Str) -> Bool {
+  claim result == any condition in @conditions { condition.attribute == attribute }
+
   @conditions.any(condition => condition.attribute == attribute)
 }
 

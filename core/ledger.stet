@@ -5,6 +5,7 @@ import ./counts { Counts }
 import ./evidence { Rise }
 import ./filter { Filter, Slice, is_in, passes }
 import ./meter { Answers, keeps }
+import ./split { Attribute, is_split_by_all, splits_last }
 
 pub type MinSample = Int where it >= 1
 
@@ -68,6 +69,9 @@ pub type Ledger {
   // The traffic that's in no finding.
   pub readonly rest: Counts,
 
+  // The attributes that a slice has to be checked against.
+  pub readonly listed: ProofOnly<List<Attribute>>,
+
   // The answers that the findings rest on.
   pub readonly answers: ProofOnly<Answers> = proof_only(Map()),
 }
@@ -76,6 +80,7 @@ pub type Ledger {
   claim never_overlap(@findings)
   claim @contrasts.size == @findings.size
   claim every finding in @findings { @answers.get(finding.filter) == finding.counts }
+  claim every finding in @findings { is_split_by_all(@answers, finding.filter, @listed) }
 
 // No request that passes the filter is in a finding.
 pub spec fn Ledger.is_uncredited(self, filter: Filter) -> Bool {
@@ -87,10 +92,14 @@ pub spec fn Ledger.is_uncredited(self, filter: Filter) -> Bool {
   }
 }
 
-pub fn Ledger.new(total: Counts, min_sample: MinSample) -> Ledger {
+pub fn Ledger.new(
+  total: Counts,
+  min_sample: MinSample,
+  listed: ProofOnly<List<Attribute>>,
+) -> Ledger {
   require total.is_valid()
 
-  Ledger { total, min_sample, findings: [], contrasts: [], rest: total }
+  Ledger { total, min_sample, findings: [], contrasts: [], rest: total, listed }
 }
 
 // Returns a filter for the requests in `slice` that aren't yet in a finding.
@@ -119,8 +128,9 @@ pub fn Ledger.credit(
 ) -> Reason? {
   proved require @is_uncredited(filter)
   proved require keeps(answers, @answers) and answers.get(filter) == counts
+  proved require is_split_by_all(answers, filter, @listed)
   claim identical(@answers, if result is none { answers } else { old @answers })
-  claim @total == old @total and @min_sample == old @min_sample
+  claim @total == old @total and @min_sample == old @min_sample and @listed == old @listed
   claim @findings.size == old @findings.size + if result is none { 1 } else { 0 }
 
   if not counts.fits_in(@rest) { return :inconsistent }
@@ -133,6 +143,7 @@ pub fn Ledger.credit(
   @rest = @rest.without(counts)
   @findings.push(finding)
   @contrasts.push(contrast)
+  proof splits_last(answers, @answers)
   @answers = answers
   none
 }
@@ -141,7 +152,7 @@ pub fn Ledger.credit(
 // leave it out.
 pub fn Ledger.withdraw(edit self) -> Finding {
   require @findings.size > 0
-  claim @total == old @total and @min_sample == old @min_sample
+  claim @total == old @total and @min_sample == old @min_sample and @listed == old @listed
   claim @findings + [result] == old @findings and identical(@answers, old @answers)
   claim result.counts.fits_in(@rest) and @answers.get(result.filter) == result.counts
 

@@ -1,6 +1,8 @@
 import ./helpers { counts, slice }
 
-fn ledger() -> Ledger { Ledger.new(counts((100, 10_000), (900, 10_000)), 100) }
+fn ledger() -> Ledger {
+  Ledger.new(counts((100, 10_000), (900, 10_000)), 100, proof_only([]))
+}
 
 // Offers a slice as if the rest of the traffic hadn't risen at all.
 fn Ledger.offer(edit self, own: Slice, found: Counts, expected: Int) -> Reason? {

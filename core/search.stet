@@ -13,8 +13,8 @@ import ./filter { Filter, Slice }
 import ./ledger { Contrast, Finding, Ledger, Reason }
 import ./meter { Meter, Metrics, Stop, Answers, agrees_with, keeps, sent }
 import ./split {
-  Attribute, Cells, Part, Split, is_answered, is_narrower, is_overcounted, known_split,
-  require_budget, split, split_finely, split_into_cells,
+  Attribute, Cells, Part, Split, is_answered, is_narrower, is_overcounted, is_split_by,
+  is_split_by_all, splits_last, known_split, require_budget, split, split_finely, split_into_cells,
 }
 
 // A slice is narrowed to one part if the rate there rose this many times more than in the rest of
@@ -89,6 +89,7 @@ pub type Search {
   claim every method { keeps(@meter.answers, old @meter.answers) }
   // The findings, and those that were withdrawn, have the service's own counts.
   claim keeps(@meter.answers, @ledger.answers) and are_answered(@ledger.answers, @withdrawn)
+  claim every method { @ledger.listed == old @ledger.listed }
   // The search adds one finding at a time, so it can stop when the list is full.
   claim every method except [run, follow_all] {
     @ledger.findings.size <= old @ledger.findings.size + 1
@@ -134,6 +135,11 @@ pub fn Search.new(take meter: Meter, take ledger: Ledger, take skipped: List<Att
   Search { meter, ledger, unsearched: Frozen.of(skipped) }
 }
 
+// No listed attribute has been lost.
+pub spec fn Search.covers(self, searched: [Attribute]) -> Bool {
+  every attribute in @ledger.listed { searched.has(attribute) or @unsearched.has(attribute) }
+}
+
 // No answer so far contradicts a finding.
 pub spec fn Search.is_consistent(self) -> Bool {
   every finding in @ledger.findings { agrees_with(@meter.log, finding.filter, finding.counts) }
@@ -141,7 +147,7 @@ pub spec fn Search.is_consistent(self) -> Bool {
 
 // If this has to stop, what it has found so far is still reviewed, and stands.
 pub fn Search.run(edit self, attributes: [Attribute], max_slices: Int) fails Stop {
-  proved require @ledger.findings.is_empty()
+  proved require @ledger.findings.is_empty() and @covers(attributes)
   claim @ledger.findings.size <= max(max_slices, old @ledger.findings.size)
   claim @is_consistent()
 
@@ -150,7 +156,7 @@ pub fn Search.run(edit self, attributes: [Attribute], max_slices: Int) fails Sto
   for _ in 0..max_rounds {
     invariant Metrics.count.calls.size + @meter.left() == old @meter.left()
     invariant @ledger.findings.size <= max(max_slices, old @ledger.findings.size)
-    invariant @is_consistent() and are_answered(@meter.answers, leads)
+    invariant @covers(@attributes) and @is_consistent() and are_answered(@meter.answers, leads)
 
     stop = none
     @follow_all(leads, max_slices) catch why { stop = why }
@@ -176,7 +182,7 @@ pub fn Search.run(edit self, attributes: [Attribute], max_slices: Int) fails Sto
 }
 
 fn Search.follow_all(edit self, scanned: [Lead], max_slices: Int) fails Stop {
-  proved require are_answered(@meter.answers, scanned)
+  proved require are_answered(@meter.answers, scanned) and @covers(@attributes)
   claim @ledger.findings.size <= max(max_slices, old @ledger.findings.size)
 
   var leads = Heap.of(scanned + @withdrawn, is_more_promising), waiting = List<Lead>()
@@ -239,11 +245,18 @@ fn is_more_promising(a: Lead, b: Lead) -> Bool { a.promise > b.promise }
 // Splits all the traffic by each attribute, and returns the leads.
 fn Search.scan(edit self, attributes: [Attribute]) -> List<Lead> fails Stop {
   claim if succeeds { are_answered(@meter.answers, result) }
+  claim if succeeds {
+    every attribute in attributes + old @unsearched.value {
+      @attributes.has(attribute) or @unsearched.has(attribute)
+    }
+  }
 
   everything = Part { filter: Filter.everything(), counts: @ledger.total }
   var leads = List<Lead>()
-  for attribute in attributes {
+  for at, attribute in attributes {
     invariant are_answered(@meter.answers, leads)
+    invariant every done in attributes[..at] { @attributes.has(done) or @unsearched.has(done) }
+    invariant every skipped in old @unsearched.value { @unsearched.has(skipped) }
 
     found = @divide(everything, attribute)
     if found.inconsistent.is_empty() {
@@ -271,6 +284,8 @@ fn Search.scan(edit self, attributes: [Attribute]) -> List<Lead> fails Stop {
 
 // Notes what a split of all the traffic shows about its attribute.
 fn Search.learn_from(edit self, found: Split, usable: Attribute) {
+  claim @attributes.value == old @attributes.value + [usable]
+
   @attributes.edit_value(list => list.push(usable))
   if found.parts.any(part => stands_out(part.counts, found.whole.without(part.counts))) {
     @promising.edit_value(list => list.push(usable))
@@ -337,7 +352,7 @@ fn Search.recount(edit self, lead: Part, filter: Filter) -> Lead? fails Stop {
 // A lead that's on its second look never looked guilty, so it isn't listed if that comes to
 // nothing.
 fn Search.follow(edit self, lead: Part, is_second_look: Bool) -> Outcome fails Stop {
-  proved require @is_suspect(lead)
+  proved require @is_suspect(lead) and @covers(@attributes)
 
   var suspect = lead
   loop {
@@ -374,7 +389,11 @@ fn Search.follow(edit self, lead: Part, is_second_look: Bool) -> Outcome fails S
 // The promising attributes are usually enough to narrow a slice or to clear it, so the others are
 // only paid for when it's about to be blamed.
 fn Search.judge(edit self, suspect: Part, is_second_look: Bool) -> Verdict fails Stop {
-  proved require @is_suspect(suspect)
+  proved require @is_suspect(suspect) and @covers(@attributes)
+  claim if succeeds and result is :guilty(_, _) {
+    is_split_by_all(@meter.answers, suspect.filter, @ledger.listed)
+  }
+
   claim if succeeds and result is :narrower(part) { @is_inside(part, suspect) }
 
   if @unranked.get(suspect.filter.slice) is some(earlier) { return :refused(earlier.reason) }
@@ -391,6 +410,7 @@ fn Search.judge(edit self, suspect: Part, is_second_look: Bool) -> Verdict fails
     :decided(verdict) => return verdict
   }
 
+  spec examined = @meter.answers
   prove keeps(@meter.answers, old @meter.answers)
   shifts = @shifts_in(suspect)
   cells = split_into_cells(edit @meter, suspect, @most_shifted_first(shifts))
@@ -400,6 +420,7 @@ fn Search.judge(edit self, suspect: Part, is_second_look: Bool) -> Verdict fails
   }
 
   prove keeps(@meter.answers, old @meter.answers)
+  prove keeps(@meter.answers, examined)
   own = @rise_of(suspect, cells, shifts)
   prove keeps(@meter.answers, old @meter.answers)
   outside = @shifts_outside(shifts)
@@ -417,6 +438,7 @@ fn Search.judge(edit self, suspect: Part, is_second_look: Bool) -> Verdict fails
   }
 
   prove keeps(@meter.answers, old @meter.answers)
+  proof splits_last(@meter.answers, examined)
   match last {
     :guilty(by_unsearched, contrast) => {
       by_look = look?.evidence.expected else 0.0
@@ -436,6 +458,10 @@ fn Search.confirm(
   outside: Shifts,
   likely_shift: F64?,
 ) -> Verdict fails Stop {
+  claim if succeeds and result is :guilty(_, _) {
+    is_split_by_all(@meter.answers, suspect.filter, @unsearched)
+  }
+
   claim if succeeds and result is :narrower(part) { @is_inside(part, suspect) }
 
   by_unsearched = match @examine(suspect, @unsearched, may_narrow: false) {
@@ -443,10 +469,12 @@ fn Search.confirm(
     :decided(verdict) => return verdict
   }
 
+  spec examined = @meter.answers
   refined = @refine(searched, suspect, @unsearched)
   @unsearched_shift = max(@unsearched_shift, refined.shift - searched.shift)
   own = @after_look(suspect.filter, refined)
   contrast = @find_contrast(suspect, own, outside, likely_shift) else return :shared
+  proof splits_last(@meter.answers, examined)
   :guilty(by_unsearched, contrast)
 }
 
@@ -458,6 +486,10 @@ fn Search.examine(
   attributes: Attributes,
   may_narrow: Bool = true,
 ) -> Check fails Stop {
+  claim if succeeds and result is :worse(_) {
+    is_split_by_all(@meter.answers, suspect.filter, attributes)
+  }
+
   claim if succeeds and result is :decided(verdict) {
     verdict is :refused(_) or (verdict is :narrower(part) and @is_inside(part, suspect))
   }
@@ -465,15 +497,20 @@ fn Search.examine(
   require_budget(@meter, suspect.filter, attributes)
 
   var expected = 0.0, hot_spots = List<Part>()
-  for attribute in attributes {
+  for at, attribute in attributes.value {
+    invariant is_split_by_all(@meter.answers, suspect.filter, attributes.value[..at])
     invariant every part in hot_spots { @is_inside(part, suspect) }
 
     if suspect.filter.slice.names(attribute.name) { continue }
 
+    spec earlier = @meter.answers
     found = @divide(suspect, attribute)
+    spec divided = @meter.answers
     if found.contradicts_whole { return :decided(:refused(:inconsistent)) }
 
     evidence = @weigh_inside(suspect, found.parts, [found.others])
+    proof splits_last(@meter.answers, earlier)
+    proof splits_last(@meter.answers, divided)
     if not evidence.shows_worsening() { return :decided(:refused(:traffic_shift)) }
     expected = max(expected, evidence.expected)
     if may_narrow {
@@ -564,6 +601,7 @@ fn Search.most_shifted_first(self, shifts: Shifts) -> List<Attribute> {
 
 fn Search.credit(edit self, suspect: Part, expected: F64, contrast: Contrast) -> Reason? {
   proved require @is_suspect(suspect)
+  proved require is_split_by_all(@meter.answers, suspect.filter, @ledger.listed)
 
   if expected >= F64(suspect.counts.during.errors) { return :traffic_shift }
 
@@ -572,6 +610,7 @@ fn Search.credit(edit self, suspect: Part, expected: F64, contrast: Contrast) ->
 }
 
 fn Search.divide(edit self, whole: Part, attribute: Attribute) -> Split fails Stop {
+  claim if succeeds { is_split_by(@meter.answers, whole.filter, attribute) }
   claim if succeeds {
     result.whole == whole.counts and every part in result.parts { @is_inside(part, whole) }
   }

@@ -3,7 +3,7 @@ import ./traffic { Traffic, attributes, calm }
 
 fn searched(traffic: Traffic) -> Search {
   total = traffic.true_counts(Filter.everything())
-  var search = Search.new(Meter.new(0, 1000), Ledger.new(total, 100), [])
+  var search = Search.new(Meter.new(0, 1000), Ledger.new(total, 100, proof_only(attributes())), [])
   with Metrics = traffic { search.run(attributes(), 5) }
   search
 }

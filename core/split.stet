@@ -2,7 +2,7 @@
 
 import ./counts { Counts }
 import ./evidence { excess, weigh }
-import ./filter { Filter, Slice, passes }
+import ./filter { Filter, Slice, is_part_of, passes, rules_out }
 import ./meter { Meter, Metrics, Answers, Stop, keeps, sent }
 
 // Asking about the values that aren't listed takes an exclusion for each one that is.
@@ -37,8 +37,34 @@ pub spec fn is_narrower(part: Filter, whole: Filter) -> Bool {
   every request: Map<Text, Text> { not passes(request, part) or passes(request, whole) }
 }
 
+pub spec fn has_part(answers: Answers, whole: Filter, attribute: Str, value: Str) -> Bool {
+  rules_out(whole, attribute, value)
+    or any part, _ in answers { is_part_of(part, whole, attribute, value) }
+}
+
+// The filter names the attribute, or there's an answer about each value in it.
+pub spec fn is_split_by(answers: Answers, whole: Filter, attribute: Attribute) -> Bool {
+  opaque
+  whole.slice.names(attribute.name)
+    or every value in attribute.values { has_part(answers, whole, attribute.name, value) }
+}
+
+pub spec fn is_split_by_all(answers: Answers, whole: Filter, attributes: [Attribute]) -> Bool {
+  every attribute in attributes { is_split_by(answers, whole, attribute) }
+}
+
+pub proof fn splits_last(answers: Answers, earlier: Answers) {
+  require keeps(answers, earlier)
+  claim every whole: Filter {
+    every attribute: Attribute {
+      not is_split_by(earlier, whole, attribute) or is_split_by(answers, whole, attribute)
+    }
+  }
+}
+
 pub fn split(edit meter: Meter, whole: Part, attribute: Attribute) -> Split fails Stop {
   claim if succeeds { result.whole == whole.counts }
+  claim if succeeds { is_split_by(meter.answers, whole.filter, attribute) }
   claim if succeeds {
     every part in result.parts {
       is_answered(meter.answers, part)
@@ -53,7 +79,11 @@ pub fn split(edit meter: Meter, whole: Part, attribute: Attribute) -> Split fail
   claim meter.log == old meter.log + sent() and keeps(meter.answers, old meter.answers)
 
   var answers = List<Part>()
-  for value in attribute.values {
+  for at, value in attribute.values {
+    invariant every done in attribute.values[..at] {
+      has_part(meter.answers, whole.filter, attribute.name, done)
+    }
+
     invariant every part in answers {
       is_answered(meter.answers, part) and is_narrower(part.filter, whole.filter)
     }
