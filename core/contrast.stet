@@ -3,14 +3,28 @@
 
 part of search
 
+spec fn Search.are_others(self, others: [Part], suspect: Part) -> Bool {
+  every other in others {
+    @ledger.is_other_traffic(@meter.answers, suspect, other.filter, other.counts)
+  }
+}
+
 // Returns the traffic that a slice may be compared with. The first is all that's outside it and in
 // no finding, and the others are values of the attributes that it names.
 fn Search.other_traffic(self, suspect: Part) -> List<Part> {
+  proved require suspect.counts.fits_in(@ledger.rest)
+  claim @are_others(result, suspect)
+
   var outside = @ledger.uncredited(Slice.everything())
   outside.excluded.push(suspect.filter.slice)
 
   var others: List<Part> = [Part { filter: outside, counts: @ledger.rest.without(suspect.counts) }]
   for name, values in @calmest {
+    invariant every other in others {
+      not other.counts.has_sample(1)
+        or @ledger.is_other_traffic(@meter.answers, suspect, other.filter, other.counts)
+    }
+
     if not suspect.filter.slice.names(name) { continue }
     others.append(values.filter(value => value.filter.slice.is_apart_from(suspect.filter.slice)))
   }
@@ -33,6 +47,8 @@ fn Search.likely_shift(self, suspect: Part, outside: Shifts) -> F64 {
 
 // Says whether it's worth paying to compare a slice.
 fn Search.looks_twice(self, suspect: Part, own: Rise, likely_shift: F64) -> Bool {
+  proved require suspect.counts.fits_in(@ledger.rest)
+
   @other_traffic(suspect)
     .any(other => own.is_twice(Rise { counts: other.counts, shift: likely_shift }))
 }
@@ -48,6 +64,11 @@ fn Search.find_contrast(
   outside: Shifts,
   likely_shift: F64?,
 ) -> Contrast? fails Stop {
+  proved require suspect.counts.fits_in(@ledger.rest) and own.counts == suspect.counts
+  claim if succeeds and result is some(contrast) {
+    @ledger.is_contrast(@meter.answers, suspect, contrast)
+  }
+
   var others = @other_traffic(suspect)
   if others.first_where(other => own.is_twice(Rise.at_most(other.counts))) is some(calm) {
     return Contrast { own, other: Rise.at_most(calm.counts), other_filter: calm.filter }
@@ -61,6 +82,7 @@ fn Search.find_contrast(
   for other in others {
     invariant keeps(@meter.answers, old @meter.answers)
 
+    prove @ledger.is_other_traffic(old @meter.answers, suspect, other.filter, other.counts)
     if likely_shift is some(shift) and not own.is_twice(Rise { counts: other.counts, shift }) {
       continue
     }
@@ -71,6 +93,7 @@ fn Search.find_contrast(
     prove keeps(@meter.answers, old @meter.answers)
     searched = @rise_of(other, cells, shifts)
     measured = @after_look(other.filter, @refine(searched, other, @unsearched))
+    prove keeps(@meter.answers, old @meter.answers)
     if own.is_twice(measured) {
       return Contrast { own, other: measured, other_filter: other.filter }
     }
@@ -82,6 +105,8 @@ fn Search.find_contrast(
 
 // Leaves out the shift that the cells show, or a larger one along an attribute that they lack.
 fn Search.rise_of(edit self, whole: Part, cells: Cells, shifts: Shifts) -> Rise fails Stop {
+  claim if succeeds { result.counts == whole.counts }
+
   by_cells = Rise.beyond(whole.counts, @weigh_inside(whole, cells.parts, cells.others).expected)
 
   // A shift that's smaller than the chance in the errors isn't worth a split.
@@ -93,10 +118,14 @@ fn Search.rise_of(edit self, whole: Part, cells: Cells, shifts: Shifts) -> Rise 
 
 // Returns `known`, unless one of the attributes shows a larger shift.
 fn Search.refine(edit self, known: Rise, whole: Part, attributes: Attributes) -> Rise fails Stop {
+  claim if succeeds and known.counts == whole.counts { result.counts == whole.counts }
+
   require_budget(@meter, whole.filter, attributes)
 
   var best = known
   for attribute in attributes {
+    invariant Metrics.count.calls.size + @meter.left() == old @meter.left()
+
     if whole.filter.slice.names(attribute.name) { continue }
 
     found = split(edit @meter, whole, attribute)
@@ -110,12 +139,14 @@ fn Search.refine(edit self, known: Rise, whole: Part, attributes: Attributes) ->
 // A slice that falls short may still hold a combination that doesn't. It has been split already, so
 // looking costs no queries.
 fn Search.fall_short(edit self, suspect: Part, own: Rise, likely_shift: F64) -> Verdict fails Stop {
+  proved require suspect.counts.fits_in(@ledger.rest)
   claim if succeeds {
     result is :shared or (result is :narrower(part) and @is_inside(part, suspect))
   }
 
   var parts = List<Part>()
   for attribute in @attributes {
+    invariant Metrics.count.calls.size + @meter.left() == old @meter.left()
     invariant every part in parts { @is_inside(part, suspect) }
 
     if suspect.filter.slice.names(attribute.name) { continue }

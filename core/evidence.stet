@@ -76,9 +76,27 @@ pub fn Rise.at_most(counts: Counts) -> Rise { Rise.beyond(counts, 0.0) }
 
 pub fn Rise.shifted_errors(self) -> F64 { @shift * F64(@counts.during.requests) }
 
+// The rate during the incident, less the rate before it and what's put down to a shift.
+spec fn net_rise(of: Rise) -> F64 {
+  share_failed(of.counts.during) - share_failed(of.counts.before) - of.shift
+}
+
+spec fn share_failed(window: Window) -> F64 {
+  if window.requests == 0 { 0.0 } else { F64(window.errors) / F64(window.requests) }
+}
+
+// The one rise is at least twice the other, give or take rounding.
+pub spec fn rose_twice(own: Rise, other: Rise) -> Bool {
+  opaque
+  rounding = 1e-13 * (share_failed(own.counts.during) + share_failed(other.counts.during))
+  net_rise(own) + rounding >= 2.0 * net_rise(other)
+}
+
 // Says whether this is at least twice the other rise, when the shifts are left out of both. The gap
 // also has to be beyond chance, or a few lucky requests would make any slice look guilty.
 pub fn Rise.is_twice(self, other: Rise) -> Bool {
+  claim if result { rose_twice(self, other) }
+
   (high, low) = (rise(@counts) - @shift, rise(other.counts) - other.shift)
   slack = max_rounding * (rate(@counts.during) + rate(other.counts.during))
 

@@ -34,6 +34,11 @@ pub spec fn rules_out(whole: Filter, attribute: Str, value: Str) -> Bool {
   }
 }
 
+pub spec fn is_one_deeper(part: Filter, whole: Filter) -> Bool {
+  part.slice.conditions.size == whole.slice.conditions.size + 1
+    and part.excluded.size <= whole.excluded.size
+}
+
 pub fn Slice.everything() -> Slice { Slice { conditions: [] } }
 
 pub fn Slice.names(self, attribute: Str) -> Bool {
@@ -69,7 +74,7 @@ pub fn Filter.everything() -> Filter { Filter { slice: Slice.everything(), exclu
 // Drops the exclusions that no longer matter, so that a question that was asked before them is
 // recognized.
 pub fn Filter.narrowed(self, attribute: Str, value: Str) -> Filter {
-  claim is_part_of(result, self, attribute, value)
+  claim is_part_of(result, self, attribute, value) and is_one_deeper(result, self)
 
   slice = @slice.narrowed(attribute, value)
   Filter { slice, excluded: @excluded.filter(other => not slice.is_apart_from(other)) }

@@ -2,10 +2,10 @@
 // and this module decides, so its rules hold however the search is changed.
 
 import ./counts { Counts }
-import ./evidence { Rise }
+import ./evidence { Rise, rose_twice }
 import ./filter { Filter, Slice, is_in, passes }
 import ./meter { Answers, keeps }
-import ./split { Attribute, is_split_by_all, splits_last }
+import ./split { Attribute, Part, is_split_by_all, splits_last }
 
 pub type MinSample = Int where it >= 1
 
@@ -79,6 +79,11 @@ pub type Ledger {
   claim every finding in @findings { is_fair(finding, @min_sample) }
   claim never_overlap(@findings)
   claim @contrasts.size == @findings.size
+  claim every at, contrast in @contrasts {
+    at < @findings.size
+      and contrast.own.counts == @findings[at].counts
+      and rose_twice(contrast.own, contrast.other)
+  }
   claim every finding in @findings { @answers.get(finding.filter) == finding.counts }
   claim every finding in @findings { is_split_by_all(@answers, finding.filter, @listed) }
 
@@ -90,6 +95,36 @@ pub spec fn Ledger.is_uncredited(self, filter: Filter) -> Bool {
       every each in @findings { not passes(request, each.filter) }
     }
   }
+}
+
+// All the requests that have one value of an attribute, with the service's counts for them.
+pub spec fn is_value(answers: Answers, filter: Filter, counts: Counts) -> Bool {
+  filter.slice.conditions.size == 1 and filter.excluded.is_empty() and answers.get(filter) == counts
+}
+
+// What a slice may be compared with: all the traffic that's outside it and in no finding, or
+// another value of an attribute that it names. That has to have requests in both windows.
+pub spec fn Ledger.is_other_traffic(
+  self,
+  answers: Answers,
+  own: Part,
+  other: Filter,
+  counts: Counts,
+) -> Bool {
+  is_outside = other.slice.conditions.is_empty()
+    and other.excluded.has(own.filter.slice)
+    and own.counts.fits_in(@rest)
+    and counts == @rest.without(own.counts)
+  is_another_value =
+    is_value(answers, other, counts) and other.slice.is_apart_from(own.filter.slice)
+  (is_outside or is_another_value) and counts.before.requests > 0 and counts.during.requests > 0
+}
+
+// The slice rose twice as much as some other traffic.
+pub spec fn Ledger.is_contrast(self, answers: Answers, own: Part, contrast: Contrast) -> Bool {
+  contrast.own.counts == own.counts
+    and @is_other_traffic(answers, own, contrast.other_filter, contrast.other.counts)
+    and rose_twice(contrast.own, contrast.other)
 }
 
 pub fn Ledger.new(
@@ -129,6 +164,7 @@ pub fn Ledger.credit(
   proved require @is_uncredited(filter)
   proved require keeps(answers, @answers) and answers.get(filter) == counts
   proved require is_split_by_all(answers, filter, @listed)
+  proved require @is_contrast(answers, Part { filter, counts }, contrast)
   claim identical(@answers, if result is none { answers } else { old @answers })
   claim @total == old @total and @min_sample == old @min_sample and @listed == old @listed
   claim @findings.size == old @findings.size + if result is none { 1 } else { 0 }

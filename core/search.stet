@@ -10,7 +10,7 @@ part contrast, review
 import ./counts { Counts, Window }
 import ./evidence { Evidence, Rise, highest_rise, is_worse, promise, rate, rise, stands_out, weigh }
 import ./filter { Filter, Slice }
-import ./ledger { Contrast, Finding, Ledger, Reason }
+import ./ledger { Contrast, Finding, Ledger, Reason, is_value }
 import ./meter { Meter, Metrics, Stop, Answers, agrees_with, keeps, sent }
 import ./split {
   Attribute, Cells, Part, Split, is_answered, is_narrower, is_overcounted, is_split_by,
@@ -90,6 +90,9 @@ pub type Search {
   // The findings, and those that were withdrawn, have the service's own counts.
   claim keeps(@meter.answers, @ledger.answers) and are_answered(@ledger.answers, @withdrawn)
   claim every method { @ledger.listed == old @ledger.listed }
+  claim every _, values in @calmest {
+    every value in values { is_value(@meter.answers, value.filter, value.counts) }
+  }
   // The search adds one finding at a time, so it can stop when the list is full.
   claim every method except [run, follow_all] {
     @ledger.findings.size <= old @ledger.findings.size + 1
@@ -284,6 +287,7 @@ fn Search.scan(edit self, attributes: [Attribute]) -> List<Lead> fails Stop {
 
 // Notes what a split of all the traffic shows about its attribute.
 fn Search.learn_from(edit self, found: Split, usable: Attribute) {
+  proved require every part in found.parts { is_value(@meter.answers, part.filter, part.counts) }
   claim @attributes.value == old @attributes.value + [usable]
 
   @attributes.edit_value(list => list.push(usable))
@@ -328,6 +332,8 @@ fn Search.is_distinct(self, lead: Part) -> Bool {
 
 // Says whether a lead may only fail to stand out because of a larger shift in other traffic.
 fn Search.may_be_masked(self, lead: Part) -> Bool {
+  proved require lead.counts.fits_in(@ledger.rest)
+
   @looks_twice(lead, Rise { counts: lead.counts, shift: 0.0 }, @likely_shift(lead, @shifts))
 }
 
@@ -390,6 +396,10 @@ fn Search.follow(edit self, lead: Part, is_second_look: Bool) -> Outcome fails S
 // only paid for when it's about to be blamed.
 fn Search.judge(edit self, suspect: Part, is_second_look: Bool) -> Verdict fails Stop {
   proved require @is_suspect(suspect) and @covers(@attributes)
+  claim if succeeds and result is :guilty(_, contrast) {
+    @ledger.is_contrast(@meter.answers, suspect, contrast)
+  }
+
   claim if succeeds and result is :guilty(_, _) {
     is_split_by_all(@meter.answers, suspect.filter, @ledger.listed)
   }
@@ -458,6 +468,11 @@ fn Search.confirm(
   outside: Shifts,
   likely_shift: F64?,
 ) -> Verdict fails Stop {
+  proved require suspect.counts.fits_in(@ledger.rest) and searched.counts == suspect.counts
+  claim if succeeds and result is :guilty(_, contrast) {
+    @ledger.is_contrast(@meter.answers, suspect, contrast)
+  }
+
   claim if succeeds and result is :guilty(_, _) {
     is_split_by_all(@meter.answers, suspect.filter, @unsearched)
   }
@@ -602,6 +617,7 @@ fn Search.most_shifted_first(self, shifts: Shifts) -> List<Attribute> {
 fn Search.credit(edit self, suspect: Part, expected: F64, contrast: Contrast) -> Reason? {
   proved require @is_suspect(suspect)
   proved require is_split_by_all(@meter.answers, suspect.filter, @ledger.listed)
+  proved require @ledger.is_contrast(@meter.answers, suspect, contrast)
 
   if expected >= F64(suspect.counts.during.errors) { return :traffic_shift }
 

@@ -2,7 +2,7 @@
 
 import ./counts { Counts }
 import ./evidence { excess, weigh }
-import ./filter { Filter, Slice, is_part_of, passes, rules_out }
+import ./filter { Filter, Slice, is_one_deeper, is_part_of, passes, rules_out }
 import ./meter { Meter, Metrics, Answers, Stop, keeps, sent }
 
 // Asking about the values that aren't listed takes an exclusion for each one that is.
@@ -34,7 +34,8 @@ pub spec fn is_answered(answers: Answers, part: Part) -> Bool {
 
 pub spec fn is_narrower(part: Filter, whole: Filter) -> Bool {
   opaque
-  every request: Map<Text, Text> { not passes(request, part) or passes(request, whole) }
+  is_one_deeper(part, whole)
+    and every request: Map<Text, Text> { not passes(request, part) or passes(request, whole) }
 }
 
 pub spec fn has_part(answers: Answers, whole: Filter, attribute: Str, value: Str) -> Bool {
