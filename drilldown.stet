@@ -1,5 +1,8 @@
 // Finds the few slices of traffic that explain a rise in errors.
 
+must not panic
+must terminate
+
 import ./core/counts { Counts }
 import ./core/filter { Filter, is_part_of, rules_out }
 import ./core/ledger { Finding, Ledger, MinSample, add_up, is_fair, never_overlap }
@@ -170,11 +173,30 @@ export fn explain(source: Source, attributes: [Attribute], options: Options) -> 
 
   prove search.meter.log == sent()
   proof checks_are_logged(search.meter, listed, attributes)
-  spec found = search.ledger.findings
+  summarize(search, skipped, ending)
+}
+
+fn summarize(search: Search, skipped: [Attribute], ending: Ending) -> Report {
+  proved require search.ledger.total.is_valid() and search.ledger.total.before.requests > 0
+  claim result.total == search.ledger.total and result.rest == search.ledger.rest
+  claim result.queries == search.meter.used
+  claim is_permutation(result.findings, search.ledger.findings)
+  claim every i in 1..result.findings.size {
+    result.findings[i - 1].excess >= result.findings[i].excess
+  }
+
+  claim never_overlap(result.findings) and add_up(result.findings, result.rest, result.total)
+  claim is_excess_of(result.excess, result.total)
+  claim result.explained == result.findings.sum(finding => finding.excess)
+  claim result.explained + result.remaining == result.excess
+  claim 0 <= result.explained <= result.total.during.errors
+
+  total = search.ledger.total
   findings = search.ledger.findings.sorted_by(finding => -finding.excess)
-  prove every finding in findings { found.has(finding) }
   excess = total.during.errors - total.expected_errors()
-  explained = findings.sum(finding => finding.excess)
+  proof sum_le(findings, finding => finding.excess, finding => finding.counts.during.errors)
+  prove findings.sum(finding => finding.counts.during.errors) <= total.during.errors
+  explained = Int(findings.sum(finding => i128(finding.excess)))
   Report {
     total,
     excess,

@@ -39,6 +39,8 @@ fn Search.shifts_outside(self, inside: Shifts) -> Shifts {
 
 // Returns how much of the rise in other traffic may well turn out to be a shift.
 fn Search.likely_shift(self, suspect: Part, outside: Shifts) -> F64 {
+  proved require suspect.counts.fits_in(@ledger.rest)
+
   requests = @ledger.rest.without(suspect.counts).during.requests
   if requests == 0 { return @unsearched_shift }
 
@@ -99,7 +101,7 @@ fn Search.find_contrast(
     }
   }
 
-  @false_alarms += 1
+  if @false_alarms < max_false_alarms { @false_alarms += 1 }
   none
 }
 
@@ -141,13 +143,13 @@ fn Search.refine(edit self, known: Rise, whole: Part, attributes: Attributes) ->
 fn Search.fall_short(edit self, suspect: Part, own: Rise, likely_shift: F64) -> Verdict fails Stop {
   proved require suspect.counts.fits_in(@ledger.rest)
   claim if succeeds {
-    result is :shared or (result is :narrower(part) and @is_inside(part, suspect))
+    result is :shared or (result is :narrower(part) and @is_smaller(part, suspect))
   }
 
   var parts = List<Part>()
   for attribute in @attributes {
     invariant Metrics.count.calls.size + @meter.left() == old @meter.left()
-    invariant every part in parts { @is_inside(part, suspect) }
+    invariant every part in parts { @is_smaller(part, suspect) }
 
     if suspect.filter.slice.names(attribute.name) { continue }
 

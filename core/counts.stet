@@ -6,6 +6,11 @@ pub data Window { requests: Int, errors: Int }
 // What was counted for the same traffic before the incident and during it.
 pub data Counts { before: Window, during: Window }
 
+pub fn Counts.zero() -> Counts {
+  nothing = Window { requests: 0, errors: 0 }
+  Counts { before: nothing, during: nothing }
+}
+
 pub fn Window.is_valid(self) -> Bool { 0 <= @errors <= @requests }
 
 pub fn Counts.is_valid(self) -> Bool {
@@ -29,6 +34,12 @@ pub fn Window.fits_in(self, whole: Window) -> Bool {
 }
 
 pub fn Counts.fits_in(self, whole: Counts) -> Bool {
+  claim result
+    == (0 <= @before.errors <= whole.before.errors
+      and 0 <= @during.errors <= whole.during.errors
+      and 0 <= @before.requests - @before.errors <= whole.before.requests - whole.before.errors
+      and 0 <= @during.requests - @during.errors <= whole.during.requests - whole.during.errors)
+
   @before.fits_in(whole.before) and @during.fits_in(whole.during)
 }
 
@@ -41,15 +52,25 @@ fn Window.without(self, part: Window) -> Window {
 pub fn Counts.without(self, part: Counts) -> Counts {
   require part.fits_in(self)
   claim result.is_valid()
+  claim result.before.requests + part.before.requests == @before.requests
+  claim result.before.errors + part.before.errors == @before.errors
+  claim result.during.requests + part.during.requests == @during.requests
+  claim result.during.errors + part.during.errors == @during.errors
 
   Counts { before: @before.without(part.before), during: @during.without(part.during) }
 }
 
 fn Window.plus(self, other: Window) -> Window {
+  require @is_valid(), other.is_valid(), other.requests <= Int.max_value() - @requests
+
   Window { requests: @requests + other.requests, errors: @errors + other.errors }
 }
 
 pub fn Counts.plus(self, other: Counts) -> Counts {
+  require @is_valid(), other.is_valid()
+  require other.before.requests <= Int.max_value() - @before.requests
+  require other.during.requests <= Int.max_value() - @during.requests
+
   Counts { before: @before.plus(other.before), during: @during.plus(other.during) }
 }
 

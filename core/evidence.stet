@@ -57,6 +57,8 @@ pub fn highest_rise(counts: Counts) -> F64 {
 // Says whether the rate rose more in `part` than in `others`, beyond chance. Nothing stands out
 // from traffic that's missing from either window.
 pub fn stands_out(part: Counts, others: Counts) -> Bool {
+  claim if result { others.during.requests > 0 }
+
   part.has_sample(1)
     and others.has_sample(1)
     and is_beyond_chance(rise(part) - rise(others), rise_variance(part) + rise_variance(others))
@@ -109,6 +111,8 @@ pub fn Rise.is_twice(self, other: Rise) -> Bool {
 // Scores how well a part separates the rise from the rest of `whole`, as a regression tree would. A
 // part that just has its share of a cause scores about 0, and one that rose less scores below that.
 pub fn promise(part: Counts, whole: Counts) -> F64 {
+  require part.fits_in(whole)
+
   others = whole.without(part)
   gap = rise(part) - rise(others)
   share = F64(others.during.requests) / F64(whole.during.requests)

@@ -137,10 +137,15 @@ pub fn Ledger.new(
   Ledger { total, min_sample, findings: [], contrasts: [], rest: total, listed }
 }
 
+pub spec fn overlapping(findings: [Finding], slice: Slice) -> [Slice] {
+  findings.map(finding => finding.filter.slice).filter(other => not slice.is_apart_from(other))
+}
+
 // Returns a filter for the requests in `slice` that aren't yet in a finding.
 pub fn Ledger.uncredited(self, slice: Slice) -> Filter {
   claim result.slice == slice
   claim @is_uncredited(result)
+  claim result.excluded == overlapping(@findings, slice)
 
   var excluded = List<Slice>()
   for finding in @findings {
@@ -168,6 +173,7 @@ pub fn Ledger.credit(
   claim identical(@answers, if result is none { answers } else { old @answers })
   claim @total == old @total and @min_sample == old @min_sample and @listed == old @listed
   claim @findings.size == old @findings.size + if result is none { 1 } else { 0 }
+  claim result is none or @findings == old @findings
 
   if not counts.fits_in(@rest) { return :inconsistent }
   if not counts.has_sample(@min_sample) { return :too_small }

@@ -10,7 +10,7 @@ part contrast, review
 import ./counts { Counts, Window }
 import ./evidence { Evidence, Rise, highest_rise, is_worse, promise, rate, rise, stands_out, weigh }
 import ./filter { Filter, Slice }
-import ./ledger { Contrast, Finding, Ledger, Reason, is_value }
+import ./ledger { Contrast, Finding, Ledger, Reason, is_value, overlapping }
 import ./meter { Meter, Metrics, Stop, Answers, agrees_with, keeps, sent }
 import ./split {
   Attribute, Cells, Part, Split, is_answered, is_narrower, is_overcounted, is_split_by,
@@ -130,6 +130,20 @@ spec fn Search.is_inside(self, part: Part, whole: Part) -> Bool {
     and part.counts.fits_in(whole.counts)
 }
 
+// Narrowing has to leave some requests out, or it might go on forever.
+spec fn Search.is_smaller(self, part: Part, whole: Part) -> Bool {
+  @is_inside(part, whole) and part.counts.during.requests < whole.counts.during.requests
+}
+
+// Between two findings, a lead is recounted at most once, and then dealt with.
+spec fn steps_left(findings: [Finding], leads: [Lead]) -> Int {
+  leads.sum(lead => if lead.part.filter.excluded == overlapping(findings, lead.part.filter.slice) {
+    1
+  } else {
+    2
+  })
+}
+
 type Outcome = found | fell_short | set_aside
 
 pub fn Search.new(take meter: Meter, take ledger: Ledger, take skipped: List<Attribute>) -> Search {
@@ -191,11 +205,18 @@ fn Search.follow_all(edit self, scanned: [Lead], max_slices: Int) fails Stop {
   var leads = Heap.of(scanned + @withdrawn, is_more_promising), waiting = List<Lead>()
   var fell_short = Heap<Lead>(), second_looks = 0
   while @ledger.findings.size < max_slices {
+    decreases (
+      max_slices - @ledger.findings.size,
+      max_second_looks - second_looks,
+      steps_left(@ledger.findings, leads.items()),
+    )
+    invariant 0 <= second_looks <= max_second_looks
     invariant are_answered(@meter.answers, leads.items())
       and are_answered(@meter.answers, waiting)
       and are_answered(@meter.answers, fell_short.items())
     invariant Metrics.count.calls.size + @meter.left() == old @meter.left()
 
+    spec steps = steps_left(@ledger.findings, leads.items())
     is_second_look = leads.is_empty() and second_looks < max_second_looks
     if is_second_look { second_looks += 1 }
 
@@ -210,6 +231,8 @@ fn Search.follow_all(edit self, scanned: [Lead], max_slices: Int) fails Stop {
       return
     }
 
+    prove is_second_look
+      or steps_left(@ledger.findings, leads.items()) + steps_left(@ledger.findings, [lead]) == steps
     filter = @ledger.uncredited(lead.part.filter.slice)
     if filter != lead.part.filter {
       // It may only have looked bad because it overlaps a slice that has since been credited.
@@ -287,7 +310,10 @@ fn Search.scan(edit self, attributes: [Attribute]) -> List<Lead> fails Stop {
 
 // Notes what a split of all the traffic shows about its attribute.
 fn Search.learn_from(edit self, found: Split, usable: Attribute) {
-  proved require every part in found.parts { is_value(@meter.answers, part.filter, part.counts) }
+  proved require every part in found.parts {
+    is_value(@meter.answers, part.filter, part.counts) and part.counts.fits_in(found.whole)
+  }
+
   claim @attributes.value == old @attributes.value + [usable]
 
   @attributes.edit_value(list => list.push(usable))
@@ -322,6 +348,8 @@ fn Search.is_small_but_failing(self, counts: Counts) -> Bool {
 // A lead is only worth following if it rose more than other traffic. A shift can inflate the rise
 // in the rest, so it's also enough to stand out from another value of the same attribute.
 fn Search.is_distinct(self, lead: Part) -> Bool {
+  proved require lead.counts.fits_in(@ledger.rest)
+
   stands_out(lead.counts, @ledger.rest.without(lead.counts))
     or @calmest.any(
       (name, values) => lead.filter.slice.names(name)
@@ -340,7 +368,9 @@ fn Search.may_be_masked(self, lead: Part) -> Bool {
 // Returns the part of a lead that passes a newer filter, if that's still a lead. The filter is
 // tighter, unless a finding has been withdrawn.
 fn Search.recount(edit self, lead: Part, filter: Filter) -> Lead? fails Stop {
-  claim if succeeds and result is some(rest) { is_answered(@meter.answers, rest.part) }
+  claim if succeeds and result is some(rest) {
+    is_answered(@meter.answers, rest.part) and rest.part.filter == filter
+  }
 
   if filter.is_empty() { return none }
 
@@ -359,10 +389,16 @@ fn Search.recount(edit self, lead: Part, filter: Filter) -> Lead? fails Stop {
 // nothing.
 fn Search.follow(edit self, lead: Part, is_second_look: Bool) -> Outcome fails Stop {
   proved require @is_suspect(lead) and @covers(@attributes)
+  claim if succeeds and result is :found {
+    @ledger.findings.size == old @ledger.findings.size + 1
+  } else {
+    @ledger.findings == old @ledger.findings
+  }
 
   var suspect = lead
   loop {
-    invariant @is_suspect(suspect)
+    decreases suspect.counts.during.requests
+    invariant @is_suspect(suspect) and identical(@ledger, old @ledger)
 
     verdict = @judge(suspect, is_second_look) catch stop {
       if is_second_look and stop is :out_of_budget { return :fell_short }
@@ -375,6 +411,7 @@ fn Search.follow(edit self, lead: Part, is_second_look: Bool) -> Outcome fails S
       return :set_aside
     }
 
+    prove @ledger.findings == old @ledger.findings
     refusal = match verdict {
       :narrower(part) => {
         suspect = part
@@ -404,7 +441,7 @@ fn Search.judge(edit self, suspect: Part, is_second_look: Bool) -> Verdict fails
     is_split_by_all(@meter.answers, suspect.filter, @ledger.listed)
   }
 
-  claim if succeeds and result is :narrower(part) { @is_inside(part, suspect) }
+  claim if succeeds and result is :narrower(part) { @is_smaller(part, suspect) }
 
   if @unranked.get(suspect.filter.slice) is some(earlier) { return :refused(earlier.reason) }
 
@@ -477,7 +514,7 @@ fn Search.confirm(
     is_split_by_all(@meter.answers, suspect.filter, @unsearched)
   }
 
-  claim if succeeds and result is :narrower(part) { @is_inside(part, suspect) }
+  claim if succeeds and result is :narrower(part) { @is_smaller(part, suspect) }
 
   by_unsearched = match @examine(suspect, @unsearched, may_narrow: false) {
     :worse(expected) => expected
@@ -501,12 +538,13 @@ fn Search.examine(
   attributes: Attributes,
   may_narrow: Bool = true,
 ) -> Check fails Stop {
+  proved require suspect.counts.fits_in(@ledger.rest)
   claim if succeeds and result is :worse(_) {
     is_split_by_all(@meter.answers, suspect.filter, attributes)
   }
 
   claim if succeeds and result is :decided(verdict) {
-    verdict is :refused(_) or (verdict is :narrower(part) and @is_inside(part, suspect))
+    verdict is :refused(_) or (verdict is :narrower(part) and @is_smaller(part, suspect))
   }
 
   require_budget(@meter, suspect.filter, attributes)
@@ -514,7 +552,7 @@ fn Search.examine(
   var expected = 0.0, hot_spots = List<Part>()
   for at, attribute in attributes.value {
     invariant is_split_by_all(@meter.answers, suspect.filter, attributes.value[..at])
-    invariant every part in hot_spots { @is_inside(part, suspect) }
+    invariant every part in hot_spots { @is_smaller(part, suspect) }
 
     if suspect.filter.slice.names(attribute.name) { continue }
 
@@ -533,6 +571,7 @@ fn Search.examine(
     }
   }
 
+  prove every part in hot_spots { part.counts.fits_in(suspect.counts) }
   if hot_spots.max_by(part => promise(part.counts, suspect.counts)) is some(part) {
     return :decided(:narrower(part))
   }
@@ -575,6 +614,9 @@ fn Search.past_of(edit self, part: Part, suspect: Part) -> Window fails Stop {
 // Says whether a slice's rise is concentrated in this part of it. A rise that the traffic outside
 // the slice shares says nothing about where in the slice to look, so that's taken off first.
 fn Search.is_hot_spot(self, part: Counts, whole: Counts) -> Bool {
+  proved require part.fits_in(whole) and whole.fits_in(@ledger.rest)
+  claim if result { part.during.requests < whole.during.requests }
+
   others = whole.without(part)
   outside = rise(@ledger.rest.without(whole))
   background = if 0.0 < outside < rise(whole) { outside } else { 0.0 }
@@ -619,9 +661,8 @@ fn Search.credit(edit self, suspect: Part, expected: F64, contrast: Contrast) ->
   proved require is_split_by_all(@meter.answers, suspect.filter, @ledger.listed)
   proved require @ledger.is_contrast(@meter.answers, suspect, contrast)
 
-  if expected >= F64(suspect.counts.during.errors) { return :traffic_shift }
-
-  errors = expected.round().to_int() else panic("it's less than a count")
+  // Near the largest count, a float may round to more errors than any slice can have.
+  errors = expected.round().to_int() else return :traffic_shift
   @ledger.credit(suspect.filter, suspect.counts, errors, contrast, proof_only(@meter.answers))
 }
 

@@ -128,22 +128,22 @@ pub fn is_overcounted(meter: Meter, part: Filter, attribute: Attribute) -> Bool 
 // Fails unless the queries that are left cover a split by each attribute that `whole` doesn't name.
 // Half a check is no use, so its queries are better left for another.
 pub fn require_budget(meter: Meter, whole: Filter, attributes: [Attribute]) fails Stop {
-  parts = attributes.sum(each => if whole.slice.names(each.name) { 0 } else { each.values.size })
+  parts =
+    attributes.sum(each => i128(if whole.slice.names(each.name) { 0 } else { each.values.size }))
   if parts <= meter.left() { return }
 
   // A part is free if it's known or excluded. This saves looking up each of very many values.
-  most_free = meter.most_known_in(whole.slice) + whole.excluded.size
+  most_free = i128(meter.most_known_in(whole.slice)) + whole.excluded.size
   if parts - most_free > meter.left() { fail :out_of_budget }
 
-  var queries = 0
+  var left = meter.left()
   for attribute in attributes {
-    if not whole.slice.names(attribute.name) { queries += unknown_parts(meter, whole, attribute) }
+    if not whole.slice.names(attribute.name) { left -= unknown_parts(meter, whole, attribute) }
+    if left < 0 { fail :out_of_budget }
   }
-
-  if queries > meter.left() { fail :out_of_budget }
 }
 
-fn unknown_parts(meter: Meter, whole: Filter, attribute: Attribute) -> Int {
+fn unknown_parts(meter: Meter, whole: Filter, attribute: Attribute) -> Size {
   attribute.values.count(value => {
     part = whole.narrowed(attribute.name, value)
     not part.is_empty() and not meter.knows(part)
@@ -213,7 +213,7 @@ pub fn split_into_cells(edit meter: Meter, whole: Part, attributes: [Attribute])
   for attribute in attributes {
     invariant Metrics.count.calls.size + meter.left() == old meter.left()
 
-    queries = cells.parts.size * attribute.values.size
+    queries = cells.parts.size.checked_mul(attribute.values.size) else continue
     if queries == 0 or queries > room { continue }
 
     room -= queries
@@ -279,14 +279,18 @@ fn with_unlisted(take found: Split, whole: Filter) -> Split {
 
   filter = Filter { slice: whole.slice, excluded: whole.excluded + listed }
   found.parts.push(Part { filter, counts: found.others })
-  found.others = found.others.without(found.others)
+  found.others = Counts.zero()
   found
 }
 
 // Says whether all the cells can be split with `reserve` queries to spare.
 fn can_afford(meter: Meter, cells: [Part], attribute: Attribute, reserve: Int) -> Bool {
+  require reserve >= 0
+
   var left = meter.left()
   for cell in cells {
+    invariant left >= 0
+
     left -= unknown_parts(meter, cell.filter, attribute)
     if left < reserve { return false }
   }
