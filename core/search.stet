@@ -551,6 +551,8 @@ fn Search.examine(
 
   var expected = 0.0, hot_spots = List<Part>()
   for at, attribute in attributes.value {
+    // Without this, the budget's proof only just passes.
+    invariant Metrics.count.calls.size + @meter.left() == old @meter.left()
     invariant is_split_by_all(@meter.answers, suspect.filter, attributes.value[..at])
     invariant every part in hot_spots { @is_smaller(part, suspect) }
 
