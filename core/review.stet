@@ -18,8 +18,6 @@ fn Search.withdraw_refuted(edit self) -> Bool {
 
   var sound = @ledger.findings.size
   for at, part in @ledger.findings.map(part_of) {
-    invariant identical(@ledger, old @ledger) and identical(@meter, old @meter)
-    invariant 0 <= sound <= @ledger.findings.size
     invariant every finding in @ledger.findings[..min(at, sound)] {
       agrees_with(@meter.log, finding.filter, finding.counts)
     }
@@ -49,8 +47,6 @@ fn Search.look_closer(edit self) -> Bool fails Stop {
     invariant Metrics.count.calls.size + @meter.left() == old @meter.left()
 
     for at in 0..@ledger.findings.size {
-      invariant Metrics.count.calls.size + @meter.left() == old @meter.left()
-
       (finding, contrast) = (@ledger.findings[at], @ledger.contrasts[at])
       spare = @meter.budget / 2 - @meter.used
       match turn {

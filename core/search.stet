@@ -172,8 +172,6 @@ pub fn Search.run(edit self, attributes: [Attribute], max_slices: Int) fails Sto
   var stop: Stop? = none
   for _ in 0..max_rounds {
     invariant Metrics.count.calls.size + @meter.left() == old @meter.left()
-    invariant @ledger.findings.size <= max(max_slices, old @ledger.findings.size)
-    invariant @covers(@attributes) and @is_consistent() and are_answered(@meter.answers, leads)
 
     stop = none
     @follow_all(leads, max_slices) catch why { stop = why }
@@ -279,10 +277,8 @@ fn Search.scan(edit self, attributes: [Attribute]) -> List<Lead> fails Stop {
 
   everything = Part { filter: Filter.everything(), counts: @ledger.total }
   var leads = List<Lead>()
-  for at, attribute in attributes {
+  for attribute in attributes {
     invariant are_answered(@meter.answers, leads)
-    invariant every done in attributes[..at] { @attributes.has(done) or @unsearched.has(done) }
-    invariant every skipped in old @unsearched.value { @unsearched.has(skipped) }
 
     found = @divide(everything, attribute)
     if found.inconsistent.is_empty() {
@@ -295,8 +291,6 @@ fn Search.scan(edit self, attributes: [Attribute]) -> List<Lead> fails Stop {
     }
 
     for part in found.parts {
-      invariant are_answered(@meter.answers, leads)
-
       if @is_lead(part.counts) {
         leads.push(Lead { part, promise: promise(part.counts, found.whole) })
       } else if @is_small_but_failing(part.counts) {
@@ -484,7 +478,6 @@ fn Search.judge(edit self, suspect: Part, is_second_look: Bool) -> Verdict fails
     if looks_twice { :refused(:unchecked) } else { :shared }
   }
 
-  prove keeps(@meter.answers, old @meter.answers)
   proof splits_last(@meter.answers, examined)
   match last {
     :guilty(by_unsearched, contrast) => {

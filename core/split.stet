@@ -241,12 +241,8 @@ pub fn split_finely(edit meter: Meter, whole: Part, attributes: [Attribute], roo
   reserve = meter.left() - room.clamp(0, meter.left())
   for may_stop_partway in [false, true] {
     invariant Metrics.count.calls.size + meter.left() == old meter.left()
-    invariant meter.log == old meter.log + sent() and keeps(meter.answers, old meter.answers)
 
     for attribute in attributes {
-      invariant Metrics.count.calls.size + meter.left() == old meter.left()
-      invariant meter.log == old meter.log + sent() and keeps(meter.answers, old meter.answers)
-
       if cells.attributes.has(attribute.name) { continue }
 
       if can_afford(meter, cells.parts, attribute, reserve) {
@@ -289,8 +285,6 @@ fn can_afford(meter: Meter, cells: [Part], attribute: Attribute, reserve: Int) -
 
   var left = meter.left()
   for cell in cells {
-    invariant left >= 0
-
     left -= unknown_parts(meter, cell.filter, attribute)
     if left < reserve { return false }
   }
