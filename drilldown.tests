@@ -841,3 +841,28 @@ test "a slice is checked against a value whose overall counts are impossible" {
   found = with Metrics = traffic { explain(0, listed, Options {}) }
   expect found.credits() == [] and found.reasons().has((slice("region=eu"), :traffic_shift))
 }
+
+test "a cause whose credit was too high is found again, though fewer queries are left" {
+  var traffic = Traffic { cells: [] }
+  cells: List<(Str, Int, Int, Int)> = [
+    ("eu client=web version=v1", 100, 100, 100),
+    ("eu client=web version=v2", 1, 100, 5),
+    ("eu client=web version=v3", 1, 100, 100),
+    ("eu client=bot version=v1", 1, 100, 1),
+    ("eu client=bot version=v2", 1, 100, 100),
+    ("eu client=bot version=v3", 1, 5, 1),
+    ("us client=web version=v1", 100, 5, 100),
+    ("us client=web version=v2", 1, 5, 1),
+    ("us client=web version=v3", 100, 1, 100),
+    ("us client=bot version=v1", 100, 5, 1),
+    ("us client=bot version=v2", 100, 1, 5),
+    ("us client=bot version=v3", 1, 5, 1),
+  ]
+  for (cell, errors, before, during) in cells {
+    traffic.add("region={cell}", (errors * before, 1000 * before), (errors * during, 1000 * during))
+  }
+
+  raise_all(edit traffic, "region=eu", 80)
+  found = report_by(traffic, "region client version", each(87, 1000))
+  expect found.credits() == [(slice("region=eu"), 24_560)]
+}

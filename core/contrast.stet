@@ -82,6 +82,9 @@ fn Search.find_contrast(
   if not @unsearched.is_empty() { others.sort_by(other => rise(other.counts)) }
 
   for other in others {
+    // Without these, the proofs only just pass.
+    invariant Metrics.count.calls.size + @meter.left() == old @meter.left()
+    invariant @meter.log == old @meter.log + sent()
     invariant keeps(@meter.answers, old @meter.answers)
 
     prove @ledger.is_other_traffic(old @meter.answers, suspect, other.filter, other.counts)
@@ -91,7 +94,7 @@ fn Search.find_contrast(
 
     require_budget(@meter, other.filter, @unsearched)
     shifts = if other.filter.slice == Slice.everything() { outside } else { @shifts_in(other) }
-    cells = split_into_cells(edit @meter, other, @most_shifted_first(shifts))
+    cells = @cells_of(other, shifts)
     prove keeps(@meter.answers, old @meter.answers)
     searched = @rise_of(other, cells, shifts)
     measured = @after_look(other.filter, @refine(searched, other, @unsearched))

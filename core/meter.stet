@@ -89,12 +89,53 @@ pub fn Meter.left(self) -> Int { @budget - @used }
 
 pub fn Meter.knows(self, filter: Filter) -> Bool { @answers.has(filter) }
 
+// Returns the answers that may be about wider or narrower traffic than one of the filters. There
+// may be very many others, so this saves going through them for each filter.
+pub fn Meter.near(self, filters: [Filter]) -> Answers {
+  claim every filter in filters { @has_all_near(result, filter) }
+
+  if filters.any(filter => filter.slice.conditions.is_empty()) { return @answers }
+
+  named = Set.of(filters.flat_map(filter => filter.slice.conditions))
+  var near = Answers()
+  for other, answer in @answers {
+    invariant keeps(@answers, near)
+    invariant every done, counts in @answers {
+      _rest.has(done) or not mentions_any(done, named) or near.get(done) == counts
+    }
+
+    if mentions_any(other, named) { near[copy other] = answer }
+  }
+
+  prove every filter in filters { @has_all_near(near, filter) } by {
+    prove every condition in filter.slice.conditions { named.has(condition) }
+    prove named.has(filter.slice.conditions[0])
+    prove every other, _ in @answers {
+      if filter.lies_in(other) or other.lies_in(filter) { mentions_any(other, named) }
+    }
+  }
+
+  near
+}
+
+// A filter with no conditions may be wider than any other.
+fn mentions_any(filter: Filter, named: Set<Condition>) -> Bool {
+  filter.slice.conditions.is_empty() or filter.slice.conditions.any(each => named.has(each))
+}
+
+pub spec fn Meter.has_all_near(self, near: Answers, filter: Filter) -> Bool {
+  keeps(@answers, near) and every other, answer in @answers {
+    if filter.lies_in(other) or other.lies_in(filter) { near.get(other) == answer }
+  }
+}
+
 // Says whether these counts for a filter don't fit in the answer about some wider traffic, or have
 // no room for a part that makes sense by itself.
-pub fn Meter.contradicts(self, filter: Filter, counts: Counts) -> Bool {
+pub fn Meter.contradicts(self, near: Answers, filter: Filter, counts: Counts) -> Bool {
+  proved require @has_all_near(near, filter)
   claim result != agrees_with(@log, filter, counts)
 
-  @answers.any(
+  near.any(
     (other, answer) => (not counts.fits_in(answer) and filter.lies_in(other))
       or (answer.is_valid() and not answer.fits_in(counts) and other.lies_in(filter))
   )

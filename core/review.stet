@@ -16,13 +16,16 @@ fn Search.withdraw_refuted(edit self) -> Bool {
   claim @is_consistent()
   claim @ledger.findings.size <= old @ledger.findings.size
 
-  var sound = @ledger.findings.size
+  if @ledger.findings.is_empty() { return true }
+
+  near = @meter.near(@ledger.findings.map(finding => finding.filter))
+  var sound = @ledger.findings.size, seen = Overcounts()
   for at, part in @ledger.findings.map(part_of) {
     invariant every finding in @ledger.findings[..min(at, sound)] {
       agrees_with(@meter.log, finding.filter, finding.counts)
     }
 
-    if @is_contradicted(part) { @set_aside(part, :inconsistent) }
+    if @is_contradicted(part, near, edit seen) { @set_aside(part, :inconsistent) }
     if @unranked.has(part.filter.slice) { sound = min(sound, at) }
   }
 
@@ -31,9 +34,11 @@ fn Search.withdraw_refuted(edit self) -> Bool {
   false
 }
 
-fn Search.is_contradicted(self, part: Part) -> Bool {
-  @meter.contradicts(part.filter, part.counts)
-    or @attributes.any(attribute => is_overcounted(@meter, part.filter, attribute))
+fn Search.is_contradicted(self, part: Part, near: Answers, edit seen: Overcounts) -> Bool {
+  proved require @meter.has_all_near(near, part.filter)
+
+  @meter.contradicts(near, part.filter, part.counts)
+    or @attributes.any(attribute => is_overcounted(@meter, near, part.filter, attribute, edit seen))
 }
 
 fn part_of(finding: Finding) -> Part { Part { filter: finding.filter, counts: finding.counts } }
@@ -101,21 +106,23 @@ fn can_combine(attributes: [Attribute], queries: Int) -> Bool {
 // The most shifted come first, unless they have too many values to be combined with another.
 fn Search.worth_combining(self, whole: Part) -> List<Attribute> {
   var ranked = List<((Bool, F64, F64), Attribute)>()
-  for attribute in @unsearched.value + @attributes.value {
-    is_listed = ranked.any(each => each.1.name == attribute.name)
-    if is_listed or whole.filter.slice.names(attribute.name) { continue }
+  for list in [@unsearched, @attributes] {
+    for attribute in list {
+      is_listed = ranked.any(each => each.1.name == attribute.name)
+      if is_listed or whole.filter.slice.names(attribute.name) { continue }
 
-    values = attribute.values.filter(value => {
-      known = @meter.answers.get(whole.filter.narrowed(attribute.name, value)) else return true
-      known.has_requests()
-    })
+      values = attribute.values.filter(value => {
+        known = @meter.answers.get(whole.filter.narrowed(attribute.name, value)) else return true
+        known.has_requests()
+      })
 
-    if values.is_empty() { continue }
+      if values.is_empty() { continue }
 
-    inside = known_split(@meter, whole, attribute).shift()
-    overall = @shifts.get(attribute.name) else 0.0
-    rank = (values.size > @meter.left(), -inside.abs(), -overall.abs())
-    ranked.push((rank, Attribute { name: attribute.name, values }))
+      inside = known_split(@meter, whole, attribute).shift()
+      overall = @shifts.get(attribute.name) else 0.0
+      rank = (values.size > @meter.left(), -inside.abs(), -overall.abs())
+      ranked.push((rank, Attribute { name: attribute.name, values }))
+    }
   }
 
   ranked.sorted_by(each => each.0).map(each => each.1)

@@ -11,10 +11,10 @@ import ./counts { Counts, Window }
 import ./evidence { Evidence, Rise, highest_rise, is_worse, promise, rate, rise, stands_out, weigh }
 import ./filter { Filter, Slice }
 import ./ledger { Contrast, Finding, Ledger, Reason, is_value, overlapping }
-import ./meter { Meter, Metrics, Stop, Answers, agrees_with, keeps, sent }
+import ./meter { Answers, Meter, Metrics, Stop, agrees_with, keeps, sent }
 import ./split {
-  Attribute, Cells, Part, Split, is_answered, is_narrower, is_overcounted, is_split_by,
-  is_split_by_all, splits_last, known_split, require_budget, split, split_finely, split_into_cells,
+  Attribute, Cells, Overcounts, Part, Split, is_answered, is_narrower, is_overcounted, is_split_by,
+  is_split_by_all, known_split, require_budget, split, split_finely, split_into_cells, splits_last,
 }
 
 // A slice is narrowed to one part if the rate there rose this many times more than in the rest of
@@ -454,7 +454,7 @@ fn Search.judge(edit self, suspect: Part, is_second_look: Bool) -> Verdict fails
   spec examined = @meter.answers
   prove keeps(@meter.answers, old @meter.answers)
   shifts = @shifts_in(suspect)
-  cells = split_into_cells(edit @meter, suspect, @most_shifted_first(shifts))
+  cells = @cells_of(suspect, shifts)
   by_cells = match @cross_examine(suspect, cells) {
     :worse(expected) => expected
     :decided(verdict) => return verdict
@@ -645,6 +645,18 @@ fn Search.shifts_in(edit self, whole: Part) -> Shifts fails Stop {
   }
 
   shifts
+}
+
+// After a review there are fewer queries left. Known answers then have to be free, or a slice's
+// second check would see less than its first did.
+fn Search.cells_of(edit self, whole: Part, shifts: Shifts) -> Cells fails Stop {
+  claim identical(self, Search { ..old self, meter: @meter })
+
+  attributes = @most_shifted_first(shifts)
+  if @withdrawn.is_empty() { return split_into_cells(edit @meter, whole, attributes) }
+
+  room = @meter.left() / 10
+  split_finely(edit @meter, whole, attributes, room)
 }
 
 fn Search.most_shifted_first(self, shifts: Shifts) -> List<Attribute> {

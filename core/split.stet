@@ -109,17 +109,37 @@ pub fn known_split(meter: Meter, whole: Part, attribute: Attribute) -> Split {
   reconcile(attribute.name, whole.counts, answers)
 }
 
+// Remembers whether an attribute's values add up to more than some traffic, since it may have very
+// many of them.
+pub type Overcounts = Map<(Filter, Text), Bool>
+
 // Says whether `part` is one value of an attribute in some traffic whose values, as far as they've
 // been asked about, add up to more than the whole.
-pub fn is_overcounted(meter: Meter, part: Filter, attribute: Attribute) -> Bool {
+pub fn is_overcounted(
+  meter: Meter,
+  near: Answers,
+  part: Filter,
+  attribute: Attribute,
+  edit seen: Overcounts,
+) -> Bool {
   own = part.slice.conditions.first_where(each => each.attribute == attribute.name)
     else return false
   wider = Slice { conditions: part.slice.conditions.filter(each => each != own) }
-  for whole, counts in meter.answers {
-    if whole.slice != wider or not part.lies_in(whole) { continue }
 
-    found = known_split(meter, Part { filter: whole, counts }, attribute)
-    if found.inconsistent.any(each => part.lies_in(each.filter)) { return true }
+  // Only the total is wider than a single value, and that was split before any lead was followed.
+  if wider == Slice.everything() { return false }
+
+  for filter, counts in near {
+    if filter.slice != wider or not part.lies_in(filter) { continue }
+    if not meter.knows(filter.narrowed(own.attribute, own.value)) { continue }
+
+    key = (copy filter, copy attribute.name)
+    is_over = seen.get_or_insert_by(key, () => {
+      found = known_split(meter, Part { filter: copy filter, counts }, attribute)
+      found.contradicts_whole and found.parts.is_empty()
+    })
+
+    if is_over { return true }
   }
 
   false

@@ -150,3 +150,27 @@ func TestVeryManyLeadsBesideALargeShift(t *testing.T) {
 		t.Errorf("got %d findings (%s)", len(report.Findings), report.Ending)
 	}
 }
+
+// The findings are reviewed against all the answers, which mustn't take a pass over them for each.
+func TestVeryManyFindings(t *testing.T) {
+	const customers, bad = 100_000, 2000
+	source := sourceFunc(func(filter Filter) (Counts, error) {
+		if len(filter.Slice) == 0 {
+			return Counts{Window{10_000 * customers, 0}, Window{10_000 * customers, 5000 * bad}}, nil
+		}
+		n, err := strconv.Atoi(filter.Slice[0].Value)
+		if n < bad {
+			return Counts{Window{10_000, 0}, Window{10_000, 5000}}, err
+		}
+		return Counts{Window{10_000, 0}, Window{10_000, 0}}, err
+	})
+
+	listed := []Attribute{numbered("customer", customers)}
+	report, err := Explain(t.Context(), source, listed, Options{Budget: 1_000_000, MaxSlices: bad})
+	if err != nil {
+		t.Fatal(err)
+	}
+	if len(report.Findings) != bad || report.Remaining != 0 || report.Queries != customers+1 {
+		t.Errorf("got %d findings, %d remaining and %d queries", len(report.Findings), report.Remaining, report.Queries)
+	}
+}
