@@ -866,3 +866,19 @@ test "a cause whose credit was too high is found again, though fewer queries are
   found = report_by(traffic, "region client version", each(87, 1000))
   expect found.credits() == [(slice("region=eu"), 24_560)]
 }
+
+test "a search whose findings keep being withdrawn stops, and says that it stopped short" {
+  var traffic = Traffic { cells: [] }
+  for n in 0..60 {
+    traffic.add("region=eu customer=c{n}", (1, 1000), (1, 1000))
+    traffic.add("region=us customer=c{n}", (1, 1000), (if n < 25 { 300 } else { 1 }, 1000))
+  }
+
+  traffic.slips[Filter { slice: slice("region=us"), excluded: [] }] =
+    counts((60, 60_000), (60, 52_525))
+  (max_slices, refuted, ending) = each((1, 20, Ending.out_of_budget), (5, 25, Ending.no_more_leads))
+  listed = traffic.listing("region customer")
+  found = with Metrics = traffic { explain(0, listed, Options { max_slices }) }
+  expect found.findings == [] and found.ending == ending
+  expect found.unranked.count(each => each.reason == :inconsistent) == refuted
+}
