@@ -1,6 +1,11 @@
 # Notes
 
 ## Open questions
+- **Should a finding stand when the budget can't cover all its combinations?** It's taken to, since
+  with dozens of attributes no budget could, and nothing would ever be found. So rule 3 can still break
+  there, and in a small search that has almost no queries left. README.md gives the limit.
+- **How much should a check that can't be finished cost?** It stops once half the budget is spent.
+  Spending it all would see a little more, and make each large search that finds something take it all.
 - **Which traffic is "another value"?** It's taken to be all the requests with that value. So
   `region=eu version=v1` may be compared with all of `region=us`, including any that's in a finding.
 - **Is a shift along a skipped attribute "visible" in the other traffic?** It's taken to be, since it

@@ -51,7 +51,7 @@ for _, slice := range report.Unranked {
 
 | Option | Default | Meaning |
 |-|-|-|
-| `Budget` | 1,000 | The most queries to send. Allow one for each attribute value to start, and about one and a half more for each value and finding. |
+| `Budget` | 1,000 | The most queries to send. Allow one for each attribute value to start, and about one and a half more for each value and finding. Spare ones go on checking the findings more closely. |
 | `MinSample` | 100 | The fewest requests that a ranked slice may have, in each window. |
 | `MaxSlices` | 5 | The most findings to return. |
 
@@ -72,31 +72,55 @@ at most. The traffic that a slice is compared with costs as much again, unless t
 twice that traffic's whole error rate. A slice that the budget can't cover is listed as unranked and
 not checked. You can then raise the budget, or leave the attribute out.
 
+**A shift between combinations is only seen as far as the budget goes.** Traffic can move between, say,
+combinations of client and version in a way that neither shows by itself. So when the leads run out,
+each finding is compared with its past in every combination of the other attributes, if the queries
+that are left cover them. Otherwise it's split as finely as they allow until half the budget is spent,
+so a search of many attributes that finds something uses about half its budget, or more. A finding
+stands even if a shift is hiding in the combinations that weren't reached.
+
 **A shift in traffic along an attribute that isn't listed can't be seen,** and looks like a worse rate.
 
 ## What's proved
 These hold for every report, whatever the service answers:
-- No request passes the filters of two findings. So if the service counts what it's asked, no error is
-  credited to two slices.
+- No request passes the filters of two findings, and a finding's counts are the service's answer for
+  its filter. So if the service counts what it's asked, no error is credited to two slices.
 - The explained errors are the sum of the findings', and explained plus remaining is exactly the
   excess, which is worked out from the service's first answer. The findings' counts and the rest's add
   up to the total, and none is negative.
-- A finding's own error rate rose, and it's never credited with errors that its old rate would give
-  for its new traffic.
+- A finding's overall error rate rose, and it's never credited with errors that its old overall rate
+  would give for its new traffic.
 - A finding has the minimum sample in both windows, and no more errors than requests.
-- The service is asked at most `Budget` times, and the report says how many.
+- A finding has no more errors or successes than any wider traffic that the service was asked about,
+  and no fewer than any narrower traffic whose counts are possible. That's checked at the end of every
+  search, which withdraws a finding that fails. Recognizing every wider or narrower filter is only tested.
+- For each listed attribute that a finding doesn't name, skipped or not, the service answered about
+  every listed value within the finding, apart from those that its filter excludes. How those answers
+  are weighed is only tested.
+- A slice is only credited if it rose twice as much as the traffic outside it that's in no earlier
+  finding, or as another value of an attribute that it names. Both rises come from the service's counts,
+  less the search's estimate of each one's shift, in floating point. The estimates are only tested, and
+  a wrong one could make a slice pass.
+- The service is asked at most `Budget` times, and the report says how many. It's never asked the same
+  thing twice, or asked again after it has failed.
 - There are at most `MaxSlices` findings, with the largest first.
 - A call is refused only for a bad argument, or a first answer that's missing, impossible or has no
   requests before the incident.
+- A search ends if the service's calls do, and doesn't panic. That says nothing about how long it takes,
+  or about running out of memory.
+
+The proofs cover the Stet code, and rely on Stet's standard library. A search that found nothing would
+meet them all.
 
 ## What's only tested
 - That the right slices are found at all. The search is greedy, so it can miss a cause or give a wider
   slice. It's tested on planted causes, including noisy traffic with 24 attributes.
-- That a slice isn't blamed when its rate rose only because a flaky part of it got busier. It's checked
-  against each listed attribute, and against as many of their combinations as the budget covers.
-- That a finding rose twice as much as some other traffic. It's tested on drawn traffic against rises
-  worked out from the cells, and on noisy bad deploys and outages.
-- That a finding's counts are the service's answer for its filter, and that a slice isn't ranked when
-  the counts of its parts contradict it.
-- The estimate of the shift, the unranked list, and everything in go/.
-- That a search ends, and doesn't panic. A panic in the library would reach Go as an error.
+- That a slice isn't blamed when its rate rose only because a flaky part of it got busier. It's tested
+  on drawn traffic in which no combination's rate changed, at small budgets and large.
+- The shifts that are left out when two rises are compared. They're tested on drawn traffic against
+  rises worked out from the cells, and on noisy bad deploys and outages.
+- That a slice isn't ranked when its parts add up to more than it, or when it and its siblings add up
+  to more than their whole.
+- That one filter is known to lie in another whenever it does. It's tested on all the pairs of some
+  small filters, and on searches with wrong answers.
+- The estimate of the shift, the unranked list, the ending, and everything in go/.

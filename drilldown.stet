@@ -137,6 +137,8 @@ export fn explain(source: Source, attributes: [Attribute], options: Options) -> 
     every finding in result.findings { agrees_with(sent(), finding.filter, finding.counts) }
   }
 
+  // A finding was checked against every listed attribute. That it also rose twice as much as other
+  // traffic is required by `Ledger.credit`.
   claim if succeeds {
     every finding in result.findings { was_checked(sent(), finding.filter, attributes) }
   }

@@ -1,5 +1,6 @@
 // Keeps the account of which slice is credited with which errors. The search only proposes slices,
-// and this module decides, so its rules hold however the search is changed.
+// and this module decides, or has the search prove its case. So the rules hold however that's
+// changed.
 
 import ./counts { Counts }
 import ./evidence { Rise, rose_twice }

@@ -89,6 +89,8 @@ pub type Search {
   claim every method { keeps(@meter.answers, old @meter.answers) }
   // The findings, and those that were withdrawn, have the service's own counts.
   claim keeps(@meter.answers, @ledger.answers) and are_answered(@ledger.answers, @withdrawn)
+  // The attributes to check against never change, and the calm values have the service's counts
+  // too.
   claim every method { @ledger.listed == old @ledger.listed }
   claim every _, values in @calmest {
     every value in values { is_value(@meter.answers, value.filter, value.counts) }
