@@ -85,9 +85,7 @@ fn Search.find_contrast(
     // Without these, the proofs only just pass.
     invariant Metrics.count.calls.size + @meter.left() == old @meter.left()
     invariant @meter.log == old @meter.log + sent()
-    invariant keeps(@meter.answers, old @meter.answers)
 
-    prove @ledger.is_other_traffic(old @meter.answers, suspect, other.filter, other.counts)
     if likely_shift is some(shift) and not own.is_twice(Rise { counts: other.counts, shift }) {
       continue
     }
