@@ -1,4 +1,3 @@
-import arrays
 import ./core/filter { Slice }
 import ./core/helpers { counts, slice }
 import ./core/ledger { Reason }
@@ -805,9 +804,12 @@ test "a shift between two large attributes isn't blamed, though a third can't be
 test "if no rate changed, a slice is only blamed when its combinations cost more than is left" (
   cells: [(Rate, Bool, Bool); 27],
 ) {
-  traffic = shuffled(
-    arrays.map(cells, ((rate, was_busy, is_busy)) => (rate, volume(was_busy), volume(is_busy)))
-  )
+  var volumes: [(Rate, Volume, Volume); 27] = [(:healthy, 0, 0); 27]
+  for at, (rate, was_busy, is_busy) in cells {
+    volumes[at] = (rate, volume(was_busy), volume(is_busy))
+  }
+
+  traffic = shuffled(volumes)
   for budget in 20..120 by 9 {
     found = report(traffic, Options { budget })
     expect found.findings == [] or budget - found.queries < 9
