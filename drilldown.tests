@@ -884,3 +884,57 @@ test "a search whose findings keep being withdrawn stops, and says that it stopp
   expect found.findings == [] and found.ending == ending
   expect found.unranked.count(each => each.reason == :inconsistent) == refuted
 }
+
+// Moves this many tenths of each cell to a new build, which fails as often as the old one would.
+fn roll_out(traffic: Traffic, tenths: Int) -> Traffic {
+  var rolled = Traffic { cells: [] }
+  for cell in traffic.cells {
+    Counts { before, during } = cell.counts
+    moved = counts((0, 0), (during.errors * tenths / 10, during.requests * tenths / 10))
+    rolled.cells.append([
+      Cell { labels: cell.labels.narrowed("build", "old"), counts: cell.counts.without(moved) },
+      Cell { labels: cell.labels.narrowed("build", "new"), counts: moved },
+    ])
+  }
+
+  rolled
+}
+
+test "a shift between combinations isn't blamed when the traffic has moved to a new build" {
+  found = report_by(roll_out(hidden_shift(), 10), "region client version build")
+  expect found.credits() == [] and found.reasons().has((slice("region=eu"), :traffic_shift))
+}
+
+test "a new build doesn't make a shared rise look like a slice's fault" {
+  var traffic = Traffic { cells: [] }
+  traffic.add("region=eu client=bot", (2000, 20_000), (14_000, 140_000))
+  traffic.add("region=eu client=web", (3300, 33_000), (3300, 33_000))
+  traffic.add("region=us client=bot", (1400, 14_000), (9800, 98_000))
+  traffic.add("region=us client=web", (22, 22_000), (22, 22_000))
+  raise_all(edit traffic, "", 30)
+  expect report_by(roll_out(traffic, 10), "region client build").credits() == []
+}
+
+test "a new build doesn't hide a cause whose clients are flaky somewhere else" {
+  var traffic = Traffic { cells: [] }
+  for client in ["web", "ios"] {
+    traffic.add("region=eu client={client}", (30, 30_000), (930, 30_000))
+    traffic.add("region=us client={client}", (30_000, 300_000), (30_000, 300_000))
+  }
+
+  found = report_by(roll_out(traffic, 10), "region client build")
+  expect found.credits() == [(slice("region=eu"), 1800)]
+}
+
+test "a region isn't blamed for taking over a flaky combination" {
+  var traffic = Traffic { cells: [] }
+  for region in ["eu", "us"] {
+    for cell in ["web version=v1", "web version=v2", "bot version=v1"] {
+      traffic.add("region={region} client={cell}", (1000, 1_000_000), (1000, 1_000_000))
+    }
+  }
+
+  traffic.add("region=us client=bot version=v2", (3000, 10_000), (0, 0))
+  traffic.add("region=eu client=bot version=v2", (0, 0), (3000, 10_000))
+  expect report_by(traffic, "region client version").credits() == []
+}
