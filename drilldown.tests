@@ -938,3 +938,65 @@ test "a region isn't blamed for taking over a flaky combination" {
   traffic.add("region=eu client=bot version=v2", (0, 0), (3000, 10_000))
   expect report_by(traffic, "region client version").credits() == []
 }
+
+// This covers every combination of each slice that a search of `calm` could judge.
+const ample_budget = 10_000
+
+type Tenths = Int where 1 <= it <= 10
+
+test "a new build that's no worse gets nothing blamed, whether or not all rates rose" (
+  cells: [(Rate, Volume, Volume); 27],
+  tenths: Tenths,
+  everywhere: Points,
+  is_new_listed: Bool,
+) {
+  var traffic = shuffled(cells)
+  raise_all(edit traffic, "", everywhere)
+  builds = Attribute { name: "build", values: if is_new_listed { ["old", "new"] } else { ["old"] } }
+  found = with Metrics = roll_out(traffic, tenths) {
+    explain(0, attributes() + [builds], Options { budget: ample_budget })
+  }
+
+  expect found.credits() == []
+}
+
+test "a new build that's no worse doesn't hide a bad region, or change its credit" (
+  rates: [Rate; 27],
+  tenths: Tenths,
+) {
+  var traffic = calm()
+  for at, rate in rates {
+    traffic.cells[at].counts = counts((rate.errors * 100, 100_000), (rate.errors * 100, 100_000))
+  }
+
+  raise_all(edit traffic, "region=eu", 50)
+  found = report_by(roll_out(traffic, tenths), "region version client build", ample_budget)
+  expect found.credits() == [(slice("region=eu"), 45_000)]
+}
+
+// For each combination of version and client: its rate, its volume in each region, and whether it
+// fails over from us to eu, which had none of it.
+type Failovers = [(Rate, [Volume; 3], Bool); 9]
+
+fn failed_over(drawn: Failovers) -> Traffic {
+  var traffic = calm()
+  for at, (rate, volumes, does_move) in drawn {
+    (eu, us, ap) = (volumes[0] + 1, volumes[1] + 1, volumes[2] + 1)
+    windows: [(Int, Int); 3] = if does_move {
+      [(0, us), (us, 0), (ap, ap)]
+    } else {
+      [(eu, eu), (us, us), (ap, ap)]
+    }
+
+    for region, (before, during) in windows {
+      traffic.cells[9 * region + at].counts =
+        counts((rate.errors * before, 1000 * before), (rate.errors * during, 1000 * during))
+    }
+  }
+
+  traffic
+}
+
+test "whichever combinations fail over, nothing is blamed if no rate changed" (drawn: Failovers) {
+  expect report(failed_over(drawn), Options { budget: ample_budget }).credits() == []
+}
