@@ -57,8 +57,11 @@
   about by excluding the listed ones, unless the traffic has more than 50 of those.
 - The closer look withdraws a finding that no longer looks worse or twice as bad, or whose credit is
   too high by more than the square root of its errors. The slice is then judged again.
-- Traffic that's new to a slice is compared with the worse of the slice's past and its own past
-  elsewhere. So a region that gets a failing new version may be ranked, though the version isn't.
+- A combination that has no past is compared with its origins, which are the narrowest traffic around
+  it that has one: the same traffic on any version, say, or in any region. The worst of them counts. So
+  a region that gets a failing new version may be ranked, though the version isn't.
+- Finding origins gets a tenth of the queries that are left, or all of them in a closer look at every
+  combination. After that they're taken to be the slice, and all the traffic of each other value.
 - A slice that's too small is only listed as unranked if it has a single condition, and fails clearly
   more often than all traffic did before.
 - If the queries that are left can't cover a slice's check, it's listed as unranked and not checked,

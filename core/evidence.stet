@@ -22,22 +22,34 @@ pub data Evidence {
   variance: F64 = 0.0,
 }
 
-// Weighs some parts of `whole`. One that had no requests before, such as a new version, is compared
-// with the past of the whole.
+pub fn lacks_past(part: Counts) -> Bool { part.before.requests == 0 }
+
+// Weighs some parts of `whole`. One that lacks a past, such as a new version, is compared with the
+// past of the whole.
 pub fn weigh(parts: [Counts], whole: Counts) -> Evidence {
   var evidence = Evidence {}
   for part in parts {
-    before = if part.before.requests > 0 { part.before } else { whole.before }
-    compared = Counts { before, during: part.during }
-    if not compared.has_sample(1) { continue }
-
-    weight = F64(before.requests) / (F64(before.requests) + F64(part.during.requests))
-    evidence.expected += F64(part.during.requests) * rate(before)
-    evidence.signal += weight * excess(compared)
-    evidence.variance += weight * weight * excess_variance(compared)
+    evidence.add(part, if lacks_past(part) { [whole] } else { [] })
   }
 
   evidence
+}
+
+// Adds a part. If it lacks a past, it's compared with the worst of its `origins`, which are the
+// traffic that it may have come from.
+pub fn Evidence.add(edit self, part: Counts, origins: [Counts]) {
+  worst = origins.max_by(origin => rate(origin.before)) else part
+  @expected += F64(part.during.requests) * rate(worst.before)
+  @compare(Counts { ..part, before: worst.before })
+}
+
+fn Evidence.compare(edit self, counts: Counts) {
+  if not counts.has_sample(1) { return }
+
+  past = F64(counts.before.requests)
+  weight = past / (past + F64(counts.during.requests))
+  @signal += weight * excess(counts)
+  @variance += weight * weight * excess_variance(counts)
 }
 
 pub fn Evidence.shows_worsening(self) -> Bool { is_beyond_chance(@signal, @variance) }

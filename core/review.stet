@@ -81,7 +81,8 @@ fn Search.look_at(edit self, whole: Part, share: Int) fails Stop {
   if @looks.has(whole.filter) { return }
 
   attributes = @worth_combining(whole)
-  room = if can_combine(attributes, @meter.left()) { @meter.left() } else { share }
+  is_affordable = can_combine(attributes, @meter.left())
+  room = if is_affordable { @meter.left() } else { share }
   if room <= 0 { return }
 
   cells = split_finely(edit @meter, whole, attributes, room)
@@ -90,7 +91,10 @@ fn Search.look_at(edit self, whole: Part, share: Int) fails Stop {
     @set_aside(whole, :inconsistent)
   }
 
-  evidence = @weigh_inside(whole, cells.parts, cells.others) catch :out_of_budget { return }
+  evidence = @weigh_inside(whole, cells.parts, cells.others, is_affordable) catch :out_of_budget {
+    return
+  }
+
   is_complete =
     cells.attributes.size == attributes.size and cells.others.all(each => each.during.requests == 0)
   @looks[whole.filter] = Look { evidence, is_complete }

@@ -7,11 +7,14 @@
 
 part contrast, review
 
-import ./counts { Counts, Window }
-import ./evidence { Evidence, Rise, highest_rise, is_worse, promise, rate, rise, stands_out, weigh }
+import ./counts { Counts }
+import ./evidence {
+  Evidence, Rise, highest_rise, is_worse, lacks_past, promise, rise, stands_out, weigh,
+}
 import ./filter { Filter, Slice }
 import ./ledger { Contrast, Finding, Ledger, Reason, is_value, overlapping }
 import ./meter { Answers, Meter, Metrics, Stop, agrees_with, keeps, sent }
+import ./origin { Tracer }
 import ./split {
   Attribute, Cells, Overcounts, Part, Split, is_answered, is_narrower, is_overcounted, is_split_by,
   is_split_by_all, known_split, require_budget, split, split_finely, split_into_cells, splits_last,
@@ -576,36 +579,25 @@ fn Search.examine(
   :worse(expected)
 }
 
-fn Search.weigh_inside(edit self, suspect: Part, parts: [Part], others: [Counts]) -> Evidence
-    fails Stop {
-  var compared = List<Counts>()
-  for part in parts {
-    compared.push(Counts { ..part.counts, before: @past_of(part, suspect) })
-  }
-
-  compared.extend(others)
-  weigh(compared, suspect.counts)
-}
-
 // Traffic that's new to a slice may have been flaky somewhere else, as when a client fails over to
-// another region. So it's compared with the worst past that it could have come from.
-fn Search.past_of(edit self, part: Part, suspect: Part) -> Window fails Stop {
-  if part.counts.before.requests > 0 or part.counts.during.requests == 0 {
-    return part.counts.before
+// another region. Tracing it gets a tenth of the queries that are left, unless it `may_spend_all`.
+fn Search.weigh_inside(
+  edit self,
+  whole: Part,
+  parts: [Part],
+  others: [Counts],
+  may_spend_all: Bool = false,
+) -> Evidence fails Stop {
+  reserve = if may_spend_all { 0 } else { @meter.left() - @meter.left() / 10 }
+  tracer = Tracer { total: @ledger.total, whole, reserve }
+  var evidence = weigh(others, whole.counts)
+  for part in parts {
+    is_new = part.counts.during.requests > 0 and lacks_past(part.counts)
+    origins = if is_new { tracer.origins(edit @meter, part.filter.slice) } else { [] }
+    evidence.add(part.counts, origins)
   }
 
-  var worst = suspect.counts.before
-  for condition in part.filter.slice.conditions {
-    if suspect.filter.slice.names(condition.attribute) { continue }
-
-    // This only costs a query if the attribute was skipped.
-    overall = @meter.count(Filter.everything().narrowed(condition.attribute, condition.value))
-    if overall.fits_in(@ledger.total) and rate(overall.before) > rate(worst) {
-      worst = overall.before
-    }
-  }
-
-  worst
+  evidence
 }
 
 // Says whether a slice's rise is concentrated in this part of it. A rise that the traffic outside

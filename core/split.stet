@@ -314,7 +314,10 @@ fn can_afford(meter: Meter, cells: [Part], attribute: Attribute, reserve: Int) -
 
 fn Cells.add(edit self, found: Split) {
   @parts.append(found.parts.filter(part => part.counts.during.requests > 0))
-  @others.push(found.others)
+
+  // The unlisted values can't be asked about, so if they're new they get the past of their cell.
+  past = if found.others.before.requests > 0 { found.others.before } else { found.whole.before }
+  @others.push(Counts { ..found.others, before: past })
   @inconsistent.extend(found.inconsistent)
   if found.contradicts_whole { @contradicts_whole = true }
 }

@@ -1,0 +1,46 @@
+import ./helpers { counts, slice }
+import ./traffic { Traffic, calm }
+
+fn part_of(traffic: Traffic, text: Str) -> Part {
+  filter = Filter { slice: slice(text), excluded: [] }
+  Part { filter, counts: traffic.true_counts(filter) }
+}
+
+// Traces a part of eu that's new, and returns its origins and the queries that they took.
+fn traced(new: Str, part: Str, reserve: Int = 0) -> (Set<Counts>, Int) {
+  traffic = with_new(new)
+  total = part_of(traffic, "").counts
+  tracer = Tracer { total, whole: part_of(traffic, "region=eu"), reserve }
+  var meter = Meter.new(0, 100)
+  origins = with Metrics = traffic { tracer.origins(edit meter, slice(part)) }
+  (Set.of(origins), meter.used)
+}
+
+// Each cell has its own number of errors, so that a slice is known by its counts.
+fn with_new(new: Str) -> Traffic {
+  var traffic = calm()
+  for at, edit cell in traffic.cells {
+    cell.counts.before.errors = at * at
+    if cell.is_in(slice(new)) { cell.counts.before = counts((0, 0), (0, 0)).before }
+  }
+
+  traffic
+}
+
+const corner = "region=eu version=v3 client=ios"
+
+test "a part's origins are the narrowest traffic around it that has a past" {
+  (new, wider) = each<(Str, List<Str>)>(
+    ("version=v3", ["region=eu client=ios"]),
+    ("region=eu version=v3", ["region=eu client=ios", "version=v3 client=ios"]),
+    ("version=v3 client=ios", ["region=eu client=ios", "region=eu version=v3"]),
+    (corner, ["region=eu client=ios", "region=eu version=v3", "version=v3 client=ios"]),
+  )
+  expect traced(new, corner).0 == Set.of(wider.map(text => part_of(with_new(new), text).counts))
+}
+
+test "with no queries to spare, they're the whole and each of the part's values" {
+  wider =
+    ["region=eu", "version=v3", "client=ios"].map(text => part_of(with_new(corner), text).counts)
+  expect traced(corner, corner, 100) == (Set.of(wider), 2)
+}
