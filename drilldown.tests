@@ -1000,3 +1000,19 @@ fn failed_over(drawn: Failovers) -> Traffic {
 test "whichever combinations fail over, nothing is blamed if no rate changed" (drawn: Failovers) {
   expect report(failed_over(drawn), Options { budget: ample_budget }).credits() == []
 }
+
+// The healthy app fails over from eu to us, whose own traffic is flaky.
+fn app_fails_over() -> Traffic {
+  var traffic = Traffic { cells: [] }
+  traffic.add("region=eu client=web", (1000, 1_000_000), (1000, 1_000_000))
+  traffic.add("region=eu client=app", (1000, 1_000_000), (0, 0))
+  traffic.add("region=us client=bot", (50_000, 500_000), (50_000, 500_000))
+  traffic.add("region=us client=app", (0, 0), (1000, 1_000_000))
+  traffic
+}
+
+test "healthy traffic that moves to a flaky region doesn't hide that a rise is shared" {
+  var traffic = app_fails_over()
+  raise_all(edit traffic, "", 30)
+  expect report_by(traffic, "region client").credits() == []
+}
