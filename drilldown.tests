@@ -1016,3 +1016,22 @@ test "healthy traffic that moves to a flaky region doesn't hide that a rise is s
   raise_all(edit traffic, "", 30)
   expect report_by(traffic, "region client").credits() == []
 }
+
+test "whichever combinations fail over, nothing is blamed if every rate rose by about the same" (
+  drawn: Failovers,
+  rises: [NearFifty; 27],
+) {
+  var traffic = failed_over(drawn)
+  for at, points in rises { raise(edit traffic.cells[at], points) }
+  expect report(traffic, Options { budget: ample_budget }).credits() == []
+}
+
+// Comparing other traffic with its best possible past would meet the tests above, but not this one.
+test "flaky traffic that fails over doesn't hide a cause beside it" {
+  var traffic = Traffic { cells: [] }
+  traffic.add("region=eu client=web", (21, 21_000), (651, 21_000))
+  traffic.add("region=us client=web", (79, 79_000), (2449, 79_000))
+  traffic.add("region=eu client=bot", (0, 0), (8700, 29_000))
+  traffic.add("region=us client=bot", (3900, 13_000), (0, 0))
+  expect report_by(traffic, "region client").credits() == [(slice("client=web"), 3000)]
+}
