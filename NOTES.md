@@ -58,8 +58,10 @@
 - The closer look withdraws a finding that no longer looks worse or twice as bad, or whose credit is
   too high by more than the square root of its errors. The slice is then judged again.
 - A combination that has no past is compared with its origins, which are the narrowest traffic around
-  it that has one: the same traffic on any version, say, or in any region. The worst of them counts. So
-  a region that gets a failing new version may be ranked, though the version isn't.
+  it that has one: the same traffic on any version, say, or in any region. So a region that gets a failing
+  new version may be ranked, though the version isn't.
+- In a slice that's being judged, the worst origin counts. In the traffic that it's compared with, it's
+  the one that has lost the largest share of its requests.
 - Finding origins gets a tenth of the queries that are left, or all of them in a closer look at every
   combination. After that they're taken to be the slice, and all the traffic of each other value.
 - A slice that's too small is only listed as unranked if it has a single condition, and fails clearly

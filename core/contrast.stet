@@ -110,7 +110,7 @@ fn Search.find_contrast(
 fn Search.rise_of(edit self, whole: Part, cells: Cells, shifts: Shifts) -> Rise fails Stop {
   claim if succeeds { result.counts == whole.counts }
 
-  by_cells = Rise.beyond(whole.counts, @weigh_inside(whole, cells.parts, cells.others).expected)
+  by_cells = Rise.beyond(whole.counts, @weigh_inside(whole, cells.parts, cells.others))
 
   // A shift that's smaller than the chance in the errors isn't worth a split.
   least = max(by_cells.shifted_errors().abs(), F64(whole.counts.during.errors).sqrt())
@@ -132,7 +132,7 @@ fn Search.refine(edit self, known: Rise, whole: Part, attributes: Attributes) ->
     if whole.filter.slice.names(attribute.name) { continue }
 
     found = split(edit @meter, whole, attribute)
-    next = Rise.beyond(whole.counts, @weigh_inside(whole, found.parts, [found.others]).expected)
+    next = Rise.beyond(whole.counts, @weigh_inside(whole, found.parts, [found.others]))
     if next.shift.abs() > best.shift.abs() { best = next }
   }
 

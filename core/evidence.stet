@@ -16,6 +16,9 @@ pub data Evidence {
   // The errors that the parts would have had at their old rates.
   expected: F64 = 0.0,
 
+  // How many of those are only the benefit of the doubt about where new traffic came from.
+  doubt: F64 = 0.0,
+
   // The errors beyond those, and their variance. They're weighted as in the Cochran-Mantel-Haenszel
   // test, so that a part with hardly any past has hardly any say.
   signal: F64 = 0.0,
@@ -39,8 +42,16 @@ pub fn weigh(parts: [Counts], whole: Counts) -> Evidence {
 // traffic that it may have come from.
 pub fn Evidence.add(edit self, part: Counts, origins: [Counts]) {
   worst = origins.max_by(origin => rate(origin.before)) else part
+  likeliest = origins.min_by(origin => share_kept(origin, part)) else part
   @expected += F64(part.during.requests) * rate(worst.before)
+  @doubt += F64(part.during.requests) * (rate(worst.before) - rate(likeliest.before))
   @compare(Counts { ..part, before: worst.before })
+}
+
+// Returns how much of its old traffic an origin still has without the part. The one that the part
+// came from has lost some.
+fn share_kept(origin: Counts, part: Counts) -> F64 {
+  (F64(origin.during.requests) - F64(part.during.requests)) / F64(origin.before.requests)
 }
 
 fn Evidence.compare(edit self, counts: Counts) {
@@ -78,15 +89,20 @@ pub fn stands_out(part: Counts, others: Counts) -> Bool {
 
 // A rise in the error rate. `shift` is the part of it that comes from traffic moving between
 // flakier and healthier parts, and may be negative. The counts have requests in both windows.
-pub data Rise { counts: Counts, shift: F64 }
+//
+// `doubt` is the part of the shift that's only the benefit of the doubt. A suspect gets that, and
+// the traffic that it's compared with doesn't, since it would hide a rise that they share.
+pub data Rise { counts: Counts, shift: F64, doubt: F64 = 0.0 }
 
-// Takes the errors that the traffic would have had if each part of it had kept its old rate.
-pub fn Rise.beyond(counts: Counts, expected: F64) -> Rise {
-  Rise { counts, shift: expected / F64(counts.during.requests) - rate(counts.before) }
+// Takes what the parts of the traffic show when each is compared with its own past.
+pub fn Rise.beyond(counts: Counts, evidence: Evidence) -> Rise {
+  requests = F64(counts.during.requests)
+  shift = evidence.expected / requests - rate(counts.before)
+  Rise { counts, shift, doubt: evidence.doubt / requests }
 }
 
 // However the traffic moved, no more than all of its errors can be new.
-pub fn Rise.at_most(counts: Counts) -> Rise { Rise.beyond(counts, 0.0) }
+pub fn Rise.at_most(counts: Counts) -> Rise { Rise.beyond(counts, Evidence {}) }
 
 pub fn Rise.shifted_errors(self) -> F64 { @shift * F64(@counts.during.requests) }
 
@@ -103,7 +119,7 @@ spec fn share_failed(window: Window) -> F64 {
 pub spec fn rose_twice(own: Rise, other: Rise) -> Bool {
   opaque
   rounding = 1e-13 * (share_failed(own.counts.during) + share_failed(other.counts.during))
-  net_rise(own) + rounding >= 2.0 * net_rise(other)
+  net_rise(own) + rounding >= 2.0 * (net_rise(other) + other.doubt)
 }
 
 // Says whether this is at least twice the other rise, when the shifts are left out of both. The gap
@@ -111,7 +127,7 @@ pub spec fn rose_twice(own: Rise, other: Rise) -> Bool {
 pub fn Rise.is_twice(self, other: Rise) -> Bool {
   claim if result { rose_twice(self, other) }
 
-  (high, low) = (rise(@counts) - @shift, rise(other.counts) - other.shift)
+  (high, low) = (rise(@counts) - @shift, rise(other.counts) - other.shift + other.doubt)
   slack = max_rounding * (rate(@counts.during) + rate(other.counts.during))
 
   // Traffic with few errors has a low variance, so it's also judged as if it had shared the rise.

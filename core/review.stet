@@ -152,7 +152,7 @@ fn Search.beats_any_shift(self, finding: Finding, contrast: Contrast) -> Bool {
 // Returns `known`, unless a closer look has shown a larger shift, or all of the shift.
 fn Search.after_look(self, filter: Filter, known: Rise) -> Rise {
   look = @looks.get(filter) else return known
-  seen = Rise.beyond(known.counts, look.evidence.expected)
+  seen = Rise.beyond(known.counts, look.evidence)
   if look.is_complete or seen.shift.abs() > known.shift.abs() { seen } else { known }
 }
 
