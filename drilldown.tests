@@ -1035,3 +1035,36 @@ test "flaky traffic that fails over doesn't hide a cause beside it" {
   traffic.add("region=us client=bot", (3900, 13_000), (0, 0))
   expect report_by(traffic, "region client").credits() == [(slice("client=web"), 3000)]
 }
+
+// v2 had 20 requests in each region before, and has half of them now. One of the 20 failed in the
+// `unlucky` region. Each region comes with its errors in each version during the incident.
+fn canary(unlucky: Str, errors: [(Str, Int)]) -> Traffic {
+  var traffic = Traffic { cells: [] }
+  for (region, during) in errors {
+    failed = if region == unlucky { 1 } else { 0 }
+    traffic.add("region={region} version=v1", (1000, 1_000_000), (during, 500_000))
+    traffic.add("region={region} version=v2", (failed, 20), (during, 500_000))
+  }
+
+  traffic
+}
+
+test "one error in a canary's past doesn't hide a bad region, or pass for a shift" {
+  found = report_by(canary("eu", [("eu", 5500), ("us", 500)]), "region version")
+
+  // The other 5,000 are in v2, which may always have failed that often in eu.
+  expect found.credits() == [(slice("region=eu"), 5000)] and found.shift is none
+}
+
+test "one error in a canary's past doesn't hide that a rise is shared" {
+  expect report_by(canary("us", [("eu", 10_500), ("us", 10_500)]), "region version").credits() == []
+}
+
+test "a region isn't credited with a flaky client's errors because it had one request from it" {
+  var traffic = Traffic { cells: [] }
+  traffic.add("region=eu client=web", (1000, 1_000_000), (1500, 1_000_000))
+  traffic.add("region=eu client=bot", (0, 1), (30_000, 100_000))
+  traffic.add("region=us client=web", (1000, 1_000_000), (1000, 1_000_000))
+  traffic.add("region=us client=bot", (30_000, 100_000), (0, 0))
+  expect report_by(traffic, "region client").findings.map(each => each.excess) == [500]
+}
