@@ -1068,3 +1068,58 @@ test "a region isn't credited with a flaky client's errors because it had one re
   traffic.add("region=us client=bot", (30_000, 100_000), (0, 0))
   expect report_by(traffic, "region client").findings.map(each => each.excess) == [500]
 }
+
+type Few = Int where 1 <= it <= 3
+
+// Rolls half the traffic out to a new build that had a few requests in each cell before. They
+// failed about as often as the old build's, except that one failed in the `unlucky` cell.
+fn after_canary(traffic: Traffic, requests: [Few; 27], unlucky: u8) -> Traffic {
+  var rolled = roll_out(traffic, 5)
+  for at, few in requests {
+    past = traffic.cells[at].counts.before
+    usual = (2 * few * past.errors + past.requests) / (2 * past.requests)
+    rolled.cells[2 * at + 1].counts.before.requests = few
+    rolled.cells[2 * at + 1].counts.before.errors = if at == unlucky % 27 { 1 } else { usual }
+  }
+
+  rolled
+}
+
+test "whatever a canary's few requests did, nothing is blamed if all rates rose alike" (
+  cells: [(Rate, Volume, Volume); 27],
+  everywhere: Points,
+  requests: [Few; 27],
+  unlucky: u8,
+) {
+  var traffic = shuffled(cells)
+  raise_all(edit traffic, "", everywhere)
+  rolled = after_canary(traffic, requests, unlucky)
+  expect report_by(rolled, "region version client build", ample_budget).credits() == []
+}
+
+test "whatever a canary's few requests did, a cause is found and no shift is made up" (
+  cause: u8,
+  requests: [Few; 27],
+  unlucky: u8,
+) {
+  var traffic = calm()
+  planted = likely_causes[cause % likely_causes.size]
+  raise_all(edit traffic, planted, 20)
+  found = report_by(after_canary(traffic, requests, unlucky), "region version client build")
+  (errors, _) = true_rise(traffic, Filter.everything())
+  expect found.findings.map(finding => finding.filter.slice) == [slice(planted)]
+
+  // Only the half that's still on the old build is sure to have got worse.
+  expect errors / 2 <= found.explained <= errors and found.shift is none
+}
+
+// Ignoring a thin past would meet the tests above, but not this one.
+test "a few requests are enough to show that a client was already flaky" {
+  var traffic = Traffic { cells: [] }
+  traffic.add("region=eu client=web", (1000, 1_000_000), (11_000, 1_000_000))
+  traffic.add("region=us client=web", (1000, 1_000_000), (1000, 1_000_000))
+  traffic.add("region=eu client=bot", (3, 10), (31_000, 100_000))
+  traffic.add("region=us client=bot", (3, 10), (30_000, 100_000))
+  found = report_by(traffic, "region client")
+  expect found.credits() == [(slice("region=eu"), 11_000)] and found.shift?.attribute == "client"
+}
