@@ -62,6 +62,11 @@
   new version may be ranked, though the version isn't.
 - In a slice that's being judged, the worst origin counts. In the traffic that it's compared with, it's
   the one that has lost the largest share of its requests.
+- A part's past is too thin to go by if it has under 100 errors, and the part then grew over 20 times,
+  and 20 times as much as the slice. Its expected errors come from the origins that this past doesn't
+  rule out, and that didn't clearly fail more often than the part does now. If there are none, the thin
+  past is used after all. A thin past can excuse the part's own errors, and no others.
+- Other traffic with so thin a past only counts if a slice's rise is twice its whole error rate.
 - Finding origins gets a tenth of the queries that are left, or all of them in a closer look at every
   combination. After that they're taken to be the slice, and all the traffic of each other value.
 - A slice that's too small is only listed as unranked if it has a single condition, and fails clearly

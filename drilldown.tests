@@ -1061,12 +1061,14 @@ test "one error in a canary's past doesn't hide that a rise is shared" {
 }
 
 test "a region isn't credited with a flaky client's errors because it had one request from it" {
+  // A rise of 500 is within chance, beside the client's 30,000.
+  (errors, credits) = each<(Int, List<Int>)>((1500, []), (6000, [5000]))
   var traffic = Traffic { cells: [] }
-  traffic.add("region=eu client=web", (1000, 1_000_000), (1500, 1_000_000))
+  traffic.add("region=eu client=web", (1000, 1_000_000), (errors, 1_000_000))
   traffic.add("region=eu client=bot", (0, 1), (30_000, 100_000))
   traffic.add("region=us client=web", (1000, 1_000_000), (1000, 1_000_000))
   traffic.add("region=us client=bot", (30_000, 100_000), (0, 0))
-  expect report_by(traffic, "region client").findings.map(each => each.excess) == [500]
+  expect report_by(traffic, "region client").findings.map(each => each.excess) == credits
 }
 
 type Few = Int where 1 <= it <= 3
@@ -1122,4 +1124,22 @@ test "a few requests are enough to show that a client was already flaky" {
   traffic.add("region=us client=bot", (3, 10), (30_000, 100_000))
   found = report_by(traffic, "region client")
   expect found.credits() == [(slice("region=eu"), 11_000)] and found.shift?.attribute == "client"
+}
+
+test "a healthy client with a thin past doesn't hide that its flaky region shares a rise" {
+  var traffic = Traffic { cells: [] }
+  traffic.add("region=eu client=web", (1000, 1_000_000), (1000, 1_000_000))
+  traffic.add("region=us client=bot", (50_000, 500_000), (50_000, 500_000))
+  traffic.add("region=us client=app", (0, 20), (0, 1_000_000))
+  raise_all(edit traffic, "", 30)
+  expect report_by(traffic, "region client").credits() == []
+}
+
+test "a region isn't blamed for taking over a flaky client that had few requests elsewhere" {
+  var traffic = Traffic { cells: [] }
+  traffic.add("region=eu client=web", (1000, 1_000_000), (1000, 1_000_000))
+  traffic.add("region=us client=web", (1000, 1_000_000), (1000, 1_000_000))
+  traffic.add("region=eu client=bot", (0, 0), (10_000, 100_000))
+  traffic.add("region=us client=bot", each((1, 10), (50, 500)), (0, 0))
+  expect report_by(traffic, "region client").credits() == []
 }

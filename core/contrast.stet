@@ -86,6 +86,8 @@ fn Search.find_contrast(
     invariant Metrics.count.calls.size + @meter.left() == old @meter.left()
     invariant @meter.log == old @meter.log + sent()
 
+    // A rise can't be measured from a past that's mostly chance.
+    if lacks_past(other.counts, @ledger.total) { continue }
     if likely_shift is some(shift) and not own.is_twice(Rise { counts: other.counts, shift }) {
       continue
     }

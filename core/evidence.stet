@@ -7,6 +7,11 @@ import ./counts { Counts, Window }
 // hundreds of comparisons.
 const min_deviations = 4.0
 
+// A part's past is too thin to go by if it has fewer errors than this, and the part then grew more
+// than this many times as much as the whole. Each chance error would stand for very many.
+const min_telling_errors = 100
+const max_growth = 20.0
+
 // Exactly twice a rise is enough, so this allows for a float's relative error.
 const max_rounding = 1e-13
 
@@ -25,27 +30,57 @@ pub data Evidence {
   variance: F64 = 0.0,
 }
 
-pub fn lacks_past(part: Counts) -> Bool { part.before.requests == 0 }
+// Says whether a part had no requests before, or so few that its old rate is mostly chance.
+pub fn lacks_past(part: Counts, whole: Counts) -> Bool {
+  if part.before.requests == 0 { return true }
+
+  part.before.errors < min_telling_errors and growth(part) > max_growth * max(growth(whole), 1.0)
+}
+
+fn growth(counts: Counts) -> F64 { F64(counts.during.requests) / F64(counts.before.requests) }
 
 // Weighs some parts of `whole`. One that lacks a past, such as a new version, is compared with the
 // past of the whole.
 pub fn weigh(parts: [Counts], whole: Counts) -> Evidence {
   var evidence = Evidence {}
   for part in parts {
-    evidence.add(part, if lacks_past(part) { [whole] } else { [] })
+    evidence.add(part, whole, if lacks_past(part, whole) { [whole] } else { [] })
   }
 
   evidence
 }
 
-// Adds a part. If it lacks a past, it's compared with the worst of its `origins`, which are the
-// traffic that it may have come from.
-pub fn Evidence.add(edit self, part: Counts, origins: [Counts]) {
-  worst = origins.max_by(origin => rate(origin.before)) else part
-  likeliest = origins.min_by(origin => share_kept(origin, part)) else part
-  @expected += F64(part.during.requests) * rate(worst.before)
-  @doubt += F64(part.during.requests) * (rate(worst.before) - rate(likeliest.before))
-  @compare(Counts { ..part, before: worst.before })
+// Adds a part of `whole`. If it lacks a past, it's compared with the worst of its `origins`, which
+// are the traffic that it may have come from.
+pub fn Evidence.add(edit self, part: Counts, whole: Counts, origins: [Counts]) {
+  possible = origins.filter(origin => may_come_from(part, origin))
+  worst = possible.max_by(origin => old_rate(part, origin, whole)) else part
+  likeliest = possible.min_by(origin => share_kept(origin, part)) else part
+  highest = max(old_rate(part, worst, whole), old_rate(part, part, whole))
+  @expected += F64(part.during.requests) * highest
+  @doubt += F64(part.during.requests) * (highest - old_rate(part, likeliest, whole))
+  @compare(if part.before.requests > 0 { part } else { Counts { ..part, before: worst.before } })
+}
+
+// A thin past can excuse the part's own errors, but no others.
+fn old_rate(part: Counts, origin: Counts, whole: Counts) -> F64 {
+  past = rate(origin.before)
+  if lacks_past(origin, whole) { min(past, rate(part.during)) } else { past }
+}
+
+// A part with a thin past didn't come from traffic that's clearly unlike it, either then or now.
+fn may_come_from(part: Counts, origin: Counts) -> Bool {
+  if part.before.requests == 0 { return true }
+
+  is_healthier_now = is_worse(Counts { before: part.during, during: origin.before })
+  could_have_rate(part.before, rate(origin.before)) and not is_healthier_now
+}
+
+// This is a likelihood ratio test, since standard deviations mislead when errors are so few.
+fn could_have_rate(window: Window, usual_rate: F64) -> Bool {
+  (seen, usual) = (F64(window.errors), F64(window.requests) * usual_rate)
+  surprise = usual - seen + if seen > 0.0 { seen * (seen / usual).ln() } else { 0.0 }
+  2.0 * surprise <= min_deviations.powi(2)
 }
 
 // Returns how much of its old traffic an origin still has without the part. The one that the part
@@ -65,7 +100,11 @@ fn Evidence.compare(edit self, counts: Counts) {
 
 pub fn Evidence.shows_worsening(self) -> Bool { is_beyond_chance(@signal, @variance) }
 
-pub fn is_worse(counts: Counts) -> Bool { weigh([counts], counts).shows_worsening() }
+pub fn is_worse(counts: Counts) -> Bool {
+  var evidence = Evidence {}
+  evidence.compare(counts)
+  evidence.shows_worsening()
+}
 
 // Returns how much the error rate went up.
 pub fn rise(counts: Counts) -> F64 { rate(counts.during) - rate(counts.before) }
@@ -154,11 +193,13 @@ pub fn rate(window: Window) -> F64 {
 pub fn excess(counts: Counts) -> F64 { F64(counts.during.requests) * rise(counts) }
 
 // The first term is the chance in the errors themselves, and the second is the doubt about the old
-// rate. That uses both windows' errors, since a short past may have had none just by luck.
+// rate. That uses both windows' errors, since a short past may have had none just by luck. If it
+// had more than its share, that may be luck too.
 fn excess_variance(counts: Counts) -> F64 {
   (past, present) = (F64(counts.before.requests), F64(counts.during.requests))
   pooled = (F64(counts.before.errors) + F64(counts.during.errors)) / (past + present)
-  F64(counts.during.errors) + present * present * pooled * (1.0 - pooled) / past
+  higher = max(pooled, rate(counts.before))
+  F64(counts.during.errors) + present * present * higher * (1.0 - pooled) / past
 }
 
 fn rise_variance(counts: Counts) -> F64 {

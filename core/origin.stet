@@ -1,4 +1,4 @@
-// Traces a part that has no past of its own to the traffic that it may have come from.
+// Traces a part that has no past, or hardly any, to the traffic that it may have come from.
 //
 // A new version takes over the traffic of an old one, and a client that fails over brings its
 // errors along from another region. Either way, the part's past is that of slightly wider traffic.
@@ -9,12 +9,12 @@ import ./filter { Condition, Filter, Slice }
 import ./meter { Meter, Metrics, Stop, keeps, sent }
 import ./split { Part }
 
-// Traces the parts of `whole`, and leaves `reserve` queries for other work.
-pub data Tracer { total: Counts, whole: Part, reserve: Int }
+// Traces one part of `whole`, and leaves `reserve` queries for other work.
+pub data Tracer { part: read Part, whole: read Part, total: Counts, reserve: Int }
 
-// Returns the narrowest traffic around a part that has a past. If that costs too much to find, it
+// Returns the narrowest traffic around the part that has a past. If that costs too much to find, it
 // makes do with the whole, and with all the traffic of each value that sets the part apart in it.
-pub fn Tracer.origins(self, edit meter: Meter, part: Slice) -> List<Counts> fails Stop {
+pub fn Tracer.origins(self, edit meter: Meter) -> List<Counts> fails Stop {
   claim Metrics.count.calls.size == meter.used - old meter.used
   claim Metrics.count.calls.size <= old meter.left()
   claim meter.budget == old meter.budget
@@ -22,7 +22,7 @@ pub fn Tracer.origins(self, edit meter: Meter, part: Slice) -> List<Counts> fail
 
   var cell = copy @whole.filter, clues = List<Filter>()
   var rough: List<Counts> = [@whole.counts]
-  for condition in part.conditions {
+  for condition in @part.filter.slice.conditions {
     if @whole.filter.slice.names(condition.attribute) { continue }
     cell = cell.narrowed(condition.attribute, condition.value)
 
@@ -94,8 +94,11 @@ fn Tracer.with_past(self, edit meter: Meter, filter: Filter) -> Counts? fails St
   if @has_past(counts) { counts } else { none }
 }
 
+// A thin past is only of use to a part that has none at all.
 fn Tracer.has_past(self, counts: Counts) -> Bool {
-  counts.fits_in(@total) and not lacks_past(counts)
+  counts.fits_in(@total)
+    and counts.before.requests > 0
+    and (@part.counts.before.requests == 0 or not lacks_past(counts, @whole.counts))
 }
 
 // One of the things that keep requests out of a filter.

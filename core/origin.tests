@@ -9,10 +9,10 @@ fn part_of(traffic: Traffic, text: Str) -> Part {
 // Traces a part of eu that's new, and returns its origins and the queries that they took.
 fn traced(new: Str, part: Str, reserve: Int = 0) -> (Set<Counts>, Int) {
   traffic = with_new(new)
-  total = part_of(traffic, "").counts
-  tracer = Tracer { total, whole: part_of(traffic, "region=eu"), reserve }
+  (whole, total) = (part_of(traffic, "region=eu"), part_of(traffic, "").counts)
+  tracer = Tracer { part: part_of(traffic, part), whole, total, reserve }
   var meter = Meter.new(0, 100)
-  origins = with Metrics = traffic { tracer.origins(edit meter, slice(part)) }
+  origins = with Metrics = traffic { tracer.origins(edit meter) }
   (Set.of(origins), meter.used)
 }
 

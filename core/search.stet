@@ -589,12 +589,15 @@ fn Search.weigh_inside(
   may_spend_all: Bool = false,
 ) -> Evidence fails Stop {
   reserve = if may_spend_all { 0 } else { @meter.left() - @meter.left() / 10 }
-  tracer = Tracer { total: @ledger.total, whole, reserve }
   var evidence = weigh(others, whole.counts)
   for part in parts {
-    is_new = part.counts.during.requests > 0 and lacks_past(part.counts)
-    origins = if is_new { tracer.origins(edit @meter, part.filter.slice) } else { [] }
-    evidence.add(part.counts, origins)
+    origins = if part.counts.during.requests > 0 and lacks_past(part.counts, whole.counts) {
+      Tracer { part, whole, total: @ledger.total, reserve }.origins(edit @meter)
+    } else {
+      []
+    }
+
+    evidence.add(part.counts, whole.counts, origins)
   }
 
   evidence

@@ -205,7 +205,7 @@ fn left_over(whole: Counts, parts: [Part]) -> Counts? {
 // Returns how many more errors there would be just because traffic moved between the parts.
 pub fn Split.shift(self) -> F64 {
   apart = weigh(@parts.map(part => part.counts) + [@others], @whole)
-  apart.expected - weigh([@whole], @whole).expected
+  apart.expected - apart.doubt - weigh([@whole], @whole).expected
 }
 
 // Some traffic that has been split by several attributes at once.
