@@ -1143,3 +1143,16 @@ test "a region isn't blamed for taking over a flaky client that had few requests
   traffic.add("region=us client=bot", each((1, 10), (50, 500)), (0, 0))
   expect report_by(traffic, "region client").credits() == []
 }
+
+test "a slice's siblings include a value whose overall counts are impossible" {
+  var traffic = calm()
+  traffic.worsen("region=eu", 100)
+  traffic.worsen("region=eu version=v1", 3000)
+  traffic.lies[slice("version=v2")] = counts((90, 90_000), (390, -1))
+
+  // This fits in eu by itself, but not beside the other versions.
+  traffic.lies[slice("region=eu version=v2")] = counts((30, 30_000), (330, 35_000))
+  found = report(traffic)
+  expect not found.credits().any(((own, _)) => own == slice("region=eu version=v1"))
+  expect found.reasons().has((slice("region=eu version=v1"), :inconsistent))
+}
