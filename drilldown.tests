@@ -1156,3 +1156,48 @@ test "a slice's siblings include a value whose overall counts are impossible" {
   expect not found.credits().any(((own, _)) => own == slice("region=eu version=v1"))
   expect found.reasons().has((slice("region=eu version=v1"), :inconsistent))
 }
+
+// Returns the parts of `whole` that were asked about, if each fits in it but together they don't.
+fn overcounted(traffic: Traffic, asked: [Filter], whole: Filter, by: Attribute) -> List<Filter> {
+  var left = traffic.answer(whole) else return []
+  if whole.slice.names(by.name) { return [] }
+
+  parts = by.values
+    .map(value => whole.narrowed(by.name, value))
+    .filter(part => asked.has(part) and traffic.answer(part) is some(own) and own.fits_in(left))
+  for answer in parts.filter_map(part => traffic.answer(part)) {
+    if not answer.fits_in(left) { return parts }
+    left = left.without(answer)
+  }
+
+  []
+}
+
+test "whichever answers are wrong, no finding is among parts that add up to more than their whole" (
+  causes: [(u8, Extra); 2],
+  swollen: u8,
+  is_impossible_overall: Bool,
+) {
+  var traffic = calm()
+  traffic.worsen("region=eu version=v1", 3000)
+  for (choice, extra) in causes {
+    traffic.worsen(likely_causes[choice % likely_causes.size], extra)
+  }
+
+  pair = traffic.cells[swollen % 27].labels.conditions.last_items(2)
+  var wrong = traffic.true_counts(Filter { slice: Slice { conditions: pair }, excluded: [] })
+  wrong.during.requests += 5000
+  traffic.lies[Slice { conditions: pair }] = wrong
+  if is_impossible_overall {
+    traffic.lies[Slice { conditions: pair[1..] }] = counts((1, 0), (1, 0))
+  }
+
+  (asked, found) = witnessed(traffic, default_budget)
+  for whole in asked {
+    for attribute in attributes() {
+      parts = overcounted(traffic, asked, whole, attribute)
+      expect parts == []
+        or not found.findings.any(finding => finding.filter == whole or parts.has(finding.filter))
+    }
+  }
+}
