@@ -42,8 +42,8 @@
 - A slice is narrowed to a part where the rate rose at least four times as much as in the rest of it.
 - Expected errors are rounded up, so rounding never adds to an excess.
 - Counts are inconsistent if one is negative, if there are more errors than requests, or if a part has
-  more errors or successes than its whole. If an attribute's values add up to more than the whole, none
-  of them is ranked, and nor is the whole. They may add up to less.
+  more errors or successes than its whole. If an attribute's values each fit in the whole but add up to
+  more, none of them is ranked, and nor is the whole. They may add up to less.
 - A finding is compared with every answer about wider or narrower traffic, even one that comes later. It
   isn't ranked if it doesn't fit in a wider answer, as it can't in an impossible one, or if a narrower
   answer that's possible doesn't fit in it, or if it and its siblings add up to more than their whole.

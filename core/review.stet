@@ -37,7 +37,9 @@ fn Search.withdraw_refuted(edit self) -> Bool {
 fn Search.is_contradicted(self, part: Part, near: Answers, edit seen: Overcounts) -> Bool {
   proved require @meter.has_all_near(near, part.filter)
 
+  // An attribute may be in both lists, and then it's the unsearched one that has all its values.
   @meter.contradicts(near, part.filter, part.counts)
+    or @unsearched.any(attribute => is_overcounted(@meter, near, part.filter, attribute, edit seen))
     or @attributes.any(attribute => is_overcounted(@meter, near, part.filter, attribute, edit seen))
 }
 
