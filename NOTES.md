@@ -2,8 +2,20 @@
 
 ## Open questions
 - **Should a finding stand when the budget can't cover all its combinations?** It's taken to, since
-  with dozens of attributes no budget could, and nothing would ever be found. So rule 3 can still break
-  there, and in a small search that has almost no queries left. README.md gives the limit.
+  with dozens of attributes no budget could, and nothing would ever be found. So rules 3 and 7 can still
+  break there, and in a small search that has almost no queries left. README.md gives the limit.
+- **Should a finding stand when the service fails before its combinations are checked?** It does, and
+  the caller gets the error too. Listing it as not checked would keep rule 3, but a canceled search
+  would then seldom have a finding.
+- **Should a full list have the largest causes?** It has those that stood out most. Five customers who
+  each lose all of their 200 requests fill it, and a region with 10,000 excess errors is never named.
+  Finding the largest would mean searching on after the list is full.
+- **Should a region be blamed for traffic that's new to it, and worse than that traffic's average?** It
+  is. So rule 3 breaks when a client that was flaky only in us moves to eu, and eu is also blamed for
+  being first to get a bad version. Crediting nothing that lacks a past of its own would keep the rule,
+  but would miss every cause after a full rollout.
+- **Should the test of chance be stricter when there are very many values?** It's the same for any
+  number. Of 100,000 busy customers whose rates didn't change, one or so is blamed by chance.
 - **How much should a check that can't be finished cost?** It stops once half the budget is spent.
   Spending it all would see a little more, and make each large search that finds something take it all.
 - **Which traffic is "another value"?** It's taken to be all the requests with that value. So
@@ -50,16 +62,17 @@
 - When a finding is withdrawn, the later ones are looked for again. If the search stops first, they're
   listed as not checked. It stops after 20 such rounds, and the ending is then "out of budget".
 - When the leads run out, each finding is compared with its past in every combination of the other
-  attributes, searched or skipped, if there are no more of those than queries left. The other findings
-  share what's left of the first half of the budget. The traffic that they were compared with comes
+  attributes, searched or skipped, if there are no more of those than queries left. The wider
+  combinations on the way cost queries too, so it may still run out. The other findings share what's
+  left of the first half of the budget. The traffic that they were compared with comes
   last, unless a finding's rise is twice its whole error rate. None of this follows a failed query.
 - In that closer look, the values that an attribute doesn't list count as one more value. They're asked
   about by excluding the listed ones, unless the traffic has more than 50 of those.
 - The closer look withdraws a finding that no longer looks worse or twice as bad, or whose credit is
   too high by more than the square root of its errors. The slice is then judged again.
 - A combination that has no past is compared with its origins, which are the narrowest traffic around
-  it that has one: the same traffic on any version, say, or in any region. So a region that gets a failing
-  new version may be ranked, though the version isn't.
+  it that has one: the same traffic on any version, say, or in any region. So a region that gets a
+  failing new version may be ranked, though the version isn't.
 - In a slice that's being judged, the worst origin counts. In the traffic that it's compared with, it's
   the one that has lost the largest share of its requests.
 - A part's past is too thin to go by if it has under 100 errors, and the part then grew over 20 times,
@@ -76,5 +89,6 @@
   attributes that couldn't be covered. A skipped one doesn't change the ending.
 - A skipped attribute can clear a slice or lower its credit, but no finding names it. An attribute
   with a value whose overall counts are inconsistent is checked in the same way.
+- The shift that's reported is the largest along a searched attribute, and never a skipped one.
 - The first failed query ends the search, with no retry. No filter is asked about twice.
 - An attribute or a value that's given twice counts once. Names and values have to be UTF-8.

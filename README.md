@@ -67,7 +67,7 @@ its errors are among the remaining ones. So are those of a real cause that falls
 **An attribute with many values is costly.** Attributes are searched for leads in order, while their
 values fit in a third of the budget. The others are named in `SkippedAttributes`, but a slice is still
 checked against them before it's blamed. That costs a query for each value, for each slice, and one
-more for a value that's new to the slice. So with 400 customers, the default budget checks two slices
+or more for a value that's new to the slice. So with 400 customers, the default budget checks two slices
 at most. The traffic that a slice is compared with costs as much again, unless the slice's rise is
 twice that traffic's whole error rate. A slice that the budget can't cover is listed as unranked and
 not checked. You can then raise the budget, or leave the attribute out.
@@ -77,7 +77,18 @@ combinations of client and version in a way that neither shows by itself. So whe
 each finding is compared with its past in every combination of the other attributes, if the queries
 that are left cover them. Otherwise it's split as finely as they allow until half the budget is spent,
 so a search of many attributes that finds something uses about half its budget, or more. A finding
-stands even if a shift is hiding in the combinations that weren't reached.
+stands even if a shift is hiding in the combinations that weren't reached, whether its own or those of
+the traffic that it's compared with. If the service fails or the search is canceled, that can be most
+of them.
+
+**New traffic has a borrowed past.** A combination that had no requests before, or hardly any, is
+compared with the most similar traffic that had: the same clients on the old version, say, or in the
+other regions. If it fails more often than that did, the slice that it's in can be blamed, even if it
+always failed that often where it came from.
+
+**A cause can be missed.** Slices are found in the order that they stand out, so when the list is full,
+a larger cause may be among the remaining errors. Raise `MaxSlices` if many remain. A cause is also
+missed if no single value looks worse for it, as when flaky traffic went quiet at the same time.
 
 **A shift in traffic along an attribute that isn't listed can't be seen,** and looks like a worse rate.
 
@@ -103,7 +114,7 @@ These hold for every report, whatever the service answers:
   a wrong one could make a slice pass.
 - The service is asked at most `Budget` times, and the report says how many. It's never asked the same
   thing twice, or asked again after it has failed.
-- There are at most `MaxSlices` findings, with the largest first.
+- There are at most `MaxSlices` findings, sorted with the largest first.
 - A call is refused only for a bad argument, or a first answer that's missing, impossible or has no
   requests before the incident.
 - A search ends if the service's calls do, and doesn't panic. That says nothing about how long it takes,
@@ -117,6 +128,8 @@ meet them all.
   slice. It's tested on planted causes, including noisy traffic with 24 attributes.
 - That a slice isn't blamed when its rate rose only because a flaky part of it got busier. It's tested
   on drawn traffic in which no combination's rate changed, at small budgets and large.
+- That new traffic is compared with the right past. It's tested on drawn rollouts, canaries and
+  failovers, with a budget that covers every combination.
 - The shifts that are left out when two rises are compared. They're tested on drawn traffic against
   rises worked out from the cells, and on noisy bad deploys and outages.
 - That a slice isn't ranked when its parts add up to more than it, or when it and its siblings add up

@@ -21,11 +21,11 @@ pub data Evidence {
   // The errors that the parts would have had at their old rates.
   expected: F64 = 0.0,
 
-  // How many of those are only the benefit of the doubt about where new traffic came from.
+  // How many of those are only the benefit of the doubt about a part that lacks a past.
   doubt: F64 = 0.0,
 
-  // The errors beyond those, and their variance. They're weighted as in the Cochran-Mantel-Haenszel
-  // test, so that a part with hardly any past has hardly any say.
+  // The errors beyond the old rates, and their variance. They're weighted as in the
+  // Cochran-Mantel-Haenszel test, so that a part with hardly any past has hardly any say.
   signal: F64 = 0.0,
   variance: F64 = 0.0,
 }
