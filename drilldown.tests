@@ -1201,3 +1201,47 @@ test "whichever answers are wrong, no finding is among parts that add up to more
     }
   }
 }
+
+// eu has 10,000 excess errors. Customers c1 and up are only in us, and lose all of their requests.
+fn crowded(sizes: [Int]) -> Traffic {
+  var traffic = Traffic { cells: [] }
+  traffic.add("region=eu customer=big", (1000, 1_000_000), (11_000, 1_000_000))
+  traffic.add("region=us customer=big", (1000, 1_000_000), (1000, 1_000_000))
+  for at, size in sizes {
+    traffic.add("region=us customer=c{at + 1}", (0, size), (size, size))
+  }
+
+  traffic
+}
+
+fn report_with(traffic: Traffic, names: Str, options: Options) -> Report {
+  with Metrics = traffic { explain(0, traffic.listing(names), options) }
+}
+
+test "five small customers don't keep a large cause off the list" {
+  found = report_by(crowded([210, 220, 230, 240, 250]), "region customer")
+  expect found.credits() == [
+    (slice("region=eu"), 10_000),
+    (slice("customer=c5"), 250),
+    (slice("customer=c4"), 240),
+    (slice("customer=c3"), 230),
+    (slice("customer=c2"), 220),
+  ]
+  expect (found.remaining, found.ending) == (210, :list_full) and found.unranked == []
+  expect found.rest == counts((1000, 1_000_210), (1210, 1_000_210))
+}
+
+test "a list of one has the largest cause" {
+  traffic = crowded([210, 220, 230, 240, 250])
+  found = report_with(traffic, "region customer", Options { max_slices: 1 })
+  expect found.credits() == [(slice("region=eu"), 10_000)]
+  expect (found.remaining, found.ending) == (1150, :list_full)
+}
+
+test "a large cause is found though the small ones together rose over half as much" {
+  found = report_by(crowded(List.filled(40, 200)), "region customer")
+  expect found.credits().first() == (slice("region=eu"), 10_000)
+  expect found.findings[1..].all(finding => finding.filter.slice.names("customer"))
+  expect found.findings.map(finding => finding.excess) == [10_000, 200, 200, 200, 200]
+  expect (found.remaining, found.ending) == (7200, :list_full) and found.unranked == []
+}
