@@ -1245,3 +1245,80 @@ test "a large cause is found though the small ones together rose over half as mu
   expect found.findings.map(finding => finding.excess) == [10_000, 200, 200, 200, 200]
   expect (found.remaining, found.ending) == (7200, :list_full) and found.unranked == []
 }
+
+// Each customer has its errors in hundreds, less one, and its requests for each of those.
+type SmallCauses = [(Volume, Few); 12]
+
+// Returns causes that share no traffic, and their sizes with the largest first. Region r0 is calm
+// apart from the small customers, and the last is altogether. Each region has four clients.
+fn separate_causes(points: [Volume; 2], small: SmallCauses) -> (Traffic, List<Int>) {
+  var traffic = Traffic { cells: [] }, sizes = List<Int>()
+  for n, rise in [0, points[0], points[1], 0] {
+    for client in 0..4 {
+      cell = "region=r{n} client=k{client} customer=big"
+      traffic.add(cell, (250, 250_000), (250 + 250 * rise, 250_000))
+    }
+
+    if rise > 0 { sizes.push(1000 * rise) }
+  }
+
+  for n, (hundreds, few) in small {
+    errors = 100 * (hundreds + 1)
+    requests = errors * few + 10
+    traffic.add("region=r0 client=k{n % 4} customer=c{n}", (5, requests), (5 + errors, requests))
+    sizes.push(errors)
+  }
+
+  (traffic, sizes.sorted_by(size => -size))
+}
+
+type ShortList = Int where 1 <= it <= 6
+
+test "of any causes that share no traffic, a full list has the largest" (
+  points: [Volume; 2],
+  small: SmallCauses,
+  max_slices: ShortList,
+) {
+  (traffic, sizes) = separate_causes(points, small)
+  found = report_with(traffic, "region client customer", Options { max_slices })
+  expect found.findings.map(finding => finding.excess) == sizes[..max_slices]
+  expect (found.remaining, found.ending) == (sizes[max_slices..].sum(), :list_full)
+
+  var rest = copy traffic
+  rest.cells.retain(cell => not found.findings.any(finding => cell.passes(finding.filter)))
+  expect found.rest == rest.true_counts(Filter.everything())
+}
+
+// Answers from `traffic`, and fails once it has given this many answers.
+type Failing { traffic: Traffic, answers: Int, answered: Set<Filter> = Set() }
+
+Failing is Metrics {
+  fn count(edit self, _source: Source, filter: Filter) -> Counts? {
+    if @answered.size == @answers { return none }
+
+    @answered.add(filter)
+    @traffic.answer(filter)
+  }
+}
+
+test "wherever the budget or the service gives out, a list that's called full has the largest" (
+  points: [Volume; 2],
+  small: SmallCauses,
+  max_slices: ShortList,
+  spare: SmallBudget,
+  answers: SmallBudget,
+) {
+  (traffic, sizes) = separate_causes(points, small)
+
+  // It takes a budget of 64 for no attribute to be skipped.
+  for (budget, limit) in [(63 + spare, default_budget), (default_budget, answers)] {
+    var service = Failing { traffic, answers: limit }
+    found = with Metrics = edit service {
+      explain(0, traffic.listing("region client customer"), Options { budget, max_slices })
+    }
+
+    cut_short: Ending = if limit < budget { :source_failed } else { :out_of_budget }
+    expect found.ending == cut_short
+      or found.findings.map(finding => finding.excess) == sizes[..max_slices]
+  }
+}
