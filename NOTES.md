@@ -7,9 +7,6 @@
 - **Should a finding stand when the service fails before its combinations are checked?** It does, and
   the caller gets the error too. Listing it as not checked would keep rule 3, but a canceled search
   would then seldom have a finding.
-- **Should a full list have the largest causes?** It has those that stood out most. Five customers who
-  each lose all of their 200 requests fill it, and a region with 10,000 excess errors is never named.
-  Finding the largest would mean searching on after the list is full.
 - **Should a region be blamed for traffic that's new to it, and worse than that traffic's average?** It
   is. So rule 3 breaks when a client that was flaky only in us moves to eu, and eu is also blamed for
   being first to get a bad version. Crediting nothing that lacks a past of its own would keep the rule,
@@ -33,6 +30,8 @@
 6. A slice is never a finding until it's been checked against every listed attribute that it doesn't
    name, however many values that has.
 7. A rise that all traffic shares, near enough, is no slice's fault. README.md gives the limit.
+8. While the budget lasts, a smaller cause never keeps a larger one that shares no traffic with it off
+   the list. A cause's size is the excess that it would be credited with.
 
 ## Other rules
 - The excess is the errors during the incident beyond what the overall rate before it would give for
@@ -51,6 +50,13 @@
   unless their rise is twice the other traffic's whole error rate.
 - Errors where two causes overlap go to the slice that was found first. The other's filter excludes it,
   even if that one ends up higher in the list.
+- When the list is full, the search goes on while any lead has more errors than the smallest finding is
+  credited with. Of two equal causes, the one that was found first stays.
+- A cause that's too small for the list isn't reported, and its traffic and errors are among the rest.
+  It still counts as an earlier finding for later slices, so their filters may exclude it.
+- A full list's ending is "out of budget" if any check couldn't be covered, even against a skipped
+  attribute, and a lead with enough errors for the list is unchecked or still waiting. A slice with too
+  few isn't listed as not checked.
 - A slice is narrowed to a part where the rate rose at least four times as much as in the rest of it.
 - Expected errors are rounded up, so rounding never adds to an excess.
 - Counts are inconsistent if one is negative, if there are more errors than requests, or if a part has
@@ -86,7 +92,7 @@
   more often than all traffic did before.
 - If the queries that are left can't cover a slice's check, it's listed as unranked and not checked,
   and the search goes on to its other leads. The ending is "out of budget" if it was the searched
-  attributes that couldn't be covered. A skipped one doesn't change the ending.
+  attributes that couldn't be covered. A skipped one only changes the ending of a full list.
 - A skipped attribute can clear a slice or lower its credit, but no finding names it. An attribute
   with a value whose overall counts are inconsistent is checked in the same way.
 - The shift that's reported is the largest along a searched attribute, and never a skipped one.

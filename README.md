@@ -53,7 +53,7 @@ for _, slice := range report.Unranked {
 |-|-|-|
 | `Budget` | 1,000 | The most queries to send. Allow one for each attribute value to start, and about one and a half more for each value and finding. Spare ones go on checking the findings more closely. |
 | `MinSample` | 100 | The fewest requests that a ranked slice may have, in each window. |
-| `MaxSlices` | 5 | The most findings to return. |
+| `MaxSlices` | 5 | The most findings to return. The largest are kept. |
 
 go/drilldown.go describes the rest of the report.
 
@@ -86,9 +86,10 @@ compared with the most similar traffic that had: the same clients on the old ver
 other regions. If it fails more often than that did, the slice that it's in can be blamed, even if it
 always failed that often where it came from.
 
-**A cause can be missed.** Slices are found in the order that they stand out, so when the list is full,
-a larger cause may be among the remaining errors. Raise `MaxSlices` if many remain. A cause is also
-missed if no single value looks worse for it, as when flaky traffic went quiet at the same time.
+**A cause can be missed** if no single value looks worse for it, as when flaky traffic went quiet at the
+same time. A full list has the largest causes that were found, and the smaller ones are among the
+remaining errors, so raise `MaxSlices` if many remain. If the ending is "out of budget" or "the source
+failed", a larger cause may be among them too.
 
 **A shift in traffic along an attribute that isn't listed can't be seen,** and looks like a worse rate.
 

@@ -9,10 +9,8 @@ import ./core/ledger { Finding, Ledger, MinSample, add_up, is_fair, never_overla
 import ./core/meter {
   Budget, Meter, Metrics, Query, Source, agrees_with, has_answer, is_orderly, sent,
 }
-import ./core/search { Search, Shift, Unranked }
+import ./core/search { Search, Shift, SliceCount, Unranked }
 import ./core/split { Attribute, is_split_by_all, splits_last }
-
-pub type SliceCount = Int where it >= 1
 
 export const default_budget = 1000
 export const default_min_sample = 100
@@ -38,7 +36,8 @@ pub data Report {
   // negative if the rate fell.
   excess: Int,
 
-  // The slices that got worse, with the largest excess first.
+  // The slices that got worse, with the largest excess first. If there are too many for the list,
+  // the smallest are left out, and count as traffic that's in no finding.
   findings: List<Finding>,
 
   // The findings' part of the excess, and the rest of it. That's negative if the findings explain
@@ -170,8 +169,9 @@ export fn explain(source: Source, attributes: [Attribute], options: Options) -> 
 
   listed = merged(attributes)
   (chosen, skipped) = affordable(listed, meter.left())
-  var search = Search.new(meter, Ledger.new(total, options.min_sample, proof_only(listed)), skipped)
-  ending = run(edit search, chosen, options.max_slices)
+  ledger = Ledger.new(total, options.min_sample, proof_only(listed))
+  var search = Search.new(meter, ledger, skipped, options.max_slices)
+  ending = run(edit search, chosen)
 
   prove search.meter.log == sent()
   proof checks_are_logged(search.meter, listed, attributes)
@@ -180,9 +180,9 @@ export fn explain(source: Source, attributes: [Attribute], options: Options) -> 
 
 fn summarize(search: Search, skipped: [Attribute], ending: Ending) -> Report {
   proved require search.ledger.total.is_valid() and search.ledger.total.before.requests > 0
-  claim result.total == search.ledger.total and result.rest == search.ledger.rest
+  claim result.total == search.ledger.total and result.rest.is_valid()
   claim result.queries == search.meter.used
-  claim is_permutation(result.findings, search.ledger.findings)
+  claim result.findings == search.shortlist()
   claim every i in 1..result.findings.size {
     result.findings[i - 1].excess >= result.findings[i].excess
   }
@@ -194,7 +194,8 @@ fn summarize(search: Search, skipped: [Attribute], ending: Ending) -> Report {
   claim 0 <= result.explained <= result.total.during.errors
 
   total = search.ledger.total
-  findings = search.ledger.findings.sorted_by(finding => -finding.excess)
+  findings = search.shortlist()
+  rest = search.ledger.rest_beside(search.max_slices)
   excess = total.during.errors - total.expected_errors()
   proof sum_le(findings, finding => finding.excess, finding => finding.counts.during.errors)
   prove findings.sum(finding => finding.counts.during.errors) <= total.during.errors
@@ -206,7 +207,7 @@ fn summarize(search: Search, skipped: [Attribute], ending: Ending) -> Report {
     explained,
     remaining: excess - explained,
     shift: search.largest_shift,
-    rest: search.ledger.rest,
+    rest,
     unranked: search.unranked.values().sorted_by(reading_order),
     skipped_attributes: skipped.map(attribute => attribute.name),
     queries: search.meter.used,
@@ -214,7 +215,7 @@ fn summarize(search: Search, skipped: [Attribute], ending: Ending) -> Report {
   }
 }
 
-fn run(edit search: Search, attributes: [Attribute], max_slices: SliceCount) -> Ending {
+fn run(edit search: Search, attributes: [Attribute]) -> Ending {
   proved require search.ledger.findings.is_empty() and search.covers(attributes)
   claim every finding in search.ledger.findings {
     is_split_by_all(search.meter.answers, finding.filter, old search.ledger.listed)
@@ -225,9 +226,7 @@ fn run(edit search: Search, attributes: [Attribute], max_slices: SliceCount) -> 
     has_answer(search.meter.log, finding.filter, finding.counts)
   }
 
-  claim search.ledger.findings.size <= max(max_slices, old search.ledger.findings.size)
-
-  search.run(attributes, max_slices) catch stop {
+  search.run(attributes) catch stop {
     proof splits_last(search.meter.answers, search.ledger.answers)
     return match stop {
       :out_of_budget => :out_of_budget
@@ -236,7 +235,7 @@ fn run(edit search: Search, attributes: [Attribute], max_slices: SliceCount) -> 
   }
 
   proof splits_last(search.meter.answers, search.ledger.answers)
-  if search.ledger.findings.size == max_slices { :list_full } else { :no_more_leads }
+  if search.is_full() { :list_full } else { :no_more_leads }
 }
 
 // An inconsistent count may be any Int, so it's widened before it's negated.

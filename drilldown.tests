@@ -545,9 +545,10 @@ test "a finding rose twice as much as the traffic outside it, or as another valu
 
   // The ledger has the findings in the order that they were found.
   total = traffic.true_counts(Filter.everything())
-  var search = Search.new(Meter.new(0, 1000), Ledger.new(total, 100, proof_only(attributes())), [])
+  ledger = Ledger.new(total, 100, proof_only(attributes()))
+  var search = Search.new(Meter.new(0, 1000), ledger, [], 5)
   var taken = List<Slice>()
-  with Metrics = traffic { search.run(attributes(), 5) }
+  with Metrics = traffic { search.run(attributes()) }
   for finding in search.ledger.findings {
     own = finding.filter.slice
     taken.push(own)
@@ -1321,4 +1322,46 @@ test "wherever the budget or the service gives out, a list that's called full ha
     expect found.ending == cut_short
       or found.findings.map(finding => finding.excess) == sizes[..max_slices]
   }
+}
+
+test "a list isn't called full while a larger slice can't be checked against a skipped attribute" {
+  var traffic = customers([("eu", 11), ("us", 1)])
+  traffic.add("region=ap customer=c1", (0, 300), (300, 300))
+  (budget, region, ending) = each((500, "ap", Ending.out_of_budget), (1000, "eu", Ending.list_full))
+  found = report_with(traffic, "region customer", Options { budget, max_slices: 1 })
+  expect found.findings.map(finding => finding.filter.slice) == [slice("region={region}")]
+  expect found.ending == ending
+}
+
+test "a large cause is found in leads whose own excess is too small for the list" {
+  var traffic = Traffic { cells: [] }
+  traffic.add("region=eu version=v2", (0, 100_000), (3000, 100_000))
+  traffic.add("region=eu version=v1", (2200, 100_000), (0, 100_000))
+  traffic.add("region=us version=v2", (2200, 100_000), (0, 100_000))
+  traffic.add("region=ap version=v3", (0, 1000), (1000, 1000))
+  found = report_with(traffic, "region version", Options { max_slices: 1 })
+  expect found.credits() == [(slice("region=eu version=v2"), 3000)]
+}
+
+// As `crowded`, but eu's errors are spread over 50 customers, who each have fewer than 300.
+fn crowded_and_spread(sizes: [Int]) -> Traffic {
+  var traffic = crowded(sizes)
+  traffic.cells.remove(0)
+  for n in 0..50 {
+    traffic.add("region=eu customer=e{n}", (20, 20_000), (170 + 100 * (n % 2), 20_000))
+  }
+
+  traffic
+}
+
+test "a broad cause that small ones hid isn't broken into pieces that are too small for the list" {
+  traffic = crowded_and_spread(List.filled(each(10, 20, 30, 45, 70, 95, 110), 300))
+  expect report_by(traffic, "region customer").credits().first() == (slice("region=eu"), 10_000)
+}
+
+test "a cause that lost its place gets it back when the larger one is withdrawn" {
+  var traffic = hidden_shift_beside_us()
+  traffic.add("region=ap client=app version=v3", (0, 3000), (3000, 3000))
+  found = report_with(traffic, "region client version", Options { budget: 60, max_slices: 1 })
+  expect found.findings.map(finding => finding.excess) == [3000] and found.ending == :list_full
 }

@@ -138,6 +138,27 @@ pub fn Ledger.new(
   Ledger { total, min_sample, findings: [], contrasts: [], rest: total, listed }
 }
 
+// Of two findings with the same excess, the earlier comes first.
+pub fn Ledger.largest_first(self) -> List<Finding> {
+  @findings.sorted_by(finding => -finding.excess)
+}
+
+// Returns the traffic that's in none of the `count` largest findings.
+pub fn Ledger.rest_beside(self, count: Int) -> Counts {
+  require count >= 0
+  claim result.is_valid() and add_up(@largest_first().first_items(count), result, @total)
+
+  var kept = @largest_first(), rest = @rest
+  while kept.size > count {
+    invariant rest.is_valid() and add_up(kept, rest, @total)
+    invariant kept == @largest_first().first_items(max(kept.size, count))
+
+    rest = rest.plus(kept.remove(kept.size - 1).counts)
+  }
+
+  rest
+}
+
 pub spec fn overlapping(findings: [Finding], slice: Slice) -> [Slice] {
   findings.map(finding => finding.filter.slice).filter(other => not slice.is_apart_from(other))
 }
@@ -174,7 +195,8 @@ pub fn Ledger.credit(
   claim identical(@answers, if result is none { answers } else { old @answers })
   claim @total == old @total and @min_sample == old @min_sample and @listed == old @listed
   claim @findings.size == old @findings.size + if result is none { 1 } else { 0 }
-  claim result is none or @findings == old @findings
+  claim if result is none { @rest.during.errors < old @rest.during.errors }
+  claim result is none or identical(self, old self)
 
   if not counts.fits_in(@rest) { return :inconsistent }
   if not counts.has_sample(@min_sample) { return :too_small }

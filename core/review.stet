@@ -11,27 +11,40 @@ type Look { evidence: Evidence, is_complete: Bool }
 // dozens of attributes no budget is enough, so a costly look stops once half of it has gone.
 type Turn = affordable | costly | other_traffic
 
-// Withdraws the findings whose counts are contradicted, and returns true if there were none.
+// Withdraws the listed findings whose counts are contradicted, and returns true if there were none.
+// The causes that take their places are reviewed too.
 fn Search.withdraw_refuted(edit self) -> Bool {
   claim @is_consistent()
-  claim @ledger.findings.size <= old @ledger.findings.size
 
-  if @ledger.findings.is_empty() { return true }
+  found = @ledger.findings.size
+  while @first_refuted() is some(at) {
+    decreases @ledger.findings.size
 
-  near = @meter.near(@ledger.findings.map(finding => finding.filter))
-  var sound = @ledger.findings.size, seen = Overcounts()
-  for at, part in @ledger.findings.map(part_of) {
-    invariant every finding in @ledger.findings[..min(at, sound)] {
-      agrees_with(@meter.log, finding.filter, finding.counts)
+    @withdraw_from(at)
+  }
+
+  @ledger.findings.size == found
+}
+
+// Sets aside the listed findings whose counts are contradicted, and returns the position in the
+// ledger of the first finding that's been set aside.
+fn Search.first_refuted(edit self) -> Size? {
+  claim if result is some(at) { at < @ledger.findings.size } else { @is_consistent() }
+
+  shortlist = @shortlist()
+  if shortlist.is_empty() { return none }
+
+  near = @meter.near(shortlist.map(finding => finding.filter))
+  var seen = Overcounts()
+  for at, part in shortlist.map(part_of) {
+    invariant every finding in shortlist[..at] {
+      agrees_with(@meter.log, finding.filter, finding.counts) or @unranked.has(finding.filter.slice)
     }
 
     if @is_contradicted(part, near, edit seen) { @set_aside(part, :inconsistent) }
-    if @unranked.has(part.filter.slice) { sound = min(sound, at) }
   }
 
-  if sound == @ledger.findings.size { return true }
-  @withdraw_from(sound)
-  false
+  @ledger.findings.find_where(finding => @unranked.has(finding.filter.slice))
 }
 
 fn Search.is_contradicted(self, part: Part, near: Answers, edit seen: Overcounts) -> Bool {
@@ -48,18 +61,21 @@ fn part_of(finding: Finding) -> Part { Part { filter: finding.filter, counts: fi
 // A slice's first check had to leave queries for the other leads. Now they can go on finer cells.
 // Returns true if no finding had to be withdrawn.
 fn Search.look_closer(edit self) -> Bool fails Stop {
-  claim @ledger.findings.size <= old @ledger.findings.size
-
+  filters = Set.of(@shortlist().map(finding => finding.filter))
   for turn in Turn.all {
     invariant Metrics.count.calls.size + @meter.left() == old @meter.left()
 
     for at in 0..@ledger.findings.size {
       (finding, contrast) = (@ledger.findings[at], @ledger.contrasts[at])
+      if not filters.has(finding.filter) { continue }
+
       spare = @meter.budget / 2 - @meter.used
       match turn {
         :affordable => @look_at(part_of(finding), 0)
         :costly => {
-          waiting = @ledger.findings[at + 1..].count(later => not @looks.has(later.filter))
+          waiting = @ledger.findings[at + 1..].count(
+            later => filters.has(later.filter) and not @looks.has(later.filter)
+          )
           @look_at(part_of(finding), spare / (waiting + 1))
         }
         :other_traffic if @beats_any_shift(finding, contrast) => {}
@@ -170,12 +186,14 @@ fn Search.withdraw_from(edit self, first: Size) {
     )
     @withdrawn.push(Lead { part, promise: promise(part.counts, @ledger.rest) })
   }
+
+  @update_bar()
 }
 
 // A search that stops short may not have come back to a finding that it withdrew.
 fn Search.list_withdrawn(edit self) {
   for part in @withdrawn.map(lead => lead.part) {
     is_found = @ledger.findings.any(finding => finding.filter.slice == part.filter.slice)
-    if not is_found and not @unranked.has(part.filter.slice) { @set_aside(part, :unchecked) }
+    if not is_found and not @unranked.has(part.filter.slice) { @refuse(part, :unchecked) }
   }
 }

@@ -3,13 +3,14 @@
 // It first counts every value of every attribute. Those that got worse are its leads, which it
 // follows in order of their promise. It narrows a lead for as long as the rise is concentrated in
 // one part of it, and checks the slice that's left against every attribute, and against other
-// traffic, before proposing it. When the leads run out, it reviews its findings.
+// traffic, before proposing it. When no lead is left that could add to the list or improve it, it
+// reviews the findings on that list.
 
-part contrast, review
+part agenda, contrast, review, shortlist
 
 import ./counts { Counts }
 import ./evidence {
-  Evidence, Rise, highest_rise, is_worse, lacks_past, promise, rise, stands_out, weigh,
+  Evidence, Rise, excess, highest_rise, is_worse, lacks_past, promise, rise, stands_out, weigh,
 }
 import ./filter { Filter, Slice }
 import ./ledger { Contrast, Finding, Ledger, Reason, is_value, overlapping }
@@ -40,6 +41,8 @@ const max_false_alarms = 50
 // the work.
 const max_rounds = 20
 
+pub type SliceCount = Int where it >= 1
+
 // A slice that may matter, but wasn't ranked.
 pub data Unranked { filter: Filter, counts: Counts, reason: Reason }
 
@@ -51,6 +54,10 @@ pub type Search {
   pub readonly ledger: Ledger,
   pub readonly unranked: Map<Slice, Unranked> = Map(),
   pub readonly largest_shift: Shift? = none,
+  pub readonly max_slices: SliceCount,
+
+  // The excess that a cause has to beat to get on the list. It's 0 until that's full.
+  bar: Int = 0,
 
   // These have only the values whose overall counts are consistent.
   attributes: Attributes = Frozen.of([]),
@@ -77,6 +84,9 @@ pub type Search {
   // True if a lead was left because its split by the searched attributes cost too much.
   is_over_budget: Bool = false,
 
+  // The most errors in a lead that was left because any of its checks cost too much.
+  most_unchecked: Int? = none,
+
   // The findings that were taken back in a review, which are leads again.
   withdrawn: List<Lead> = [],
 
@@ -97,10 +107,6 @@ pub type Search {
   claim every method { @ledger.listed == old @ledger.listed }
   claim every _, values in @calmest {
     every value in values { is_value(@meter.answers, value.filter, value.counts) }
-  }
-  // The search adds one finding at a time, so it can stop when the list is full.
-  claim every method except [run, follow_all] {
-    @ledger.findings.size <= old @ledger.findings.size + 1
   }
 
 // These may have very many values, so they're shared and not copied for each lead.
@@ -151,10 +157,15 @@ spec fn steps_left(findings: [Finding], leads: [Lead]) -> Int {
 
 type Outcome = found | fell_short | set_aside
 
-pub fn Search.new(take meter: Meter, take ledger: Ledger, take skipped: List<Attribute>) -> Search {
+pub fn Search.new(
+  take meter: Meter,
+  take ledger: Ledger,
+  take skipped: List<Attribute>,
+  max_slices: SliceCount,
+) -> Search {
   proved require ledger.answers.is_empty()
 
-  Search { meter, ledger, unsearched: Frozen.of(skipped) }
+  Search { meter, ledger, max_slices, unsearched: Frozen.of(skipped) }
 }
 
 // No listed attribute has been lost.
@@ -162,15 +173,14 @@ pub spec fn Search.covers(self, searched: [Attribute]) -> Bool {
   every attribute in @ledger.listed { searched.has(attribute) or @unsearched.has(attribute) }
 }
 
-// No answer so far contradicts a finding.
+// No answer so far contradicts a finding that's to be reported.
 pub spec fn Search.is_consistent(self) -> Bool {
-  every finding in @ledger.findings { agrees_with(@meter.log, finding.filter, finding.counts) }
+  every finding in @shortlist() { agrees_with(@meter.log, finding.filter, finding.counts) }
 }
 
 // If this has to stop, what it has found so far is still reviewed, and stands.
-pub fn Search.run(edit self, attributes: [Attribute], max_slices: Int) fails Stop {
+pub fn Search.run(edit self, attributes: [Attribute]) fails Stop {
   proved require @ledger.findings.is_empty() and @covers(attributes)
-  claim @ledger.findings.size <= max(max_slices, old @ledger.findings.size)
   claim @is_consistent()
 
   leads = @scan(attributes)
@@ -179,7 +189,7 @@ pub fn Search.run(edit self, attributes: [Attribute], max_slices: Int) fails Sto
     invariant Metrics.count.calls.size + @meter.left() == old @meter.left()
 
     stop = none
-    @follow_all(leads, max_slices) catch why { stop = why }
+    @follow_all(leads) catch why { stop = why }
 
     var stands = @withdraw_refuted()
     if stands and stop != :source_failed {
@@ -201,75 +211,92 @@ pub fn Search.run(edit self, attributes: [Attribute], max_slices: Int) fails Sto
   fail why
 }
 
-fn Search.follow_all(edit self, scanned: [Lead], max_slices: Int) fails Stop {
+fn Search.follow_all(edit self, scanned: [Lead]) fails Stop {
   proved require are_answered(@meter.answers, scanned) and @covers(@attributes)
-  claim @ledger.findings.size <= max(max_slices, old @ledger.findings.size)
 
-  var leads = Heap.of(scanned + @withdrawn, is_more_promising), waiting = List<Lead>()
-  var fell_short = Heap<Lead>(), second_looks = 0
-  while @ledger.findings.size < max_slices {
-    decreases (
-      max_slices - @ledger.findings.size,
-      max_second_looks - second_looks,
-      steps_left(@ledger.findings, leads.items()),
-    )
-    invariant 0 <= second_looks <= max_second_looks
-    invariant are_answered(@meter.answers, leads.items())
-      and are_answered(@meter.answers, waiting)
-      and are_answered(@meter.answers, fell_short.items())
+  var agenda = Agenda { ready: Heap.of(scanned + @withdrawn, is_more_promising) }
+  while not @is_full() {
+    decreases @ledger.rest.during.errors
+    invariant agenda.rests_on(@meter.answers)
     invariant Metrics.count.calls.size + @meter.left() == old @meter.left()
 
-    spec steps = steps_left(@ledger.findings, leads.items())
-    is_second_look = leads.is_empty() and second_looks < max_second_looks
-    if is_second_look { second_looks += 1 }
-
-    next = if is_second_look {
-      fell_short.pop(is_more_promising)
-    } else {
-      leads.pop(is_more_promising)
-    }
-
-    lead = next else {
+    lead = @next_cause(edit agenda) else {
       if @is_over_budget { fail :out_of_budget }
       return
     }
 
+    // The lead may hold a second cause, and others may stand out now that this one is gone.
+    agenda.waiting.push(lead)
+    agenda.wake()
+  }
+
+  @look_for_larger(edit agenda)
+}
+
+// Follows leads until one gives a finding, and returns that lead. It gives up when none that's left
+// could change the list.
+fn Search.next_cause(edit self, edit agenda: Agenda) -> Lead? fails Stop {
+  proved require agenda.rests_on(@meter.answers) and @covers(@attributes)
+  claim if succeeds { agenda.rests_on(@meter.answers) }
+  claim if succeeds and result is some(lead) {
+    is_answered(@meter.answers, lead.part)
+      and @ledger.rest.during.errors < old @ledger.rest.during.errors
+  }
+
+  var may_be_done = true
+  loop {
+    decreases (
+      max_second_looks - agenda.second_looks,
+      steps_left(@ledger.findings, agenda.ready.items()),
+    )
+    invariant agenda.rests_on(@meter.answers) and identical(@ledger, old @ledger)
+    invariant Metrics.count.calls.size + @meter.left() == old @meter.left()
+
+    if may_be_done and not agenda.any(counts => @may_hold_larger(counts)) { return none }
+
+    spec steps = steps_left(@ledger.findings, agenda.ready.items())
+    is_second_look = agenda.ready.is_empty() and agenda.second_looks < max_second_looks
+    if is_second_look { agenda.second_looks += 1 }
+
+    next = if is_second_look {
+      agenda.fell_short.pop(is_more_promising)
+    } else {
+      agenda.ready.pop(is_more_promising)
+    }
+
+    lead = try next
     prove is_second_look
-      or steps_left(@ledger.findings, leads.items()) + steps_left(@ledger.findings, [lead]) == steps
+      or steps_left(@ledger.findings, agenda.ready.items()) + steps_left(@ledger.findings, [lead])
+        == steps
+    may_be_done = @may_hold_larger(lead.part.counts)
+    if @can_wait(lead.part) {
+      agenda.waiting.push(lead)
+      continue
+    }
+
     filter = @ledger.uncredited(lead.part.filter.slice)
     if filter != lead.part.filter {
       // It may only have looked bad because it overlaps a slice that has since been credited.
-      if @recount(lead.part, filter) is some(rest) { leads.push(rest, is_more_promising) }
+      if @recount(lead.part, filter) is some(rest) { agenda.ready.push(rest, is_more_promising) }
     } else if not lead.part.counts.fits_in(@ledger.rest) {
       @set_aside(lead.part, :inconsistent)
     } else if not is_second_look and not @is_distinct(lead.part) {
       if @may_be_masked(lead.part) {
-        fell_short.push(lead, is_more_promising)
+        agenda.fell_short.push(lead, is_more_promising)
       } else {
-        waiting.push(lead)
+        agenda.waiting.push(lead)
       }
     } else {
       match @follow(lead.part, is_second_look) {
-        :found => {
-          // The lead may hold a second cause, and others may stand out now that this one is gone.
-          waiting.push(lead)
-          waiting.append(replace(edit fell_short, Heap()).into_list())
-          while waiting.pop() is some(again) {
-            invariant are_answered(@meter.answers, leads.items())
-              and are_answered(@meter.answers, waiting)
-
-            leads.push(again, is_more_promising)
-          }
-        }
-        :fell_short if is_second_look => waiting.push(lead)
-        :fell_short => fell_short.push(lead, is_more_promising)
+        :found => return lead
+        :fell_short if is_second_look or not @may_hold_larger(lead.part.counts) =>
+          agenda.waiting.push(lead)
+        :fell_short => agenda.fell_short.push(lead, is_more_promising)
         :set_aside => {}
       }
     }
   }
 }
-
-fn is_more_promising(a: Lead, b: Lead) -> Bool { a.promise > b.promise }
 
 // Splits all the traffic by each attribute, and returns the leads.
 fn Search.scan(edit self, attributes: [Attribute]) -> List<Lead> fails Stop {
@@ -381,7 +408,7 @@ fn Search.recount(edit self, lead: Part, filter: Filter) -> Lead? fails Stop {
   }
 
   if not @is_lead(rest.counts) { return none }
-  Lead { part: rest, promise: promise(rest.counts, @ledger.rest) }
+  Lead { part: rest, promise: @score(rest.counts) }
 }
 
 // A lead that's on its second look never looked guilty, so it isn't listed if that comes to
@@ -389,9 +416,9 @@ fn Search.recount(edit self, lead: Part, filter: Filter) -> Lead? fails Stop {
 fn Search.follow(edit self, lead: Part, is_second_look: Bool) -> Outcome fails Stop {
   proved require @is_suspect(lead) and @covers(@attributes)
   claim if succeeds and result is :found {
-    @ledger.findings.size == old @ledger.findings.size + 1
+    @ledger.rest.during.errors < old @ledger.rest.during.errors
   } else {
-    @ledger.findings == old @ledger.findings
+    identical(@ledger, old @ledger)
   }
 
   var suspect = lead
@@ -400,9 +427,10 @@ fn Search.follow(edit self, lead: Part, is_second_look: Bool) -> Outcome fails S
     invariant @is_suspect(suspect) and identical(@ledger, old @ledger)
 
     verdict = @judge(suspect, is_second_look) catch stop {
+      @give_up_on(lead.counts)
       if is_second_look and stop is :out_of_budget { return :fell_short }
 
-      @set_aside(suspect, :unchecked)
+      @refuse(suspect, :unchecked)
       if stop is :source_failed { fail stop }
 
       // Another lead may be cheaper to check.
@@ -423,9 +451,15 @@ fn Search.follow(edit self, lead: Part, is_second_look: Bool) -> Outcome fails S
     }
 
     reason = refusal else return :found
-    @set_aside(suspect, reason)
+    if reason == :unchecked { @give_up_on(lead.counts) }
+    @refuse(suspect, reason)
     return :set_aside
   }
+}
+
+// Nobody needs to check a slice that's too small for the list.
+fn Search.refuse(edit self, suspect: Part, reason: Reason) {
+  if reason != :unchecked or @may_hold_larger(suspect.counts) { @set_aside(suspect, reason) }
 }
 
 // The promising attributes are usually enough to narrow a slice or to clear it, so the others are
@@ -480,6 +514,7 @@ fn Search.judge(edit self, suspect: Part, is_second_look: Bool) -> Verdict fails
     outside,
     if is_second_look { none } else { likely_shift },
   ) catch :out_of_budget {
+    @give_up_on(suspect.counts)
     if looks_twice { :refused(:unchecked) } else { :shared }
   }
 
@@ -667,7 +702,10 @@ fn Search.credit(edit self, suspect: Part, expected: F64, contrast: Contrast) ->
 
   // Near the largest count, a float may round to more errors than any slice can have.
   errors = expected.round().to_int() else return :traffic_shift
-  @ledger.credit(suspect.filter, suspect.counts, errors, contrast, proof_only(@meter.answers))
+  refusal =
+    @ledger.credit(suspect.filter, suspect.counts, errors, contrast, proof_only(@meter.answers))
+  if @ledger.findings.last() is some(latest) and latest.excess > @bar { @update_bar() }
+  refusal
 }
 
 fn Search.divide(edit self, whole: Part, attribute: Attribute) -> Split fails Stop {

@@ -3,8 +3,9 @@ import ./traffic { Traffic, attributes, calm }
 
 fn searched(traffic: Traffic) -> Search {
   total = traffic.true_counts(Filter.everything())
-  var search = Search.new(Meter.new(0, 1000), Ledger.new(total, 100, proof_only(attributes())), [])
-  with Metrics = traffic { search.run(attributes(), 5) }
+  ledger = Ledger.new(total, 100, proof_only(attributes()))
+  var search = Search.new(Meter.new(0, 1000), ledger, [], 5)
+  with Metrics = traffic { search.run(attributes()) }
   search
 }
 

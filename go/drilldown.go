@@ -47,6 +47,7 @@ type Filter struct {
 }
 
 // Finding is a slice whose error rate got worse. No request passes the filters of two findings.
+// A filter may also exclude causes that were too small for the list.
 type Finding struct {
 	Filter Filter
 	Counts Counts
@@ -81,8 +82,8 @@ type Ending string
 
 const (
 	NoMoreLeads  Ending = "no more leads"
-	ListFull     Ending = "the list is full"
-	OutOfBudget  Ending = "out of budget"
+	ListFull     Ending = "the list is full" // Any separate causes that were left out are no larger.
+	OutOfBudget  Ending = "out of budget"    // A larger cause may be missing, even from a full list.
 	SourceFailed Ending = "the source failed"
 )
 

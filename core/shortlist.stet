@@ -1,0 +1,73 @@
+// Searches on once the list is full, since the causes that stand out most needn't be the largest.
+//
+// A cause that's too small for the list stays in the ledger. Otherwise its errors would be blamed
+// on a wider slice, or hide a larger cause by passing for a rise that all traffic shares.
+
+part of search
+
+pub fn Search.is_full(self) -> Bool { @ledger.findings.size >= @max_slices }
+
+// Returns the findings that are to be reported.
+pub fn Search.shortlist(self) -> List<Finding> {
+  copy @ledger.largest_first().first_items(@max_slices)
+}
+
+fn Search.update_bar(edit self) {
+  sizes = @ledger.findings.map(finding => finding.excess)
+  @bar = if @is_full() { sizes.sorted()[sizes.size - @max_slices] } else { 0 }
+}
+
+// Says whether some traffic may hold a cause that belongs on the list. Its own excess doesn't rule
+// that out, since another part of it may have improved.
+fn Search.may_hold_larger(self, counts: Counts) -> Bool {
+  not @is_full() or min(counts.during.errors, @ledger.rest.during.errors) > @bar
+}
+
+// A lead that's too small for the list only matters if it could hide a larger one.
+fn Search.can_wait(self, lead: Part) -> Bool {
+  not @may_hold_larger(lead.counts) and lead.counts.fits_in(@ledger.rest) and not @is_distinct(lead)
+}
+
+fn Search.look_for_larger(edit self, edit agenda: Agenda) fails Stop {
+  proved require agenda.rests_on(@meter.answers) and @covers(@attributes)
+
+  loop {
+    decreases @ledger.rest.during.errors
+    invariant agenda.rests_on(@meter.answers)
+    invariant Metrics.count.calls.size + @meter.left() == old @meter.left()
+
+    @reorder(edit agenda)
+    lead = @next_cause(edit agenda) else break
+    agenda.waiting.push(lead)
+  }
+
+  // Even a small lead that went unchecked may be what hides a large one.
+  most = @most_unchecked else return
+  if most > @bar or agenda.any(counts => @may_hold_larger(counts)) { fail :out_of_budget }
+}
+
+// Scores every lead again, without the causes that have been found. If those hid a broad cause, its
+// parts would otherwise come first, and break it into pieces that are each too small for the list.
+fn Search.reorder(self, edit agenda: Agenda) {
+  proved require agenda.rests_on(@meter.answers)
+  claim agenda.rests_on(@meter.answers)
+
+  agenda.wake()
+  var leads = replace(edit agenda.ready, Heap()).into_list()
+  for edit lead in leads { lead.promise = @score(lead.part.counts) }
+  agenda.ready = Heap.of(leads, is_more_promising)
+}
+
+// Returns a lead's promise among the traffic that's in no finding. One that doesn't fit there has
+// to be recounted first. Once the list is full, the leads with no promise go by size.
+fn Search.score(self, lead: Counts) -> F64 {
+  if not lead.fits_in(@ledger.rest) { return F64.infinity() }
+
+  score = promise(lead, @ledger.rest)
+  if score <= 0.0 and @is_full() { -1.0 / excess(lead) } else { score }
+}
+
+// Notes that the budget couldn't cover the checks of some traffic.
+fn Search.give_up_on(edit self, counts: Counts) {
+  @most_unchecked = max(@most_unchecked else 0, counts.during.errors)
+}
