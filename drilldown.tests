@@ -1365,3 +1365,20 @@ test "a cause that lost its place gets it back when the larger one is withdrawn"
   found = report_with(traffic, "region client version", Options { budget: 60, max_slices: 1 })
   expect found.findings.map(finding => finding.excess) == [3000] and found.ending == :list_full
 }
+
+test "small causes don't use up the budget before a large one has been tried" {
+  var traffic = calm()
+  raise_all(edit traffic, "region=eu", 20)
+  for edit cell in traffic.cells {
+    cell.counts = counts((10_000, 10_000_000), (1000 * cell.counts.during.errors, 10_000_000))
+  }
+
+  // Each of these stands out more than eu does.
+  for n in 0..20 {
+    traffic.add("region=us version=v1 client=web customer=c{n}", (0, 30_000), (30_000, 30_000))
+  }
+
+  found =
+    report_with(traffic, "region version client customer", Options { budget: 200, max_slices: 2 })
+  expect found.credits().first() == (slice("region=eu"), 1_800_000)
+}

@@ -11,6 +11,9 @@ type Agenda {
   waiting: List<Lead> = [],
 
   second_looks: Int = 0,
+
+  // Leads that look too small for the list wait once fewer queries than this are left.
+  reserve: Int = 0,
 }
 
 spec fn Agenda.rests_on(self, answers: Answers) -> Bool {

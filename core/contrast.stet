@@ -76,6 +76,12 @@ fn Search.find_contrast(
     return Contrast { own, other: Rise.at_most(calm.counts), other_filter: calm.filter }
   }
 
+  // A slice that won't be reported only has to be got out of the way, so a guess will do.
+  if @is_minor(suspect.counts) and likely_shift is some(shift) {
+    calm = try others.first_where(other => own.is_twice(Rise { counts: other.counts, shift }))
+    return Contrast { own, other: Rise { counts: calm.counts, shift }, other_filter: calm.filter }
+  }
+
   if likely_shift is not none and @false_alarms >= max_false_alarms { return none }
 
   // The outside is otherwise the cheapest, but now the budget may only cover one of them.

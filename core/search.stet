@@ -269,7 +269,7 @@ fn Search.next_cause(edit self, edit agenda: Agenda) -> Lead? fails Stop {
       or steps_left(@ledger.findings, agenda.ready.items()) + steps_left(@ledger.findings, [lead])
         == steps
     may_be_done = @may_hold_larger(lead.part.counts)
-    if @can_wait(lead.part) {
+    if @can_wait(lead.part, agenda.reserve) {
       agenda.waiting.push(lead)
       continue
     }
@@ -493,7 +493,14 @@ fn Search.judge(edit self, suspect: Part, is_second_look: Bool) -> Verdict fails
   spec examined = @meter.answers
   prove keeps(@meter.answers, old @meter.answers)
   shifts = @shifts_in(suspect)
-  cells = @cells_of(suspect, shifts)
+
+  // Cells are costly, and would be wasted on a slice that won't be reported.
+  cells = if @is_minor(suspect.counts) {
+    Cells { parts: [suspect] }
+  } else {
+    @cells_of(suspect, shifts)
+  }
+
   by_cells = match @cross_examine(suspect, cells) {
     :worse(expected) => expected
     :decided(verdict) => return verdict

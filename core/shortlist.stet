@@ -23,13 +23,41 @@ fn Search.may_hold_larger(self, counts: Counts) -> Bool {
   not @is_full() or min(counts.during.errors, @ledger.rest.during.errors) > @bar
 }
 
-// A lead that's too small for the list only matters if it could hide a larger one.
-fn Search.can_wait(self, lead: Part) -> Bool {
+// Says whether a slice would be too small for the list, even with all of its excess. It would stay
+// so, since a finding is only ever withdrawn together with all the later ones.
+fn Search.is_minor(self, counts: Counts) -> Bool {
+  @is_full()
+    and counts.is_valid()
+    and counts.has_sample(1)
+    and counts.during.errors - counts.expected_errors() <= @bar
+}
+
+// A lead that can't hold a larger cause only matters if it stands out, and so could hide one.
+fn Search.can_wait(self, lead: Part, reserve: Int) -> Bool {
+  if @is_minor(lead.counts) and @meter.left() < reserve { return true }
+
   not @may_hold_larger(lead.counts) and lead.counts.fits_in(@ledger.rest) and not @is_distinct(lead)
 }
 
+// The minor leads only get half of the queries until the others have been tried.
 fn Search.look_for_larger(edit self, edit agenda: Agenda) fails Stop {
   proved require agenda.rests_on(@meter.answers) and @covers(@attributes)
+
+  agenda.reserve = @meter.left() / 2
+  @find_causes(edit agenda)
+  if @meter.left() < agenda.reserve {
+    agenda.reserve = 0
+    @find_causes(edit agenda)
+  }
+
+  // Even a small lead that went unchecked may be what hides a large one.
+  most = @most_unchecked else return
+  if most > @bar or agenda.any(counts => @may_hold_larger(counts)) { fail :out_of_budget }
+}
+
+fn Search.find_causes(edit self, edit agenda: Agenda) fails Stop {
+  proved require agenda.rests_on(@meter.answers) and @covers(@attributes)
+  claim if succeeds { agenda.rests_on(@meter.answers) }
 
   loop {
     decreases @ledger.rest.during.errors
@@ -37,13 +65,9 @@ fn Search.look_for_larger(edit self, edit agenda: Agenda) fails Stop {
     invariant Metrics.count.calls.size + @meter.left() == old @meter.left()
 
     @reorder(edit agenda)
-    lead = @next_cause(edit agenda) else break
+    lead = @next_cause(edit agenda) else return
     agenda.waiting.push(lead)
   }
-
-  // Even a small lead that went unchecked may be what hides a large one.
-  most = @most_unchecked else return
-  if most > @bar or agenda.any(counts => @may_hold_larger(counts)) { fail :out_of_budget }
 }
 
 // Scores every lead again, without the causes that have been found. If those hid a broad cause, its
