@@ -3,30 +3,32 @@
 
 part of search
 
-spec fn Search.are_others(self, others: [Part], suspect: Part) -> Bool {
+// Traffic that a slice may be compared with. The outside has no `value`, and its filter is only
+// built when it's needed, since that lists every finding.
+type Other { value: Filter?, counts: Counts }
+
+spec fn Search.are_others(self, others: [Other], suspect: Part) -> Bool {
   every other in others {
-    @ledger.is_other_traffic(@meter.answers, suspect, other.filter, other.counts)
+    @ledger.is_other_traffic(@meter.answers, suspect, other.value, other.counts)
   }
 }
 
 // Returns the traffic that a slice may be compared with. The first is all that's outside it and in
 // no finding, and the others are values of the attributes that it names.
-fn Search.other_traffic(self, suspect: Part) -> List<Part> {
+fn Search.other_traffic(self, suspect: Part) -> List<Other> {
   proved require suspect.counts.fits_in(@ledger.rest)
   claim @are_others(result, suspect)
 
-  var outside = @ledger.uncredited(Slice.everything())
-  outside.excluded.push(suspect.filter.slice)
-
-  var others: List<Part> = [Part { filter: outside, counts: @ledger.rest.without(suspect.counts) }]
+  var others: List<Other> = [Other { value: none, counts: @ledger.rest.without(suspect.counts) }]
   for name, values in @calmest {
     invariant every other in others {
       not other.counts.has_sample(1)
-        or @ledger.is_other_traffic(@meter.answers, suspect, other.filter, other.counts)
+        or @ledger.is_other_traffic(@meter.answers, suspect, other.value, other.counts)
     }
 
     if not suspect.filter.slice.names(name) { continue }
-    others.append(values.filter(value => value.filter.slice.is_apart_from(suspect.filter.slice)))
+    apart = values.filter(value => value.filter.slice.is_apart_from(suspect.filter.slice))
+    others.append(apart.map(value => Other { value: value.filter, counts: value.counts }))
   }
 
   others.filter(other => other.counts.has_sample(1))
@@ -73,13 +75,13 @@ fn Search.find_contrast(
 
   var others = @other_traffic(suspect)
   if others.first_where(other => own.is_twice(Rise.at_most(other.counts))) is some(calm) {
-    return Contrast { own, other: Rise.at_most(calm.counts), other_filter: calm.filter }
+    return Contrast { own, other: Rise.at_most(calm.counts), other_value: calm.value }
   }
 
   // A slice that won't be reported only has to be got out of the way, so a guess will do.
   if @is_minor(suspect.counts) and likely_shift is some(shift) {
     calm = try others.first_where(other => own.is_twice(Rise { counts: other.counts, shift }))
-    return Contrast { own, other: Rise { counts: calm.counts, shift }, other_filter: calm.filter }
+    return Contrast { own, other: Rise { counts: calm.counts, shift }, other_value: calm.value }
   }
 
   if likely_shift is not none and @false_alarms >= max_false_alarms { return none }
@@ -98,20 +100,25 @@ fn Search.find_contrast(
       continue
     }
 
-    require_budget(@meter, other.filter, @unsearched)
-    shifts = if other.filter.slice == Slice.everything() { outside } else { @shifts_in(other) }
-    cells = @cells_of(other, shifts)
-    prove keeps(@meter.answers, old @meter.answers)
-    searched = @rise_of(other, cells, shifts)
-    measured = @after_look(other.filter, @refine(searched, other, @unsearched))
-    prove keeps(@meter.answers, old @meter.answers)
+    filter = other.value else outside_of(suspect.filter.slice, @ledger.findings)
+    measured = @measure(Part { filter, counts: other.counts }, outside)
     if own.is_twice(measured) {
-      return Contrast { own, other: measured, other_filter: other.filter }
+      return Contrast { own, other: measured, other_value: other.value }
     }
   }
 
   if @false_alarms < max_false_alarms { @false_alarms += 1 }
   none
+}
+
+fn Search.measure(edit self, other: Part, outside: Shifts) -> Rise fails Stop {
+  claim if succeeds { result.counts == other.counts }
+
+  require_budget(@meter, other.filter, @unsearched)
+  shifts = if other.filter.slice == Slice.everything() { outside } else { @shifts_in(other) }
+  cells = @cells_of(other, shifts)
+  searched = @rise_of(other, cells, shifts)
+  @after_look(other.filter, @refine(searched, other, @unsearched))
 }
 
 // Leaves out the shift that the cells show, or a larger one along an attribute that they lack.

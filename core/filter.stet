@@ -71,13 +71,46 @@ pub fn Slice.is_apart_from(self, other: Slice) -> Bool {
 
 pub fn Filter.everything() -> Filter { Filter { slice: Slice.everything(), excluded: [] } }
 
-// Drops the exclusions that no longer matter, so that a question that was asked before them is
+// Drops the exclusions that don't matter, so that a question that was asked before them is
 // recognized.
+fn Slice.without(take self, others: [Slice]) -> Filter {
+  excluded = others.filter(other => not @is_apart_from(other))
+  Filter { slice: self, excluded }
+}
+
 pub fn Filter.narrowed(self, attribute: Str, value: Str) -> Filter {
   claim is_part_of(result, self, attribute, value) and is_one_deeper(result, self)
 
-  slice = @slice.narrowed(attribute, value)
-  Filter { slice, excluded: @excluded.filter(other => not slice.is_apart_from(other)) }
+  @slice.narrowed(attribute, value).without(@excluded)
+}
+
+// Narrows the filter to each of an attribute's values. It may exclude thousands of those, so the
+// exclusions are sorted out once, and not for each value.
+pub fn Filter.parts(self, attribute: Str, values: [Text]) -> List<Filter> {
+  claim result.size == values.size
+  claim every at, part in result {
+    is_part_of(part, self, attribute, values[at]) and is_one_deeper(part, self)
+  }
+
+  if not @excluded.any(other => other.names(attribute)) {
+    return values.map(value => @narrowed(attribute, value))
+  }
+
+  var anywhere = List<Size>(), by_value = Map<Text, List<Size>>()
+  for at, other in @excluded {
+    if other.conditions.first_where(each => each.attribute == attribute) is some(condition) {
+      by_value.get_or_insert(condition.value, []).push(at)
+    } else {
+      anywhere.push(at)
+    }
+  }
+
+  values.map(value => {
+    var near = copy anywhere
+    if by_value.get(value) is some(own) { near.extend(own) }
+
+    @slice.narrowed(attribute, value).without(near.sorted().map(at => @excluded[at]))
+  })
 }
 
 // Says whether the whole slice is excluded, so that there's nothing to ask about.

@@ -56,3 +56,10 @@ test "a filter lies in another exactly when all of its requests pass that one" {
     }
   }
 }
+
+test "a filter's parts are just what narrowing it to each value gives" (choices: List<u8>) {
+  slices = small_slices("a b c")
+  whole = Filter { slice: slice("client=web"), excluded: choices.map(n => slices[n % slices.size]) }
+  values: List<Text> = ["a", "b", "d"]
+  expect whole.parts("region", values) == values.map(value => whole.narrowed("region", value))
+}

@@ -20,8 +20,9 @@ pub data Finding {
   excess: Int,
 }
 
-// A slice's rise, and the other traffic that it rose twice as much as.
-pub data Contrast { own: Rise, other: Rise, other_filter: Filter }
+// A slice's rise, and the other traffic that it rose twice as much as. That's another value of an
+// attribute, or else the traffic outside the slice.
+pub data Contrast { own: Rise, other: Rise, other_value: Filter? }
 
 // Why a slice wasn't ranked, in the order that they're reported.
 pub type Reason =
@@ -109,22 +110,21 @@ pub spec fn Ledger.is_other_traffic(
   self,
   answers: Answers,
   own: Part,
-  other: Filter,
+  other_value: Filter?,
   counts: Counts,
 ) -> Bool {
-  is_outside = other.slice.conditions.is_empty()
-    and other.excluded.has(own.filter.slice)
-    and own.counts.fits_in(@rest)
-    and counts == @rest.without(own.counts)
-  is_another_value =
-    is_value(answers, other, counts) and other.slice.is_apart_from(own.filter.slice)
+  is_outside =
+    other_value is none and own.counts.fits_in(@rest) and counts == @rest.without(own.counts)
+  is_another_value = other_value is some(other)
+    and is_value(answers, other, counts)
+    and other.slice.is_apart_from(own.filter.slice)
   (is_outside or is_another_value) and counts.before.requests > 0 and counts.during.requests > 0
 }
 
 // The slice rose twice as much as some other traffic.
 pub spec fn Ledger.is_contrast(self, answers: Answers, own: Part, contrast: Contrast) -> Bool {
   contrast.own.counts == own.counts
-    and @is_other_traffic(answers, own, contrast.other_filter, contrast.other.counts)
+    and @is_other_traffic(answers, own, contrast.other_value, contrast.other.counts)
     and rose_twice(contrast.own, contrast.other)
 }
 
@@ -175,6 +175,13 @@ pub fn Ledger.uncredited(self, slice: Slice) -> Filter {
   }
 
   Filter { slice, excluded }
+}
+
+// Returns a filter for the traffic that's outside a slice, and in none of the earlier findings.
+pub fn outside_of(slice: Slice, earlier: [Finding]) -> Filter {
+  var excluded = earlier.map(finding => finding.filter.slice)
+  excluded.push(slice)
+  Filter { slice: Slice.everything(), excluded }
 }
 
 // Credits a slice with its errors beyond those expected, or says why it can't be. The search passes

@@ -9,7 +9,7 @@ fn Ledger.offer(edit self, own: Slice, found: Counts, expected: Int) -> Reason? 
   contrast = Contrast {
     own: Rise { counts: found, shift: 0.0 },
     other: Rise { counts: counts((10, 1000), (10, 1000)), shift: 0.0 },
-    other_filter: Filter { slice: slice("region=ap"), excluded: [] },
+    other_value: Filter { slice: slice("region=ap"), excluded: [] },
   }
 
   @credit(@uncredited(own), found, expected, contrast, proof_only(Map()))

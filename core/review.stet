@@ -62,28 +62,29 @@ fn part_of(finding: Finding) -> Part { Part { filter: finding.filter, counts: fi
 // Returns true if no finding had to be withdrawn.
 fn Search.look_closer(edit self) -> Bool fails Stop {
   filters = Set.of(@shortlist().map(finding => finding.filter))
+  var places = List<Size>()
+  for at, finding in @ledger.findings {
+    if filters.has(finding.filter) { places.push(at) }
+  }
+
   for turn in Turn.all {
     invariant Metrics.count.calls.size + @meter.left() == old @meter.left()
 
-    for at in 0..@ledger.findings.size {
+    for nth, at in places {
       (finding, contrast) = (@ledger.findings[at], @ledger.contrasts[at])
-      if not filters.has(finding.filter) { continue }
-
       spare = @meter.budget / 2 - @meter.used
       match turn {
         :affordable => @look_at(part_of(finding), 0)
         :costly => {
-          waiting = @ledger.findings[at + 1..].count(
-            later => filters.has(later.filter) and not @looks.has(later.filter)
-          )
+          waiting = places[nth + 1..].count(later => not @looks.has(@ledger.findings[later].filter))
           @look_at(part_of(finding), spare / (waiting + 1))
         }
         :other_traffic if @beats_any_shift(finding, contrast) => {}
         :other_traffic =>
-          @look_at(Part { filter: contrast.other_filter, counts: contrast.other.counts }, spare)
+          @look_at(Part { filter: @other_filter(at), counts: contrast.other.counts }, spare)
       }
 
-      if not @holds_up(finding, contrast) {
+      if not @holds_up(at) {
         @withdraw_from(at)
         return false
       }
@@ -133,10 +134,11 @@ fn Search.worth_combining(self, whole: Part) -> List<Attribute> {
       is_listed = ranked.any(each => each.1.name == attribute.name)
       if is_listed or whole.filter.slice.names(attribute.name) { continue }
 
-      values = attribute.values.filter(value => {
-        known = @meter.answers.get(whole.filter.narrowed(attribute.name, value)) else return true
-        known.has_requests()
-      })
+      var values = List<Text>()
+      for at, part in whole.filter.parts(attribute.name, attribute.values) {
+        is_absent = @meter.answers.get(part) is some(known) and not known.has_requests()
+        if not is_absent { values.push(attribute.values[at]) }
+      }
 
       if values.is_empty() { continue }
 
@@ -151,7 +153,10 @@ fn Search.worth_combining(self, whole: Part) -> List<Attribute> {
 }
 
 // A credit isn't worked out again for a difference that's smaller than the chance in its errors.
-fn Search.holds_up(self, finding: Finding, contrast: Contrast) -> Bool {
+fn Search.holds_up(self, at: Size) -> Bool {
+  proved require at < @ledger.findings.size
+
+  (finding, contrast) = (@ledger.findings[at], @ledger.contrasts[at])
   if @looks.get(finding.filter) is some(look) {
     errors = F64(finding.counts.during.errors)
     if not look.evidence.shows_worsening() { return false }
@@ -160,7 +165,15 @@ fn Search.holds_up(self, finding: Finding, contrast: Contrast) -> Bool {
 
   own = @after_look(finding.filter, contrast.own)
   @beats_any_shift(finding, contrast)
-    or own.is_twice(@after_look(contrast.other_filter, contrast.other))
+    or own.is_twice(@after_look(@other_filter(at), contrast.other))
+}
+
+// Returns the traffic that a finding rose twice as much as.
+fn Search.other_filter(self, at: Size) -> Filter {
+  proved require at < @ledger.findings.size
+
+  @ledger.contrasts[at].other_value
+    else outside_of(@ledger.findings[at].filter.slice, @ledger.findings[..at])
 }
 
 fn Search.beats_any_shift(self, finding: Finding, contrast: Contrast) -> Bool {

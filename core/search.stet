@@ -13,7 +13,7 @@ import ./evidence {
   Evidence, Rise, excess, highest_rise, is_worse, lacks_past, promise, rise, stands_out, weigh,
 }
 import ./filter { Filter, Slice }
-import ./ledger { Contrast, Finding, Ledger, Reason, is_value, overlapping }
+import ./ledger { Contrast, Finding, Ledger, Reason, is_value, outside_of, overlapping }
 import ./meter { Answers, Meter, Metrics, Stop, agrees_with, keeps, sent }
 import ./origin { Tracer }
 import ./split {

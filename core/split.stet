@@ -80,7 +80,7 @@ pub fn split(edit meter: Meter, whole: Part, attribute: Attribute) -> Split fail
   claim meter.log == old meter.log + sent() and keeps(meter.answers, old meter.answers)
 
   var answers = List<Part>()
-  for at, value in attribute.values {
+  for at, filter in whole.filter.parts(attribute.name, attribute.values) {
     invariant every done in attribute.values[..at] {
       has_part(meter.answers, whole.filter, attribute.name, done)
     }
@@ -89,7 +89,6 @@ pub fn split(edit meter: Meter, whole: Part, attribute: Attribute) -> Split fail
       is_answered(meter.answers, part) and is_narrower(part.filter, whole.filter)
     }
 
-    filter = whole.filter.narrowed(attribute.name, value)
     if filter.is_empty() { continue }
 
     answers.push(Part { filter, counts: meter.count(filter) })
@@ -101,8 +100,7 @@ pub fn split(edit meter: Meter, whole: Part, attribute: Attribute) -> Split fail
 // Splits some traffic as far as the answers so far allow, which costs no queries.
 pub fn known_split(meter: Meter, whole: Part, attribute: Attribute) -> Split {
   var answers = List<Part>()
-  for value in attribute.values {
-    filter = whole.filter.narrowed(attribute.name, value)
+  for filter in whole.filter.parts(attribute.name, attribute.values) {
     if meter.answers.get(filter) is some(counts) { answers.push(Part { filter, counts }) }
   }
 
@@ -164,10 +162,8 @@ pub fn require_budget(meter: Meter, whole: Filter, attributes: [Attribute]) fail
 }
 
 fn unknown_parts(meter: Meter, whole: Filter, attribute: Attribute) -> Size {
-  attribute.values.count(value => {
-    part = whole.narrowed(attribute.name, value)
-    not part.is_empty() and not meter.knows(part)
-  })
+  parts = whole.parts(attribute.name, attribute.values)
+  parts.count(part => not part.is_empty() and not meter.knows(part))
 }
 
 fn reconcile(attribute: Str, whole: Counts, answers: [Part]) -> Split {
