@@ -55,8 +55,10 @@
 - A cause that's too small for the list isn't reported, and its traffic and errors are among the rest.
   It still counts as an earlier finding for later slices, so their filters may exclude it.
 - A slice that's already too small for the list is checked against each attribute but not their
-  combinations, and the shift in other traffic is guessed. Such leads get half of the queries that were
-  left when the list filled, and the rest once the larger leads have been tried.
+  combinations. Such leads get half of the queries that were left when the list filled, and the rest
+  once the larger leads have been tried.
+- When the list is full, and the causes times the queries come to over 200,000, causes are found in
+  batches. For one that's too small for the list, the shift in other traffic is then guessed.
 - A full list's ending is "out of budget" if any check couldn't be covered, even against a skipped
   attribute, and a lead with enough errors for the list is unchecked or still waiting. A slice with too
   few isn't listed as not checked.

@@ -14,6 +14,9 @@ type Agenda {
 
   // Leads that look too small for the list wait once fewer queries than this are left.
   reserve: Int = 0,
+
+  // Those leads go in tiers, and this is the least rise in the tier that's been reached.
+  floor: F64 = 1.0,
 }
 
 spec fn Agenda.rests_on(self, answers: Answers) -> Bool {

@@ -79,7 +79,7 @@ fn Search.find_contrast(
   }
 
   // A slice that won't be reported only has to be got out of the way, so a guess will do.
-  if @is_minor(suspect.counts) and likely_shift is some(shift) {
+  if @is_minor(suspect.counts) and @is_hurried() and likely_shift is some(shift) {
     calm = try others.first_where(other => own.is_twice(Rise { counts: other.counts, shift }))
     return Contrast { own, other: Rise { counts: calm.counts, shift }, other_value: calm.value }
   }
@@ -158,14 +158,12 @@ fn Search.refine(edit self, known: Rise, whole: Part, attributes: Attributes) ->
 // looking costs no queries.
 fn Search.fall_short(edit self, suspect: Part, own: Rise, likely_shift: F64) -> Verdict fails Stop {
   proved require suspect.counts.fits_in(@ledger.rest)
-  claim if succeeds {
-    result is :shared or (result is :narrower(part) and @is_smaller(part, suspect))
-  }
+  claim if succeeds { result is :narrower(parts) and @are_smaller(parts, suspect) }
 
   var parts = List<Part>()
   for attribute in @attributes {
     invariant Metrics.count.calls.size + @meter.left() == old @meter.left()
-    invariant every part in parts { @is_smaller(part, suspect) }
+    invariant @are_smaller(parts, suspect)
 
     if suspect.filter.slice.names(attribute.name) { continue }
 
@@ -179,6 +177,5 @@ fn Search.fall_short(edit self, suspect: Part, own: Rise, likely_shift: F64) -> 
     }
   }
 
-  best = parts.max_by(part => promise(part.counts, suspect.counts)) else return :shared
-  :narrower(best)
+  :narrower(parts)
 }

@@ -117,9 +117,10 @@ type Shifts = Map<Text, F64>
 
 type Lead { part: Part, promise: F64 }
 
-// What a slice's checks come to. `guilty` has the errors that it was expected to have, and `shared`
-// means that it didn't rise twice as much as other traffic.
-type Verdict = guilty(F64, Contrast) | narrower(Part) | shared | refused(Reason)
+// What a slice's checks come to. `guilty` has the errors that it was expected to have, `narrower`
+// has the parts that it could be narrowed to, and `shared` means that it didn't rise twice as much
+// as other traffic.
+type Verdict = guilty(F64, Contrast) | narrower(List<Part>) | shared | refused(Reason)
 
 // What one check says. If the slice still looks `worse`, it goes on to the next.
 type Check = worse(F64) | decided(Verdict)
@@ -142,8 +143,10 @@ spec fn Search.is_inside(self, part: Part, whole: Part) -> Bool {
 }
 
 // Narrowing has to leave some requests out, or it might go on forever.
-spec fn Search.is_smaller(self, part: Part, whole: Part) -> Bool {
-  @is_inside(part, whole) and part.counts.during.requests < whole.counts.during.requests
+spec fn Search.are_smaller(self, parts: [Part], whole: Part) -> Bool {
+  every part in parts {
+    @is_inside(part, whole) and part.counts.during.requests < whole.counts.during.requests
+  }
 }
 
 // Between two findings, a lead is recounted at most once, and then dealt with.
@@ -155,7 +158,8 @@ spec fn steps_left(findings: [Finding], leads: [Lead]) -> Int {
   })
 }
 
-type Outcome = found | fell_short | set_aside
+// A finding comes with any siblings that were seen on the way to it.
+type Outcome = found(List<Part>) | fell_short | set_aside
 
 pub fn Search.new(
   take meter: Meter,
@@ -234,8 +238,8 @@ fn Search.follow_all(edit self, scanned: [Lead]) fails Stop {
 }
 
 // Follows leads until one gives a finding, and returns that lead. It gives up when none that's left
-// could change the list.
-fn Search.next_cause(edit self, edit agenda: Agenda) -> Lead? fails Stop {
+// could change the list. If it `may_pause`, it also does so where the leads should be reordered.
+fn Search.next_cause(edit self, edit agenda: Agenda, may_pause: Bool = false) -> Lead? fails Stop {
   proved require agenda.rests_on(@meter.answers) and @covers(@attributes)
   claim if succeeds { agenda.rests_on(@meter.answers) }
   claim if succeeds and result is some(lead) {
@@ -253,6 +257,7 @@ fn Search.next_cause(edit self, edit agenda: Agenda) -> Lead? fails Stop {
     invariant Metrics.count.calls.size + @meter.left() == old @meter.left()
 
     if may_be_done and not agenda.any(counts => @may_hold_larger(counts)) { return none }
+    if @starts_lower_tier(edit agenda) and may_pause { return none }
 
     spec steps = steps_left(@ledger.findings, agenda.ready.items())
     is_second_look = agenda.ready.is_empty() and agenda.second_looks < max_second_looks
@@ -288,7 +293,10 @@ fn Search.next_cause(edit self, edit agenda: Agenda) -> Lead? fails Stop {
       }
     } else {
       match @follow(lead.part, is_second_look) {
-        :found => return lead
+        :found(siblings) => {
+          if @is_full() { @follow_siblings(siblings, agenda.reserve) }
+          return lead
+        }
         :fell_short if is_second_look or not @may_hold_larger(lead.part.counts) =>
           agenda.waiting.push(lead)
         :fell_short => agenda.fell_short.push(lead, is_more_promising)
@@ -395,7 +403,9 @@ fn Search.may_be_masked(self, lead: Part) -> Bool {
 // tighter, unless a finding has been withdrawn.
 fn Search.recount(edit self, lead: Part, filter: Filter) -> Lead? fails Stop {
   claim if succeeds and result is some(rest) {
-    is_answered(@meter.answers, rest.part) and rest.part.filter == filter
+    is_answered(@meter.answers, rest.part)
+      and rest.part.filter == filter
+      and rest.part.counts.fits_in(@ledger.rest)
   }
 
   if filter.is_empty() { return none }
@@ -415,13 +425,13 @@ fn Search.recount(edit self, lead: Part, filter: Filter) -> Lead? fails Stop {
 // nothing.
 fn Search.follow(edit self, lead: Part, is_second_look: Bool) -> Outcome fails Stop {
   proved require @is_suspect(lead) and @covers(@attributes)
-  claim if succeeds and result is :found {
+  claim if succeeds and result is :found(_) {
     @ledger.rest.during.errors < old @ledger.rest.during.errors
   } else {
     identical(@ledger, old @ledger)
   }
 
-  var suspect = lead
+  var suspect = lead, siblings = List<Part>()
   loop {
     decreases suspect.counts.during.requests
     invariant @is_suspect(suspect) and identical(@ledger, old @ledger)
@@ -440,8 +450,10 @@ fn Search.follow(edit self, lead: Part, is_second_look: Bool) -> Outcome fails S
 
     prove @ledger.findings == old @ledger.findings
     refusal = match verdict {
-      :narrower(part) => {
-        suspect = part
+      :narrower(parts) => {
+        whole = suspect.counts
+        suspect = parts.max_by(part => promise(part.counts, whole)) else return :fell_short
+        siblings.append(siblings_of(suspect, parts))
         continue
       }
       :shared => return :fell_short
@@ -450,7 +462,7 @@ fn Search.follow(edit self, lead: Part, is_second_look: Bool) -> Outcome fails S
       :refused(reason) => reason
     }
 
-    reason = refusal else return :found
+    reason = refusal else return :found(siblings)
     if reason == :unchecked { @give_up_on(lead.counts) }
     @refuse(suspect, reason)
     return :set_aside
@@ -474,7 +486,7 @@ fn Search.judge(edit self, suspect: Part, is_second_look: Bool) -> Verdict fails
     is_split_by_all(@meter.answers, suspect.filter, @ledger.listed)
   }
 
-  claim if succeeds and result is :narrower(part) { @is_smaller(part, suspect) }
+  claim if succeeds and result is :narrower(parts) { @are_smaller(parts, suspect) }
 
   if @unranked.get(suspect.filter.slice) is some(earlier) { return :refused(earlier.reason) }
 
@@ -554,7 +566,7 @@ fn Search.confirm(
     is_split_by_all(@meter.answers, suspect.filter, @unsearched)
   }
 
-  claim if succeeds and result is :narrower(part) { @is_smaller(part, suspect) }
+  claim if succeeds and result is :narrower(parts) { @are_smaller(parts, suspect) }
 
   by_unsearched = match @examine(suspect, @unsearched, may_narrow: false) {
     :worse(expected) => expected
@@ -584,7 +596,7 @@ fn Search.examine(
   }
 
   claim if succeeds and result is :decided(verdict) {
-    verdict is :refused(_) or (verdict is :narrower(part) and @is_smaller(part, suspect))
+    verdict is :refused(_) or (verdict is :narrower(parts) and @are_smaller(parts, suspect))
   }
 
   require_budget(@meter, suspect.filter, attributes)
@@ -594,7 +606,7 @@ fn Search.examine(
     // Without this, the budget's proof only just passes.
     invariant Metrics.count.calls.size + @meter.left() == old @meter.left()
     invariant is_split_by_all(@meter.answers, suspect.filter, attributes.value[..at])
-    invariant every part in hot_spots { @is_smaller(part, suspect) }
+    invariant @are_smaller(hot_spots, suspect)
 
     if suspect.filter.slice.names(attribute.name) { continue }
 
@@ -613,12 +625,7 @@ fn Search.examine(
     }
   }
 
-  prove every part in hot_spots { part.counts.fits_in(suspect.counts) }
-  if hot_spots.max_by(part => promise(part.counts, suspect.counts)) is some(part) {
-    return :decided(:narrower(part))
-  }
-
-  :worse(expected)
+  if hot_spots.is_empty() { :worse(expected) } else { :decided(:narrower(hot_spots)) }
 }
 
 // Traffic that's new to a slice may have been flaky somewhere else, as when a client fails over to

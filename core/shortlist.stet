@@ -5,6 +5,14 @@
 
 part of search
 
+// A lead is split all over again for each cause that's found in it. If it seems to hold more than
+// this many, they're followed together instead, once the list is full.
+const max_siblings_in_turn = 10
+
+// Each cause may take a pass over all the answers. Once those come to this many steps, a search
+// with a full list takes shortcuts.
+const max_unhurried_steps = 200_000
+
 pub fn Search.is_full(self) -> Bool { @ledger.findings.size >= @max_slices }
 
 // Returns the findings that are to be reported.
@@ -30,6 +38,10 @@ fn Search.is_minor(self, counts: Counts) -> Bool {
     and counts.is_valid()
     and counts.has_sample(1)
     and counts.during.errors - counts.expected_errors() <= @bar
+}
+
+fn Search.is_hurried(self) -> Bool {
+  i128(@ledger.findings.size) * @meter.used > max_unhurried_steps
 }
 
 // A lead that can't hold a larger cause only matters if it stands out, and so could hide one.
@@ -65,20 +77,86 @@ fn Search.find_causes(edit self, edit agenda: Agenda) fails Stop {
     invariant Metrics.count.calls.size + @meter.left() == old @meter.left()
 
     @reorder(edit agenda)
-    lead = @next_cause(edit agenda) else return
-    agenda.waiting.push(lead)
+    if not @find_batch(edit agenda) { return }
   }
 }
 
-// Scores every lead again, without the causes that have been found. If those hid a broad cause, its
-// parts would otherwise come first, and break it into pieces that are each too small for the list.
+// Trying the waiting leads again after each of thousands of causes would take far too long. So the
+// causes are found in batches, which grow. Returns false if there were none.
+fn Search.find_batch(edit self, edit agenda: Agenda) -> Bool fails Stop {
+  proved require agenda.rests_on(@meter.answers) and @covers(@attributes)
+  claim if succeeds { agenda.rests_on(@meter.answers) }
+  claim if succeeds and result { @ledger.rest.during.errors < old @ledger.rest.during.errors }
+
+  size = if @is_hurried() { max((@ledger.findings.size - @max_slices) / 2, 1) } else { 1 }
+  for found in 0..size {
+    invariant agenda.rests_on(@meter.answers)
+    invariant @ledger.rest.during.errors + found <= old @ledger.rest.during.errors
+    invariant Metrics.count.calls.size + @meter.left() == old @meter.left()
+
+    lead = @next_cause(edit agenda, may_pause: found > 0) else return found > 0
+    agenda.ready.push(lead, is_more_promising)
+  }
+
+  true
+}
+
+// Says whether the ready leads have run out, or the next is a minor one that rose far less than
+// those before it. It may be a piece of a broad cause that they were hiding.
+fn Search.starts_lower_tier(self, edit agenda: Agenda) -> Bool {
+  claim identical(agenda, Agenda { ..old agenda, floor: agenda.floor })
+
+  next = agenda.ready.peek()?.part.counts else return true
+  if not @is_minor(next) or rise(next) >= agenda.floor { return false }
+
+  agenda.floor = rise(next) / 2.0
+  true
+}
+
+// Returns the other values of the attribute that a slice was narrowed by, if they rose about as
+// much and there are many of them.
+fn siblings_of(chosen: Part, parts: [Part]) -> List<Part> {
+  alike = parts.filter(
+    part => part.filter.slice.is_apart_from(chosen.filter.slice)
+      and rise(part.counts) >= rise(chosen.counts) / 2.0
+  )
+  if alike.size > max_siblings_in_turn { alike } else { [] }
+}
+
+// These come to no harm if they're dropped, since the lead that they're in is followed again.
+fn Search.follow_siblings(edit self, take siblings: List<Part>, reserve: Int) fails Stop {
+  proved require @covers(@attributes)
+  claim @ledger.rest.during.errors <= old @ledger.rest.during.errors
+
+  siblings.sort_by(part => excess(part.counts))
+  while @meter.left() >= reserve and siblings.pop() is some(part) {
+    decreases (@ledger.rest.during.errors, siblings.size)
+    invariant @ledger.rest.during.errors <= old @ledger.rest.during.errors
+    invariant Metrics.count.calls.size + @meter.left() == old @meter.left()
+
+    // One that overlaps a newer finding would cost a query.
+    filter = @ledger.uncredited(part.filter.slice)
+    if filter != part.filter { continue }
+
+    lead = @recount(part, filter) else continue
+    if @follow(lead.part, false) is :found(more) { siblings.extend(more) }
+  }
+}
+
+// Moves up the large leads that stand out more without the causes that have been found. If those
+// hid a broad cause, its parts would otherwise come first, and each be too small for the list.
 fn Search.reorder(self, edit agenda: Agenda) {
   proved require agenda.rests_on(@meter.answers)
   claim agenda.rests_on(@meter.answers)
 
   agenda.wake()
   var leads = replace(edit agenda.ready, Heap()).into_list()
-  for edit lead in leads { lead.promise = @score(lead.part.counts) }
+  for edit lead in leads {
+    if not @is_minor(lead.part.counts) {
+      lead.promise = max(lead.promise, @score(lead.part.counts))
+    }
+  }
+
   agenda.ready = Heap.of(leads, is_more_promising)
 }
 
