@@ -54,11 +54,12 @@
   credited with. Of two equal causes, the one that was found first stays.
 - A cause that's too small for the list isn't reported, and its traffic and errors are among the rest.
   It still counts as an earlier finding for later slices, so their filters may exclude it.
-- A slice that's already too small for the list is checked against each attribute but not their
-  combinations. Such leads get half of the queries that were left when the list filled, and the rest
-  once the larger leads have been tried.
+- Leads that are already too small for the list get half of the queries that were left when it filled,
+  and the rest once the larger leads have been tried. After the first quarter of the budget, they're
+  checked against each attribute but not against combinations.
 - When the list is full, and the causes times the queries come to over 200,000, causes are found in
-  batches. For one that's too small for the list, the shift in other traffic is then guessed.
+  batches. One that's too small for the list then gets no combinations either, and the shift in the
+  traffic that it's compared with is guessed.
 - A full list's ending is "out of budget" if any check couldn't be covered, even against a skipped
   attribute, and a lead with enough errors for the list is unchecked or still waiting. A slice with too
   few isn't listed as not checked.

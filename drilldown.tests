@@ -143,6 +143,11 @@ const likely_causes: List<Text> = [
   "region=us version=v2",
 ]
 
+fn outside_findings(traffic: Traffic, found: Report) -> Counts {
+  cells = traffic.cells.filter(cell => not found.findings.any(each => cell.passes(each.filter)))
+  Traffic { cells }.true_counts(Filter.everything())
+}
+
 test "each credit is for the finding's own cells, and no cell is in two findings" (
   cells: [(Rate, Volume, Volume); 27],
   causes: [(u8, Extra); 3],
@@ -163,8 +168,7 @@ test "each credit is for the finding's own cells, and no cell is in two findings
     expect found.findings.count(finding => cell.passes(finding.filter)) <= 1
   }
 
-  credited = found.findings.map(finding => finding.filter.slice)
-  expect found.rest == traffic.true_counts(Filter { slice: slice(""), excluded: credited })
+  expect found.rest == outside_findings(traffic, found)
   expect not found.unranked.any(each => each.reason == :inconsistent)
 }
 
@@ -1284,10 +1288,7 @@ test "of any causes that share no traffic, a full list has the largest" (
   found = report_with(traffic, "region client customer", Options { max_slices })
   expect found.findings.map(finding => finding.excess) == sizes[..max_slices]
   expect (found.remaining, found.ending) == (sizes[max_slices..].sum(), :list_full)
-
-  var rest = copy traffic
-  rest.cells.retain(cell => not found.findings.any(finding => cell.passes(finding.filter)))
-  expect found.rest == rest.true_counts(Filter.everything())
+  expect found.rest == outside_findings(traffic, found)
 }
 
 // Answers from `traffic`, and fails once it has given this many answers.
@@ -1381,4 +1382,38 @@ test "small causes don't use up the budget before a large one has been tried" {
   found =
     report_with(traffic, "region version client customer", Options { budget: 200, max_slices: 2 })
   expect found.credits().first() == (slice("region=eu"), 1_800_000)
+}
+
+test "with queries to spare, a shift isn't taken for a cause that's too small for the list" {
+  var cells: [(Rate, Volume, Volume); 27] = [(:healthy, 0, 0); 27]
+  busy: List<(Int, Rate, Volume, Volume)> = [
+    (2, :flaky, 5, 5),
+    (3, :flaky, 1, 4),
+    (4, :shaky, 0, 3),
+    (5, :shaky, 11, 2),
+    (6, :shaky, 0, 0),
+    (7, :healthy, 0, 1),
+    (8, :healthy, 6, 6),
+    (9, :flaky, 0, 0),
+    (12, :flaky, 6, 0),
+    (13, :healthy, 2, 0),
+    (14, :flaky, 8, 3),
+    (15, :healthy, 0, 6),
+    (17, :shaky, 6, 9),
+    (20, :shaky, 17, 12),
+    (21, :healthy, 3, 6),
+    (22, :shaky, 0, 4),
+    (23, :flaky, 1, 1),
+  ]
+  for (at, rate, before, during) in busy { cells[at] = (rate, before, during) }
+
+  var traffic = shuffled(cells)
+  for (cause, points) in [("", 5), ("version=v2", 90), ("region=eu", 8)] {
+    raise_all(edit traffic, cause, points)
+  }
+
+  ledger = Ledger.new(traffic.true_counts(Filter.everything()), 100, proof_only(attributes()))
+  var search = Search.new(Meter.new(0, 1000), ledger, [], 5)
+  with Metrics = traffic { search.run(attributes()) }
+  expect search.ledger.findings.size == 5
 }

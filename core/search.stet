@@ -505,9 +505,7 @@ fn Search.judge(edit self, suspect: Part, is_second_look: Bool) -> Verdict fails
   spec examined = @meter.answers
   prove keeps(@meter.answers, old @meter.answers)
   shifts = @shifts_in(suspect)
-
-  // Cells are costly, and would be wasted on a slice that won't be reported.
-  cells = if @is_minor(suspect.counts) {
+  cells = if @skips_cells(suspect.counts) {
     Cells { parts: [suspect] }
   } else {
     @cells_of(suspect, shifts)

@@ -44,6 +44,11 @@ fn Search.is_hurried(self) -> Bool {
   i128(@ledger.findings.size) * @meter.used > max_unhurried_steps
 }
 
+// Cells are costly, so a slice that won't be reported only gets them while there's plenty to spare.
+fn Search.skips_cells(self, counts: Counts) -> Bool {
+  @is_minor(counts) and (@is_hurried() or @meter.used > @meter.budget / 4)
+}
+
 // A lead that can't hold a larger cause only matters if it stands out, and so could hide one.
 fn Search.can_wait(self, lead: Part, reserve: Int) -> Bool {
   if @is_minor(lead.counts) and @meter.left() < reserve { return true }
