@@ -1417,3 +1417,33 @@ test "with queries to spare, a shift isn't taken for a cause that's too small fo
   with Metrics = traffic { search.run(attributes()) }
   expect search.ledger.findings.size == 5
 }
+
+// A bot that failed 30% of its requests in us moves to eu, and is healthy in ap. This takes eu's
+// errors during the incident.
+fn bot_moves(web_errors: Int, bot_errors: Int) -> Traffic {
+  var traffic = Traffic { cells: [] }
+  for (region, errors) in [("eu", web_errors), ("us", 1000), ("ap", 1000)] {
+    traffic.add("region={region} client=web", (1000, 1_000_000), (errors, 1_000_000))
+  }
+
+  traffic.add("region=eu client=bot", (0, 0), (bot_errors, 10_000))
+  traffic.add("region=us client=bot", (3000, 10_000), (0, 0))
+  traffic.add("region=ap client=bot", (100, 100_000), (100, 100_000))
+  traffic
+}
+
+test "a region isn't blamed for taking over a client that was flaky only where it came from" {
+  found = report_by(bot_moves(1000, 3000), "region client")
+  expect found.credits() == [] and (found.excess, found.remaining) == (0, 0)
+  expect found.reasons() == [(slice("region=eu"), :traffic_shift)]
+}
+
+test "a bad region isn't credited with the errors of a client that it took over" {
+  found = report_by(bot_moves(11_000, 3000), "region client")
+  expect found.credits() == [(slice("region=eu"), 10_000)] and found.remaining == 0
+}
+
+test "a client that got worse as it moved is found" {
+  found = report_by(bot_moves(1000, 8000), "region client")
+  expect found.credits() == [(slice("client=bot"), 5000)] and found.remaining == 0
+}
