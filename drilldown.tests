@@ -1447,3 +1447,48 @@ test "a client that got worse as it moved is found" {
   found = report_by(bot_moves(1000, 8000), "region client")
   expect found.credits() == [(slice("client=bot"), 5000)] and found.remaining == 0
 }
+
+// As `failed_over`, but each combination has a rate of its own in ap, so its average says little
+// about the traffic that moved.
+fn failed_over_unevenly(drawn: Failovers, in_ap: [Rate; 9]) -> Traffic {
+  var traffic = failed_over(drawn)
+  for at, rate in in_ap {
+    requests = traffic.cells[18 + at].counts.before.requests
+    window = (rate.errors * requests / 1000, requests)
+    traffic.cells[18 + at].counts = counts(window, window)
+  }
+
+  traffic
+}
+
+test "whatever its rates elsewhere, traffic that fails over unchanged gets nothing blamed" (
+  drawn: Failovers,
+  in_ap: [Rate; 9],
+) {
+  expect report(failed_over_unevenly(drawn, in_ap), Options { budget: ample_budget }).credits()
+    == []
+}
+
+test "however a client is spread over a region, it adds no more there than it has in all" (
+  hosts: Few,
+  rate: Rate,
+  extra: Extra,
+  surge: Few,
+) {
+  // The flaky app may get busier, so that eu's own excess is no limit on its credit.
+  var traffic = Traffic { cells: [] }
+  for region in ["eu", "us", "ap"] {
+    errors = if region == "eu" { 11_000 } else { 1000 }
+    traffic.add("region={region} client=web host=h0", (1000, 1_000_000), (errors, 1_000_000))
+  }
+
+  traffic.add("region=eu client=app host=h0", (1000, 10_000), (1000 * surge, 10_000 * surge))
+  traffic.add("region=ap client=bot host=h0", (100, 100_000), (100 + extra, 100_000))
+  traffic.add("region=us client=bot host=h0", (10 * hosts * rate.errors, 10_000 * hosts), (0, 0))
+  for n in 1..=hosts {
+    traffic.add("region=eu client=bot host=h{n}", (0, 0), (10 * rate.errors, 10_000))
+  }
+
+  first = report_by(traffic, "region client host").findings[0]
+  expect traffic.cells[0].passes(first.filter) and first.excess <= 10_000 + extra
+}
