@@ -7,10 +7,6 @@
 - **Should a finding stand when the service fails before its combinations are checked?** It does, and
   the caller gets the error too. Listing it as not checked would keep rule 3, but a canceled search
   would then seldom have a finding.
-- **Should a region be blamed for traffic that's new to it, and worse than that traffic's average?** It
-  is. So rule 3 breaks when a client that was flaky only in us moves to eu, and eu is also blamed for
-  being first to get a bad version. Crediting nothing that lacks a past of its own would keep the rule,
-  but would miss every cause after a full rollout.
 - **Should the test of chance be stricter when there are very many values?** It's the same for any
   number. Of 100,000 busy customers whose rates didn't change, one or so is blamed by chance.
 - **How much should a check that can't be finished cost?** It stops once half the budget is spent.
@@ -87,6 +83,10 @@
   failing new version may be ranked, though the version isn't.
 - In a slice that's being judged, the worst origin counts. In the traffic that it's compared with, it's
   the one that has lost the largest share of its requests.
+- In a slice that's being judged, traffic with a borrowed past counts for no more excess than any one of
+  its origins has as a whole, against its own earlier rate, and for none if one has none. Parts that
+  share an origin share that limit. It applies to the test of chance, the rise and the credit, and
+  includes an origin that a thin past rules out, unless that rules out all of them.
 - A part's past is too thin to go by if it has under 100 errors, and the part then grew over 20 times,
   and 20 times as much as the slice. Its expected errors come from the origins that this past doesn't
   rule out, and that didn't clearly fail more often than the part does now. If there are none, the thin

@@ -83,8 +83,12 @@ of them.
 
 **New traffic has a borrowed past.** A combination that had no requests before, or hardly any, is
 compared with the most similar traffic that had: the same clients on the old version, say, or in the
-other regions. If it fails more often than that did, the slice that it's in can be blamed, even if it
-always failed that often where it came from.
+other regions. Those are its *origins*, and it counts for no more excess errors than any one of them has
+as a whole. So a client that moves to eu and fails no more than before doesn't get eu blamed. But counts
+can't always say where traffic came from. If that client has an excess for another reason, as when it
+also got busier or got worse elsewhere, eu can be blamed for that much. If it improved elsewhere, a real
+rise in eu is missed by that much. A region that's first to get a failing new version may be blamed too,
+and so may one that takes over a client that you didn't list.
 
 **A cause can be missed** if no single value looks worse for it, as when flaky traffic went quiet at the
 same time. A full list has the largest causes that were found, and the smaller ones are among the

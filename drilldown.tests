@@ -1492,3 +1492,29 @@ test "however a client is spread over a region, it adds no more there than it ha
   first = report_by(traffic, "region client host").findings[0]
   expect traffic.cells[0].passes(first.filter) and first.excess <= 10_000 + extra
 }
+
+test "nor is a region blamed if it had a few requests from the client that it took over" {
+  var traffic = bot_moves(1000, 3000)
+  traffic.add("region=eu client=bot", (0, each(1, 400)), (0, 0))
+  expect report_by(traffic, "region client").credits() == []
+}
+
+test "a client that moves doesn't make a shared rise look like its new region's fault" {
+  // Its leaving also hides the rise outside eu, unless that's too large for it to matter. Seeing
+  // through that takes a budget of 21.
+  (requests, least_budget) = each((0, 21), (100_000_000, 1))
+  var traffic = bot_moves(1000, 3000)
+  traffic.add("region=ap client=web", (requests / 1000, requests), (requests / 1000, requests))
+  raise_all(edit traffic, "", 1)
+  for budget in least_budget..40 {
+    expect report_by(traffic, "region client", budget).credits() == []
+  }
+}
+
+test "a region that's first to get a failing new version is still ranked" {
+  var traffic = Traffic { cells: [] }
+  traffic.add("region=eu version=v1", (1000, 1_000_000), (900, 900_000))
+  traffic.add("region=eu version=v2", (0, 0), (5100, 100_000))
+  traffic.add("region=us version=v1", (1000, 1_000_000), (1000, 1_000_000))
+  expect report_by(traffic, "region version").credits() == [(slice("region=eu"), 5000)]
+}

@@ -117,25 +117,38 @@ fn Search.measure(edit self, other: Part, outside: Shifts) -> Rise fails Stop {
   require_budget(@meter, other.filter, @unsearched)
   shifts = if other.filter.slice == Slice.everything() { outside } else { @shifts_in(other) }
   cells = @cells_of(other, shifts)
-  searched = @rise_of(other, cells, shifts)
-  @after_look(other.filter, @refine(searched, other, @unsearched))
+  searched = @rise_of(other, cells, shifts, :other)
+  @after_look(other.filter, @refine(searched, other, @unsearched, :other), :other)
+}
+
+// Errors that only moved into a slice are no part of its rise, even if the cells don't show them.
+fn Search.own_rise(edit self, suspect: Part, cells: Cells, shifts: Shifts, excusing: [Text]) -> Rise
+    fails Stop {
+  claim if succeeds { result.counts == suspect.counts }
+
+  by_cells = @rise_of(suspect, cells, shifts, :suspect)
+  lacking =
+    @attributes.filter(each => excusing.has(each.name) and not cells.attributes.has(each.name))
+  @refine(by_cells, suspect, Frozen.of(lacking), :suspect)
 }
 
 // Leaves out the shift that the cells show, or a larger one along an attribute that they lack.
-fn Search.rise_of(edit self, whole: Part, cells: Cells, shifts: Shifts) -> Rise fails Stop {
+fn Search.rise_of(edit self, whole: Part, cells: Cells, shifts: Shifts, role: Role) -> Rise
+    fails Stop {
   claim if succeeds { result.counts == whole.counts }
 
-  by_cells = Rise.beyond(whole.counts, @weigh_inside(whole, cells.parts, cells.others))
+  by_cells = Rise.beyond(whole.counts, @weigh_inside(whole, cells.parts, cells.others), role)
 
   // A shift that's smaller than the chance in the errors isn't worth a split.
   least = max(by_cells.shifted_errors().abs(), F64(whole.counts.during.errors).sqrt())
   larger = @most_shifted_first(shifts)
     .filter(each => not cells.attributes.has(each.name) and shifts[each.name].abs() > least)
-  @refine(by_cells, whole, Frozen.of(copy larger.first_items(1)))
+  @refine(by_cells, whole, Frozen.of(copy larger.first_items(1)), role)
 }
 
 // Returns `known`, unless one of the attributes shows a larger shift.
-fn Search.refine(edit self, known: Rise, whole: Part, attributes: Attributes) -> Rise fails Stop {
+fn Search.refine(edit self, known: Rise, whole: Part, attributes: Attributes, role: Role) -> Rise
+    fails Stop {
   claim if succeeds and known.counts == whole.counts { result.counts == whole.counts }
 
   require_budget(@meter, whole.filter, attributes)
@@ -147,7 +160,7 @@ fn Search.refine(edit self, known: Rise, whole: Part, attributes: Attributes) ->
     if whole.filter.slice.names(attribute.name) { continue }
 
     found = split(edit @meter, whole, attribute)
-    next = Rise.beyond(whole.counts, @weigh_inside(whole, found.parts, [found.others]))
+    next = Rise.beyond(whole.counts, @weigh_inside(whole, found.parts, found.unlisted(whole)), role)
     if next.shift.abs() > best.shift.abs() { best = next }
   }
 

@@ -2,6 +2,7 @@
 // ledger checks whatever it proposes in whole numbers. All counts here have to be valid.
 
 import ./counts { Counts, Window }
+import ./filter { Slice }
 
 // A rise has to be this many standard deviations above chance. That's strict because a search makes
 // hundreds of comparisons.
@@ -24,6 +25,9 @@ pub data Evidence {
   // How many of those are only the benefit of the doubt about a part that lacks a past.
   doubt: F64 = 0.0,
 
+  // How many of them are only expected because a part's origin has too little excess to hold them.
+  excused: F64 = 0.0,
+
   // The errors beyond the old rates, and their variance. They're weighted as in the
   // Cochran-Mantel-Haenszel test, so that a part with hardly any past has hardly any say.
   signal: F64 = 0.0,
@@ -44,22 +48,69 @@ fn growth(counts: Counts) -> F64 { F64(counts.during.requests) / F64(counts.befo
 pub fn weigh(parts: [Counts], whole: Counts) -> Evidence {
   var evidence = Evidence {}
   for part in parts {
-    evidence.add(part, whole, if lacks_past(part, whole) { [whole] } else { [] })
+    _ = evidence.add(part, whole, if lacks_past(part, whole) { [whole] } else { [] })
   }
 
   evidence
 }
 
-// Adds a part of `whole`. If it lacks a past, it's compared with the worst of its `origins`, which
-// are the traffic that it may have come from.
-pub fn Evidence.add(edit self, part: Counts, whole: Counts, origins: [Counts]) {
+// Traffic that a part with no past, or hardly any, may have come from. It includes that part.
+pub data Origin { slice: Slice, counts: Counts }
+
+// A part of a slice. It only has origins if it lacks a past.
+pub data Traced { counts: Counts, origins: List<Origin> }
+
+// A part that borrowed a past: its errors beyond that, and what went into the test of chance.
+type Borrower { excess: F64, compared: Counts }
+
+// Weighs some parts of `whole`. Those that borrow a past count for no more excess than any of their
+// origins has, since the rest of their errors may only have moved. If they share an origin, that
+// goes for all of them together, so those that improved are taken first.
+pub fn weigh_traced(parts: [Traced], whole: Counts) -> Evidence {
+  var evidence = Evidence {}, borrowers = List<(Borrower, read Traced)>()
+  for part in parts {
+    origins = part.origins.map(origin => origin.counts)
+    if evidence.add(part.counts, whole, origins) is some(borrower) {
+      borrowers.push((borrower, part))
+    }
+  }
+
+  borrowers.sort_by(each => each.0.excess)
+  var spare = Map<Origin, F64>()
+  for (borrower, part) in borrowers {
+    var allowed = borrower.excess
+    for origin in part.origins {
+      allowed = min(allowed, spare.get_or_insert(origin, max(excess(origin.counts), 0.0)))
+    }
+
+    for origin in part.origins { spare.get_or_insert(origin, 0.0) -= allowed }
+    if allowed < borrower.excess { evidence.excuse(borrower, allowed) }
+  }
+
+  evidence
+}
+
+// Takes back a part's excess beyond what's allowed.
+fn Evidence.excuse(edit self, part: Borrower, allowed: F64) {
+  @expected += part.excess - allowed
+  @excused += part.excess - allowed
+  @signal -= weight(part.compared) * max(excess(part.compared) - allowed, 0.0)
+}
+
+// Adds a part of `whole`. If it lacks a past, it's compared with the worst of its `origins`, unless
+// it can't have come from any.
+fn Evidence.add(edit self, part: Counts, whole: Counts, origins: [Counts]) -> Borrower? {
   possible = origins.filter(origin => may_come_from(part, origin))
   worst = possible.max_by(origin => old_rate(part, origin, whole)) else part
   likeliest = possible.min_by(origin => share_kept(origin, part)) else part
   highest = max(old_rate(part, worst, whole), old_rate(part, part, whole))
   @expected += F64(part.during.requests) * highest
   @doubt += F64(part.during.requests) * (highest - old_rate(part, likeliest, whole))
-  @compare(if part.before.requests > 0 { part } else { Counts { ..part, before: worst.before } })
+  compared = if part.before.requests > 0 { part } else { Counts { ..part, before: worst.before } }
+  @compare(compared)
+  if possible.is_empty() { return none }
+
+  Borrower { excess: F64(part.during.requests) * (rate(part.during) - highest), compared }
 }
 
 // A thin past can excuse the part's own errors, but no others.
@@ -92,10 +143,14 @@ fn share_kept(origin: Counts, part: Counts) -> F64 {
 fn Evidence.compare(edit self, counts: Counts) {
   if not counts.has_sample(1) { return }
 
+  say = weight(counts)
+  @signal += say * excess(counts)
+  @variance += say * say * excess_variance(counts)
+}
+
+fn weight(counts: Counts) -> F64 {
   past = F64(counts.before.requests)
-  weight = past / (past + F64(counts.during.requests))
-  @signal += weight * excess(counts)
-  @variance += weight * weight * excess_variance(counts)
+  past / (past + F64(counts.during.requests))
 }
 
 pub fn Evidence.shows_worsening(self) -> Bool { is_beyond_chance(@signal, @variance) }
@@ -133,15 +188,20 @@ pub fn stands_out(part: Counts, others: Counts) -> Bool {
 // the traffic that it's compared with doesn't, since it would hide a rise that they share.
 pub data Rise { counts: Counts, shift: F64, doubt: F64 = 0.0 }
 
-// Takes what the parts of the traffic show when each is compared with its own past.
-pub fn Rise.beyond(counts: Counts, evidence: Evidence) -> Rise {
+// Says whether some traffic is being judged, or is what a suspect is compared with.
+pub type Role = suspect | other
+
+// Takes what the parts of the traffic show when each is compared with its own past. Only a suspect
+// has errors excused.
+pub fn Rise.beyond(counts: Counts, evidence: Evidence, role: Role) -> Rise {
   requests = F64(counts.during.requests)
-  shift = evidence.expected / requests - rate(counts.before)
+  expected = if role == :suspect { evidence.expected } else { evidence.expected - evidence.excused }
+  shift = expected / requests - rate(counts.before)
   Rise { counts, shift, doubt: evidence.doubt / requests }
 }
 
 // However the traffic moved, no more than all of its errors can be new.
-pub fn Rise.at_most(counts: Counts) -> Rise { Rise.beyond(counts, Evidence {}) }
+pub fn Rise.at_most(counts: Counts) -> Rise { Rise.beyond(counts, Evidence {}, :other) }
 
 pub fn Rise.shifted_errors(self) -> F64 { @shift * F64(@counts.during.requests) }
 

@@ -1,4 +1,4 @@
-import ./helpers { counts }
+import ./helpers { counts, slice }
 
 test "a clear rise is worse, and noise isn't" {
   expect is_worse(counts((100, 10_000), (200, 10_000)))
@@ -52,4 +52,13 @@ test "of two parts with the same excess, the one with less traffic is more promi
   expect narrow > wide > 0.0
   expect promise(counts((0, 5000), (50, 5000)), whole) == 0.0
   expect promise(counts((0, 5000), (10, 5000)), whole) < 0.0
+}
+
+test "new parts that share an origin count for no more than it has between them" {
+  (errors, counted) =
+    each<(List<Int>, F64)>(([300], 200.0), ([900], 500.0), ([500, 500], 500.0), ([700, 0], 500.0))
+  origin = Origin { slice: slice("client=bot"), counts: counts((1000, 10_000), (1500, 10_000)) }
+  parts = errors.map(failed => Traced { counts: counts((0, 0), (failed, 1000)), origins: [origin] })
+  evidence = weigh_traced(parts, counts((0, 100_000), (5000, 100_000)))
+  expect (F64(errors.sum()) - evidence.expected).round() == counted
 }

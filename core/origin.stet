@@ -4,7 +4,7 @@
 // errors along from another region. Either way, the part's past is that of slightly wider traffic.
 
 import ./counts { Counts }
-import ./evidence { lacks_past }
+import ./evidence { Origin, lacks_past }
 import ./filter { Condition, Filter, Slice }
 import ./meter { Meter, Metrics, Stop, keeps, sent }
 import ./split { Part }
@@ -14,14 +14,14 @@ pub data Tracer { part: read Part, whole: read Part, total: Counts, reserve: Int
 
 // Returns the narrowest traffic around the part that has a past. If that costs too much to find, it
 // makes do with the whole, and with all the traffic of each value that sets the part apart in it.
-pub fn Tracer.origins(self, edit meter: Meter) -> List<Counts> fails Stop {
+pub fn Tracer.origins(self, edit meter: Meter) -> List<Origin> fails Stop {
   claim Metrics.count.calls.size == meter.used - old meter.used
   claim Metrics.count.calls.size <= old meter.left()
   claim meter.budget == old meter.budget
   claim meter.log == old meter.log + sent() and keeps(meter.answers, old meter.answers)
 
   var cell = copy @whole.filter, clues = List<Filter>()
-  var rough: List<Counts> = [@whole.counts]
+  var rough: List<Origin> = [@whole.as_origin()]
   for condition in @part.filter.slice.conditions {
     if @whole.filter.slice.names(condition.attribute) { continue }
     cell = cell.narrowed(condition.attribute, condition.value)
@@ -29,7 +29,11 @@ pub fn Tracer.origins(self, edit meter: Meter) -> List<Counts> fails Stop {
     // This only costs a query if the attribute was skipped.
     overall = Filter.everything().narrowed(condition.attribute, condition.value)
     counts = meter.count(overall)
-    if @has_past(counts) { rough.push(counts) } else { clues.insert(0, overall) }
+    if @has_past(counts) {
+      rough.push(Origin { slice: overall.slice, counts })
+    } else {
+      clues.insert(0, overall)
+    }
 
     inside = @whole.filter.narrowed(condition.attribute, condition.value)
     if meter.answers.get(inside) is some(known) and not @has_past(known) { clues.push(inside) }
@@ -40,14 +44,14 @@ pub fn Tracer.origins(self, edit meter: Meter) -> List<Counts> fails Stop {
 
 // Widens a filter in each way that could give it a past, until it has one. `clues` are known to
 // have none, and so save asking about what lies in them.
-fn Tracer.nearest(self, edit meter: Meter, filter: Filter, clues: [Filter]) -> List<Counts>
+fn Tracer.nearest(self, edit meter: Meter, filter: Filter, clues: [Filter]) -> List<Origin>
     fails Stop {
   claim Metrics.count.calls.size == meter.used - old meter.used
   claim Metrics.count.calls.size <= old meter.left()
   claim meter.budget == old meter.budget
   claim meter.log == old meter.log + sent() and keeps(meter.answers, old meter.answers)
 
-  var origins = List<Counts>(), waiting = Set.of([filter])
+  var origins = List<Origin>(), waiting = Set.of([filter])
   for _ in 0..=limits(filter).size {
     invariant Metrics.count.calls.size + meter.left() == old meter.left()
 
@@ -56,7 +60,7 @@ fn Tracer.nearest(self, edit meter: Meter, filter: Filter, clues: [Filter]) -> L
 
       clue = clues.first_where(known => next.lies_in(known))
       if clue is none and @with_past(edit meter, next) is some(counts) {
-        origins.push(counts)
+        origins.push(Origin { slice: next.slice, counts })
       } else {
         for limit in limits(@widest_without_past(edit meter, clue else next)) {
           waiting.add(lifted(next, limit))

@@ -13,7 +13,7 @@ fn traced(new: Str, part: Str, reserve: Int = 0) -> (Set<Counts>, Int) {
   tracer = Tracer { part: part_of(traffic, part), whole, total, reserve }
   var meter = Meter.new(0, 100)
   origins = with Metrics = traffic { tracer.origins(edit meter) }
-  (Set.of(origins), meter.used)
+  (Set.of(origins.map(origin => origin.counts)), meter.used)
 }
 
 // Each cell has its own number of errors, so that a slice is known by its counts.

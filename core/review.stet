@@ -114,8 +114,7 @@ fn Search.look_at(edit self, whole: Part, share: Int) fails Stop {
     return
   }
 
-  is_complete =
-    cells.attributes.size == attributes.size and cells.others.all(each => each.during.requests == 0)
+  is_complete = cells.attributes.size == attributes.size and cells.others.is_empty()
   @looks[whole.filter] = Look { evidence, is_complete }
 }
 
@@ -163,9 +162,9 @@ fn Search.holds_up(self, at: Size) -> Bool {
     if F64(finding.excess) > errors - look.evidence.expected + errors.sqrt() { return false }
   }
 
-  own = @after_look(finding.filter, contrast.own)
+  own = @after_look(finding.filter, contrast.own, :suspect)
   @beats_any_shift(finding, contrast)
-    or own.is_twice(@after_look(@other_filter(at), contrast.other))
+    or own.is_twice(@after_look(@other_filter(at), contrast.other, :other))
 }
 
 // Returns the traffic that a finding rose twice as much as.
@@ -177,13 +176,13 @@ fn Search.other_filter(self, at: Size) -> Filter {
 }
 
 fn Search.beats_any_shift(self, finding: Finding, contrast: Contrast) -> Bool {
-  @after_look(finding.filter, contrast.own).is_twice(Rise.at_most(contrast.other.counts))
+  @after_look(finding.filter, contrast.own, :suspect).is_twice(Rise.at_most(contrast.other.counts))
 }
 
 // Returns `known`, unless a closer look has shown a larger shift, or all of the shift.
-fn Search.after_look(self, filter: Filter, known: Rise) -> Rise {
+fn Search.after_look(self, filter: Filter, known: Rise, role: Role) -> Rise {
   look = @looks.get(filter) else return known
-  seen = Rise.beyond(known.counts, look.evidence)
+  seen = Rise.beyond(known.counts, look.evidence, role)
   if look.is_complete or seen.shift.abs() > known.shift.abs() { seen } else { known }
 }
 

@@ -10,15 +10,17 @@ part agenda, contrast, review, shortlist
 
 import ./counts { Counts }
 import ./evidence {
-  Evidence, Rise, excess, highest_rise, is_worse, lacks_past, promise, rise, stands_out, weigh,
+  Evidence, Rise, Role, Traced, excess, highest_rise, is_worse, lacks_past, promise, rise,
+  stands_out, weigh_traced,
 }
 import ./filter { Filter, Slice }
 import ./ledger { Contrast, Finding, Ledger, Reason, is_value, outside_of, overlapping }
 import ./meter { Answers, Meter, Metrics, Stop, agrees_with, keeps, sent }
 import ./origin { Tracer }
 import ./split {
-  Attribute, Cells, Overcounts, Part, Split, is_answered, is_narrower, is_overcounted, is_split_by,
-  is_split_by_all, known_split, require_budget, split, split_finely, split_into_cells, splits_last,
+  Attribute, Cells, Overcounts, Part, Split, Unlisted, is_answered, is_narrower, is_overcounted,
+  is_split_by, is_split_by_all, known_split, require_budget, split, split_finely, split_into_cells,
+  splits_last,
 }
 
 // A slice is narrowed to one part if the rate there rose this many times more than in the rest of
@@ -122,8 +124,9 @@ type Lead { part: Part, promise: F64 }
 // as other traffic.
 type Verdict = guilty(F64, Contrast) | narrower(List<Part>) | shared | refused(Reason)
 
-// What one check says. If the slice still looks `worse`, it goes on to the next.
-type Check = worse(F64) | decided(Verdict)
+// What one check says. If the slice still looks `worse`, it goes on to the next. That has the
+// errors that it was expected to have, and the attributes along which some were excused.
+type Check = worse(F64, List<Text>) | decided(Verdict)
 
 spec fn are_answered(answers: Answers, leads: [Lead]) -> Bool {
   every lead in leads { is_answered(answers, lead.part) }
@@ -497,8 +500,8 @@ fn Search.judge(edit self, suspect: Part, is_second_look: Bool) -> Verdict fails
 
   if @examine(suspect, @promising) is :decided(verdict) { return verdict }
 
-  by_parts = match @examine(suspect, @attributes) {
-    :worse(expected) => expected
+  (by_parts, excusing) = match @examine(suspect, @attributes) {
+    :worse(expected, names) => (expected, copy names)
     :decided(verdict) => return verdict
   }
 
@@ -512,13 +515,13 @@ fn Search.judge(edit self, suspect: Part, is_second_look: Bool) -> Verdict fails
   }
 
   by_cells = match @cross_examine(suspect, cells) {
-    :worse(expected) => expected
+    :worse(expected, _) => expected
     :decided(verdict) => return verdict
   }
 
   prove keeps(@meter.answers, old @meter.answers)
   prove keeps(@meter.answers, examined)
-  own = @rise_of(suspect, cells, shifts)
+  own = @own_rise(suspect, cells, shifts, excusing)
   prove keeps(@meter.answers, old @meter.answers)
   outside = @shifts_outside(shifts)
   likely_shift = @likely_shift(suspect, outside)
@@ -567,14 +570,14 @@ fn Search.confirm(
   claim if succeeds and result is :narrower(parts) { @are_smaller(parts, suspect) }
 
   by_unsearched = match @examine(suspect, @unsearched, may_narrow: false) {
-    :worse(expected) => expected
+    :worse(expected, _) => expected
     :decided(verdict) => return verdict
   }
 
   spec examined = @meter.answers
-  refined = @refine(searched, suspect, @unsearched)
+  refined = @refine(searched, suspect, @unsearched, :suspect)
   @unsearched_shift = max(@unsearched_shift, refined.shift - searched.shift)
-  own = @after_look(suspect.filter, refined)
+  own = @after_look(suspect.filter, refined, :suspect)
   contrast = @find_contrast(suspect, own, outside, likely_shift) else return :shared
   proof splits_last(@meter.answers, examined)
   :guilty(by_unsearched, contrast)
@@ -589,7 +592,7 @@ fn Search.examine(
   may_narrow: Bool = true,
 ) -> Check fails Stop {
   proved require suspect.counts.fits_in(@ledger.rest)
-  claim if succeeds and result is :worse(_) {
+  claim if succeeds and result is :worse(_, _) {
     is_split_by_all(@meter.answers, suspect.filter, attributes)
   }
 
@@ -599,7 +602,7 @@ fn Search.examine(
 
   require_budget(@meter, suspect.filter, attributes)
 
-  var expected = 0.0, hot_spots = List<Part>()
+  var expected = 0.0, excusing = List<Text>(), hot_spots = List<Part>()
   for at, attribute in attributes.value {
     // Without this, the budget's proof only just passes.
     invariant Metrics.count.calls.size + @meter.left() == old @meter.left()
@@ -613,17 +616,18 @@ fn Search.examine(
     spec divided = @meter.answers
     if found.contradicts_whole { return :decided(:refused(:inconsistent)) }
 
-    evidence = @weigh_inside(suspect, found.parts, [found.others])
+    evidence = @weigh_inside(suspect, found.parts, found.unlisted(suspect))
     proof splits_last(@meter.answers, earlier)
     proof splits_last(@meter.answers, divided)
     if not evidence.shows_worsening() { return :decided(:refused(:traffic_shift)) }
     expected = max(expected, evidence.expected)
+    if evidence.excused >= 1.0 { excusing.push(attribute.name) }
     if may_narrow {
       hot_spots.append(found.parts.filter(part => @is_hot_spot(part.counts, suspect.counts)))
     }
   }
 
-  if hot_spots.is_empty() { :worse(expected) } else { :decided(:narrower(hot_spots)) }
+  if hot_spots.is_empty() { :worse(expected, excusing) } else { :decided(:narrower(hot_spots)) }
 }
 
 // Traffic that's new to a slice may have been flaky somewhere else, as when a client fails over to
@@ -632,11 +636,11 @@ fn Search.weigh_inside(
   edit self,
   whole: Part,
   parts: [Part],
-  others: [Counts],
+  others: [Unlisted],
   may_spend_all: Bool = false,
 ) -> Evidence fails Stop {
   reserve = if may_spend_all { 0 } else { @meter.left() - @meter.left() / 10 }
-  var evidence = weigh(others, whole.counts)
+  var traced = others.map(other => other.traced(whole))
   for part in parts {
     origins = if part.counts.during.requests > 0 and lacks_past(part.counts, whole.counts) {
       Tracer { part, whole, total: @ledger.total, reserve }.origins(edit @meter)
@@ -644,10 +648,10 @@ fn Search.weigh_inside(
       []
     }
 
-    evidence.add(part.counts, whole.counts, origins)
+    traced.push(Traced { counts: part.counts, origins })
   }
 
-  evidence
+  weigh_traced(traced, whole.counts)
 }
 
 // Says whether a slice's rise is concentrated in this part of it. A rise that the traffic outside
@@ -674,7 +678,7 @@ fn Search.cross_examine(edit self, suspect: Part, cells: Cells) -> Check fails S
 
   evidence = @weigh_inside(suspect, cells.parts, cells.others)
   if not evidence.shows_worsening() { return :decided(:refused(:traffic_shift)) }
-  :worse(evidence.expected)
+  :worse(evidence.expected, [])
 }
 
 // Splits some traffic by each searched attribute that it doesn't name. A suspect has been already,

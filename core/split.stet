@@ -1,7 +1,7 @@
 // Divides some traffic by the values of one attribute, and checks that the counts agree.
 
 import ./counts { Counts }
-import ./evidence { excess, weigh }
+import ./evidence { Origin, Traced, excess, lacks_past, weigh }
 import ./filter { Filter, Slice, is_one_deeper, is_part_of, passes, rules_out }
 import ./meter { Meter, Metrics, Answers, Stop, keeps, sent }
 
@@ -12,6 +12,8 @@ const max_left_out = 50
 pub data Attribute { name: Text, values: List<Text> }
 
 pub data Part { filter: Filter, counts: Counts }
+
+pub fn Part.as_origin(self) -> Origin { Origin { slice: @filter.slice, counts: @counts } }
 
 pub data Split {
   attribute: Text,
@@ -204,12 +206,32 @@ pub fn Split.shift(self) -> F64 {
   apart.expected - apart.doubt - weigh([@whole], @whole).expected
 }
 
+// The traffic in a cell that has none of an attribute's listed values.
+pub data Unlisted { counts: Counts, cell: Origin }
+
+// Returns the traffic that's in none of the parts, if there's any during the incident.
+pub fn Split.unlisted(self, whole: Part) -> List<Unlisted> {
+  if @others.during.requests == 0 { return [] }
+
+  [Unlisted { counts: @others, cell: whole.as_origin() }]
+}
+
+// The unlisted values can't be asked about, so if they're new they get the past of their cell, or
+// failing that of the whole.
+pub fn Unlisted.traced(self, whole: Part) -> Traced {
+  is_new = @counts.before.requests == 0
+  counts = if is_new { Counts { ..@counts, before: @cell.counts.before } } else { @counts }
+  if lacks_past(counts, whole.counts) { return Traced { counts, origins: [whole.as_origin()] } }
+
+  Traced { counts: @counts, origins: if is_new { [@cell] } else { [] } }
+}
+
 // Some traffic that has been split by several attributes at once.
 pub data Cells {
   // These are the ones that all of it was split by.
   attributes: List<Text> = [],
   parts: List<Part>,
-  others: List<Counts> = [],
+  others: List<Unlisted> = [],
   inconsistent: List<Part> = [],
 
   // If this is true, the traffic is left whole.
@@ -235,7 +257,7 @@ pub fn split_into_cells(edit meter: Meter, whole: Part, attributes: [Attribute])
     room -= queries
     cells.attributes.push(attribute.name)
     for cell in replace(edit cells.parts, []) {
-      cells.add(split(edit meter, cell, attribute))
+      cells.add(cell, split(edit meter, cell, attribute))
       if cells.contradicts_whole { return cells.undone(whole) }
     }
   }
@@ -272,7 +294,7 @@ pub fn split_finely(edit meter: Meter, whole: Part, attributes: [Attribute], roo
         invariant meter.log == old meter.log + sent() and keeps(meter.answers, old meter.answers)
 
         if attribute.values.size <= meter.left() - reserve or cells.attributes.has(attribute.name) {
-          cells.add(with_unlisted(split(edit meter, cell, attribute), cell.filter))
+          cells.add(cell, with_unlisted(split(edit meter, cell, attribute), cell.filter))
           if cells.contradicts_whole { return cells.undone(whole) }
         } else {
           cells.parts.push(cell)
@@ -308,12 +330,9 @@ fn can_afford(meter: Meter, cells: [Part], attribute: Attribute, reserve: Int) -
   true
 }
 
-fn Cells.add(edit self, found: Split) {
+fn Cells.add(edit self, cell: Part, found: Split) {
   @parts.append(found.parts.filter(part => part.counts.during.requests > 0))
-
-  // The unlisted values can't be asked about, so if they're new they get the past of their cell.
-  past = if found.others.before.requests > 0 { found.others.before } else { found.whole.before }
-  @others.push(Counts { ..found.others, before: past })
+  @others.append(found.unlisted(cell))
   @inconsistent.extend(found.inconsistent)
   if found.contradicts_whole { @contradicts_whole = true }
 }
