@@ -1518,3 +1518,74 @@ test "a region that's first to get a failing new version is still ranked" {
   traffic.add("region=us version=v1", (1000, 1_000_000), (1000, 1_000_000))
   expect report_by(traffic, "region version").credits() == [(slice("region=eu"), 5000)]
 }
+
+// Says whether each cell that passes the filter, and has requests now, was counted by itself.
+fn Failing.counted_all(self, filter: Filter) -> Bool {
+  slices = Set.of(@answered.map(each => each.slice))
+  @traffic.cells.all(
+    cell => not cell.passes(filter) or cell.counts.during.requests == 0 or slices.has(cell.labels)
+  )
+}
+
+// Says whether a finding really rose twice as much as some other traffic, and that could be known.
+fn Failing.shows_twice(self, finding: Finding, other: Filter) -> Bool {
+  (errors, requests) = true_rise(@traffic, finding.filter)
+  (other_errors, other_requests) = true_rise(@traffic, other)
+  most = if @counted_all(other) { other_errors } else { @traffic.true_counts(other).during.errors }
+  other_requests > 0 and errors * other_requests >= 2 * most * requests
+}
+
+test "wherever the budget or the service gives out, a fully checked finding was counted and is real" (
+  cells: [(Rate, Volume, Volume); 27],
+  cause: u8,
+  points: Points,
+  limit: SmallBudget,
+) {
+  var traffic = shuffled(cells)
+  raise_all(edit traffic, likely_causes[cause % likely_causes.size], 5 * points)
+  for (budget, answers) in [
+    (limit, limit),
+    (20 + limit / 5, limit),
+    (50, 15 + limit / 5),
+    (1000, limit),
+  ] {
+    var service = Failing { traffic, answers }
+    found = with Metrics = edit service {
+      explain(0, attributes(), Options { budget, max_slices: 27 })
+    }
+
+    for finding in found.findings.filter(each => each.is_fully_checked) {
+      expect service.counted_all(finding.filter) and true_rise(traffic, finding.filter).0 > 0
+      expect rivals(finding, found).any(other => service.shows_twice(finding, other))
+    }
+  }
+}
+
+// Returns all that a finding may have been compared with. A report doesn't say which of the others
+// came first, so this tries every choice of them.
+fn rivals(finding: Finding, found: Report) -> List<Filter> {
+  own = finding.filter.slice
+  var outsides: List<Filter> = [Filter { slice: slice(""), excluded: [own] }]
+  for other in found.findings.filter(each => each != finding) {
+    outsides.append(outsides.map(each => Filter {
+      ..each,
+      excluded: each.excluded + [other.filter.slice],
+    }))
+  }
+
+  values = attributes().flat_map(each => Filter.everything().parts(each.name, each.values))
+  values.filter(value => value.slice.is_apart_from(own)) + outsides
+}
+
+test "with a budget that covers every combination, each finding is fully checked" (
+  cells: [(Rate, Volume, Volume); 27],
+  causes: [(u8, Points); 3],
+) {
+  var traffic = shuffled(cells)
+  for (choice, points) in causes {
+    raise_all(edit traffic, likely_causes[choice % likely_causes.size], points)
+  }
+
+  found = report(traffic, Options { budget: ample_budget })
+  expect found.findings.all(finding => finding.is_fully_checked)
+}
