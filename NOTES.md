@@ -1,21 +1,12 @@
 # Notes
 
 ## Open questions
-- **Should a finding stand when the budget can't cover all its combinations?** It's taken to, since
-  with dozens of attributes no budget could, and nothing would ever be found. So rules 3 and 7 can still
-  break there, and in a small search that has almost no queries left. README.md gives the limit.
-- **Should a finding stand when the service fails before its combinations are checked?** It does, and
-  the caller gets the error too. Listing it as not checked would keep rule 3, but a canceled search
-  would then seldom have a finding.
-- **Should the test of chance be stricter when there are very many values?** It's the same for any
-  number. Of 100,000 busy customers whose rates didn't change, one or so is blamed by chance.
-- **How much should a check that can't be finished cost?** It stops once half the budget is spent.
-  Spending it all would see a little more, and make each large search that finds something take it all.
-- **Which traffic is "another value"?** It's taken to be all the requests with that value. So
-  `region=eu version=v1` may be compared with all of `region=us`, including any that's in a finding.
-- **Is a shift along a skipped attribute "visible" in the other traffic?** It's taken to be, since it
-  could hide a shared rise. If it might matter and the budget can't cover it, the slice is listed as not
-  checked, even though its own check was covered.
+- **Do parts that share an origin also share its excess?** They're taken to. Otherwise a client that moved
+  onto three hosts could count for three times what it has.
+- **Is a finding fully checked if its combinations were counted, but a new one's origins weren't found?**
+  It's taken not to be, since that one wasn't compared with its own past.
+- **Should a full list end "out of budget" just because an attribute was skipped?** It doesn't, though a
+  larger cause could be one of that attribute's values. The report names the attribute.
 
 ## Rules that must always hold
 1. No error is credited to two slices.
@@ -28,6 +19,10 @@
 7. A rise that all traffic shares, near enough, is no slice's fault. README.md gives the limit.
 8. While the budget lasts, a smaller cause never keeps a larger one that shares no traffic with it off
    the list. A cause's size is the excess that it would be credited with.
+9. A finding is never called fully checked when any of its combinations went uncounted.
+
+A finding stands when the budget or the service gives out before its combinations are counted. So rules 3
+and 7 hold as far as they were, and such a finding is marked as partly checked.
 
 ## Other rules
 - The excess is the errors during the incident beyond what the overall rate before it would give for
@@ -36,9 +31,13 @@
   requests of another.
 - The minimum sample applies to both windows, so a slice with no past, such as a new version, isn't
   ranked. If it fails often, it's listed as unranked with its counts.
-- A rise has to be four standard deviations above chance to count.
+- A rise has to be four standard deviations above chance to count, however many values there are.
 - A slice that didn't rise twice as much as other traffic isn't listed as unranked for that. It's
   narrowed to a part that did, if it has one.
+- "Another value" is all the requests with that value. So `region=eu version=v1` may be compared with all
+  of `region=us`, including any that's in a finding.
+- A shift along a skipped attribute counts as visible in the other traffic. If it might matter and the
+  budget can't cover it, the slice is listed as not checked, even though its own check was covered.
 - The gap between the two rises has to be beyond chance too, so a few lucky requests don't count as
   other traffic. Nor does traffic that's missing from either window.
 - A slice is compared with the ten values of an attribute that rose least, and no others. Once 50 slices
@@ -78,6 +77,10 @@
   about by excluding the listed ones, unless the traffic has more than 50 of those.
 - The closer look withdraws a finding that no longer looks worse or twice as bad, or whose credit is
   too high by more than the square root of its errors. The slice is then judged again.
+- A check that can't be finished stops once half the budget is spent.
+- A finding may be fully checked by its first check or by the closer look. The unlisted values have to be
+  in its combinations too, but an attribute with no listed value in it needn't be. It isn't fully checked
+  if one of those answers is impossible, or if the search stopped before it could act on what they show.
 - A combination that has no past is compared with its origins, which are the narrowest traffic around
   it that has one: the same traffic on any version, say, or in any region. So a region that gets a
   failing new version may be ranked, though the version isn't.

@@ -182,7 +182,15 @@ fn summarize(search: Search, skipped: [Attribute], ending: Ending) -> Report {
   proved require search.ledger.total.is_valid() and search.ledger.total.before.requests > 0
   claim result.total == search.ledger.total and result.rest.is_valid()
   claim result.queries == search.meter.used
-  claim result.findings == search.shortlist()
+  claim result.findings.size <= search.max_slices
+  claim every finding in result.findings {
+    any same in search.shortlist() {
+      same.filter == finding.filter
+        and same.counts == finding.counts
+        and same.excess == finding.excess
+    }
+  }
+
   claim every i in 1..result.findings.size {
     result.findings[i - 1].excess >= result.findings[i].excess
   }
@@ -194,7 +202,7 @@ fn summarize(search: Search, skipped: [Attribute], ending: Ending) -> Report {
   claim 0 <= result.explained <= result.total.during.errors
 
   total = search.ledger.total
-  findings = search.shortlist()
+  findings = marked(search.shortlist(), search.fully_checked())
   rest = search.ledger.rest_beside(search.max_slices)
   excess = total.during.errors - total.expected_errors()
   proof sum_le(findings, finding => finding.excess, finding => finding.counts.during.errors)
@@ -213,6 +221,10 @@ fn summarize(search: Search, skipped: [Attribute], ending: Ending) -> Report {
     queries: search.meter.used,
     ending,
   }
+}
+
+fn marked(findings: [Finding], checked: Set<Filter>) -> List<Finding> {
+  findings.map(finding => Finding { ..finding, is_fully_checked: checked.has(finding.filter) })
 }
 
 fn run(edit search: Search, attributes: [Attribute]) -> Ending {

@@ -204,17 +204,19 @@ test "wherever the budget runs out, the suspect at hand is left unchecked and no
   traffic.worsen("client=ios", 300)
   traffic.worsen("region=us", 100)
   full = report(traffic)
+  all = marked(full.findings, Set())
   var unchecked = Set<Slice>()
   for budget in 28..full.queries {
     found = report(traffic, Options { budget })
+    unmarked = marked(found.findings, Set())
     if found.ending == :no_more_leads {
       // The cell-by-cell check shrinks to fit, so a smaller budget may still be enough.
-      expect found.findings == full.findings
+      expect unmarked == all
       continue
     }
 
     expect found.queries == budget and found.ending == :out_of_budget
-    expect found.findings == full.findings[..found.findings.size]
+    expect unmarked == all[..found.findings.size]
     for each in found.unranked {
       expect each.reason == :unchecked and found.findings.size == 3
       unchecked.add(each.filter.slice)
@@ -1588,4 +1590,55 @@ test "with a budget that covers every combination, each finding is fully checked
 
   found = report(traffic, Options { budget: ample_budget })
   expect found.findings.all(finding => finding.is_fully_checked)
+}
+
+fn Report.marks(self) -> List<Bool> { @findings.map(finding => finding.is_fully_checked) }
+
+test "a first check that covers every combination is enough, though no query is left" {
+  found = report_by(bad_region_with_many_customers(), "region customer", 403)
+  expect found.queries == 403 and found.marks() == [true]
+}
+
+test "a first check that covers every combination is enough, though the service then fails" {
+  var traffic = two_causes()
+  traffic.lies[slice("version=v2 client=ios")] = none
+  (budget, is_covered) = each((1000, true), (60, false))
+  found = report(traffic, Options { budget })
+  expect found.ending == :source_failed and found.marks() == [is_covered]
+}
+
+test "other traffic needn't be counted if a finding's rise is twice its whole error rate" {
+  (usual, budget, is_enough) = each((0, 30, true), (1000, 30, false), (1000, 100, true))
+  var traffic = calm()
+  for edit cell in traffic.cells { cell.counts = counts((usual, 10_000), (usual, 10_000)) }
+  traffic.worsen("region=eu client=ios", 500)
+  expect report(traffic, Options { budget }).marks() == [is_enough]
+}
+
+test "a finding isn't fully checked if a combination's counts are impossible" {
+  var traffic = calm()
+  traffic.worsen("region=eu", 500)
+  traffic.lies[slice("region=eu version=v2 client=ios")] = counts((10, 10_000), (510, -1))
+  expect report(traffic).marks() == [false]
+}
+
+test "the values that aren't listed have to be split by the other attributes too" {
+  var traffic = calm()
+  traffic.worsen("region=eu", 500)
+  listed = attributes().map(each => Attribute { ..each, values: each.values[..2] })
+  var service = Failing { traffic, answers: default_budget }
+  found = with Metrics = edit service { explain(0, listed, Options {}) }
+  expect found.marks() == [true]
+
+  // Those are the last queries.
+  service = Failing { traffic, answers: found.queries - 1 }
+  cut_short = with Metrics = edit service { explain(0, listed, Options {}) }
+  expect cut_short.marks() == [false]
+}
+
+test "a shift on a new build is never fully checked, even if only its origins weren't found" {
+  traffic = roll_out(hidden_shift(), 10)
+  for budget in 1..100 {
+    expect not report_by(traffic, "region client version build", budget).marks().has(true)
+  }
 }

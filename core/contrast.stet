@@ -137,7 +137,7 @@ fn Search.rise_of(edit self, whole: Part, cells: Cells, shifts: Shifts, role: Ro
     fails Stop {
   claim if succeeds { result.counts == whole.counts }
 
-  by_cells = Rise.beyond(whole.counts, @weigh_inside(whole, cells.parts, cells.others), role)
+  by_cells = Rise.beyond(whole.counts, @weigh_inside(whole, cells), role)
 
   // A shift that's smaller than the chance in the errors isn't worth a split.
   least = max(by_cells.shifted_errors().abs(), F64(whole.counts.during.errors).sqrt())
@@ -160,7 +160,7 @@ fn Search.refine(edit self, known: Rise, whole: Part, attributes: Attributes, ro
     if whole.filter.slice.names(attribute.name) { continue }
 
     found = split(edit @meter, whole, attribute)
-    next = Rise.beyond(whole.counts, @weigh_inside(whole, found.parts, found.unlisted(whole)), role)
+    next = Rise.beyond(whole.counts, @weigh_inside(whole, found.into_cells(whole)), role)
     if next.shift.abs() > best.shift.abs() { best = next }
   }
 

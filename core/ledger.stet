@@ -19,9 +19,9 @@ pub data Finding {
   // How many of its errors during the incident are put down to its worse rate.
   excess: Int,
 
-  // True if it was compared with its past in every combination of the attributes that it doesn't name.
-  // So was the traffic that it rose twice as much as, unless no shift there could matter.
-  is_fully_checked: Bool = true,
+  // True if it was compared with its past in every combination of the attributes that it doesn't
+  // name. So was the traffic that it rose twice as much as, unless no shift there could matter.
+  is_fully_checked: Bool = false,
 }
 
 // A slice's rise, and the other traffic that it rose twice as much as. That's another value of an

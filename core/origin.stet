@@ -12,9 +12,11 @@ import ./split { Part }
 // Traces one part of `whole`, and leaves `reserve` queries for other work.
 pub data Tracer { part: read Part, whole: read Part, total: Counts, reserve: Int }
 
+pub data Trace { origins: List<Origin>, is_rough: Bool = false }
+
 // Returns the narrowest traffic around the part that has a past. If that costs too much to find, it
 // makes do with the whole, and with all the traffic of each value that sets the part apart in it.
-pub fn Tracer.origins(self, edit meter: Meter) -> List<Origin> fails Stop {
+pub fn Tracer.origins(self, edit meter: Meter) -> Trace fails Stop {
   claim Metrics.count.calls.size == meter.used - old meter.used
   claim Metrics.count.calls.size <= old meter.left()
   claim meter.budget == old meter.budget
@@ -39,7 +41,11 @@ pub fn Tracer.origins(self, edit meter: Meter) -> List<Origin> fails Stop {
     if meter.answers.get(inside) is some(known) and not @has_past(known) { clues.push(inside) }
   }
 
-  @nearest(edit meter, cell, clues) catch :out_of_budget { rough }
+  origins = @nearest(edit meter, cell, clues) catch :out_of_budget {
+    return Trace { origins: rough, is_rough: true }
+  }
+
+  Trace { origins }
 }
 
 // Widens a filter in each way that could give it a past, until it has one. `clues` are known to

@@ -12,7 +12,7 @@ fn traced(new: Str, part: Str, reserve: Int = 0) -> (Set<Counts>, Int) {
   (whole, total) = (part_of(traffic, "region=eu"), part_of(traffic, "").counts)
   tracer = Tracer { part: part_of(traffic, part), whole, total, reserve }
   var meter = Meter.new(0, 100)
-  origins = with Metrics = traffic { tracer.origins(edit meter) }
+  origins = with Metrics = traffic { tracer.origins(edit meter).origins }
   (Set.of(origins.map(origin => origin.counts)), meter.used)
 }
 

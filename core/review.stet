@@ -61,12 +61,7 @@ fn part_of(finding: Finding) -> Part { Part { filter: finding.filter, counts: fi
 // A slice's first check had to leave queries for the other leads. Now they can go on finer cells.
 // Returns true if no finding had to be withdrawn.
 fn Search.look_closer(edit self) -> Bool fails Stop {
-  filters = Set.of(@shortlist().map(finding => finding.filter))
-  var places = List<Size>()
-  for at, finding in @ledger.findings {
-    if filters.has(finding.filter) { places.push(at) }
-  }
-
+  places = @places()
   for turn in Turn.all {
     invariant Metrics.count.calls.size + @meter.left() == old @meter.left()
 
@@ -110,9 +105,7 @@ fn Search.look_at(edit self, whole: Part, share: Int) fails Stop {
     @set_aside(whole, :inconsistent)
   }
 
-  evidence = @weigh_inside(whole, cells.parts, cells.others, is_affordable) catch :out_of_budget {
-    return
-  }
+  evidence = @weigh_inside(whole, cells, is_affordable) catch :out_of_budget { return }
 
   is_complete = cells.attributes.size == attributes.size and cells.others.is_empty()
   @looks[whole.filter] = Look { evidence, is_complete }
@@ -152,14 +145,17 @@ fn Search.worth_combining(self, whole: Part) -> List<Attribute> {
 }
 
 // A credit isn't worked out again for a difference that's smaller than the chance in its errors.
+fn bears_out(evidence: Evidence, finding: Finding) -> Bool {
+  errors = F64(finding.counts.during.errors)
+  evidence.shows_worsening() and F64(finding.excess) <= errors - evidence.expected + errors.sqrt()
+}
+
 fn Search.holds_up(self, at: Size) -> Bool {
   proved require at < @ledger.findings.size
 
   (finding, contrast) = (@ledger.findings[at], @ledger.contrasts[at])
-  if @looks.get(finding.filter) is some(look) {
-    errors = F64(finding.counts.during.errors)
-    if not look.evidence.shows_worsening() { return false }
-    if F64(finding.excess) > errors - look.evidence.expected + errors.sqrt() { return false }
+  if @looks.get(finding.filter) is some(look) and not bears_out(look.evidence, finding) {
+    return false
   }
 
   own = @after_look(finding.filter, contrast.own, :suspect)

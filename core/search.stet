@@ -6,7 +6,7 @@
 // traffic, before proposing it. When no lead is left that could add to the list or improve it, it
 // reviews the findings on that list.
 
-part agenda, contrast, review, shortlist
+part agenda, contrast, coverage, review, shortlist
 
 import ./counts { Counts }
 import ./evidence {
@@ -16,11 +16,10 @@ import ./evidence {
 import ./filter { Filter, Slice }
 import ./ledger { Contrast, Finding, Ledger, Reason, is_value, outside_of, overlapping }
 import ./meter { Answers, Meter, Metrics, Stop, agrees_with, keeps, sent }
-import ./origin { Tracer }
+import ./origin { Trace, Tracer }
 import ./split {
-  Attribute, Cells, Overcounts, Part, Split, Unlisted, is_answered, is_narrower, is_overcounted,
-  is_split_by, is_split_by_all, known_split, require_budget, split, split_finely, split_into_cells,
-  splits_last,
+  Attribute, Cells, Overcounts, Part, Split, is_answered, is_narrower, is_overcounted, is_split_by,
+  is_split_by_all, known_split, require_budget, split, split_finely, split_into_cells, splits_last,
 }
 
 // A slice is narrowed to one part if the rate there rose this many times more than in the rest of
@@ -94,6 +93,9 @@ pub type Search {
 
   // The traffic that a review has split into finer cells.
   looks: Map<Filter, Look> = Map(),
+
+  // Each time that some traffic was compared with its past, part by part.
+  comparisons: Map<Filter, List<Comparison>> = Map(),
 }
   // Every query goes through this one meter.
   claim every method {
@@ -616,14 +618,15 @@ fn Search.examine(
     spec divided = @meter.answers
     if found.contradicts_whole { return :decided(:refused(:inconsistent)) }
 
-    evidence = @weigh_inside(suspect, found.parts, found.unlisted(suspect))
+    cells = found.into_cells(suspect)
+    evidence = @weigh_inside(suspect, cells)
     proof splits_last(@meter.answers, earlier)
     proof splits_last(@meter.answers, divided)
     if not evidence.shows_worsening() { return :decided(:refused(:traffic_shift)) }
     expected = max(expected, evidence.expected)
     if evidence.excused >= 1.0 { excusing.push(attribute.name) }
     if may_narrow {
-      hot_spots.append(found.parts.filter(part => @is_hot_spot(part.counts, suspect.counts)))
+      hot_spots.append(cells.parts.filter(part => @is_hot_spot(part.counts, suspect.counts)))
     }
   }
 
@@ -635,23 +638,29 @@ fn Search.examine(
 fn Search.weigh_inside(
   edit self,
   whole: Part,
-  parts: [Part],
-  others: [Unlisted],
+  cells: Cells,
   may_spend_all: Bool = false,
 ) -> Evidence fails Stop {
   reserve = if may_spend_all { 0 } else { @meter.left() - @meter.left() / 10 }
-  var traced = others.map(other => other.traced(whole))
-  for part in parts {
-    origins = if part.counts.during.requests > 0 and lacks_past(part.counts, whole.counts) {
+  var traced = cells.others.map(other => other.traced(whole)), is_rough = false
+  for part in cells.parts {
+    found = if needs_tracing(part, whole) {
       Tracer { part, whole, total: @ledger.total, reserve }.origins(edit @meter)
     } else {
-      []
+      Trace { origins: [] }
     }
 
-    traced.push(Traced { counts: part.counts, origins })
+    if found.is_rough { is_rough = true }
+    traced.push(Traced { counts: part.counts, origins: found.origins })
   }
 
-  weigh_traced(traced, whole.counts)
+  evidence = weigh_traced(traced, whole.counts)
+  if not is_rough { @record(whole.filter, cells, evidence) }
+  evidence
+}
+
+fn needs_tracing(part: Part, whole: Part) -> Bool {
+  part.counts.during.requests > 0 and lacks_past(part.counts, whole.counts)
 }
 
 // Says whether a slice's rise is concentrated in this part of it. A rise that the traffic outside
@@ -676,7 +685,7 @@ fn Search.cross_examine(edit self, suspect: Part, cells: Cells) -> Check fails S
   for part in cells.inconsistent { @set_aside(part, :inconsistent) }
   if cells.contradicts_whole { return :decided(:refused(:inconsistent)) }
 
-  evidence = @weigh_inside(suspect, cells.parts, cells.others)
+  evidence = @weigh_inside(suspect, cells)
   if not evidence.shows_worsening() { return :decided(:refused(:traffic_shift)) }
   :worse(evidence.expected, [])
 }
@@ -686,10 +695,18 @@ fn Search.cross_examine(edit self, suspect: Part, cells: Cells) -> Check fails S
 fn Search.shifts_in(edit self, whole: Part) -> Shifts fails Stop {
   require_budget(@meter, whole.filter, @attributes)
 
+  is_unweighed = not @comparisons.has(whole.filter)
   var shifts = Shifts()
-  for attribute in @attributes {
+  for attribute in copy @attributes {
     if whole.filter.slice.names(attribute.name) { continue }
-    shifts[attribute.name] = split(edit @meter, whole, attribute).shift()
+
+    found = split(edit @meter, whole, attribute)
+    shifts[attribute.name] = found.shift()
+
+    // This may be all the comparison that it gets, so it's recorded if that's free.
+    if is_unweighed and not found.parts.any(part => needs_tracing(part, whole)) {
+      _ = @weigh_inside(whole, found.into_cells(whole))
+    }
   }
 
   shifts

@@ -20,6 +20,19 @@ pub fn Search.shortlist(self) -> List<Finding> {
   copy @ledger.largest_first().first_items(@max_slices)
 }
 
+// Returns their positions in the ledger, in order.
+fn Search.places(self) -> List<Size> {
+  claim every at in result { at < @ledger.findings.size }
+
+  filters = Set.of(@shortlist().map(finding => finding.filter))
+  var places = List<Size>()
+  for at, finding in @ledger.findings {
+    if filters.has(finding.filter) { places.push(at) }
+  }
+
+  places
+}
+
 fn Search.update_bar(edit self) {
   sizes = @ledger.findings.map(finding => finding.excess)
   @bar = if @is_full() { sizes.sorted()[sizes.size - @max_slices] } else { 0 }

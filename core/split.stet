@@ -207,13 +207,13 @@ pub fn Split.shift(self) -> F64 {
 }
 
 // The traffic in a cell that has none of an attribute's listed values.
-pub data Unlisted { counts: Counts, cell: Origin }
+pub data Unlisted { attribute: Text, counts: Counts, cell: Origin }
 
 // Returns the traffic that's in none of the parts, if there's any during the incident.
-pub fn Split.unlisted(self, whole: Part) -> List<Unlisted> {
+fn Split.unlisted(self, whole: Part) -> List<Unlisted> {
   if @others.during.requests == 0 { return [] }
 
-  [Unlisted { counts: @others, cell: whole.as_origin() }]
+  [Unlisted { attribute: @attribute, counts: @others, cell: whole.as_origin() }]
 }
 
 // The unlisted values can't be asked about, so if they're new they get the past of their cell, or
@@ -236,6 +236,14 @@ pub data Cells {
 
   // If this is true, the traffic is left whole.
   contradicts_whole: Bool = false,
+}
+
+pub fn Split.into_cells(take self, whole: Part) -> Cells {
+  claim result.parts == old @parts
+
+  others = @unlisted(whole)
+  Split { attribute, parts, inconsistent, contradicts_whole, .. } = take self
+  Cells { attributes: [attribute], parts, others, inconsistent, contradicts_whole }
 }
 
 // Takes the attributes in order, and passes over those that would use up more than a tenth of the

@@ -52,6 +52,11 @@ type Finding struct {
 	Filter Filter
 	Counts Counts
 	Excess int64 // How many of its errors during the incident are put down to its worse rate.
+
+	// FullyChecked is true if the slice was compared with its past in every combination of the listed
+	// attributes that it doesn't name. So was the traffic that it rose twice as much as, unless its rise
+	// is twice that traffic's whole error rate. Otherwise it may only be a shift in traffic.
+	FullyChecked bool
 }
 
 // Reason says why a slice wasn't ranked.

@@ -175,7 +175,7 @@ func goReport(r *C.drilldown_Report) *Report {
 }
 
 func goFinding(f C.drilldown_Finding) Finding {
-	return Finding{goFilter(f.filter), goCounts(f.counts), int64(f.excess)}
+	return Finding{goFilter(f.filter), goCounts(f.counts), int64(f.excess), bool(f.is_fully_checked)}
 }
 
 func goUnranked(u C.drilldown_Unranked) Unranked {

@@ -49,7 +49,11 @@ func format(report *drilldown.Report) string {
 
 	line("%8d  excess errors in all traffic (%s)", report.Excess, change(report.Total))
 	for _, finding := range report.Findings {
-		line("%8d  %v (%s)", finding.Excess, finding.Filter, change(finding.Counts))
+		mark := ""
+		if !finding.FullyChecked {
+			mark = " [partly checked]"
+		}
+		line("%8d  %v (%s)%s", finding.Excess, finding.Filter, change(finding.Counts), mark)
 	}
 	line("%8d  remaining", report.Remaining)
 	line("")
