@@ -4,7 +4,7 @@ must not panic
 must terminate
 
 import ./core/counts { Counts }
-import ./core/filter { Filter, is_part_of, rules_out }
+import ./core/filter { Filter, is_part_of, passes, rules_out }
 import ./core/ledger { Finding, Ledger, MinSample, add_up, is_fair, never_overlap }
 import ./core/meter {
   Budget, Meter, Metrics, Query, Source, agrees_with, has_answer, is_orderly, sent,
@@ -224,6 +224,11 @@ fn summarize(search: Search, skipped: [Attribute], ending: Ending) -> Report {
 }
 
 fn marked(findings: [Finding], checked: Set<Filter>) -> List<Finding> {
+  claim every request: Map<Text, Text> {
+    result.count(each => passes(request, each.filter))
+      == findings.count(each => passes(request, each.filter))
+  }
+
   findings.map(finding => Finding { ..finding, is_fully_checked: checked.has(finding.filter) })
 }
 

@@ -2,6 +2,8 @@
 
 part of search
 
+type SecondLooks = Int where 0 <= it <= max_second_looks
+
 type Agenda {
   ready: Heap<Lead>,
 
@@ -10,7 +12,7 @@ type Agenda {
   fell_short: Heap<Lead> = Heap(),
   waiting: List<Lead> = [],
 
-  second_looks: Int = 0,
+  second_looks: SecondLooks = 0,
 
   // Leads that look too small for the list wait once fewer queries than this are left.
   reserve: Int = 0,
@@ -25,7 +27,37 @@ spec fn Agenda.rests_on(self, answers: Answers) -> Bool {
     and are_answered(answers, @waiting)
 }
 
+// Between two findings, a lead is recounted at most once, and then dealt with.
+spec fn steps_for(findings: [Finding], lead: Part) -> Int {
+  if lead.filter.excluded == overlapping(findings, lead.filter.slice) { 1 } else { 2 }
+}
+
+spec fn steps_left(findings: [Finding], leads: [Lead]) -> Int {
+  leads.sum(lead => steps_for(findings, lead.part))
+}
+
 fn is_more_promising(a: Lead, b: Lead) -> Bool { a.promise > b.promise }
+
+// Takes the next lead, and says whether it's for a second look.
+fn Agenda.next(edit self, findings: ProofOnly<List<Finding>>) -> (Lead, Bool)? {
+  claim every answers: Answers {
+    if (old self).rests_on(answers) {
+      @rests_on(answers) and if result is some((lead, _)) { is_answered(answers, lead.part) }
+    }
+  }
+
+  claim result is none
+    or old @second_looks < @second_looks <= max_second_looks
+    or (old @second_looks == @second_looks
+      and steps_left(findings, @ready.items()) + steps_for(findings, (result else never).0.part)
+        == steps_left(findings, (old @ready).items()))
+
+  if @ready.pop(is_more_promising) is some(lead) { return (lead, false) }
+  if @second_looks >= max_second_looks { return none }
+
+  @second_looks += 1
+  (try @fell_short.pop(is_more_promising), true)
+}
 
 // Makes all the leads ready.
 fn Agenda.wake(edit self) {

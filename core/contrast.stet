@@ -90,6 +90,8 @@ fn Search.find_contrast(
   if not @unsearched.is_empty() { others.sort_by(other => rise(other.counts)) }
 
   for other in others {
+    invariant @are_others(others, suspect)
+
     // Without these, the proofs only just pass.
     invariant Metrics.count.calls.size + @meter.left() == old @meter.left()
     invariant @meter.log == old @meter.log + sent()

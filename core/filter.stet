@@ -71,17 +71,12 @@ pub fn Slice.is_apart_from(self, other: Slice) -> Bool {
 
 pub fn Filter.everything() -> Filter { Filter { slice: Slice.everything(), excluded: [] } }
 
-// Drops the exclusions that don't matter, so that a question that was asked before them is
+// Drops the exclusions that no longer matter, so that a question that was asked before them is
 // recognized.
-fn Slice.without(take self, others: [Slice]) -> Filter {
-  excluded = others.filter(other => not @is_apart_from(other))
-  Filter { slice: self, excluded }
-}
-
 pub fn Filter.narrowed(self, attribute: Str, value: Str) -> Filter {
   claim is_part_of(result, self, attribute, value) and is_one_deeper(result, self)
 
-  @slice.narrowed(attribute, value).without(@excluded)
+  @narrowed_among(attribute, value, @excluded)
 }
 
 // Narrows the filter to each of an attribute's values. It may exclude thousands of those, so the
@@ -96,21 +91,80 @@ pub fn Filter.parts(self, attribute: Str, values: [Text]) -> List<Filter> {
     return values.map(value => @narrowed(attribute, value))
   }
 
-  var anywhere = List<Size>(), by_value = Map<Text, List<Size>>()
-  for at, other in @excluded {
+  index = Index.new(@excluded, attribute)
+  var parts = List<Filter>()
+  for done, value in values {
+    invariant parts.size == done
+    invariant every at, part in parts {
+      is_part_of(part, self, attribute, values[at]) and is_one_deeper(part, self)
+    }
+
+    parts.push(@narrowed_among(attribute, value, index.near(@excluded, attribute, value)))
+  }
+
+  parts
+}
+
+// `near` has all the exclusions that may matter for the value, and nothing that isn't one.
+spec fn are_near(near: [Slice], excluded: [Slice], attribute: Str, value: Str) -> Bool {
+  near.size <= excluded.size
+    and every other in near { excluded.has(other) }
+    and every other in excluded {
+      near.has(other)
+        or any each in other.conditions { each.attribute == attribute and each.value != value }
+    }
+}
+
+fn Filter.narrowed_among(self, attribute: Str, value: Str, near: [Slice]) -> Filter {
+  proved require are_near(near, @excluded, attribute, value)
+  claim is_part_of(result, self, attribute, value) and is_one_deeper(result, self)
+
+  slice = @slice.narrowed(attribute, value)
+  Filter { slice, excluded: near.filter(other => not slice.is_apart_from(other)) }
+}
+
+// The positions of some exclusions, by the value that they want for one attribute.
+type Index { anywhere: List<Size> = [], by_value: Map<Text, List<Size>> = Map() }
+
+spec fn Index.is_of(self, excluded: [Slice], attribute: Str) -> Bool {
+  @anywhere.size <= excluded.size
+    and every at in @anywhere { at < excluded.size }
+    and every _, own in @by_value {
+      @anywhere.size + own.size <= excluded.size and every at in own { at < excluded.size }
+    }
+    and every at, other in excluded {
+      @anywhere.has(at) or any each in other.conditions {
+        each.attribute == attribute and @by_value.get(each.value) is some(own) and own.has(at)
+      }
+    }
+}
+
+fn Index.new(excluded: [Slice], attribute: Str) -> Index {
+  claim result.is_of(excluded, attribute)
+
+  var index = Index {}
+  for at, other in excluded {
+    invariant index.is_of(excluded[..at], attribute)
+
     if other.conditions.first_where(each => each.attribute == attribute) is some(condition) {
-      by_value.get_or_insert(condition.value, []).push(at)
+      index.by_value.get_or_insert(condition.value, []).push(at)
     } else {
-      anywhere.push(at)
+      index.anywhere.push(at)
     }
   }
 
-  values.map(value => {
-    var near = copy anywhere
-    if by_value.get(value) is some(own) { near.extend(own) }
+  index
+}
 
-    @slice.narrowed(attribute, value).without(near.sorted().map(at => @excluded[at]))
-  })
+fn Index.near(self, excluded: [Slice], attribute: Str, value: Str) -> List<Slice> {
+  proved require @is_of(excluded, attribute)
+  claim are_near(result, excluded, attribute, value)
+
+  var places = copy @anywhere
+  if @by_value.get(value) is some(own) { places.extend(own) }
+  places.sort()
+  prove every at in places { at < excluded.size }
+  places.map(at => excluded[at])
 }
 
 // Says whether the whole slice is excluded, so that there's nothing to ask about.

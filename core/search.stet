@@ -14,7 +14,9 @@ import ./evidence {
   stands_out, weigh_traced,
 }
 import ./filter { Filter, Slice }
-import ./ledger { Contrast, Finding, Ledger, Reason, is_value, outside_of, overlapping }
+import ./ledger {
+  Contrast, Finding, Ledger, Reason, is_value, never_overlap, outside_of, overlapping,
+}
 import ./meter { Answers, Meter, Metrics, Stop, agrees_with, keeps, sent }
 import ./origin { Trace, Tracer }
 import ./split {
@@ -154,17 +156,8 @@ spec fn Search.are_smaller(self, parts: [Part], whole: Part) -> Bool {
   }
 }
 
-// Between two findings, a lead is recounted at most once, and then dealt with.
-spec fn steps_left(findings: [Finding], leads: [Lead]) -> Int {
-  leads.sum(lead => if lead.part.filter.excluded == overlapping(findings, lead.part.filter.slice) {
-    1
-  } else {
-    2
-  })
-}
-
-// A finding comes with any siblings that were seen on the way to it.
-type Outcome = found(List<Part>) | fell_short | set_aside
+// What became of a lead. A finding comes with any siblings that were seen on the way to it.
+type Outcome = found(List<Part>) | recounted(Lead) | fell_short | put_off | set_aside
 
 pub fn Search.new(
   take meter: Meter,
@@ -264,50 +257,52 @@ fn Search.next_cause(edit self, edit agenda: Agenda, may_pause: Bool = false) ->
     if may_be_done and not agenda.any(counts => @may_hold_larger(counts)) { return none }
     if @starts_lower_tier(edit agenda) and may_pause { return none }
 
-    spec steps = steps_left(@ledger.findings, agenda.ready.items())
-    is_second_look = agenda.ready.is_empty() and agenda.second_looks < max_second_looks
-    if is_second_look { agenda.second_looks += 1 }
-
-    next = if is_second_look {
-      agenda.fell_short.pop(is_more_promising)
-    } else {
-      agenda.ready.pop(is_more_promising)
-    }
-
-    lead = try next
-    prove is_second_look
-      or steps_left(@ledger.findings, agenda.ready.items()) + steps_left(@ledger.findings, [lead])
-        == steps
+    (lead, is_second_look) = try agenda.next(proof_only(@ledger.findings))
     may_be_done = @may_hold_larger(lead.part.counts)
-    if @can_wait(lead.part, agenda.reserve) {
-      agenda.waiting.push(lead)
-      continue
-    }
-
-    filter = @ledger.uncredited(lead.part.filter.slice)
-    if filter != lead.part.filter {
-      // It may only have looked bad because it overlaps a slice that has since been credited.
-      if @recount(lead.part, filter) is some(rest) { agenda.ready.push(rest, is_more_promising) }
-    } else if not lead.part.counts.fits_in(@ledger.rest) {
-      @set_aside(lead.part, :inconsistent)
-    } else if not is_second_look and not @is_distinct(lead.part) {
-      if @may_be_masked(lead.part) {
+    prove agenda.rests_on(@meter.answers) and is_answered(@meter.answers, lead.part)
+    outcome = @try_lead(lead.part, is_second_look, agenda.reserve)
+    prove agenda.rests_on(@meter.answers) and is_answered(@meter.answers, lead.part)
+    match outcome {
+      :found(siblings) => {
+        if @is_full() { @follow_siblings(siblings, agenda.reserve) }
+        return lead
+      }
+      :recounted(rest) => agenda.ready.push(rest, is_more_promising)
+      :fell_short if not is_second_look and @may_hold_larger(lead.part.counts) =>
         agenda.fell_short.push(lead, is_more_promising)
-      } else {
-        agenda.waiting.push(lead)
-      }
-    } else {
-      match @follow(lead.part, is_second_look) {
-        :found(siblings) => {
-          if @is_full() { @follow_siblings(siblings, agenda.reserve) }
-          return lead
-        }
-        :fell_short if is_second_look or not @may_hold_larger(lead.part.counts) =>
-          agenda.waiting.push(lead)
-        :fell_short => agenda.fell_short.push(lead, is_more_promising)
-        :set_aside => {}
-      }
+      :fell_short | :put_off => agenda.waiting.push(lead)
+      :set_aside => {}
     }
+  }
+}
+
+fn Search.try_lead(edit self, lead: Part, is_second_look: Bool, reserve: Int) -> Outcome
+    fails Stop {
+  proved require is_answered(@meter.answers, lead) and @covers(@attributes)
+  claim if succeeds and result is :found(_) {
+    @ledger.rest.during.errors < old @ledger.rest.during.errors
+  } else {
+    identical(@ledger, old @ledger)
+  }
+
+  claim if succeeds and result is :recounted(rest) {
+    is_answered(@meter.answers, rest.part)
+      and steps_for(@ledger.findings, rest.part) < steps_for(@ledger.findings, lead)
+  }
+
+  if @can_wait(lead, reserve) { return :put_off }
+
+  filter = @ledger.uncredited(lead.filter.slice)
+  if filter != lead.filter {
+    // It may only have looked bad because it overlaps a slice that has since been credited.
+    if @recount(lead, filter) is some(rest) { :recounted(rest) } else { :set_aside }
+  } else if not lead.counts.fits_in(@ledger.rest) {
+    @set_aside(lead, :inconsistent)
+    :set_aside
+  } else if not is_second_look and not @is_distinct(lead) {
+    if @may_be_masked(lead) { :fell_short } else { :put_off }
+  } else {
+    @follow(lead, is_second_look)
   }
 }
 
@@ -436,6 +431,8 @@ fn Search.follow(edit self, lead: Part, is_second_look: Bool) -> Outcome fails S
     identical(@ledger, old @ledger)
   }
 
+  claim if succeeds { result is not :recounted(_) }
+
   var suspect = lead, siblings = List<Part>()
   loop {
     decreases suspect.counts.during.requests
@@ -457,6 +454,7 @@ fn Search.follow(edit self, lead: Part, is_second_look: Bool) -> Outcome fails S
     refusal = match verdict {
       :narrower(parts) => {
         whole = suspect.counts
+        prove every part in parts { part.counts.fits_in(whole) }
         suspect = parts.max_by(part => promise(part.counts, whole)) else return :fell_short
         siblings.append(siblings_of(suspect, parts))
         continue

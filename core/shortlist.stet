@@ -17,6 +17,8 @@ pub fn Search.is_full(self) -> Bool { @ledger.findings.size >= @max_slices }
 
 // Returns the findings that are to be reported.
 pub fn Search.shortlist(self) -> List<Finding> {
+  claim never_overlap(result)
+
   copy @ledger.largest_first().first_items(@max_slices)
 }
 
