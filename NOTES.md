@@ -5,8 +5,9 @@
   onto three hosts could count for three times what it has.
 - **Is a finding fully checked if its combinations were counted, but a new one's origins weren't found?**
   It's taken not to be, since that one wasn't compared with its own past.
-- **Should a full list end "out of budget" just because an attribute was skipped?** It doesn't, though a
-  larger cause could be one of that attribute's values. The report names the attribute.
+- **Does skipping an attribute count as the budget giving out?** For a full list it's taken to, if the
+  traffic that's in no cause has more excess than the smallest finding. A larger cause could be one of
+  that attribute's values, so the ending is then "out of budget".
 
 ## Rules that must always hold
 1. No error is credited to two slices.

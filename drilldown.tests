@@ -1336,6 +1336,15 @@ test "a list isn't called full while a larger slice can't be checked against a s
   expect found.ending == ending
 }
 
+test "nor is it called full while a larger cause may be a value of a skipped attribute" {
+  (traffic, names) =
+    (crowded([210, 220, 230, 240, 250]), each("customer region", "region customer"))
+  for budget in 1..60 {
+    found = report_with(traffic, names, Options { budget, max_slices: 2 })
+    expect found.ending != :list_full or found.findings[0].excess == 10_000
+  }
+}
+
 test "a large cause is found in leads whose own excess is too small for the list" {
   var traffic = Traffic { cells: [] }
   traffic.add("region=eu version=v2", (0, 100_000), (3000, 100_000))

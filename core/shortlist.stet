@@ -82,9 +82,17 @@ fn Search.look_for_larger(edit self, edit agenda: Agenda) fails Stop {
     @find_causes(edit agenda)
   }
 
+  if @may_have_missed_larger(agenda) { fail :out_of_budget }
+}
+
+// Says whether more queries might have found a cause that belongs on the list.
+fn Search.may_have_missed_larger(self, agenda: Agenda) -> Bool {
+  has_skipped = @unsearched.any(attribute => not @has_dropped_values(attribute.name))
+  if has_skipped and excess(@ledger.rest).round() > F64(@bar) { return true }
+
   // Even a small lead that went unchecked may be what hides a large one.
-  most = @most_unchecked else return
-  if most > @bar or agenda.any(counts => @may_hold_larger(counts)) { fail :out_of_budget }
+  most = @most_unchecked else return false
+  most > @bar or agenda.any(counts => @may_hold_larger(counts))
 }
 
 fn Search.find_causes(edit self, edit agenda: Agenda) fails Stop {
