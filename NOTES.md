@@ -1,10 +1,13 @@
 # Notes
 
 ## Open questions
-- **Do parts that share an origin also share its excess?** They're taken to. Otherwise a client that moved
-  onto three hosts could count for three times what it has.
-- **Is a finding fully checked if its combinations were counted, but a new one's origins weren't found?**
-  It's taken not to be, since that one wasn't compared with its own past.
+- **Is a broad cause still one cause when smaller ones inside it were found first?** Its size is taken
+  to be what they leave of it. The search is greedy, so that can differ between a short list and a
+  long one, and a short list may rarely lack a cause that a long one ranks above its last finding.
+- **Do parts that share an origin also share its excess?** They're taken to. Otherwise a client that
+  moved onto three hosts could count for three times what it has.
+- **Is a finding fully checked if its combinations were counted, but a new one's origins weren't
+  found?** It's taken not to be, since that one wasn't compared with its own past.
 - **Does skipping an attribute count as the budget giving out?** For a full list it's taken to, if the
   traffic that's in no cause has more excess than the smallest finding. A larger cause could be one of
   that attribute's values, so the ending is then "out of budget".
@@ -22,8 +25,8 @@
    the list. A cause's size is the excess that it would be credited with.
 9. A finding is never called fully checked when any of its combinations went uncounted.
 
-A finding stands when the budget or the service gives out before its combinations are counted. So rules 3
-and 7 hold as far as they were, and such a finding is marked as partly checked.
+A finding stands when the budget or the service gives out before its combinations are counted. Rules 3
+and 7 can then break, so it's marked as partly checked.
 
 ## Other rules
 - The excess is the errors during the incident beyond what the overall rate before it would give for
@@ -35,8 +38,8 @@ and 7 hold as far as they were, and such a finding is marked as partly checked.
 - A rise has to be four standard deviations above chance to count, however many values there are.
 - A slice that didn't rise twice as much as other traffic isn't listed as unranked for that. It's
   narrowed to a part that did, if it has one.
-- "Another value" is all the requests with that value. So `region=eu version=v1` may be compared with all
-  of `region=us`, including any that's in a finding.
+- "Another value" is all the requests with that value. So `region=eu version=v1` may be compared with
+  all of `region=us`, including any that's in a finding.
 - A shift along a skipped attribute counts as visible in the other traffic. If it might matter and the
   budget can't cover it, the slice is listed as not checked, even though its own check was covered.
 - The gap between the two rises has to be beyond chance too, so a few lucky requests don't count as
@@ -79,9 +82,10 @@ and 7 hold as far as they were, and such a finding is marked as partly checked.
 - The closer look withdraws a finding that no longer looks worse or twice as bad, or whose credit is
   too high by more than the square root of its errors. The slice is then judged again.
 - A check that can't be finished stops once half the budget is spent.
-- A finding may be fully checked by its first check or by the closer look. The unlisted values have to be
-  in its combinations too, but an attribute with no listed value in it needn't be. It isn't fully checked
-  if one of those answers is impossible, or if the search stopped before it could act on what they show.
+- A finding may be fully checked by its first check or by the closer look. The unlisted values have to
+  be in its combinations too, but an attribute with no listed value in it needn't be. It isn't fully
+  checked if one of those answers is impossible, or if the search stopped before it could act on what
+  they show.
 - A combination that has no past is compared with its origins, which are the narrowest traffic around
   it that has one: the same traffic on any version, say, or in any region. So a region that gets a
   failing new version may be ranked, though the version isn't.

@@ -54,7 +54,7 @@ for _, slice := range report.Unranked {
 
 | Option | Default | Meaning |
 |-|-|-|
-| `Budget` | 1,000 | The most queries to send. Allow one for each attribute value to start, and about one and a half more for each value and finding. Spare ones go on checking the findings more closely. |
+| `Budget` | 1,000 | The most queries to send. Allow one for each attribute value to start, and about one and a half more for each value and cause, including those that are too small for the list. Spare ones go on checking the findings more closely. |
 | `MinSample` | 100 | The fewest requests that a ranked slice may have, in each window. |
 | `MaxSlices` | 5 | The most findings to return. The largest are kept. |
 
@@ -81,13 +81,14 @@ each finding is compared with its past in every combination of the other attribu
 that are left cover them. Otherwise it's split as finely as they allow until half the budget is spent,
 so a search of many attributes that finds something uses about half its budget, or more.
 
-**A finding may be only partly checked.** `FullyChecked` is true if the finding was compared with its past
-in every combination of the listed attributes that it doesn't name, and so was the traffic that it rose
-twice as much as. The second part isn't needed if its rise is twice that traffic's whole error rate. The
-command ends any other finding's line with ` [partly checked]`. Such a finding may be no more than a shift
-in traffic, so confirm it before you act: search again with a larger `Budget`, or once the service is
-back. With dozens of attributes no budget is enough, so list just those that the finding names and the
-few along which traffic may have moved. If one has over 50 values, list them all.
+**A finding may be only partly checked.** `FullyChecked` is true if the finding was compared with its
+past in every combination of the listed attributes that it doesn't name, and so was the traffic that
+it rose twice as much as. The second part isn't needed if its rise is twice that traffic's whole error
+rate. The command ends any other finding's line with ` [partly checked]`. Such a finding may be no
+more than a shift in traffic, so confirm it before you act: search again with a larger `Budget`, or
+once the service is back. With dozens of attributes no budget is enough, so list just those that the
+finding names and the few along which traffic may have moved. If one has over 50 values, list them
+all.
 
 **New traffic has a borrowed past.** A combination that had no requests before, or hardly any, is
 compared with the most similar traffic that had: the same clients on the old version, say, or in the
@@ -98,17 +99,18 @@ also got busier or got worse elsewhere, eu can be blamed for that much. If it im
 rise in eu is missed by that much. A region that's first to get a failing new version may be blamed too,
 and so may one that takes over a client that you didn't list.
 
-**A cause can be missed** if no single value looks worse for it, as when flaky traffic went quiet at the
-same time. A full list has the largest causes that were found, and the smaller ones are among the
+**A cause can be missed** if no single value looks worse for it, as when flaky traffic went quiet at
+the same time. A full list has the largest causes that were found, and the smaller ones are among the
 remaining errors, so raise `MaxSlices` if many remain. If the ending is "out of budget" or "the source
-failed", a larger cause may be among them too. Overlapping causes share out their errors in the order that they're found, so a
-broad cause can also be left out because smaller ones inside it took most of its errors.
+failed", a larger cause may be among them too. Overlapping causes share out their errors in the order
+that they're found, so a broad cause can also be left out because smaller ones inside it took most of
+its errors.
 
 **A slice can be blamed by chance.** Among some 100,000 values whose rates didn't change, one may be.
 
-**A long list is slow.** With `MaxSlices` in the hundreds and very many values, a search can take minutes.
-A short list takes a second or two beside 5,000 small causes, and that grows with the square of their
-number. Each of them costs queries too, and a finding's filter may exclude them all.
+**A long list is slow.** With `MaxSlices` in the hundreds and very many values, a search can take
+minutes. A short list takes a second or two beside 5,000 small causes, and that grows with the square
+of their number. Each of them costs queries too, and a finding's filter may exclude them all.
 
 **A shift in traffic along an attribute that isn't listed can't be seen,** and looks like a worse rate.
 
@@ -124,14 +126,16 @@ These hold for every report, whatever the service answers:
 - A finding has the minimum sample in both windows, and no more errors than requests.
 - A finding has no more errors or successes than any wider traffic that the service was asked about,
   and no fewer than any narrower traffic whose counts are possible. That's checked at the end of every
-  search, which withdraws a finding that fails. Recognizing every wider or narrower filter is only tested.
+  search, which withdraws a finding that fails. Recognizing every wider or narrower filter is only
+  tested.
 - For each listed attribute that a finding doesn't name, skipped or not, the service answered about
   every listed value within the finding, apart from those that its filter excludes. How those answers
   are weighed is only tested.
 - A slice is only credited if it rose twice as much as the traffic outside it that's in no earlier
-  finding, or as another value of an attribute that it names. The earlier findings include any that were too small for the list. Both rises come from the service's counts,
-  less the search's estimate of each one's shift, in floating point. The estimates are only tested, and
-  a wrong one could make a slice pass.
+  finding, or as another value of an attribute that it names. The earlier findings include any that
+  were too small for the list. Both rises come from the service's counts, less the search's estimate
+  of each one's shift, in floating point. The estimates are only tested, and a wrong one could make a
+  slice pass.
 - The service is asked at most `Budget` times, and the report says how many. It's never asked the same
   thing twice, or asked again after it has failed.
 - There are at most `MaxSlices` findings, sorted with the largest first.
@@ -148,12 +152,12 @@ meet them all.
   slice. It's tested on planted causes, including noisy traffic with 24 attributes.
 - That a slice isn't blamed when its rate rose only because a flaky part of it got busier. It's tested
   on drawn traffic in which no combination's rate changed, at small budgets and large.
-- That a full list has the largest of the separate causes, or an ending that says it may not. It's tested
-  on planted causes, wherever the budget or the service gives out.
+- That a full list has the largest of the separate causes, or an ending that says it may not. It's
+  tested on planted causes, wherever the budget or the service gives out.
 - `FullyChecked`. It's tested on drawn traffic against what the service answered, at any budget and with
   the service failing partway.
-- That new traffic is compared with the right past, and counts for no more than its origins. It's tested on drawn rollouts, canaries and
-  failovers, with a budget that covers every combination.
+- That new traffic is compared with the right past, and counts for no more than its origins. It's
+  tested on drawn rollouts, canaries and failovers, with a budget that covers every combination.
 - The shifts that are left out when two rises are compared. They're tested on drawn traffic against
   rises worked out from the cells, and on noisy bad deploys and outages.
 - That a slice isn't ranked when its parts add up to more than it, or when it and its siblings add up

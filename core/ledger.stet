@@ -183,6 +183,8 @@ pub fn Ledger.uncredited(self, slice: Slice) -> Filter {
 
 // Returns a filter for the traffic that's outside a slice, and in none of the earlier findings.
 pub fn outside_of(slice: Slice, earlier: [Finding]) -> Filter {
+  claim result.slice.conditions.is_empty() and result.excluded.has(slice)
+
   var excluded = earlier.map(finding => finding.filter.slice)
   excluded.push(slice)
   Filter { slice: Slice.everything(), excluded }
