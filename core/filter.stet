@@ -95,9 +95,6 @@ pub fn Filter.parts(self, attribute: Str, values: [Text]) -> List<Filter> {
   var parts = List<Filter>()
   for done, value in values {
     invariant parts.size == done
-    invariant every at, part in parts {
-      is_part_of(part, self, attribute, values[at]) and is_one_deeper(part, self)
-    }
 
     parts.push(@narrowed_among(attribute, value, index.near(@excluded, attribute, value)))
   }

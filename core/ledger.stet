@@ -218,6 +218,9 @@ pub fn Ledger.credit(
   if excess <= 0 { return :traffic_shift }
 
   finding = Finding { filter, counts, excess }
+
+  // Without this, the proof only just passes.
+  prove is_fair(finding, @min_sample)
   @rest = @rest.without(counts)
   @findings.push(finding)
   @contrasts.push(contrast)

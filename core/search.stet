@@ -259,7 +259,6 @@ fn Search.next_cause(edit self, edit agenda: Agenda, may_pause: Bool = false) ->
 
     (lead, is_second_look) = try agenda.next(proof_only(@ledger.findings))
     may_be_done = @may_hold_larger(lead.part.counts)
-    prove agenda.rests_on(@meter.answers) and is_answered(@meter.answers, lead.part)
     outcome = @try_lead(lead.part, is_second_look, agenda.reserve)
     prove agenda.rests_on(@meter.answers) and is_answered(@meter.answers, lead.part)
     match outcome {
@@ -436,6 +435,8 @@ fn Search.follow(edit self, lead: Part, is_second_look: Bool) -> Outcome fails S
   var suspect = lead, siblings = List<Part>()
   loop {
     decreases suspect.counts.during.requests
+
+    // Narrowing keeps the slice clear of the findings, and nothing is credited until the end.
     invariant @is_suspect(suspect) and identical(@ledger, old @ledger)
 
     verdict = @judge(suspect, is_second_look) catch stop {
@@ -450,11 +451,9 @@ fn Search.follow(edit self, lead: Part, is_second_look: Bool) -> Outcome fails S
       return :set_aside
     }
 
-    prove @ledger.findings == old @ledger.findings
     refusal = match verdict {
       :narrower(parts) => {
         whole = suspect.counts
-        prove every part in parts { part.counts.fits_in(whole) }
         suspect = parts.max_by(part => promise(part.counts, whole)) else return :fell_short
         siblings.append(siblings_of(suspect, parts))
         continue
@@ -519,7 +518,6 @@ fn Search.judge(edit self, suspect: Part, is_second_look: Bool) -> Verdict fails
     :decided(verdict) => return verdict
   }
 
-  prove keeps(@meter.answers, old @meter.answers)
   prove keeps(@meter.answers, examined)
   own = @own_rise(suspect, cells, shifts, excusing)
   prove keeps(@meter.answers, old @meter.answers)
@@ -696,6 +694,9 @@ fn Search.shifts_in(edit self, whole: Part) -> Shifts fails Stop {
   is_unweighed = not @comparisons.has(whole.filter)
   var shifts = Shifts()
   for attribute in copy @attributes {
+    // Without this, the budget's proof only just passes.
+    invariant Metrics.count.calls.size + @meter.left() == old @meter.left()
+
     if whole.filter.slice.names(attribute.name) { continue }
 
     found = split(edit @meter, whole, attribute)

@@ -101,7 +101,6 @@ fn Search.find_causes(edit self, edit agenda: Agenda) fails Stop {
 
   loop {
     decreases @ledger.rest.during.errors
-    invariant agenda.rests_on(@meter.answers)
     invariant Metrics.count.calls.size + @meter.left() == old @meter.left()
 
     @reorder(edit agenda)
@@ -118,8 +117,6 @@ fn Search.find_batch(edit self, edit agenda: Agenda) -> Bool fails Stop {
 
   size = if @is_hurried() { max((@ledger.findings.size - @max_slices) / 2, 1) } else { 1 }
   for found in 0..size {
-    invariant agenda.rests_on(@meter.answers)
-    invariant @ledger.rest.during.errors + found <= old @ledger.rest.during.errors
     invariant Metrics.count.calls.size + @meter.left() == old @meter.left()
 
     lead = @next_cause(edit agenda, may_pause: found > 0) else return found > 0
@@ -159,8 +156,6 @@ fn Search.follow_siblings(edit self, take siblings: List<Part>, reserve: Int) fa
   siblings.sort_by(part => excess(part.counts))
   while @meter.left() >= reserve and siblings.pop() is some(part) {
     decreases (@ledger.rest.during.errors, siblings.size)
-    invariant @ledger.rest.during.errors <= old @ledger.rest.during.errors
-    invariant Metrics.count.calls.size + @meter.left() == old @meter.left()
 
     // One that overlaps a newer finding would cost a query.
     filter = @ledger.uncredited(part.filter.slice)
