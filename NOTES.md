@@ -1,16 +1,15 @@
 # Notes
 
 ## Open questions
-- **Is a broad cause still one cause when smaller ones inside it were found first?** Its size is taken
-  to be what they leave of it. The search is greedy, so that can differ between a short list and a
-  long one, and a short list may rarely lack a cause that a long one ranks above its last finding.
-- **Do parts that share an origin also share its excess?** They're taken to. Otherwise a client that
-  moved onto three hosts could count for three times what it has.
-- **Is a finding fully checked if its combinations were counted, but a new one's origins weren't
-  found?** It's taken not to be, since that one wasn't compared with its own past.
-- **Does skipping an attribute count as the budget giving out?** For a full list it's taken to, if the
-  traffic that's in no cause has more excess than the smallest finding. A larger cause could be one of
-  that attribute's values, so the ending is then "out of budget".
+- **Are the old values beside a new one each compared with their own past?** They're taken to be, as a
+  shift is left out of any other rise. So a flaky old version that keeps its traffic doesn't hide a bad
+  new one, though the old values together may then fail as often as it does.
+- **What if a new value may have taken over a flaky old one's traffic, and other traffic rose too?**
+  The limit on a borrowed past would let it be blamed for that much. Rule 11 is taken to come first, so
+  the value has to have risen twice as much even if it took the flakiest traffic that the old values
+  lost. If it didn't, it's listed as a possible shift. This never changes a credit.
+- **Is "no old traffic beside it" about the whole value?** It's taken to be. If v3 has all of a failing
+  eu, and is as healthy as v2 in us, then eu is blamed and v3 isn't listed.
 
 ## Rules that must always hold
 1. No error is credited to two slices.
@@ -24,17 +23,20 @@
 8. While the budget lasts, a smaller cause never keeps a larger one that shares no traffic with it off
    the list. A cause's size is the excess that it would be credited with.
 9. A finding is never called fully checked when any of its combinations went uncounted.
+10. A fully checked finding never names a new value unless it did twice as badly as the old values
+    beside it.
+11. A new value is never blamed merely for taking over traffic that already failed.
 
-A finding stands when the budget or the service gives out before its combinations are counted. Rules 3
-and 7 can then break, so it's marked as partly checked.
+A finding stands when the budget or the service gives out before its combinations are counted. Rules 3,
+7 and 11 can then break, so it's marked as partly checked.
 
 ## Other rules
 - The excess is the errors during the incident beyond what the overall rate before it would give for
   the same number of requests. The windows may differ in length.
 - A filter may have exclusions. Slices that overlap are kept apart by asking for one slice without the
   requests of another.
-- The minimum sample applies to both windows, so a slice with no past, such as a new version, isn't
-  ranked. If it fails often, it's listed as unranked with its counts.
+- The minimum sample applies to both windows, so a slice with no past isn't ranked, unless it names a
+  new value of a marked attribute. If it fails often, it's listed as unranked with its counts.
 - A rise has to be four standard deviations above chance to count, however many values there are.
 - A slice that didn't rise twice as much as other traffic isn't listed as unranked for that. It's
   narrowed to a part that did, if it has one.
@@ -49,6 +51,8 @@ and 7 can then break, so it's marked as partly checked.
   unless their rise is twice the other traffic's whole error rate.
 - Errors where two causes overlap go to the slice that was found first. The other's filter excludes it,
   even if that one ends up higher in the list.
+- A broad cause's size is what's left of it by the smaller ones inside it that were found first. That
+  can differ between a short list and a long one.
 - When the list is full, the search goes on while any lead has more errors than the smallest finding is
   credited with. Of two equal causes, the one that was found first stays.
 - A cause that's too small for the list isn't reported, and its traffic and errors are among the rest.
@@ -62,6 +66,8 @@ and 7 can then break, so it's marked as partly checked.
 - A full list's ending is "out of budget" if any check couldn't be covered, even against a skipped
   attribute, and a lead with enough errors for the list is unchecked or still waiting. A slice with too
   few isn't listed as not checked.
+- It's also "out of budget" if an attribute was skipped, and the traffic that's in no cause has more
+  excess than the smallest finding.
 - A slice is narrowed to a part where the rate rose at least four times as much as in the rest of it.
 - Expected errors are rounded up, so rounding never adds to an excess.
 - Counts are inconsistent if one is negative, if there are more errors than requests, or if a part has
@@ -84,11 +90,11 @@ and 7 can then break, so it's marked as partly checked.
 - A check that can't be finished stops once half the budget is spent.
 - A finding may be fully checked by its first check or by the closer look. The unlisted values have to
   be in its combinations too, but an attribute with no listed value in it needn't be. It isn't fully
-  checked if one of those answers is impossible, or if the search stopped before it could act on what
-  they show.
+  checked if one of those answers is impossible, if a new combination's origins weren't found, or if
+  the search stopped before it could act on what they show.
 - A combination that has no past is compared with its origins, which are the narrowest traffic around
   it that has one: the same traffic on any version, say, or in any region. So a region that gets a
-  failing new version may be ranked, though the version isn't.
+  failing new version may be ranked, if the version isn't.
 - In a slice that's being judged, the worst origin counts. In the traffic that it's compared with, it's
   the one that has lost the largest share of its requests.
 - In a slice that's being judged, traffic with a borrowed past counts for no more excess than any one of
@@ -112,3 +118,24 @@ and 7 can then break, so it's marked as partly checked.
 - The shift that's reported is the largest along a searched attribute, and never a skipped one.
 - The first failed query ends the search, with no retry. No filter is asked about twice.
 - An attribute or a value that's given twice counts once. Names and values have to be UTF-8.
+
+### New values
+- A listed value of a marked attribute is new if it had fewer requests than the minimum sample before.
+  All other traffic is on old values, even if its value isn't listed or has inconsistent counts. If an
+  attribute is given twice, either mark counts. A skipped attribute has no new values.
+- A slice that names new values has a baseline, which is the same filter without those conditions. Its
+  exclusions lose them too, so the baseline of `version=v3, not (endpoint=/a version=v3)` is all traffic
+  outside /a. That stands in for its past in every rule, even if it has a few requests of its own.
+- It counts for no more excess than its baseline has, both as a whole and in each combination.
+- It has to rise twice as much as the old values beside it, for each new value that it names, and the
+  gap has to be beyond chance. Those include old traffic that's in another finding on an old value. Only
+  the combinations where both have requests count, each by the new value's requests.
+- If the old values did about as badly, or either side has under the minimum sample there, the slice
+  isn't named or listed, and a wider one isn't narrowed to it.
+- That comparison is first made along each attribute that the budget covers, and then in as many
+  combinations as a tenth of the queries that are left allow. The closer look takes it further.
+- If the budget can't cover each old value in those combinations, they're taken together. The finding is
+  then only fully checked if no shift among them could matter.
+- A new value that fails clearly more often than its baseline, and that no cause names, is listed with
+  "no old traffic beside it" if it has too little. If the search stopped before that was known, it's
+  listed as not checked. It's only listed for too few requests if it has too few during the incident.
