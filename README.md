@@ -138,7 +138,8 @@ These hold for every report, whatever the service answers:
   slice pass.
 - The service is asked at most `Budget` times, and the report says how many. It's never asked the same
   thing twice, or asked again after it has failed.
-- There are at most `MaxSlices` findings, sorted with the largest first.
+- There are at most `MaxSlices` findings, sorted with the largest first. A cause that the search has
+  credited is only left out if the list is full, and every finding is at least as large.
 - A call is refused only for a bad argument, or a first answer that's missing, impossible or has no
   requests before the incident.
 - A search ends if the service's calls do, and doesn't panic. That says nothing about how long it takes,

@@ -178,18 +178,31 @@ export fn explain(source: Source, attributes: [Attribute], options: Options) -> 
   summarize(search, skipped, ending)
 }
 
+// A report only adds whether the cause was fully checked.
+spec fn is_report_of(finding: Finding, cause: Finding) -> Bool {
+  finding == Finding { ..cause, is_fully_checked: finding.is_fully_checked }
+}
+
+// A credited cause is only left out of a full list, whose findings are all at least as large.
+spec fn keeps_largest(findings: [Finding], causes: [Finding], max_slices: Int) -> Bool {
+  opaque
+  findings.size == min(causes.size, max_slices) and every cause in causes {
+    any finding in findings { is_report_of(finding, cause) }
+      or (findings.size == max_slices
+        and every finding in findings { finding.excess >= cause.excess })
+  }
+}
+
 fn summarize(search: Search, skipped: [Attribute], ending: Ending) -> Report {
   proved require search.ledger.total.is_valid() and search.ledger.total.before.requests > 0
   claim result.total == search.ledger.total and result.rest.is_valid()
   claim result.queries == search.meter.used
   claim result.findings.size <= search.max_slices
   claim every finding in result.findings {
-    any same in search.shortlist() {
-      same.filter == finding.filter
-        and same.counts == finding.counts
-        and same.excess == finding.excess
-    }
+    any cause in search.shortlist() { is_report_of(finding, cause) }
   }
+
+  claim keeps_largest(result.findings, search.ledger.findings, search.max_slices)
 
   claim every i in 1..result.findings.size {
     result.findings[i - 1].excess >= result.findings[i].excess
@@ -202,7 +215,7 @@ fn summarize(search: Search, skipped: [Attribute], ending: Ending) -> Report {
   claim 0 <= result.explained <= result.total.during.errors
 
   total = search.ledger.total
-  findings = marked(search.shortlist(), search.fully_checked())
+  findings = reported(search)
   rest = search.ledger.rest_beside(search.max_slices)
   excess = total.during.errors - total.expected_errors()
   proof sum_le(findings, finding => finding.excess, finding => finding.counts.during.errors)
@@ -221,6 +234,17 @@ fn summarize(search: Search, skipped: [Attribute], ending: Ending) -> Report {
     queries: search.meter.used,
     ending,
   }
+}
+
+fn reported(search: Search) -> List<Finding> {
+  claim keeps_largest(result, search.ledger.findings, search.max_slices)
+  claim every finding in result { 1 <= finding.excess <= finding.counts.during.errors }
+  claim every rest: Counts {
+    add_up(result, rest, search.ledger.total)
+      == add_up(search.shortlist(), rest, search.ledger.total)
+  }
+
+  marked(search.shortlist(), search.fully_checked())
 }
 
 fn marked(findings: [Finding], checked: Set<Filter>) -> List<Finding> {
