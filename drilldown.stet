@@ -285,6 +285,7 @@ fn reading_order(slice: Unranked) -> (Int, i128) {
 }
 
 // A name or a value that's given twice means the same as once, and mustn't be counted twice.
+// Either one's mark counts.
 fn merged(attributes: [Attribute]) -> List<Attribute> {
   claim lists_all(result, attributes)
 
@@ -297,7 +298,12 @@ fn merged(attributes: [Attribute]) -> List<Attribute> {
     known.get_or_insert(attribute.name, Set()).extend(attribute.values)
   }
 
-  known.map((name, values) => Attribute { name, values: values.keys() })
+  rollouts = Set.of(attributes.filter(each => each.is_rollout).map(each => each.name))
+  known.map((name, values) => Attribute {
+    name,
+    values: values.keys(),
+    is_rollout: rollouts.has(name),
+  })
 }
 
 // Returns the attributes to search, and the others. Each value is asked about once to

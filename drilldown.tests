@@ -73,6 +73,12 @@ test "repeated names and values count once" with Metrics = two_causes() {
   expect explain(0, attributes() + attributes(), Options {}) == explain(0, attributes(), Options {})
 }
 
+test "if an attribute is given twice, either mark counts" {
+  (first, second) = (each(false, true), each(false, true))
+  listed = [first, second].map(is_rollout => Attribute { name: "version", values: [], is_rollout })
+  expect merged(listed).map(each => each.is_rollout) == [first or second]
+}
+
 test "there's no report without a usable total" {
   (answer, problem) = each<(Counts?, Problem)>(
     (none, :source_failed),

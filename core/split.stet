@@ -9,7 +9,13 @@ import ./meter { Meter, Metrics, Answers, Stop, keeps, sent }
 const max_left_out = 50
 
 // A way to slice the traffic. The values needn't cover all of it.
-pub data Attribute { name: Text, values: List<Text> }
+pub data Attribute {
+  name: Text,
+  values: List<Text>,
+
+  // True for one such as a version, whose new values take over traffic from old ones.
+  is_rollout: Bool = false,
+}
 
 pub data Part { filter: Filter, counts: Counts }
 

@@ -15,7 +15,7 @@ type crowd struct {
 	total     regional
 }
 
-var regions = Attribute{"region", []string{"eu", "us"}}
+var regions = Attribute{Name: "region", Values: []string{"eu", "us"}}
 
 // regional has the counts in each of the regions.
 type regional [2]Counts

@@ -19,6 +19,10 @@ type Source interface {
 type Attribute struct {
 	Name   string
 	Values []string
+
+	// Rollout marks an attribute such as version or build, whose new values take over traffic from old
+	// ones. A listed value is new if it had fewer than MinSample requests before the incident.
+	Rollout bool
 }
 
 // Options has a default for each field that's left zero.

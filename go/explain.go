@@ -122,7 +122,7 @@ func lend(pinner *runtime.Pinner, attributes []Attribute) C.drilldown_AttributeS
 			values[j] = text(value)
 		}
 		list := C.drilldown_TextList{data: pinned(pinner, values), size: C.size_t(len(values))}
-		lent[i] = C.drilldown_Attribute{name: text(attribute.Name), values: list}
+		lent[i] = C.drilldown_Attribute{name: text(attribute.Name), values: list, is_rollout: C.bool(attribute.Rollout)}
 	}
 	return C.drilldown_AttributeSlice{data: pinned(pinner, lent), size: C.size_t(len(lent))}
 }

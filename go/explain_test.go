@@ -14,7 +14,7 @@ type sourceFunc func(Filter) (Counts, error)
 func (f sourceFunc) Count(_ context.Context, filter Filter) (Counts, error) { return f(filter) }
 
 // An empty value and one that isn't ASCII both have to survive the trip through C.
-var attributes = []Attribute{{"region", []string{"zürich", "us", ""}}, {"version", []string{"v1", "v2"}}}
+var attributes = []Attribute{{Name: "region", Values: []string{"zürich", "us", ""}}, {Name: "version", Values: []string{"v1", "v2"}}}
 
 // incident has six cells. Each has 10 errors in 10,000 requests, and then extra errors if it's in
 // zürich or on v2.
@@ -48,7 +48,7 @@ func TestAWholeReportArrives(t *testing.T) {
 		queries++
 		return incident(500)(filter)
 	})
-	tooMany := Attribute{"host", []string{"a", "b", "c", "d", "e", "f"}}
+	tooMany := Attribute{Name: "host", Values: []string{"a", "b", "c", "d", "e", "f"}}
 	got, err := Explain(t.Context(), source, append(attributes, tooMany, Attribute{}), Options{Budget: 30})
 
 	zurich := Slice{{"region", "zürich"}}
@@ -90,7 +90,7 @@ func TestBadArgumentsAreRefusedBeforeAnyQuery(t *testing.T) {
 			t.Errorf("%+v was accepted", options)
 		}
 	}
-	if _, err := Explain(t.Context(), source, []Attribute{{"region", []string{"\xff"}}}, Options{}); err == nil {
+	if _, err := Explain(t.Context(), source, []Attribute{{Name: "region", Values: []string{"\xff"}}}, Options{}); err == nil {
 		t.Error("a value that isn't UTF-8 was accepted")
 	}
 }

@@ -10,7 +10,7 @@ import (
 func TestAnAttributeWithVeryManyValues(t *testing.T) {
 	const customers = 100_000
 	customer := numbered("customer", customers)
-	region := Attribute{"region", []string{"eu", "us"}}
+	region := Attribute{Name: "region", Values: []string{"eu", "us"}}
 
 	source := sourceFunc(func(filter Filter) (Counts, error) {
 		request, size := map[string]string{}, int64(customers)
@@ -114,7 +114,7 @@ func TestVeryManyLeadsBesideALargeShift(t *testing.T) {
 		return request, Counts{Window{100_000, 0}, Window{100_000, 4000}}
 	}
 
-	listed := []Attribute{numbered("customer", customers), {"region", []string{"eu", "us"}}}
+	listed := []Attribute{numbered("customer", customers), {Name: "region", Values: []string{"eu", "us"}}}
 	totals := map[string]*Counts{"eu": {}, "us": {}}
 	for _, customer := range listed[0].Values {
 		request, counts := cell(customer)

@@ -4,6 +4,7 @@ package main
 
 import (
 	"context"
+	"errors"
 	"flag"
 	"fmt"
 	"io"
@@ -18,22 +19,35 @@ func main() {
 	flag.Int64Var(&options.Budget, "budget", 0, "the most queries to make (default 1000)")
 	flag.Int64Var(&options.MinSample, "min-sample", 0, "the fewest requests in each window (default 100)")
 	flag.Int64Var(&options.MaxSlices, "max-slices", 0, "the most slices to list (default 5)")
+	var rollouts []string
+	flag.Func("rollout", "an attribute whose new values take over from old ones (may be repeated)", func(name string) error {
+		rollouts = append(rollouts, name)
+		return nil
+	})
 	flag.Parse()
 	if flag.NArg() > 0 {
 		fmt.Fprintln(os.Stderr, "usage: drilldown [flags] < metrics.csv")
 		os.Exit(2)
 	}
 
-	if err := run(os.Stdin, os.Stdout, options); err != nil {
+	if err := run(os.Stdin, os.Stdout, options, rollouts...); err != nil {
 		fmt.Fprintln(os.Stderr, err)
+		if errors.Is(err, errNoAttribute) {
+			os.Exit(2)
+		}
 		os.Exit(1)
 	}
 }
 
-func run(input io.Reader, output io.Writer, options drilldown.Options) error {
+func run(input io.Reader, output io.Writer, options drilldown.Options, rollouts ...string) error {
 	metrics, err := readTable(input)
 	if err != nil {
 		return err
+	}
+	for _, name := range rollouts {
+		if err := metrics.markRollout(name); err != nil {
+			return err
+		}
 	}
 	report, err := drilldown.Explain(context.Background(), metrics, metrics.attributes, options)
 	if err != nil {

@@ -3,6 +3,7 @@ package main
 import (
 	"context"
 	"encoding/csv"
+	"errors"
 	"fmt"
 	"io"
 	"math"
@@ -67,6 +68,17 @@ func readTable(input io.Reader) (*table, error) {
 		t.rows = append(t.rows, r)
 	}
 	return t, nil
+}
+
+var errNoAttribute = errors.New("the table has no such attribute")
+
+func (t *table) markRollout(name string) error {
+	at := slices.IndexFunc(t.attributes, func(a drilldown.Attribute) bool { return a.Name == name })
+	if at < 0 {
+		return fmt.Errorf("-rollout %s: %w", name, errNoAttribute)
+	}
+	t.attributes[at].Rollout = true
+	return nil
 }
 
 func (t *table) Count(_ context.Context, filter drilldown.Filter) (drilldown.Counts, error) {
