@@ -2,7 +2,7 @@
 // and this module decides, or has the search prove its case. So the rules hold however that's
 // changed.
 
-import ./counts { Counts }
+import ./counts { Counts, Window }
 import ./evidence { Rise, rose_twice }
 import ./filter { Filter, Slice, is_in, passes }
 import ./meter { Answers, keeps }
@@ -21,7 +21,17 @@ pub data Finding {
 
   // True if it was compared with its past in every combination of the attributes that it doesn't
   // name. So was the traffic that it rose twice as much as, unless no shift there could matter.
+  // If it's new, so were the old values beside it.
   is_fully_checked: Bool = false,
+
+  // True if it names a new value. The baseline then stands in for its past, and is otherwise zero.
+  is_new: Bool = false,
+  baseline: Window = Window { requests: 0, errors: 0 },
+}
+
+// Returns the counts that a finding was judged by.
+pub fn Finding.judged(self) -> Counts {
+  if @is_new { Counts { ..@counts, before: @baseline } } else { @counts }
 }
 
 // A slice's rise, and the other traffic that it rose twice as much as. That's another value of an
@@ -40,13 +50,17 @@ pub type Reason =
   | traffic_shift
 
 // The sample is large enough, the counts are possible, the error rate rose, and the errors that
-// aren't credited cover all that the old rate would give for the new traffic.
+// aren't credited cover all that the old rate would give for the new traffic. A new finding's
+// old rate is that of its baseline, which has room for any past of its own.
 pub spec fn is_fair(finding: Finding, min_sample: Int) -> Bool {
-  before = finding.counts.before
+  own = finding.counts.before
+  before = if finding.is_new { finding.baseline } else { own }
   during = finding.counts.during
   before.requests >= min_sample
     and during.requests >= min_sample
-    and 0 <= before.errors <= before.requests
+    and (finding.is_new or finding.baseline == Window { requests: 0, errors: 0 })
+    and 0 <= own.errors <= before.errors
+    and 0 <= own.requests - own.errors <= before.requests - before.errors
     and 1 <= finding.excess <= during.errors <= during.requests
     and during.errors * before.requests > before.errors * during.requests
     and (during.errors - finding.excess) * before.requests >= before.errors * during.requests
@@ -87,7 +101,7 @@ pub type Ledger {
   claim @contrasts.size == @findings.size
   claim every at, contrast in @contrasts {
     at < @findings.size
-      and contrast.own.counts == @findings[at].counts
+      and contrast.own.counts == @findings[at].judged()
       and rose_twice(contrast.own, contrast.other)
   }
   claim every finding in @findings { @answers.get(finding.filter) == finding.counts }
@@ -127,7 +141,7 @@ pub spec fn Ledger.is_other_traffic(
 
 // The slice rose twice as much as some other traffic.
 pub spec fn Ledger.is_contrast(self, answers: Answers, own: Part, contrast: Contrast) -> Bool {
-  contrast.own.counts == own.counts
+  contrast.own.counts == own.judged()
     and @is_other_traffic(answers, own, contrast.other_value, contrast.other.counts)
     and rose_twice(contrast.own, contrast.other)
 }
@@ -195,29 +209,36 @@ pub fn outside_of(slice: Slice, earlier: [Finding]) -> Filter {
 // but never raise it.
 pub fn Ledger.credit(
   edit self,
-  filter: Filter,
-  counts: Counts,
+  part: Part,
   expected: Int,
   contrast: Contrast,
   answers: ProofOnly<Answers>,
 ) -> Reason? {
-  proved require @is_uncredited(filter)
-  proved require keeps(answers, @answers) and answers.get(filter) == counts
-  proved require is_split_by_all(answers, filter, @listed)
-  proved require @is_contrast(answers, Part { filter, counts }, contrast)
+  proved require @is_uncredited(part.filter)
+  proved require keeps(answers, @answers) and answers.get(part.filter) == part.counts
+  proved require is_split_by_all(answers, part.filter, @listed)
+  proved require @is_contrast(answers, part, contrast)
   claim identical(@answers, if result is none { answers } else { old @answers })
   claim @total == old @total and @min_sample == old @min_sample and @listed == old @listed
   claim @findings.size == old @findings.size + if result is none { 1 } else { 0 }
   claim if result is none { @rest.during.errors < old @rest.during.errors }
   claim result is none or identical(self, old self)
 
+  (counts, judged) = (part.counts, part.judged())
   if not counts.fits_in(@rest) { return :inconsistent }
-  if not counts.has_sample(@min_sample) { return :too_small }
+  if part.baseline is some(wider) and not counts.fits_in(wider.counts) { return :inconsistent }
+  if not judged.has_sample(@min_sample) { return :too_small }
 
-  excess = counts.during.errors - max(counts.expected_errors(), expected)
+  excess = counts.during.errors - max(judged.expected_errors(), expected)
   if excess <= 0 { return :traffic_shift }
 
-  finding = Finding { filter, counts, excess }
+  finding = Finding {
+    filter: part.filter,
+    counts,
+    excess,
+    is_new: part.baseline is not none,
+    baseline: (part.baseline?.counts else Counts.zero()).before,
+  }
 
   // Without this, the proof only just passes.
   prove is_fair(finding, @min_sample)

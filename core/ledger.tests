@@ -1,18 +1,27 @@
 import ./helpers { counts, slice }
+import ./split { Baseline }
 
 fn ledger() -> Ledger {
   Ledger.new(counts((100, 10_000), (900, 10_000)), 100, proof_only([]))
 }
 
 // Offers a slice as if the rest of the traffic hadn't risen at all.
-fn Ledger.offer(edit self, own: Slice, found: Counts, expected: Int) -> Reason? {
+fn Ledger.offer(
+  edit self,
+  own: Slice,
+  found: Counts,
+  expected: Int,
+  on_any: Counts? = none,
+) -> Reason? {
+  baseline = on_any.map(wider => Baseline { filter: Filter.everything(), counts: wider })
+  part = Part { filter: @uncredited(own), counts: found, baseline }
   contrast = Contrast {
-    own: Rise { counts: found, shift: 0.0 },
+    own: Rise { counts: part.judged(), shift: 0.0 },
     other: Rise { counts: counts((10, 1000), (10, 1000)), shift: 0.0 },
     other_value: Filter { slice: slice("region=ap"), excluded: [] },
   }
 
-  @credit(@uncredited(own), found, expected, contrast, proof_only(Map()))
+  @credit(part, expected, contrast, proof_only(Map()))
 }
 
 test "a slice is credited with the errors beyond its old rate" {
@@ -68,4 +77,24 @@ test "a finding that's withdrawn gives its traffic back" {
   expect book.withdraw().filter.slice == slice("version=v2")
   expect (book.findings, book.contrasts, book.rest)
     == (earlier.findings, earlier.contrasts, earlier.rest)
+}
+
+test "a new slice is credited against its baseline, and keeps its own counts" {
+  var book = ledger()
+  own = counts((5, 10), (500, 2000))
+  expect book.offer(slice("version=v3"), own, 0, book.total) is none
+  expect book.findings.map(each => (each.counts, each.excess, each.is_new, each.baseline))
+    == [(own, 480, true, book.total.before)]
+  expect book.rest == counts((95, 9990), (400, 8000))
+}
+
+test "a baseline needs the minimum sample, and has to have room for its slice" {
+  (baseline, reason) = each(
+    (counts((1, 99), (600, 3000)), Reason.too_small),
+    (counts((1, 100), (499, 3000)), Reason.inconsistent),
+    (counts((101, 100), (600, 3000)), Reason.inconsistent),
+    (counts((25, 100), (600, 3000)), Reason.traffic_shift),
+  )
+  var book = ledger()
+  expect book.offer(slice("version=v3"), counts((0, 0), (500, 2000)), 0, baseline) == reason
 }

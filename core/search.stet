@@ -734,8 +734,7 @@ fn Search.credit(edit self, suspect: Part, expected: F64, contrast: Contrast) ->
 
   // Near the largest count, a float may round to more errors than any slice can have.
   errors = expected.round().to_int() else return :traffic_shift
-  refusal =
-    @ledger.credit(suspect.filter, suspect.counts, errors, contrast, proof_only(@meter.answers))
+  refusal = @ledger.credit(suspect, errors, contrast, proof_only(@meter.answers))
   if @ledger.findings.last() is some(latest) and latest.excess > @bar { @update_bar() }
   refusal
 }

@@ -17,7 +17,17 @@ pub data Attribute {
   is_rollout: Bool = false,
 }
 
-pub data Part { filter: Filter, counts: Counts }
+// Some traffic. If it's on a new value, it's judged by the past of its baseline, and not by its
+// own.
+pub data Part { filter: Filter, counts: Counts, baseline: Baseline? = none }
+
+// The same traffic on any value of the attribute.
+pub data Baseline { filter: Filter, counts: Counts }
+
+// Returns the counts that a part is judged by.
+pub fn Part.judged(self) -> Counts {
+  Counts { ..@counts, before: @baseline?.counts.before else @counts.before }
+}
 
 pub fn Part.as_origin(self) -> Origin { Origin { slice: @filter.slice, counts: @counts } }
 

@@ -59,8 +59,14 @@ type Finding struct {
 
 	// FullyChecked is true if the slice was compared with its past in every combination of the listed
 	// attributes that it doesn't name. So was the traffic that it rose twice as much as, unless its rise
-	// is twice that traffic's whole error rate. Otherwise it may only be a shift in traffic.
+	// is twice that traffic's whole error rate. Otherwise it may only be a shift in traffic. A New
+	// finding also has to have been compared with the old values beside it in every combination.
 	FullyChecked bool
+
+	// New is true if the slice names a new value of a Rollout attribute. Baseline is then the same
+	// traffic on any value before the incident, which stands in for Counts.Before. Otherwise it's zero.
+	New      bool
+	Baseline Window
 }
 
 // Reason says why a slice wasn't ranked.

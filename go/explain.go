@@ -175,7 +175,14 @@ func goReport(r *C.drilldown_Report) *Report {
 }
 
 func goFinding(f C.drilldown_Finding) Finding {
-	return Finding{goFilter(f.filter), goCounts(f.counts), int64(f.excess), bool(f.is_fully_checked)}
+	return Finding{
+		Filter:       goFilter(f.filter),
+		Counts:       goCounts(f.counts),
+		Excess:       int64(f.excess),
+		FullyChecked: bool(f.is_fully_checked),
+		New:          bool(f.is_new),
+		Baseline:     goWindow(f.baseline),
+	}
 }
 
 func goUnranked(u C.drilldown_Unranked) Unranked {

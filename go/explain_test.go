@@ -56,8 +56,8 @@ func TestAWholeReportArrives(t *testing.T) {
 		Total:  Counts{Window{60_000, 60}, Window{60_000, 3560}},
 		Excess: 3500,
 		Findings: []Finding{
-			{Filter{zurich, nil}, Counts{Window{20_000, 20}, Window{20_000, 2520}}, 2500, true},
-			{Filter{Slice{{"version", "v2"}}, []Slice{zurich}}, Counts{Window{20_000, 20}, Window{20_000, 1020}}, 1000, true},
+			{Filter{zurich, nil}, Counts{Window{20_000, 20}, Window{20_000, 2520}}, 2500, true, false, Window{}},
+			{Filter{Slice{{"version", "v2"}}, []Slice{zurich}}, Counts{Window{20_000, 20}, Window{20_000, 1020}}, 1000, true, false, Window{}},
 		},
 		Explained:         3500,
 		Rest:              Counts{Window{20_000, 20}, Window{20_000, 20}},

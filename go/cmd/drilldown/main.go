@@ -64,8 +64,11 @@ func format(report *drilldown.Report) string {
 	line("%8d  excess errors in all traffic (%s)", report.Excess, change(report.Total))
 	for _, finding := range report.Findings {
 		mark := ""
+		if finding.New {
+			mark = fmt.Sprintf(" [new, against %d/%d]", finding.Baseline.Errors, finding.Baseline.Requests)
+		}
 		if !finding.FullyChecked {
-			mark = " [partly checked]"
+			mark += " [partly checked]"
 		}
 		line("%8d  %v (%s)%s", finding.Excess, finding.Filter, change(finding.Counts), mark)
 	}

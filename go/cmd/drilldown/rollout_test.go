@@ -6,6 +6,8 @@ import (
 	"path/filepath"
 	"strings"
 	"testing"
+
+	"drilldown"
 )
 
 // These go through the built command, for its flags and its exit code.
@@ -42,5 +44,13 @@ Queries: 5 (no more leads).
 		if command.ProcessState.ExitCode() != test.code || stdout.String() != test.stdout || stderr.String() != test.stderr {
 			t.Errorf("with %q, got %v and\n%s%s", test.flags, err, &stdout, &stderr)
 		}
+	}
+}
+
+func TestTheBaselineComesBeforeTheOtherMark(t *testing.T) {
+	finding := drilldown.Finding{New: true, Baseline: drilldown.Window{Requests: 500, Errors: 2}}
+	text := format(&drilldown.Report{Findings: []drilldown.Finding{finding}})
+	if !strings.Contains(text, "(0/0 -> 0/0) [new, against 2/500] [partly checked]\n") {
+		t.Errorf("got\n%s", text)
 	}
 }
