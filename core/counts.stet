@@ -74,6 +74,11 @@ pub fn Counts.plus(self, other: Counts) -> Counts {
   Counts { before: @before.plus(other.before), during: @during.plus(other.during) }
 }
 
+// Puts a baseline's past in place of this one's, if there is a baseline.
+pub fn Counts.against(self, baseline: Counts?) -> Counts {
+  Counts { before: baseline?.before else @before, during: @during }
+}
+
 pub fn Counts.has_requests(self) -> Bool { @before.requests != 0 or @during.requests != 0 }
 
 pub fn Counts.has_sample(self, min_sample: Int) -> Bool {

@@ -47,6 +47,14 @@ pub fn Slice.names(self, attribute: Str) -> Bool {
   @conditions.any(condition => condition.attribute == attribute)
 }
 
+pub fn Slice.condition_on(self, attribute: Str) -> read Condition? {
+  @conditions.first_where(condition => condition.attribute == attribute)
+}
+
+fn Slice.without(self, lifted: [Condition]) -> Slice {
+  Slice { conditions: @conditions.filter(condition => not lifted.has(condition)) }
+}
+
 // The conditions are kept sorted, so that a slice is the same whichever way it was reached.
 pub fn Slice.narrowed(self, attribute: Str, value: Str) -> Slice {
   claim result.conditions.size == @conditions.size + 1
@@ -162,6 +170,16 @@ fn Index.near(self, excluded: [Slice], attribute: Str, value: Str) -> List<Slice
   places.sort()
   prove every at in places { at < excluded.size }
   places.map(at => excluded[at])
+}
+
+pub fn Filter.excluding(self, more: [Slice]) -> Filter {
+  Filter { slice: @slice, excluded: @excluded + more }
+}
+
+// Returns the same traffic on any value of these conditions' attributes. What's excluded on these
+// values is then excluded on the others too.
+pub fn Filter.on_any(self, lifted: [Condition]) -> Filter {
+  Filter { slice: @slice.without(lifted), excluded: @excluded.map(other => other.without(lifted)) }
 }
 
 // Says whether the whole slice is excluded, so that there's nothing to ask about.

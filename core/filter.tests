@@ -17,6 +17,12 @@ test "narrowing drops the exclusions that are apart, and may leave nothing" {
   expect not filter.narrowed("client", "ios").is_empty()
 }
 
+test "the same traffic on any version leaves out the same places" {
+  own = Filter { slice: slice("region=eu version=v3"), excluded: [slice("client=ios version=v3")] }
+  expect own.on_any(slice("version=v3").conditions)
+    == Filter { slice: slice("region=eu"), excluded: [slice("client=ios")] }
+}
+
 // Returns every slice that has one of the values, or none, for each of two attributes.
 fn small_slices(values: Str) -> List<Slice> {
   var slices: List<Slice> = [Slice.everything()]

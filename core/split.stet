@@ -2,7 +2,7 @@
 
 import ./counts { Counts }
 import ./evidence { Origin, Traced, excess, lacks_past, weigh }
-import ./filter { Filter, Slice, is_one_deeper, is_part_of, passes, rules_out }
+import ./filter { Condition, Filter, Slice, is_one_deeper, is_part_of, passes, rules_out }
 import ./meter { Meter, Metrics, Answers, Stop, keeps, sent }
 
 // Asking about the values that aren't listed takes an exclusion for each one that is.
@@ -24,9 +24,16 @@ pub data Part { filter: Filter, counts: Counts, baseline: Baseline? = none }
 // The same traffic on any value of the attribute.
 pub data Baseline { filter: Filter, counts: Counts }
 
+pub fn Baseline.as_part(self) -> Part { Part { filter: @filter, counts: @counts } }
+
 // Returns the counts that a part is judged by.
-pub fn Part.judged(self) -> Counts {
-  Counts { ..@counts, before: @baseline?.counts.before else @counts.before }
+pub fn Part.judged(self) -> Counts { @counts.against(@baseline?.counts) }
+
+// Each part of it may take a second query, for that part's baseline.
+pub fn Part.queries_each(self) -> Int {
+  claim 1 <= result <= 2
+
+  if @baseline is none { 1 } else { 2 }
 }
 
 pub fn Part.as_origin(self) -> Origin { Origin { slice: @filter.slice, counts: @counts } }
@@ -44,6 +51,10 @@ pub data Split {
   // True if parts that make sense by themselves don't fit in the whole, so that the whole's counts
   // may be the wrong ones.
   contradicts_whole: Bool,
+
+  // If the whole has a baseline, so does each part that has requests during the incident.
+  whole_baseline: Counts? = none,
+  others_baseline: Counts? = none,
 }
 
 pub spec fn is_answered(answers: Answers, part: Part) -> Bool {
@@ -81,7 +92,75 @@ pub proof fn splits_last(answers: Answers, earlier: Answers) {
   }
 }
 
+// A baseline is split along with its traffic.
 pub fn split(edit meter: Meter, whole: Part, attribute: Attribute) -> Split fails Stop {
+  claim if succeeds { result.whole == whole.counts }
+  claim if succeeds { is_split_by(meter.answers, whole.filter, attribute) }
+  claim if succeeds {
+    every part in result.parts {
+      is_answered(meter.answers, part)
+        and part.counts.fits_in(whole.counts)
+        and is_narrower(part.filter, whole.filter)
+    }
+  }
+
+  claim Metrics.count.calls.size == meter.used - old meter.used
+  claim Metrics.count.calls.size <= old meter.left()
+  claim meter.budget == old meter.budget
+  claim meter.log == old meter.log + sent() and keeps(meter.answers, old meter.answers)
+
+  found = split_alone(edit meter, whole, attribute)
+  baseline = whole.baseline else return found
+
+  // The unlisted values' baseline is what all the listed ones leave.
+  needed = if found.others.during.requests > 0 { copy attribute } else { found.busy_values() }
+  require_budget(meter, baseline.filter, [needed])
+  spec earlier = meter.answers
+  wider = split_alone(edit meter, baseline.as_part(), needed)
+  proof splits_last(meter.answers, earlier)
+  found.with_baselines(wider)
+}
+
+// Returns the attribute with just the values that have requests during the incident.
+fn Split.busy_values(self) -> Attribute {
+  busy = @parts.filter(part => part.counts.during.requests > 0)
+  values = busy.filter_map(part => part.filter.slice.condition_on(@attribute)?.value)
+  Attribute { name: @attribute, values: values.map(value => copy value) }
+}
+
+// A part whose baseline is inconsistent counts as inconsistent itself.
+fn Split.with_baselines(self, wider: Split) -> Split {
+  claim result.whole == @whole
+  claim every part in result.parts {
+    any same in @parts { same.filter == part.filter and same.counts == part.counts }
+  }
+
+  var baselines = Map<Condition, Baseline>()
+  for part in wider.parts {
+    condition = part.filter.slice.condition_on(@attribute) else continue
+    baselines[copy condition] = Baseline { filter: part.filter, counts: part.counts }
+  }
+
+  var usable = List<Part>(), inconsistent = copy @inconsistent
+  for part in @parts {
+    condition = part.filter.slice.condition_on(@attribute) else continue
+    if baselines.get(condition) is some(baseline) {
+      usable.push(Part { ..part, baseline })
+    } else if part.counts.during.requests > 0 {
+      inconsistent.push(part)
+    }
+  }
+
+  Split {
+    ..reconcile(@attribute, @whole, usable),
+    inconsistent,
+    contradicts_whole: @contradicts_whole or wider.contradicts_whole,
+    whole_baseline: wider.whole,
+    others_baseline: wider.others,
+  }
+}
+
+fn split_alone(edit meter: Meter, whole: Part, attribute: Attribute) -> Split fails Stop {
   claim if succeeds { result.whole == whole.counts }
   claim if succeeds { is_split_by(meter.answers, whole.filter, attribute) }
   claim if succeeds {
@@ -218,18 +297,20 @@ fn left_over(whole: Counts, parts: [Part]) -> Counts? {
 
 // Returns how many more errors there would be just because traffic moved between the parts.
 pub fn Split.shift(self) -> F64 {
-  apart = weigh(@parts.map(part => part.counts) + [@others], @whole)
-  apart.expected - apart.doubt - weigh([@whole], @whole).expected
+  whole = @whole.against(@whole_baseline)
+  apart = weigh(@parts.map(part => part.judged()) + [@others.against(@others_baseline)], whole)
+  apart.expected - apart.doubt - weigh([whole], whole).expected
 }
 
 // The traffic in a cell that has none of an attribute's listed values.
-pub data Unlisted { attribute: Text, counts: Counts, cell: Origin }
+pub data Unlisted { attribute: Text, counts: Counts, cell: Origin, baseline: Counts? }
 
 // Returns the traffic that's in none of the parts, if there's any during the incident.
 fn Split.unlisted(self, whole: Part) -> List<Unlisted> {
   if @others.during.requests == 0 { return [] }
 
-  [Unlisted { attribute: @attribute, counts: @others, cell: whole.as_origin() }]
+  cell = whole.baseline?.as_part().as_origin() else whole.as_origin()
+  [Unlisted { attribute: @attribute, counts: @others, cell, baseline: @others_baseline }]
 }
 
 // The unlisted values can't be asked about, so if they're new they get the past of their cell, or
@@ -275,7 +356,8 @@ pub fn split_into_cells(edit meter: Meter, whole: Part, attributes: [Attribute])
   for attribute in attributes {
     invariant Metrics.count.calls.size + meter.left() == old meter.left()
 
-    queries = cells.parts.size.checked_mul(attribute.values.size) else continue
+    queries =
+      cells.parts.size.checked_mul(attribute.values.size * whole.queries_each()) else continue
     if queries == 0 or queries > room { continue }
 
     room -= queries
@@ -317,8 +399,9 @@ pub fn split_finely(edit meter: Meter, whole: Part, attributes: [Attribute], roo
         invariant Metrics.count.calls.size + meter.left() == old meter.left()
         invariant meter.log == old meter.log + sent() and keeps(meter.answers, old meter.answers)
 
-        if attribute.values.size <= meter.left() - reserve or cells.attributes.has(attribute.name) {
-          cells.add(cell, with_unlisted(split(edit meter, cell, attribute), cell.filter))
+        queries = attribute.values.size * cell.queries_each()
+        if queries <= meter.left() - reserve or cells.attributes.has(attribute.name) {
+          cells.add(cell, with_unlisted(split(edit meter, cell, attribute), cell))
           if cells.contradicts_whole { return cells.undone(whole) }
         } else {
           cells.parts.push(cell)
@@ -331,12 +414,20 @@ pub fn split_finely(edit meter: Meter, whole: Part, attributes: [Attribute], roo
 }
 
 // Makes a part of the traffic that has none of the listed values, so that it can be split further.
-fn with_unlisted(take found: Split, whole: Filter) -> Split {
-  listed = found.parts.filter(part => part.counts.has_requests()).map(part => part.filter.slice)
+fn with_unlisted(take found: Split, whole: Part) -> Split {
+  listed = found.parts.filter(
+    part => part.counts.has_requests() or part.baseline?.counts.has_requests() == true
+  )
   if found.others.during.requests == 0 or listed.size > max_left_out { return found }
 
-  filter = Filter { slice: whole.slice, excluded: whole.excluded + listed }
-  found.parts.push(Part { filter, counts: found.others })
+  filter = whole.filter.excluding(listed.map(part => part.filter.slice))
+  var rest = Part { filter, counts: found.others }
+  if whole.baseline is some(wider) and found.others_baseline is some(counts) {
+    slices = listed.filter_map(part => part.baseline).map(each => each.filter.slice)
+    rest.baseline = Baseline { filter: wider.filter.excluding(slices), counts }
+  }
+
+  found.parts.push(rest)
   found.others = Counts.zero()
   found
 }
@@ -348,6 +439,7 @@ fn can_afford(meter: Meter, cells: [Part], attribute: Attribute, reserve: Int) -
   var left = meter.left()
   for cell in cells {
     left -= unknown_parts(meter, cell.filter, attribute)
+    if cell.baseline is some(wider) { left -= unknown_parts(meter, wider.filter, attribute) }
     if left < reserve { return false }
   }
 
