@@ -14,7 +14,7 @@ const min_telling_errors = 100
 const max_growth = 20.0
 
 // Exactly twice a rise is enough, so this allows for a float's relative error.
-const max_rounding = 1e-13
+pub const max_rounding = 1e-13
 
 // What some parts of the traffic show, when each is compared only with its own past. Traffic that
 // moves from one part to another therefore doesn't look like a worse rate.
@@ -266,6 +266,6 @@ fn rise_variance(counts: Counts) -> F64 {
   excess_variance(counts) / F64(counts.during.requests).powi(2)
 }
 
-fn is_beyond_chance(signal: F64, variance: F64) -> Bool {
+pub fn is_beyond_chance(signal: F64, variance: F64) -> Bool {
   signal > min_deviations * variance.sqrt()
 }
