@@ -68,7 +68,7 @@ fn Search.find_contrast(
   outside: Shifts,
   likely_shift: F64?,
 ) -> Contrast? fails Stop {
-  proved require suspect.counts.fits_in(@ledger.rest) and own.counts == suspect.counts
+  proved require suspect.counts.fits_in(@ledger.rest) and own.counts == suspect.judged()
   claim if succeeds and result is some(contrast) {
     @ledger.is_contrast(@meter.answers, suspect, contrast)
   }
@@ -79,7 +79,7 @@ fn Search.find_contrast(
   }
 
   // A slice that won't be reported only has to be got out of the way, so a guess will do.
-  if @is_minor(suspect.counts) and @is_hurried() and likely_shift is some(shift) {
+  if @is_minor(suspect.judged()) and @is_hurried() and likely_shift is some(shift) {
     calm = try others.first_where(other => own.is_twice(Rise { counts: other.counts, shift }))
     return Contrast { own, other: Rise { counts: calm.counts, shift }, other_value: calm.value }
   }
@@ -114,7 +114,7 @@ fn Search.find_contrast(
 }
 
 fn Search.measure(edit self, other: Part, outside: Shifts) -> Rise fails Stop {
-  claim if succeeds { result.counts == other.counts }
+  claim if succeeds { result.counts == other.judged() }
 
   require_budget(@meter, other.filter, @unsearched)
   shifts = if other.filter.slice == Slice.everything() { outside } else { @shifts_in(other) }
@@ -126,7 +126,7 @@ fn Search.measure(edit self, other: Part, outside: Shifts) -> Rise fails Stop {
 // Errors that only moved into a slice are no part of its rise, even if the cells don't show them.
 fn Search.own_rise(edit self, suspect: Part, cells: Cells, shifts: Shifts, excusing: [Text]) -> Rise
     fails Stop {
-  claim if succeeds { result.counts == suspect.counts }
+  claim if succeeds { result.counts == suspect.judged() }
 
   by_cells = @rise_of(suspect, cells, shifts, :suspect)
   lacking =
@@ -137,9 +137,9 @@ fn Search.own_rise(edit self, suspect: Part, cells: Cells, shifts: Shifts, excus
 // Leaves out the shift that the cells show, or a larger one along an attribute that they lack.
 fn Search.rise_of(edit self, whole: Part, cells: Cells, shifts: Shifts, role: Role) -> Rise
     fails Stop {
-  claim if succeeds { result.counts == whole.counts }
+  claim if succeeds { result.counts == whole.judged() }
 
-  by_cells = Rise.beyond(whole.counts, @weigh_inside(whole, cells), role)
+  by_cells = Rise.beyond(whole.judged(), @weigh_inside(whole, cells), role)
 
   // A shift that's smaller than the chance in the errors isn't worth a split.
   least = max(by_cells.shifted_errors().abs(), F64(whole.counts.during.errors).sqrt())
@@ -151,7 +151,7 @@ fn Search.rise_of(edit self, whole: Part, cells: Cells, shifts: Shifts, role: Ro
 // Returns `known`, unless one of the attributes shows a larger shift.
 fn Search.refine(edit self, known: Rise, whole: Part, attributes: Attributes, role: Role) -> Rise
     fails Stop {
-  claim if succeeds and known.counts == whole.counts { result.counts == whole.counts }
+  claim if succeeds and known.counts == whole.judged() { result.counts == whole.judged() }
 
   require_budget(@meter, whole.filter, attributes)
 
@@ -162,7 +162,7 @@ fn Search.refine(edit self, known: Rise, whole: Part, attributes: Attributes, ro
     if whole.filter.slice.names(attribute.name) { continue }
 
     found = split(edit @meter, whole, attribute)
-    next = Rise.beyond(whole.counts, @weigh_inside(whole, found.into_cells(whole)), role)
+    next = Rise.beyond(whole.judged(), @weigh_inside(whole, found.into_cells(whole)), role)
     if next.shift.abs() > best.shift.abs() { best = next }
   }
 
@@ -184,9 +184,9 @@ fn Search.fall_short(edit self, suspect: Part, own: Rise, likely_shift: F64) -> 
 
     found = split(edit @meter, suspect, attribute)
     for part in found.parts {
-      if @is_lead(part.counts)
-          and stands_out(part.counts, suspect.counts.without(part.counts))
-          and @looks_twice(part, Rise { ..own, counts: part.counts }, likely_shift) {
+      if @is_lead(part)
+          and stands_out(part.judged(), suspect.without(part))
+          and @looks_twice(part, Rise { ..own, counts: part.judged() }, likely_shift) {
         parts.push(part)
       }
     }

@@ -46,7 +46,7 @@ fn Search.is_fully_checked(self, at: Size) -> Bool {
   inside = @in_every_combination(part_of(finding)) else return false
   if not bears_out(inside, finding) { return false }
 
-  own = Rise.beyond(finding.counts, inside, :suspect)
+  own = Rise.beyond(finding.judged(), inside, :suspect)
   if own.is_twice(Rise.at_most(other)) { return true }
 
   outside =

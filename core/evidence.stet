@@ -60,13 +60,25 @@ pub data Origin { slice: Slice, counts: Counts }
 // A part of a slice. It only has origins if it lacks a past.
 pub data Traced { counts: Counts, origins: List<Origin> }
 
+// Puts a new value's requests in place of its baseline's. Their origin is that baseline, unless it
+// had to borrow a past itself.
+pub fn Traced.lent_to(self, own: Counts, baseline: Slice) -> Traced {
+  if not @origins.is_empty() {
+    return Traced { counts: own.against(@counts), origins: @origins }
+  }
+
+  origin = Origin { slice: baseline, counts: @counts }
+  Traced { counts: own.against(Counts.zero()), origins: [origin] }
+}
+
 // A part that borrowed a past: its errors beyond that, and what went into the test of chance.
 type Borrower { excess: F64, compared: Counts }
 
 // Weighs some parts of `whole`. Those that borrow a past count for no more excess than any of their
 // origins has, since the rest of their errors may only have moved. If they share an origin, that
-// goes for all of them together, so those that improved are taken first.
-pub fn weigh_traced(parts: [Traced], whole: Counts) -> Evidence {
+// goes for all of them together, so those that improved are taken first. And all the parts together
+// count for no more than `most`.
+pub fn weigh_traced(parts: [Traced], whole: Counts, most: F64 = F64.infinity()) -> Evidence {
   var evidence = Evidence {}, borrowers = List<(Borrower, read Traced)>()
   for part in parts {
     origins = part.origins.map(origin => origin.counts)
@@ -76,14 +88,15 @@ pub fn weigh_traced(parts: [Traced], whole: Counts) -> Evidence {
   }
 
   borrowers.sort_by(each => each.0.excess)
-  var spare = Map<Origin, F64>()
+  var spare = Map<Origin, F64>(), left = most
   for (borrower, part) in borrowers {
-    var allowed = borrower.excess
+    var allowed = min(borrower.excess, left)
     for origin in part.origins {
       allowed = min(allowed, spare.get_or_insert(origin, max(excess(origin.counts), 0.0)))
     }
 
     for origin in part.origins { spare.get_or_insert(origin, 0.0) -= allowed }
+    left -= allowed
     if allowed < borrower.excess { evidence.excuse(borrower, allowed) }
   }
 
@@ -235,14 +248,11 @@ pub fn Rise.is_twice(self, other: Rise) -> Bool {
   high + slack >= 2.0 * low and is_beyond_chance(high - low, variance)
 }
 
-// Scores how well a part separates the rise from the rest of `whole`, as a regression tree would. A
+// Scores how well a part separates the rise from the other traffic, as a regression tree would. A
 // part that just has its share of a cause scores about 0, and one that rose less scores below that.
-pub fn promise(part: Counts, whole: Counts) -> F64 {
-  require part.fits_in(whole)
-
-  others = whole.without(part)
+pub fn promise(part: Counts, others: Counts) -> F64 {
   gap = rise(part) - rise(others)
-  share = F64(others.during.requests) / F64(whole.during.requests)
+  share = F64(others.during.requests) / F64(i128(part.during.requests) + others.during.requests)
   F64(part.during.requests) * share * gap * gap.abs()
 }
 

@@ -45,13 +45,15 @@ test "a part stands out only if it rose more than the others" {
   expect not stands_out(part, counts((0, 0), (0, 0)))
 }
 
+fn promise_in(part: Counts, whole: Counts) -> F64 { promise(part, whole.without(part)) }
+
 test "of two parts with the same excess, the one with less traffic is more promising" {
   whole = counts((0, 10_000), (100, 10_000))
-  narrow = promise(counts((0, 1000), (100, 1000)), whole)
-  wide = promise(counts((0, 9000), (100, 9000)), whole)
+  narrow = promise_in(counts((0, 1000), (100, 1000)), whole)
+  wide = promise_in(counts((0, 9000), (100, 9000)), whole)
   expect narrow > wide > 0.0
-  expect promise(counts((0, 5000), (50, 5000)), whole) == 0.0
-  expect promise(counts((0, 5000), (10, 5000)), whole) < 0.0
+  expect promise_in(counts((0, 5000), (50, 5000)), whole) == 0.0
+  expect promise_in(counts((0, 5000), (10, 5000)), whole) < 0.0
 }
 
 test "new parts that share an origin count for no more than it has between them" {
@@ -61,4 +63,13 @@ test "new parts that share an origin count for no more than it has between them"
   parts = errors.map(failed => Traced { counts: counts((0, 0), (failed, 1000)), origins: [origin] })
   evidence = weigh_traced(parts, counts((0, 100_000), (5000, 100_000)))
   expect (F64(errors.sum()) - evidence.expected).round() == counted
+}
+
+test "a new value counts for no more than its baseline has, in each part and in all" {
+  (old_errors, most, counted) =
+    each((900, F64.infinity(), 400.0), (600, F64.infinity(), 100.0), (900, 250.0, 250.0))
+  own = counts((1, 1), (500, 1000))
+  baseline = Traced { counts: counts((1000, 10_000), (500 + old_errors, 10_000)), origins: [] }
+  evidence = weigh_traced([baseline.lent_to(own, slice("region=eu"))], baseline.counts, most)
+  expect (500.0 - evidence.expected).round() == counted
 }

@@ -192,7 +192,10 @@ fn Search.withdraw_from(edit self, first: Size) {
     @unranked.retain(
       (_, each) => each.reason == :inconsistent or not each.filter.excluded.has(part.filter.slice)
     )
-    @withdrawn.push(Lead { part, promise: promise(part.counts, @ledger.rest) })
+    @withdrawn.push(Lead {
+      part,
+      promise: promise(part.judged(), @ledger.rest.without(part.counts)),
+    })
   }
 
   @update_bar()

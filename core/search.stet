@@ -330,8 +330,8 @@ fn Search.scan(edit self, attributes: [Attribute]) -> List<Lead> fails Stop {
     }
 
     for part in found.parts {
-      if @is_lead(part.counts) {
-        leads.push(Lead { part, promise: promise(part.counts, found.whole) })
+      if @is_lead(part) {
+        leads.push(Lead { part, promise: promise(part.judged(), found.whole.without(part.counts)) })
       } else if @is_small_but_failing(part.counts) {
         @set_aside(part, :too_small)
       }
@@ -350,7 +350,7 @@ fn Search.learn_from(edit self, found: Split, usable: Attribute) {
   claim @attributes.value == old @attributes.value + [usable]
 
   @attributes.edit_value(list => list.push(usable))
-  if found.parts.any(part => stands_out(part.counts, found.whole.without(part.counts))) {
+  if found.parts.any(part => stands_out(part.judged(), found.whole.without(part.counts))) {
     @promising.edit_value(list => list.push(usable))
   }
 
@@ -368,8 +368,8 @@ fn Search.learn_from(edit self, found: Split, usable: Attribute) {
   }
 }
 
-fn Search.is_lead(self, counts: Counts) -> Bool {
-  counts.has_sample(@ledger.min_sample) and is_worse(counts)
+fn Search.is_lead(self, part: Part) -> Bool {
+  part.judged().has_sample(@ledger.min_sample) and is_worse(part.judged())
 }
 
 // A new version has no past and can't be ranked, but it's worth a mention if it's failing.
@@ -383,11 +383,11 @@ fn Search.is_small_but_failing(self, counts: Counts) -> Bool {
 fn Search.is_distinct(self, lead: Part) -> Bool {
   proved require lead.counts.fits_in(@ledger.rest)
 
-  stands_out(lead.counts, @ledger.rest.without(lead.counts))
+  stands_out(lead.judged(), @ledger.rest.without(lead.counts))
     or @calmest.any(
       (name, values) => lead.filter.slice.names(name)
         and values.first() is some(calm)
-        and stands_out(lead.counts, calm.counts)
+        and stands_out(lead.judged(), calm.counts)
     )
 }
 
@@ -395,7 +395,7 @@ fn Search.is_distinct(self, lead: Part) -> Bool {
 fn Search.may_be_masked(self, lead: Part) -> Bool {
   proved require lead.counts.fits_in(@ledger.rest)
 
-  @looks_twice(lead, Rise { counts: lead.counts, shift: 0.0 }, @likely_shift(lead, @shifts))
+  @looks_twice(lead, Rise { counts: lead.judged(), shift: 0.0 }, @likely_shift(lead, @shifts))
 }
 
 // Returns the part of a lead that passes a newer filter, if that's still a lead. The filter is
@@ -416,8 +416,8 @@ fn Search.recount(edit self, lead: Part, filter: Filter) -> Lead? fails Stop {
     return none
   }
 
-  if not @is_lead(rest.counts) { return none }
-  Lead { part: rest, promise: @score(rest.counts) }
+  if not @is_lead(rest) { return none }
+  Lead { part: rest, promise: @score(rest) }
 }
 
 // A lead that's on its second look never looked guilty, so it isn't listed if that comes to
@@ -453,8 +453,7 @@ fn Search.follow(edit self, lead: Part, is_second_look: Bool) -> Outcome fails S
 
     refusal = match verdict {
       :narrower(parts) => {
-        whole = suspect.counts
-        suspect = parts.max_by(part => promise(part.counts, whole)) else return :fell_short
+        suspect = parts[most_promising(parts, suspect) else return :fell_short]
         siblings.append(siblings_of(suspect, parts))
         continue
       }
@@ -469,6 +468,13 @@ fn Search.follow(edit self, lead: Part, is_second_look: Bool) -> Outcome fails S
     @refuse(suspect, reason)
     return :set_aside
   }
+}
+
+fn most_promising(parts: [Part], whole: Part) -> Size? {
+  proved require every part in parts { part.counts.fits_in(whole.counts) }
+  claim if result is some(at) { at < parts.size }
+
+  parts.find_max_by(part => promise(part.judged(), whole.without(part)))
 }
 
 // Nobody needs to check a slice that's too small for the list.
@@ -507,7 +513,7 @@ fn Search.judge(edit self, suspect: Part, is_second_look: Bool) -> Verdict fails
   spec examined = @meter.answers
   prove keeps(@meter.answers, old @meter.answers)
   shifts = @shifts_in(suspect)
-  cells = if @skips_cells(suspect.counts) {
+  cells = if @skips_cells(suspect.judged()) {
     Cells { parts: [suspect] }
   } else {
     @cells_of(suspect, shifts)
@@ -556,7 +562,7 @@ fn Search.confirm(
   outside: Shifts,
   likely_shift: F64?,
 ) -> Verdict fails Stop {
-  proved require suspect.counts.fits_in(@ledger.rest) and searched.counts == suspect.counts
+  proved require suspect.counts.fits_in(@ledger.rest) and searched.counts == suspect.judged()
   claim if succeeds and result is :guilty(_, contrast) {
     @ledger.is_contrast(@meter.answers, suspect, contrast)
   }
@@ -622,7 +628,7 @@ fn Search.examine(
     expected = max(expected, evidence.expected)
     if evidence.excused >= 1.0 { excusing.push(attribute.name) }
     if may_narrow {
-      hot_spots.append(cells.parts.filter(part => @is_hot_spot(part.counts, suspect.counts)))
+      hot_spots.append(cells.parts.filter(part => @is_hot_spot(part, suspect)))
     }
   }
 
@@ -640,19 +646,38 @@ fn Search.weigh_inside(
   reserve = if may_spend_all { 0 } else { @meter.left() - @meter.left() / 10 }
   var traced = cells.others.map(other => other.traced(whole)), is_rough = false
   for part in cells.parts {
-    found = if needs_tracing(part, whole) {
-      Tracer { part, whole, total: @ledger.total, reserve }.origins(edit @meter)
+    (own, was_rough) = if part.baseline is some(baseline) and whole.baseline is some(wider) {
+      (lender, was_rough) = @trace(baseline.as_part(), wider.as_part(), reserve)
+      (lender.lent_to(part.counts, baseline.filter.slice), was_rough)
     } else {
-      Trace { origins: [] }
+      @trace(part, whole, reserve)
     }
 
-    if found.is_rough { is_rough = true }
-    traced.push(Traced { counts: part.counts, origins: found.origins })
+    if was_rough { is_rough = true }
+    traced.push(own)
   }
 
-  evidence = weigh_traced(traced, whole.counts)
+  evidence = if whole.baseline is some(wider) {
+    weigh_traced(traced, wider.counts, max(excess(wider.counts), 0.0))
+  } else {
+    weigh_traced(traced, whole.counts)
+  }
+
   if not is_rough { @record(whole.filter, cells, evidence) }
   evidence
+}
+
+// Finds a part's origins if it needs any, and says whether they're only rough.
+fn Search.trace(edit self, part: Part, whole: Part, reserve: Int) -> (Traced, Bool) fails Stop {
+  claim identical(self, Search { ..old self, meter: @meter })
+
+  found = if needs_tracing(part, whole) {
+    Tracer { part, whole, total: @ledger.total, reserve }.origins(edit @meter)
+  } else {
+    Trace { origins: [] }
+  }
+
+  (Traced { counts: part.counts, origins: found.origins }, found.is_rough)
 }
 
 fn needs_tracing(part: Part, whole: Part) -> Bool {
@@ -661,16 +686,16 @@ fn needs_tracing(part: Part, whole: Part) -> Bool {
 
 // Says whether a slice's rise is concentrated in this part of it. A rise that the traffic outside
 // the slice shares says nothing about where in the slice to look, so that's taken off first.
-fn Search.is_hot_spot(self, part: Counts, whole: Counts) -> Bool {
-  proved require part.fits_in(whole) and whole.fits_in(@ledger.rest)
-  claim if result { part.during.requests < whole.during.requests }
+fn Search.is_hot_spot(self, part: Part, whole: Part) -> Bool {
+  proved require part.counts.fits_in(whole.counts) and whole.counts.fits_in(@ledger.rest)
+  claim if result { part.counts.during.requests < whole.counts.during.requests }
 
   others = whole.without(part)
-  outside = rise(@ledger.rest.without(whole))
-  background = if 0.0 < outside < rise(whole) { outside } else { 0.0 }
+  outside = rise(@ledger.rest.without(whole.counts))
+  background = if 0.0 < outside < rise(whole.judged()) { outside } else { 0.0 }
   @is_lead(part)
-    and stands_out(part, others)
-    and rise(part) - background >= min_concentration * (rise(others) - background)
+    and stands_out(part.judged(), others)
+    and rise(part.judged()) - background >= min_concentration * (rise(others) - background)
 }
 
 // Traffic can also move between combinations in a way that no one attribute shows. So this compares

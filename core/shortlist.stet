@@ -66,7 +66,7 @@ fn Search.skips_cells(self, counts: Counts) -> Bool {
 
 // A lead that can't hold a larger cause only matters if it stands out, and so could hide one.
 fn Search.can_wait(self, lead: Part, reserve: Int) -> Bool {
-  if @is_minor(lead.counts) and @meter.left() < reserve { return true }
+  if @is_minor(lead.judged()) and @meter.left() < reserve { return true }
 
   not @may_hold_larger(lead.counts) and lead.counts.fits_in(@ledger.rest) and not @is_distinct(lead)
 }
@@ -131,7 +131,7 @@ fn Search.find_batch(edit self, edit agenda: Agenda) -> Bool fails Stop {
 fn Search.starts_lower_tier(self, edit agenda: Agenda) -> Bool {
   claim identical(agenda, Agenda { ..old agenda, floor: agenda.floor })
 
-  next = agenda.ready.peek()?.part.counts else return true
+  next = agenda.ready.peek()?.part.judged() else return true
   if not @is_minor(next) or rise(next) >= agenda.floor { return false }
 
   agenda.floor = rise(next) / 2.0
@@ -143,7 +143,7 @@ fn Search.starts_lower_tier(self, edit agenda: Agenda) -> Bool {
 fn siblings_of(chosen: Part, parts: [Part]) -> List<Part> {
   alike = parts.filter(
     part => part.filter.slice.is_apart_from(chosen.filter.slice)
-      and rise(part.counts) >= rise(chosen.counts) / 2.0
+      and rise(part.judged()) >= rise(chosen.judged()) / 2.0
   )
   if alike.size > max_siblings_in_turn { alike } else { [] }
 }
@@ -153,7 +153,7 @@ fn Search.follow_siblings(edit self, take siblings: List<Part>, reserve: Int) fa
   proved require @covers(@attributes)
   claim @ledger.rest.during.errors <= old @ledger.rest.during.errors
 
-  siblings.sort_by(part => excess(part.counts))
+  siblings.sort_by(part => excess(part.judged()))
   while @meter.left() >= reserve and siblings.pop() is some(part) {
     decreases (@ledger.rest.during.errors, siblings.size)
 
@@ -175,9 +175,7 @@ fn Search.reorder(self, edit agenda: Agenda) {
   agenda.wake()
   var leads = replace(edit agenda.ready, Heap()).into_list()
   for edit lead in leads {
-    if not @is_minor(lead.part.counts) {
-      lead.promise = max(lead.promise, @score(lead.part.counts))
-    }
+    if not @is_minor(lead.part.judged()) { lead.promise = max(lead.promise, @score(lead.part)) }
   }
 
   agenda.ready = Heap.of(leads, is_more_promising)
@@ -185,11 +183,11 @@ fn Search.reorder(self, edit agenda: Agenda) {
 
 // Returns a lead's promise among the traffic that's in no finding. One that doesn't fit there has
 // to be recounted first. Once the list is full, the leads with no promise go by size.
-fn Search.score(self, lead: Counts) -> F64 {
-  if not lead.fits_in(@ledger.rest) { return F64.infinity() }
+fn Search.score(self, lead: Part) -> F64 {
+  if not lead.counts.fits_in(@ledger.rest) { return F64.infinity() }
 
-  score = promise(lead, @ledger.rest)
-  if score <= 0.0 and @is_full() { -1.0 / excess(lead) } else { score }
+  score = promise(lead.judged(), @ledger.rest.without(lead.counts))
+  if score <= 0.0 and @is_full() { -1.0 / excess(lead.judged()) } else { score }
 }
 
 // Notes that the budget couldn't cover the checks of some traffic.

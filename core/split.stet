@@ -29,6 +29,23 @@ pub fn Baseline.as_part(self) -> Part { Part { filter: @filter, counts: @counts 
 // Returns the counts that a part is judged by.
 pub fn Part.judged(self) -> Counts { @counts.against(@baseline?.counts) }
 
+// Returns the counts that the rest of it is judged by, beside one part. A part that's on one more
+// new value has the same baseline as the whole, and so does the rest.
+pub fn Part.without(self, part: Part) -> Counts {
+  require part.counts.fits_in(@counts)
+  claim result.during == @counts.without(part.counts).during
+
+  rest = @counts.without(part.counts)
+  wider = @baseline else return rest
+  if part.baseline is some(own)
+      and own.filter.slice != wider.filter.slice
+      and own.counts.fits_in(wider.counts) {
+    return rest.against(wider.counts.without(own.counts))
+  }
+
+  rest.against(wider.counts)
+}
+
 // Each part of it may take a second query, for that part's baseline.
 pub fn Part.queries_each(self) -> Int {
   claim 1 <= result <= 2
@@ -196,6 +213,12 @@ fn split_alone(edit meter: Meter, whole: Part, attribute: Attribute) -> Split fa
 
 // Splits some traffic as far as the answers so far allow, which costs no queries.
 pub fn known_split(meter: Meter, whole: Part, attribute: Attribute) -> Split {
+  found = known_split_alone(meter, whole, attribute)
+  baseline = whole.baseline else return found
+  found.with_baselines(known_split_alone(meter, baseline.as_part(), attribute))
+}
+
+fn known_split_alone(meter: Meter, whole: Part, attribute: Attribute) -> Split {
   var answers = List<Part>()
   for filter in whole.filter.parts(attribute.name, attribute.values) {
     if meter.answers.get(filter) is some(counts) { answers.push(Part { filter, counts }) }
@@ -316,6 +339,14 @@ fn Split.unlisted(self, whole: Part) -> List<Unlisted> {
 // The unlisted values can't be asked about, so if they're new they get the past of their cell, or
 // failing that of the whole.
 pub fn Unlisted.traced(self, whole: Part) -> Traced {
+  if @baseline is some(counts) and whole.baseline is some(wider) {
+    return Unlisted { ..self, counts }.traced_alone(wider.as_part()).lent_to(@counts, @cell.slice)
+  }
+
+  @traced_alone(whole)
+}
+
+fn Unlisted.traced_alone(self, whole: Part) -> Traced {
   is_new = @counts.before.requests == 0
   counts = if is_new { Counts { ..@counts, before: @cell.counts.before } } else { @counts }
   if lacks_past(counts, whole.counts) { return Traced { counts, origins: [whole.as_origin()] } }
