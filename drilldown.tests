@@ -1657,3 +1657,114 @@ test "a shift on a new build is never fully checked, even if only its origins we
     expect not report_by(traffic, "region client version build", budget).marks().has(true)
   }
 }
+
+// Returns the named attributes, with version and build marked.
+fn Traffic.marking(self, names: Str) -> List<Attribute> {
+  @listing(names).map(each => Attribute { ..each, is_rollout: each.name is "version" | "build" })
+}
+
+fn rolled(traffic: Traffic, names: Str, options: Options = Options {}) -> Report {
+  with Metrics = traffic { explain(0, traffic.marking(names), options) }
+}
+
+// Each place had 1,000 errors in a million requests, all on v2. It comes with v2's and v3's errors
+// and requests during the incident.
+fn deploy(places: [(Str, (Int, Int), (Int, Int))]) -> Traffic {
+  var traffic = Traffic { cells: [] }
+  for (place, v2, v3) in places {
+    traffic.add("{place} version=v2", (1000, 1_000_000), v2)
+    traffic.add("{place} version=v3", (0, 0), v3)
+  }
+
+  traffic
+}
+
+const healthy_v2 = (800, 800_000)
+const failing_v3 = (10_200, 200_000)
+
+fn bad_deploy() -> Traffic {
+  deploy([("region=eu", healthy_v2, failing_v3), ("region=us", healthy_v2, failing_v3)])
+}
+
+// Only eu has v3.
+fn in_eu(v2: (Int, Int), v3: (Int, Int)) -> Traffic {
+  deploy([("region=eu", v2, v3), ("region=us", (1000, 1_000_000), (0, 0))])
+}
+
+test "a new version that fails everywhere is ranked, if its attribute is marked" {
+  found = rolled(bad_deploy(), "region version")
+  expect found.findings == [
+    Finding {
+      filter: Filter { slice: slice("version=v3"), excluded: [] },
+      counts: counts((0, 0), (20_400, 400_000)),
+      excess: 20_000,
+      is_fully_checked: true,
+      is_new: true,
+      baseline: found.total.before,
+    },
+  ]
+  expect found.remaining == 0 and found.unranked == []
+  expect report_by(bad_deploy(), "region version").findings == []
+}
+
+test "a new version is blamed, and not the one region that it has reached" {
+  traffic = in_eu(healthy_v2, failing_v3)
+  found = rolled(traffic, "region version")
+  expect found.credits() == [(slice("version=v3"), 10_000)] and found.remaining == 0
+  expect report_by(traffic, "region version").credits() == [(slice("region=eu"), 10_000)]
+}
+
+test "a region is blamed if its old version fails as often as the new one" {
+  found = rolled(in_eu((40_800, 800_000), failing_v3), "region version")
+  expect found.credits() == [(slice("region=eu"), 50_000)] and found.unranked == []
+  expect not found.findings[0].is_new and found.findings[0].baseline == Counts.zero().before
+}
+
+test "a new version is narrowed to the endpoint where it fails" {
+  traffic =
+    deploy([("endpoint=/a", healthy_v2, failing_v3), ("endpoint=/b", healthy_v2, (200, 200_000))])
+  found = rolled(traffic, "endpoint version")
+  expect found.credits() == [(slice("endpoint=/a version=v3"), 10_000)] and found.remaining == 0
+  expect found.findings[0].baseline == traffic.cells[0].counts.before and found.marks() == [true]
+}
+
+test "a new version isn't blamed for taking over a flaky client" {
+  var traffic = Traffic { cells: [] }
+  traffic.add("client=web version=v2", (1000, 1_000_000), (1000, 1_000_000))
+  traffic.add("client=bot version=v2", (20_000, 100_000), (10_000, 50_000))
+  traffic.add("client=bot version=v3", (0, 0), (10_000, 50_000))
+  found = rolled(traffic, "client version")
+  expect found.excess == 0 and found.findings == [] and found.unranked == []
+}
+
+test "nor is it blamed for taking over a flaky version, even if all rates rose" {
+  var traffic = Traffic { cells: [] }
+  traffic.add("version=v1", (10_000, 100_000), (0, 0))
+  traffic.add("version=v2", (100, 100_000), (100, 100_000))
+  traffic.add("version=v3", (0, 0), (10_000, 100_000))
+  points = each(0, 10, 30)
+  raise_all(edit traffic, "", points)
+  found = rolled(traffic, "version")
+  expect found.excess == 200 * points and found.findings == []
+  expect found.reasons() == [(slice("version=v3"), :traffic_shift)]
+}
+
+test "a new version and a bad region share out their errors" {
+  traffic = Traffic {
+    cells: bad_deploy().cells + deploy([("region=ap", (24_800, 800_000), (16_200, 200_000))]).cells,
+  }
+
+  found = rolled(traffic, "region version")
+  expect found.credits() == [(slice("version=v3"), 36_000), (slice("region=ap"), 24_000)]
+  expect (found.excess, found.remaining) == (60_000, 0) and found.marks() == [true, true]
+  expect found.findings[1].filter.excluded == [slice("version=v3")]
+}
+
+test "a new version needs the minimum sample during the incident" {
+  found = rolled(in_eu((1000, 1_000_000), (100, 100)), "region version")
+  expect found.credits() == [(slice("version=v3"), 99)] and found.remaining == 0
+
+  short = rolled(in_eu((1000, 1_000_000), (99, 99)), "region version")
+  expect short.findings == [] and short.remaining == 98
+  expect short.reasons() == [(slice("version=v3"), :too_small)]
+}

@@ -12,6 +12,12 @@ pub data Pair {
   values: List<Counts>,
 }
 
+// `past` is the old values' counts, or those that they borrow a past from.
+pub fn Pair.of(newer: Counts, older: Counts, past: Counts) -> Pair {
+  together = older.against(past)
+  Pair { newer, older: together, values: [together] }
+}
+
 // How a new value did.
 pub type Standing =
   // It rose twice as much as the old values.
@@ -22,6 +28,8 @@ pub type Standing =
   | inherited
   // One side has too few requests where they meet.
   | alone
+  // The two sides' counts contradict each other.
+  | inconsistent
 
 // How to allow for traffic that moved between the old values. `at_worst` holds however it moved.
 pub type Mix = at_worst | by_value
@@ -133,4 +141,8 @@ fn Balance.is_twice(self, excess: F64) -> Bool {
 }
 
 // Returns how far the new value's rise is beyond twice the old ones'.
-pub fn Balance.margin(self) -> F64 { (@within_limit - 2.0 * @old_excess) / F64(@requests) }
+pub fn Balance.margin(self, min_sample: Int) -> F64 {
+  if @standing(min_sample) == :alone { return -F64.infinity() }
+
+  (@within_limit - 2.0 * @old_excess) / F64(@requests)
+}

@@ -10,6 +10,14 @@ type Comparison { attributes: List<Text>, evidence: Evidence }
 fn Search.record(edit self, whole: Filter, cells: Cells, evidence: Evidence) {
   if not cells.inconsistent.is_empty() { return }
 
+  comparison = Comparison { attributes: @covered_by(cells), evidence }
+  @comparisons.get_or_insert(whole, []).push(comparison)
+}
+
+// Returns the attributes whose combinations were all counted.
+fn Search.covered_by(self, cells: Cells) -> List<Text> {
+  if not cells.inconsistent.is_empty() { return [] }
+
   var attributes = List<Text>()
   for name in cells.attributes {
     has_unlisted = cells.others.any(other => other.attribute == name)
@@ -19,7 +27,7 @@ fn Search.record(edit self, whole: Filter, cells: Cells, evidence: Evidence) {
     if has_unlisted { break }
   }
 
-  @comparisons.get_or_insert(whole, []).push(Comparison { attributes, evidence })
+  attributes
 }
 
 // Values whose overall counts are inconsistent may have been lumped in with the unlisted ones.
@@ -43,7 +51,12 @@ fn Search.is_fully_checked(self, at: Size) -> Bool {
   proved require at < @ledger.findings.size
 
   (finding, other) = (@ledger.findings[at], @ledger.contrasts[at].other.counts)
-  inside = @in_every_combination(part_of(finding)) else return false
+  if finding.is_new
+      and @trials.get(finding.filter) != (Trial { standing: :worse, is_complete: true }) {
+    return false
+  }
+
+  inside = @in_every_combination(@part_of(finding)) else return false
   if not bears_out(inside, finding) { return false }
 
   own = Rise.beyond(finding.judged(), inside, :suspect)

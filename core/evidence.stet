@@ -60,6 +60,10 @@ pub data Origin { slice: Slice, counts: Counts }
 // A part of a slice. It only has origins if it lacks a past.
 pub data Traced { counts: Counts, origins: List<Origin> }
 
+pub fn Traced.likeliest_origin(self) -> Counts? {
+  @origins.min_by(origin => share_kept(origin.counts, @counts))?.counts
+}
+
 // Puts a new value's requests in place of its baseline's. Their origin is that baseline, unless it
 // had to borrow a past itself.
 pub fn Traced.lent_to(self, own: Counts, baseline: Slice) -> Traced {

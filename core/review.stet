@@ -36,7 +36,7 @@ fn Search.first_refuted(edit self) -> Size? {
 
   near = @meter.near(shortlist.map(finding => finding.filter))
   var seen = Overcounts()
-  for at, part in shortlist.map(part_of) {
+  for at, part in shortlist.map(finding => @part_of(finding)) {
     invariant every finding in shortlist[..at] {
       agrees_with(@meter.log, finding.filter, finding.counts) or @unranked.has(finding.filter.slice)
     }
@@ -56,7 +56,15 @@ fn Search.is_contradicted(self, part: Part, near: Answers, edit seen: Overcounts
     or @attributes.any(attribute => is_overcounted(@meter, near, part.filter, attribute, edit seen))
 }
 
-fn part_of(finding: Finding) -> Part { Part { filter: finding.filter, counts: finding.counts } }
+fn Search.part_of(self, finding: Finding) -> Part {
+  claim result.filter == finding.filter and result.counts == finding.counts
+
+  part = Part { filter: finding.filter, counts: finding.counts }
+  if not finding.is_new { return part }
+
+  filter = finding.filter.on_any(@new_in(finding.filter.slice))
+  Part { ..part, baseline: @meter.answers.get(filter).map(counts => Baseline { filter, counts }) }
+}
 
 // A slice's first check had to leave queries for the other leads. Now they can go on finer cells.
 // Returns true if no finding had to be withdrawn.
@@ -69,10 +77,10 @@ fn Search.look_closer(edit self) -> Bool fails Stop {
       (finding, contrast) = (@ledger.findings[at], @ledger.contrasts[at])
       spare = @meter.budget / 2 - @meter.used
       match turn {
-        :affordable => @look_at(part_of(finding), 0)
+        :affordable => @look_at(@part_of(finding), 0)
         :costly => {
           waiting = places[nth + 1..].count(later => not @looks.has(@ledger.findings[later].filter))
-          @look_at(part_of(finding), spare / (waiting + 1))
+          @look_at(@part_of(finding), spare / (waiting + 1))
         }
         :other_traffic if @beats_any_shift(finding, contrast) => {}
         :other_traffic =>
@@ -95,7 +103,7 @@ fn Search.look_at(edit self, whole: Part, share: Int) fails Stop {
   if @looks.has(whole.filter) { return }
 
   attributes = @worth_combining(whole)
-  is_affordable = can_combine(attributes, @meter.left())
+  is_affordable = can_combine(attributes, @meter.left() / whole.queries_each())
   room = if is_affordable { @meter.left() } else { share }
   if room <= 0 { return }
 
@@ -126,17 +134,24 @@ fn Search.worth_combining(self, whole: Part) -> List<Attribute> {
       is_listed = ranked.any(each => each.1.name == attribute.name)
       if is_listed or whole.filter.slice.names(attribute.name) { continue }
 
+      // The unlisted values' baseline has to leave out even the values that a new slice lacks.
+      found = known_split(@meter, whole, attribute)
+      around = if found.others.during.requests > 0 and whole.baseline is some(wider) {
+        wider.filter
+      } else {
+        whole.filter
+      }
+
       var values = List<Text>()
-      for at, part in whole.filter.parts(attribute.name, attribute.values) {
+      for at, part in around.parts(attribute.name, attribute.values) {
         is_absent = @meter.answers.get(part) is some(known) and not known.has_requests()
         if not is_absent { values.push(attribute.values[at]) }
       }
 
       if values.is_empty() { continue }
 
-      inside = known_split(@meter, whole, attribute).shift()
       overall = @shifts.get(attribute.name) else 0.0
-      rank = (values.size > @meter.left(), -inside.abs(), -overall.abs())
+      rank = (values.size > @meter.left(), -found.shift().abs(), -overall.abs())
       ranked.push((rank, Attribute { name: attribute.name, values }))
     }
   }
@@ -188,7 +203,8 @@ fn Search.withdraw_from(edit self, first: Size) {
   claim @ledger.findings == (old @ledger.findings)[..min(first, old @ledger.findings.size)]
 
   while @ledger.findings.size > first {
-    part = part_of(@ledger.withdraw())
+    finding = @ledger.withdraw()
+    part = @part_of(finding)
     @unranked.retain(
       (_, each) => each.reason == :inconsistent or not each.filter.excluded.has(part.filter.slice)
     )

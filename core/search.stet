@@ -6,22 +6,24 @@
 // traffic, before proposing it. When no lead is left that could add to the list or improve it, it
 // reviews the findings on that list.
 
-part agenda, contrast, coverage, review, shortlist
+part agenda, contrast, coverage, review, rollout, shortlist, trial
 
+import ./beside { Balance, Pair, Standing }
 import ./counts { Counts }
 import ./evidence {
   Evidence, Rise, Role, Traced, excess, highest_rise, is_worse, lacks_past, promise, rise,
   stands_out, weigh_traced,
 }
-import ./filter { Filter, Slice }
+import ./filter { Condition, Filter, Slice }
 import ./ledger {
   Contrast, Finding, Ledger, Reason, is_value, never_overlap, outside_of, overlapping,
 }
 import ./meter { Answers, Meter, Metrics, Stop, agrees_with, keeps, sent }
 import ./origin { Trace, Tracer }
 import ./split {
-  Attribute, Cells, Overcounts, Part, Split, is_answered, is_narrower, is_overcounted, is_split_by,
-  is_split_by_all, known_split, require_budget, split, split_finely, split_into_cells, splits_last,
+  Attribute, Baseline, Cells, Overcounts, Part, Split, can_afford, is_answered, is_narrower,
+  is_overcounted, is_split_by, is_split_by_all, known_split, require_budget, split, split_finely,
+  split_into_cells, splits_last,
 }
 
 // A slice is narrowed to one part if the rate there rose this many times more than in the rest of
@@ -98,6 +100,13 @@ pub type Search {
 
   // Each time that some traffic was compared with its past, part by part.
   comparisons: Map<Filter, List<Comparison>> = Map(),
+
+  // The marked attributes that are searched, and their new values.
+  rollouts: Map<Text, Frozen<Rollout>> = Map(),
+  new_values: Set<Condition> = Set(),
+
+  // The finest comparison so far of each new slice with the old values beside it.
+  trials: Map<Filter, Trial> = Map(),
 }
   // Every query goes through this one meter.
   claim every method {
@@ -319,7 +328,8 @@ fn Search.scan(edit self, attributes: [Attribute]) -> List<Lead> fails Stop {
   for attribute in attributes {
     invariant are_answered(@meter.answers, leads)
 
-    found = @divide(everything, attribute)
+    var found = @divide(everything, attribute)
+    if attribute.is_rollout { found = @learn_rollout(found) }
     if found.inconsistent.is_empty() {
       @learn_from(found, attribute)
     } else {
@@ -332,7 +342,7 @@ fn Search.scan(edit self, attributes: [Attribute]) -> List<Lead> fails Stop {
     for part in found.parts {
       if @is_lead(part) {
         leads.push(Lead { part, promise: promise(part.judged(), found.whole.without(part.counts)) })
-      } else if @is_small_but_failing(part.counts) {
+      } else if @is_small_but_failing(part) {
         @set_aside(part, :too_small)
       }
     }
@@ -372,10 +382,13 @@ fn Search.is_lead(self, part: Part) -> Bool {
   part.judged().has_sample(@ledger.min_sample) and is_worse(part.judged())
 }
 
-// A new version has no past and can't be ranked, but it's worth a mention if it's failing.
-fn Search.is_small_but_failing(self, counts: Counts) -> Bool {
-  not counts.has_sample(@ledger.min_sample)
-    and is_worse(Counts { before: @ledger.total.before, during: counts.during })
+// A value with too few requests can't be ranked, but it's worth a mention if it's failing. A new
+// one only needs them during the incident.
+fn Search.is_small_but_failing(self, part: Part) -> Bool {
+  Counts { before, during } = part.counts
+  lacks_before = before.requests < @ledger.min_sample and part.baseline is none
+  (lacks_before or during.requests < @ledger.min_sample)
+    and is_worse(part.counts.against(@ledger.total))
 }
 
 // A lead is only worth following if it rose more than other traffic. A shift can inflate the rise
@@ -409,13 +422,14 @@ fn Search.recount(edit self, lead: Part, filter: Filter) -> Lead? fails Stop {
 
   if filter.is_empty() { return none }
 
-  rest = Part { filter, counts: @meter.count(filter) }
-  exceeds_lead = not rest.counts.fits_in(lead.counts) and filter.lies_in(lead.filter)
-  if exceeds_lead or not rest.counts.fits_in(@ledger.rest) {
-    @set_aside(rest, :inconsistent)
+  part = Part { filter, counts: @meter.count(filter) }
+  exceeds_lead = not part.counts.fits_in(lead.counts) and filter.lies_in(lead.filter)
+  if exceeds_lead or not part.counts.fits_in(@ledger.rest) {
+    @set_aside(part, :inconsistent)
     return none
   }
 
+  rest = try @with_baseline(part)
   if not @is_lead(rest) { return none }
   Lead { part: rest, promise: @score(rest) }
 }
@@ -439,7 +453,7 @@ fn Search.follow(edit self, lead: Part, is_second_look: Bool) -> Outcome fails S
     // Narrowing keeps the slice clear of the findings, and nothing is credited until the end.
     invariant @is_suspect(suspect) and identical(@ledger, old @ledger)
 
-    verdict = @judge(suspect, is_second_look) catch stop {
+    verdict = (@screen(suspect, is_second_look) else @judge(suspect, is_second_look)) catch stop {
       @give_up_on(lead.counts)
       if is_second_look and stop is :out_of_budget { return :fell_short }
 

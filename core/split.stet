@@ -464,7 +464,7 @@ fn with_unlisted(take found: Split, whole: Part) -> Split {
 }
 
 // Says whether all the cells can be split with `reserve` queries to spare.
-fn can_afford(meter: Meter, cells: [Part], attribute: Attribute, reserve: Int) -> Bool {
+pub fn can_afford(meter: Meter, cells: [Part], attribute: Attribute, reserve: Int) -> Bool {
   require reserve >= 0
 
   var left = meter.left()

@@ -21,6 +21,12 @@ func TestTheRolloutFlag(t *testing.T) {
 		t.Fatal(err)
 	}
 
+	const ranked = `   20000  excess errors in all traffic (2000/2000000 -> 22000/2000000)
+   20000  version=v3 (0/0 -> 20400/400000) [new, against 2000/2000000]
+       0  remaining
+
+Queries: 9 (no more leads).
+`
 	const noBuild = "-rollout build: the table has no such attribute\n"
 	for _, test := range []struct {
 		flags          string
@@ -33,6 +39,8 @@ func TestTheRolloutFlag(t *testing.T) {
 Not ranked: version=v3 (0/0 -> 20400/400000): too few requests.
 Queries: 5 (no more leads).
 `},
+		{flags: "-rollout version", stdout: ranked},
+		{flags: "-rollout version -rollout region", stdout: ranked},
 		{flags: "-rollout build", code: 2, stderr: noBuild},
 		{flags: "-rollout build -rollout version", code: 2, stderr: noBuild},
 		{flags: "-rollout version -rollout build", code: 2, stderr: noBuild},

@@ -1,0 +1,72 @@
+// Lets a search rank the new values of a marked attribute, which have no past of their own.
+
+part of search
+
+// What the overall counts say of a marked attribute.
+type Rollout {
+  // The new values that have any requests, and the listed old ones.
+  newer: List<Slice>,
+  older: Attribute,
+
+  // True if the old traffic has several values, so that it can shift between them.
+  is_mixed: Bool,
+}
+
+// Finds the new values in a split of all the traffic, which is their baseline.
+fn Search.learn_rollout(edit self, take found: Split) -> Split {
+  var newer = List<Slice>(), older = Attribute { name: found.attribute, values: [] }
+  for edit part in found.parts {
+    condition = copy part.filter.slice.condition_on(older.name) else continue
+    if part.counts.before.requests < @ledger.min_sample {
+      part.baseline = Baseline { filter: Filter.everything(), counts: @ledger.total }
+      if part.counts.has_requests() { newer.push(part.filter.slice) }
+      @new_values.add(condition)
+    } else {
+      older.values.push(condition.value)
+    }
+  }
+
+  is_mixed = older.values.size > if found.others.has_requests() { 0 } else { 1 }
+  @rollouts[found.attribute] = Frozen.of(Rollout { newer, older, is_mixed })
+  found
+}
+
+fn Search.new_in(self, slice: Slice) -> List<Condition> {
+  slice.conditions.filter(condition => @new_values.has(condition))
+}
+
+// Adds a part's baseline if it names a new value, or sets it aside if the two don't agree.
+fn Search.with_baseline(edit self, take part: Part) -> Part? fails Stop {
+  lifted = @new_in(part.filter.slice)
+  if lifted.is_empty() { return part }
+
+  filter = part.filter.on_any(lifted)
+  counts = @meter.count(filter)
+  if not part.counts.fits_in(counts) or not counts.fits_in(@ledger.total) {
+    @set_aside(part, :inconsistent)
+    return none
+  }
+
+  Part { ..part, baseline: Baseline { filter, counts } }
+}
+
+// Returns what becomes of a new slice without its usual checks, or none if it goes on to those.
+// Comparing it with the old values is costly, so it's narrowed first.
+fn Search.screen(edit self, suspect: Part, is_second_look: Bool) -> Verdict? fails Stop {
+  if suspect.baseline is none or @unranked.has(suspect.filter.slice) { return none }
+
+  for attributes in [@promising, @attributes] {
+    :decided(verdict) = @examine(suspect, attributes) else continue
+
+    // It isn't even listed as a possible shift if the old values did as badly.
+    if verdict is :refused(:traffic_shift) { break }
+    return verdict
+  }
+
+  match @standing_of(suspect, is_second_look) {
+    :worse => none
+    :alike | :alone => :shared
+    :inherited => :refused(:traffic_shift)
+    :inconsistent => :refused(:inconsistent)
+  }
+}

@@ -1,0 +1,170 @@
+// Counts a new slice and the old values beside it in the same combinations, since a new value may
+// only be running where something else broke.
+
+part of search
+
+// How a slice did beside the old values. It's complete if no finer counts are needed.
+type Trial { standing: Standing, is_complete: Bool = true }
+
+// A slice and the old values of one attribute. In `both`, those take the place of its baseline, so
+// that they're split along with it.
+type Sides { own: Part, both: Part, rollout: Frozen<Rollout> }
+
+// A combination in which both sides have requests, and its old traffic if that can be split.
+type Meeting { pair: Pair, older: Part? }
+
+// This gets a tenth of the queries that are left, unless it `may_spend_all` on every combination.
+fn Search.standing_of(edit self, own: Part, may_spend_all: Bool = false) -> Standing fails Stop {
+  known = @trials.get(own.filter)
+  if known is some(trial) and (trial.is_complete or not may_spend_all) { return trial.standing }
+
+  attributes = @worth_combining(own)
+  is_affordable = may_spend_all and can_combine(attributes, @meter.left() / own.queries_each())
+  if known is some(trial) and not is_affordable { return trial.standing }
+
+  @try_beside(own, attributes, if is_affordable { @meter.left() } else { @meter.left() / 10 })
+}
+
+// A slice has to do worse than the old values for each new value that it names.
+fn Search.try_beside(edit self, own: Part, attributes: [Attribute], room: Int) -> Standing
+    fails Stop {
+  var trial = Trial { standing: :worse }
+  for condition in @new_in(own.filter.slice) {
+    next = @compare_sides(@sides_of(own, condition), attributes, room)
+    trial = Trial { ..next, is_complete: trial.is_complete and next.is_complete }
+    if trial.standing != :worse { break }
+  }
+
+  @trials[own.filter] = trial
+  trial.standing
+}
+
+// If there's just one new value, the old ones are what it leaves of the traffic on any value. That
+// has to be counted anyway, so they cost no more queries.
+fn Search.sides_of(edit self, own: Part, condition: Condition) -> Sides fails Stop {
+  rollout = copy @rollouts[condition.attribute]
+  on_any = own.filter.on_any([condition])
+  filter = if rollout.newer.size > 1 { on_any.excluding(rollout.newer) } else { on_any }
+  baseline = Baseline { filter, counts: @meter.count(filter) }
+  Sides { own, both: Part { ..own, baseline }, rollout }
+}
+
+// Returns the old values' counts beside a part, or none if they're impossible.
+fn Sides.older(self, own: Counts, baseline: Counts?) -> Counts? {
+  counts = try baseline
+  if @rollout.newer.size > 1 {
+    return if counts.is_valid() { counts } else { none }
+  }
+
+  if own.fits_in(counts) { counts.without(own) } else { none }
+}
+
+fn Search.compare_sides(edit self, sides: Sides, attributes: [Attribute], room: Int) -> Trial
+    fails Stop {
+  refuted = Trial { standing: :inconsistent }
+  older = sides.older(sides.own.counts, sides.both.baseline?.counts) else return refuted
+  if older.during.requests < @ledger.min_sample { return Trial { standing: :alone } }
+
+  ordered = if can_combine(attributes, room / sides.both.queries_each()) {
+    copy attributes
+  } else {
+    @most_telling_first(sides, attributes)
+  }
+
+  cells = split_finely(edit @meter, sides.both, ordered, room)
+  (meetings, is_rough) = @meetings_in(sides, cells, room) else return refuted
+
+  (own, on_any) = (sides.own.counts, sides.own.baseline?.counts else sides.own.counts)
+  crowding = F64(on_any.during.requests) / (F64(own.during.requests) + F64(older.during.requests))
+  trial = @settle(meetings, sides.rollout, crowding, room)
+  covered = @covered_by(cells)
+  is_covered = not is_rough and attributes.all(attribute => covered.has(attribute.name))
+  Trial { ..trial, is_complete: trial.is_complete and is_covered }
+}
+
+// Puts first the attributes along which the new value looks least guilty, since the combinations
+// may not reach the others. One that would take over half the queries that are left comes last.
+fn Search.most_telling_first(edit self, sides: Sides, attributes: [Attribute]) -> List<Attribute>
+    fails Stop {
+  whole = [sides.both]
+  var ranked = List<(F64, Attribute)>()
+  for attribute in attributes {
+    var margin = F64.infinity()
+    if can_afford(@meter, whole, attribute, @meter.left() / 2) {
+      cells = split(edit @meter, sides.both, attribute).into_cells(sides.both)
+      (meetings, _) = @meetings_in(sides, cells, 0) else (List<Meeting>(), false)
+      margin = Balance.of(meetings.map(each => each.pair), :by_value).margin(@ledger.min_sample)
+    }
+
+    ranked.push((margin, attribute))
+  }
+
+  ranked.sorted_by(each => each.0).map(each => each.1)
+}
+
+// Returns the cells in which both sides have requests, or none if their counts don't agree. It also
+// says whether a past had to be guessed, because `room` didn't cover finding it.
+fn Search.meetings_in(edit self, sides: Sides, cells: Cells, room: Int) -> (List<Meeting>, Bool)?
+    fails Stop {
+  if cells.contradicts_whole { return none }
+
+  whole = (try sides.own.baseline).as_part()
+  reserve = @meter.left() - room.clamp(0, @meter.left())
+  var meetings = List<Meeting>(), is_rough = false
+  for other in cells.others {
+    older = try sides.older(other.counts, other.baseline)
+    past = if lacks_past(older, whole.counts) { whole.counts } else { older }
+    if older.during.requests > 0 {
+      meetings.push(Meeting { pair: Pair.of(other.counts, older, past), older: none })
+    }
+  }
+
+  for part in cells.parts.filter(each => each.counts.during.requests > 0) {
+    counts = try sides.older(part.counts, part.baseline?.counts)
+    older = Part { filter: (try part.baseline).filter, counts }
+    if counts.during.requests == 0 { continue }
+
+    if not lacks_past(counts, whole.counts) {
+      meetings.push(Meeting { pair: Pair.of(part.counts, counts, counts), older })
+      continue
+    }
+
+    (traced, was_rough) = @trace(older, whole, reserve)
+    if was_rough { is_rough = true }
+    past = traced.likeliest_origin() else whole.counts
+    meetings.push(Meeting { pair: Pair.of(part.counts, counts, past), older: none })
+  }
+
+  (meetings, is_rough)
+}
+
+// The old values are only counted one by one if a shift between them could matter.
+fn Search.settle(
+  edit self,
+  meetings: [Meeting],
+  rollout: Rollout,
+  crowding: F64,
+  room: Int,
+) -> Trial fails Stop {
+  var pairs = meetings.map(each => each.pair)
+  at_worst = Balance.of(pairs, :at_worst, crowding).standing(@ledger.min_sample)
+  if at_worst is :worse | :alone { return Trial { standing: at_worst } }
+
+  var is_complete = not rollout.is_mixed
+  reserve = @meter.left() - room.clamp(0, @meter.left())
+  olders = meetings.filter_map(each => each.older)
+  if rollout.is_mixed and can_afford(@meter, olders, rollout.older, reserve) {
+    is_complete = true
+    for at, meeting in meetings {
+      older = meeting.older else continue
+      found = split(edit @meter, older, rollout.older)
+      if found.contradicts_whole { return Trial { standing: :inconsistent } }
+      if not found.inconsistent.is_empty() { is_complete = false }
+
+      pairs[at].values = found.parts.map(part => part.counts) + [found.others]
+    }
+  }
+
+  standing = Balance.of(pairs, :by_value, crowding).standing(@ledger.min_sample)
+  Trial { standing, is_complete }
+}
