@@ -1768,3 +1768,29 @@ test "a new version needs the minimum sample during the incident" {
   expect short.findings == [] and short.remaining == 98
   expect short.reasons() == [(slice("version=v3"), :too_small)]
 }
+
+// A flaky bot keeps the overall rate high, so v3 doesn't look worse as a whole. It's only on the
+// web.
+fn beside_a_bot(v2: (Int, Int), v3: (Int, Int)) -> Traffic {
+  var traffic = deploy([("client=web", v2, v3), ("client=ios", (1000, 1_000_000), (0, 0))])
+  traffic.add("client=bot version=v2", (300_000, 1_000_000), (300_000, 1_000_000))
+  traffic
+}
+
+test "a wider slice is narrowed to a new value" {
+  found = rolled(beside_a_bot(healthy_v2, failing_v3), "client version")
+  expect found.credits() == [(slice("client=web version=v3"), 10_000)] and found.marks() == [true]
+}
+
+test "a slice that falls short is narrowed to a new value too" {
+  var traffic = beside_a_bot((800, 800_000), (6200, 200_000))
+  raise_all(edit traffic, "", 20)
+  raise_all(edit traffic, "client=web", 10)
+  raise_all(edit traffic, "client=web version=v3", 5)
+  expect rolled(traffic, "client version").credits() == [(slice("client=web version=v3"), 13_000)]
+}
+
+test "a region isn't narrowed to a new value that has too little old traffic beside it" {
+  found = rolled(in_eu((0, 99), (500_000, 1_000_000)), "region version")
+  expect found.credits() == [(slice("region=eu"), 498_999)]
+}

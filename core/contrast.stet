@@ -170,20 +170,20 @@ fn Search.refine(edit self, known: Rise, whole: Part, attributes: Attributes, ro
 }
 
 // A slice that falls short may still hold a combination that doesn't. It has been split already, so
-// looking costs no queries.
+// looking costs no queries, unless that's on a new value.
 fn Search.fall_short(edit self, suspect: Part, own: Rise, likely_shift: F64) -> Verdict fails Stop {
   proved require suspect.counts.fits_in(@ledger.rest)
   claim if succeeds { result is :narrower(parts) and @are_smaller(parts, suspect) }
 
   var parts = List<Part>()
-  for attribute in @attributes {
+  for attribute in copy @attributes {
     invariant Metrics.count.calls.size + @meter.left() == old @meter.left()
     invariant @are_smaller(parts, suspect)
 
     if suspect.filter.slice.names(attribute.name) { continue }
 
     found = split(edit @meter, suspect, attribute)
-    for part in found.parts {
+    for part in @with_baselines(take found.parts, attribute) {
       if @is_lead(part)
           and stands_out(part.judged(), suspect.without(part))
           and @looks_twice(part, Rise { ..own, counts: part.judged() }, likely_shift) {
@@ -192,5 +192,5 @@ fn Search.fall_short(edit self, suspect: Part, own: Rise, likely_shift: F64) -> 
     }
   }
 
-  :narrower(parts)
+  :narrower(@vetted(parts, suspect))
 }

@@ -50,6 +50,35 @@ fn Search.with_baseline(edit self, take part: Part) -> Part? fails Stop {
   Part { ..part, baseline: Baseline { filter, counts } }
 }
 
+// Readies the parts of a split for a slice to be narrowed to one of them.
+fn Search.with_baselines(edit self, take parts: List<Part>, attribute: Attribute) -> List<Part>
+    fails Stop {
+  if not @rollouts.has(attribute.name) { return parts }
+
+  var ready = List<Part>()
+  for part in take parts {
+    if part.counts.during.requests < @ledger.min_sample { continue }
+    if @with_baseline(part) is some(usable) { ready.push(usable) }
+  }
+
+  ready
+}
+
+// Drops the most promising part for as long as it names a new value that the whole doesn't, and
+// that did no worse than the old ones. The whole is then judged as if that value weren't new.
+fn Search.vetted(edit self, take parts: List<Part>, whole: Part) -> List<Part> fails Stop {
+  if @new_values.is_empty() { return parts }
+
+  named = @new_in(whole.filter.slice)
+  var left = parts
+  while most_promising(left, whole) is some(at) {
+    if @new_in(left[at].filter.slice) == named or @standing_of(left[at]) == :worse { break }
+    _ = left.remove(at)
+  }
+
+  left
+}
+
 // Returns what becomes of a new slice without its usual checks, or none if it goes on to those.
 // Comparing it with the old values is costly, so it's narrowed first.
 fn Search.screen(edit self, suspect: Part, is_second_look: Bool) -> Verdict? fails Stop {

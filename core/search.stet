@@ -642,10 +642,12 @@ fn Search.examine(
     expected = max(expected, evidence.expected)
     if evidence.excused >= 1.0 { excusing.push(attribute.name) }
     if may_narrow {
-      hot_spots.append(cells.parts.filter(part => @is_hot_spot(part, suspect)))
+      parts = @with_baselines(take cells.parts, attribute)
+      hot_spots.append(parts.filter(part => @is_hot_spot(part, suspect)))
     }
   }
 
+  hot_spots = @vetted(hot_spots, suspect)
   if hot_spots.is_empty() { :worse(expected, excusing) } else { :decided(:narrower(hot_spots)) }
 }
 
