@@ -1794,3 +1794,71 @@ test "a region isn't narrowed to a new value that has too little old traffic bes
   found = rolled(in_eu((0, 99), (500_000, 1_000_000)), "region version")
   expect found.credits() == [(slice("region=eu"), 498_999)]
 }
+
+test "a new value isn't blamed for only happening to have a failing client that's skipped" {
+  // The old values either did as badly there, or have no traffic there.
+  v2 = each((10_010, 200_000), (0, 0))
+  var traffic = Traffic { cells: [] }
+  traffic.add("region=eu client=web version=v2", (2000, 2_000_000), (2000, 2_000_000))
+  traffic.add("region=us client=web version=v2", (2000, 2_000_000), (2000, 2_000_000))
+  traffic.add("region=eu client=app version=v2", (400, 400_000), v2)
+  traffic.add("region=eu client=app version=v3", (0, 0), failing_v3)
+
+  var listed = traffic.marking("region version client")
+  listed[2].values.append(List.filled_by(40, n => "c{n}"))
+  found = with Metrics = traffic { explain(0, listed, Options { budget: 130 }) }
+  expect found.skipped_attributes == ["client"]
+  expect found.findings.map(finding => finding.filter.slice) == [slice("region=eu")]
+}
+
+// Each of eu's clients fails on one endpoint, on any version, and that's where it has most of v3.
+// So v3 looks worse than v2 for each client and each endpoint.
+fn hidden_rollout() -> Traffic {
+  var places = List<(Str, (Int, Int), (Int, Int))>()
+  for place in ["client=web endpoint=/a", "client=app endpoint=/b"] {
+    places.push((place, (5100, 100_000), (45_900, 900_000)))
+  }
+
+  for place in ["client=web endpoint=/b", "client=app endpoint=/a"] {
+    places.push((place, (999, 999_000), (1, 1000)))
+  }
+
+  deploy(places)
+}
+
+test "a new version that only looks worse until its combinations are counted is withdrawn" {
+  found = rolled(hidden_rollout(), "client endpoint version", Options { budget: each(60, 1000) })
+  expect found.findings == [] and found.unranked == []
+}
+
+test "wherever the budget or the service gives out, an innocent version is never fully checked" {
+  (traffic, names) = each<(Traffic, Str)>(
+    (in_eu((40_800, 800_000), failing_v3), "region version"),
+    (hidden_rollout(), "client endpoint version"),
+  )
+  for limit in 1..=60 {
+    for (budget, answers) in [(limit, limit), (60, limit), (default_budget, limit)] {
+      var service = Failing { traffic, answers }
+      found = with Metrics = edit service { explain(0, traffic.marking(names), Options { budget }) }
+      expect not found.findings.any(finding => finding.is_new and finding.is_fully_checked)
+    }
+  }
+}
+
+test "the closer look fully checks a new version whose first check couldn't" {
+  var traffic = roll_out(calm(), 2)
+  raise_all(edit traffic, "build=new", 50)
+  (budget, is_covered) = each((60, false), (200, true))
+  found = rolled(traffic, "region version client build", Options { budget })
+  expect found.credits() == [(slice("build=new"), 2700)] and found.marks() == [is_covered]
+}
+
+test "a new slice isn't ranked if its baseline's counts are contradicted" {
+  var traffic = beside_a_bot(healthy_v2, failing_v3)
+  traffic.lies[slice("client=web version=v2")] = counts((1001, 1_000_000), healthy_v2)
+  expect rolled(traffic, "client version").findings == []
+
+  traffic = bad_deploy()
+  traffic.lies[slice("version=v2")] = counts((2001, 2_000_000), (1600, 1_600_000))
+  expect rolled(traffic, "version").reasons().has((slice("version=v3"), :inconsistent))
+}

@@ -52,7 +52,8 @@ fn Search.is_fully_checked(self, at: Size) -> Bool {
 
   (finding, other) = (@ledger.findings[at], @ledger.contrasts[at].other.counts)
   if finding.is_new
-      and @trials.get(finding.filter) != (Trial { standing: :worse, is_complete: true }) {
+      and @trials.get(finding.filter)
+        is not some(Trial { standing: :worse, is_complete: true, .. }) {
     return false
   }
 

@@ -34,14 +34,18 @@ fn Search.first_refuted(edit self) -> Size? {
   shortlist = @shortlist()
   if shortlist.is_empty() { return none }
 
-  near = @meter.near(shortlist.map(finding => finding.filter))
+  baselines = shortlist.filter_map(finding => @part_of(finding).baseline)
+  near = @meter.near(shortlist.map(finding => finding.filter) + baselines.map(each => each.filter))
   var seen = Overcounts()
   for at, part in shortlist.map(finding => @part_of(finding)) {
     invariant every finding in shortlist[..at] {
       agrees_with(@meter.log, finding.filter, finding.counts) or @unranked.has(finding.filter.slice)
     }
 
-    if @is_contradicted(part, near, edit seen) { @set_aside(part, :inconsistent) }
+    if @is_contradicted(part, near, edit seen)
+        or (part.baseline is some(wider) and @is_contradicted(wider.as_part(), near, edit seen)) {
+      @set_aside(part, :inconsistent)
+    }
   }
 
   @ledger.findings.find_where(finding => @unranked.has(finding.filter.slice))
@@ -80,7 +84,7 @@ fn Search.look_closer(edit self) -> Bool fails Stop {
         :affordable => @look_at(@part_of(finding), 0)
         :costly => {
           waiting = places[nth + 1..].count(later => not @looks.has(@ledger.findings[later].filter))
-          @look_at(@part_of(finding), spare / (waiting + 1))
+          @look_roughly_at(@part_of(finding), spare / (waiting + 1))
         }
         :other_traffic if @beats_any_shift(finding, contrast) => {}
         :other_traffic =>
@@ -95,6 +99,14 @@ fn Search.look_closer(edit self) -> Bool fails Stop {
   }
 
   true
+}
+
+// A new slice's share also has to cover the old values beside it.
+fn Search.look_roughly_at(edit self, whole: Part, share: Int) fails Stop {
+  if share <= 0 or @trials.get(whole.filter)?.is_coarse != true { return @look_at(whole, share) }
+
+  _ = @try_finer(whole, share / 2) catch :out_of_budget {}
+  @look_at(whole, share / 2)
 }
 
 // Counts every combination if the queries that are left cover them, and otherwise spends at most
@@ -117,6 +129,9 @@ fn Search.look_at(edit self, whole: Part, share: Int) fails Stop {
 
   is_complete = cells.attributes.size == attributes.size and cells.others.is_empty()
   @looks[whole.filter] = Look { evidence, is_complete }
+  if is_affordable and @trials.get(whole.filter)?.is_complete == false {
+    _ = @try_beside(whole, attributes, @meter.left()) catch :out_of_budget {}
+  }
 }
 
 fn can_combine(attributes: [Attribute], queries: Int) -> Bool {
@@ -173,6 +188,8 @@ fn Search.holds_up(self, at: Size) -> Bool {
     return false
   }
 
+  if @trials.get(finding.filter) is some(trial) and trial.standing != :worse { return false }
+
   own = @after_look(finding.filter, contrast.own, :suspect)
   @beats_any_shift(finding, contrast)
     or own.is_twice(@after_look(@other_filter(at), contrast.other, :other))
@@ -221,6 +238,8 @@ fn Search.withdraw_from(edit self, first: Size) {
 fn Search.list_withdrawn(edit self) {
   for part in @withdrawn.map(lead => lead.part) {
     is_found = @ledger.findings.any(finding => finding.filter.slice == part.filter.slice)
-    if not is_found and not @unranked.has(part.filter.slice) { @refuse(part, :unchecked) }
+    if is_found or @is_cleared(part.filter) or @unranked.has(part.filter.slice) { continue }
+
+    @refuse(part, :unchecked)
   }
 }

@@ -72,18 +72,46 @@ fn Search.vetted(edit self, take parts: List<Part>, whole: Part) -> List<Part> f
   named = @new_in(whole.filter.slice)
   var left = parts
   while most_promising(left, whole) is some(at) {
-    if @new_in(left[at].filter.slice) == named or @standing_of(left[at]) == :worse { break }
+    if @new_in(left[at].filter.slice) == named { break }
+    if not @is_whole_of_cleared(left[at]) and @standing_of(left[at]) == :worse { break }
+
     _ = left.remove(at)
   }
 
   left
 }
 
+// Says whether a part is all the traffic of a new value that did no worse than the old ones.
+// Finding that out again could leave too few queries for the place where it runs.
+fn Search.is_whole_of_cleared(self, part: Part) -> Bool {
+  value = Filter { slice: Slice { conditions: @new_in(part.filter.slice) }, excluded: [] }
+  @meter.answers.get(value) == part.counts and @is_cleared(value)
+}
+
+fn Search.is_cleared(self, filter: Filter) -> Bool {
+  @trials.get(filter)?.standing is some(:alike | :alone)
+}
+
+// A new slice has to do worse than the old values beside it, as well as pass the usual checks.
+fn Search.judge_any(edit self, suspect: Part, is_second_look: Bool) -> Verdict fails Stop {
+  if suspect.baseline is none or @unranked.has(suspect.filter.slice) {
+    return @judge(suspect, is_second_look)
+  }
+
+  if @screen(suspect, is_second_look) is some(early) { return early }
+
+  verdict = @judge(suspect, is_second_look)
+  if verdict is :guilty(_, _) and not @unsearched.is_empty() {
+    // It has now been counted along the skipped attributes too.
+    return objection(@try_finer(suspect, @meter.left() / 10)) else verdict
+  }
+
+  verdict
+}
+
 // Returns what becomes of a new slice without its usual checks, or none if it goes on to those.
 // Comparing it with the old values is costly, so it's narrowed first.
 fn Search.screen(edit self, suspect: Part, is_second_look: Bool) -> Verdict? fails Stop {
-  if suspect.baseline is none or @unranked.has(suspect.filter.slice) { return none }
-
   for attributes in [@promising, @attributes] {
     :decided(verdict) = @examine(suspect, attributes) else continue
 
@@ -92,7 +120,11 @@ fn Search.screen(edit self, suspect: Part, is_second_look: Bool) -> Verdict? fai
     return verdict
   }
 
-  match @standing_of(suspect, is_second_look) {
+  objection(@standing_of(suspect, is_second_look))
+}
+
+fn objection(standing: Standing) -> Verdict? {
+  match standing {
     :worse => none
     :alike | :alone => :shared
     :inherited => :refused(:traffic_shift)

@@ -453,7 +453,7 @@ fn Search.follow(edit self, lead: Part, is_second_look: Bool) -> Outcome fails S
     // Narrowing keeps the slice clear of the findings, and nothing is credited until the end.
     invariant @is_suspect(suspect) and identical(@ledger, old @ledger)
 
-    verdict = (@screen(suspect, is_second_look) else @judge(suspect, is_second_look)) catch stop {
+    verdict = @judge_any(suspect, is_second_look) catch stop {
       @give_up_on(lead.counts)
       if is_second_look and stop is :out_of_budget { return :fell_short }
 

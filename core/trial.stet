@@ -3,8 +3,9 @@
 
 part of search
 
-// How a slice did beside the old values. It's complete if no finer counts are needed.
-type Trial { standing: Standing, is_complete: Bool = true }
+// How a slice did beside the old values. It's complete if no finer counts are needed, and coarse if
+// there were too many combinations to try them all.
+type Trial { standing: Standing, is_complete: Bool = true, is_coarse: Bool = false }
 
 // A slice and the old values of one attribute. In `both`, those take the place of its baseline, so
 // that they're split along with it.
@@ -25,13 +26,25 @@ fn Search.standing_of(edit self, own: Part, may_spend_all: Bool = false) -> Stan
   @try_beside(own, attributes, if is_affordable { @meter.left() } else { @meter.left() / 10 })
 }
 
+// Goes on with a coarse trial, as far as the known answers and `room` more queries allow.
+fn Search.try_finer(edit self, own: Part, room: Int) -> Standing fails Stop {
+  if @trials.get(own.filter) is some(trial) and not trial.is_coarse { return trial.standing }
+
+  @try_beside(own, @worth_combining(own), room)
+}
+
 // A slice has to do worse than the old values for each new value that it names.
 fn Search.try_beside(edit self, own: Part, attributes: [Attribute], room: Int) -> Standing
     fails Stop {
   var trial = Trial { standing: :worse }
   for condition in @new_in(own.filter.slice) {
     next = @compare_sides(@sides_of(own, condition), attributes, room)
-    trial = Trial { ..next, is_complete: trial.is_complete and next.is_complete }
+    trial = Trial {
+      standing: next.standing,
+      is_complete: trial.is_complete and next.is_complete,
+      is_coarse: trial.is_coarse or next.is_coarse,
+    }
+
     if trial.standing != :worse { break }
   }
 
@@ -65,12 +78,8 @@ fn Search.compare_sides(edit self, sides: Sides, attributes: [Attribute], room: 
   older = sides.older(sides.own.counts, sides.both.baseline?.counts) else return refuted
   if older.during.requests < @ledger.min_sample { return Trial { standing: :alone } }
 
-  ordered = if can_combine(attributes, room / sides.both.queries_each()) {
-    copy attributes
-  } else {
-    @most_telling_first(sides, attributes)
-  }
-
+  is_coarse = not can_combine(attributes, room / sides.both.queries_each())
+  ordered = if is_coarse { @most_telling_first(sides, attributes) } else { copy attributes }
   cells = split_finely(edit @meter, sides.both, ordered, room)
   (meetings, is_rough) = @meetings_in(sides, cells, room) else return refuted
 
@@ -79,7 +88,7 @@ fn Search.compare_sides(edit self, sides: Sides, attributes: [Attribute], room: 
   trial = @settle(meetings, sides.rollout, crowding, room)
   covered = @covered_by(cells)
   is_covered = not is_rough and attributes.all(attribute => covered.has(attribute.name))
-  Trial { ..trial, is_complete: trial.is_complete and is_covered }
+  Trial { ..trial, is_complete: trial.is_complete and is_covered, is_coarse }
 }
 
 // Puts first the attributes along which the new value looks least guilty, since the combinations
