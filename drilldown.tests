@@ -1793,6 +1793,7 @@ test "a slice that falls short is narrowed to a new value too" {
 test "a region isn't narrowed to a new value that has too little old traffic beside it" {
   found = rolled(in_eu((0, 99), (500_000, 1_000_000)), "region version")
   expect found.credits() == [(slice("region=eu"), 498_999)]
+  expect found.reasons() == [(slice("version=v3"), :no_old_traffic)]
 }
 
 test "a new value isn't blamed for only happening to have a failing client that's skipped" {
@@ -1861,4 +1862,45 @@ test "a new slice isn't ranked if its baseline's counts are contradicted" {
   traffic = bad_deploy()
   traffic.lies[slice("version=v2")] = counts((2001, 2_000_000), (1600, 1_600_000))
   expect rolled(traffic, "version").reasons().has((slice("version=v3"), :inconsistent))
+}
+
+const replaced = (51_000, 1_000_000)
+
+test "a new version that has all of a region can't be told from it" {
+  found = rolled(in_eu((0, 0), replaced), "region version")
+  expect found.credits() == [(slice("region=eu"), 50_000)]
+  expect found.reasons() == [(slice("version=v3"), :no_old_traffic)]
+}
+
+test "a new version that has all the traffic is only listed, and only if it fails" {
+  (v3, remaining) = each((replaced, 100_000), ((1000, 1_000_000), 0))
+  found = rolled(deploy([("region=eu", (0, 0), v3), ("region=us", (0, 0), v3)]), "region version")
+  expect found.findings == [] and found.remaining == remaining
+  expect found.reasons() == [(slice("version=v3"), Reason.no_old_traffic)].first_items(remaining)
+}
+
+test "no old traffic is the last of the reasons" {
+  var traffic = in_eu((0, 0), replaced)
+  traffic.add("region=us version=v4", (0, 0), (50, 50))
+  traffic.add("region=ap client=bot version=v2", (1000, 10_000), (9000, 90_000))
+  traffic.add("region=ap client=web version=v2", (100, 100_000), (100, 100_000))
+  expect rolled(traffic, "region version client").unranked.map(each => each.reason)
+    == [:too_small, :traffic_shift, :no_old_traffic]
+}
+
+test "a failing new version isn't lost when the search stops short" {
+  traffic = each(bad_deploy(), in_eu((0, 0), replaced))
+
+  // It takes five answers to see v3 at all, and a budget of 13 for it not to be skipped.
+  for limit in 5..20 {
+    for (budget, answers) in [(8 + limit, 100), (default_budget, limit)] {
+      var service = Failing { traffic, answers }
+      found = with Metrics = edit service {
+        explain(0, traffic.marking("region version"), Options { budget })
+      }
+
+      slices = found.credits().map(each => each.0) + found.reasons().map(each => each.0)
+      expect slices.count(each => each == slice("version=v3")) == 1
+    }
+  }
 }

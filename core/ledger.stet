@@ -40,7 +40,8 @@ pub data Contrast { own: Rise, other: Rise, other_value: Filter? }
 
 // Why a slice wasn't ranked, in the order that they're reported.
 pub type Reason =
-  // It has fewer requests than the minimum sample in one of the windows.
+  // It has fewer requests than the minimum sample in one of the windows. A new value only needs
+  // them during the incident.
   | too_small
   // Its counts are impossible, or contradict those of the traffic around it or inside it.
   | inconsistent
@@ -48,6 +49,8 @@ pub type Reason =
   | unchecked
   // Its rise can't be told apart from a shift in traffic.
   | traffic_shift
+  // It's a new value that fails, but counts can't tell it from the place where it runs.
+  | no_old_traffic
 
 // The sample is large enough, the counts are possible, the error rate rose, and the errors that
 // aren't credited cover all that the old rate would give for the new traffic. A new finding's

@@ -98,6 +98,7 @@ fn Search.look_closer(edit self) -> Bool fails Stop {
     }
   }
 
+  @try_unnamed()
   true
 }
 

@@ -20,6 +20,10 @@ fn Search.learn_rollout(edit self, take found: Split) -> Split {
     if part.counts.before.requests < @ledger.min_sample {
       part.baseline = Baseline { filter: Filter.everything(), counts: @ledger.total }
       if part.counts.has_requests() { newer.push(part.filter.slice) }
+      if part.counts.during.requests >= @ledger.min_sample and is_worse(part.judged()) {
+        @failing.push(part)
+      }
+
       @new_values.add(condition)
     } else {
       older.values.push(condition.value)
@@ -129,5 +133,36 @@ fn objection(standing: Standing) -> Verdict? {
     :alike | :alone => :shared
     :inherited => :refused(:traffic_shift)
     :inconsistent => :refused(:inconsistent)
+  }
+}
+
+// Returns the failing new values that no cause names, with the most errors first.
+fn Search.unnamed(self) -> List<Part> {
+  if @failing.is_empty() { return [] }
+
+  named = Set.of(@ledger.findings.flat_map(finding => finding.filter.slice.conditions))
+  @failing
+    .filter(value => not value.filter.slice.conditions.any(condition => named.has(condition)))
+    .sorted_by(value => value.counts.during.errors)
+    .reversed()
+}
+
+// A new value may never have been judged, as when there's no other traffic for it to stand out
+// from. This only fails if the service does.
+fn Search.try_unnamed(edit self) fails Stop {
+  for value in @unnamed() {
+    _ = @standing_of(value, may_spend_all: true) catch :out_of_budget {}
+  }
+}
+
+fn Search.list_unnamed(edit self) {
+  for value in @unnamed() {
+    listed = @unranked.get(value.filter.slice)?.reason
+    standing = @trials.get(value.filter)?.standing
+    if standing == :alone and listed != :inconsistent {
+      @set_aside(value, :no_old_traffic)
+    } else if standing is none and listed is none {
+      @refuse(value, :unchecked)
+    }
   }
 }

@@ -105,6 +105,9 @@ pub type Search {
   rollouts: Map<Text, Frozen<Rollout>> = Map(),
   new_values: Set<Condition> = Set(),
 
+  // The new values that fail clearly more often than all traffic did before.
+  failing: List<Part> = [],
+
   // The finest comparison so far of each new slice with the old values beside it.
   trials: Map<Filter, Trial> = Map(),
 }
@@ -217,6 +220,7 @@ pub fn Search.run(edit self, attributes: [Attribute]) fails Stop {
     stop = :out_of_budget
   }
 
+  @list_unnamed()
   why = stop else return
   @list_withdrawn()
   fail why

@@ -77,6 +77,7 @@ const (
 	Inconsistent Reason = "inconsistent counts"
 	TrafficShift Reason = "may just be a shift in traffic"
 	Unchecked    Reason = "not checked before the search stopped"
+	NoOldTraffic Reason = "no old traffic beside it"
 )
 
 // Unranked is a slice that may matter, but wasn't ranked.

@@ -142,10 +142,11 @@ func cWindow(w Window) C.drilldown_Window {
 // The functions below copy the library's values, so that none of its memory is kept.
 
 var reasons = map[C.drilldown_Reason]Reason{
-	C.drilldown_Reason_too_small:     TooSmall,
-	C.drilldown_Reason_inconsistent:  Inconsistent,
-	C.drilldown_Reason_traffic_shift: TrafficShift,
-	C.drilldown_Reason_unchecked:     Unchecked,
+	C.drilldown_Reason_too_small:      TooSmall,
+	C.drilldown_Reason_inconsistent:   Inconsistent,
+	C.drilldown_Reason_traffic_shift:  TrafficShift,
+	C.drilldown_Reason_unchecked:      Unchecked,
+	C.drilldown_Reason_no_old_traffic: NoOldTraffic,
 }
 
 var endings = map[C.drilldown_Ending]Ending{

@@ -62,3 +62,21 @@ func TestTheBaselineComesBeforeTheOtherMark(t *testing.T) {
 		t.Errorf("got\n%s", text)
 	}
 }
+
+func TestAVersionWithNoOldTrafficBesideItIsListed(t *testing.T) {
+	table := "region,version," + strings.Join(countColumns, ",") + `
+eu,v2,1000000,1000,0,0
+eu,v3,0,0,1000000,51000
+us,v2,1000000,1000,1000000,1000
+`
+	var output strings.Builder
+	err := run(strings.NewReader(table), &output, drilldown.Options{}, "version")
+	want := `   50000  region=eu (1000/1000000 -> 51000/1000000)
+       0  remaining
+
+Not ranked: version=v3 (0/0 -> 51000/1000000): no old traffic beside it.
+`
+	if err != nil || !strings.Contains(output.String(), want) {
+		t.Errorf("got %v and\n%s", err, &output)
+	}
+}
