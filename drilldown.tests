@@ -1904,3 +1904,179 @@ test "a failing new version isn't lost when the search stops short" {
     }
   }
 }
+
+type Moved = Int where 0 <= it <= 5
+
+// For an old version in one place: its rate, its volume before, and how many fifths of its traffic
+// have moved to v3. The last says whether half of the rest has moved to v4.
+type OldVersion = (Rate, Volume, Moved, Bool)
+
+// For each of three regions and two clients: v1, v2, and how much busier the place got.
+type Rollouts = [([OldVersion; 2], Few); 6]
+
+const likely_places: List<Text> = [
+  "",
+  "region=eu",
+  "client=web",
+  "region=us client=ios",
+  "region=ap",
+  "client=ios",
+]
+
+// Returns traffic in which every request fails as often as it did on its old version.
+fn taken_over(drawn: Rollouts, has_v4: Bool) -> Traffic {
+  var traffic = Traffic { cells: [] }
+  for at, (versions, surge) in drawn {
+    place = "region={["eu", "us", "ap"][at / 2]} client={["web", "ios"][at % 2]}"
+    for n, (rate, volume, fifths, is_halved) in versions {
+      past = 10 * (volume + 1)
+      v3 = past * fifths / 5
+      v4 = if has_v4 and is_halved { (past - v3) / 2 } else { 0 }
+      for (version, before, during) in [(n + 1, past, past - v3 - v4), (3, 0, v3), (4, 0, v4)] {
+        traffic.add(
+          "{place} version=v{version}",
+          (rate.errors * before, 1000 * before),
+          (rate.errors * during * surge, 1000 * during * surge),
+        )
+      }
+    }
+  }
+
+  traffic
+}
+
+const by_place = "region client version"
+
+test "a new version is never blamed for taking over traffic, whichever places got worse" (
+  drawn: Rollouts,
+  has_v4: Bool,
+  causes: [(u8, Points); 2],
+) {
+  var traffic = taken_over(drawn, has_v4)
+  for (choice, points) in causes {
+    raise_all(edit traffic, likely_places[choice % likely_places.size], points)
+  }
+
+  found = rolled(traffic, by_place, Options { budget: ample_budget })
+  expect not found.findings.any(finding => finding.is_new)
+}
+
+test "a new version isn't blamed for a flaky one's traffic where another new version also runs" {
+  var traffic = deploy([("region=us", (1000, 1_000_000), (0, 0))])
+  traffic.add("region=eu version=v1", (4000, 10_000), (2000, 5000))
+  traffic.add("region=eu version=v4", (0, 0), (2000, 5000))
+  traffic.add("region=eu version=v2", (60, 60_000), (48, 48_000))
+  traffic.add("region=eu version=v3", (0, 0), (12, 12_000))
+  raise_all(edit traffic, "", 3)
+  expect rolled(traffic, "region version").findings == []
+}
+
+// The ticket's rule, from the cells of `taken_over`. Each old version goes by its own past.
+fn did_twice_as_badly(traffic: Traffic, finding: Finding) -> Bool {
+  var own = 0.0, other = 0.0, requests = 0, old_requests = 0
+  for cells in traffic.cells.chunks(6) {
+    place = Traffic { cells: copy cells }
+    newer = place.true_counts(finding.filter).during
+    olders = [cells[0].counts, cells[3].counts]
+    busy = olders.sum(each => each.during.requests)
+    if newer.requests == 0 or busy == 0 { continue }
+
+    baseline = place.true_counts(Filter.everything()).before
+    own += F64(newer.errors) - F64(newer.requests * baseline.errors) / F64(baseline.requests)
+    usual = olders.sum(each => each.during.requests * each.before.errors / each.before.requests)
+    other += F64(newer.requests * (olders.sum(each => each.during.errors) - usual)) / F64(busy)
+    requests += newer.requests
+    old_requests += busy
+  }
+
+  min(requests, old_requests) >= 100 and own > 0.0 and own + 1e-6 >= 2.0 * other
+}
+
+// Returns the requests before the incident in the places where a filter would pass a new version.
+fn baseline_of(traffic: Traffic, filter: Filter) -> Counts {
+  cells = traffic.cells.chunks(6).filter(place => place.any(cell => cell.passes(filter)))
+  Traffic { cells: cells.flat_map(place => copy place) }.true_counts(Filter.everything())
+}
+
+test "wherever the budget or the service gives out, new findings add up and did twice as badly" (
+  drawn: Rollouts,
+  has_v4: Bool,
+  causes: [(u8, u8, Points); 3],
+  limit: SmallBudget,
+) {
+  var traffic = taken_over(drawn, has_v4)
+  for (place, version, points) in causes {
+    on = ["version=v3", "", "version=v4", "version=v2"][version % 4]
+    raise_all(edit traffic, "{likely_places[place % likely_places.size]} {on}", points)
+  }
+
+  for (budget, answers) in [(27 + limit, 1000), (1000, limit), (ample_budget, ample_budget)] {
+    var service = Failing { traffic, answers }
+    found = with Metrics = edit service {
+      explain(0, traffic.marking(by_place), Options { budget })
+    }
+
+    for cell in traffic.cells {
+      expect found.findings.count(finding => cell.passes(finding.filter)) <= 1
+    }
+
+    expect found.rest == outside_findings(traffic, found)
+    expect not found.unranked.any(each => each.reason == :inconsistent)
+    for finding in found.findings {
+      expect finding.counts == traffic.true_counts(finding.filter)
+      expect finding.is_new
+        == finding.filter.slice.conditions.any(each => each.value is "v3" | "v4")
+      expect finding.is_fully_checked or budget < ample_budget
+      if not finding.is_new { continue }
+
+      baseline = baseline_of(traffic, finding.filter)
+      expect finding.baseline == baseline.before
+      expect finding.excess <= baseline.during.errors - baseline.expected_errors() + 1
+      expect did_twice_as_badly(traffic, finding) or not finding.is_fully_checked
+    }
+  }
+}
+
+test "a bad build gets all of its errors, however unevenly it has been rolled out" (
+  tenths: [Tenths; 27],
+  rate: Rate,
+  is_new_listed_alone: Bool,
+) {
+  var traffic = Traffic { cells: [] }
+  for at, cell in calm().cells {
+    usual = (100 * rate.errors, 100_000)
+    one = Traffic { cells: [Cell { ..cell, counts: counts(usual, usual) }] }
+    traffic.cells.append(roll_out(one, min(tenths[at], 9)).cells)
+  }
+
+  raise_all(edit traffic, "build=new", 100)
+  var listed = traffic.marking("region version client build")
+  if is_new_listed_alone { listed[3].values = ["new"] }
+  found = with Metrics = traffic { explain(0, listed, Options {}) }
+  expect found.credits() == [(slice("build=new"), found.excess)] and found.marks() == [true]
+}
+
+test "a build that's no worse leaves the findings as they are when it isn't marked" (
+  cells: [(Rate, Volume, Volume); 27],
+  tenths: Tenths,
+  causes: [(u8, Points); 2],
+) {
+  var traffic = shuffled(cells)
+  for (choice, points) in causes {
+    raise_all(edit traffic, likely_places[choice % likely_places.size], points)
+  }
+
+  (built, names) = (roll_out(traffic, tenths), "region version client build")
+  found = rolled(built, names, Options { budget: ample_budget })
+  expect found.findings == report_by(built, names, ample_budget).findings
+}
+
+test "a mark changes nothing if there's no new value" (
+  causes: [(u8, Extra); 3],
+  budget: SmallBudget,
+) {
+  var witness = Witness { traffic: slipping(causes, [], budget) }
+  listed = attributes().map(each => Attribute { ..each, is_rollout: true })
+  found = with Metrics = edit witness { explain(0, listed, Options { budget }) }
+  expect (witness.asked, found) == witnessed(witness.traffic, budget)
+}

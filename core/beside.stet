@@ -10,6 +10,9 @@ pub data Pair {
   // All the old values together, which have to have a past, and then as far apart as they're known.
   older: Counts,
   values: List<Counts>,
+
+  // The requests on other new values during the incident, or the most that there can be.
+  crowd: F64 = 0.0,
 }
 
 // `past` is the old values' counts, or those that they borrow a past from.
@@ -55,23 +58,21 @@ pub type Balance {
   errors: F64 = 0.0,
 }
 
-// `crowding` is the requests on any value, for each one on these two sides. It's over 1 if there
-// are other new values.
-pub fn Balance.of(pairs: [Pair], mix: Mix, crowding: F64 = 1.0) -> Balance {
+pub fn Balance.of(pairs: [Pair], mix: Mix) -> Balance {
   var balance = Balance {
     requests: pairs.sum(pair => i128(pair.newer.during.requests)),
     old_requests: pairs.sum(pair => i128(pair.older.during.requests)),
   }
 
-  for pair in pairs { balance.add(pair, mix, crowding) }
+  for pair in pairs { balance.add(pair, mix) }
   balance
 }
 
-fn Balance.add(edit self, pair: Pair, mix: Mix, crowding: F64) {
+fn Balance.add(edit self, pair: Pair, mix: Mix) {
   (own, other) = (pair.newer.during, pair.older.during)
   (requests, errors, old_requests) = (F64(own.requests), F64(own.errors), F64(other.requests))
   baseline = pair.baseline()
-  growth = crowding * (requests + old_requests) / pair.past_requests()
+  growth = (requests + old_requests + pair.crowd) / pair.past_requests()
   (old_past, taken_over) = match mix {
     :at_worst => (0.0, baseline * pair.past_requests() * growth)
     :by_value => (pair.past_by_value(), pair.most_taken_over(growth))

@@ -59,5 +59,5 @@ test "a new value that took over a flaky one's traffic isn't worse, even if all 
 
 test "nor is it if another new value took the rest" {
   moved = three_versions((0, 0), (50, 50_000), (10_000, 100_000))
-  expect Balance.of([moved], :by_value, 200.0 / 150.0).standing(100) == :inherited
+  expect standing([Pair { ..moved, crowd: 50_000.0 }]) == :inherited
 }

@@ -12,6 +12,8 @@ type Rollout {
   is_mixed: Bool,
 }
 
+fn Rollout.is_crowded(self) -> Bool { @newer.size > 1 }
+
 // Finds the new values in a split of all the traffic, which is their baseline.
 fn Search.learn_rollout(edit self, take found: Split) -> Split {
   var newer = List<Slice>(), older = Attribute { name: found.attribute, values: [] }

@@ -9,10 +9,10 @@ type Trial { standing: Standing, is_complete: Bool = true, is_coarse: Bool = fal
 
 // A slice and the old values of one attribute. In `both`, those take the place of its baseline, so
 // that they're split along with it.
-type Sides { own: Part, both: Part, rollout: Frozen<Rollout> }
+type Sides { own: Part, both: Part, condition: Condition, rollout: Frozen<Rollout> }
 
-// A combination in which both sides have requests, and its old traffic if that can be split.
-type Meeting { pair: Pair, older: Part? }
+// A combination in which both sides have requests, and their traffic if that can be asked about.
+type Meeting { pair: Pair, parts: (Part, Part)? = none }
 
 // This gets a tenth of the queries that are left, unless it `may_spend_all` on every combination.
 fn Search.standing_of(edit self, own: Part, may_spend_all: Bool = false) -> Standing fails Stop {
@@ -57,15 +57,15 @@ fn Search.try_beside(edit self, own: Part, attributes: [Attribute], room: Int) -
 fn Search.sides_of(edit self, own: Part, condition: Condition) -> Sides fails Stop {
   rollout = copy @rollouts[condition.attribute]
   on_any = own.filter.on_any([condition])
-  filter = if rollout.newer.size > 1 { on_any.excluding(rollout.newer) } else { on_any }
+  filter = if rollout.is_crowded() { on_any.excluding(rollout.newer) } else { on_any }
   baseline = Baseline { filter, counts: @meter.count(filter) }
-  Sides { own, both: Part { ..own, baseline }, rollout }
+  Sides { own, both: Part { ..own, baseline }, condition, rollout }
 }
 
 // Returns the old values' counts beside a part, or none if they're impossible.
 fn Sides.older(self, own: Counts, baseline: Counts?) -> Counts? {
   counts = try baseline
-  if @rollout.newer.size > 1 {
+  if @rollout.is_crowded() {
     return if counts.is_valid() { counts } else { none }
   }
 
@@ -81,11 +81,13 @@ fn Search.compare_sides(edit self, sides: Sides, attributes: [Attribute], room: 
   is_coarse = not can_combine(attributes, room / sides.both.queries_each())
   ordered = if is_coarse { @most_telling_first(sides, attributes) } else { copy attributes }
   cells = split_finely(edit @meter, sides.both, ordered, room)
-  (meetings, is_rough) = @meetings_in(sides, cells, room) else return refuted
+  (found, is_rough) = @meetings_in(sides, cells, room) else return refuted
+  var meetings = found
 
-  (own, on_any) = (sides.own.counts, sides.own.baseline?.counts else sides.own.counts)
-  crowding = F64(on_any.during.requests) / (F64(own.during.requests) + F64(older.during.requests))
-  trial = @settle(meetings, sides.rollout, crowding, room)
+  crowd = crowd_in((sides.own.baseline?.counts else older), sides.own.counts, older)
+  for edit meeting in meetings { meeting.pair.crowd = crowd }
+
+  trial = @settle(sides, meetings, room)
   covered = @covered_by(cells)
   is_covered = not is_rough and attributes.all(attribute => covered.has(attribute.name))
   Trial { ..trial, is_complete: trial.is_complete and is_covered, is_coarse }
@@ -124,7 +126,7 @@ fn Search.meetings_in(edit self, sides: Sides, cells: Cells, room: Int) -> (List
     older = try sides.older(other.counts, other.baseline)
     past = if lacks_past(older, whole.counts) { whole.counts } else { older }
     if older.during.requests > 0 {
-      meetings.push(Meeting { pair: Pair.of(other.counts, older, past), older: none })
+      meetings.push(Meeting { pair: Pair.of(other.counts, older, past) })
     }
   }
 
@@ -134,46 +136,50 @@ fn Search.meetings_in(edit self, sides: Sides, cells: Cells, room: Int) -> (List
     if counts.during.requests == 0 { continue }
 
     if not lacks_past(counts, whole.counts) {
-      meetings.push(Meeting { pair: Pair.of(part.counts, counts, counts), older })
+      meetings.push(Meeting { pair: Pair.of(part.counts, counts, counts), parts: (part, older) })
       continue
     }
 
     (traced, was_rough) = @trace(older, whole, reserve)
     if was_rough { is_rough = true }
     past = traced.likeliest_origin() else whole.counts
-    meetings.push(Meeting { pair: Pair.of(part.counts, counts, past), older: none })
+    meetings.push(Meeting { pair: Pair.of(part.counts, counts, past) })
   }
 
   (meetings, is_rough)
 }
 
+// Returns the requests that are on neither side, and so on other new values.
+fn crowd_in(on_any: Counts, own: Counts, older: Counts) -> F64 {
+  max(F64(on_any.during.requests) - F64(own.during.requests) - F64(older.during.requests), 0.0)
+}
+
 // The old values are only counted one by one if a shift between them could matter.
-fn Search.settle(
-  edit self,
-  meetings: [Meeting],
-  rollout: Rollout,
-  crowding: F64,
-  room: Int,
-) -> Trial fails Stop {
+fn Search.settle(edit self, sides: Sides, meetings: [Meeting], room: Int) -> Trial fails Stop {
   var pairs = meetings.map(each => each.pair)
-  at_worst = Balance.of(pairs, :at_worst, crowding).standing(@ledger.min_sample)
+  at_worst = Balance.of(pairs, :at_worst).standing(@ledger.min_sample)
   if at_worst is :worse | :alone { return Trial { standing: at_worst } }
 
-  var is_complete = not rollout.is_mixed
+  rollout = sides.rollout
+  olders = meetings.filter_map(each => each.parts?.1)
   reserve = @meter.left() - room.clamp(0, @meter.left())
-  olders = meetings.filter_map(each => each.older)
-  if rollout.is_mixed and can_afford(@meter, olders, rollout.older, reserve) {
+  for_crowds = if rollout.is_crowded() { olders.size } else { 0 }
+  var is_complete = not rollout.is_mixed
+  if rollout.is_mixed and can_afford(@meter, olders, rollout.older, max(reserve, for_crowds)) {
     is_complete = true
     for at, meeting in meetings {
-      older = meeting.older else continue
+      (own, older) = meeting.parts else continue
       found = split(edit @meter, older, rollout.older)
       if found.contradicts_whole { return Trial { standing: :inconsistent } }
       if not found.inconsistent.is_empty() { is_complete = false }
 
       pairs[at].values = found.parts.map(part => part.counts) + [found.others]
+      if rollout.is_crowded() {
+        on_any = @meter.count(own.filter.on_any([sides.condition]))
+        pairs[at].crowd = crowd_in(on_any, own.counts, older.counts)
+      }
     }
   }
 
-  standing = Balance.of(pairs, :by_value, crowding).standing(@ledger.min_sample)
-  Trial { standing, is_complete }
+  Trial { standing: Balance.of(pairs, :by_value).standing(@ledger.min_sample), is_complete }
 }
