@@ -144,3 +144,38 @@ func TestABroadCauseIsKeptWholeBesideManySmallOnes(t *testing.T) {
 		}
 	}
 }
+
+// The customers are marked here, and stand for builds.
+func TestABadBuildIsFoundAmongVeryMany(t *testing.T) {
+	fresh := func(requests, errors int64) Counts { return Counts{During: Window{requests, errors}} }
+	for name, test := range map[string]struct {
+		builds   int
+		each     Counts
+		findings int
+	}{
+		"old ones":         {100_000, rising(10_000, 10, 10), 1},
+		"healthy new ones": {100_000, fresh(1000, 1), 1},
+		"failing new ones": {500, fresh(1000, 200), 5},
+	} {
+		t.Run(name, func(t *testing.T) {
+			c := &crowd{}
+			c.add(1, fresh(1e6, 1e5), fresh(1e6, 1e5))
+			c.add(1, rising(1e9, 1e6, 1e6), rising(1e9, 1e6, 1e6))
+			c.add(test.builds, test.each, test.each)
+
+			builds := numbered("customer", len(c.customers))
+			builds.Rollout = true
+			report, err := Explain(t.Context(), c, []Attribute{regions, builds}, Options{Budget: 1_000_000})
+			if err != nil {
+				t.Fatalf("%.200v", err)
+			}
+			if len(report.Findings) != test.findings || len(report.Unranked) != 0 {
+				t.Fatalf("got %d findings and %d unranked", len(report.Findings), len(report.Unranked))
+			}
+			first := report.Findings[0]
+			if first.Filter.String() != "customer=0" || first.Excess != 198_000 || !first.FullyChecked {
+				t.Errorf("%+v comes first", first)
+			}
+		})
+	}
+}

@@ -191,3 +191,39 @@ func TestARiseThatAllTrafficSharesIsNotBlamed(t *testing.T) {
 		})
 	}
 }
+
+func TestAMarkedDeployIsBlamed(t *testing.T) {
+	t.Parallel()
+	for seed := range uint64(20) {
+		w := newWorld(seed)
+		w.deploy()
+		w.attributes[0].Rollout = true
+		report := w.explain(t)
+		if len(report.Findings) != 1 || report.Findings[0].Filter.String() != "a=6" || !report.Findings[0].New ||
+			report.Explained < report.Excess*95/100 || len(report.Unranked) != 0 {
+			t.Errorf("seed %d: got %+v", seed, report)
+		}
+	}
+}
+
+// The new value is healthy, but it has only reached a slice that breaks for another reason.
+func TestACanaryIsNotBlamedForWhereItRuns(t *testing.T) {
+	t.Parallel()
+	broken := Slice{{"t", "2"}}
+	for seed := range uint64(20) {
+		w := newWorld(seed)
+		w.attributes[0].Values = append(w.attributes[0].Values, fmt.Sprint(valueCount))
+		w.attributes[0].Rollout = true
+		for i, c := range w.cohorts {
+			if c.isIn(broken) {
+				w.cohorts[i].addedRate, w.cohorts[i].surge = 0.05, 0.2
+				c.values[0], c.isNew, c.addedRate, c.surge = valueCount, true, 0.05, 0.8
+				w.cohorts = append(w.cohorts, c)
+			}
+		}
+		report := w.explain(t)
+		if len(report.Findings) != 1 || report.Findings[0].Filter.String() != broken.String() || len(report.Unranked) != 0 {
+			t.Errorf("seed %d: got %+v", seed, report)
+		}
+	}
+}
