@@ -127,7 +127,9 @@ A finding stands when the budget or the service gives out before its combination
   exclusions lose them too, so the baseline of `version=v3, not (endpoint=/a version=v3)` is all traffic
   outside /a. That stands in for its past in every rule, even if it has a few requests of its own.
 - It counts for no more excess than its baseline has, both as a whole and in each combination.
-- It has to rise twice as much as the old values beside it, for each new value that it names, and the
+- A slice that may only be a shift is still narrowed to a part that names a new value, since that part
+  has a baseline of its own.
+- A new slice has to rise twice as much as the old values beside it, for each new value that it names, and the
   gap has to be beyond chance. Those include old traffic that's in another finding on an old value. Only
   the combinations where both have requests count, each by the new value's requests.
 - If the old values did about as badly, or either side has under the minimum sample there, the slice

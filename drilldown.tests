@@ -1782,6 +1782,36 @@ test "a wider slice is narrowed to a new value" {
   expect found.credits() == [(slice("client=web version=v3"), 10_000)] and found.marks() == [true]
 }
 
+test "whatever a new value's few requests did before, it's judged by its baseline" {
+  canary = each((0, 1), (1, 1), (0, 99), (5, 99), (40, 99))
+  (base, place) =
+    each<(Traffic, Str)>((bad_deploy(), ""), (beside_a_bot(healthy_v2, failing_v3), "client=web"))
+  var traffic = base
+  traffic.cells[1].counts.before = counts(canary, canary).before
+  found = rolled(traffic, "region client version")
+  expect found.findings.map(finding => finding.filter.slice) == [slice("{place} version=v3")]
+  expect found.findings[0].counts.before == traffic.cells[1].counts.before
+  baseline = traffic.true_counts(Filter { slice: slice(place), excluded: [] })
+  limits = [found.findings[0].judged(), baseline]
+  expect found.explained == limits.map(each => each.during.errors - each.expected_errors()).min()
+
+  // v2 may be listed as a shift, since the bot is a larger share of what's left of it.
+  expect found.unranked.all(each => each.filter.slice == slice("version=v2"))
+  expect found.shift?.attribute != "version"
+}
+
+test "a new value is narrowed though its baseline as a whole has no excess" {
+  // A flaky bot has left us, which more than makes up for v3's errors in eu.
+  var traffic = deploy([
+    ("region=eu client=web", healthy_v2, (100_200, 200_000)),
+    ("region=us client=web", healthy_v2, (200, 200_000)),
+  ])
+  traffic.add("region=us client=bot version=v2", (300_000, 1_000_000), (0, 0))
+  found = rolled(traffic, "region client version")
+  expect found.excess < 0 and found.unranked == []
+  expect found.credits() == [(slice("region=eu version=v3"), 100_000)]
+}
+
 test "a slice that falls short is narrowed to a new value too" {
   var traffic = beside_a_bot((800, 800_000), (6200, 200_000))
   raise_all(edit traffic, "", 20)

@@ -87,6 +87,13 @@ fn Search.vetted(edit self, take parts: List<Part>, whole: Part) -> List<Part> f
   left
 }
 
+// A slice that's no worse part by part may still hold a new one that is, since that has its own
+// baseline. A canary's few requests can hide it, and so can the limit on a wider baseline.
+fn Search.clear(edit self, suspect: Part, hot_spots: [Part]) -> Verdict fails Stop {
+  parts = @vetted(hot_spots.filter(part => part.baseline is not none), suspect)
+  if parts.is_empty() { :refused(:traffic_shift) } else { :narrower(parts) }
+}
+
 // Says whether a part is all the traffic of a new value that did no worse than the old ones.
 // Finding that out again could leave too few queries for the place where it runs.
 fn Search.is_whole_of_cleared(self, part: Part) -> Bool {
@@ -122,8 +129,7 @@ fn Search.screen(edit self, suspect: Part, is_second_look: Bool) -> Verdict? fai
     :decided(verdict) = @examine(suspect, attributes) else continue
 
     // It isn't even listed as a possible shift if the old values did as badly.
-    if verdict is :refused(:traffic_shift) { break }
-    return verdict
+    if verdict is not :refused(:traffic_shift) { return verdict }
   }
 
   objection(@standing_of(suspect, is_second_look))

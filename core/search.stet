@@ -364,7 +364,7 @@ fn Search.learn_from(edit self, found: Split, usable: Attribute) {
   claim @attributes.value == old @attributes.value + [usable]
 
   @attributes.edit_value(list => list.push(usable))
-  if found.parts.any(part => stands_out(part.judged(), found.whole.without(part.counts))) {
+  if found.parts.any(part => stands_out(part.counts, found.whole.without(part.counts))) {
     @promising.edit_value(list => list.push(usable))
   }
 
@@ -624,7 +624,7 @@ fn Search.examine(
 
   require_budget(@meter, suspect.filter, attributes)
 
-  var expected = 0.0, excusing = List<Text>(), hot_spots = List<Part>()
+  var expected = 0.0, excusing = List<Text>(), hot_spots = List<Part>(), is_shift = false
   for at, attribute in attributes.value {
     // Without this, the budget's proof only just passes.
     invariant Metrics.count.calls.size + @meter.left() == old @meter.left()
@@ -642,14 +642,19 @@ fn Search.examine(
     evidence = @weigh_inside(suspect, cells)
     proof splits_last(@meter.answers, earlier)
     proof splits_last(@meter.answers, divided)
-    if not evidence.shows_worsening() { return :decided(:refused(:traffic_shift)) }
     expected = max(expected, evidence.expected)
     if evidence.excused >= 1.0 { excusing.push(attribute.name) }
     if may_narrow {
       parts = @with_baselines(take cells.parts, attribute)
       hot_spots.append(parts.filter(part => @is_hot_spot(part, suspect)))
     }
+
+    if evidence.shows_worsening() { continue }
+    if not may_narrow or suspect.baseline is none { return :decided(@clear(suspect, hot_spots)) }
+    is_shift = true
   }
+
+  if is_shift { return :decided(@clear(suspect, hot_spots)) }
 
   hot_spots = @vetted(hot_spots, suspect)
   if hot_spots.is_empty() { :worse(expected, excusing) } else { :decided(:narrower(hot_spots)) }
