@@ -1909,6 +1909,15 @@ test "a new version that has all the traffic is only listed, and only if it fail
   expect found.reasons() == [(slice("version=v3"), Reason.no_old_traffic)].first_items(remaining)
 }
 
+test "a new version that may have taken over flaky traffic is listed, even if it doesn't stand out" {
+  var traffic = Traffic { cells: [] }
+  traffic.add("client=web version=v1", (10_000, 100_000), (0, 0))
+  traffic.add("client=web version=v2", (100, 100_000), (100, 100_000))
+  traffic.add("client=web version=v3", (0, 0), (10_000, 100_000))
+  traffic.add("client=bot version=v2", (500, 1000), (50_000, 100_000))
+  expect rolled(traffic, "client version").reasons().has((slice("version=v3"), :traffic_shift))
+}
+
 test "no old traffic is the last of the reasons" {
   var traffic = in_eu((0, 0), replaced)
   traffic.add("region=us version=v4", (0, 0), (50, 50))

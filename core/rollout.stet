@@ -165,12 +165,17 @@ fn Search.try_unnamed(edit self) fails Stop {
 
 fn Search.list_unnamed(edit self) {
   for value in @unnamed() {
+    reason: Reason = match @trials.get(value.filter)?.standing {
+      some(:worse | :alike) => continue
+      some(:alone) => :no_old_traffic
+      some(:inherited) => :traffic_shift
+      some(:inconsistent) => :inconsistent
+      none => :unchecked
+    }
+
     listed = @unranked.get(value.filter.slice)?.reason
-    standing = @trials.get(value.filter)?.standing
-    if standing == :alone and listed != :inconsistent {
-      @set_aside(value, :no_old_traffic)
-    } else if standing is none and listed is none {
-      @refuse(value, :unchecked)
+    if listed is none or (reason == :no_old_traffic and listed != :inconsistent) {
+      @refuse(value, reason)
     }
   }
 }
