@@ -175,6 +175,9 @@ export fn explain(source: Source, attributes: [Attribute], options: Options) -> 
 
   prove search.meter.log == sent()
   proof checks_are_logged(search.meter, listed, attributes)
+  prove every cause in search.shortlist() { search.ledger.findings.has(cause) }
+  prove every cause in search.shortlist() { has_answer(sent(), cause.filter, cause.counts) }
+  prove every cause in search.shortlist() { was_checked(sent(), cause.filter, attributes) }
   summarize(search, skipped, ending)
 }
 

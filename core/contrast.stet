@@ -183,7 +183,9 @@ fn Search.fall_short(edit self, suspect: Part, own: Rise, likely_shift: F64) -> 
     if suspect.filter.slice.names(attribute.name) { continue }
 
     found = split(edit @meter, suspect, attribute)
-    for part in @with_baselines(take found.parts, attribute) {
+    for part in @with_baselines(suspect, take found.parts, attribute) {
+      invariant @are_smaller(parts, suspect)
+
       if @is_lead(part)
           and stands_out(part.judged(), suspect.without(part))
           and @looks_twice(part, Rise { ..own, counts: part.judged() }, likely_shift) {

@@ -4,6 +4,8 @@ part of search
 
 // What the overall counts say of a marked attribute.
 type Rollout {
+  new_values: Set<Text>,
+
   // The new values that have any requests, and the listed old ones.
   newer: List<Slice>,
   older: Attribute,
@@ -16,7 +18,8 @@ fn Rollout.is_crowded(self) -> Bool { @newer.size > 1 }
 
 // Finds the new values in a split of all the traffic, which is their baseline.
 fn Search.learn_rollout(edit self, take found: Split) -> Split {
-  var newer = List<Slice>(), older = Attribute { name: found.attribute, values: [] }
+  var new_values = Set<Text>(), newer = List<Slice>()
+  var older = Attribute { name: found.attribute, values: [] }
   for edit part in found.parts {
     condition = copy part.filter.slice.condition_on(older.name) else continue
     if part.counts.before.requests < @ledger.min_sample {
@@ -26,23 +29,31 @@ fn Search.learn_rollout(edit self, take found: Split) -> Split {
         @failing.push(part)
       }
 
-      @new_values.add(condition)
+      new_values.add(condition.value)
     } else {
       older.values.push(condition.value)
     }
   }
 
   is_mixed = older.values.size > if found.others.has_requests() { 0 } else { 1 }
-  @rollouts[found.attribute] = Frozen.of(Rollout { newer, older, is_mixed })
+  @rollouts[found.attribute] = Frozen.of(Rollout { new_values, newer, older, is_mixed })
   found
 }
 
 fn Search.new_in(self, slice: Slice) -> List<Condition> {
-  slice.conditions.filter(condition => @new_values.has(condition))
+  claim every condition in result { @rollouts.has(condition.attribute) }
+
+  slice.conditions.filter(
+    each => @rollouts.get(each.attribute) is some(rollout) and rollout.new_values.has(each.value)
+  )
 }
 
 // Adds a part's baseline if it names a new value, or sets it aside if the two don't agree.
 fn Search.with_baseline(edit self, take part: Part) -> Part? fails Stop {
+  claim if succeeds and result is some(same) {
+    same.filter == old part.filter and same.counts == old part.counts
+  }
+
   lifted = @new_in(part.filter.slice)
   if lifted.is_empty() { return part }
 
@@ -57,12 +68,22 @@ fn Search.with_baseline(edit self, take part: Part) -> Part? fails Stop {
 }
 
 // Readies the parts of a split for a slice to be narrowed to one of them.
-fn Search.with_baselines(edit self, take parts: List<Part>, attribute: Attribute) -> List<Part>
-    fails Stop {
+fn Search.with_baselines(
+  edit self,
+  whole: Part,
+  take parts: List<Part>,
+  attribute: Attribute,
+) -> List<Part> fails Stop {
+  proved require @are_inside(parts, whole)
+  claim if succeeds { @are_inside(result, whole) }
+
   if not @rollouts.has(attribute.name) { return parts }
 
   var ready = List<Part>()
-  for part in take parts {
+  for part in parts {
+    invariant Metrics.count.calls.size + @meter.left() == old @meter.left()
+    invariant @are_inside(parts, whole) and @are_inside(ready, whole)
+
     if part.counts.during.requests < @ledger.min_sample { continue }
     if @with_baseline(part) is some(usable) { ready.push(usable) }
   }
@@ -73,11 +94,18 @@ fn Search.with_baselines(edit self, take parts: List<Part>, attribute: Attribute
 // Drops the most promising part for as long as it names a new value that the whole doesn't, and
 // that did no worse than the old ones. The whole is then judged as if that value weren't new.
 fn Search.vetted(edit self, take parts: List<Part>, whole: Part) -> List<Part> fails Stop {
-  if @new_values.is_empty() { return parts }
+  proved require @are_smaller(parts, whole)
+  claim if succeeds { @are_smaller(result, whole) }
+
+  if @rollouts.is_empty() { return parts }
 
   named = @new_in(whole.filter.slice)
   var left = parts
   while most_promising(left, whole) is some(at) {
+    decreases left.size
+    invariant Metrics.count.calls.size + @meter.left() == old @meter.left()
+    invariant @are_smaller(left, whole)
+
     if @new_in(left[at].filter.slice) == named { break }
     if not @is_whole_of_cleared(left[at]) and @standing_of(left[at]) == :worse { break }
 
@@ -90,6 +118,11 @@ fn Search.vetted(edit self, take parts: List<Part>, whole: Part) -> List<Part> f
 // A slice that's no worse part by part may still hold a new one that is, since that has its own
 // baseline. A canary's few requests can hide it, and so can the limit on a wider baseline.
 fn Search.clear(edit self, suspect: Part, hot_spots: [Part]) -> Verdict fails Stop {
+  proved require @are_smaller(hot_spots, suspect)
+  claim if succeeds {
+    result is :refused(_) or (result is :narrower(parts) and @are_smaller(parts, suspect))
+  }
+
   parts = @vetted(hot_spots.filter(part => part.baseline is not none), suspect)
   if parts.is_empty() { :refused(:traffic_shift) } else { :narrower(parts) }
 }
@@ -107,6 +140,17 @@ fn Search.is_cleared(self, filter: Filter) -> Bool {
 
 // A new slice has to do worse than the old values beside it, as well as pass the usual checks.
 fn Search.judge_any(edit self, suspect: Part, is_second_look: Bool) -> Verdict fails Stop {
+  proved require @is_suspect(suspect) and @covers(@attributes)
+  claim if succeeds and result is :guilty(_, contrast) {
+    @ledger.is_contrast(@meter.answers, suspect, contrast)
+  }
+
+  claim if succeeds and result is :guilty(_, _) {
+    is_split_by_all(@meter.answers, suspect.filter, @ledger.listed)
+  }
+
+  claim if succeeds and result is :narrower(parts) { @are_smaller(parts, suspect) }
+
   if suspect.baseline is none or @unranked.has(suspect.filter.slice) {
     return @judge(suspect, is_second_look)
   }
@@ -116,7 +160,9 @@ fn Search.judge_any(edit self, suspect: Part, is_second_look: Bool) -> Verdict f
   verdict = @judge(suspect, is_second_look)
   if verdict is :guilty(_, _) and not @unsearched.is_empty() {
     // It has now been counted along the skipped attributes too.
-    return objection(@try_finer(suspect, @meter.left() / 10)) else verdict
+    spec judged = @meter.answers
+    if objection(@try_finer(suspect, @meter.left() / 10)) is some(late) { return late }
+    proof splits_last(@meter.answers, judged)
   }
 
   verdict
@@ -125,7 +171,15 @@ fn Search.judge_any(edit self, suspect: Part, is_second_look: Bool) -> Verdict f
 // Returns what becomes of a new slice without its usual checks, or none if it goes on to those.
 // Comparing it with the old values is costly, so it's narrowed first.
 fn Search.screen(edit self, suspect: Part, is_second_look: Bool) -> Verdict? fails Stop {
+  proved require suspect.counts.fits_in(@ledger.rest)
+  claim if succeeds and result is some(verdict) {
+    verdict is :refused(_) | :shared
+      or (verdict is :narrower(parts) and @are_smaller(parts, suspect))
+  }
+
   for attributes in [@promising, @attributes] {
+    invariant Metrics.count.calls.size + @meter.left() == old @meter.left()
+
     :decided(verdict) = @examine(suspect, attributes) else continue
 
     // It isn't even listed as a possible shift if the old values did as badly.
@@ -159,6 +213,8 @@ fn Search.unnamed(self) -> List<Part> {
 // from. This only fails if the service does.
 fn Search.try_unnamed(edit self) fails Stop {
   for value in @unnamed() {
+    invariant Metrics.count.calls.size + @meter.left() == old @meter.left()
+
     _ = @standing_of(value, may_spend_all: true) catch :out_of_budget {}
   }
 }

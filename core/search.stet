@@ -101,9 +101,8 @@ pub type Search {
   // Each time that some traffic was compared with its past, part by part.
   comparisons: Map<Filter, List<Comparison>> = Map(),
 
-  // The marked attributes that are searched, and their new values.
+  // The marked attributes that are searched.
   rollouts: Map<Text, Frozen<Rollout>> = Map(),
-  new_values: Set<Condition> = Set(),
 
   // The new values that fail clearly more often than all traffic did before.
   failing: List<Part> = [],
@@ -159,6 +158,10 @@ spec fn Search.is_inside(self, part: Part, whole: Part) -> Bool {
   is_answered(@meter.answers, part)
     and is_narrower(part.filter, whole.filter)
     and part.counts.fits_in(whole.counts)
+}
+
+spec fn Search.are_inside(self, parts: [Part], whole: Part) -> Bool {
+  every part in parts { @is_inside(part, whole) }
 }
 
 // Narrowing has to leave some requests out, or it might go on forever.
@@ -456,6 +459,8 @@ fn Search.follow(edit self, lead: Part, is_second_look: Bool) -> Outcome fails S
 
     // Narrowing keeps the slice clear of the findings, and nothing is credited until the end.
     invariant @is_suspect(suspect) and identical(@ledger, old @ledger)
+    invariant Metrics.count.calls.size + @meter.left() == old @meter.left()
+    invariant @meter.log == old @meter.log + sent() and keeps(@meter.answers, old @meter.answers)
 
     verdict = @judge_any(suspect, is_second_look) catch stop {
       @give_up_on(lead.counts)
@@ -471,7 +476,7 @@ fn Search.follow(edit self, lead: Part, is_second_look: Bool) -> Outcome fails S
 
     refusal = match verdict {
       :narrower(parts) => {
-        suspect = parts[most_promising(parts, suspect) else return :fell_short]
+        suspect = @narrowed(suspect, parts) else return :fell_short
         siblings.append(siblings_of(suspect, parts))
         continue
       }
@@ -486,6 +491,15 @@ fn Search.follow(edit self, lead: Part, is_second_look: Bool) -> Outcome fails S
     @refuse(suspect, reason)
     return :set_aside
   }
+}
+
+fn Search.narrowed(self, suspect: Part, parts: [Part]) -> Part? {
+  proved require @is_suspect(suspect) and @are_smaller(parts, suspect)
+  claim if result is some(part) {
+    @is_suspect(part) and part.counts.during.requests < suspect.counts.during.requests
+  }
+
+  parts[try most_promising(parts, suspect)]
 }
 
 fn most_promising(parts: [Part], whole: Part) -> Size? {
@@ -640,14 +654,14 @@ fn Search.examine(
 
     cells = found.into_cells(suspect)
     evidence = @weigh_inside(suspect, cells)
-    proof splits_last(@meter.answers, earlier)
-    proof splits_last(@meter.answers, divided)
     expected = max(expected, evidence.expected)
     if evidence.excused >= 1.0 { excusing.push(attribute.name) }
     if may_narrow {
-      parts = @with_baselines(take cells.parts, attribute)
-      hot_spots.append(parts.filter(part => @is_hot_spot(part, suspect)))
+      hot_spots.append(@hot_spots_in(suspect, take cells.parts, attribute))
     }
+
+    proof splits_last(@meter.answers, earlier)
+    proof splits_last(@meter.answers, divided)
 
     if evidence.shows_worsening() { continue }
     if not may_narrow or suspect.baseline is none { return :decided(@clear(suspect, hot_spots)) }
@@ -656,7 +670,9 @@ fn Search.examine(
 
   if is_shift { return :decided(@clear(suspect, hot_spots)) }
 
+  spec examined = @meter.answers
   hot_spots = @vetted(hot_spots, suspect)
+  proof splits_last(@meter.answers, examined)
   if hot_spots.is_empty() { :worse(expected, excusing) } else { :decided(:narrower(hot_spots)) }
 }
 
@@ -707,6 +723,18 @@ fn Search.trace(edit self, part: Part, whole: Part, reserve: Int) -> (Traced, Bo
 
 fn needs_tracing(part: Part, whole: Part) -> Bool {
   part.counts.during.requests > 0 and lacks_past(part.counts, whole.counts)
+}
+
+fn Search.hot_spots_in(
+  edit self,
+  whole: Part,
+  take parts: List<Part>,
+  attribute: Attribute,
+) -> List<Part> fails Stop {
+  proved require whole.counts.fits_in(@ledger.rest) and @are_inside(parts, whole)
+  claim if succeeds { @are_smaller(result, whole) }
+
+  @with_baselines(whole, parts, attribute).filter(part => @is_hot_spot(part, whole))
 }
 
 // Says whether a slice's rise is concentrated in this part of it. A rise that the traffic outside

@@ -38,6 +38,8 @@ fn Search.try_beside(edit self, own: Part, attributes: [Attribute], room: Int) -
     fails Stop {
   var trial = Trial { standing: :worse }
   for condition in @new_in(own.filter.slice) {
+    invariant Metrics.count.calls.size + @meter.left() == old @meter.left()
+
     next = @compare_sides(@sides_of(own, condition), attributes, room)
     trial = Trial {
       standing: next.standing,
@@ -55,6 +57,8 @@ fn Search.try_beside(edit self, own: Part, attributes: [Attribute], room: Int) -
 // If there's just one new value, the old ones are what it leaves of the traffic on any value. That
 // has to be counted anyway, so they cost no more queries.
 fn Search.sides_of(edit self, own: Part, condition: Condition) -> Sides fails Stop {
+  proved require @rollouts.has(condition.attribute)
+
   rollout = copy @rollouts[condition.attribute]
   on_any = own.filter.on_any([condition])
   filter = if rollout.is_crowded() { on_any.excluding(rollout.newer) } else { on_any }
@@ -100,6 +104,8 @@ fn Search.most_telling_first(edit self, sides: Sides, attributes: [Attribute]) -
   whole = [sides.both]
   var ranked = List<(F64, Attribute)>()
   for attribute in attributes {
+    invariant Metrics.count.calls.size + @meter.left() == old @meter.left()
+
     var margin = F64.infinity()
     if can_afford(@meter, whole, attribute, @meter.left() / 2) {
       cells = split(edit @meter, sides.both, attribute).into_cells(sides.both)
@@ -131,6 +137,8 @@ fn Search.meetings_in(edit self, sides: Sides, cells: Cells, room: Int) -> (List
   }
 
   for part in cells.parts.filter(each => each.counts.during.requests > 0) {
+    invariant Metrics.count.calls.size + @meter.left() == old @meter.left()
+
     counts = try sides.older(part.counts, part.baseline?.counts)
     older = Part { filter: (try part.baseline).filter, counts }
     if counts.during.requests == 0 { continue }
@@ -168,6 +176,8 @@ fn Search.settle(edit self, sides: Sides, meetings: [Meeting], room: Int) -> Tri
   if rollout.is_mixed and can_afford(@meter, olders, rollout.older, max(reserve, for_crowds)) {
     is_complete = true
     for at, meeting in meetings {
+      invariant Metrics.count.calls.size + @meter.left() == old @meter.left()
+
       (own, older) = meeting.parts else continue
       found = split(edit @meter, older, rollout.older)
       if found.contradicts_whole { return Trial { standing: :inconsistent } }
