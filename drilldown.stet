@@ -4,10 +4,12 @@ must not panic
 must terminate
 
 import ./core/counts { Counts }
-import ./core/filter { Filter, is_part_of, passes, rules_out }
-import ./core/ledger { Finding, Ledger, MinSample, add_up, is_fair, never_overlap }
+import ./core/filter { Filter, is_part_of, is_wider, passes, rules_out }
+import ./core/ledger {
+  Finding, Ledger, MinSample, add_up, has_baseline, is_fair, is_marked, never_overlap,
+}
 import ./core/meter {
-  Budget, Meter, Metrics, Query, Source, agrees_with, has_answer, is_orderly, sent,
+  Budget, Meter, Metrics, Query, Source, agrees_with, has_answer, is_orderly, keeps, sent,
 }
 import ./core/search { Search, Shift, SliceCount, Unranked }
 import ./core/split { Attribute, is_split_by_all, splits_last }
@@ -87,6 +89,40 @@ spec fn was_checked(log: [Query], filter: Filter, attributes: [Attribute]) -> Bo
   }
 }
 
+// The finding names a value of a marked attribute that had too few requests before the incident,
+// and its baseline is the service's answer about wider traffic.
+spec fn is_rightly_new(
+  log: [Query],
+  finding: Finding,
+  attributes: [Attribute],
+  min_sample: Int,
+) -> Bool {
+  opaque
+  is_new = any condition in finding.filter.slice.conditions {
+    is_marked(attributes, condition.attribute) and any query in log {
+      query.filter == Filter.of(condition)
+        and query.answer is some(overall)
+        and overall.before.requests < min_sample
+    }
+  }
+
+  is_new and any query in log {
+    is_wider(query.filter, finding.filter)
+      and query.answer is some(wider)
+      and wider.before == finding.baseline
+  }
+}
+
+proof fn baselines_are_logged(meter: Meter, ledger: Ledger, attributes: [Attribute]) {
+  require keeps(meter.answers, ledger.answers)
+  require every each in ledger.listed { not each.is_rollout or is_marked(attributes, each.name) }
+  claim every finding: Finding {
+    not has_baseline(
+      ledger.answers, ledger.listed, ledger.min_sample, finding.filter, finding.baseline,
+    ) or is_rightly_new(meter.log, finding, attributes, ledger.min_sample)
+  }
+}
+
 spec fn lists_all(listed: [Attribute], attributes: [Attribute]) -> Bool {
   every attribute in attributes {
     every value in attribute.values {
@@ -124,6 +160,12 @@ export fn explain(source: Source, attributes: [Attribute], options: Options) -> 
   claim if succeeds { never_overlap(result.findings) }
   claim if succeeds {
     every finding in result.findings { is_fair(finding, options.min_sample) }
+  }
+
+  claim if succeeds {
+    every finding in result.findings {
+      not finding.is_new or is_rightly_new(sent(), finding, attributes, options.min_sample)
+    }
   }
 
   // A finding's counts are the service's answer for its filter, and no other answer contradicts
@@ -178,6 +220,11 @@ export fn explain(source: Source, attributes: [Attribute], options: Options) -> 
   prove every cause in search.shortlist() { search.ledger.findings.has(cause) }
   prove every cause in search.shortlist() { has_answer(sent(), cause.filter, cause.counts) }
   prove every cause in search.shortlist() { was_checked(sent(), cause.filter, attributes) }
+  proof baselines_are_logged(search.meter, search.ledger, attributes)
+  prove every cause in search.shortlist() {
+    not cause.is_new or is_rightly_new(sent(), cause, attributes, options.min_sample)
+  }
+
   summarize(search, skipped, ending)
 }
 
@@ -261,6 +308,7 @@ fn marked(findings: [Finding], checked: Set<Filter>) -> List<Finding> {
 
 fn run(edit search: Search, attributes: [Attribute]) -> Ending {
   proved require search.ledger.findings.is_empty() and search.covers(attributes)
+  proved require every attribute in attributes { search.ledger.listed.has(attribute) }
   claim every finding in search.ledger.findings {
     is_split_by_all(search.meter.answers, finding.filter, old search.ledger.listed)
   }
@@ -291,6 +339,7 @@ fn reading_order(slice: Unranked) -> (Int, i128) {
 // Either one's mark counts.
 fn merged(attributes: [Attribute]) -> List<Attribute> {
   claim lists_all(result, attributes)
+  claim every each in result { each.is_rollout == is_marked(attributes, each.name) }
 
   var known = Map<Text, Set<Text>>()
   for at, attribute in attributes {
@@ -314,6 +363,7 @@ fn merged(attributes: [Attribute]) -> List<Attribute> {
 // values as queries can be afforded.
 fn affordable(attributes: [Attribute], queries: Int) -> (List<Attribute>, List<Attribute>) {
   claim every attribute in attributes { result.0.has(attribute) or result.1.has(attribute) }
+  claim every attribute in result.0 { attributes.has(attribute) }
 
   var chosen = List<Attribute>(), skipped = List<Attribute>(), room = queries / 3
   for attribute in attributes {

@@ -34,6 +34,11 @@ pub spec fn rules_out(whole: Filter, attribute: Str, value: Str) -> Bool {
   }
 }
 
+pub spec fn is_wider(wider: Filter, filter: Filter) -> Bool {
+  opaque
+  every request: Map<Text, Text> { not passes(request, filter) or passes(request, wider) }
+}
+
 pub spec fn is_one_deeper(part: Filter, whole: Filter) -> Bool {
   part.slice.conditions.size == whole.slice.conditions.size + 1
     and part.excluded.size <= whole.excluded.size
@@ -75,6 +80,11 @@ pub fn Slice.is_apart_from(self, other: Slice) -> Bool {
   }
 
   @conditions.any(a => other.conditions.any(b => a.attribute == b.attribute and a.value != b.value))
+}
+
+// Returns a filter for all the requests that meet one condition.
+pub fn Filter.of(condition: Condition) -> Filter {
+  Filter { slice: Slice { conditions: [condition] }, excluded: [] }
 }
 
 pub fn Filter.everything() -> Filter { Filter { slice: Slice.everything(), excluded: [] } }
@@ -179,6 +189,8 @@ pub fn Filter.excluding(self, more: [Slice]) -> Filter {
 // Returns the same traffic on any value of these conditions' attributes. What's excluded on these
 // values is then excluded on the others too.
 pub fn Filter.on_any(self, lifted: [Condition]) -> Filter {
+  claim if every condition in lifted { @slice.conditions.has(condition) } { is_wider(result, self) }
+
   Filter { slice: @slice.without(lifted), excluded: @excluded.map(other => other.without(lifted)) }
 }
 

@@ -4,7 +4,7 @@
 
 import ./counts { Counts, Window }
 import ./evidence { Rise, rose_twice }
-import ./filter { Filter, Slice, is_in, passes }
+import ./filter { Filter, Slice, is_in, is_wider, passes }
 import ./meter { Answers, keeps }
 import ./split { Attribute, Part, is_split_by_all, splits_last }
 
@@ -69,6 +69,39 @@ pub spec fn is_fair(finding: Finding, min_sample: Int) -> Bool {
     and (during.errors - finding.excess) * before.requests >= before.errors * during.requests
 }
 
+pub spec fn is_marked(attributes: [Attribute], name: Str) -> Bool {
+  any attribute in attributes { attribute.name == name and attribute.is_rollout }
+}
+
+// The filter names a value of a marked attribute that had too few requests before the incident, and
+// the baseline is the service's answer about wider traffic.
+pub spec fn has_baseline(
+  answers: Answers,
+  listed: [Attribute],
+  min_sample: Int,
+  filter: Filter,
+  baseline: Window,
+) -> Bool {
+  opaque
+  is_new = any condition in filter.slice.conditions {
+    is_marked(listed, condition.attribute)
+      and answers.get(Filter.of(condition)) is some(overall)
+      and overall.before.requests < min_sample
+  }
+
+  is_new and any wider, counts in answers { is_wider(wider, filter) and counts.before == baseline }
+}
+
+proof fn baselines_last(answers: Answers, earlier: Answers, listed: [Attribute], min_sample: Int) {
+  require keeps(answers, earlier)
+  claim every filter: Filter {
+    every baseline: Window {
+      not has_baseline(earlier, listed, min_sample, filter, baseline)
+        or has_baseline(answers, listed, min_sample, filter, baseline)
+    }
+  }
+}
+
 pub spec fn never_overlap(findings: [Finding]) -> Bool {
   every request: Map<Text, Text> { findings.count(each => passes(request, each.filter)) <= 1 }
 }
@@ -109,6 +142,10 @@ pub type Ledger {
   }
   claim every finding in @findings { @answers.get(finding.filter) == finding.counts }
   claim every finding in @findings { is_split_by_all(@answers, finding.filter, @listed) }
+  claim every finding in @findings {
+    not finding.is_new
+      or has_baseline(@answers, @listed, @min_sample, finding.filter, finding.baseline)
+  }
 
 // No request that passes the filter is in a finding.
 pub spec fn Ledger.is_uncredited(self, filter: Filter) -> Bool {
@@ -221,6 +258,10 @@ pub fn Ledger.credit(
   proved require keeps(answers, @answers) and answers.get(part.filter) == part.counts
   proved require is_split_by_all(answers, part.filter, @listed)
   proved require @is_contrast(answers, part, contrast)
+  proved require if part.baseline is some(wider) {
+    has_baseline(answers, @listed, @min_sample, part.filter, wider.counts.before)
+  }
+
   claim identical(@answers, if result is none { answers } else { old @answers })
   claim @total == old @total and @min_sample == old @min_sample and @listed == old @listed
   claim @findings.size == old @findings.size + if result is none { 1 } else { 0 }
@@ -249,6 +290,7 @@ pub fn Ledger.credit(
   @findings.push(finding)
   @contrasts.push(contrast)
   proof splits_last(answers, @answers)
+  proof baselines_last(answers, @answers, @listed, @min_sample)
   @answers = answers
   none
 }

@@ -17,11 +17,13 @@ type Rollout {
 fn Rollout.is_crowded(self) -> Bool { @newer.size > 1 }
 
 // Finds the new values in a split of all the traffic, which is their baseline.
-fn Search.learn_rollout(edit self, take found: Split) -> Split {
+fn Search.learn_rollout(edit self, name: Str, take found: Split) -> Split {
+  proved require is_marked(@ledger.listed, name)
+
   var new_values = Set<Text>(), newer = List<Slice>()
-  var older = Attribute { name: found.attribute, values: [] }
+  var older = Attribute { name, values: [] }
   for edit part in found.parts {
-    condition = copy part.filter.slice.condition_on(older.name) else continue
+    condition = copy part.filter.slice.condition_on(name) else continue
     if part.counts.before.requests < @ledger.min_sample {
       part.baseline = Baseline { filter: Filter.everything(), counts: @ledger.total }
       if part.counts.has_requests() { newer.push(part.filter.slice) }
@@ -36,12 +38,14 @@ fn Search.learn_rollout(edit self, take found: Split) -> Split {
   }
 
   is_mixed = older.values.size > if found.others.has_requests() { 0 } else { 1 }
-  @rollouts[found.attribute] = Frozen.of(Rollout { new_values, newer, older, is_mixed })
+  @rollouts[name] = Frozen.of(Rollout { new_values, newer, older, is_mixed })
   found
 }
 
 fn Search.new_in(self, slice: Slice) -> List<Condition> {
-  claim every condition in result { @rollouts.has(condition.attribute) }
+  claim every condition in result {
+    @rollouts.has(condition.attribute) and slice.conditions.has(condition)
+  }
 
   slice.conditions.filter(
     each => @rollouts.get(each.attribute) is some(rollout) and rollout.new_values.has(each.value)
@@ -65,6 +69,22 @@ fn Search.with_baseline(edit self, take part: Part) -> Part? fails Stop {
   }
 
   Part { ..part, baseline: Baseline { filter, counts } }
+}
+
+// A baseline excuses a slice from having a past, so any that it has is checked before it's
+// credited.
+fn Search.has_own_baseline(self, part: Part) -> Bool {
+  claim if result and part.baseline is some(wider) {
+    has_baseline(
+      @meter.answers, @ledger.listed, @ledger.min_sample, part.filter, wider.counts.before,
+    )
+  }
+
+  wider = part.baseline else return true
+  lifted = @new_in(part.filter.slice)
+  overall = @meter.answers.get(Filter.of(lifted.first() else return false)) else return false
+  overall.before.requests < @ledger.min_sample
+    and @meter.answers.get(part.filter.on_any(lifted)) == wider.counts
 }
 
 // Readies the parts of a split for a slice to be narrowed to one of them.

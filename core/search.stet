@@ -16,7 +16,8 @@ import ./evidence {
 }
 import ./filter { Condition, Filter, Slice }
 import ./ledger {
-  Contrast, Finding, Ledger, Reason, is_value, never_overlap, outside_of, overlapping,
+  Contrast, Finding, Ledger, Reason, has_baseline, is_marked, is_value, never_overlap, outside_of,
+  overlapping,
 }
 import ./meter { Answers, Meter, Metrics, Stop, agrees_with, keeps, sent }
 import ./origin { Trace, Tracer }
@@ -125,6 +126,7 @@ pub type Search {
   claim every _, values in @calmest {
     every value in values { is_value(@meter.answers, value.filter, value.counts) }
   }
+  claim every name, _ in @rollouts { is_marked(@ledger.listed, name) }
 
 // These may have very many values, so they're shared and not copied for each lead.
 type Attributes = Frozen<List<Attribute>>
@@ -198,6 +200,7 @@ pub spec fn Search.is_consistent(self) -> Bool {
 // If this has to stop, what it has found so far is still reviewed, and stands.
 pub fn Search.run(edit self, attributes: [Attribute]) fails Stop {
   proved require @ledger.findings.is_empty() and @covers(attributes)
+  proved require every attribute in attributes { @ledger.listed.has(attribute) }
   claim @is_consistent()
 
   leads = @scan(attributes)
@@ -323,6 +326,7 @@ fn Search.try_lead(edit self, lead: Part, is_second_look: Bool, reserve: Int) ->
 
 // Splits all the traffic by each attribute, and returns the leads.
 fn Search.scan(edit self, attributes: [Attribute]) -> List<Lead> fails Stop {
+  proved require every attribute in attributes { @ledger.listed.has(attribute) }
   claim if succeeds { are_answered(@meter.answers, result) }
   claim if succeeds {
     every attribute in attributes + old @unsearched.value {
@@ -336,7 +340,7 @@ fn Search.scan(edit self, attributes: [Attribute]) -> List<Lead> fails Stop {
     invariant are_answered(@meter.answers, leads)
 
     var found = @divide(everything, attribute)
-    if attribute.is_rollout { found = @learn_rollout(found) }
+    if attribute.is_rollout { found = @learn_rollout(attribute.name, found) }
     if found.inconsistent.is_empty() {
       @learn_from(found, attribute)
     } else {
@@ -809,6 +813,8 @@ fn Search.credit(edit self, suspect: Part, expected: F64, contrast: Contrast) ->
   proved require @is_suspect(suspect)
   proved require is_split_by_all(@meter.answers, suspect.filter, @ledger.listed)
   proved require @ledger.is_contrast(@meter.answers, suspect, contrast)
+
+  if not @has_own_baseline(suspect) { return :inconsistent }
 
   // Near the largest count, a float may round to more errors than any slice can have.
   errors = expected.round().to_int() else return :traffic_shift
