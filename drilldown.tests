@@ -1944,6 +1944,29 @@ test "a failing new version isn't lost when the search stops short" {
   }
 }
 
+test "a marked attribute that's skipped is treated as if it weren't marked" {
+  found = rolled(in_eu(healthy_v2, failing_v3), "region version", Options { budget: 12 })
+  expect found.skipped_attributes == ["version"]
+  expect found == report_by(in_eu(healthy_v2, failing_v3), "region version", 12)
+}
+
+test "two new versions aren't compared with each other" {
+  var traffic = deploy([("region=eu", (600, 600_000), failing_v3)])
+  traffic.add("region=eu version=v4", (0, 0), (8200, 200_000))
+  found = rolled(traffic, "region version")
+  expect found.credits() == [(slice("version=v3"), 10_000), (slice("version=v4"), 8000)]
+  expect found.marks() == [true, true]
+}
+
+test "of a new version and a new build, just what fails is named" {
+  cause = each("version=v3", "build=new", "version=v3 build=new")
+  var traffic = roll_out(deploy([("region=eu", (500, 500_000), (500, 500_000))]), 5)
+  raise_all(edit traffic, cause, 100)
+  found = rolled(traffic, "region version build")
+  expect found.credits() == [(slice(cause), found.excess)] and found.unranked == []
+  expect found.findings[0].baseline == found.total.before and found.marks() == [true]
+}
+
 type Moved = Int where 0 <= it <= 5
 
 // For an old version in one place: its rate, its volume before, and how many fifths of its traffic
