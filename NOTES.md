@@ -129,15 +129,17 @@ A finding stands when the budget or the service gives out before its combination
 - It counts for no more excess than its baseline has, both as a whole and in each combination.
 - A slice that may only be a shift is still narrowed to a part that names a new value, since that part
   has a baseline of its own.
-- A new slice has to rise twice as much as the old values beside it, for each new value that it names, and the
-  gap has to be beyond chance. Those include old traffic that's in another finding on an old value. Only
-  the combinations where both have requests count, each by the new value's requests.
+- A new slice has to rise twice as much as the old values beside it, for each new value that it names,
+  and the gap has to be beyond chance. Those include any traffic that's in a finding on an old value.
+  Only the combinations where both have requests count, each by the new value's requests.
 - If the old values did about as badly, or either side has under the minimum sample there, the slice
   isn't named or listed, and a wider one isn't narrowed to it.
 - That comparison is first made along each attribute that the budget covers, and then in as many
   combinations as a tenth of the queries that are left allow. The closer look takes it further.
 - If the budget can't cover each old value in those combinations, they're taken together. The finding is
   then only fully checked if no shift among them could matter.
-- A new value that fails clearly more often than its baseline, and that no cause names, is listed with
-  "no old traffic beside it" if it has too little. If the search stopped before that was known, it's
-  listed as not checked. It's only listed for too few requests if it has too few during the incident.
+- A new value that fails clearly more often than its baseline, and that no cause names, is compared with
+  the old values after the closer look, if it hasn't been. It's listed with "no old traffic beside it" if
+  it has too little, or as not checked if the search stopped first. That doesn't change the ending.
+- A new value is only listed for too few requests if it has too few during the incident.
+- A slice isn't ranked if its baseline's counts are inconsistent, or those of the old values beside it.

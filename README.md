@@ -22,7 +22,40 @@ The command stands a CSV table in for the service, and prints errors/requests be
     Queries: 80 (no more leads).
 
 The *excess* is the errors beyond what the earlier rate would give for the same requests. **Read the
-unranked slices too:** a version that's new in the incident has no earlier rate, so it's listed there.
+unranked slices too:** a version that's new in the incident has no earlier rate, so it's listed there,
+unless you mark its attribute as a rollout.
+
+## Rank a new version
+Mark an attribute whose new values take over traffic from old ones with `Rollout`, or with the command's
+`-rollout NAME`, which may be repeated. A listed value is then *new* if it had fewer than `MinSample`
+requests before the incident, and the others are *old*. A slice that names a new value is judged against
+its *baseline*: the same traffic on any value, before the incident. It also has to have risen twice as
+much as the old values beside it.
+
+Here's a bad v3 from start to end. Each of eu and us had 1,000 errors in a million requests, all on v2.
+
+1. It has had 99 requests, which is too few:
+
+       Not ranked: version=v3 (0/0 -> 99/99): too few requests.
+
+2. It has a fifth of eu, and v2 is healthy beside it. Unmarked, eu would be blamed.
+
+          10000  version=v3 (0/0 -> 10200/200000) [new, against 2000/2000000]
+
+3. It has all of eu and none of us, so counts can't tell it from eu:
+
+          50000  region=eu (1000/1000000 -> 51000/1000000)
+       Not ranked: version=v3 (0/0 -> 51000/1000000): no old traffic beside it.
+
+4. It has a fifth of us too, so it can be compared with v2 there:
+
+          60000  version=v3 (0/0 -> 61200/1200000) [new, against 2000/2000000]
+
+5. It has all the traffic, so counts can't tell it from an outage, and there's no finding:
+
+       Not ranked: version=v3 (0/0 -> 102000/2000000): no old traffic beside it.
+
+To try one, run `go run ./cmd/drilldown -rollout version < cmd/drilldown/testdata/rollout.csv`.
 
 ## Use it
 Build go/lib as above, and add the package to your module, with the path to this project's go/:
@@ -36,13 +69,16 @@ requests that meet all the conditions of `filter.Slice` and aren't in any of `fi
 ```go
 report, err := drilldown.Explain(ctx, service, []drilldown.Attribute{
 	{Name: "region", Values: []string{"eu", "us", "ap"}},
-	{Name: "version", Values: []string{"v1", "v2", "v3"}},
+	{Name: "version", Values: []string{"v1", "v2", "v3"}, Rollout: true},
 }, drilldown.Options{Budget: 500})
 if err != nil {
 	return err // If the service failed partway, report still has what was found.
 }
 for _, finding := range report.Findings {
 	fmt.Println(finding.Filter, "explains", finding.Excess, "of", report.Excess)
+	if finding.New {
+		fmt.Println("  on a new value, whose baseline is", finding.Baseline)
+	}
 	if !finding.FullyChecked {
 		fmt.Println("  but it may only be a shift in traffic")
 	}
@@ -55,7 +91,7 @@ for _, slice := range report.Unranked {
 | Option | Default | Meaning |
 |-|-|-|
 | `Budget` | 1,000 | The most queries to send. Allow one for each attribute value to start, and about one and a half more for each value and cause, including those that are too small for the list. Spare ones go on checking the findings more closely. |
-| `MinSample` | 100 | The fewest requests that a ranked slice may have, in each window. |
+| `MinSample` | 100 | The fewest requests that a ranked slice may have, in each window. A new one's baseline stands in for its past. |
 | `MaxSlices` | 5 | The most findings to return. The largest are kept. |
 
 go/drilldown.go describes the rest of the report.
@@ -84,7 +120,8 @@ so a search of many attributes that finds something uses about half its budget, 
 **A finding may be only partly checked.** `FullyChecked` is true if the finding was compared with its
 past in every combination of the listed attributes that it doesn't name, and so was the traffic that
 it rose twice as much as. The second part isn't needed if its rise is twice that traffic's whole error
-rate. The command ends any other finding's line with ` [partly checked]`. Such a finding may be no
+rate. A new finding also has to have been compared with the old values beside it in every combination.
+The command ends any other finding's line with ` [partly checked]`. Such a finding may be no
 more than a shift in traffic, so confirm it before you act: search again with a larger `Budget`, or
 once the service is back. With dozens of attributes no budget is enough, so list just those that the
 finding names and the few along which traffic may have moved. If one has over 50 values, list them
@@ -97,7 +134,20 @@ as a whole. So a client that moves to eu and fails no more than before doesn't g
 can't always say where traffic came from. If that client has an excess for another reason, as when it
 also got busier or got worse elsewhere, eu can be blamed for that much. If it improved elsewhere, a real
 rise in eu is missed by that much. A region that's first to get a failing new version may be blamed too,
-and so may one that takes over a client that you didn't list.
+if the version isn't ranked, and so may one that takes over a client that you didn't list.
+
+**A new value needs old traffic beside it.** The two are only compared in the combinations of the other
+listed attributes where both have requests during the incident, and each needs `MinSample` requests
+there. Otherwise the value isn't named, and the place where it runs may be blamed instead. If it fails
+clearly more often than its baseline, it's listed as unranked with "no old traffic beside it", so read
+that before you drain a region. Two marked attributes that always change together have the same limit.
+
+**A new value's baseline is a borrowed past too.** It counts for no more excess than the same traffic on
+any value has, so a small canary among many other errors may only be listed as a possible shift. So is
+one that may have taken over a flaky old value's traffic, since counts don't say which value a request
+came from. A marked attribute that's skipped gives no findings, so list it early. Checking a new slice
+takes about twice the queries, or three times if there are several new values. It can take one more for
+each old value in each combination, and without those the finding may be only partly checked.
 
 **A cause can be missed** if no single value looks worse for it, as when flaky traffic went quiet at
 the same time. A full list has the largest causes that were found, and the smaller ones are among the
@@ -110,7 +160,8 @@ its errors.
 
 **A long list is slow.** With `MaxSlices` in the hundreds and very many values, a search can take
 minutes. A short list takes a second or two beside 5,000 small causes, and that grows with the square
-of their number. Each of them costs queries too, and a finding's filter may exclude them all.
+of their number. Each of them costs queries too, and a finding's filter may exclude them all. Time
+also grows with the square of the number of new values that fail: 2,000 of them take about 8 seconds.
 
 **A shift in traffic along an attribute that isn't listed can't be seen,** and looks like a worse rate.
 
@@ -124,6 +175,10 @@ These hold for every report, whatever the service answers:
 - A finding's overall error rate rose, and it's never credited with errors that its old overall rate
   would give for its new traffic.
 - A finding has the minimum sample in both windows, and no more errors than requests.
+- In those two rules and the one about rising twice as much, a new finding's baseline stands in for its
+  past. A finding is only `New` if it names a value of a marked attribute that had under the minimum
+  sample before, and its baseline is then the service's answer about wider traffic. That's checked each
+  time that a slice is credited. That it's just the same traffic on any value is only tested.
 - A finding has no more errors or successes than any wider traffic that the service was asked about,
   and no fewer than any narrower traffic whose counts are possible. That's checked at the end of every
   search, which withdraws a finding that fails. Recognizing every wider or narrower filter is only
@@ -139,7 +194,8 @@ These hold for every report, whatever the service answers:
 - The service is asked at most `Budget` times, and the report says how many. It's never asked the same
   thing twice, or asked again after it has failed.
 - There are at most `MaxSlices` findings, sorted with the largest first. A cause that the search has
-  credited is only left out if the list is full, and every finding is at least as large.
+  credited, and not withdrawn, is only left out if the list is full and every finding is at least as
+  large.
 - A call is refused only for a bad argument, or a first answer that's missing, impossible or has no
   requests before the incident.
 - A search ends if the service's calls do, and doesn't panic. That says nothing about how long it takes,
@@ -159,6 +215,11 @@ meet them all.
   the service failing partway.
 - That new traffic is compared with the right past, and counts for no more than its origins. It's
   tested on drawn rollouts, canaries and failovers, with a budget that covers every combination.
+- That a fully checked finding only names a new value that did twice as badly as the old values beside
+  it, at any budget and with the service failing partway. It's tested on drawn rollouts against rises
+  worked out from the cells, along with each finding's baseline and the limit on its credit.
+- That a new value isn't blamed for taking over traffic that already failed, and that a bad one is found.
+  They're tested on drawn rollouts with a budget that covers every combination, and on noisy deploys.
 - The shifts that are left out when two rises are compared. They're tested on drawn traffic against
   rises worked out from the cells, and on noisy bad deploys and outages.
 - That a slice isn't ranked when its parts add up to more than it, or when it and its siblings add up
