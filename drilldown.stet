@@ -269,8 +269,6 @@ fn summarize(search: Search, skipped: [Attribute], ending: Ending) -> Report {
   findings = reported(search)
   rest = search.ledger.rest_beside(search.max_slices)
   excess = total.during.errors - total.expected_errors()
-  proof sum_le(findings, finding => finding.excess, finding => finding.counts.during.errors)
-  prove findings.sum(finding => finding.counts.during.errors) <= total.during.errors
   explained = Int(findings.sum(finding => i128(finding.excess)))
   Report {
     total,

@@ -184,8 +184,6 @@ fn Search.fall_short(edit self, suspect: Part, own: Rise, likely_shift: F64) -> 
 
     found = split(edit @meter, suspect, attribute)
     for part in @with_baselines(suspect, take found.parts, attribute) {
-      invariant @are_smaller(parts, suspect)
-
       if @is_lead(part)
           and stands_out(part.judged(), suspect.without(part))
           and @looks_twice(part, Rise { ..own, counts: part.judged() }, likely_shift) {

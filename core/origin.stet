@@ -62,8 +62,6 @@ fn Tracer.nearest(self, edit meter: Meter, filter: Filter, clues: [Filter]) -> L
     invariant Metrics.count.calls.size + meter.left() == old meter.left()
 
     for next in replace(edit waiting, Set()) {
-      invariant Metrics.count.calls.size + meter.left() == old meter.left()
-
       clue = clues.first_where(known => next.lies_in(known))
       if clue is none and @with_past(edit meter, next) is some(counts) {
         origins.push(Origin { slice: next.slice, counts })

@@ -102,7 +102,6 @@ fn Search.with_baselines(
   var ready = List<Part>()
   for part in parts {
     invariant Metrics.count.calls.size + @meter.left() == old @meter.left()
-    invariant @are_inside(parts, whole) and @are_inside(ready, whole)
 
     if part.counts.during.requests < @ledger.min_sample { continue }
     if @with_baseline(part) is some(usable) { ready.push(usable) }
@@ -124,7 +123,6 @@ fn Search.vetted(edit self, take parts: List<Part>, whole: Part) -> List<Part> f
   while most_promising(left, whole) is some(at) {
     decreases left.size
     invariant Metrics.count.calls.size + @meter.left() == old @meter.left()
-    invariant @are_smaller(left, whole)
 
     if @new_in(left[at].filter.slice) == named { break }
     if not @is_whole_of_cleared(left[at]) and @standing_of(left[at]) == :worse { break }

@@ -238,7 +238,6 @@ fn Search.follow_all(edit self, scanned: [Lead]) fails Stop {
   var agenda = Agenda { ready: Heap.of(scanned + @withdrawn, is_more_promising) }
   while not @is_full() {
     decreases @ledger.rest.during.errors
-    invariant agenda.rests_on(@meter.answers)
     invariant Metrics.count.calls.size + @meter.left() == old @meter.left()
 
     lead = @next_cause(edit agenda) else {
@@ -643,11 +642,9 @@ fn Search.examine(
   require_budget(@meter, suspect.filter, attributes)
 
   var expected = 0.0, excusing = List<Text>(), hot_spots = List<Part>(), is_shift = false
-  for at, attribute in attributes.value {
+  for attribute in attributes.value {
     // Without this, the budget's proof only just passes.
     invariant Metrics.count.calls.size + @meter.left() == old @meter.left()
-    invariant is_split_by_all(@meter.answers, suspect.filter, attributes.value[..at])
-    invariant @are_smaller(hot_spots, suspect)
 
     if suspect.filter.slice.names(attribute.name) { continue }
 

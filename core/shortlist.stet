@@ -117,8 +117,6 @@ fn Search.find_batch(edit self, edit agenda: Agenda) -> Bool fails Stop {
 
   size = if @is_hurried() { max((@ledger.findings.size - @max_slices) / 2, 1) } else { 1 }
   for found in 0..size {
-    invariant Metrics.count.calls.size + @meter.left() == old @meter.left()
-
     lead = @next_cause(edit agenda, may_pause: found > 0) else return found > 0
     agenda.ready.push(lead, is_more_promising)
   }

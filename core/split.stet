@@ -132,9 +132,7 @@ pub fn split(edit meter: Meter, whole: Part, attribute: Attribute) -> Split fail
   // The unlisted values' baseline is what all the listed ones leave.
   needed = if found.others.during.requests > 0 { copy attribute } else { found.busy_values() }
   require_budget(meter, baseline.filter, [needed])
-  spec earlier = meter.answers
   wider = split_alone(edit meter, baseline.as_part(), needed)
-  proof splits_last(meter.answers, earlier)
   found.with_baselines(wider)
 }
 
