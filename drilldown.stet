@@ -22,8 +22,8 @@ pub data Options {
   // The most queries that the service may be sent.
   budget: Budget = default_budget,
 
-  // The fewest requests that a ranked slice may have, in each window. A new slice's baseline stands in
-  // for its past.
+  // The fewest requests that a ranked slice may have, in each window. A new slice's baseline stands
+  // in for its past.
   min_sample: MinSample = default_min_sample,
 
   max_slices: SliceCount = default_max_slices,

@@ -13,7 +13,7 @@ fn Ledger.offer(
   expected: Int,
   on_any: Counts? = none,
 ) -> Reason? {
-  baseline = on_any.map(wider => Baseline { filter: Filter.everything(), counts: wider })
+  baseline = on_any.map(wider => Frozen.of(Baseline { filter: Filter.everything(), counts: wider }))
   part = Part { filter: @uncredited(own), counts: found, baseline }
   contrast = Contrast {
     own: Rise { counts: part.judged(), shift: 0.0 },

@@ -67,7 +67,10 @@ fn Search.part_of(self, finding: Finding) -> Part {
   if not finding.is_new { return part }
 
   filter = finding.filter.on_any(@new_in(finding.filter.slice))
-  Part { ..part, baseline: @meter.answers.get(filter).map(counts => Baseline { filter, counts }) }
+  Part {
+    ..part,
+    baseline: @meter.answers.get(filter).map(counts => Frozen.of(Baseline { filter, counts })),
+  }
 }
 
 // A slice's first check had to leave queries for the other leads. Now they can go on finer cells.

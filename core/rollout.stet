@@ -25,7 +25,7 @@ fn Search.learn_rollout(edit self, name: Str, take found: Split) -> Split {
   for edit part in found.parts {
     condition = copy part.filter.slice.condition_on(name) else continue
     if part.counts.before.requests < @ledger.min_sample {
-      part.baseline = Baseline { filter: Filter.everything(), counts: @ledger.total }
+      part.baseline = Frozen.of(Baseline { filter: Filter.everything(), counts: @ledger.total })
       if part.counts.has_requests() { newer.push(part.filter.slice) }
       if part.counts.during.requests >= @ledger.min_sample and is_worse(part.judged()) {
         @failing.push(part)
@@ -68,7 +68,7 @@ fn Search.with_baseline(edit self, take part: Part) -> Part? fails Stop {
     return none
   }
 
-  Part { ..part, baseline: Baseline { filter, counts } }
+  Part { ..part, baseline: Frozen.of(Baseline { filter, counts }) }
 }
 
 // A baseline excuses a slice from having a past, so any that it has is checked before it's

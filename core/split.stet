@@ -19,9 +19,10 @@ pub data Attribute {
 
 // Some traffic. If it's on a new value, it's judged by the past of its baseline, and not by its
 // own.
-pub data Part { filter: Filter, counts: Counts, baseline: Baseline? = none }
+pub data Part { filter: Filter, counts: Counts, baseline: Frozen<Baseline>? = none }
 
-// The same traffic on any value of the attribute.
+// The same traffic on any value of the attribute. A part only points to it, since a search moves
+// very many parts around, and most have none.
 pub data Baseline { filter: Filter, counts: Counts }
 
 pub fn Baseline.as_part(self) -> Part { Part { filter: @filter, counts: @counts } }
@@ -150,10 +151,10 @@ fn Split.with_baselines(self, wider: Split) -> Split {
     any same in @parts { same.filter == part.filter and same.counts == part.counts }
   }
 
-  var baselines = Map<Condition, Baseline>()
+  var baselines = Map<Condition, Frozen<Baseline>>()
   for part in wider.parts {
     condition = part.filter.slice.condition_on(@attribute) else continue
-    baselines[copy condition] = Baseline { filter: part.filter, counts: part.counts }
+    baselines[copy condition] = Frozen.of(Baseline { filter: part.filter, counts: part.counts })
   }
 
   var usable = List<Part>(), inconsistent = copy @inconsistent
@@ -453,7 +454,7 @@ fn with_unlisted(take found: Split, whole: Part) -> Split {
   var rest = Part { filter, counts: found.others }
   if whole.baseline is some(wider) and found.others_baseline is some(counts) {
     slices = listed.filter_map(part => part.baseline).map(each => each.filter.slice)
-    rest.baseline = Baseline { filter: wider.filter.excluding(slices), counts }
+    rest.baseline = Frozen.of(Baseline { filter: wider.filter.excluding(slices), counts })
   }
 
   found.parts.push(rest)

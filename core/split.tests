@@ -62,7 +62,7 @@ fn rollout() -> Traffic {
 
 fn Traffic.v3(self) -> Part {
   (filter, all) = (Filter { slice: slice("version=v3"), excluded: [] }, Filter.everything())
-  baseline = Baseline { filter: all, counts: @true_counts(all) }
+  baseline = Frozen.of(Baseline { filter: all, counts: @true_counts(all) })
   Part { filter, counts: @true_counts(filter), baseline }
 }
 

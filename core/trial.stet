@@ -62,7 +62,7 @@ fn Search.sides_of(edit self, own: Part, condition: Condition) -> Sides fails St
   rollout = copy @rollouts[condition.attribute]
   on_any = own.filter.on_any([condition])
   filter = if rollout.is_crowded() { on_any.excluding(rollout.newer) } else { on_any }
-  baseline = Baseline { filter, counts: @meter.count(filter) }
+  baseline = Frozen.of(Baseline { filter, counts: @meter.count(filter) })
   Sides { own, both: Part { ..own, baseline }, condition, rollout }
 }
 
