@@ -312,6 +312,8 @@ fn run(edit search: Search, attributes: [Attribute]) -> Ending {
     is_split_by_all(search.meter.answers, finding.filter, old search.ledger.listed)
   }
 
+  claim Metrics.count.calls.size <= old search.meter.left()
+  claim Metrics.count.calls.size == search.meter.used - old search.meter.used
   claim search.is_consistent() and search.meter.log == old search.meter.log + sent()
   claim every finding in search.ledger.findings {
     has_answer(search.meter.log, finding.filter, finding.counts)

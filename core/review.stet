@@ -81,6 +81,10 @@ fn Search.look_closer(edit self) -> Bool fails Stop {
     invariant Metrics.count.calls.size + @meter.left() == old @meter.left()
 
     for nth, at in places {
+      // Without these, the proofs only just pass.
+      invariant Metrics.count.calls.size + @meter.left() == old @meter.left()
+      invariant @meter.log == old @meter.log + sent() and keeps(@meter.answers, old @meter.answers)
+
       (finding, contrast) = (@ledger.findings[at], @ledger.contrasts[at])
       spare = @meter.budget / 2 - @meter.used
       match turn {

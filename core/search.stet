@@ -340,6 +340,9 @@ fn Search.scan(edit self, attributes: [Attribute]) -> List<Lead> fails Stop {
 
     var found = @divide(everything, attribute)
     if attribute.is_rollout { found = @learn_rollout(attribute.name, found) }
+
+    // Without this, the proof only just passes.
+    prove found.whole == everything.counts and @are_inside(found.parts, everything)
     if found.inconsistent.is_empty() {
       @learn_from(found, attribute)
     } else {
