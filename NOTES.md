@@ -1,22 +1,18 @@
 # Notes
 
 ## Open questions
-- **Are the old values beside a new one each compared with their own past?** They're taken to be, as a
-  shift is left out of any other rise. So a flaky old version that keeps its traffic doesn't hide a bad
-  new one, though the old values together may then fail as often as it does.
-- **What if a new value may have taken over a flaky old one's traffic, and other traffic rose too?**
-  The limit on a borrowed past would let it be blamed for that much. Rule 11 is taken to come first, so
-  the value has to have risen twice as much even if it took the flakiest traffic that the old values
-  lost. If it didn't, it's listed as a possible shift. This never changes a credit.
-- **Is "no old traffic beside it" about the whole value?** It's taken to be. If v3 has all of a failing
-  eu, and is as healthy as v2 in us, then eu is blamed and v3 isn't listed.
+- **Does a retry count against the budget?** The ticket doesn't say, and rule 5 is taken to come first.
+  So each try counts, in `Queries` too, and a query isn't sent again once the budget is spent, even if it
+  has retries left. A service that often fails needs a larger budget for the same search.
+- **How does a search end if the budget leaves no room to try a failed query again?** That try is taken
+  to be its last. So the ending is "the source failed", with that try's error, and not "out of budget".
 
 ## Rules that must always hold
 1. No error is credited to two slices.
 2. What's explained and what remains add up exactly to the total.
 3. A slice is never blamed merely for getting busier.
 4. A slice with too few requests, or with counts that can't be right, is never ranked.
-5. The metrics service is never asked more often than the budget allows.
+5. The metrics service is never asked more often than the budget allows. Each retry counts.
 6. A slice is never a finding until it's been checked against every listed attribute that it doesn't
    name, however many values that has.
 7. A rise that all traffic shares, near enough, is no slice's fault. README.md gives the limit.
@@ -26,6 +22,7 @@
 10. A fully checked finding never names a new value unless it did twice as badly as the old values
     beside it.
 11. A new value is never blamed merely for taking over traffic that already failed.
+12. A query is only ever sent again straight after it has failed, and at most `Retries` more times.
 
 A finding stands when the budget or the service gives out before its combinations are counted. Rules 3,
 7 and 11 can then break, so it's marked as partly checked.
@@ -82,7 +79,8 @@ A finding stands when the budget or the service gives out before its combination
   attributes, searched or skipped, if there are no more of those than queries left. The wider
   combinations on the way cost queries too, so it may still run out. The other findings share what's
   left of the first half of the budget. The traffic that they were compared with comes
-  last, unless a finding's rise is twice its whole error rate. None of this follows a failed query.
+  last, unless a finding's rise is twice its whole error rate. None of this follows a query whose last
+  try failed.
 - In that closer look, the values that an attribute doesn't list count as one more value. They're asked
   about by excluding the listed ones, unless the traffic has more than 50 of those.
 - The closer look withdraws a finding that no longer looks worse or twice as bad, or whose credit is
@@ -116,8 +114,20 @@ A finding stands when the budget or the service gives out before its combination
 - A skipped attribute can clear a slice or lower its credit, but no finding names it. An attribute
   with a value whose overall counts are inconsistent is checked in the same way.
 - The shift that's reported is the largest along a searched attribute, and never a skipped one.
-- The first failed query ends the search, with no retry. No filter is asked about twice.
 - An attribute or a value that's given twice counts once. Names and values have to be UTF-8.
+
+### Failed queries
+- A failed query is sent again at once, before any other, until it's answered or has had `Retries` more
+  tries. Each query has its own allowance, and so does the first. A negative `Retries` is refused.
+- The failures before an answer cause no error, and counts that come with an error are ignored. An
+  answer with inconsistent counts isn't a failure, and no filter is asked about again once it's answered.
+- If a query's last try fails, the search ends, and the error is that try's.
+- Nothing is tried again once the caller's context has ended, or after the service panics. A timeout of
+  the service's own is a failure like any other.
+- `Retried` is how many times a query was sent again.
+- Retries don't change which attributes are skipped, or count toward the 200,000 above.
+- No queries are set aside for retries, so they may use up the budget partway through a check. A slice
+  is then listed as not checked. If it's a closer look, the finding stands and the ending doesn't change.
 
 ### New values
 - A listed value of a marked attribute is new if it had fewer requests than the minimum sample before.
@@ -132,6 +142,11 @@ A finding stands when the budget or the service gives out before its combination
 - A new slice has to rise twice as much as the old values beside it, for each new value that it names,
   and the gap has to be beyond chance. Those include any traffic that's in a finding on an old value.
   Only the combinations where both have requests count, each by the new value's requests.
+- Each old value is compared with its own past, as a shift is left out of any other rise. So a flaky old
+  version that keeps its traffic doesn't hide a bad new one, though the old values together may then
+  fail as often as it does.
+- A new value has to have risen twice as much even if it took the flakiest traffic that the old values
+  lost. If it didn't, it's listed as a possible shift. This never changes a credit.
 - If the old values did about as badly, or either side has under the minimum sample there, the slice
   isn't named or listed, and a wider one isn't narrowed to it.
 - That comparison is first made along each attribute that the budget covers, and then in as many
@@ -141,5 +156,7 @@ A finding stands when the budget or the service gives out before its combination
 - A new value that fails clearly more often than its baseline, and that no cause names, is compared with
   the old values after the closer look, if it hasn't been. It's listed with "no old traffic beside it" if
   it has too little, or as not checked if the search stopped first. That doesn't change the ending.
+- "No old traffic beside it" is about the whole value. If v3 has all of a failing eu, and is as healthy
+  as v2 in us, then eu is blamed and v3 isn't listed.
 - A new value is only listed for too few requests if it has too few during the incident.
 - A slice isn't ranked if its baseline's counts are inconsistent, or those of the old values beside it.
