@@ -9,7 +9,8 @@ import ./core/ledger {
   Finding, Ledger, MinSample, add_up, has_baseline, is_fair, is_marked, never_overlap,
 }
 import ./core/meter {
-  Budget, Meter, Metrics, Query, Source, agrees_with, has_answer, is_orderly, keeps, sent,
+  Budget, Meter, Metrics, Query, Retries, Source, agrees_with, has_answer, is_orderly, keeps,
+  retries_in, sent,
 }
 import ./core/search { Search, Shift, SliceCount, Unranked }
 import ./core/split { Attribute, is_split_by_all, splits_last }
@@ -19,7 +20,7 @@ export const default_min_sample = 100
 export const default_max_slices = 5
 
 pub data Options {
-  // The most queries that the service may be sent.
+  // The most queries that the service may be sent, including any retries.
   budget: Budget = default_budget,
 
   // The fewest requests that a ranked slice may have, in each window. A new slice's baseline stands
@@ -27,6 +28,7 @@ pub data Options {
   min_sample: MinSample = default_min_sample,
 
   max_slices: SliceCount = default_max_slices,
+  retries: Retries = 0,
 }
 
 // Why the search ended.
@@ -62,12 +64,19 @@ pub data Report {
   // Each finding is still checked against them.
   skipped_attributes: List<Text>,
 
+  // How many times the service was asked, and how many of those were a query being sent again.
   queries: Int,
+  retried: Int,
+
   ending: Ending,
 }
 
 // Why there's no report. Each is about the first query, which counts all the traffic.
 pub type Problem = source_failed | inconsistent_total | no_baseline
+
+spec fn first_answer(log: [Query]) -> Counts? {
+  log[try log.find_where(query => query.answer is not none)].answer
+}
 
 // The errors that aren't excess are the fewest that reach the old rate.
 spec fn is_excess_of(excess: Int, total: Counts) -> Bool {
@@ -146,16 +155,13 @@ export fn explain(source: Source, attributes: [Attribute], options: Options) -> 
   claim Metrics.count.calls.size <= options.budget
   claim if succeeds { result.queries == Metrics.count.calls.size }
 
-  claim if succeeds { is_orderly(sent()) }
+  claim if succeeds { is_orderly(sent(), options.retries) }
+  claim if succeeds { result.retried == retries_in(sent()) }
 
   // There's a report whenever the first answer is a usable total.
   claim succeeds
-    == (Metrics.count.calls[0].result is some(some(first))
-      and first.is_valid()
-      and first.before.requests > 0)
-  claim if succeeds {
-    Metrics.count.calls[0].result is some(some(first)) and first == result.total
-  }
+    == (first_answer(sent()) is some(first) and first.is_valid() and first.before.requests > 0)
+  claim if succeeds { first_answer(sent()) == result.total }
 
   // No error is credited twice, and no slice is credited unfairly.
   claim if succeeds { never_overlap(result.findings) }
@@ -205,7 +211,7 @@ export fn explain(source: Source, attributes: [Attribute], options: Options) -> 
     }
   }
 
-  var meter = Meter.new(source, options.budget)
+  var meter = Meter.new(source, options.budget, options.retries)
   total = meter.count(Filter.everything()) catch _ { fail Problem.source_failed }
   if not total.is_valid() { fail Problem.inconsistent_total }
   if total.before.requests == 0 { fail Problem.no_baseline }
@@ -247,7 +253,7 @@ spec fn keeps_largest(findings: [Finding], causes: [Finding], max_slices: Int) -
 fn summarize(search: Search, skipped: [Attribute], ending: Ending) -> Report {
   proved require search.ledger.total.is_valid() and search.ledger.total.before.requests > 0
   claim result.total == search.ledger.total and result.rest.is_valid()
-  claim result.queries == search.meter.used
+  claim result.queries == search.meter.used and result.retried == search.meter.retried
   claim result.findings.size <= search.max_slices
   claim every finding in result.findings {
     any cause in search.shortlist() { is_report_of(finding, cause) }
@@ -281,6 +287,7 @@ fn summarize(search: Search, skipped: [Attribute], ending: Ending) -> Report {
     unranked: search.unranked.values().sorted_by(reading_order),
     skipped_attributes: skipped.map(attribute => attribute.name),
     queries: search.meter.used,
+    retried: search.meter.retried,
     ending,
   }
 }

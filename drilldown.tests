@@ -352,6 +352,8 @@ Witness is Metrics {
     @asked.push(filter)
     @traffic.answer(filter)
   }
+
+  fn may_retry(self, _source: Source) -> Bool { true }
 }
 
 test "a finding has been split by each listed value of each attribute that it doesn't name" (
@@ -1309,6 +1311,8 @@ Failing is Metrics {
     @answered.add(filter)
     @traffic.answer(filter)
   }
+
+  fn may_retry(self, _source: Source) -> Bool { true }
 }
 
 test "wherever the budget or the service gives out, a list that's called full has the largest" (

@@ -8,15 +8,22 @@ pub type Source = u64
 
 pub type Budget = Int where it >= 1
 
+// How many more times a query that fails may be sent.
+pub type Retries = Int where it >= 0
+
 pub port Metrics {
   // Counts the requests that pass the filter, or returns none if the service couldn't.
   count(source: Source, filter: Filter) -> Counts?
+
+  // Says whether the query that has just failed may be sent again, which it then is. It may not if
+  // the caller has given up, or the service has crashed.
+  may_retry(source: Source) -> Bool
 }
 
 // Why no more can be asked.
 pub type Stop = out_of_budget | source_failed
 
-// A question to the service, and what it said.
+// One try of a question to the service, and what it said.
 pub data Query { filter: Filter, answer: Counts? }
 
 // The queries that a function has sent so far.
@@ -34,21 +41,27 @@ pub type Meter {
   mentions: Map<Condition, Int>,
 
   pub readonly budget: Budget,
-  pub readonly used: Int,
+  pub readonly retries: Retries,
 
+  // The queries that have been sent, and how many of those were retries.
+  pub readonly used: Int,
+  pub readonly retried: Int = 0,
+
+  // True once a query's last try has failed.
   has_failed: Bool = false,
 
   // Every query so far, with what the service said.
   pub readonly log: ProofOnly<List<Query>> = proof_only([]),
 }
-  claim 0 <= @used <= @budget
+  claim 0 <= @retried <= @used <= @budget
   // It has kept each answer, and made none up.
   claim every query in @log {
     if query.answer is some(counts) { @answers.get(query.filter) == counts }
   }
   claim every filter, counts in @answers { has_answer(@log, filter, counts) }
-  claim @has_failed or every query in @log { query.answer is not none }
-  claim is_orderly(@log)
+  claim @has_failed or every query in @log { @answers.has(query.filter) }
+  claim @has_failed == (@log.size > 0 and @log[@log.size - 1].answer is none)
+  claim is_orderly(@log, @retries) and @retried == retries_in(@log)
 
 pub spec fn has_answer(log: [Query], filter: Filter, counts: Counts) -> Bool {
   opaque
@@ -60,13 +73,20 @@ pub spec fn keeps(answers: Answers, earlier: Answers) -> Bool {
   every filter, counts in earlier { answers.get(filter) == counts }
 }
 
-// No filter is asked about twice, and nothing is asked after a failure.
-pub spec fn is_orderly(log: [Query]) -> Bool {
-  every later in 0..log.size {
-    every earlier in 0..later {
-      log[earlier].answer is not none and log[earlier].filter != log[later].filter
+// A filter is only asked about again straight after it has failed, and at most `retries` more
+// times. Nothing else is asked after a failure.
+pub spec fn is_orderly(log: [Query], retries: Int) -> Bool {
+  every later in 1..log.size {
+    is_retry = log[later - 1].answer is none
+    (not is_retry or log[later].filter == log[later - 1].filter) and every earlier in 0..later {
+      log[earlier].filter != log[later].filter or (is_retry and later - earlier <= retries)
     }
   }
+}
+
+// In an orderly log, there's one retry after each failure, unless that comes last.
+pub spec fn retries_in(log: [Query]) -> Int {
+  log[..max(log.size - 1, 0)].count(query => query.answer is none)
 }
 
 // The counts fit in each answer about wider traffic, and each possible answer about narrower
@@ -81,8 +101,8 @@ pub spec fn agrees_with(log: [Query], filter: Filter, counts: Counts) -> Bool {
   }
 }
 
-pub fn Meter.new(source: Source, budget: Budget) -> Meter {
-  Meter { source, answers: Map(), mentions: Map(), budget, used: 0 }
+pub fn Meter.new(source: Source, budget: Budget, retries: Retries = 0) -> Meter {
+  Meter { source, answers: Map(), mentions: Map(), budget, retries, used: 0 }
 }
 
 pub fn Meter.left(self) -> Int { @budget - @used }
@@ -158,12 +178,32 @@ pub fn Meter.count(edit self, filter: Filter) -> Counts fails Stop {
   if @has_failed { fail :source_failed }
   if @used == @budget { fail :out_of_budget }
 
-  @used += 1
-  answer = Metrics.count(@source, filter)
-  @log = proof_only(@log + [Query { filter, answer }])
+  // Each retry comes out of the budget too.
+  (answer, retried) = ask(@source, filter, min(@retries, @left() - 1))
+  @used += 1 + retried
+  @retried += retried
+  @log = proof_only(@log + tries(filter, retried, answer))
   @has_failed = answer is none
   counts = answer else fail :source_failed
   @answers[filter] = counts
   for condition in filter.slice.conditions { @mentions.increment(condition) }
   counts
+}
+
+// Sends a query until it's answered or can't be tried again. Returns the last try's answer, and how
+// many times it was sent again.
+fn ask(source: Source, filter: Filter, retries: Retries) -> (Counts?, Int) {
+  claim 0 <= result.1 <= retries and sent() == tries(filter, result.1, result.0)
+
+  var answer = Metrics.count(source, filter), retried = 0
+  while answer is none and retried < retries and Metrics.may_retry(source) {
+    answer = Metrics.count(source, filter)
+    retried += 1
+  }
+
+  (answer, retried)
+}
+
+spec fn tries(filter: Filter, failures: Int, answer: Counts?) -> [Query] {
+  range_list(0, failures).map(_ => Query { filter, answer: none }) + [Query { filter, answer }]
 }

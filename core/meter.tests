@@ -25,3 +25,45 @@ test "nothing new is asked after a failure" {
   expect meter.count(only("region=us")) fails :source_failed
   expect Metrics.count.calls.size == 1
 }
+
+fn answer_in_turn(answers: [Counts?]) {
+  for answer in answers {
+    Metrics.count.answer_next(answer)
+    if answer is none { Metrics.may_retry.answer_next(true) }
+  }
+}
+
+test "each query has its own retries, and its answer is remembered" {
+  var meter = Meter.new(7, 10, retries: 2)
+  (eu, us) = (counts((1, 10), (2, 10)), counts((3, 10), (4, 10)))
+  answer_in_turn([none, none, eu, none, none, us])
+  expect meter.count(only("region=eu")) == eu
+  expect meter.count(only("region=us")) == us
+  expect meter.count(only("region=eu")) == eu
+  expect Metrics.count.calls.map(call => call.args.filter)
+    == List.filled(3, only("region=eu")) + List.filled(3, only("region=us"))
+  expect (meter.used, meter.retried) == (6, 4)
+}
+
+test "the retries stop at the allowance or the budget, and nothing is asked afterward" {
+  (budget, retries) = each((10, 2), (3, 2), (3, 10), (3, Int.max_value()))
+  var meter = Meter.new(7, budget, retries)
+  for _ in 0..3 { Metrics.count.answer_next(none) }
+  for _ in 0..2 { Metrics.may_retry.answer_next(true) }
+  expect meter.count(only("region=eu")) fails :source_failed
+  expect meter.count(only("region=eu")) fails :source_failed
+  expect meter.count(only("region=us")) fails :source_failed
+  expect (Metrics.count.calls.size, meter.used, meter.retried) == (3, 3, 2)
+}
+
+test "a query isn't sent again once the host says not to" {
+  var meter = Meter.new(7, 10, retries: 5)
+  for may_retry in [true, false] {
+    Metrics.count.answer_next(none)
+    Metrics.may_retry.answer_next(may_retry)
+  }
+
+  expect meter.count(only("region=eu")) fails :source_failed
+  expect (Metrics.count.calls.size, meter.retried) == (2, 1)
+  expect Metrics.may_retry.calls.map(call => call.args.source) == [7, 7]
+}

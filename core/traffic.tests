@@ -21,6 +21,7 @@ pub data Traffic {
 
 pub Traffic is Metrics {
   fn count(self, _source: Source, filter: Filter) -> Counts? { @answer(filter) }
+  fn may_retry(self, _source: Source) -> Bool { true }
 }
 
 pub fn Traffic.answer(self, filter: Filter) -> Counts? {

@@ -27,9 +27,10 @@ type Attribute struct {
 
 // Options has a default for each field that's left zero.
 type Options struct {
-	Budget    int64 // The most queries to send. The default is 1,000.
+	Budget    int64 // The most queries to send, including any retries. The default is 1,000.
 	MinSample int64 // The fewest requests a ranked slice may have in each window. The default is 100.
 	MaxSlices int64 // The most findings to return. The default is 5.
+	Retries   int64 // How many more times a query that fails may be sent. The default is none.
 }
 
 // Window is what was counted in one span of time.
@@ -120,8 +121,9 @@ type Report struct {
 	Unranked          []Unranked // Grouped by reason, with the most errors during the incident first.
 	SkippedAttributes []string   // These had too many values for the budget, and weren't searched for leads.
 
-	Queries int64
+	Queries int64 // This includes the retries.
 	Ending  Ending
+	Retried int64 // How many times a query was sent again.
 }
 
 var (

@@ -23,11 +23,12 @@ var _ string
 // Explain looks for the slices that explain a rise in errors. List the most useful attributes
 // first, since the later ones aren't searched for leads if the budget is short.
 //
-// It asks the source one question at a time, on the calling goroutine. If the source fails or ctx
-// ends after the first answer, it returns the report so far along with the error. Any number of
-// goroutines may call it at once.
+// It asks the source one question at a time, on the calling goroutine. A question that fails is
+// asked again at once, up to options.Retries more times, while the budget lasts and ctx is live. If
+// its last try fails or ctx ends after the first answer, it returns the report so far along with
+// the error. Any number of goroutines may call it at once.
 func Explain(ctx context.Context, source Source, attributes []Attribute, options Options) (*Report, error) {
-	if min(options.Budget, options.MinSample, options.MaxSlices) < 0 {
+	if min(options.Budget, options.MinSample, options.MaxSlices, options.Retries) < 0 {
 		return nil, fmt.Errorf("drilldown: an option is negative in %+v", options)
 	}
 
@@ -51,6 +52,7 @@ func Explain(ctx context.Context, source Source, attributes []Attribute, options
 		budget:     C.int64_t(cmp.Or(options.Budget, C.drilldown_default_budget)),
 		min_sample: C.int64_t(cmp.Or(options.MinSample, C.drilldown_default_min_sample)),
 		max_slices: C.int64_t(cmp.Or(options.MaxSlices, C.drilldown_default_max_slices)),
+		retries:    C.int64_t(options.Retries),
 	}
 	var result C.drilldown_ReportOrProblem
 	status := C.drilldown_try_explain(heap, C.uint64_t(handle), lend(&pinner, attributes), &limits, &result)
@@ -80,7 +82,7 @@ func Explain(ctx context.Context, source Source, attributes []Attribute, options
 type call struct {
 	ctx      context.Context
 	source   Source
-	err      error
+	err      error // Why the latest try failed, if it did.
 	panicked any
 }
 
@@ -93,7 +95,13 @@ func drilldownCount(handle C.uint64_t, filter *C.drilldown_Filter) (answer C.dri
 
 	question := goFilter(*filter)
 	var counts Counts
-	err := call.ctx.Err()
+	var err error
+
+	// The context was just checked for a retry. If it has ended since, the retry still has to be
+	// sent, because the library counts it.
+	if isRetry := call.err != nil; !isRetry {
+		err = call.ctx.Err()
+	}
 	if err == nil {
 		counts, err = call.source.Count(call.ctx, question)
 	}
@@ -101,8 +109,17 @@ func drilldownCount(handle C.uint64_t, filter *C.drilldown_Filter) (answer C.dri
 		call.err = fmt.Errorf("drilldown: counting %v: %w", question, err)
 		return C.drilldown_CountsOrNone{is_some: false}
 	}
+	call.err = nil
 	value := C.drilldown_Counts{before: cWindow(counts.Before), during: cWindow(counts.During)}
 	return C.drilldown_CountsOrNone{is_some: true, value: value}
+}
+
+// It's the caller's context that decides, and not the error, which may be the source's own timeout.
+//
+//export drilldownMayRetry
+func drilldownMayRetry(handle C.uint64_t) C.bool {
+	call := cgo.Handle(handle).Value().(*call)
+	return call.panicked == nil && call.ctx.Err() == nil
 }
 
 // lend lets the library read the attributes in place, until they're unpinned.
@@ -168,6 +185,7 @@ func goReport(r *C.drilldown_Report) *Report {
 		SkippedAttributes: goList(r.skipped_attributes.data, r.skipped_attributes.size, goText),
 		Queries:           int64(r.queries),
 		Ending:            endings[r.ending],
+		Retried:           int64(r.retried),
 	}
 	if r.shift.is_some {
 		report.Shift = &Shift{goText(r.shift.value.attribute), int64(r.shift.value.errors)}

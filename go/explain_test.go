@@ -85,7 +85,7 @@ func TestAnUnusableTotalIsAnError(t *testing.T) {
 
 func TestBadArgumentsAreRefusedBeforeAnyQuery(t *testing.T) {
 	source := sourceFunc(func(Filter) (Counts, error) { panic("asked") })
-	for _, options := range []Options{{Budget: -1}, {MinSample: -1}, {MaxSlices: -1}} {
+	for _, options := range []Options{{Budget: -1}, {MinSample: -1}, {MaxSlices: -1}, {Retries: -1}} {
 		if _, err := Explain(t.Context(), source, attributes, options); err == nil {
 			t.Errorf("%+v was accepted", options)
 		}

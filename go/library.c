@@ -8,3 +8,7 @@ extern drilldown_CountsOrNone drilldownCount(uint64_t source, drilldown_Filter *
 drilldown_CountsOrNone drilldown_Metrics_count(uint64_t source, const drilldown_Filter *filter) {
   return drilldownCount(source, (drilldown_Filter *)filter);
 }
+
+extern bool drilldownMayRetry(uint64_t source);
+
+bool drilldown_Metrics_may_retry(uint64_t source) { return drilldownMayRetry(source); }
