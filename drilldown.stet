@@ -217,7 +217,9 @@ export fn explain(source: Source, attributes: [Attribute], options: Options) -> 
   if total.before.requests == 0 { fail Problem.no_baseline }
 
   listed = merged(attributes)
-  (chosen, skipped) = affordable(listed, meter.left())
+
+  // The total counts as one query here, so that its retries don't get an attribute skipped.
+  (chosen, skipped) = affordable(listed, options.budget - 1)
   ledger = Ledger.new(total, options.min_sample, proof_only(listed))
   var search = Search.new(meter, ledger, skipped, options.max_slices)
   ending = run(edit search, chosen)

@@ -2146,3 +2146,65 @@ test "a mark changes nothing if there's no new value" (
   found = with Metrics = edit witness { explain(0, listed, Options { budget }) }
   expect (witness.asked, found) == witnessed(witness.traffic, budget)
 }
+
+// Answers from `traffic`, once a query has failed as often as it's due to. `failures` has that for
+// each query in turn, and the later ones never fail.
+type Flaky { traffic: Traffic, failures: List<Int>, answers: Int = 0, asked: List<Filter> = [] }
+
+Flaky is Metrics {
+  fn count(edit self, _source: Source, filter: Filter) -> Counts? {
+    @asked.push(filter)
+    if @answers < @failures.size and @failures[@answers] > 0 {
+      @failures[@answers] -= 1
+      return none
+    }
+
+    @answers += 1
+    @traffic.answer(filter)
+  }
+
+  fn may_retry(self, _source: Source) -> Bool { true }
+}
+
+fn retrying(traffic: Traffic, names: Str, failures: [Int], options: Options) -> Report {
+  with Metrics = Flaky { traffic, failures: copy failures } {
+    explain(0, traffic.marking(names), options)
+  }
+}
+
+// One query fails this many times, after so many others have been answered.
+fn burst(after: Int, failures: Int) -> List<Int> { List.filled(after, 0) + [failures] }
+
+test "retries of the first query don't get an attribute skipped" {
+  // This is the least budget that searches both.
+  found = retrying(bad_deploy(), "region version", [1], Options { budget: 13, retries: 1 })
+  expect found.skipped_attributes == []
+}
+
+test "a failing new version isn't lost when retries use up the budget before any lead" {
+  found =
+    retrying(bad_deploy(), "version region", burst(2, 17), Options { budget: 20, retries: 17 })
+  expect (found.queries, found.ending) == (20, :out_of_budget)
+  expect found.reasons() == [(slice("version=v3"), :unchecked)]
+}
+
+test "a slice isn't blamed when retries use up the budget partway through its check" {
+  traffic = bad_region_with_many_customers()
+  found = retrying(traffic, "region customer", burst(9, 1), Options { budget: 403, retries: 1 })
+  expect found.credits() == [] and found.reasons() == [(slice("region=eu"), :unchecked)]
+  expect found.queries == 403
+}
+
+test "a finding stands when retries use up the budget partway through its closer look" {
+  var traffic = calm()
+  traffic.worsen("region=eu", 500)
+  names = "region version client"
+  usual = retrying(traffic, names, [], Options { budget: 40 })
+  expect usual.marks() == [true]
+
+  // The last query but one is answered just as the budget runs out.
+  failures = burst(usual.queries - 2, 41 - usual.queries)
+  found = retrying(traffic, names, failures, Options { budget: 40, retries: 40 })
+  expect found.credits() == usual.credits() and found.marks() == [false]
+  expect (found.queries, found.ending) == (40, :no_more_leads)
+}

@@ -127,7 +127,8 @@ fn Search.look_at(edit self, whole: Part, share: Int) fails Stop {
   room = if is_affordable { @meter.left() } else { share }
   if room <= 0 { return }
 
-  cells = split_finely(edit @meter, whole, attributes, room)
+  // Retries may use up the queries that this was counting on.
+  cells = split_finely(edit @meter, whole, attributes, room) catch :out_of_budget { return }
   for part in cells.inconsistent { @set_aside(part, :inconsistent) }
   if cells.contradicts_whole and whole.filter.slice != Slice.everything() {
     @set_aside(whole, :inconsistent)

@@ -203,7 +203,12 @@ pub fn Search.run(edit self, attributes: [Attribute]) fails Stop {
   proved require every attribute in attributes { @ledger.listed.has(attribute) }
   claim @is_consistent()
 
-  leads = @scan(attributes)
+  // Only retries can use up the budget this early.
+  leads = @scan(attributes) catch :out_of_budget {
+    @list_unnamed()
+    fail :out_of_budget
+  }
+
   var stop: Stop? = none
   for _ in 0..max_rounds {
     invariant Metrics.count.calls.size + @meter.left() == old @meter.left()

@@ -154,3 +154,13 @@ test "a region isn't blamed for taking over flaky traffic that it never had befo
   traffic.worsen("region=eu", 1000)
   expect searched(traffic).credits() == [(slice("region=eu"), 9000)]
 }
+
+test "retries don't hurry a search, since they add no answers to go through" with Metrics = calm() {
+  Metrics.worsen("region=eu", 500)
+  for _ in 0..max_unhurried_steps { Metrics.count.answer_next(none) }
+
+  ledger = Ledger.new(Metrics.true_counts(Filter.everything()), 100, proof_only(attributes()))
+  var search = Search.new(Meter.new(0, 1_000_000, retries: max_unhurried_steps), ledger, [], 1)
+  search.run(attributes())
+  expect search.is_full() and not search.is_hurried()
+}

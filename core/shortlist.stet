@@ -56,7 +56,7 @@ fn Search.is_minor(self, counts: Counts) -> Bool {
 }
 
 fn Search.is_hurried(self) -> Bool {
-  i128(@ledger.findings.size) * @meter.used > max_unhurried_steps
+  i128(@ledger.findings.size) * @meter.answers.size > max_unhurried_steps
 }
 
 // Cells are costly, so a slice that won't be reported only gets them while there's plenty to spare.

@@ -4,6 +4,7 @@ import (
 	"context"
 	"errors"
 	"fmt"
+	"math"
 	"reflect"
 	"slices"
 	"testing"
@@ -207,4 +208,28 @@ func TestInconsistentCountsAreNoFailure(t *testing.T) {
 	if err != nil || asked != 1 || report.Retried != 0 || len(report.Findings) > 0 || !isListed {
 		t.Errorf("got %+v, %v after asking %d times", report, err, asked)
 	}
+}
+
+func TestRetriesCountAgainstTheBudget(t *testing.T) {
+	report, calls, err := strain(t.Context(), Options{Budget: 20, Retries: math.MaxInt64}, from(3))
+	expectFailed(t, report, calls, 17)
+	if !errors.Is(err, callError(20)) {
+		t.Errorf("got %v", err)
+	}
+
+	report, calls, err = strain(t.Context(), Options{Budget: 1, Retries: 1}, onlyAt(1, errDown))
+	if report != nil || len(calls) != 1 || !errors.Is(err, errDown) {
+		t.Errorf("got %+v, %v after %q", report, err, calls)
+	}
+}
+
+func TestVeryManyRetries(t *testing.T) {
+	const failures = 1_000_000
+	report, calls, err := strain(t.Context(), Options{Budget: math.MaxInt64, Retries: failures}, func(call int) error {
+		if call <= failures {
+			return errDown
+		}
+		return nil
+	})
+	expectUsual(t, report, err, len(calls), failures)
 }
