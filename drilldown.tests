@@ -2208,3 +2208,113 @@ test "a finding stands when retries use up the budget partway through its closer
   expect found.credits() == usual.credits() and found.marks() == [false]
   expect (found.queries, found.ending) == (40, :no_more_leads)
 }
+
+type Tries = Int where 0 <= it <= 3
+
+// Returns a rollout in which some places and versions got worse.
+fn troubled(drawn: Rollouts, causes: [(u8, Bool, Points)]) -> Traffic {
+  var traffic = taken_over(drawn, false)
+  for (place, is_new, points) in causes {
+    on = if is_new { "version=v3" } else { "" }
+    raise_all(edit traffic, "{likely_places[place % likely_places.size]} {on}", points)
+  }
+
+  traffic
+}
+
+test "with queries to spare, a search only differs by its retries, until a last try fails" (
+  drawn: Rollouts,
+  causes: [(u8, Bool, Points); 2],
+  failures: List<Tries>,
+  retries: Tries,
+) {
+  traffic = troubled(drawn, causes)
+  options = Options { budget: 1_000_000 }
+  due = failures.map(each => Int(each))
+  answers = due.find_where(each => each > retries) else options.budget
+  var plain = Failing { traffic, answers }
+  usual = with Metrics = edit plain { explain(0, traffic.marking(by_place), options) } catch _ {
+    expect retrying(traffic, by_place, due, Options { ..options, retries }) fails :source_failed
+    return
+  }
+
+  var service = Flaky { traffic, failures: due }
+  found = with Metrics = edit service {
+    explain(0, traffic.marking(by_place), Options { ..options, retries })
+  }
+
+  var expected = List<Filter>()
+  for at, filter in plain.answered.keys() { expected.grow_by(1 + (due.get(at) else 0), filter) }
+  if usual.ending == :source_failed { expected.grow_by(1 + retries, service.asked[expected.size]) }
+
+  expect service.asked == expected
+  expect found == Report { ..usual, queries: expected.size, retried: expected.size - usual.queries }
+}
+
+test "wherever retries use up the budget, a fully checked finding was counted and is real" (
+  cells: [(Rate, Volume, Volume); 27],
+  cause: u8,
+  points: Points,
+  after: SmallBudget,
+  spare: SmallBudget,
+) {
+  var traffic = shuffled(cells)
+  raise_all(edit traffic, likely_causes[cause % likely_causes.size], 5 * points)
+  for (budget, due) in retry_storms(28, after, spare) {
+    var service = Flaky { traffic, failures: due }
+    found = with Metrics = edit service {
+      explain(0, attributes(), Options { budget, max_slices: 27, retries: budget })
+    }
+
+    expect found.queries == service.asked.size <= budget
+    answered = Set.of(Set.of(service.asked).keys()[..service.answers])
+    record = Failing { traffic, answers: 0, answered }
+    for finding in found.findings.filter(each => each.is_fully_checked) {
+      expect record.counted_all(finding.filter) and true_rise(traffic, finding.filter).0 > 0
+      expect rivals(finding, found).any(other => record.shows_twice(finding, other))
+    }
+  }
+}
+
+// Returns budgets with the failures that are due. One burst leaves just a few queries, or every
+// query fails a little.
+fn retry_storms(least_budget: Int, after: Int, spare: Int) -> List<(Budget, List<Int>)> {
+  [
+    (200, burst(after / 2, 199 - after / 2 - spare % 8)),
+    (least_budget + after - 1, List.filled(200, 1 + spare % 2)),
+  ]
+}
+
+test "wherever retries use up the budget, a fully checked new finding did twice as badly" (
+  drawn: Rollouts,
+  causes: [(u8, Bool, Points); 2],
+  after: SmallBudget,
+  spare: SmallBudget,
+) {
+  traffic = troubled(drawn, causes)
+  for (budget, due) in retry_storms(28, after, spare) {
+    found = retrying(traffic, by_place, due, Options { budget, retries: budget })
+    expect not found.unranked.any(each => each.reason == :inconsistent)
+    for finding in found.findings.filter(each => each.is_new and each.is_fully_checked) {
+      expect did_twice_as_badly(traffic, finding)
+    }
+  }
+}
+
+test "wherever retries use up the budget, a list that's called full has the largest" (
+  points: [Volume; 2],
+  small: SmallCauses,
+  max_slices: ShortList,
+  after: SmallBudget,
+  spare: SmallBudget,
+) {
+  (traffic, sizes) = separate_causes(points, small)
+
+  // It takes a budget of 64 for no attribute to be skipped.
+  for (budget, due) in retry_storms(64, after, spare) {
+    options = Options { budget, max_slices, retries: budget }
+    found = retrying(traffic, "region client customer", due, options)
+    expect found.ending is :out_of_budget | :source_failed
+      or found.findings.map(finding => finding.excess) == sizes[..max_slices]
+  }
+}
