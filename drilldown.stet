@@ -155,7 +155,7 @@ export fn explain(source: Source, attributes: [Attribute], options: Options) -> 
   claim Metrics.count.calls.size <= options.budget
   claim if succeeds { result.queries == Metrics.count.calls.size }
 
-  claim if succeeds { is_orderly(sent(), options.retries) }
+  claim is_orderly(sent(), options.retries)
   claim if succeeds { result.retried == retries_in(sent()) }
 
   // There's a report whenever the first answer is a usable total.

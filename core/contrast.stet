@@ -178,6 +178,7 @@ fn Search.fall_short(edit self, suspect: Part, own: Rise, likely_shift: F64) -> 
   var parts = List<Part>()
   for attribute in copy @attributes {
     invariant Metrics.count.calls.size + @meter.left() == old @meter.left()
+    invariant @meter.log == old @meter.log + sent() and keeps(@meter.answers, old @meter.answers)
     invariant @are_smaller(parts, suspect)
 
     if suspect.filter.slice.names(attribute.name) { continue }

@@ -76,6 +76,7 @@ pub spec fn keeps(answers: Answers, earlier: Answers) -> Bool {
 // A filter is only asked about again straight after it has failed, and at most `retries` more
 // times. Nothing else is asked after a failure.
 pub spec fn is_orderly(log: [Query], retries: Int) -> Bool {
+  opaque
   every later in 1..log.size {
     is_retry = log[later - 1].answer is none
     (not is_retry or log[later].filter == log[later - 1].filter) and every earlier in 0..later {
@@ -86,6 +87,7 @@ pub spec fn is_orderly(log: [Query], retries: Int) -> Bool {
 
 // In an orderly log, there's one retry after each failure, unless that comes last.
 pub spec fn retries_in(log: [Query]) -> Int {
+  opaque
   log[..max(log.size - 1, 0)].count(query => query.answer is none)
 }
 
@@ -174,6 +176,11 @@ pub fn Meter.count(edit self, filter: Filter) -> Counts fails Stop {
   claim keeps(@answers, old @answers)
   claim if succeeds { @answers.get(filter) == result }
 
+  // It only gives up on a query when the retries or the budget run out, or the host says to.
+  claim if fails and @used > old @used {
+    Metrics.count.calls.size == 1 + @retries or @left() == 0 or Metrics.may_retry returned false
+  }
+
   if @answers.get(filter) is some(known) { return known }
   if @has_failed { fail :source_failed }
   if @used == @budget { fail :out_of_budget }
@@ -194,6 +201,7 @@ pub fn Meter.count(edit self, filter: Filter) -> Counts fails Stop {
 // many times it was sent again.
 fn ask(source: Source, filter: Filter, retries: Retries) -> (Counts?, Int) {
   claim 0 <= result.1 <= retries and sent() == tries(filter, result.1, result.0)
+  claim result.0 is not none or result.1 == retries or Metrics.may_retry returned false
 
   var answer = Metrics.count(source, filter), retried = 0
   while answer is none and retried < retries and Metrics.may_retry(source) {

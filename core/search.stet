@@ -651,8 +651,9 @@ fn Search.examine(
 
   var expected = 0.0, excusing = List<Text>(), hot_spots = List<Part>(), is_shift = false
   for attribute in attributes.value {
-    // Without this, the budget's proof only just passes.
+    // Without these, the proofs only just pass.
     invariant Metrics.count.calls.size + @meter.left() == old @meter.left()
+    invariant @meter.log == old @meter.log + sent() and keeps(@meter.answers, old @meter.answers)
 
     if suspect.filter.slice.names(attribute.name) { continue }
 
