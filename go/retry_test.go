@@ -233,3 +233,26 @@ func TestVeryManyRetries(t *testing.T) {
 	})
 	expectUsual(t, report, err, len(calls), failures)
 }
+
+// fleeting is a context that ends once it has been checked so many times.
+type fleeting struct {
+	context.Context
+	checks int
+}
+
+func (c *fleeting) Err() error {
+	if c.checks--; c.checks < 0 {
+		return context.Canceled
+	}
+	return nil
+}
+
+func TestRetriedIsExactWheneverTheContextEnds(t *testing.T) {
+	for checks := 3; checks < 10; checks++ {
+		report, calls, err := strain(&fleeting{t.Context(), checks}, Options{Retries: 100}, from(3))
+		expectFailed(t, report, calls, checks-3)
+		if !errors.Is(err, callError(len(calls))) {
+			t.Errorf("got %v after %q", err, calls)
+		}
+	}
+}
