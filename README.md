@@ -90,9 +90,15 @@ for _, slice := range report.Unranked {
 
 | Option | Default | Meaning |
 |-|-|-|
-| `Budget` | 1,000 | The most queries to send. Allow one for each attribute value to start, and about one and a half more for each value and cause, including those that are too small for the list. Spare ones go on checking the findings more closely. |
+| `Budget` | 1,000 | The most queries to send, including any retries. Allow one for each attribute value to start, and about one and a half more for each value and cause, including those that are too small for the list. Spare ones go on checking the findings more closely. |
 | `MinSample` | 100 | The fewest requests that a ranked slice may have, in each window. A new one's baseline stands in for its past. |
 | `MaxSlices` | 5 | The most findings to return. The largest are kept. |
+| `Retries` | 0 | How many more times a query that fails may be sent. Each query has its own allowance. |
+
+A query that fails is sent again at once, so a service that wants a pause has to wait by itself. Its own
+timeouts are failures like any other, but nothing is tried again once `ctx` has ended or the service has
+panicked. If a query's last try fails, the ending is "the source failed", and the error is that try's.
+The report's `Retried` is how many times a query was sent again, and `Queries` includes those.
 
 go/drilldown.go describes the rest of the report.
 
@@ -110,6 +116,10 @@ or more for a value that's new to the slice. So with 400 customers, the default 
 at most. The traffic that a slice is compared with costs as much again, unless the slice's rise is
 twice that traffic's whole error rate. A slice that the budget can't cover is listed as unranked and
 not checked. You can then raise the budget, or leave the attribute out.
+
+**Retries come out of the budget.** If one call in five fails, allow a quarter as much again. Otherwise
+the search may run out sooner, or check its findings less closely. A query that fails on the last of the
+budget isn't sent again, and the ending is "the source failed".
 
 **A shift between combinations is only seen as far as the budget goes.** Traffic can move between, say,
 combinations of client and version in a way that neither shows by itself. So when the leads run out,
@@ -191,8 +201,11 @@ These hold for every report, whatever the service answers:
   were too small for the list. Both rises come from the service's counts, less the search's estimate
   of each one's shift, in floating point. The estimates are only tested, and a wrong one could make a
   slice pass.
-- The service is asked at most `Budget` times, and the report says how many. It's never asked the same
-  thing twice, or asked again after it has failed.
+- The service is asked at most `Budget` times, including retries, and the report says how many of each.
+- A query is only sent again straight after it has failed, and at most `Retries` more times. No other
+  query follows a failure. A failed query is only given up on when its retries or the budget run out, or
+  the Go code says to. That it says so just when the context has ended or the service has panicked is
+  only tested.
 - There are at most `MaxSlices` findings, sorted with the largest first. A cause that the search has
   credited, and not withdrawn, is only left out if the list is full and every finding is at least as
   large.
@@ -226,4 +239,6 @@ meet them all.
   to more than their whole.
 - That one filter is known to lie in another whenever it does. It's tested on all the pairs of some
   small filters, and on searches with wrong answers.
+- That retries change nothing else in a search that has queries to spare. It's tested on drawn rollouts
+  and failures. So are `FullyChecked` and a full list, when retries use up the budget.
 - The estimate of the shift, the unranked list, the ending, and everything in go/.
