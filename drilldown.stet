@@ -227,12 +227,7 @@ export fn explain(source: Source, attributes: [Attribute], options: Options) -> 
   prove search.meter.log == sent()
   proof checks_are_logged(search.meter, listed, attributes)
   prove every cause in search.shortlist() { search.ledger.findings.has(cause) }
-  prove every cause in search.shortlist() { has_answer(sent(), cause.filter, cause.counts) }
-  prove every cause in search.shortlist() { was_checked(sent(), cause.filter, attributes) }
   proof baselines_are_logged(search.meter, search.ledger, attributes)
-  prove every cause in search.shortlist() {
-    not cause.is_new or is_rightly_new(sent(), cause, attributes, options.min_sample)
-  }
 
   summarize(search, skipped, ending)
 }

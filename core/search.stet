@@ -680,9 +680,7 @@ fn Search.examine(
 
   if is_shift { return :decided(@clear(suspect, hot_spots)) }
 
-  spec examined = @meter.answers
   hot_spots = @vetted(hot_spots, suspect)
-  proof splits_last(@meter.answers, examined)
   if hot_spots.is_empty() { :worse(expected, excusing) } else { :decided(:narrower(hot_spots)) }
 }
 

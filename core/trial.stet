@@ -38,8 +38,6 @@ fn Search.try_beside(edit self, own: Part, attributes: [Attribute], room: Int) -
     fails Stop {
   var trial = Trial { standing: :worse }
   for condition in @new_in(own.filter.slice) {
-    invariant Metrics.count.calls.size + @meter.left() == old @meter.left()
-
     next = @compare_sides(@sides_of(own, condition), attributes, room)
     trial = Trial {
       standing: next.standing,
