@@ -224,6 +224,9 @@ export fn explain(source: Source, attributes: [Attribute], options: Options) -> 
   var search = Search.new(meter, ledger, skipped, options.max_slices)
   ending = run(edit search, chosen)
 
+  // The meter only gives up on a query after its own retries, so those have to be the caller's.
+  prove search.meter.retries == options.retries
+
   prove search.meter.log == sent()
   proof checks_are_logged(search.meter, listed, attributes)
   prove every cause in search.shortlist() { search.ledger.findings.has(cause) }
