@@ -176,46 +176,52 @@ also grows with the square of the number of new values that fail: 2,000 of them 
 **A shift in traffic along an attribute that isn't listed can't be seen,** and looks like a worse rate.
 
 ## What's proved
-These hold for every report, whatever the service answers:
+These hold for every search, whatever the service answers. The proofs cover the Stet code, and rely on
+Stet's standard library. The Go code that calls the service and copies the report is only tested. They
+don't say that the right slices are found: a search that found nothing would meet them all.
+
+**The counts**
 - No request passes the filters of two findings, and a finding's counts are the service's answer for
   its filter. So if the service counts what it's asked, no error is credited to two slices.
-- The explained errors are the sum of the findings', and explained plus remaining is exactly the
-  excess, which is worked out from the service's first answer. The findings' counts and the rest's add
-  up to the total, and none is negative.
-- A finding's overall error rate rose, and it's never credited with errors that its old overall rate
-  would give for its new traffic.
-- A finding has the minimum sample in both windows, and no more errors than requests.
-- In those two rules and the one about rising twice as much, a new finding's baseline stands in for its
-  past. A finding is only `New` if it names a value of a marked attribute that had under the minimum
-  sample before, and its baseline is then the service's answer about wider traffic. That's checked each
-  time that a slice is credited. That it's just the same traffic on any value is only tested.
-- A finding has no more errors or successes than any wider traffic that the service was asked about,
-  and no fewer than any narrower traffic whose counts are possible. That's checked at the end of every
-  search, which withdraws a finding that fails. Recognizing every wider or narrower filter is only
-  tested.
-- For each listed attribute that a finding doesn't name, skipped or not, the service answered about
-  every listed value within the finding, apart from those that its filter excludes. How those answers
-  are weighed is only tested.
-- A slice is only credited if it rose twice as much as the traffic outside it that's in no earlier
-  finding, or as another value of an attribute that it names. The earlier findings include any that
-  were too small for the list. Both rises come from the service's counts, less the search's estimate
-  of each one's shift, in floating point. The estimates are only tested, and a wrong one could make a
-  slice pass.
-- The service is asked at most `Budget` times, including retries, and the report says how many of each.
-- A query is only sent again straight after it has failed, and at most `Retries` more times. No other
-  query follows a failure. A failed query is only given up on when its retries or the budget run out, or
-  the Go code says to. That it says so just when the context has ended or the service has panicked is
-  only tested.
-- There are at most `MaxSlices` findings, sorted with the largest first. A cause that the search has
-  credited, and not withdrawn, is only left out if the list is full and every finding is at least as
-  large.
-- A call is refused only for a bad argument, or a first answer that's missing, impossible or has no
-  requests before the incident.
-- A search ends if the service's calls do, and doesn't panic. That says nothing about how long it takes,
-  or about running out of memory.
+- `Explained` is the sum of the findings' excess. `Explained` plus `Remaining` is exactly `Excess`, which
+  is worked out from the service's first answer.
+- The findings' counts and `Rest` add up to `Total`, and none of those counts is negative.
 
-The proofs cover the Stet code, and rely on Stet's standard library. A search that found nothing would
-meet them all.
+**Each finding**
+- Its overall error rate rose, and it isn't credited with errors that its old overall rate would give
+  for its new traffic. So it isn't blamed for getting busier as a whole. It isn't proved that it's never
+  blamed because a flaky part of it got busier, even if it's `FullyChecked`.
+- It has the minimum sample in both windows, and no more errors than requests.
+- It rose twice as much as some other traffic, once the estimated shift in traffic is taken off both
+  rises. The other traffic is another value of an attribute that it names, or all that's outside it and
+  the causes found before it. The estimates are only tested, and a wrong one could make any slice pass.
+  That the gap is beyond chance is only tested too.
+- If it's `New`, its baseline stands in for its past in the three rules above. It then names a value of a
+  marked attribute that had under the minimum sample before, and the baseline is the service's answer
+  about wider traffic. That's checked each time that a slice is credited. That the baseline is the right
+  traffic, and that the new value did worse than the old ones beside it, are only tested.
+- It has no more errors or successes than any wider traffic that the service was asked about, and no
+  fewer than any narrower traffic whose counts are possible. That's checked at the end of every search,
+  which drops a finding that fails. Recognizing every wider or narrower filter is only tested.
+- It was counted for each listed value of each attribute that it doesn't name, even a skipped one, unless
+  its filter excludes that value. How those counts are weighed is only tested.
+
+**The list**
+- There are at most `MaxSlices` findings, with the largest first. A cause that the search found, and
+  didn't later reject, is only left out if the list is full and every finding is at least as large.
+
+**The queries**
+- The service is asked at most `Budget` times, including retries. `Queries` counts the tries, and
+  `Retried` counts those that were retries. But if `ctx` ends between two queries, `Queries` includes one
+  that never reached the service.
+- A query is only sent again straight after it has failed, and at most `Retries` more times. No other
+  query follows a failure.
+- A failed query is tried again until its retries or the budget run out, or the Go code says to stop.
+  That it says so just when `ctx` has ended or the service has panicked is only tested.
+- With valid arguments, there's a report unless the first query gets no answer, or one that's impossible
+  or has no requests before the incident.
+- A search ends if the service's calls do, and has no panic of its own. That says nothing about how long
+  it takes, or about running out of memory.
 
 ## What's only tested
 - That the right slices are found at all. The search is greedy, so it can miss a cause or give a wider
