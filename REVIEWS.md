@@ -109,3 +109,99 @@ README.md or NOTES.md allows each of these, but they could hurt a user.
   `eu,v4,0,0,200000,20200`, `us,v1,1000000,31000,1000000,31000` and `us,v2,1000000,1000,1000000,1000`. v3 took
   over from v1 and is just as flaky, and only v4 is bad. v4 gets 17,000, and `region=eu, not (version=v4)`
   gets 3,000. If v4 is healthy, eu isn't blamed.
+
+## 2027-01-08, a second review, at d081ce8
+The code hasn't changed, so the six bugs above are still open. I looked where that review didn't, with the
+release build: retries, wrong answers, short lists against long ones, pasts just over the minimum sample,
+and a marked attribute beside a skipped one. I drew 260,000 tables with known causes, 60,000 of them with
+retries, and a million more with a service that can answer wrongly. I also tried up to 2,000 attributes,
+budgets up to a million, and searches nested in the service's calls on eight goroutines, with panics and
+`Goexit`. I found no fault in retries, no panic and no leak. The tables are written as above.
+
+### Bugs, worst first
+**1. Failing new builds beside a large skipped attribute take minutes, and a deadline doesn't stop it.**
+
+    awk 'BEGIN { print "build,customer,requests_before,errors_before,requests_during,errors_during"
+      for (c = 1; c <= 100000; c++) print "old,c" c ",1000,1,1000,1"
+      for (b = 1; b <= 100; b++) print "new" b ",c" b ",0,0,10000,500" }' | drilldown -rollout build
+
+- Right: a report in seconds. It only takes 103 queries, and without `-rollout` the command takes one
+  second. README.md gives about 8 seconds for 2,000 new values that fail.
+- Seen: 404 seconds, and then no finding, since the budget can't cover the customers. With 30 new builds
+  it's 63 seconds, and with 10 it's 11.
+- With 30 builds and a context that times out after 5 seconds, `Explain` returned after 64 seconds, with
+  no error.
+
+**2. A combination that goes from no errors to failing every request is put down to a shift.** Here eu's
+ios clients fail, and retry hard:
+
+    region,client
+    eu,web,1000000,50000,1000000,50000
+    eu,ios,600,0,100000,100000
+    us,web,1000000,50000,1000000,50000
+    us,ios,1000000,50000,1000000,50000
+
+- Right: a finding of about 95,000 to 100,000 for `client=ios region=eu`, or for a slice that holds it. It
+  has six times the minimum sample, and both of its values look far worse. No traffic failed more than 5%
+  of the time before, so no shift can give 100%. SPEC.md asks for the two to be told apart.
+- Seen: no finding, and "no more leads" after 8 queries. `region=eu` and `client=ios` each "may just be a
+  shift in traffic", and the combination isn't named. It's the same with 100 or 500 in place of the 600,
+  but with 0 or 1,000 there's a finding.
+- It doesn't take a total failure, or so short a past. Nothing is found with `eu,ios,2000,20,500000,150000`
+  and the other three rows at `10000000,100000,10000000,100000`, which is a rise from 1% to 30%.
+
+**3. A full list leaves out a larger cause that shares no traffic with it.** Run with `-max-slices 1`:
+
+    region,client
+    us,tv,100000,0,10000,0
+    ap,tv,100000,100,100000,2100
+    eu,ios,1000000,10000,1000000,30000
+    eu,web,100000,0,10000,100
+    us,web,1000000,10000,3000000,60000
+
+- Right: the web clients (rule 8). With `-max-slices 2`, `client=web, not (region=ap)` comes first, fully
+  checked, with 30,100. No smaller cause lies inside it, so the limit on broad causes doesn't apply.
+- Seen: just `client=ios region=eu`, with 20,000, and web isn't mentioned. The ending is "the list is
+  full", which promises that any separate cause that's left out is no larger. It took 22 queries, and is
+  the same with a budget of 100,000. This was rare in drawn tables.
+
+**4. A new slice is ranked and fully checked, while the same report calls its baseline inconsistent.**
+Mark `a`, and have the service answer `a=a1 b=b1 c=c0`, and no other filter, with 102,000 errors in
+2,000,000 requests during the incident:
+
+    a,b,c
+    a0,b0,c0,0,0,1000000,51000
+    a1,b0,c0,1000000,1000,1000000,1000
+    a0,b1,c0,0,0,1000000,51000
+    a1,b1,c0,1000000,1000,1000000,51000
+    a0,b0,c1,0,0,100000,5100
+    a1,b0,c1,1000000,1000,1000000,1000
+    a0,b1,c1,0,0,1000000,1000
+    a1,b1,c1,100000,100,100000,100
+
+- Right: `a=a0 c=c0` isn't ranked. NOTES.md says "A slice isn't ranked if its baseline's counts are
+  inconsistent, or those of the old values beside it."
+- Seen: it's a fully checked finding of 100,000. Its baseline `c=c0`, and the old traffic beside it in
+  `a=a1 b=b1 c=c0`, are both listed with "inconsistent counts".
+
+**5. The command can't mark the first column of a CSV that starts with a byte order mark,** as a
+spreadsheet's export often does. Give it such a file whose first column is `version`, and `-rollout version`.
+
+- Right: a report, as the table has that column.
+- Seen: "the table has no such attribute". Without the flag, the mark is printed as part of the name.
+
+### For the owner to decide
+README.md or NOTES.md allows each of these, but they could hurt a user.
+
+- **A small canary before the incident hides a bad version completely.** By region and version, with
+  `-rollout version`, give both eu and us the rows `v2,1000000,1000,500000,500` and `v3,50,0,500000,5500`.
+  v3 fails 11 times as often as v2 beside it, and has all 10,000 excess errors, but nothing is found or
+  listed. Its 100 earlier requests make it old, and are too few to show a rise. It's the same with 700 in
+  place of each 50, while with 49 or 900 it's found. Unmarked values have the same gap: beside
+  `big,1000000,1000,1000000,1000`, the row `new,100,0,1000000,100000` isn't mentioned, but with 99 it's listed.
+- **A failing region isn't mentioned if the only other one is a standby.** By region, take
+  `eu,1000000,1000,1000000,51000` and `us,0,0,1000000,1000`. eu fails 51 times as often as before, and as us
+  does now, but nothing is found or listed, since traffic that's missing from a window doesn't count.
+- **README.md's advice on `Budget` is too low for one cause.** For an attribute of 100 values it comes to
+  250. The attribute then doesn't fit in a third of the budget, so it's skipped, and the search ends after
+  one query without finding a value that fails half the time.
