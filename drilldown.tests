@@ -2318,3 +2318,52 @@ test "wherever retries use up the budget, a list that's called full has the larg
       or found.findings.map(finding => finding.excess) == sizes[..max_slices]
   }
 }
+
+// v3 has all of eu. This takes its errors and requests in us, beside a healthy v2.
+fn reaching_us(v3: (Int, Int)) -> Traffic {
+  deploy([("region=eu", (0, 0), replaced), ("region=us", (1000, 1_000_000), v3)])
+}
+
+test "a failing new version is listed until it has enough requests beside the old one" {
+  found = rolled(reaching_us(each((5, 99), (5, 100), (15, 300))), "region version")
+  expect found.credits() == [(slice("region=eu"), 50_000)]
+  expect found.reasons() == [(slice("version=v3"), :no_old_traffic)]
+
+  enough = rolled(reaching_us((20, 400)), "region version")
+  expect enough.credits() == [(slice("version=v3"), 50_019)] and enough.unranked == []
+}
+
+test "a new version that does far better beside the old one is cleared, unless that may be luck" {
+  found = rolled(reaching_us((200, 200_000)), "region version")
+  expect found.credits() == [(slice("region=eu"), 50_000)] and found.unranked == []
+  expect rolled(reaching_us((0, 100)), "region version").reasons()
+    == [(slice("version=v3"), :no_old_traffic)]
+}
+
+test "a failing new version is listed when the old one has few requests left" {
+  v2 = each((0, 100), (0, 300), (3, 100))
+  found = rolled(deploy([("", v2, replaced)]), "version")
+  expect found.findings == [] and found.remaining == 49_999 + v2.0
+  expect found.reasons() == [(slice("version=v3"), :no_old_traffic)]
+}
+
+test "a new version is cleared in an outage" {
+  found = rolled(deploy([("", (5100, 100_000), replaced)]), "version")
+  expect found.findings == [] and found.unranked == []
+}
+
+test "a new version that did worse than the old one is listed if a full list has no cause for it" {
+  traffic = deploy([("region=eu", healthy_v2, failing_v3), ("region=us", replaced, (0, 0))])
+  found = rolled(traffic, "version region", Options { max_slices: 1 })
+  expect found.credits() == [(slice("region=us"), 50_000)]
+  expect found.reasons() == [(slice("version=v3"), :no_old_traffic)]
+}
+
+test "it's listed as not checked if the search stops first, even if it's too small for the list" {
+  traffic = deploy([("region=eu", healthy_v2, failing_v3), ("region=us", replaced, (0, 0))])
+  options = Options { max_slices: 1 }
+  var service = Failing { traffic, answers: rolled(traffic, "version region", options).queries - 1 }
+  found = with Metrics = edit service { explain(0, traffic.marking("version region"), options) }
+  expect found.credits() == [(slice("region=us"), 50_000)]
+  expect found.reasons() == [(slice("version=v3"), :unchecked)]
+}
