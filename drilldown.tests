@@ -1,3 +1,5 @@
+import arrays
+import ./core/evidence { rate }
 import ./core/filter { Slice }
 import ./core/helpers { counts, slice }
 import ./core/ledger { Reason }
@@ -2366,4 +2368,97 @@ test "it's listed as not checked if the search stops first, even if it's too sma
   found = with Metrics = edit service { explain(0, traffic.marking("version region"), options) }
   expect found.credits() == [(slice("region=us"), 50_000)]
   expect found.reasons() == [(slice("version=v3"), :unchecked)]
+}
+
+// The requests on one version in one place. Most are few enough for chance to matter.
+table Reach | requests: Int {
+  absent    | 0
+  least     | 100
+  few       | 300
+  more      | 1000
+  many      | 20_000
+  most      | 1_000_000
+}
+
+// For each region: its rate before, v2's and v3's requests during the incident, and its own rise.
+type Stages = [(Rate, Reach, Reach, Points); 3]
+
+// v3 adds `points` to each rate, and the regions add their own if `do_regions_rise`.
+fn staged(drawn: Stages, points: Int, do_regions_rise: Bool) -> Traffic {
+  var traffic = Traffic { cells: [] }
+  for n, (rate, v2, v3, rise) in drawn {
+    usual = rate.errors + if do_regions_rise { rise } else { 0 }
+    place = "region=r{n}"
+    past = (1000 * rate.errors, 1_000_000)
+    traffic.add("{place} version=v2", past, (usual * v2.requests / 1000, v2.requests))
+    traffic.add("{place} version=v3", (0, 0), ((usual + points) * v3.requests / 1000, v3.requests))
+  }
+
+  traffic
+}
+
+// Says whether v3 fails so much more often than its baseline that no test of chance could doubt it,
+// and nothing in the cells of `staged` speaks for it.
+fn is_plainly_failing(traffic: Traffic) -> Bool {
+  var own = 0.0, other = 0.0, requests = 0
+  for cells in traffic.cells.chunks(2) {
+    (older, newer) = (cells[0].counts, cells[1].counts.during)
+    if older.during.requests == 0 { continue }
+
+    own += F64(newer.errors) - F64(newer.requests) * rate(older.before)
+    other += F64(newer.requests) * (rate(older.during) - rate(older.before))
+    requests += newer.requests
+  }
+
+  v3 = traffic.true_counts(Filter { slice: slice("version=v3"), excluded: [] }).during
+  overall = rate(v3) - rate(traffic.true_counts(Filter.everything()).before)
+  did_alike = other > 0.0 and own <= 2.0 * other + 1e-6
+
+  // A few requests can do well by luck.
+  missing = overall * F64(requests) - own
+  did_far_better = own <= missing + 1e-6 and missing > 9.0
+  overall * F64(v3.requests) > 8.0 * F64(v3.errors).sqrt() and not did_alike and not did_far_better
+}
+
+// Says whether a search by region and version lists v3, or names it in a cause. That may be one
+// that's too small for the list, so a report wouldn't show it.
+fn mentions_v3(edit service: Failing, budget: Budget, max_slices: SliceCount) -> Bool {
+  listed = service.traffic.marking("region version")
+  ledger = Ledger.new(service.traffic.true_counts(Filter.everything()), 100, proof_only(listed))
+  var search = Search.new(Meter.new(0, budget), ledger, [], max_slices)
+  with Metrics = edit service {
+    search.run(listed) catch _ {}
+  }
+
+  v3 = slice("version=v3")
+  search.unranked.has(v3)
+    or search.ledger.findings.any(cause => cause.filter.slice.conditions.has(v3.conditions[0]))
+}
+
+test "wherever a search stops, a failing new version is named or listed unless it's cleared" (
+  drawn: Stages,
+  points: Points,
+  do_regions_rise: Bool,
+  max_slices: Few,
+  spare: Volume,
+) {
+  traffic = staged(drawn, 5 * points, do_regions_rise)
+  if not is_plainly_failing(traffic) { return }
+
+  // It takes five answers to count each value.
+  for (budget, answers) in [(1000, 1000), (5 + spare, 1000), (1000, 5 + spare)] {
+    var service = Failing { traffic, answers }
+    expect mentions_v3(edit service, budget, max_slices)
+  }
+}
+
+test "a healthy new version with many old requests beside it isn't listed, whatever else rose" (
+  drawn: [(Rate, Bool, Points); 3],
+) {
+  stages: Stages = arrays.map(drawn, ((rate, is_late, rise)) => {
+    if is_late { (rate, :many, :most, rise) } else { (rate, :most, :many, rise) }
+  })
+
+  found = rolled(staged(stages, 0, true), "region version")
+  expect not found.reasons().has((slice("version=v3"), :no_old_traffic))
 }
