@@ -1,11 +1,11 @@
 # Notes
 
 ## Open questions
-- **Does a retry count against the budget?** The ticket doesn't say, and rule 5 is taken to come first.
-  So each try counts, in `Queries` too, and a query isn't sent again once the budget is spent, even if it
-  has retries left. A service that often fails needs a larger budget for the same search.
-- **How does a search end if the budget leaves no room to try a failed query again?** That try is taken
-  to be its last. So the ending is "the source failed", with that try's error, and not "out of budget".
+- **Is "no old traffic beside it" the right reason for a new value that clearly did worse than the old
+  ones?** That happens if no cause names it, as when the list is full of larger ones. The ticket gives
+  just that reason, so it's used, though there may be plenty of old traffic.
+- **Is a new value cleared if it did far better beside the old ones than overall, but still twice as
+  badly as they did?** It's taken not to be, since the comparison then speaks against it.
 
 ## Rules that must always hold
 1. No error is credited to two slices.
@@ -23,6 +23,8 @@
     beside it.
 11. A new value is never blamed merely for taking over traffic that already failed.
 12. A query is only ever sent again straight after it has failed, and at most `Retries` more times.
+13. A new value that's counted, and fails clearly more often than its baseline, is always named in a
+    cause or listed, unless the old traffic beside it clears it.
 
 A finding stands when the budget or the service gives out before its combinations are counted. Rules 3,
 7 and 11 can then break, so it's marked as partly checked.
@@ -62,7 +64,7 @@ A finding stands when the budget or the service gives out before its combination
   traffic that it's compared with is guessed.
 - A full list's ending is "out of budget" if any check couldn't be covered, even against a skipped
   attribute, and a lead with enough errors for the list is unchecked or still waiting. A slice with too
-  few isn't listed as not checked.
+  few isn't listed as not checked, unless it's a failing new value.
 - It's also "out of budget" if an attribute was skipped, and the traffic that's in no cause has more
   excess than the smallest finding.
 - A slice is narrowed to a part where the rate rose at least four times as much as in the rest of it.
@@ -121,7 +123,8 @@ A finding stands when the budget or the service gives out before its combination
   tries. Each query has its own allowance, and so does the first. A negative `Retries` is refused.
 - The failures before an answer cause no error, and counts that come with an error are ignored. An
   answer with inconsistent counts isn't a failure, and no filter is asked about again once it's answered.
-- If a query's last try fails, the search ends, and the error is that try's.
+- Each try counts against the budget, and in `Queries`. A try is a query's last if it spends the budget.
+- If a query's last try fails, the ending is "the source failed", and the error is that try's.
 - Nothing is tried again once the caller's context has ended, or after the service panics. A timeout of
   the service's own is a failure like any other.
 - `Retried` is how many times a query was sent again.
@@ -147,15 +150,19 @@ A finding stands when the budget or the service gives out before its combination
   fail as often as it does.
 - A new value has to have risen twice as much even if it took the flakiest traffic that the old values
   lost. If it didn't, it's listed as a possible shift. This never changes a credit.
-- If the old values did about as badly, or either side has under the minimum sample there, the slice
-  isn't named or listed, and a wider one isn't narrowed to it.
+- If it didn't clearly rise twice as much as the old values, or either side has under the minimum sample
+  there, the slice isn't named, and a wider one isn't narrowed to it.
 - That comparison is first made along each attribute that the budget covers, and then in as many
   combinations as a tenth of the queries that are left allow. The closer look takes it further.
 - If the budget can't cover each old value in those combinations, they're taken together. The finding is
   then only fully checked if no shift among them could matter.
 - A new value that fails clearly more often than its baseline, and that no cause names, is compared with
-  the old values after the closer look, if it hasn't been. It's listed with "no old traffic beside it" if
-  it has too little, or as not checked if the search stopped first. That doesn't change the ending.
+  the old values after the closer look, if it hasn't been. Unless that clears it, it's listed with "no old
+  traffic beside it", or as a possible shift as above. It's listed as not checked if the search stopped
+  first, or couldn't afford to compare them along any attribute. That doesn't change the ending.
+- It's cleared if the old values rose over half as much as it did beside them, and their rise is beyond
+  the chance in both sides. It's also cleared if it rose at most half as much there as it did overall,
+  and that gap is beyond chance. If the old values improved, its rise there is measured from theirs.
 - "No old traffic beside it" is about the whole value. If v3 has all of a failing eu, and is as healthy
   as v2 in us, then eu is blamed and v3 isn't listed.
 - A new value is only listed for too few requests if it has too few during the incident.

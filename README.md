@@ -148,9 +148,12 @@ if the version isn't ranked, and so may one that takes over a client that you di
 
 **A new value needs old traffic beside it.** The two are only compared in the combinations of the other
 listed attributes where both have requests during the incident, and each needs `MinSample` requests
-there. Otherwise the value isn't named, and the place where it runs may be blamed instead. If it fails
-clearly more often than its baseline, it's listed as unranked with "no old traffic beside it", so read
-that before you drain a region. Two marked attributes that always change together have the same limit.
+there, and enough for the gap to be beyond chance. Otherwise the value isn't named, and the place where
+it runs may be blamed instead. If it fails clearly more often than its baseline, it's listed as unranked
+with "no old traffic beside it", so read that before you drain a region. It's only left out if the
+comparison clears it beyond chance, because the old values did about as badly, or because it did far
+better beside them than overall. That goes by the combinations that the budget covers. Two marked
+attributes that always change together have the same limit.
 
 **A new value's baseline is a borrowed past too.** It counts for no more excess than the same traffic on
 any value has, so a small canary among many other errors may only be listed as a possible shift. So is
@@ -239,6 +242,8 @@ don't say that the right slices are found: a search that found nothing would mee
   worked out from the cells, along with each finding's baseline and the limit on its credit.
 - That a new value isn't blamed for taking over traffic that already failed, and that a bad one is found.
   They're tested on drawn rollouts with a budget that covers every combination, and on noisy deploys.
+- That a failing new value is named or listed unless it's cleared. It's tested on drawn rollouts with
+  few requests or many on each side, wherever the budget or the service gives out.
 - The shifts that are left out when two rises are compared. They're tested on drawn traffic against
   rises worked out from the cells, and on noisy bad deploys and outages.
 - That a slice isn't ranked when its parts add up to more than it, or when it and its siblings add up

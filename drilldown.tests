@@ -2452,13 +2452,36 @@ test "wherever a search stops, a failing new version is named or listed unless i
   }
 }
 
-test "a healthy new version with many old requests beside it isn't listed, whatever else rose" (
-  drawn: [(Rate, Bool, Points); 3],
+test "a healthy new version with many requests beside it isn't listed, whichever regions fail" (
+  drawn: [(Rate, Few); 3],
+  is_late: Bool,
 ) {
-  stages: Stages = arrays.map(drawn, ((rate, is_late, rise)) => {
-    if is_late { (rate, :many, :most, rise) } else { (rate, :most, :many, rise) }
-  })
-
+  (v2, v3) = if is_late { (Reach.many, Reach.most) } else { (Reach.most, Reach.many) }
+  stages: Stages = arrays.map(drawn, ((rate, level)) => (rate, v2, v3, 50 * (level - 1)))
   found = rolled(staged(stages, 0, true), "region version")
   expect not found.reasons().has((slice("version=v3"), :no_old_traffic))
+}
+
+test "old traffic that's somewhere else doesn't clear a new version when the budget runs out" {
+  stages: Stages = [
+    (:shaky, :absent, :most, 0),
+    (:flaky, :most, :most, 0),
+    (:flaky, :many, :absent, 0),
+  ]
+  for budget in 5..30 {
+    var service = Failing { traffic: staged(stages, 65, false), answers: budget }
+    expect mentions_v3(edit service, budget, 1)
+  }
+}
+
+test "a new version that did worse than the old one is listed as not checked if the search stops" {
+  traffic = beside_a_bot(healthy_v2, (150_000, 200_000))
+  for answers in 6..rolled(traffic, "client version").queries {
+    var service = Failing { traffic, answers }
+    found = with Metrics = edit service {
+      explain(0, traffic.marking("client version"), Options {})
+    }
+
+    expect found.unranked.all(each => each.reason == :unchecked)
+  }
 }

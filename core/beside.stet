@@ -25,11 +25,11 @@ pub fn Pair.of(newer: Counts, older: Counts, past: Counts) -> Pair {
 pub type Standing =
   // It rose twice as much as the old values.
   | worse
-  // They did about as badly.
+  // It didn't clearly do so. A trial only says this if the old values clear it.
   | alike
   // It did worse than they did, but may only have taken over traffic that already failed.
   | inherited
-  // One side has too few requests where they meet.
+  // One side has too few requests where they meet, for the minimum sample or to tell either way.
   | alone
   // The two sides' counts contradict each other.
   | inconsistent
@@ -139,6 +139,18 @@ fn Balance.is_twice(self, excess: F64) -> Bool {
   low = max(@old_excess, 0.0)
   excess + max_rounding * @errors >= 2.0 * low
     and is_beyond_chance(excess - low, max(@variance, @if_shared))
+}
+
+// Says whether the pairs speak for a new value whose rate rose this much overall. Either the old
+// values rose over half as much as it did beside them, or it rose under half as much there as
+// overall. Each has to be beyond chance, since a few requests can look like anything.
+pub fn Balance.clears(self, overall_rise: F64) -> Bool {
+  is_shared = @excess < 2.0 * @old_excess and is_beyond_chance(@old_excess, @variance)
+
+  // If the old values improved, it should have too.
+  own = @excess - min(@old_excess, 0.0)
+  missing = overall_rise * F64(@requests) - own
+  is_shared or (own <= missing and is_beyond_chance(missing, @errors + missing))
 }
 
 // Returns how far the new value's rise is beyond twice the old ones'.

@@ -33,6 +33,18 @@ test "a few lucky old requests aren't enough" {
   expect standing([pair((50_000, 1_000_000), (0, 2000))]) == :worse
 }
 
+test "only enough requests can clear a new value that rose 5 points overall" {
+  (sides, is_cleared) = each(
+    (pair((51_000, 1_000_000), (5100, 100_000)), true),
+    (pair((51_000, 1_000_000), (5, 100)), false),
+    (pair((51_000, 1_000_000), (2500, 100_000)), false),
+    (pair((200, 200_000), (1000, 1_000_000)), true),
+    (pair((0, 100), (1000, 1_000_000)), false),
+    (pair((6000, 200_000), (1000, 1_000_000)), false),
+  )
+  expect Balance.of([sides], :by_value).clears(0.05) == is_cleared
+}
+
 test "a new value that didn't rise isn't worse than old ones that improved" {
   expect standing([pair((1000, 1_000_000), (0, 1_000_000))]) == :alike
 }

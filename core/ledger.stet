@@ -49,7 +49,7 @@ pub type Reason =
   | unchecked
   // Its rise can't be told apart from a shift in traffic.
   | traffic_shift
-  // It's a new value that fails, but counts can't tell it from the place where it runs.
+  // It's a new value that fails and is in no cause, and the old traffic beside it doesn't clear it.
   | no_old_traffic
 
 // The sample is large enough, the counts are possible, the error rate rose, and the errors that

@@ -237,19 +237,23 @@ fn Search.try_unnamed(edit self) fails Stop {
   }
 }
 
-fn Search.list_unnamed(edit self) {
+// A failing new value is only left unmentioned if the old traffic beside it has cleared it.
+fn Search.list_unnamed(edit self, has_stopped_short: Bool) {
   for value in @unnamed() {
-    reason: Reason = match @trials.get(value.filter)?.standing {
-      some(:worse | :alike) => continue
-      some(:alone) => :no_old_traffic
+    trial = @trials.get(value.filter)
+    reason: Reason = match trial?.standing {
+      some(:alike | :worse) if trial?.is_lumped == true => :unchecked
+      some(:worse) if has_stopped_short => :unchecked
+      some(:alike) => continue
+      some(:alone | :worse) => :no_old_traffic
       some(:inherited) => :traffic_shift
       some(:inconsistent) => :inconsistent
       none => :unchecked
     }
 
     listed = @unranked.get(value.filter.slice)?.reason
-    if listed is none or (reason == :no_old_traffic and listed != :inconsistent) {
-      @refuse(value, reason)
+    if listed is none or (trial?.standing == :alone and listed != :inconsistent) {
+      @set_aside(value, reason)
     }
   }
 }

@@ -205,7 +205,7 @@ pub fn Search.run(edit self, attributes: [Attribute]) fails Stop {
 
   // Only retries can use up the budget this early.
   leads = @scan(attributes) catch :out_of_budget {
-    @list_unnamed()
+    @list_unnamed(true)
     fail :out_of_budget
   }
 
@@ -231,7 +231,7 @@ pub fn Search.run(edit self, attributes: [Attribute]) fails Stop {
     stop = :out_of_budget
   }
 
-  @list_unnamed()
+  @list_unnamed(stop is not none)
   why = stop else return
   @list_withdrawn()
   fail why

@@ -4,8 +4,14 @@
 part of search
 
 // How a slice did beside the old values. It's complete if no finer counts are needed, and coarse if
-// there were too many combinations to try them all.
-type Trial { standing: Standing, is_complete: Bool = true, is_coarse: Bool = false }
+// there were too many combinations to try them all. It's lumped if no attribute could be afforded,
+// so that the old traffic needn't have been beside it at all.
+type Trial {
+  standing: Standing,
+  is_complete: Bool = true,
+  is_coarse: Bool = false,
+  is_lumped: Bool = false,
+}
 
 // A slice and the old values of one attribute. In `both`, those take the place of its baseline, so
 // that they're split along with it.
@@ -40,7 +46,7 @@ fn Search.try_beside(edit self, own: Part, attributes: [Attribute], room: Int) -
   for condition in @new_in(own.filter.slice) {
     next = @compare_sides(@sides_of(own, condition), attributes, room)
     trial = Trial {
-      standing: next.standing,
+      ..next,
       is_complete: trial.is_complete and next.is_complete,
       is_coarse: trial.is_coarse or next.is_coarse,
     }
@@ -92,7 +98,8 @@ fn Search.compare_sides(edit self, sides: Sides, attributes: [Attribute], room: 
   trial = @settle(sides, meetings, room)
   covered = @covered_by(cells)
   is_covered = not is_rough and attributes.all(attribute => covered.has(attribute.name))
-  Trial { ..trial, is_complete: trial.is_complete and is_covered, is_coarse }
+  is_lumped = cells.attributes.is_empty() and not attributes.is_empty()
+  Trial { ..trial, is_complete: trial.is_complete and is_covered, is_coarse, is_lumped }
 }
 
 // Puts first the attributes along which the new value looks least guilty, since the combinations
@@ -189,5 +196,8 @@ fn Search.settle(edit self, sides: Sides, meetings: [Meeting], room: Int) -> Tri
     }
   }
 
-  Trial { standing: Balance.of(pairs, :by_value).standing(@ledger.min_sample), is_complete }
+  balance = Balance.of(pairs, :by_value)
+  standing = balance.standing(@ledger.min_sample)
+  is_undecided = standing == :alike and not balance.clears(rise(sides.own.judged()))
+  Trial { standing: if is_undecided { :alone } else { standing }, is_complete }
 }
