@@ -2485,3 +2485,46 @@ test "a new version that did worse than the old one is listed as not checked if 
     expect found.unranked.all(each => each.reason == :unchecked)
   }
 }
+
+// v3 has half of each region now. This takes its errors and requests in each.
+fn past_canary(before: (Int, Int), during: (Int, Int)) -> Traffic {
+  var traffic = Traffic { cells: [] }
+  for region in ["eu", "us"] {
+    traffic.add("region={region} version=v2", (1000, 1_000_000), (500, 500_000))
+    traffic.add("region={region} version=v3", before, during)
+  }
+
+  traffic
+}
+
+fn marked_or_not(traffic: Traffic, names: Str) -> Report {
+  if each(true, false) { rolled(traffic, names) } else { report_by(traffic, names) }
+}
+
+test "a bad version whose canary is too short to show its rise is listed" {
+  found = marked_or_not(past_canary((0, each(50, 700)), (5500, 500_000)), "region version")
+  expect found.findings == [] and found.reasons() == [(slice("version=v3"), :too_small)]
+}
+
+test "a bad version is found if its canary is longer, or if it's marked and the canary is too few" {
+  found = marked_or_not(past_canary((0, 900), (5500, 500_000)), "region version")
+  expect found.credits() == [(slice("version=v3"), 11_000)] and found.unranked == []
+
+  short = past_canary((0, 700), (5500, 500_000))
+  expect rolled(short, "region version", Options { min_sample: 1401 }).credits()
+    == [(slice("version=v3"), 10_000)]
+}
+
+test "a version that had a canary isn't listed if it's healthy, or was always flaky" {
+  traffic = each(past_canary((0, 50), (500, 500_000)), past_canary((50, 1000), (25_000, 500_000)))
+  found = marked_or_not(traffic, "region version")
+  expect found.findings == [] and found.unranked == []
+}
+
+test "a value with a short past is only listed if it grew over 20 times" {
+  (requests, listed) = each((10_000, 0), (10_001, 1))
+  var traffic = regions([("eu", 1000)])
+  traffic.add("region=us", (0, 500), (100, requests))
+  expect report_by(traffic, "region").reasons()
+    == List.filled(listed, (slice("region=us"), Reason.too_small))
+}
