@@ -2528,3 +2528,28 @@ test "a value with a short past is only listed if it grew over 20 times" {
   expect report_by(traffic, "region").reasons()
     == List.filled(listed, (slice("region=us"), Reason.too_small))
 }
+
+type CanarySize = Int where 0 <= it <= 3000
+
+test "however long its healthy canary was, a version that now fails is named or listed" (
+  requests: CanarySize,
+  points: Points,
+  usual: Few,
+  is_marked: Bool,
+  is_only_in_eu: Bool,
+) {
+  var traffic = Traffic { cells: [] }
+  for region in ["eu", "us"] {
+    traffic.add("region={region} version=v2", (1000 * usual, 1_000_000), (500 * usual, 500_000))
+    if region == "us" and is_only_in_eu { continue }
+
+    past = (usual * requests / 1000, requests)
+    traffic.add("region={region} version=v3", past, (500 * (usual + 1 + points), 500_000))
+  }
+
+  names = "region version"
+  found = if is_marked { rolled(traffic, names) } else { report_by(traffic, names) }
+  v3 = slice("version=v3")
+  slices = found.credits().map(each => each.0) + found.reasons().map(each => each.0)
+  expect slices.any(each => each.conditions.has(v3.conditions[0]))
+}
