@@ -110,6 +110,9 @@ A finding stands when the budget or the service gives out before its combination
   combination. After that they're taken to be the slice, and all the traffic of each other value.
 - A slice that's too small is only listed as unranked if it has a single condition, and fails clearly
   more often than all traffic did before.
+- A value that isn't new is also listed for too few requests if they grew over 20 times, no cause names
+  it, it fails clearly more often than all traffic did before while its own past didn't, and its own
+  rise isn't beyond chance. That's so even if all traffic grew as much, or shares its rise.
 - If the queries that are left can't cover a slice's check, it's listed as unranked and not checked,
   and the search goes on to its other leads. The ending is "out of budget" if it was the searched
   attributes that couldn't be covered. A skipped one only changes the ending of a full list.

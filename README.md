@@ -155,6 +155,14 @@ comparison clears it beyond chance, because the old values did about as badly, o
 better beside them than overall. That goes by the combinations that the budget covers. Two marked
 attributes that always change together have the same limit.
 
+**A small canary before the incident can keep a bad version from being ranked.** Once a value has had
+`MinSample` requests it's judged by its own past, which may be too short for its rise to be beyond
+chance. If it fails 1% of the time, that takes about 1,600 requests without an error. Marked or not,
+such a value is listed with "too few requests" if its requests grew over 20 times, and it fails clearly
+more often than all traffic did before, while its own past didn't. It isn't mentioned if it grew less,
+or if its past just shows a rise, but not that it rose more than other traffic did.
+A `MinSample` above the canary's requests makes a marked value new, so that it can be ranked.
+
 **A new value's baseline is a borrowed past too.** It counts for no more excess than the same traffic on
 any value has, so a small canary among many other errors may only be listed as a possible shift. So is
 one that may have taken over a flaky old value's traffic, since counts don't say which value a request
@@ -244,6 +252,7 @@ don't say that the right slices are found: a search that found nothing would mee
   They're tested on drawn rollouts with a budget that covers every combination, and on noisy deploys.
 - That a failing new value is named or listed unless it's cleared. It's tested on drawn rollouts with
   few requests or many on each side, wherever the budget or the service gives out.
+- That a failing version is named or listed, however long its canary was. It's tested on drawn canaries.
 - The shifts that are left out when two rises are compared. They're tested on drawn traffic against
   rises worked out from the cells, and on noisy bad deploys and outages.
 - That a slice isn't ranked when its parts add up to more than it, or when it and its siblings add up

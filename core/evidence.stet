@@ -43,6 +43,15 @@ pub fn lacks_past(part: Counts, whole: Counts) -> Bool {
 
 fn growth(counts: Counts) -> F64 { F64(counts.during.requests) / F64(counts.before.requests) }
 
+// Says whether a part grew so much that its past can't show a rise, though it now fails clearly
+// more often than the whole did before, and didn't then.
+pub fn may_hide_rise(part: Counts, whole: Counts) -> Bool {
+  growth(part) > max_growth
+    and is_worse(part.against(whole))
+    and not is_worse(Counts { before: whole.before, during: part.before })
+    and not is_worse(part)
+}
+
 // Weighs some parts of `whole`. One that lacks a past, such as a new version, is compared with the
 // past of the whole.
 pub fn weigh(parts: [Counts], whole: Counts) -> Evidence {

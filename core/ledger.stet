@@ -41,7 +41,7 @@ pub data Contrast { own: Rise, other: Rise, other_value: Filter? }
 // Why a slice wasn't ranked, in the order that they're reported.
 pub type Reason =
   // It has fewer requests than the minimum sample in one of the windows. A new value only needs
-  // them during the incident.
+  // them during the incident. Or it's a failing value whose past is too short to show a rise.
   | too_small
   // Its counts are impossible, or contradict those of the traffic around it or inside it.
   | inconsistent

@@ -216,12 +216,12 @@ fn objection(standing: Standing) -> Verdict? {
   }
 }
 
-// Returns the failing new values that no cause names, with the most errors first.
-fn Search.unnamed(self) -> List<Part> {
-  if @failing.is_empty() { return [] }
+// Returns the values that no cause names, with the most errors first.
+fn Search.unnamed(self, values: [Part]) -> List<Part> {
+  if values.is_empty() { return [] }
 
   named = Set.of(@ledger.findings.flat_map(finding => finding.filter.slice.conditions))
-  @failing
+  values
     .filter(value => not value.filter.slice.conditions.any(condition => named.has(condition)))
     .sorted_by(value => value.counts.during.errors)
     .reversed()
@@ -230,16 +230,21 @@ fn Search.unnamed(self) -> List<Part> {
 // A new value may never have been judged, as when there's no other traffic for it to stand out
 // from. This only fails if the service does.
 fn Search.try_unnamed(edit self) fails Stop {
-  for value in @unnamed() {
+  for value in @unnamed(@failing) {
     invariant Metrics.count.calls.size + @meter.left() == old @meter.left()
 
     _ = @standing_of(value, may_spend_all: true) catch :out_of_budget {}
   }
 }
 
-// A failing new value is only left unmentioned if the old traffic beside it has cleared it.
+// Lists the failing values that no cause names. A new one is only left out if the old traffic
+// beside it has cleared it.
 fn Search.list_unnamed(edit self, has_stopped_short: Bool) {
-  for value in @unnamed() {
+  for value in @unnamed(@outgrown) {
+    if not @unranked.has(value.filter.slice) { @set_aside(value, :too_small) }
+  }
+
+  for value in @unnamed(@failing) {
     trial = @trials.get(value.filter)
     reason: Reason = match trial?.standing {
       some(:alike | :worse) if trial?.is_lumped == true => :unchecked

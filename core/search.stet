@@ -11,8 +11,8 @@ part agenda, contrast, coverage, review, rollout, shortlist, trial
 import ./beside { Balance, Pair, Standing }
 import ./counts { Counts }
 import ./evidence {
-  Evidence, Rise, Role, Traced, excess, highest_rise, is_worse, lacks_past, promise, rise,
-  stands_out, weigh_traced,
+  Evidence, Rise, Role, Traced, excess, highest_rise, is_worse, lacks_past, may_hide_rise, promise,
+  rise, stands_out, weigh_traced,
 }
 import ./filter { Condition, Filter, Slice }
 import ./ledger {
@@ -107,6 +107,9 @@ pub type Search {
 
   // The new values that fail clearly more often than all traffic did before.
   failing: List<Part> = [],
+
+  // The other values that do, but whose past is too short to say whether they got worse.
+  outgrown: List<Part> = [],
 
   // The finest comparison so far of each new slice with the old values beside it.
   trials: Map<Filter, Trial> = Map(),
@@ -362,6 +365,8 @@ fn Search.scan(edit self, attributes: [Attribute]) -> List<Lead> fails Stop {
         leads.push(Lead { part, promise: promise(part.judged(), found.whole.without(part.counts)) })
       } else if @is_small_but_failing(part) {
         @set_aside(part, :too_small)
+      } else if part.baseline is none and may_hide_rise(part.counts, @ledger.total) {
+        @outgrown.push(part)
       }
     }
   }
