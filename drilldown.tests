@@ -2553,3 +2553,49 @@ test "however long its healthy canary was, a version that now fails is named or 
   slices = found.credits().map(each => each.0) + found.reasons().map(each => each.0)
   expect slices.any(each => each.conditions.has(v3.conditions[0]))
 }
+
+// Lists the named attributes, but for the values in `left_out`, which is written like a slice.
+fn Traffic.listing_but(self, names: Str, left_out: Str) -> List<Attribute> {
+  dropped = slice(left_out).conditions
+  @listing(names).map(attribute => Attribute {
+    ..attribute,
+    values: attribute.values.filter(
+      value => not dropped.any(each => each.attribute == attribute.name and each.value == value)
+    ),
+  })
+}
+
+test "a region isn't blamed when unlisted flaky traffic gets busier on a new version" {
+  var traffic = Traffic { cells: [] }
+  for cell in [
+    "eu client=web endpoint=/a",
+    "eu client=web endpoint=/z",
+    "eu client=bot endpoint=/a",
+    "us client=web endpoint=/a",
+  ] {
+    traffic.add("region={cell} version=v2", (1000, 1_000_000), (1000, 1_000_000))
+  }
+
+  traffic.add("region=eu client=bot endpoint=/z version=v2", (5000, 100_000), (5000, 100_000))
+  traffic.add("region=eu client=bot endpoint=/z version=v3", (0, 0), (5000, 100_000))
+  var listed = traffic.listing_but("region client endpoint version", "client=bot endpoint=/z")
+  listed[3].is_rollout = each(false, true)
+  found = with Metrics = traffic { explain(0, listed, Options { budget: each(1000, 100_000) }) }
+  expect found.credits() == [] and found.remaining == 4780
+}
+
+test "a region isn't blamed for taking over a flaky client that isn't listed" {
+  traffic = bot_moves(1000, 3000)
+  listed = traffic.listing_but("region client", "client=bot")
+  found = with Metrics = traffic { explain(0, listed, Options {}) }
+  expect found.credits() == []
+}
+
+test "nor is it blamed for a flaky customer that's the only one of very many not to be listed" {
+  var traffic = customers([("eu", 1), ("us", 1)])
+  traffic.add("region=us customer=c0", (3000, 10_000), (0, 0))
+  traffic.add("region=eu customer=c0", (0, 0), (3000, 10_000))
+  listed = traffic.listing_but("region customer", "customer=c0")
+  found = with Metrics = traffic { explain(0, listed, Options {}) }
+  expect found.credits() == []
+}
