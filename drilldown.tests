@@ -2599,3 +2599,50 @@ test "nor is it blamed for a flaky customer that's the only one of very many not
   found = with Metrics = traffic { explain(0, listed, Options {}) }
   expect found.credits() == []
 }
+
+// Gives the values that aren't listed one name, and lists that too.
+fn as_one_more(traffic: Traffic, listed: [Attribute]) -> (Traffic, List<Attribute>) {
+  var renamed = copy traffic
+  for edit cell in renamed.cells {
+    for edit condition in cell.labels.conditions {
+      if not listed.any(
+        each => each.name == condition.attribute and each.values.has(condition.value)
+      ) {
+        condition.value = "other"
+      }
+    }
+  }
+
+  (renamed, listed.map(each => Attribute { ..each, values: each.values + ["other"] }))
+}
+
+test "leaving values unlisted gets nothing blamed for a shift that shows if they count as one more" (
+  drawn: Failovers,
+  in_ap: [Rate; 9],
+  surges: [Few; 9],
+  tenths: Tenths,
+  is_listed: [[Bool; 3]; 2],
+  is_rollout: Bool,
+) {
+  // Of each combination in eu that hasn't failed over, more may arrive on a new build.
+  var traffic = roll_out(failed_over_unevenly(drawn, in_ap), tenths)
+  for at, surge in surges {
+    edit newer = traffic.cells[2 * at + 1].counts.during
+    if not drawn[at].2 {
+      (newer.requests, newer.errors) = (newer.requests * surge, newer.errors * surge)
+    }
+  }
+
+  var listed = traffic.listing("region version client build")
+  listed[3].is_rollout = is_rollout
+  for at, keeps in is_listed {
+    values = copy listed[1 + at].values
+    listed[1 + at].values = values.filter(value => keeps[values.find(value) else never])
+  }
+
+  options = Options { budget: ample_budget }
+  (renamed, all) = as_one_more(traffic, listed)
+  if_listed = with Metrics = renamed { explain(0, all, options) }
+  found = with Metrics = traffic { explain(0, listed, options) }
+  expect found.credits() == [] or if_listed.findings != []
+}
