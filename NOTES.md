@@ -25,9 +25,11 @@
 12. A query is only ever sent again straight after it has failed, and at most `Retries` more times.
 13. A new value that's counted, and fails clearly more often than its baseline, is always named in a
     cause or listed, unless the old traffic beside it clears it.
+14. Leaving a value unlisted never gets a slice blamed for a shift that shows when the unlisted values
+    count as one more.
 
 A finding stands when the budget or the service gives out before its combinations are counted. Rules 3,
-7 and 11 can then break, so it's marked as partly checked.
+7, 11 and 14 can then break, so it's marked as partly checked.
 
 ## Other rules
 - The excess is the errors during the incident beyond what the overall rate before it would give for
@@ -84,7 +86,11 @@ A finding stands when the budget or the service gives out before its combination
   last, unless a finding's rise is twice its whole error rate. None of this follows a query whose last
   try failed.
 - In that closer look, the values that an attribute doesn't list count as one more value. They're asked
-  about by excluding the listed ones, unless the traffic has more than 50 of those.
+  about by excluding the listed ones. If the traffic has more than 50 of those, that's only done when
+  the queries cover every combination.
+- In any check, unlisted traffic that has no past has origins as one more value would. Asking about them
+  excludes all the listed values. If those are over 50, and come to more than the budget when they're
+  counted for each combination with unlisted traffic, its origins count as not found.
 - The closer look withdraws a finding that no longer looks worse or twice as bad, or whose credit is
   too high by more than the square root of its errors. The slice is then judged again.
 - A check that can't be finished stops once half the budget is spent.

@@ -134,8 +134,11 @@ rate. A new finding also has to have been compared with the old values beside it
 The command ends any other finding's line with ` [partly checked]`. Such a finding may be no
 more than a shift in traffic, so confirm it before you act: search again with a larger `Budget`, or
 once the service is back. With dozens of attributes no budget is enough, so list just those that the
-finding names and the few along which traffic may have moved. If one has over 50 values, list them
-all.
+finding names and the few along which traffic may have moved.
+
+**The values that you don't list count as one more.** A shift among them can't be seen. The service is
+asked about them by a filter that excludes the listed ones, however many those are, so list them all if
+it can't take a long filter.
 
 **New traffic has a borrowed past.** A combination that had no requests before, or hardly any, is
 compared with the most similar traffic that had: the same clients on the old version, say, or in the
@@ -144,7 +147,7 @@ as a whole. So a client that moves to eu and fails no more than before doesn't g
 can't always say where traffic came from. If that client has an excess for another reason, as when it
 also got busier or got worse elsewhere, eu can be blamed for that much. If it improved elsewhere, a real
 rise in eu is missed by that much. A region that's first to get a failing new version may be blamed too,
-if the version isn't ranked, and so may one that takes over a client that you didn't list.
+if the version isn't ranked.
 
 **A new value needs old traffic beside it.** The two are only compared in the combinations of the other
 listed attributes where both have requests during the incident, and each needs `MinSample` requests
@@ -252,6 +255,8 @@ don't say that the right slices are found: a search that found nothing would mee
   They're tested on drawn rollouts with a budget that covers every combination, and on noisy deploys.
 - That a failing new value is named or listed unless it's cleared. It's tested on drawn rollouts with
   few requests or many on each side, wherever the budget or the service gives out.
+- That leaving values unlisted gets no slice blamed for a shift. It's tested on drawn failovers and
+  rollouts, against a search that lists them as one more value.
 - That a failing version is named or listed, however long its canary was. It's tested on drawn canaries.
 - The shifts that are left out when two rises are compared. They're tested on drawn traffic against
   rises worked out from the cells, and on noisy bad deploys and outages.

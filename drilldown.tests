@@ -2600,28 +2600,14 @@ test "nor is it blamed for a flaky customer that's the only one of very many not
   expect found.credits() == []
 }
 
-// Gives the values that aren't listed one name, and lists that too.
-fn as_one_more(traffic: Traffic, listed: [Attribute]) -> (Traffic, List<Attribute>) {
-  var renamed = copy traffic
-  for edit cell in renamed.cells {
-    for edit condition in cell.labels.conditions {
-      if not listed.any(
-        each => each.name == condition.attribute and each.values.has(condition.value)
-      ) {
-        condition.value = "other"
-      }
-    }
-  }
-
-  (renamed, listed.map(each => Attribute { ..each, values: each.values + ["other"] }))
-}
-
+// A search can't tell several unlisted values from one, so this leaves out at most one of each
+// attribute. A shift among several wouldn't show even if they were listed as one more.
 test "leaving values unlisted gets nothing blamed for a shift that shows if they count as one more" (
   drawn: Failovers,
   in_ap: [Rate; 9],
   surges: [Few; 9],
   tenths: Tenths,
-  is_listed: [[Bool; 3]; 2],
+  left_out: [Tries; 4],
   is_rollout: Bool,
 ) {
   // Of each combination in eu that hasn't failed over, more may arrive on a new build.
@@ -2633,16 +2619,48 @@ test "leaving values unlisted gets nothing blamed for a shift that shows if they
     }
   }
 
-  var listed = traffic.listing("region version client build")
-  listed[3].is_rollout = is_rollout
-  for at, keeps in is_listed {
-    values = copy listed[1 + at].values
-    listed[1 + at].values = values.filter(value => keeps[values.find(value) else never])
+  var all = traffic.listing("region version client build")
+  all[3].is_rollout = is_rollout
+  var listed = copy all
+  for at, place in left_out {
+    if place < listed[at].values.size { _ = listed[at].values.remove(place) }
   }
 
   options = Options { budget: ample_budget }
-  (renamed, all) = as_one_more(traffic, listed)
-  if_listed = with Metrics = renamed { explain(0, all, options) }
+  if_listed = with Metrics = traffic { explain(0, all, options) }
   found = with Metrics = traffic { explain(0, listed, options) }
   expect found.credits() == [] or if_listed.findings != []
+}
+
+test "unlisted traffic is split by the other attributes beside very many listed values" {
+  var traffic = hidden_shift_beside_us()
+  for n in 0..60 {
+    traffic.add("region=eu client=c{n} version=w{n}", (0, 10), (0, 10))
+  }
+
+  listed = traffic.listing_but("region client version", "client=bot version=v2")
+  found = with Metrics = traffic { explain(0, listed, Options { budget: ample_budget }) }
+  expect found.credits() == []
+}
+
+test "a bad region is still found beside new traffic that isn't listed" {
+  traffic = bot_moves(11_000, 3000)
+  listed = traffic.listing_but("region client", "client=bot")
+  found = with Metrics = traffic { explain(0, listed, Options {}) }
+  expect found.credits() == [(slice("region=eu"), 10_000)] and found.marks() == [true]
+}
+
+test "a slice that has no listed client isn't given the past of the listed ones" {
+  var traffic = Traffic { cells: [] }
+  traffic.add("region=eu client=bot endpoint=/a", (100, 100_000), (100, 100_000))
+  traffic.add("region=eu client=bot endpoint=/z", (0, 0), (3000, 10_000))
+  traffic.add("region=us client=bot endpoint=/z", (3000, 10_000), (0, 0))
+  traffic.add("region=us client=web endpoint=/a", (10_000, 10_000_000), (10_000, 10_000_000))
+
+  // This gives all of /z an excess, which eu could otherwise be credited with.
+  traffic.add("region=us client=web endpoint=/z", (1000, 1_000_000), (1000, 1_000_000))
+  traffic.add("region=us client=app endpoint=/z", (1000, 10_000), (10_000, 100_000))
+  listed = traffic.listing_but("region client endpoint", "client=bot")
+  found = with Metrics = traffic { explain(0, listed, Options {}) }
+  expect found.credits() == []
 }

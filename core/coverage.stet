@@ -20,7 +20,7 @@ fn Search.covered_by(self, cells: Cells) -> List<Text> {
 
   var attributes = List<Text>()
   for name in cells.attributes {
-    has_unlisted = cells.others.any(other => other.attribute == name)
+    has_unlisted = cells.others.any(other => other.unlisted.last() == name)
     if not (has_unlisted and @has_dropped_values(name)) { attributes.push(name) }
 
     // That traffic wasn't split by the later attributes.

@@ -128,7 +128,8 @@ fn Search.look_at(edit self, whole: Part, share: Int) fails Stop {
   if room <= 0 { return }
 
   // Retries may use up the queries that this was counting on.
-  cells = split_finely(edit @meter, whole, attributes, room) catch :out_of_budget { return }
+  first = Part { ..whole, unlisted: @only_unlisted(whole, attributes) }
+  cells = split_finely(edit @meter, first, attributes, room) catch :out_of_budget { return }
   for part in cells.inconsistent { @set_aside(part, :inconsistent) }
   if cells.contradicts_whole and whole.filter.slice != Slice.everything() {
     @set_aside(whole, :inconsistent)
@@ -141,12 +142,6 @@ fn Search.look_at(edit self, whole: Part, share: Int) fails Stop {
   if is_affordable and @trials.get(whole.filter)?.is_complete == false {
     _ = @try_beside(whole, attributes, @meter.left()) catch :out_of_budget {}
   }
-}
-
-fn can_combine(attributes: [Attribute], queries: Int) -> Bool {
-  var each = queries
-  for attribute in attributes { each /= max(attribute.values.size, 1) }
-  each >= 1
 }
 
 // Returns the attributes that `whole` doesn't name, without the values that it's known not to have.
@@ -181,6 +176,21 @@ fn Search.worth_combining(self, whole: Part) -> List<Attribute> {
   }
 
   ranked.sorted_by(each => each.0).map(each => each.1)
+}
+
+// Returns the attributes that aren't worth combining because `whole` has none of their listed
+// values.
+fn Search.only_unlisted(self, whole: Part, combined: [Attribute]) -> List<Text> {
+  var names = Set<Text>()
+  for list in [@unsearched, @attributes] {
+    for each in list {
+      is_split =
+        whole.filter.slice.names(each.name) or combined.any(other => other.name == each.name)
+      if not is_split and not each.values.is_empty() { names.add(each.name) }
+    }
+  }
+
+  names.keys()
 }
 
 // A credit isn't worked out again for a difference that's smaller than the chance in its errors.

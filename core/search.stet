@@ -22,9 +22,9 @@ import ./ledger {
 import ./meter { Answers, Meter, Metrics, Stop, agrees_with, keeps, sent }
 import ./origin { Trace, Tracer }
 import ./split {
-  Attribute, Baseline, Cells, Overcounts, Part, Split, can_afford, is_answered, is_narrower,
-  is_overcounted, is_split_by, is_split_by_all, known_split, require_budget, split, split_finely,
-  split_into_cells, splits_last,
+  Attribute, Baseline, Cells, Overcounts, Part, Split, can_afford, can_combine, is_answered,
+  is_narrower, is_overcounted, is_split_by, is_split_by_all, known_split, max_left_out,
+  require_budget, split, split_finely, split_into_cells, splits_last,
 }
 
 // A slice is narrowed to one part if the rate there rose this many times more than in the rest of
@@ -698,17 +698,20 @@ fn Search.weigh_inside(
   may_spend_all: Bool = false,
 ) -> Evidence fails Stop {
   reserve = if may_spend_all { 0 } else { @meter.left() - @meter.left() / 10 }
-  var traced = cells.others.map(other => other.traced(whole)), is_rough = false
-  for part in cells.parts {
-    (own, was_rough) = if part.baseline is some(baseline) and whole.baseline is some(wider) {
-      (lender, was_rough) = @trace(baseline.as_part(), wider.as_part(), reserve)
-      (lender.lent_to(part.counts, baseline.filter.slice), was_rough)
-    } else {
-      @trace(part, whole, reserve)
-    }
+  most_left_out = @most_left_out(cells)
+  var traced = List<Traced>(), is_rough = false
+  for parts in [cells.others[..], cells.parts[..]] {
+    for part in parts {
+      (own, was_rough) = if part.baseline is some(baseline) and whole.baseline is some(wider) {
+        (lender, was_rough) = @trace(part.lender(), wider.as_part(), reserve, most_left_out)
+        (lender.lent_to(part.counts, baseline.filter.slice), was_rough)
+      } else {
+        @trace(part, whole, reserve, most_left_out)
+      }
 
-    if was_rough { is_rough = true }
-    traced.push(own)
+      if was_rough { is_rough = true }
+      traced.push(own)
+    }
   }
 
   evidence = if whole.baseline is some(wider) {
@@ -721,17 +724,34 @@ fn Search.weigh_inside(
   evidence
 }
 
+// Returns how many listed values an attribute may have, for its unlisted traffic to be traced.
+fn Search.most_left_out(self, cells: Cells) -> Int {
+  unlisted = cells.others.size + cells.parts.count(part => not part.unlisted.is_empty())
+  max(max_left_out, @meter.budget / max(unlisted, 1))
+}
+
 // Finds a part's origins if it needs any, and says whether they're only rough.
-fn Search.trace(edit self, part: Part, whole: Part, reserve: Int) -> (Traced, Bool) fails Stop {
+fn Search.trace(
+  edit self,
+  part: Part,
+  whole: Part,
+  reserve: Int,
+  most_left_out: Int,
+) -> (Traced, Bool) fails Stop {
   claim identical(self, Search { ..old self, meter: @meter })
 
-  found = if needs_tracing(part, whole) {
-    Tracer { part, whole, total: @ledger.total, reserve }.origins(edit @meter)
-  } else {
-    Trace { origins: [] }
+  if not needs_tracing(part, whole) { return (Traced { counts: part.counts, origins: [] }, false) }
+
+  var listed = List<Attribute>()
+  for name in part.unlisted {
+    attribute = @attributes.first_where(each => each.name == name)
+      else @unsearched.first_where(each => each.name == name)
+    if attribute is some(known) and known.values.size <= most_left_out { listed.push(known) }
   }
 
-  (Traced { counts: part.counts, origins: found.origins }, found.is_rough)
+  found = Tracer { part, whole, total: @ledger.total, reserve, listed }.origins(edit @meter)
+  is_rough = found.is_rough or listed.size < part.unlisted.size
+  (Traced { counts: part.counts, origins: found.origins }, is_rough)
 }
 
 fn needs_tracing(part: Part, whole: Part) -> Bool {
@@ -794,8 +814,11 @@ fn Search.shifts_in(edit self, whole: Part) -> Shifts fails Stop {
     shifts[attribute.name] = found.shift()
 
     // This may be all the comparison that it gets, so it's recorded if that's free.
-    if is_unweighed and not found.parts.any(part => needs_tracing(part, whole)) {
-      _ = @weigh_inside(whole, found.into_cells(whole))
+    if is_unweighed {
+      cells = found.into_cells(whole)
+      is_free = not cells.parts.any(part => needs_tracing(part, whole))
+        and not cells.others.any(part => needs_tracing(part, whole))
+      if is_free { _ = @weigh_inside(whole, cells) }
     }
   }
 

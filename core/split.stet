@@ -5,8 +5,9 @@ import ./evidence { Origin, Traced, excess, lacks_past, weigh }
 import ./filter { Condition, Filter, Slice, is_one_deeper, is_part_of, passes, rules_out }
 import ./meter { Meter, Metrics, Answers, Stop, keeps, sent }
 
-// Asking about the values that aren't listed takes an exclusion for each one that is.
-const max_left_out = 50
+// Asking about the values that aren't listed takes an exclusion for each one that is. There are
+// only more than this if the budget has a query for each of them, in each cell.
+pub const max_left_out = 50
 
 // A way to slice the traffic. The values needn't cover all of it.
 pub data Attribute {
@@ -19,7 +20,15 @@ pub data Attribute {
 
 // Some traffic. If it's on a new value, it's judged by the past of its baseline, and not by its
 // own.
-pub data Part { filter: Filter, counts: Counts, baseline: Frozen<Baseline>? = none }
+pub data Part {
+  filter: Filter,
+  counts: Counts,
+  baseline: Frozen<Baseline>? = none,
+
+  // The attributes for which a cell has only the values that aren't listed. Those count as one more
+  // value, which its slice has no way to name.
+  unlisted: List<Text> = [],
+}
 
 // The same traffic on any value of the attribute. A part only points to it, since a search moves
 // very many parts around, and most have none.
@@ -52,6 +61,12 @@ pub fn Part.queries_each(self) -> Int {
   claim 1 <= result <= 2
 
   if @baseline is none { 1 } else { 2 }
+}
+
+// Returns the traffic whose past it's judged by, which is its baseline if it has one.
+pub fn Part.lender(self) -> Part {
+  wider = @baseline else return self
+  Part { ..wider.as_part(), unlisted: @unlisted }
 }
 
 pub fn Part.as_origin(self) -> Origin { Origin { slice: @filter.slice, counts: @counts } }
@@ -324,33 +339,18 @@ pub fn Split.shift(self) -> F64 {
   apart.expected - apart.doubt - weigh([whole], whole).expected
 }
 
-// The traffic in a cell that has none of an attribute's listed values.
-pub data Unlisted { attribute: Text, counts: Counts, cell: Origin, baseline: Counts? }
+// Returns the traffic that's in none of the parts, if there's any during the incident. It has the
+// whole's filter, so it can't be split any further.
+fn Split.unlisted(self, whole: Part) -> Part? {
+  if @others.during.requests == 0 { return none }
 
-// Returns the traffic that's in none of the parts, if there's any during the incident.
-fn Split.unlisted(self, whole: Part) -> List<Unlisted> {
-  if @others.during.requests == 0 { return [] }
-
-  cell = whole.baseline?.as_part().as_origin() else whole.as_origin()
-  [Unlisted { attribute: @attribute, counts: @others, cell, baseline: @others_baseline }]
-}
-
-// The unlisted values can't be asked about, so if they're new they get the past of their cell, or
-// failing that of the whole.
-pub fn Unlisted.traced(self, whole: Part) -> Traced {
-  if @baseline is some(counts) and whole.baseline is some(wider) {
-    return Unlisted { ..self, counts }.traced_alone(wider.as_part()).lent_to(@counts, @cell.slice)
+  var rest = Part { filter: whole.filter, counts: @others, unlisted: whole.unlisted }
+  rest.unlisted.push(@attribute)
+  if whole.baseline is some(wider) and @others_baseline is some(counts) {
+    rest.baseline = Frozen.of(Baseline { filter: wider.filter, counts })
   }
 
-  @traced_alone(whole)
-}
-
-fn Unlisted.traced_alone(self, whole: Part) -> Traced {
-  is_new = @counts.before.requests == 0
-  counts = if is_new { Counts { ..@counts, before: @cell.counts.before } } else { @counts }
-  if lacks_past(counts, whole.counts) { return Traced { counts, origins: [whole.as_origin()] } }
-
-  Traced { counts: @counts, origins: if is_new { [@cell] } else { [] } }
+  rest
 }
 
 // Some traffic that has been split by several attributes at once.
@@ -358,7 +358,9 @@ pub data Cells {
   // These are the ones that all of it was split by.
   attributes: List<Text> = [],
   parts: List<Part>,
-  others: List<Unlisted> = [],
+
+  // The unlisted traffic that wasn't split by any later attribute.
+  others: List<Part> = [],
   inconsistent: List<Part> = [],
 
   // If this is true, the traffic is left whole.
@@ -368,7 +370,7 @@ pub data Cells {
 pub fn Split.into_cells(take self, whole: Part) -> Cells {
   claim result.parts == old @parts
 
-  others = @unlisted(whole)
+  others: List<Part> = if @unlisted(whole) is some(rest) { [rest] } else { [] }
   Split { attribute, parts, inconsistent, contradicts_whole, .. } = take self
   Cells { attributes: [attribute], parts, others, inconsistent, contradicts_whole }
 }
@@ -413,6 +415,7 @@ pub fn split_finely(edit meter: Meter, whole: Part, attributes: [Attribute], roo
 
   var cells = Cells { parts: [whole] }
   reserve = meter.left() - room.clamp(0, meter.left())
+  most_left_out = if can_combine(attributes, room) { Int.max_value() } else { max_left_out }
   for may_stop_partway in [false, true] {
     invariant Metrics.count.calls.size + meter.left() == old meter.left()
 
@@ -431,7 +434,7 @@ pub fn split_finely(edit meter: Meter, whole: Part, attributes: [Attribute], roo
 
         queries = attribute.values.size * cell.queries_each()
         if queries <= meter.left() - reserve or cells.attributes.has(attribute.name) {
-          cells.add(cell, with_unlisted(split(edit meter, cell, attribute), cell))
+          cells.add(cell, split(edit meter, cell, attribute), most_left_out)
           if cells.contradicts_whole { return cells.undone(whole) }
         } else {
           cells.parts.push(cell)
@@ -443,23 +446,22 @@ pub fn split_finely(edit meter: Meter, whole: Part, attributes: [Attribute], roo
   cells
 }
 
-// Makes a part of the traffic that has none of the listed values, so that it can be split further.
-fn with_unlisted(take found: Split, whole: Part) -> Split {
-  listed = found.parts.filter(
-    part => part.counts.has_requests() or part.baseline?.counts.has_requests() == true
-  )
-  if found.others.during.requests == 0 or listed.size > max_left_out { return found }
-
-  filter = whole.filter.excluding(listed.map(part => part.filter.slice))
-  var rest = Part { filter, counts: found.others }
-  if whole.baseline is some(wider) and found.others_baseline is some(counts) {
+// Leaves the listed parts out of the unlisted traffic's filter, so that it can be split further.
+fn leaving_out(take rest: Part, listed: [Part]) -> Part {
+  rest.filter.excluded.append(listed.map(part => part.filter.slice))
+  if rest.baseline is some(wider) {
     slices = listed.filter_map(part => part.baseline).map(each => each.filter.slice)
-    rest.baseline = Frozen.of(Baseline { filter: wider.filter.excluding(slices), counts })
+    filter = wider.filter.excluding(slices)
+    rest.baseline = Frozen.of(Baseline { filter, counts: wider.counts })
   }
 
-  found.parts.push(rest)
-  found.others = Counts.zero()
-  found
+  rest
+}
+
+pub fn can_combine(attributes: [Attribute], queries: Int) -> Bool {
+  var each = queries
+  for attribute in attributes { each /= max(attribute.values.size, 1) }
+  each >= 1
 }
 
 // Says whether all the cells can be split with `reserve` queries to spare.
@@ -476,11 +478,22 @@ pub fn can_afford(meter: Meter, cells: [Part], attribute: Attribute, reserve: In
   true
 }
 
-fn Cells.add(edit self, cell: Part, found: Split) {
-  @parts.append(found.parts.filter(part => part.counts.during.requests > 0))
-  @others.append(found.unlisted(cell))
+// The unlisted traffic becomes a part too, if that takes no more than `most_left_out` exclusions.
+fn Cells.add(edit self, cell: Part, found: Split, most_left_out: Int? = none) {
+  busy = found.parts.filter(part => part.counts.during.requests > 0)
+  @parts.append(busy.map(part => Part { ..part, unlisted: cell.unlisted }))
   @inconsistent.extend(found.inconsistent)
   if found.contradicts_whole { @contradicts_whole = true }
+
+  rest = found.unlisted(cell) else return
+  listed = found.parts.filter(
+    part => part.counts.has_requests() or part.baseline?.counts.has_requests() == true
+  )
+  if most_left_out is some(most) and listed.size <= most {
+    @parts.push(leaving_out(rest, listed))
+  } else {
+    @others.push(rest)
+  }
 }
 
 fn Cells.undone(self, whole: Part) -> Cells {

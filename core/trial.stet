@@ -132,28 +132,24 @@ fn Search.meetings_in(edit self, sides: Sides, cells: Cells, room: Int) -> (List
 
   whole = (try sides.own.baseline).as_part()
   reserve = @meter.left() - room.clamp(0, @meter.left())
+  most_left_out = @most_left_out(cells)
   var meetings = List<Meeting>(), is_rough = false
-  for other in cells.others {
-    older = try sides.older(other.counts, other.baseline)
-    past = if lacks_past(older, whole.counts) { whole.counts } else { older }
-    if older.during.requests > 0 {
-      meetings.push(Meeting { pair: Pair.of(other.counts, older, past) })
-    }
-  }
-
-  for part in cells.parts.filter(each => each.counts.during.requests > 0) {
+  for at, part in cells.others + cells.parts {
     invariant Metrics.count.calls.size + @meter.left() == old @meter.left()
 
+    if part.counts.during.requests == 0 { continue }
+
     counts = try sides.older(part.counts, part.baseline?.counts)
-    older = Part { filter: (try part.baseline).filter, counts }
+    older = Part { ..part.lender(), counts }
     if counts.during.requests == 0 { continue }
 
     if not lacks_past(counts, whole.counts) {
-      meetings.push(Meeting { pair: Pair.of(part.counts, counts, counts), parts: (part, older) })
+      parts = if at < cells.others.size { none } else { (part, older) }
+      meetings.push(Meeting { pair: Pair.of(part.counts, counts, counts), parts })
       continue
     }
 
-    (traced, was_rough) = @trace(older, whole, reserve)
+    (traced, was_rough) = @trace(older, whole, reserve, most_left_out)
     if was_rough { is_rough = true }
     past = traced.likeliest_origin() else whole.counts
     meetings.push(Meeting { pair: Pair.of(part.counts, counts, past) })
