@@ -2664,3 +2664,27 @@ test "a slice that has no listed client isn't given the past of the listed ones"
   found = with Metrics = traffic { explain(0, listed, Options {}) }
   expect found.credits() == []
 }
+
+// Takes the errors and requests of eu's ios clients, and those of each other cell in both windows.
+fn retrying_clients(usual: (Int, Int), before: (Int, Int), during: (Int, Int)) -> Traffic {
+  var traffic = Traffic { cells: [] }
+  traffic.add("region=eu client=ios", before, during)
+  for cell in ["eu client=web", "us client=web", "us client=ios"] {
+    traffic.add("region={cell}", usual, usual)
+  }
+
+  traffic
+}
+
+test "a combination that goes from no errors to failing every request is found" {
+  traffic = retrying_clients((50_000, 1_000_000), (0, each(100, 600, 1000)), (100_000, 100_000))
+  found = report_by(traffic, "region client")
+  expect found.credits() == [(slice("region=eu client=ios"), 100_000)] and found.unranked == []
+}
+
+test "a combination that got far busier is only found if it got worse too" {
+  (errors, credits) = each<(Int, List<Int>)>((20, [145_000]), (600, []))
+  traffic = retrying_clients((100_000, 10_000_000), (errors, 2000), (150_000, 500_000))
+  expect report_by(traffic, "region client").credits()
+    == credits.map(excess => (slice("region=eu client=ios"), excess))
+}
