@@ -2688,3 +2688,39 @@ test "a combination that got far busier is only found if it got worse too" {
   expect report_by(traffic, "region client").credits()
     == credits.map(excess => (slice("region=eu client=ios"), excess))
 }
+
+// How many times busier a combination got.
+table Growth   | times: Int {
+  tripled      | 3
+  tenfold      | 10
+  hundredfold  | 100
+  thousandfold | 1000
+}
+
+test "however much busier a combination got, it's found if it fails far more often than any did" (
+  cell: u8,
+  usual: [Bool; 27],
+  hundreds: Volume,
+  growth: Growth,
+  tenths: Tenths,
+  has_canary: Bool,
+) {
+  var traffic = calm()
+  for at, is_shaky in usual {
+    steady = (if is_shaky { 5000 } else { 100 }, 100_000)
+    traffic.cells[at].counts = counts(steady, steady)
+  }
+
+  // At least half of its requests fail, and that has to be enough to show in the slices around it.
+  past = 100 * (hundreds + 1)
+  (at, requests) = (cell % 27, max(past * growth.times, 6000))
+  traffic.cells[at].counts = counts((past / 100, past), (requests * (10 + tenths) / 20, requests))
+
+  // A healthy neighbor with a far thinner past mustn't hide it.
+  if has_canary {
+    traffic.cells[at / 3 * 3 + (at + 1) % 3].counts = counts((0, 3), (100, 100_000))
+  }
+
+  found = report(traffic)
+  expect found.findings.size == 1 and traffic.cells[at].passes(found.findings[0].filter)
+}
