@@ -39,6 +39,8 @@ A finding stands when the budget or the service gives out before its combination
 - The minimum sample applies to both windows, so a slice with no past isn't ranked, unless it names a
   new value of a marked attribute. If it fails often, it's listed as unranked with its counts.
 - A rise has to be four standard deviations above chance to count, however many values there are.
+- A slice's parts are tested together, and one that grew has less say. They're tested again with the
+  say shared more and more evenly, and any of those tests can show that the slice got worse.
 - A slice that didn't rise twice as much as other traffic isn't listed as unranked for that. It's
   narrowed to a part that did, if it has one.
 - "Another value" is all the requests with that value. So `region=eu version=v1` may be compared with

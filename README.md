@@ -255,6 +255,7 @@ don't say that the right slices are found: a search that found nothing would mee
   They're tested on drawn rollouts with a budget that covers every combination, and on noisy deploys.
 - That a failing new value is named or listed unless it's cleared. It's tested on drawn rollouts with
   few requests or many on each side, wherever the budget or the service gives out.
+- That a combination which got both far busier and far worse is found. It's tested on drawn traffic.
 - That leaving values unlisted gets no slice blamed for a shift. It's tested on drawn failovers and
   rollouts, against a search that lists them as one more value.
 - That a failing version is named or listed, however long its canary was. It's tested on drawn canaries.

@@ -2716,9 +2716,9 @@ test "however much busier a combination got, it's found if it fails far more oft
   (at, requests) = (cell % 27, max(past * growth.times, 6000))
   traffic.cells[at].counts = counts((past / 100, past), (requests * (10 + tenths) / 20, requests))
 
-  // A healthy neighbor with a far thinner past mustn't hide it.
+  // A neighbor with a far thinner past mustn't hide it.
   if has_canary {
-    traffic.cells[at / 3 * 3 + (at + 1) % 3].counts = counts((0, 3), (100, 100_000))
+    traffic.cells[at / 3 * 3 + (at + 1) % 3].counts = counts((0, 3), (5000, 100_000))
   }
 
   found = report(traffic)

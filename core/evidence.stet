@@ -13,6 +13,10 @@ const min_deviations = 4.0
 const min_telling_errors = 100
 const max_growth = 20.0
 
+// Some parts are tested together once for each of these limits on a part's say. Without a limit,
+// the chance in large, steady parts drowns out one that got far busier, however badly it fails.
+const say_limits = [1.0, 0.125, 0.016, 0.002, 0.00025]
+
 // Exactly twice a rise is enough, so this allows for a float's relative error.
 pub const max_rounding = 1e-13
 
@@ -30,8 +34,9 @@ pub data Evidence {
 
   // The errors beyond the old rates, and their variance. They're weighted as in the
   // Cochran-Mantel-Haenszel test, so that a part with hardly any past has hardly any say.
-  signal: F64 = 0.0,
-  variance: F64 = 0.0,
+  // There's one of each for each of `say_limits`.
+  signal: [F64; 5] = [0.0; 5],
+  variance: [F64; 5] = [0.0; 5],
 }
 
 // Says whether a part had no requests before, or so few that its old rate is mostly chance.
@@ -120,7 +125,9 @@ pub fn weigh_traced(parts: [Traced], whole: Counts, most: F64 = F64.infinity()) 
 fn Evidence.excuse(edit self, part: Borrower, allowed: F64) {
   @expected += part.excess - allowed
   @excused += part.excess - allowed
-  @signal -= weight(part.compared) * max(excess(part.compared) - allowed, 0.0)
+  for at, limit in say_limits {
+    @signal[at] -= min(weight(part.compared), limit) * max(excess(part.compared) - allowed, 0.0)
+  }
 }
 
 // Adds a part of `whole`. If it lacks a past, it's compared with the worst of its `origins`, unless
@@ -169,9 +176,12 @@ fn share_kept(origin: Counts, part: Counts) -> F64 {
 fn Evidence.compare(edit self, counts: Counts) {
   if not counts.has_sample(1) { return }
 
-  say = weight(counts)
-  @signal += say * excess(counts)
-  @variance += say * say * excess_variance(counts)
+  (full_say, errors, variance) = (weight(counts), excess(counts), excess_variance(counts))
+  for at, limit in say_limits {
+    say = min(full_say, limit)
+    @signal[at] += say * errors
+    @variance[at] += say * say * variance
+  }
 }
 
 fn weight(counts: Counts) -> F64 {
@@ -179,12 +189,16 @@ fn weight(counts: Counts) -> F64 {
   past / (past + F64(counts.during.requests))
 }
 
-pub fn Evidence.shows_worsening(self) -> Bool { is_beyond_chance(@signal, @variance) }
+pub fn Evidence.shows_worsening(self) -> Bool {
+  for at, signal in @signal {
+    if is_beyond_chance(signal, @variance[at]) { return true }
+  }
+
+  false
+}
 
 pub fn is_worse(counts: Counts) -> Bool {
-  var evidence = Evidence {}
-  evidence.compare(counts)
-  evidence.shows_worsening()
+  counts.has_sample(1) and is_beyond_chance(excess(counts), excess_variance(counts))
 }
 
 // Returns how much the error rate went up.

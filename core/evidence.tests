@@ -32,6 +32,15 @@ test "a part with hardly any past neither hides a rise nor makes one" {
   expect not weigh([counts((100, 100_000), (50, 50_000)), canary], whole).shows_worsening()
 }
 
+test "a steady part doesn't drown out one that got far busier and far worse" {
+  steady = counts((50_000, 1_000_000), (50_000, 1_000_000))
+  canary = counts((0, 1), (50_000, 1_000_000))
+  for (past, is_shown) in [((0, 600), true), ((600, 600), false)] {
+    parts = [steady, canary, counts(past, (100_000, 100_000))]
+    expect weigh(parts, steady).shows_worsening() == is_shown
+  }
+}
+
 test "a rise is still seen when one version has replaced another" {
   parts = [counts((100, 100_000), (0, 0)), counts((0, 0), (900, 50_000))]
   evidence = weigh(parts, counts((100, 100_000), (900, 50_000)))
