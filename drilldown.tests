@@ -2724,3 +2724,37 @@ test "however much busier a combination got, it's found if it fails far more oft
   found = report(traffic)
   expect found.findings.size == 1 and traffic.cells[at].passes(found.findings[0].filter)
 }
+
+// The web clients rose by a point, and are the largest cause. They only rose twice as much as other
+// traffic once the smaller causes are out of the way, and a shift masks those.
+fn masked_causes(in_ap: [Int], in_eu: Int, surge: Int) -> Traffic {
+  var traffic = Traffic { cells: [] }
+  traffic.add("region=us client=tv", (0, 100_000), (0, 10_000))
+  for n, errors in in_ap {
+    traffic.add("region=ap{n} client=tv", (100, 100_000), (100 + errors, 100_000))
+  }
+
+  traffic.add("region=eu client=ios", (10_000, 1_000_000), (10_000 + in_eu, 1_000_000))
+  traffic.add("region=eu client=web", (0, 100_000), (100, 10_000))
+  traffic.add("region=us client=web", (10_000, 1_000_000), (20_000 * surge, 1_000_000 * surge))
+  traffic
+}
+
+test "a list of one has the largest cause, though a small one that's masked hides it" {
+  traffic = masked_causes([2000], 20_000, 3)
+  found = report_with(traffic, "region client", Options { max_slices: 1 })
+  expect found.credits() == [(slice("client=web"), 30_100)] and found.ending == :list_full
+}
+
+test "a larger cause is found in a lead that stopped looking worse when the list filled" {
+  var traffic = Traffic { cells: [] }
+  traffic.add("region=eu client=web", (5000, 100_000), (10_000, 100_000))
+  traffic.add("region=eu client=ios", (500, 10_000), (10_000, 100_000))
+  traffic.add("region=eu client=bot", (0, 1_000_000), (70_000, 1_000_000))
+  traffic.add("region=us client=web", (1000, 1_000_000), (1100, 100_000))
+  traffic.add("region=us client=ios", (50_000, 1_000_000), (6000, 100_000))
+  traffic.add("region=us client=tv", (1000, 100_000), (3000, 100_000))
+  traffic.add("region=ap client=tv", (1000, 1_000_000), (1000, 1_000_000))
+  found = report_with(traffic, "region client", Options { max_slices: 2 })
+  expect found.findings.map(finding => finding.excess) == [80_000, 2000]
+}
