@@ -2758,3 +2758,20 @@ test "a larger cause is found in a lead that stopped looking worse when the list
   found = report_with(traffic, "region client", Options { max_slices: 2 })
   expect found.findings.map(finding => finding.excess) == [80_000, 2000]
 }
+
+test "beside a shift, a short list has causes as large as those at the top of a long one" (
+  small: [Volume; 3],
+  count: Few,
+  in_eu: Volume,
+  surge: Few,
+  max_slices: Few,
+) {
+  in_ap = small[..count].map(size => 1500 + 50 * size)
+  traffic = masked_causes(in_ap, 15_000 + 500 * in_eu, surge + 1)
+  long = report_with(traffic, "region client", Options { max_slices: 27 })
+  short = report_with(traffic, "region client", Options { max_slices })
+  expect short.findings.size == min(max_slices, long.findings.size)
+
+  // The web clients in eu may go to either of the causes that they're in.
+  for at, finding in short.findings { expect finding.excess >= long.findings[at].excess - 100 }
+}
