@@ -178,7 +178,8 @@ the same time. A full list has the largest causes that were found, and the small
 remaining errors, so raise `MaxSlices` if many remain. If the ending is "out of budget" or "the source
 failed", a larger cause may be among them too. Overlapping causes share out their errors in the order
 that they're found, so a broad cause can also be left out because smaller ones inside it took most of
-its errors.
+its errors. Beside large shifts, that order can also decide whether a cause stands out at all, so a
+longer list does very occasionally find one that a short list misses.
 
 **A slice can be blamed by chance.** Among some 100,000 values whose rates didn't change, one may be.
 
@@ -243,7 +244,8 @@ don't say that the right slices are found: a search that found nothing would mee
 - That a slice isn't blamed when its rate rose only because a flaky part of it got busier. It's tested
   on drawn traffic in which no combination's rate changed, at small budgets and large.
 - That a full list has the largest of the separate causes, or an ending that says it may not. It's
-  tested on planted causes, wherever the budget or the service gives out.
+  tested on planted causes, wherever the budget or the service gives out, and against a longer list
+  when a shift masks them.
 - `FullyChecked`. It's tested on drawn traffic against what the service answered, at any budget and with
   the service failing partway.
 - That new traffic is compared with the right past, and counts for no more than its origins. It's

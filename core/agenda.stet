@@ -8,9 +8,15 @@ type Agenda {
   ready: Heap<Lead>,
 
   // These have been tried, and are tried again once another cause is out of the way. Those that
-  // fell short may get a second look before then.
+  // fell short may get a second look before then. The ones that are too small for a full list get
+  // theirs last, and only matter because they may be hiding a larger cause.
   fell_short: Heap<Lead> = Heap(),
+  small_fell_short: Heap<Lead> = Heap(),
   waiting: List<Lead> = [],
+
+  // These no longer looked worse when they were recounted for a full list. They may again, once
+  // other causes have taken traffic out of them, so they're recounted when the rest have run out.
+  faded: List<Lead> = [],
 
   second_looks: SecondLooks = 0,
 
@@ -24,7 +30,9 @@ type Agenda {
 spec fn Agenda.rests_on(self, answers: Answers) -> Bool {
   are_answered(answers, @ready.items())
     and are_answered(answers, @fell_short.items())
+    and are_answered(answers, @small_fell_short.items())
     and are_answered(answers, @waiting)
+    and are_answered(answers, @faded)
 }
 
 // Between two findings, a lead is recounted at most once, and then dealt with.
@@ -56,7 +64,9 @@ fn Agenda.next(edit self, findings: ProofOnly<List<Finding>>) -> (Lead, Bool)? {
   if @second_looks >= max_second_looks { return none }
 
   @second_looks += 1
-  (try @fell_short.pop(is_more_promising), true)
+  if @fell_short.pop(is_more_promising) is some(lead) { return (lead, true) }
+
+  (try @small_fell_short.pop(is_more_promising), true)
 }
 
 // Makes all the leads ready.
@@ -64,7 +74,18 @@ fn Agenda.wake(edit self) {
   claim every answers: Answers { not (old self).rests_on(answers) or @rests_on(answers) }
 
   @waiting.append(replace(edit @fell_short, Heap()).into_list())
+  @waiting.append(replace(edit @small_fell_short, Heap()).into_list())
   while @waiting.pop() is some(again) {
+    invariant every answers: Answers { not (old self).rests_on(answers) or @rests_on(answers) }
+
+    @ready.push(again, is_more_promising)
+  }
+}
+
+fn Agenda.revive(edit self) {
+  claim every answers: Answers { not (old self).rests_on(answers) or @rests_on(answers) }
+
+  while @faded.pop() is some(again) {
     invariant every answers: Answers { not (old self).rests_on(answers) or @rests_on(answers) }
 
     @ready.push(again, is_more_promising)

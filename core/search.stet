@@ -36,7 +36,8 @@ const min_concentration = 4.0
 const max_calm_values = 10
 
 // A slice may only seem to fall short because of a shift that takes many queries to see. So when
-// the leads run out, this many of those slices get a second look, with whatever is left.
+// the leads run out, this many of those slices get a second look, with whatever is left. Once the
+// list is full, there are as many again after each cause.
 const max_second_looks = 20
 
 // Measuring other traffic may go through every value of an attribute. Known answers are free, so
@@ -177,7 +178,7 @@ spec fn Search.are_smaller(self, parts: [Part], whole: Part) -> Bool {
 }
 
 // What became of a lead. A finding comes with any siblings that were seen on the way to it.
-type Outcome = found(List<Part>) | recounted(Lead) | fell_short | put_off | set_aside
+type Outcome = found(List<Part>) | recounted(Lead) | faded | fell_short | put_off | set_aside
 
 pub fn Search.new(
   take meter: Meter,
@@ -290,13 +291,18 @@ fn Search.next_cause(edit self, edit agenda: Agenda, may_pause: Bool = false) ->
     match outcome {
       :found(siblings) => {
         if @is_full() { @follow_siblings(siblings, agenda.reserve) }
+
+        // Small causes mustn't use up the second looks that a larger one needs.
+        if @is_full() and not @is_hurried() { agenda.second_looks = 0 }
         return lead
       }
       :recounted(rest) => agenda.ready.push(rest, is_more_promising)
       :fell_short if not is_second_look and @may_hold_larger(lead.part.counts) =>
         agenda.fell_short.push(lead, is_more_promising)
+      :fell_short if not is_second_look => agenda.small_fell_short.push(lead, is_more_promising)
       :fell_short | :put_off => agenda.waiting.push(lead)
-      :set_aside => {}
+      :faded if @is_full() and @may_hold_larger(lead.part.counts) => agenda.faded.push(lead)
+      :faded | :set_aside => {}
     }
   }
 }
@@ -320,7 +326,7 @@ fn Search.try_lead(edit self, lead: Part, is_second_look: Bool, reserve: Int) ->
   filter = @ledger.uncredited(lead.filter.slice)
   if filter != lead.filter {
     // It may only have looked bad because it overlaps a slice that has since been credited.
-    if @recount(lead, filter) is some(rest) { :recounted(rest) } else { :set_aside }
+    if @recount(lead, filter) is some(rest) { :recounted(rest) } else { :faded }
   } else if not lead.counts.fits_in(@ledger.rest) {
     @set_aside(lead, :inconsistent)
     :set_aside

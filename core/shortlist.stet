@@ -64,11 +64,14 @@ fn Search.skips_cells(self, counts: Counts) -> Bool {
   @is_minor(counts) and (@is_hurried() or @meter.used > @meter.budget / 4)
 }
 
-// A lead that can't hold a larger cause only matters if it stands out, and so could hide one.
+// A lead that can't hold a larger cause only matters if it may stand out, and so could hide one.
 fn Search.can_wait(self, lead: Part, reserve: Int) -> Bool {
   if @is_minor(lead.judged()) and @meter.left() < reserve { return true }
 
-  not @may_hold_larger(lead.counts) and lead.counts.fits_in(@ledger.rest) and not @is_distinct(lead)
+  not @may_hold_larger(lead.counts)
+    and lead.counts.fits_in(@ledger.rest)
+    and not @is_distinct(lead)
+    and not @may_be_masked(lead)
 }
 
 // The minor leads only get half of the queries until the others have been tried.
@@ -104,6 +107,9 @@ fn Search.find_causes(edit self, edit agenda: Agenda) fails Stop {
     invariant Metrics.count.calls.size + @meter.left() == old @meter.left()
 
     @reorder(edit agenda)
+    if @find_batch(edit agenda) { continue }
+
+    agenda.revive()
     if not @find_batch(edit agenda) { return }
   }
 }
