@@ -2775,3 +2775,25 @@ test "beside a shift, a short list has causes as large as those at the top of a 
   // The web clients in eu may go to either of the causes that they're in.
   for at, finding in short.findings { expect finding.excess >= long.findings[at].excess - 100 }
 }
+
+test "a failing new version that's been counted is listed if the service fails in the first scan" {
+  var service = Failing { traffic: in_eu(healthy_v2, failing_v3), answers: each(3, 4, 5) }
+  listed = service.traffic.marking("version region")
+  found = with Metrics = edit service { explain(0, listed, Options {}) }
+  expect found.findings == [] and found.ending == :source_failed
+  expect found.reasons() == [(slice("version=v3"), :unchecked)]
+}
+
+test "it's listed even if the search stops partway through its own attribute" {
+  traffic = bad_deploy()
+  listed = [Attribute { name: "version", values: ["v3", "v2", "v1"], is_rollout: true }]
+  failed = with Metrics = Failing { traffic, answers: 2 } { explain(0, listed, Options {}) }
+  spent = with Metrics = Flaky { traffic, failures: burst(1, 8) } {
+    explain(0, listed, Options { budget: 10, retries: 8 })
+  }
+
+  expect (failed.ending, spent.ending) == (:source_failed, :out_of_budget)
+  for found in [failed, spent] {
+    expect found.reasons() == [(slice("version=v3"), :unchecked)]
+  }
+}
