@@ -2797,3 +2797,29 @@ test "it's listed even if the search stops partway through its own attribute" {
     expect found.reasons() == [(slice("version=v3"), :unchecked)]
   }
 }
+
+test "wherever the first scan stops, each failing value that's been counted is listed" (
+  drawn: [(Bool, Reach, Bool); 4],
+  is_marked: Bool,
+  is_version_first: Bool,
+) {
+  var traffic = deploy([("region=eu", healthy_v2, (0, 0)), ("region=us", healthy_v2, (0, 0))])
+  var failing = List<Slice>()
+  for n, (had_canary, during, does_fail) in drawn {
+    // It's either new, or had a canary that's too short to show a rise.
+    past = if had_canary { 100 } else { 0 }
+    requests = if past > 0 { 100_000 } else { max(during.requests, 99) }
+    errors = if not does_fail { 0 } else if past > 0 { 5000 } else { requests }
+    traffic.add("region=eu version=w{n}", (0, past), (errors, requests))
+    if does_fail { failing.push(slice("version=w{n}")) }
+  }
+
+  names = if is_version_first { "version region" } else { "region version" }
+  listed = if is_marked { traffic.marking(names) } else { traffic.listing(names) }
+  for answers in 1..9 {
+    var service = Failing { traffic, answers }
+    found = with Metrics = edit service { explain(0, listed, Options {}) }
+    counted = failing.filter(value => service.answered.has(Filter { slice: value, excluded: [] }))
+    expect Set.of(found.unranked.map(each => each.filter.slice)) == Set.of(counted)
+  }
+}
