@@ -175,6 +175,7 @@ A finding stands when the budget or the service gives out before its combination
   the old values after the closer look, if it hasn't been. Unless that clears it, it's listed with "no old
   traffic beside it", or as a possible shift as above. It's listed as not checked if the search stopped
   first, or couldn't afford to compare them along any attribute. That doesn't change the ending.
+- A value that's been counted is listed in the same way if the search stops before the others have been.
 - It's cleared if the old values rose over half as much as it did beside them, and their rise is beyond
   the chance in both sides. It's also cleared if it rose at most half as much there as it did overall,
   and that gap is beyond chance. If the old values improved, its rise there is measured from theirs.

@@ -207,10 +207,9 @@ pub fn Search.run(edit self, attributes: [Attribute]) fails Stop {
   proved require every attribute in attributes { @ledger.listed.has(attribute) }
   claim @is_consistent()
 
-  // Only retries can use up the budget this early.
-  leads = @scan(attributes) catch :out_of_budget {
+  leads = @scan(attributes) catch why {
     @list_unnamed(true)
-    fail :out_of_budget
+    fail why
   }
 
   var stop: Stop? = none
@@ -352,8 +351,12 @@ fn Search.scan(edit self, attributes: [Attribute]) -> List<Lead> fails Stop {
   for attribute in attributes {
     invariant are_answered(@meter.answers, leads)
 
-    var found = @divide(everything, attribute)
-    if attribute.is_rollout { found = @learn_rollout(attribute.name, found) }
+    counted = @divide(everything, attribute) catch why {
+      _ = @note_values(attribute, known_split(@meter, everything, attribute))
+      fail why
+    }
+
+    found = @note_values(attribute, counted)
 
     // Without this, the proof only just passes.
     prove found.whole == everything.counts and @are_inside(found.parts, everything)
@@ -369,15 +372,29 @@ fn Search.scan(edit self, attributes: [Attribute]) -> List<Lead> fails Stop {
     for part in found.parts {
       if @is_lead(part) {
         leads.push(Lead { part, promise: promise(part.judged(), found.whole.without(part.counts)) })
-      } else if @is_small_but_failing(part) {
-        @set_aside(part, :too_small)
-      } else if part.baseline is none and may_hide_rise(part.counts, @ledger.total) {
-        @outgrown.push(part)
       }
     }
   }
 
   leads
+}
+
+// Notes the values that have to be mentioned even if the search goes no further, and gives the new
+// ones their baselines.
+fn Search.note_values(edit self, attribute: Attribute, take counted: Split) -> Split {
+  proved require @ledger.listed.has(attribute)
+
+  found = if attribute.is_rollout { @learn_rollout(attribute.name, counted) } else { counted }
+  for part in found.inconsistent { @set_aside(part, :inconsistent) }
+  for part in found.parts {
+    if @is_small_but_failing(part) {
+      @set_aside(part, :too_small)
+    } else if part.baseline is none and may_hide_rise(part.counts, @ledger.total) {
+      @outgrown.push(part)
+    }
+  }
+
+  found
 }
 
 // Notes what a split of all the traffic shows about its attribute.
