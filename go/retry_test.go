@@ -256,3 +256,17 @@ func TestRetriedIsExactWheneverTheContextEnds(t *testing.T) {
 		}
 	}
 }
+
+func TestAQueryThatWasNeverSentIsNotCounted(t *testing.T) {
+	ctx, cancel := context.WithCancel(t.Context())
+	defer cancel()
+	report, calls, err := strain(ctx, Options{}, func(call int) error {
+		if call == 3 {
+			cancel()
+		}
+		return nil
+	})
+	if len(calls) != 3 || report.Queries != 3 || report.Ending != SourceFailed || !errors.Is(err, context.Canceled) {
+		t.Errorf("got %+v, %v after %q", report, err, calls)
+	}
+}
