@@ -270,3 +270,23 @@ func TestAQueryThatWasNeverSentIsNotCounted(t *testing.T) {
 		t.Errorf("got %+v, %v after %q", report, err, calls)
 	}
 }
+
+func TestQueriesIsTheNumberOfCallsWheneverTheContextEnds(t *testing.T) {
+	everyOther := func(call int) error { return []error{errDown, nil}[call%2] }
+	for _, fail := range []func(int) error{never, everyOther, from(4)} {
+		for checks := range 30 {
+			report, calls, err := strain(&fleeting{t.Context(), checks}, Options{Retries: 2}, fail)
+			if report == nil {
+				if len(calls) > 0 || !errors.Is(err, context.Canceled) {
+					t.Errorf("after %d checks, got %v and the calls %q", checks, err, calls)
+				}
+				continue
+			}
+			retried := len(calls) - len(slices.Compact(slices.Clone(calls)))
+			if report.Queries != int64(len(calls)) || report.Retried != int64(retried) ||
+				(err != nil) != (report.Ending == SourceFailed) {
+				t.Errorf("after %d checks, Queries is %d for %d calls: %+v, %v", checks, report.Queries, len(calls), report, err)
+			}
+		}
+	}
+}
