@@ -142,6 +142,7 @@ A finding stands when the budget or the service gives out before its combination
 - If a query's last try fails, the ending is "the source failed", and the error is that try's.
 - Nothing is tried again once the caller's context has ended, or after the service panics. A timeout of
   the service's own is a failure like any other.
+- A query that isn't sent, because the context has ended, isn't counted in `Queries`.
 - `Retried` is how many times a query was sent again.
 - Retries don't change which attributes are skipped, or count toward the 200,000 above.
 - No queries are set aside for retries, so they may use up the budget partway through a check. A slice

@@ -227,13 +227,12 @@ don't say that the right slices are found: a search that found nothing would mee
 
 **The queries**
 - The service is asked at most `Budget` times, including retries. `Queries` counts the tries, and
-  `Retried` counts those that were retries. But if `ctx` ends between two queries, `Queries` includes one
-  that never reached the service.
+  `Retried` counts those that were retries. That the Go code passes each try on is only tested.
 - A query is only sent again straight after it has failed, and at most `Retries` more times. No other
   query follows a failure.
 - A failed query is tried again until its retries or the budget run out, or the Go code says to stop.
   That it says so just when `ctx` has ended or the service has panicked is only tested.
-- With valid arguments, there's a report unless the first query gets no answer, or one that's impossible
+- With valid arguments, there's a report unless the first query isn't sent or gets no answer, or one that's impossible
   or has no requests before the incident.
 - A search ends if the service's calls do, and has no panic of its own. That says nothing about how long
   it takes, or about running out of memory.

@@ -355,7 +355,7 @@ Witness is Metrics {
     @traffic.answer(filter)
   }
 
-  fn may_retry(self, _source: Source) -> Bool { true }
+  fn may_send(self, _source: Source, _filter: Filter) -> Bool { true }
 }
 
 test "a finding has been split by each listed value of each attribute that it doesn't name" (
@@ -1314,7 +1314,7 @@ Failing is Metrics {
     @traffic.answer(filter)
   }
 
-  fn may_retry(self, _source: Source) -> Bool { true }
+  fn may_send(self, _source: Source, _filter: Filter) -> Bool { true }
 }
 
 test "wherever the budget or the service gives out, a list that's called full has the largest" (
@@ -2165,7 +2165,7 @@ Flaky is Metrics {
     @traffic.answer(filter)
   }
 
-  fn may_retry(self, _source: Source) -> Bool { true }
+  fn may_send(self, _source: Source, _filter: Filter) -> Bool { true }
 }
 
 fn retrying(traffic: Traffic, names: Str, failures: [Int], options: Options) -> Report {

@@ -15,9 +15,10 @@ pub port Metrics {
   // Counts the requests that pass the filter, or returns none if the service couldn't.
   count(source: Source, filter: Filter) -> Counts?
 
-  // Says whether the query that has just failed may be sent again, which it then is. It may not if
-  // the caller has given up, or the service has crashed.
-  may_retry(source: Source) -> Bool
+  // Says whether a query may be sent, which it then is. It may not if the caller has given up, or
+  // the service has crashed. This is asked before each try, so that every count reaches the
+  // service.
+  may_send(source: Source, filter: Filter) -> Bool
 }
 
 // Why no more can be asked.
@@ -47,7 +48,7 @@ pub type Meter {
   pub readonly used: Int,
   pub readonly retried: Int = 0,
 
-  // True once a query's last try has failed.
+  // True once a query's last try has failed, or the host has refused to send one.
   has_failed: Bool = false,
 
   // Every query so far, with what the service said.
@@ -60,7 +61,7 @@ pub type Meter {
   }
   claim every filter, counts in @answers { has_answer(@log, filter, counts) }
   claim @has_failed or every query in @log { @answers.has(query.filter) }
-  claim @has_failed == (@log.size > 0 and @log[@log.size - 1].answer is none)
+  claim @has_failed or @log.size == 0 or @log[@log.size - 1].answer is not none
   claim is_orderly(@log, @retries) and @retried == retries_in(@log)
 
 pub spec fn has_answer(log: [Query], filter: Filter, counts: Counts) -> Bool {
@@ -177,13 +178,19 @@ pub fn Meter.count(edit self, filter: Filter) -> Counts fails Stop {
   claim if succeeds { @answers.get(filter) == result }
 
   // It only gives up on a query when the retries or the budget run out, or the host says to.
-  claim if fails and @used > old @used {
-    Metrics.count.calls.size == 1 + @retries or @left() == 0 or Metrics.may_retry returned false
+  claim if fails and not old @has_failed {
+    Metrics.count.calls.size == 1 + @retries or @left() == 0 or Metrics.may_send returned false
   }
+
+  claim fails or @has_failed == old @has_failed
 
   if @answers.get(filter) is some(known) { return known }
   if @has_failed { fail :source_failed }
   if @used == @budget { fail :out_of_budget }
+  if not Metrics.may_send(@source, filter) {
+    @has_failed = true
+    fail :source_failed
+  }
 
   // Each retry comes out of the budget too.
   (answer, retried) = ask(@source, filter, min(@retries, @left() - 1))
@@ -201,10 +208,10 @@ pub fn Meter.count(edit self, filter: Filter) -> Counts fails Stop {
 // many times it was sent again.
 fn ask(source: Source, filter: Filter, retries: Retries) -> (Counts?, Int) {
   claim 0 <= result.1 <= retries and sent() == tries(filter, result.1, result.0)
-  claim result.0 is not none or result.1 == retries or Metrics.may_retry returned false
+  claim result.0 is not none or result.1 == retries or Metrics.may_send returned false
 
   var answer = Metrics.count(source, filter), retried = 0
-  while answer is none and retried < retries and Metrics.may_retry(source) {
+  while answer is none and retried < retries and Metrics.may_send(source, filter) {
     answer = Metrics.count(source, filter)
     retried += 1
   }

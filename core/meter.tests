@@ -1,4 +1,8 @@
 import ./helpers { counts, slice }
+import ./traffic { Traffic }
+
+// The tests set each answer themselves, and this only lets the queries be sent.
+with Metrics = Traffic { cells: [] }
 
 fn only(text: Str) -> Filter { Filter { slice: slice(text), excluded: [] } }
 
@@ -27,10 +31,7 @@ test "nothing new is asked after a failure" {
 }
 
 fn answer_in_turn(answers: [Counts?]) {
-  for answer in answers {
-    Metrics.count.answer_next(answer)
-    if answer is none { Metrics.may_retry.answer_next(true) }
-  }
+  for answer in answers { Metrics.count.answer_next(answer) }
 }
 
 test "each query has its own retries, and its answer is remembered" {
@@ -49,7 +50,6 @@ test "the retries stop at the allowance or the budget, and nothing is asked afte
   (budget, retries) = each((10, 2), (3, 2), (3, 10), (3, Int.max_value()))
   var meter = Meter.new(7, budget, retries)
   for _ in 0..3 { Metrics.count.answer_next(none) }
-  for _ in 0..2 { Metrics.may_retry.answer_next(true) }
   expect meter.count(only("region=eu")) fails :source_failed
   expect meter.count(only("region=eu")) fails :source_failed
   expect meter.count(only("region=us")) fails :source_failed
@@ -58,12 +58,17 @@ test "the retries stop at the allowance or the budget, and nothing is asked afte
 
 test "a query isn't sent again once the host says not to" {
   var meter = Meter.new(7, 10, retries: 5)
-  for may_retry in [true, false] {
-    Metrics.count.answer_next(none)
-    Metrics.may_retry.answer_next(may_retry)
-  }
-
+  answer_in_turn([none, none])
+  for may_send in [true, true, false] { Metrics.may_send.answer_next(may_send) }
   expect meter.count(only("region=eu")) fails :source_failed
   expect (Metrics.count.calls.size, meter.retried) == (2, 1)
-  expect Metrics.may_retry.calls.map(call => call.args.source) == [7, 7]
+  expect Metrics.may_send.calls.map(call => call.args.source) == [7, 7, 7]
+}
+
+test "a query that the host won't send isn't counted, and nothing is asked afterward" {
+  var meter = Meter.new(7, 10, retries: 5)
+  Metrics.may_send.answer_next(false)
+  expect meter.count(only("region=eu")) fails :source_failed
+  expect meter.count(only("region=us")) fails :source_failed
+  expect (Metrics.count.calls.size, Metrics.may_send.calls.size, meter.used) == (0, 1, 0)
 }

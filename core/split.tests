@@ -1,6 +1,9 @@
 import ./helpers { counts, slice }
 import ./traffic { Traffic }
 
+// This lets the queries be sent, in the tests that set each answer themselves.
+with Metrics = Traffic { cells: [] }
+
 // Splits traffic that has 100 errors in 1,000 requests in each window.
 fn by_region(eu: Counts, us: Counts) -> Split {
   Metrics.count.answer_next(eu)

@@ -21,7 +21,7 @@ pub data Traffic {
 
 pub Traffic is Metrics {
   fn count(self, _source: Source, filter: Filter) -> Counts? { @answer(filter) }
-  fn may_retry(self, _source: Source) -> Bool { true }
+  fn may_send(self, _source: Source, _filter: Filter) -> Bool { true }
 }
 
 pub fn Traffic.answer(self, filter: Filter) -> Counts? {

@@ -82,8 +82,12 @@ func Explain(ctx context.Context, source Source, attributes []Attribute, options
 type call struct {
 	ctx      context.Context
 	source   Source
-	err      error // Why the latest try failed, if it did.
+	err      error // Why the latest query has no answer, if it has none.
 	panicked any
+}
+
+func (c *call) fail(question Filter, err error) {
+	c.err = fmt.Errorf("drilldown: counting %v: %w", question, err)
 }
 
 //export drilldownCount
@@ -94,19 +98,9 @@ func drilldownCount(handle C.uint64_t, filter *C.drilldown_Filter) (answer C.dri
 	defer func() { call.panicked = recover() }()
 
 	question := goFilter(*filter)
-	var counts Counts
-	var err error
-
-	// The context was just checked for a retry. If it has ended since, the retry still has to be
-	// sent, because the library counts it.
-	if isRetry := call.err != nil; !isRetry {
-		err = call.ctx.Err()
-	}
-	if err == nil {
-		counts, err = call.source.Count(call.ctx, question)
-	}
+	counts, err := call.source.Count(call.ctx, question)
 	if err != nil {
-		call.err = fmt.Errorf("drilldown: counting %v: %w", question, err)
+		call.fail(question, err)
 		return C.drilldown_CountsOrNone{is_some: false}
 	}
 	call.err = nil
@@ -116,10 +110,20 @@ func drilldownCount(handle C.uint64_t, filter *C.drilldown_Filter) (answer C.dri
 
 // It's the caller's context that decides, and not the error, which may be the source's own timeout.
 //
-//export drilldownMayRetry
-func drilldownMayRetry(handle C.uint64_t) C.bool {
+//export drilldownMaySend
+func drilldownMaySend(handle C.uint64_t, filter *C.drilldown_Filter) (may C.bool) {
 	call := cgo.Handle(handle).Value().(*call)
-	return call.panicked == nil && call.ctx.Err() == nil
+	if call.panicked != nil {
+		return false
+	}
+	defer func() { call.panicked = recover() }()
+
+	// If this would have been a retry, the error stays that of the last try.
+	err := call.ctx.Err()
+	if err != nil && call.err == nil {
+		call.fail(goFilter(*filter), err)
+	}
+	return err == nil
 }
 
 // lend lets the library read the attributes in place, until they're unpinned.
