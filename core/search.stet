@@ -271,6 +271,8 @@ fn Search.next_cause(edit self, edit agenda: Agenda, may_pause: Bool = false) ->
       and @ledger.rest.during.errors < old @ledger.rest.during.errors
   }
 
+  claim if succeeds and result is none { identical(@ledger, old @ledger) }
+
   var may_be_done = true
   loop {
     decreases (
@@ -724,7 +726,11 @@ fn Search.weigh_inside(
   most_left_out = @most_left_out(cells)
   var traced = List<Traced>(), is_rough = false
   for parts in [cells.others[..], cells.parts[..]] {
+    invariant Metrics.count.calls.size + @meter.left() == old @meter.left()
+
     for part in parts {
+      invariant Metrics.count.calls.size + @meter.left() == old @meter.left()
+
       (own, was_rough) = if part.baseline is some(baseline) and whole.baseline is some(wider) {
         (lender, was_rough) = @trace(part.lender(), wider.as_part(), reserve, most_left_out)
         (lender.lent_to(part.counts, baseline.filter.slice), was_rough)

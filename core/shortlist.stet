@@ -105,6 +105,7 @@ fn Search.find_causes(edit self, edit agenda: Agenda) fails Stop {
   loop {
     decreases @ledger.rest.during.errors
     invariant Metrics.count.calls.size + @meter.left() == old @meter.left()
+    invariant @meter.log == old @meter.log + sent() and keeps(@meter.answers, old @meter.answers)
 
     @reorder(edit agenda)
     if @find_batch(edit agenda) { continue }
@@ -120,6 +121,7 @@ fn Search.find_batch(edit self, edit agenda: Agenda) -> Bool fails Stop {
   proved require agenda.rests_on(@meter.answers) and @covers(@attributes)
   claim if succeeds { agenda.rests_on(@meter.answers) }
   claim if succeeds and result { @ledger.rest.during.errors < old @ledger.rest.during.errors }
+  claim if succeeds { @ledger.rest.during.errors <= old @ledger.rest.during.errors }
 
   size = if @is_hurried() { max((@ledger.findings.size - @max_slices) / 2, 1) } else { 1 }
   for found in 0..size {
