@@ -2823,3 +2823,36 @@ test "wherever the first scan stops, each failing value that's been counted is l
     expect Set.of(found.unranked.map(each => each.filter.slice)) == Set.of(counted)
   }
 }
+
+test "a bad version isn't cleared just because it runs on a flaky client" {
+  var traffic = deploy([("client=web", (1000, 1_000_000), (0, 0))])
+  traffic.add("client=bot version=v2", (20_000, 100_000), each((20, 100), (60, 300)))
+  traffic.add("client=bot version=v3", (0, 0), (25_000, 100_000))
+  expect rolled(traffic, "client version").reasons().has((slice("version=v3"), :no_old_traffic))
+}
+
+test "a version that fails no more than the old one anywhere isn't listed for where it runs" (
+  drawn: [(Rate, Moved); 4],
+) {
+  var traffic = Traffic { cells: [] }
+  for n, (rate, drawn_fifths) in drawn {
+    // The first region always has both versions.
+    fifths = if n == 0 { drawn_fifths.clamp(1, 4) } else { drawn_fifths }
+    errors = 5 + rate.errors / 10
+    (v2, v3) = (200 * (5 - fifths), 200 * fifths)
+    traffic.add("region=r{n} version=v2", (1000 * errors, 1_000_000), (errors * v2, 1000 * v2))
+    traffic.add("region=r{n} version=v3", (0, 0), (errors * v3, 1000 * v3))
+  }
+
+  expect not rolled(traffic, "region version").reasons().has((slice("version=v3"), :no_old_traffic))
+}
+
+test "nor is it listed if where it runs is only a little flakier than the rest" {
+  var traffic = Traffic { cells: [] }
+  traffic.add("region=eu version=v2", (1000, 100_000), (800, 80_000))
+  traffic.add("region=eu version=v3", (0, 0), (200, 20_000))
+  traffic.add("region=us version=v2", (11_000, 1_000_000), (0, 0))
+  traffic.add("region=us version=v3", (0, 0), (11_000, 1_000_000))
+  traffic.add("region=ap version=v2", (9000, 1_000_000), (9000, 1_000_000))
+  expect rolled(traffic, "region version").unranked == []
+}
