@@ -180,6 +180,8 @@ A finding stands when the budget or the service gives out before its combination
 - It's cleared if the old values rose over half as much as it did beside them, and their rise is beyond
   the chance in both sides. It's also cleared if it rose at most half as much there as it did overall,
   and that gap is beyond chance. If the old values improved, its rise there is measured from theirs.
+- Its overall rise leaves out a shift between combinations. If no rise is then left, the shift stays in,
+  and it's also cleared if the old values fail over half as often as it does, beyond chance.
 - "No old traffic beside it" is about the whole value. If v3 has all of a failing eu, and is as healthy
   as v2 in us, then eu is blamed and v3 isn't listed.
 - A new value is only listed for too few requests if it has too few during the incident.

@@ -2400,24 +2400,31 @@ fn staged(drawn: Stages, points: Int, do_regions_rise: Bool) -> Traffic {
 // Says whether v3 fails so much more often than its baseline that no test of chance could doubt it,
 // and nothing in the cells of `staged` speaks for it.
 fn is_plainly_failing(traffic: Traffic) -> Bool {
-  var own = 0.0, other = 0.0, requests = 0
+  var own = 0.0, other = 0.0, old_errors = 0.0, requests = 0, in_all = 0.0
   for cells in traffic.cells.chunks(2) {
     (older, newer) = (cells[0].counts, cells[1].counts.during)
+    excess = F64(newer.errors) - F64(newer.requests) * rate(older.before)
+    in_all += excess
     if older.during.requests == 0 { continue }
 
-    own += F64(newer.errors) - F64(newer.requests) * rate(older.before)
+    own += excess
     other += F64(newer.requests) * (rate(older.during) - rate(older.before))
+    old_errors += F64(newer.requests) * rate(older.during)
     requests += newer.requests
   }
 
   v3 = traffic.true_counts(Filter { slice: slice("version=v3"), excluded: [] }).during
-  overall = rate(v3) - rate(traffic.true_counts(Filter.everything()).before)
-  did_alike = other > 0.0 and own <= 2.0 * other + 1e-6
+  chance = 8.0 * F64(v3.errors).sqrt()
+  baseline = traffic.true_counts(Filter.everything()).before
+  beyond_baseline = F64(v3.errors) - F64(v3.requests) * rate(baseline)
+  may_be_shift = in_all <= chance
+  did_alike = (other > 0.0 and own <= 2.0 * other + 1e-6) or (may_be_shift and old_errors > 9.0)
 
   // A few requests can do well by luck.
-  missing = overall * F64(requests) - own
+  overall = if may_be_shift { max(beyond_baseline, in_all) } else { in_all }
+  missing = overall * F64(requests) / F64(v3.requests) - own
   did_far_better = own <= missing + 1e-6 and missing > 9.0
-  overall * F64(v3.requests) > 8.0 * F64(v3.errors).sqrt() and not did_alike and not did_far_better
+  beyond_baseline > chance and not did_alike and not did_far_better
 }
 
 // Says whether a search by region and version lists v3, or names it in a cause. That may be one

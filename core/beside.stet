@@ -1,7 +1,7 @@
 // Compares a new value with the old values beside it. All counts here have to be valid.
 
 import ./counts { Counts }
-import ./evidence { is_beyond_chance, max_rounding, rate, weigh }
+import ./evidence { Evidence, is_beyond_chance, max_rounding, rate, rise, weigh }
 
 // One combination of the other attributes, in which both sides have requests during the incident.
 pub data Pair {
@@ -55,7 +55,9 @@ pub type Balance {
   variance: F64 = 0.0,
   if_shared: F64 = 0.0,
 
+  // The new value's errors, and those that it would have at the old values' rate.
   errors: F64 = 0.0,
+  old_errors: F64 = 0.0,
 }
 
 pub fn Balance.of(pairs: [Pair], mix: Mix) -> Balance {
@@ -89,7 +91,8 @@ fn Balance.add(edit self, pair: Pair, mix: Mix) {
   doubt = if mix == :by_value { requests * requests * pair.mix_variance() } else { 0.0 }
   @variance += errors + scale * rate(other) + doubt
   @if_shared += scale * rate(own)
-  @errors += errors + requests * rate(other)
+  @errors += errors
+  @old_errors += requests * rate(other)
 }
 
 fn Pair.past_requests(self) -> F64 { F64(@newer.before.requests) + F64(@older.before.requests) }
@@ -137,20 +140,32 @@ pub fn Balance.standing(self, min_sample: Int) -> Standing {
 // Old values that improved don't make a new one's rise any more real.
 fn Balance.is_twice(self, excess: F64) -> Bool {
   low = max(@old_excess, 0.0)
-  excess + max_rounding * @errors >= 2.0 * low
+  excess + max_rounding * (@errors + @old_errors) >= 2.0 * low
     and is_beyond_chance(excess - low, max(@variance, @if_shared))
 }
 
-// Says whether the pairs speak for a new value whose rate rose this much overall. Either the old
-// values rose over half as much as it did beside them, or it rose under half as much there as
-// overall. Each has to be beyond chance, since a few requests can look like anything.
-pub fn Balance.clears(self, overall_rise: F64) -> Bool {
-  is_shared = @excess < 2.0 * @old_excess and is_beyond_chance(@old_excess, @variance)
+// Says whether the pairs speak for a new value, beyond chance. This takes all of its traffic, and
+// what that shows when each combination is compared with its own baseline.
+pub fn Balance.clears(self, overall: Counts, by_cells: Evidence) -> Bool {
+  if @is_near(@excess, @old_excess) { return true }
 
-  // If the old values improved, it should have too.
+  // If it only runs where traffic already failed, there are no rises to compare.
+  if not by_cells.shows_worsening() {
+    return @is_near(@errors, @old_errors) or @is_far_below(rise(overall))
+  }
+
+  @is_far_below(rate(overall.during) - by_cells.expected / F64(overall.during.requests))
+}
+
+fn Balance.is_near(self, own: F64, older: F64) -> Bool {
+  own < 2.0 * older and is_beyond_chance(older, @variance)
+}
+
+// If the old values improved, the new one should have too.
+fn Balance.is_far_below(self, overall_rise: F64) -> Bool {
   own = @excess - min(@old_excess, 0.0)
   missing = overall_rise * F64(@requests) - own
-  is_shared or (own <= missing and is_beyond_chance(missing, @errors + missing))
+  own <= missing and is_beyond_chance(missing, @errors + missing)
 }
 
 // Returns how far the new value's rise is beyond twice the old ones'.

@@ -42,7 +42,8 @@ test "only enough requests can clear a new value that rose 5 points overall" {
     (pair((0, 100), (1000, 1_000_000)), false),
     (pair((6000, 200_000), (1000, 1_000_000)), false),
   )
-  expect Balance.of([sides], :by_value).clears(0.05) == is_cleared
+  overall = counts((1000, 1_000_000), (51_000, 1_000_000))
+  expect Balance.of([sides], :by_value).clears(overall, weigh([overall], overall)) == is_cleared
 }
 
 test "a new value that didn't rise isn't worse than old ones that improved" {

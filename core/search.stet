@@ -12,7 +12,7 @@ import ./beside { Balance, Pair, Standing }
 import ./counts { Counts }
 import ./evidence {
   Evidence, Rise, Role, Traced, excess, highest_rise, is_worse, lacks_past, may_hide_rise, promise,
-  rise, stands_out, weigh_traced,
+  rise, stands_out, weigh, weigh_traced,
 }
 import ./filter { Condition, Filter, Slice }
 import ./ledger {

@@ -95,7 +95,8 @@ fn Search.compare_sides(edit self, sides: Sides, attributes: [Attribute], room: 
   crowd = crowd_in((sides.own.baseline?.counts else older), sides.own.counts, older)
   for edit meeting in meetings { meeting.pair.crowd = crowd }
 
-  trial = @settle(sides, meetings, room)
+  by_cells = weigh((cells.others + cells.parts).map(part => part.judged()), sides.both.judged())
+  trial = @settle(sides, meetings, by_cells, room)
   covered = @covered_by(cells)
   is_covered = not is_rough and attributes.all(attribute => covered.has(attribute.name))
   is_lumped = cells.attributes.is_empty() and not attributes.is_empty()
@@ -164,7 +165,13 @@ fn crowd_in(on_any: Counts, own: Counts, older: Counts) -> F64 {
 }
 
 // The old values are only counted one by one if a shift between them could matter.
-fn Search.settle(edit self, sides: Sides, meetings: [Meeting], room: Int) -> Trial fails Stop {
+fn Search.settle(
+  edit self,
+  sides: Sides,
+  meetings: [Meeting],
+  by_cells: Evidence,
+  room: Int,
+) -> Trial fails Stop {
   var pairs = meetings.map(each => each.pair)
   at_worst = Balance.of(pairs, :at_worst).standing(@ledger.min_sample)
   if at_worst is :worse | :alone { return Trial { standing: at_worst } }
@@ -194,6 +201,6 @@ fn Search.settle(edit self, sides: Sides, meetings: [Meeting], room: Int) -> Tri
 
   balance = Balance.of(pairs, :by_value)
   standing = balance.standing(@ledger.min_sample)
-  is_undecided = standing == :alike and not balance.clears(rise(sides.own.judged()))
+  is_undecided = standing == :alike and not balance.clears(sides.own.judged(), by_cells)
   Trial { standing: if is_undecided { :alone } else { standing }, is_complete }
 }
