@@ -480,8 +480,10 @@ pub fn can_afford(meter: Meter, cells: [Part], attribute: Attribute, reserve: In
 
 // The unlisted traffic becomes a part too, if that takes no more than `most_left_out` exclusions.
 fn Cells.add(edit self, cell: Part, found: Split, most_left_out: Int? = none) {
-  busy = found.parts.filter(part => part.counts.during.requests > 0)
-  @parts.append(busy.map(part => Part { ..part, unlisted: cell.unlisted }))
+  for part in found.parts {
+    if part.counts.during.requests > 0 { @parts.push(Part { ..part, unlisted: cell.unlisted }) }
+  }
+
   @inconsistent.extend(found.inconsistent)
   if found.contradicts_whole { @contradicts_whole = true }
 

@@ -174,3 +174,22 @@ func TestVeryManyFindings(t *testing.T) {
 		t.Errorf("got %d findings, %d remaining and %d queries", len(report.Findings), report.Remaining, report.Queries)
 	}
 }
+
+// A flaky customer that isn't listed fails over to eu. Asking about it leaves out all the others.
+func TestUnlistedTrafficBesideVeryManyValues(t *testing.T) {
+	const customers = 100_000
+	for _, errors := range []int64{1, 11} {
+		c := &crowd{}
+		c.add(customers, rising(1000, 1, errors), rising(1000, 1, 1))
+		c.add(1, Counts{During: Window{1e6, 3e5}}, Counts{Before: Window{1e6, 3e5}})
+
+		listed := []Attribute{regions, numbered("customer", customers)}
+		report, err := Explain(t.Context(), c, listed, Options{Budget: 1_000_000})
+		if err != nil {
+			t.Fatalf("%.200v", err)
+		}
+		if want := (errors - 1) * customers; report.Explained != want || len(report.Findings) > 1 {
+			t.Errorf("%d findings explain %d, and not %d", len(report.Findings), report.Explained, want)
+		}
+	}
+}
