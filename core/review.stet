@@ -78,8 +78,6 @@ fn Search.part_of(self, finding: Finding) -> Part {
 fn Search.look_closer(edit self) -> Bool fails Stop {
   places = @places()
   for turn in Turn.all {
-    invariant Metrics.count.calls.size + @meter.left() == old @meter.left()
-
     for nth, at in places {
       // Without these, the proofs only just pass.
       invariant Metrics.count.calls.size + @meter.left() == old @meter.left()

@@ -729,8 +729,6 @@ fn Search.weigh_inside(
     invariant Metrics.count.calls.size + @meter.left() == old @meter.left()
 
     for part in parts {
-      invariant Metrics.count.calls.size + @meter.left() == old @meter.left()
-
       (own, was_rough) = if part.baseline is some(baseline) and whole.baseline is some(wider) {
         (lender, was_rough) = @trace(part.lender(), wider.as_part(), reserve, most_left_out)
         (lender.lent_to(part.counts, baseline.filter.slice), was_rough)
