@@ -60,8 +60,8 @@ A finding stands when the budget or the service gives out before its combination
   credited with. Of two equal causes, the one that was found first stays.
 - A cause that's too small for the list isn't reported, and its traffic and errors are among the rest.
   It still counts as an earlier finding for later slices, so their filters may exclude it.
-- While a larger cause may be left, a small lead that a shift may mask gets a closer comparison too, after
-  the larger ones. There are up to 20 of those after each cause, until causes are found in batches.
+- While a larger cause may be left, a small lead that a shift may mask is compared with measured traffic
+  too, after the larger leads. Up to 20 leads get that after each cause, until causes come in batches.
 - A large lead that no longer looks worse once the list is full is counted again when the others have
   run out, if more causes have been taken out of it since.
 - Leads that are already too small for the list get half of the queries that were left when it filled,

@@ -138,7 +138,8 @@ finding names and the few along which traffic may have moved.
 
 **The values that you don't list count as one more.** A shift among them can't be seen. The service is
 asked about them by a filter that excludes the listed ones, however many those are, so list them all if
-it can't take a long filter.
+it can't take a long filter. No slice is narrowed to them, so the search can take another path than if
+they had a name, and a borrowed past may then mislead it where it otherwise wouldn't.
 
 **New traffic has a borrowed past.** A combination that had no requests before, or hardly any, is
 compared with the most similar traffic that had: the same clients on the old version, say, or in the
@@ -232,8 +233,8 @@ don't say that the right slices are found: a search that found nothing would mee
   query follows a failure.
 - A failed query is tried again until its retries or the budget run out, or the Go code says to stop.
   That it says so just when `ctx` has ended or the service has panicked is only tested.
-- With valid arguments, there's a report unless the first query isn't sent or gets no answer, or one that's impossible
-  or has no requests before the incident.
+- With valid arguments, there's a report unless the first query isn't sent or gets no answer, or its
+  answer is impossible or has no requests before the incident.
 - A search ends if the service's calls do, and has no panic of its own. That says nothing about how long
   it takes, or about running out of memory.
 
@@ -259,7 +260,8 @@ don't say that the right slices are found: a search that found nothing would mee
 - That a combination which got both far busier and far worse is found. It's tested on drawn traffic.
 - That leaving values unlisted gets no slice blamed for a shift. It's tested on drawn failovers and
   rollouts, against a search that lists them as one more value.
-- That a failing version is named or listed, however long its canary was. It's tested on drawn canaries.
+- That a failing version is named or listed, however long its canary was. It's tested on drawn canaries
+  beside steady traffic.
 - The shifts that are left out when two rises are compared. They're tested on drawn traffic against
   rises worked out from the cells, and on noisy bad deploys and outages.
 - That a slice isn't ranked when its parts add up to more than it, or when it and its siblings add up
