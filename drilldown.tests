@@ -1,4 +1,3 @@
-import arrays
 import ./core/evidence { rate }
 import ./core/filter { Slice }
 import ./core/helpers { counts, slice }
@@ -2464,7 +2463,8 @@ test "a healthy new version with many requests beside it isn't listed, whichever
   is_late: Bool,
 ) {
   (v2, v3) = if is_late { (Reach.many, Reach.most) } else { (Reach.most, Reach.many) }
-  stages: Stages = arrays.map(drawn, ((rate, level)) => (rate, v2, v3, 50 * (level - 1)))
+  var stages: Stages = [(:healthy, v2, v3, 0); 3]
+  for at, (rate, level) in drawn { stages[at] = (rate, v2, v3, 50 * (level - 1)) }
   found = rolled(staged(stages, 0, true), "region version")
   expect not found.reasons().has((slice("version=v3"), :no_old_traffic))
 }
