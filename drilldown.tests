@@ -2863,3 +2863,20 @@ test "nor is it listed if where it runs is only a little flakier than the rest" 
   traffic.add("region=ap version=v2", (9000, 1_000_000), (9000, 1_000_000))
   expect rolled(traffic, "region version").unranked == []
 }
+
+test "a bad version is listed if its canary only just shows a rise, and not that it stands out" {
+  (usual, v2, past, v3) = each((3000, 1500, (4, 1485), 5000), (1000, 1500, (0, 800), 5500))
+  var traffic = Traffic { cells: [] }
+  for region in ["eu", "us"] {
+    traffic.add("region={region} version=v2", (usual, 1_000_000), (v2, 500_000))
+    traffic.add("region={region} version=v3", past, (v3, 500_000))
+  }
+
+  expect report_by(traffic, "region version").reasons() == [(slice("version=v3"), :too_small)]
+}
+
+test "a version whose canary shows its rise isn't listed if all traffic shares that" {
+  var traffic = past_canary((0, 800), (500, 500_000))
+  raise_all(edit traffic, "", 10)
+  expect report_by(traffic, "region version").unranked == []
+}
