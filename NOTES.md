@@ -125,6 +125,8 @@ A finding stands when the budget or the service gives out before its combination
 - A value that isn't new is also listed for too few requests if they grew over 20 times, no cause names
   it, it fails clearly more often than all traffic did before while its own past didn't, and its own
   rise isn't beyond chance. That's so even if all traffic grew as much, or shares its rise.
+- If its own rise is beyond chance, it's still listed if it rose twice as much as the rest of the traffic
+  by the overall past, and by its own past that gap is under about 5.7 standard deviations.
 - If the queries that are left can't cover a slice's check, it's listed as unranked and not checked,
   and the search goes on to its other leads. The ending is "out of budget" if it was the searched
   attributes that couldn't be covered. A skipped one only changes the ending of a full list.

@@ -163,8 +163,7 @@ attributes that always change together have the same limit.
 `MinSample` requests it's judged by its own past, which may be too short for its rise to be beyond
 chance. If it fails 1% of the time, that takes about 1,600 requests without an error. Marked or not,
 such a value is listed with "too few requests" if its requests grew over 20 times, and it fails clearly
-more often than all traffic did before, while its own past didn't. It isn't mentioned if it grew less,
-or if its past just shows a rise, but not that it rose more than other traffic did.
+more often than all traffic did before, while its own past didn't. One that grew less isn't mentioned.
 A `MinSample` above the canary's requests makes a marked value new, so that it can be ranked.
 
 **A new value's baseline is a borrowed past too.** It counts for no more excess than the same traffic on

@@ -51,10 +51,23 @@ fn growth(counts: Counts) -> F64 { F64(counts.during.requests) / F64(counts.befo
 // Says whether a part grew so much that its past can't show a rise, though it now fails clearly
 // more often than the whole did before, and didn't then.
 pub fn may_hide_rise(part: Counts, whole: Counts) -> Bool {
+  require part.fits_in(whole)
+
   growth(part) > max_growth
     and is_worse(part.against(whole))
     and not is_worse(Counts { before: whole.before, during: part.before })
-    and not is_worse(part)
+    and (not is_worse(part) or is_held_back(part, whole.without(part), whole))
+}
+
+// Says whether a part rose twice as much as the others by the whole's past, while its own past may
+// be too short to show the gap. That allows twice the variance, since the checks differ a little.
+fn is_held_back(part: Counts, others: Counts, whole: Counts) -> Bool {
+  others.has_sample(1)
+    and Rise { counts: part.against(whole), shift: 0.0 }.is_twice(Rise {
+      counts: others,
+      shift: 0.0,
+    })
+    and not is_beyond_chance(rise(part) - rise(others), 2.0 * rise_variance(part))
 }
 
 // Weighs some parts of `whole`. One that lacks a past, such as a new version, is compared with the

@@ -385,6 +385,7 @@ fn Search.scan(edit self, attributes: [Attribute]) -> List<Lead> fails Stop {
 // ones their baselines.
 fn Search.note_values(edit self, attribute: Attribute, take counted: Split) -> Split {
   proved require @ledger.listed.has(attribute)
+  proved require every part in counted.parts { part.counts.fits_in(@ledger.total) }
 
   found = if attribute.is_rollout { @learn_rollout(attribute.name, counted) } else { counted }
   for part in found.inconsistent { @set_aside(part, :inconsistent) }

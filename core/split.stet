@@ -227,6 +227,8 @@ fn split_alone(edit meter: Meter, whole: Part, attribute: Attribute) -> Split fa
 
 // Splits some traffic as far as the answers so far allow, which costs no queries.
 pub fn known_split(meter: Meter, whole: Part, attribute: Attribute) -> Split {
+  claim every part in result.parts { part.counts.fits_in(whole.counts) }
+
   found = known_split_alone(meter, whole, attribute)
   baseline = whole.baseline else return found
   found.with_baselines(known_split_alone(meter, baseline.as_part(), attribute))
