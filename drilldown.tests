@@ -2880,3 +2880,8 @@ test "a version whose canary shows its rise isn't listed if all traffic shares t
   raise_all(edit traffic, "", 10)
   expect report_by(traffic, "region version").unranked == []
 }
+
+test "a few new requests that had no errors don't clear a version, though the old one rose a little" {
+  traffic = deploy([("region=eu", (0, 0), replaced), ("region=us", (1500, 1_000_000), (0, 100))])
+  expect rolled(traffic, "region version").reasons() == [(slice("version=v3"), :no_old_traffic)]
+}
