@@ -157,8 +157,9 @@ pub fn Balance.clears(self, overall: Counts, by_cells: Evidence) -> Bool {
   @is_far_below(rate(overall.during) - by_cells.expected / F64(overall.during.requests))
 }
 
+// A new value that was lucky has a low variance, so it's also judged as if it had failed alike.
 fn Balance.is_near(self, own: F64, older: F64) -> Bool {
-  own < 2.0 * older and is_beyond_chance(older, @variance)
+  own < 2.0 * older and is_beyond_chance(older, max(@variance, @old_errors))
 }
 
 // If the old values improved, the new one should have too.
