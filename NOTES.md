@@ -1,12 +1,5 @@
 # Notes
 
-## Open questions
-- **Is "no old traffic beside it" the right reason for a new value that clearly did worse than the old
-  ones?** That happens if no cause names it, as when the list is full of larger ones. The ticket gives
-  just that reason, so it's used, though there may be plenty of old traffic.
-- **Is a new value cleared if it did far better beside the old ones than overall, but still twice as
-  badly as they did?** It's taken not to be, since the comparison then speaks against it.
-
 ## Rules that must always hold
 1. No error is credited to two slices.
 2. What's explained and what remains add up exactly to the total.
@@ -182,6 +175,8 @@ A finding stands when the budget or the service gives out before its combination
 - It's cleared if the old values rose over half as much as it did beside them, and their rise is beyond
   the chance in both sides. It's also cleared if it rose at most half as much there as it did overall,
   and that gap is beyond chance. If the old values improved, its rise there is measured from theirs.
+- It isn't cleared if it still did twice as badly as the old values, however much better it did beside
+  them than overall.
 - Its overall rise leaves out a shift between combinations. If no rise is then left, the shift stays in,
   and it's also cleared if the old values fail over half as often as it does, beyond chance.
 - "No old traffic beside it" is about the whole value. If v3 has all of a failing eu, and is as healthy

@@ -157,7 +157,9 @@ it runs may be blamed instead. If it fails clearly more often than its baseline,
 with "no old traffic beside it", so read that before you drain a region. It's only left out if the
 comparison clears it beyond chance, because the old values did about as badly, or because it did far
 better beside them than overall. That goes by the combinations that the budget covers. Two marked
-attributes that always change together have the same limit.
+attributes that always change together have the same limit. "No old traffic beside it" can also mark a
+value that did worse than plenty of old traffic, but is in no cause, as when the list is full of larger
+ones.
 
 **A small canary before the incident can keep a bad version from being ranked.** Once a value has had
 `MinSample` requests it's judged by its own past, which may be too short for its rise to be beyond
