@@ -2,11 +2,9 @@ import ./core/evidence { rate }
 import ./core/filter { Slice }
 import ./core/helpers { counts, slice }
 import ./core/ledger { Reason }
+import ./core/service { Faults, Service, burst }
 import ./core/traffic { Cell, Traffic, attributes, calm }
-
-fn report(traffic: Traffic, options: Options = Options {}) -> Report {
-  with Metrics = traffic { explain(0, attributes(), options) }
-}
+import ./tests/reports { Observed, credits, marks, observe, reasons, report }
 
 fn two_causes() -> Traffic {
   var traffic = calm()
@@ -50,28 +48,28 @@ test "a new version that fails isn't buried under slices that only got busier" {
   traffic.make_busier("client=legacy region=eu", 10)
   traffic.cells.push(Cell { labels: slice("version=v4"), counts: counts((0, 0), (900, 1000)) })
   newer = Attribute { name: "version", values: ["v4"] }
-  found = with Metrics = traffic { explain(0, attributes() + [newer], Options {}) }
+  found = report(traffic, :given(attributes() + [newer]))
   expect found.unranked.map(each => each.reason).first_items(2) == [:too_small, :traffic_shift]
 }
 
 test "the list is cut short at max_slices" {
-  found = report(two_causes(), Options { max_slices: 1 })
+  found = report(two_causes(), :usual, Options { max_slices: 1 })
   expect (found.explained, found.remaining, found.ending) == (5700, 2400, :list_full)
 }
 
 test "the minimum sample is the caller's" {
-  expect report(two_causes(), Options { min_sample: 90_000 }).findings.size == 1
-  expect report(two_causes(), Options { min_sample: 90_001 }).findings.size == 0
+  expect report(two_causes(), :usual, Options { min_sample: 90_000 }).findings.size == 1
+  expect report(two_causes(), :usual, Options { min_sample: 90_001 }).findings.size == 0
 }
 
 test "attributes that the budget can't cover are named" {
-  found = report(two_causes(), Options { budget: 20 })
+  found = report(two_causes(), :usual, Options { budget: 20 })
   expect found.skipped_attributes == ["client"]
-  expect report(two_causes(), Options { budget: 1 }).skipped_attributes.size == 3
+  expect report(two_causes(), :usual, Options { budget: 1 }).skipped_attributes.size == 3
 }
 
-test "repeated names and values count once" with Metrics = two_causes() {
-  expect explain(0, attributes() + attributes(), Options {}) == explain(0, attributes(), Options {})
+test "repeated names and values count once" {
+  expect report(two_causes(), :given(attributes() + attributes())) == report(two_causes())
 }
 
 test "if an attribute is given twice, either mark counts" {
@@ -169,7 +167,7 @@ test "each credit is for the finding's own cells, and no cell is in two findings
     }
   }
 
-  found = report(traffic, Options { budget })
+  found = report(traffic, :usual, Options { budget })
   for finding in found.findings { expect finding.counts == traffic.true_counts(finding.filter) }
   for cell in traffic.cells {
     expect found.findings.count(finding => cell.passes(finding.filter)) <= 1
@@ -214,7 +212,7 @@ test "wherever the budget runs out, the suspect at hand is left unchecked and no
   all = marked(full.findings, Set())
   var unchecked = Set<Slice>()
   for budget in 28..full.queries {
-    found = report(traffic, Options { budget })
+    found = report(traffic, :usual, Options { budget })
     unmarked = marked(found.findings, Set())
     if found.ending == :no_more_leads {
       // The cell-by-cell check shrinks to fit, so a smaller budget may still be enough.
@@ -250,18 +248,6 @@ test "counts near the largest Int are handled exactly" {
   expect found.excess == 27_000 * scale and 0 <= found.remaining < 1000
 }
 
-fn report_by(traffic: Traffic, names: Str, budget: Budget = default_budget) -> Report {
-  with Metrics = traffic { explain(0, traffic.listing(names), Options { budget }) }
-}
-
-fn Report.credits(self) -> List<(Slice, Int)> {
-  @findings.map(finding => (finding.filter.slice, finding.excess))
-}
-
-fn Report.reasons(self) -> List<(Slice, Reason)> {
-  @unranked.map(each => (each.filter.slice, each.reason))
-}
-
 // Returns customers c1 to c399, who each send 1,000 requests to each region in both windows. One of
 // those failed before, and each region comes with the number that fail during the incident.
 fn customers(regions: [(Str, Int)]) -> Traffic {
@@ -278,9 +264,9 @@ fn customers(regions: [(Str, Int)]) -> Traffic {
 test "a region isn't blamed because one of very many customers got busier" {
   var traffic = customers([("eu", 1), ("us", 1)])
   traffic.add("region=eu customer=c0", (3000, 10_000), (30_000, 100_000))
-  found = report_by(traffic, "region customer")
-  expect found.credits() == [] and found.remaining == 26_576
-  expect found.reasons() == [(slice("region=eu"), :traffic_shift)]
+  found = report(traffic, :by("region customer"))
+  expect credits(found) == [] and found.remaining == 26_576
+  expect reasons(found) == [(slice("region=eu"), :traffic_shift)]
   expect found.skipped_attributes == ["customer"]
 }
 
@@ -291,8 +277,11 @@ fn bad_region_with_many_customers() -> Traffic {
 }
 
 test "a region that's worse for each of very many customers is found" {
-  found = report_by(bad_region_with_many_customers(), "region customer", each(403, 1000))
-  expect found.credits() == [(slice("region=eu"), 20_450)] and found.remaining == 0
+  found = report(bad_region_with_many_customers(), :by("region customer"), Options {
+    budget: each(403, 1000),
+  })
+
+  expect credits(found) == [(slice("region=eu"), 20_450)] and found.remaining == 0
   expect found.skipped_attributes == ["customer"]
 }
 
@@ -303,18 +292,19 @@ test "a region isn't blamed for taking over one flaky customer of very many" {
 
   // It takes one more query to learn how that customer did before.
   (budget, reason) = each((403, Reason.unchecked), (404, Reason.traffic_shift))
-  found = report_by(traffic, "region customer", budget)
-  expect found.credits() == [] and found.reasons() == [(slice("region=eu"), reason)]
+  found = report(traffic, :by("region customer"), Options { budget })
+  expect credits(found) == [] and reasons(found) == [(slice("region=eu"), reason)]
 }
 
 test "a region isn't blamed if the budget can't cover its customers" {
   traffic = bad_region_with_many_customers()
   budget = each(300, 402)
-  found = report_by(traffic, "region customer", budget)
-  expect found.credits() == [] and found.remaining == 20_450
-  expect found.reasons() == [(slice("region=eu"), :unchecked)]
+  found = report(traffic, :by("region customer"), Options { budget })
+  expect credits(found) == [] and found.remaining == 20_450
+  expect reasons(found) == [(slice("region=eu"), :unchecked)]
   expect found.skipped_attributes == ["customer"] and found.queries == 3
-  expect report_by(traffic, "region", budget).credits() == [(slice("region=eu"), 20_450)]
+  expect credits(report(traffic, :by("region"), Options { budget }))
+    == [(slice("region=eu"), 20_450)]
 }
 
 // A customer's rate, and its volumes before and during the incident in its home and the other
@@ -342,19 +332,9 @@ test "whatever the budget, nothing is blamed if no customer's rate changed" (
   }
 
   names = if is_region_first { "region customer" } else { "customer region" }
-  for budget in 1..50 { expect report_by(traffic, names, budget).credits() == [] }
-}
-
-// Answers from `traffic`, and remembers what it was asked.
-type Witness { traffic: Traffic, asked: List<Filter> = [] }
-
-Witness is Metrics {
-  fn count(edit self, _source: Source, filter: Filter) -> Counts? {
-    @asked.push(filter)
-    @traffic.answer(filter)
+  for budget in 1..50 {
+    expect credits(report(traffic, :by(names), Options { budget })) == []
   }
-
-  fn may_send(self, _source: Source, _filter: Filter) -> Bool { true }
 }
 
 test "a finding has been split by each listed value of each attribute that it doesn't name" (
@@ -374,13 +354,12 @@ test "a finding has been split by each listed value of each attribute that it do
 
   hosts = Attribute { name: "host", values: List.filled_by(3 * host_count, n => "h{n}") }
   listed = attributes() + [hosts]
-  var witness = Witness { traffic }
-  found = with Metrics = edit witness { explain(0, listed, Options { budget }) }
-  for finding in found.findings {
+  seen = observe(traffic, :given(listed), Options { budget })
+  for finding in seen.report.findings {
     for attribute in listed.filter(each => not finding.filter.slice.names(each.name)) {
       for value in attribute.values {
         part = finding.filter.narrowed(attribute.name, value)
-        expect part.is_empty() or witness.asked.has(part)
+        expect part.is_empty() or seen.asked.has(part)
       }
     }
   }
@@ -396,13 +375,13 @@ test "when a slice costs too much to check, the search goes on to the other lead
 
   // The budget covers two regions' customers, and then one customer's regions.
   traffic.add("region=af customer=solo", (1, 1000), (200, 1000))
-  found = report_by(traffic, "region customer", 120)
+  found = report(traffic, :by("region customer"), Options { budget: 120 })
   expect found.findings.map(finding => finding.filter.slice)
     == [slice("region=eu"), slice("region=us"), slice("customer=solo")]
-  expect found.reasons() == [(slice("region=ap"), :unchecked)]
+  expect reasons(found) == [(slice("region=ap"), :unchecked)]
 
   // Here the customers aren't searched, and no region can be checked.
-  expect report_by(traffic, "region customer", 30).reasons()
+  expect reasons(report(traffic, :by("region customer"), Options { budget: 30 }))
     == ["eu", "us", "ap", "af"].map(region => (slice("region={region}"), Reason.unchecked))
 }
 
@@ -412,9 +391,9 @@ test "a tier isn't blamed for having a little more of a bad deploy" {
   traffic.add("tier=free version=v2", (0, 0), (10_500, 210_000))
   traffic.add("tier=paid version=v1", (4000, 4_000_000), (810, 810_000))
   traffic.add("tier=paid version=v2", (0, 0), (9500, 190_000))
-  found = report_by(traffic, "tier version")
-  expect found.credits() == [] and found.remaining == 19_600
-  expect found.reasons() == [(slice("version=v2"), :too_small)]
+  found = report(traffic, :by("tier version"))
+  expect credits(found) == [] and found.remaining == 19_600
+  expect reasons(found) == [(slice("version=v2"), :too_small)]
 }
 
 // Each region has a million requests in both windows. 1,000 failed before, and this many fail now.
@@ -428,19 +407,19 @@ fn regions(errors: [(Str, Int)]) -> Traffic {
 }
 
 test "a region isn't blamed for rising a little more than the others" {
-  found = report_by(regions([("eu", 52_000), ("us", 50_000), ("ap", 50_000)]), "region")
-  expect found.credits() == [] and found.remaining == 149_000 and found.unranked == []
+  found = report(regions([("eu", 52_000), ("us", 50_000), ("ap", 50_000)]), :by("region"))
+  expect credits(found) == [] and found.remaining == 149_000 and found.unranked == []
 }
 
 test "exactly twice the rise is enough" {
-  found = report_by(regions([("eu", 41_000), ("us", 21_000)]), "region")
-  expect found.credits() == [(slice("region=eu"), 40_000)] and found.remaining == 20_000
+  found = report(regions([("eu", 41_000), ("us", 21_000)]), :by("region"))
+  expect credits(found) == [(slice("region=eu"), 40_000)] and found.remaining == 20_000
 }
 
 test "less than twice the rise isn't enough" {
   (errors, remaining) = each((40_000, 59_000), (40_999, 59_999))
-  found = report_by(regions([("eu", errors), ("us", 21_000)]), "region")
-  expect found.credits() == [] and found.remaining == remaining
+  found = report(regions([("eu", errors), ("us", 21_000)]), :by("region"))
+  expect credits(found) == [] and found.remaining == remaining
 }
 
 // Returns 16 combinations that each go from 100 errors in 100,000 requests to 5,100.
@@ -458,8 +437,8 @@ fn outage() -> Traffic {
 test "a bad combination is found on top of a shared rise" {
   var traffic = outage()
   traffic.worsen("region=eu version=v1", 15_000)
-  found = report_by(traffic, "region version")
-  expect found.credits() == [(slice("region=eu version=v1"), 20_000)] and found.remaining == 75_000
+  found = report(traffic, :by("region version"))
+  expect credits(found) == [(slice("region=eu version=v1"), 20_000)] and found.remaining == 75_000
 }
 
 test "a real cause is found beside a larger shift that all regions share" {
@@ -468,8 +447,8 @@ test "a real cause is found beside a larger shift that all regions share" {
   traffic.add("region=eu client=bot", (3000, 10_000), (31_000, 100_000))
   traffic.add("region=us client=web", (1000, 1_000_000), (1000, 1_000_000))
   traffic.add("region=us client=bot", (3000, 10_000), (30_000, 100_000))
-  found = report_by(traffic, "region client")
-  expect found.credits() == [(slice("region=eu"), 11_000)] and found.remaining == 53_287
+  found = report(traffic, :by("region client"))
+  expect credits(found) == [(slice("region=eu"), 11_000)] and found.remaining == 53_287
 }
 
 test "a combination is found inside a slice that falls short" {
@@ -477,13 +456,14 @@ test "a combination is found inside a slice that falls short" {
   traffic.worsen("region=eu", 3000)
   traffic.worsen("version=v1", 3000)
   traffic.worsen("region=eu version=v1", 2000)
-  expect report_by(traffic, "region version").credits() == [(slice("region=eu version=v1"), 13_000)]
+  expect credits(report(traffic, :by("region version")))
+    == [(slice("region=eu version=v1"), 13_000)]
 }
 
 test "a few lucky requests don't make a shared rise look like a slice's fault" {
   var traffic = regions([("eu", 52_000), ("us", 50_000)])
   traffic.add("region=ap", (0, 200), (1, 200))
-  expect report_by(traffic, "region").credits() == []
+  expect credits(report(traffic, :by("region"))) == []
 }
 
 test "a real cause is found when a larger shift is only in the other traffic" {
@@ -491,7 +471,7 @@ test "a real cause is found when a larger shift is only in the other traffic" {
   traffic.add("region=eu client=web", (1000, 1_000_000), (11_000, 1_000_000))
   traffic.add("region=us client=web", (1000, 1_000_000), (1000, 1_000_000))
   traffic.add("region=us client=bot", (3000, 10_000), (30_000, 100_000))
-  expect report_by(traffic, "region client").findings.map(each => (each.counts, each.excess))
+  expect report(traffic, :by("region client")).findings.map(each => (each.counts, each.excess))
     == [(traffic.cells[0].counts, 10_000)]
 }
 
@@ -503,7 +483,7 @@ test "a cause that a shift masks as a whole is still found in its healthy parts"
   traffic.worsen("region=eu", 100)
 
   // The legacy client's 300 are within chance, since it already had 6,000 errors there.
-  expect report(traffic).credits()
+  expect credits(report(traffic))
     == [(slice("region=eu client=ios"), 300), (slice("region=eu client=web"), 300)]
 }
 
@@ -511,13 +491,14 @@ test "a real cause is found beside a larger shift along a skipped attribute" {
   var traffic = customers([("eu", 11), ("us", 1)])
   traffic.add("region=eu customer=c0", (3000, 10_000), (31_000, 100_000))
   traffic.add("region=us customer=c0", (3000, 10_000), (30_000, 100_000))
-  expect report_by(traffic, "region customer").credits() == [(slice("region=eu"), 4990)]
+  expect credits(report(traffic, :by("region customer"))) == [(slice("region=eu"), 4990)]
 }
 
 test "a flaky customer that went quiet doesn't hide that a rise is shared" {
   var traffic = customers([("eu", 51), ("us", 51)])
   traffic.add("region=us customer=c0", (30_000, 100_000), (0, 0))
-  expect report_by(traffic, "region customer", each(500, 1000, 2000)).credits() == []
+  expect credits(report(traffic, :by("region customer"), Options { budget: each(500, 1000, 2000) }))
+    == []
 }
 
 // Adds this many errors to each 1,000 of a cell's requests during the incident.
@@ -533,7 +514,7 @@ test "however traffic moves, nothing is blamed if every rate rose by about the s
 ) {
   var traffic = shuffled(cells)
   for at, points in rises { raise(edit traffic.cells[at], points) }
-  expect report(traffic).credits() == []
+  expect credits(report(traffic)) == []
 }
 
 // Returns the errors beyond each cell's own old rate, and the requests, in the cells that pass.
@@ -599,7 +580,7 @@ test "of regions of any size, just those that rose twice as much as another are 
   }
 
   least = drawn.map(each => each.2).min() else panic("there are four")
-  found = report_by(traffic, "region")
+  found = report(traffic, :by("region"))
   for n, (_, _, points) in drawn {
     is_found = found.findings.any(finding => finding.filter.slice == slice("region=r{n}"))
     expect is_found == (points > 0 and points >= 2 * least)
@@ -619,17 +600,10 @@ fn hidden_errors() -> Traffic {
 }
 
 test "a slice isn't ranked with more errors than a wider one" {
-  found = report_by(hidden_errors(), "region version")
-  expect found.credits() == [(slice("version=v3"), 1550)]
-  expect found.reasons()
+  found = report(hidden_errors(), :by("region version"))
+  expect credits(found) == [(slice("version=v3"), 1550)]
+  expect reasons(found)
     == [(slice("region=us version=v2"), :inconsistent), (slice("region=us"), :inconsistent)]
-}
-
-// Returns the questions that a search asks, and its report.
-fn witnessed(traffic: Traffic, budget: Budget) -> (List<Filter>, Report) {
-  var witness = Witness { traffic }
-  found = with Metrics = edit witness { explain(0, attributes(), Options { budget }) }
-  (witness.asked, found)
 }
 
 type Slip = no_errors | no_successes | tripled | failure
@@ -644,7 +618,7 @@ fn slipping(causes: [(u8, Extra)], slips: [(u8, Slip)], budget: Budget) -> Traff
   }
 
   for (choice, slip) in slips {
-    (asked, _) = witnessed(traffic, budget)
+    asked = observe(traffic, :usual, Options { budget }).asked
     filter = asked[1 + (37 * Int(choice)) % (asked.size - 1)]
     var answer = traffic.true_counts(filter)
     match slip {
@@ -679,7 +653,7 @@ test "whichever answers are wrong, none about wider or narrower traffic contradi
   spare: SmallBudget,
 ) {
   traffic = slipping(causes, slips, 27 + spare)
-  (asked, found) = witnessed(traffic, 27 + spare)
+  Observed { asked, report: found, .. } = observe(traffic, :usual, Options { budget: 27 + spare })
   for finding in found.findings {
     expect finding.counts == traffic.answer(finding.filter)
     expect not found.unranked.any(each => each.filter.slice == finding.filter.slice)
@@ -710,14 +684,14 @@ test "a cause that was found after a withdrawn finding is found again, or listed
   traffic = hidden_errors_and_a_real_cause()
   ap = slice("region=ap version=v1")
   found = report(traffic)
-  expect found.credits() == [(slice("version=v3"), 45_000), (ap, 4500)]
+  expect credits(found) == [(slice("version=v3"), 45_000), (ap, 4500)]
 
   // Here the service fails once both have been found, so there's no second round.
-  (asked, _) = witnessed(traffic, default_budget)
+  asked = observe(traffic).asked
   var failing = copy traffic
   failing.slips[asked.first_where(each => each.excluded.has(ap)) else panic("it's found")] = none
-  expect report(failing).credits() == [(slice("version=v3"), 45_000)]
-  expect report(failing).reasons().has((ap, :unchecked))
+  expect credits(report(failing)) == [(slice("version=v3"), 45_000)]
+  expect reasons(report(failing)).has((ap, :unchecked))
 }
 
 test "a slice isn't ranked if it and its siblings add up to more than their whole" {
@@ -730,8 +704,8 @@ test "a slice isn't ranked if it and its siblings add up to more than their whol
   traffic.slips[Filter { slice: slice("version=v2"), excluded: [] }] =
     counts((90, 90_000), (9690, 84_000))
   found = report(traffic)
-  expect not found.credits().any(((own, _)) => own.names("region") and own.names("version"))
-  expect found.reasons().has((slice("region=eu version=v2"), :inconsistent))
+  expect not credits(found).any(((own, _)) => own.names("region") and own.names("version"))
+  expect reasons(found).has((slice("region=eu version=v2"), :inconsistent))
 }
 
 // No combination's rate changes here, but in eu each client and each version looks worse.
@@ -747,12 +721,12 @@ fn hidden_shift() -> Traffic {
 
 test "a shift between combinations isn't blamed while the budget could show it" {
   for budget in 1..=100 {
-    found = report_by(hidden_shift(), "region client version", budget)
+    found = report(hidden_shift(), :by("region client version"), Options { budget })
 
     // It takes four queries to count eu's combinations.
-    expect found.credits() == [] or (budget < 20 and budget - found.queries < 4)
+    expect credits(found) == [] or (budget < 20 and budget - found.queries < 4)
     if budget >= 20 {
-      expect found.reasons().has((slice("region=eu"), :traffic_shift))
+      expect reasons(found).has((slice("region=eu"), :traffic_shift))
     }
   }
 }
@@ -777,14 +751,16 @@ fn raise_all(edit traffic: Traffic, text: Str, points: Int) {
 test "a slice that got worse isn't also credited with a shift between its combinations" {
   var traffic = hidden_shift_beside_us()
   raise_all(edit traffic, "region=eu", 50)
-  found = report_by(traffic, "region client version", each(45, 60, 1000))
-  expect found.credits() == [(slice("region=eu"), 5350)]
+  found = report(traffic, :by("region client version"), Options { budget: each(45, 60, 1000) })
+  expect credits(found) == [(slice("region=eu"), 5350)]
 }
 
 test "a shift between combinations doesn't make a shared rise look like a slice's fault" {
   var traffic = hidden_shift_beside_us()
   raise_all(edit traffic, "", 20)
-  expect report_by(traffic, "region client version", each(45, 60, 1000)).credits() == []
+  expect credits(report(traffic, :by("region client version"), Options {
+    budget: each(45, 60, 1000),
+  })) == []
 }
 
 test "nor does one that hides the rise in the other traffic" {
@@ -792,7 +768,9 @@ test "nor does one that hides the rise in the other traffic" {
   var traffic = hidden_shift_beside_us()
   for edit cell in traffic.cells { swap(edit cell.counts.before, edit cell.counts.during) }
   raise_all(edit traffic, "", 100)
-  expect report_by(traffic, "region client version", each(45, 60, 1000)).credits() == []
+  expect credits(report(traffic, :by("region client version"), Options {
+    budget: each(45, 60, 1000),
+  })) == []
 }
 
 // Each of eu's clients moves from its healthy versions to its one flaky version, which is a
@@ -813,8 +791,8 @@ test "a shift between two large attributes isn't blamed, though a third can't be
   }
 
   traffic.add("region=us client=c0 version=v1 host=h2", (1000, 1_000_000), (1000, 1_000_000))
-  found = report_by(traffic, "region client version host")
-  expect found.credits() == [] and found.reasons().has((slice("region=eu"), :traffic_shift))
+  found = report(traffic, :by("region client version host"))
+  expect credits(found) == [] and reasons(found).has((slice("region=eu"), :traffic_shift))
 }
 
 test "if no rate changed, a slice is only blamed when its combinations cost more than is left" (
@@ -827,7 +805,7 @@ test "if no rate changed, a slice is only blamed when its combinations cost more
 
   traffic = shuffled(volumes)
   for budget in 20..120 by 9 {
-    found = report(traffic, Options { budget })
+    found = report(traffic, :usual, Options { budget })
     expect found.findings == [] or budget - found.queries < 9
   }
 }
@@ -842,8 +820,8 @@ test "a shift between combinations isn't blamed when some of their values aren't
     Attribute { name: "client", values: [each("bot", "web")] },
     Attribute { name: "version", values: [each("v1", "v2")] },
   ]
-  found = with Metrics = hidden_shift_beside_us() { explain(0, listed, Options {}) }
-  expect found.credits() == []
+  found = report(hidden_shift_beside_us(), :given(listed))
+  expect credits(found) == []
 }
 
 test "a slice is checked against a value whose overall counts are impossible" {
@@ -856,8 +834,8 @@ test "a slice is checked against a value whose overall counts are impossible" {
   traffic.add("region=eu client=bot", (300, 1000), (3000, 10_000))
   traffic.lies[slice("client=bot")] = counts((300, 1000), (3000, -1))
   listed = traffic.listing("region") + [Attribute { name: "client", values: ["web", "bot"] }]
-  found = with Metrics = traffic { explain(0, listed, Options {}) }
-  expect found.credits() == [] and found.reasons().has((slice("region=eu"), :traffic_shift))
+  found = report(traffic, :given(listed))
+  expect credits(found) == [] and reasons(found).has((slice("region=eu"), :traffic_shift))
 }
 
 test "a cause whose credit was too high is found again, though fewer queries are left" {
@@ -881,8 +859,8 @@ test "a cause whose credit was too high is found again, though fewer queries are
   }
 
   raise_all(edit traffic, "region=eu", 80)
-  found = report_by(traffic, "region client version", each(87, 1000))
-  expect found.credits() == [(slice("region=eu"), 24_560)]
+  found = report(traffic, :by("region client version"), Options { budget: each(87, 1000) })
+  expect credits(found) == [(slice("region=eu"), 24_560)]
 }
 
 test "a search whose findings keep being withdrawn stops, and says that it stopped short" {
@@ -895,8 +873,7 @@ test "a search whose findings keep being withdrawn stops, and says that it stopp
   traffic.slips[Filter { slice: slice("region=us"), excluded: [] }] =
     counts((60, 60_000), (60, 52_525))
   (max_slices, refuted, ending) = each((1, 20, Ending.out_of_budget), (5, 25, Ending.no_more_leads))
-  listed = traffic.listing("region customer")
-  found = with Metrics = traffic { explain(0, listed, Options { max_slices }) }
+  found = report(traffic, :by("region customer"), Options { max_slices })
   expect found.findings == [] and found.ending == ending
   expect found.unranked.count(each => each.reason == :inconsistent) == refuted
 }
@@ -917,8 +894,8 @@ fn roll_out(traffic: Traffic, tenths: Int) -> Traffic {
 }
 
 test "a shift between combinations isn't blamed when the traffic has moved to a new build" {
-  found = report_by(roll_out(hidden_shift(), 10), "region client version build")
-  expect found.credits() == [] and found.reasons().has((slice("region=eu"), :traffic_shift))
+  found = report(roll_out(hidden_shift(), 10), :by("region client version build"))
+  expect credits(found) == [] and reasons(found).has((slice("region=eu"), :traffic_shift))
 }
 
 test "a new build doesn't make a shared rise look like a slice's fault" {
@@ -928,7 +905,7 @@ test "a new build doesn't make a shared rise look like a slice's fault" {
   traffic.add("region=us client=bot", (1400, 14_000), (9800, 98_000))
   traffic.add("region=us client=web", (22, 22_000), (22, 22_000))
   raise_all(edit traffic, "", 30)
-  expect report_by(roll_out(traffic, 10), "region client build").credits() == []
+  expect credits(report(roll_out(traffic, 10), :by("region client build"))) == []
 }
 
 test "a new build doesn't hide a cause whose clients are flaky somewhere else" {
@@ -938,8 +915,8 @@ test "a new build doesn't hide a cause whose clients are flaky somewhere else" {
     traffic.add("region=us client={client}", (30_000, 300_000), (30_000, 300_000))
   }
 
-  found = report_by(roll_out(traffic, 10), "region client build")
-  expect found.credits() == [(slice("region=eu"), 1800)]
+  found = report(roll_out(traffic, 10), :by("region client build"))
+  expect credits(found) == [(slice("region=eu"), 1800)]
 }
 
 test "a region isn't blamed for taking over a flaky combination" {
@@ -952,7 +929,7 @@ test "a region isn't blamed for taking over a flaky combination" {
 
   traffic.add("region=us client=bot version=v2", (3000, 10_000), (0, 0))
   traffic.add("region=eu client=bot version=v2", (0, 0), (3000, 10_000))
-  expect report_by(traffic, "region client version").credits() == []
+  expect credits(report(traffic, :by("region client version"))) == []
 }
 
 // This covers every combination of each slice that a search of `calm` could judge.
@@ -969,11 +946,9 @@ test "a new build that's no worse gets nothing blamed, whether or not all rates 
   var traffic = shuffled(cells)
   raise_all(edit traffic, "", everywhere)
   builds = Attribute { name: "build", values: if is_new_listed { ["old", "new"] } else { ["old"] } }
-  found = with Metrics = roll_out(traffic, tenths) {
-    explain(0, attributes() + [builds], Options { budget: ample_budget })
-  }
-
-  expect found.credits() == []
+  listed = attributes() + [builds]
+  found = report(roll_out(traffic, tenths), :given(listed), Options { budget: ample_budget })
+  expect credits(found) == []
 }
 
 test "a new build that's no worse doesn't hide a bad region, or change its credit" (
@@ -986,8 +961,11 @@ test "a new build that's no worse doesn't hide a bad region, or change its credi
   }
 
   raise_all(edit traffic, "region=eu", 50)
-  found = report_by(roll_out(traffic, tenths), "region version client build", ample_budget)
-  expect found.credits() == [(slice("region=eu"), 45_000)]
+  found = report(roll_out(traffic, tenths), :by("region version client build"), Options {
+    budget: ample_budget,
+  })
+
+  expect credits(found) == [(slice("region=eu"), 45_000)]
 }
 
 // For each combination of version and client: its rate, its volume in each region, and whether it
@@ -1014,7 +992,7 @@ fn failed_over(drawn: Failovers) -> Traffic {
 }
 
 test "whichever combinations fail over, nothing is blamed if no rate changed" (drawn: Failovers) {
-  expect report(failed_over(drawn), Options { budget: ample_budget }).credits() == []
+  expect credits(report(failed_over(drawn), :usual, Options { budget: ample_budget })) == []
 }
 
 // The healthy app fails over from eu to us, whose own traffic is flaky.
@@ -1030,7 +1008,7 @@ fn app_fails_over() -> Traffic {
 test "healthy traffic that moves to a flaky region doesn't hide that a rise is shared" {
   var traffic = app_fails_over()
   raise_all(edit traffic, "", 30)
-  expect report_by(traffic, "region client").credits() == []
+  expect credits(report(traffic, :by("region client"))) == []
 }
 
 test "whichever combinations fail over, nothing is blamed if every rate rose by about the same" (
@@ -1039,7 +1017,7 @@ test "whichever combinations fail over, nothing is blamed if every rate rose by 
 ) {
   var traffic = failed_over(drawn)
   for at, points in rises { raise(edit traffic.cells[at], points) }
-  expect report(traffic, Options { budget: ample_budget }).credits() == []
+  expect credits(report(traffic, :usual, Options { budget: ample_budget })) == []
 }
 
 // Comparing other traffic with its best possible past would meet the tests above, but not this one.
@@ -1049,7 +1027,7 @@ test "flaky traffic that fails over doesn't hide a cause beside it" {
   traffic.add("region=us client=web", (79, 79_000), (2449, 79_000))
   traffic.add("region=eu client=bot", (0, 0), (8700, 29_000))
   traffic.add("region=us client=bot", (3900, 13_000), (0, 0))
-  expect report_by(traffic, "region client").credits() == [(slice("client=web"), 3000)]
+  expect credits(report(traffic, :by("region client"))) == [(slice("client=web"), 3000)]
 }
 
 // v2 had 20 requests in each region before, and has half of them now. One of the 20 failed in the
@@ -1066,25 +1044,26 @@ fn canary(unlucky: Str, errors: [(Str, Int)]) -> Traffic {
 }
 
 test "one error in a canary's past doesn't hide a bad region, or pass for a shift" {
-  found = report_by(canary("eu", [("eu", 5500), ("us", 500)]), "region version")
+  found = report(canary("eu", [("eu", 5500), ("us", 500)]), :by("region version"))
 
   // The other 5,000 are in v2, which may always have failed that often in eu.
-  expect found.credits() == [(slice("region=eu"), 5000)] and found.shift is none
+  expect credits(found) == [(slice("region=eu"), 5000)] and found.shift is none
 }
 
 test "one error in a canary's past doesn't hide that a rise is shared" {
-  expect report_by(canary("us", [("eu", 10_500), ("us", 10_500)]), "region version").credits() == []
+  expect credits(report(canary("us", [("eu", 10_500), ("us", 10_500)]), :by("region version")))
+    == []
 }
 
 test "a region isn't credited with a flaky client's errors because it had one request from it" {
   // A rise of 500 is within chance, beside the client's 30,000.
-  (errors, credits) = each<(Int, List<Int>)>((1500, []), (6000, [5000]))
+  (errors, sizes) = each<(Int, List<Int>)>((1500, []), (6000, [5000]))
   var traffic = Traffic { cells: [] }
   traffic.add("region=eu client=web", (1000, 1_000_000), (errors, 1_000_000))
   traffic.add("region=eu client=bot", (0, 1), (30_000, 100_000))
   traffic.add("region=us client=web", (1000, 1_000_000), (1000, 1_000_000))
   traffic.add("region=us client=bot", (30_000, 100_000), (0, 0))
-  expect report_by(traffic, "region client").findings.map(each => each.excess) == credits
+  expect report(traffic, :by("region client")).findings.map(each => each.excess) == sizes
 }
 
 type Few = Int where 1 <= it <= 3
@@ -1112,7 +1091,9 @@ test "whatever a canary's few requests did, nothing is blamed if all rates rose 
   var traffic = shuffled(cells)
   raise_all(edit traffic, "", everywhere)
   rolled = after_canary(traffic, requests, unlucky)
-  expect report_by(rolled, "region version client build", ample_budget).credits() == []
+  expect credits(report(rolled, :by("region version client build"), Options {
+    budget: ample_budget,
+  })) == []
 }
 
 test "whatever a canary's few requests did, a cause is found and no shift is made up" (
@@ -1123,7 +1104,7 @@ test "whatever a canary's few requests did, a cause is found and no shift is mad
   var traffic = calm()
   planted = likely_causes[cause % likely_causes.size]
   raise_all(edit traffic, planted, 20)
-  found = report_by(after_canary(traffic, requests, unlucky), "region version client build")
+  found = report(after_canary(traffic, requests, unlucky), :by("region version client build"))
   (errors, _) = true_rise(traffic, Filter.everything())
   expect found.findings.map(finding => finding.filter.slice) == [slice(planted)]
 
@@ -1138,8 +1119,8 @@ test "a few requests are enough to show that a client was already flaky" {
   traffic.add("region=us client=web", (1000, 1_000_000), (1000, 1_000_000))
   traffic.add("region=eu client=bot", (3, 10), (31_000, 100_000))
   traffic.add("region=us client=bot", (3, 10), (30_000, 100_000))
-  found = report_by(traffic, "region client")
-  expect found.credits() == [(slice("region=eu"), 11_000)] and found.shift?.attribute == "client"
+  found = report(traffic, :by("region client"))
+  expect credits(found) == [(slice("region=eu"), 11_000)] and found.shift?.attribute == "client"
 }
 
 test "a healthy client with a thin past doesn't hide that its flaky region shares a rise" {
@@ -1148,7 +1129,7 @@ test "a healthy client with a thin past doesn't hide that its flaky region share
   traffic.add("region=us client=bot", (50_000, 500_000), (50_000, 500_000))
   traffic.add("region=us client=app", (0, 20), (0, 1_000_000))
   raise_all(edit traffic, "", 30)
-  expect report_by(traffic, "region client").credits() == []
+  expect credits(report(traffic, :by("region client"))) == []
 }
 
 test "a region isn't blamed for taking over a flaky client that had few requests elsewhere" {
@@ -1157,7 +1138,7 @@ test "a region isn't blamed for taking over a flaky client that had few requests
   traffic.add("region=us client=web", (1000, 1_000_000), (1000, 1_000_000))
   traffic.add("region=eu client=bot", (0, 0), (10_000, 100_000))
   traffic.add("region=us client=bot", each((1, 10), (50, 500)), (0, 0))
-  expect report_by(traffic, "region client").credits() == []
+  expect credits(report(traffic, :by("region client"))) == []
 }
 
 test "a slice's siblings include a value whose overall counts are impossible" {
@@ -1169,8 +1150,8 @@ test "a slice's siblings include a value whose overall counts are impossible" {
   // This fits in eu by itself, but not beside the other versions.
   traffic.lies[slice("region=eu version=v2")] = counts((30, 30_000), (330, 35_000))
   found = report(traffic)
-  expect not found.credits().any(((own, _)) => own == slice("region=eu version=v1"))
-  expect found.reasons().has((slice("region=eu version=v1"), :inconsistent))
+  expect not credits(found).any(((own, _)) => own == slice("region=eu version=v1"))
+  expect reasons(found).has((slice("region=eu version=v1"), :inconsistent))
 }
 
 // Returns the parts of `whole` that were asked about, if each fits in it but together they don't.
@@ -1208,7 +1189,7 @@ test "whichever answers are wrong, no finding is among parts that add up to more
     traffic.lies[Slice { conditions: pair[1..] }] = counts((1, 0), (1, 0))
   }
 
-  (asked, found) = witnessed(traffic, default_budget)
+  Observed { asked, report: found, .. } = observe(traffic)
   for whole in asked {
     for attribute in attributes() {
       parts = overcounted(traffic, asked, whole, attribute)
@@ -1230,13 +1211,9 @@ fn crowded(sizes: [Int]) -> Traffic {
   traffic
 }
 
-fn report_with(traffic: Traffic, names: Str, options: Options) -> Report {
-  with Metrics = traffic { explain(0, traffic.listing(names), options) }
-}
-
 test "five small customers don't keep a large cause off the list" {
-  found = report_by(crowded([210, 220, 230, 240, 250]), "region customer")
-  expect found.credits() == [
+  found = report(crowded([210, 220, 230, 240, 250]), :by("region customer"))
+  expect credits(found) == [
     (slice("region=eu"), 10_000),
     (slice("customer=c5"), 250),
     (slice("customer=c4"), 240),
@@ -1249,14 +1226,14 @@ test "five small customers don't keep a large cause off the list" {
 
 test "a list of one has the largest cause" {
   traffic = crowded([210, 220, 230, 240, 250])
-  found = report_with(traffic, "region customer", Options { max_slices: 1 })
-  expect found.credits() == [(slice("region=eu"), 10_000)]
+  found = report(traffic, :by("region customer"), Options { max_slices: 1 })
+  expect credits(found) == [(slice("region=eu"), 10_000)]
   expect (found.remaining, found.ending) == (1150, :list_full)
 }
 
 test "a large cause is found though the small ones together rose over half as much" {
-  found = report_by(crowded(List.filled(40, 200)), "region customer")
-  expect found.credits().first() == (slice("region=eu"), 10_000)
+  found = report(crowded(List.filled(40, 200)), :by("region customer"))
+  expect credits(found).first() == (slice("region=eu"), 10_000)
   expect found.findings[1..].all(finding => finding.filter.slice.names("customer"))
   expect found.findings.map(finding => finding.excess) == [10_000, 200, 200, 200, 200]
   expect (found.remaining, found.ending) == (7200, :list_full) and found.unranked == []
@@ -1296,24 +1273,10 @@ test "of any causes that share no traffic, a full list has the largest" (
   max_slices: ShortList,
 ) {
   (traffic, sizes) = separate_causes(points, small)
-  found = report_with(traffic, "region client customer", Options { max_slices })
+  found = report(traffic, :by("region client customer"), Options { max_slices })
   expect found.findings.map(finding => finding.excess) == sizes[..max_slices]
   expect (found.remaining, found.ending) == (sizes[max_slices..].sum(), :list_full)
   expect found.rest == outside_findings(traffic, found)
-}
-
-// Answers from `traffic`, and fails once it has given this many answers.
-type Failing { traffic: Traffic, answers: Int, answered: Set<Filter> = Set() }
-
-Failing is Metrics {
-  fn count(edit self, _source: Source, filter: Filter) -> Counts? {
-    if @answered.size == @answers { return none }
-
-    @answered.add(filter)
-    @traffic.answer(filter)
-  }
-
-  fn may_send(self, _source: Source, _filter: Filter) -> Bool { true }
 }
 
 test "wherever the budget or the service gives out, a list that's called full has the largest" (
@@ -1327,11 +1290,8 @@ test "wherever the budget or the service gives out, a list that's called full ha
 
   // It takes a budget of 64 for no attribute to be skipped.
   for (budget, limit) in [(63 + spare, default_budget), (default_budget, answers)] {
-    var service = Failing { traffic, answers: limit }
-    found = with Metrics = edit service {
-      explain(0, traffic.listing("region client customer"), Options { budget, max_slices })
-    }
-
+    options = Options { budget, max_slices }
+    found = report(traffic, :by("region client customer"), options, Faults { answers: limit })
     cut_short: Ending = if limit < budget { :source_failed } else { :out_of_budget }
     expect found.ending == cut_short
       or found.findings.map(finding => finding.excess) == sizes[..max_slices]
@@ -1342,7 +1302,7 @@ test "a list isn't called full while a larger slice can't be checked against a s
   var traffic = customers([("eu", 11), ("us", 1)])
   traffic.add("region=ap customer=c1", (0, 300), (300, 300))
   (budget, region, ending) = each((500, "ap", Ending.out_of_budget), (1000, "eu", Ending.list_full))
-  found = report_with(traffic, "region customer", Options { budget, max_slices: 1 })
+  found = report(traffic, :by("region customer"), Options { budget, max_slices: 1 })
   expect found.findings.map(finding => finding.filter.slice) == [slice("region={region}")]
   expect found.ending == ending
 }
@@ -1351,7 +1311,7 @@ test "nor is it called full while a larger cause may be a value of a skipped att
   (traffic, names) =
     (crowded([210, 220, 230, 240, 250]), each("customer region", "region customer"))
   for budget in 1..60 {
-    found = report_with(traffic, names, Options { budget, max_slices: 2 })
+    found = report(traffic, :by(names), Options { budget, max_slices: 2 })
     expect found.ending != :list_full or found.findings[0].excess == 10_000
   }
 }
@@ -1362,8 +1322,8 @@ test "a large cause is found in leads whose own excess is too small for the list
   traffic.add("region=eu version=v1", (2200, 100_000), (0, 100_000))
   traffic.add("region=us version=v2", (2200, 100_000), (0, 100_000))
   traffic.add("region=ap version=v3", (0, 1000), (1000, 1000))
-  found = report_with(traffic, "region version", Options { max_slices: 1 })
-  expect found.credits() == [(slice("region=eu version=v2"), 3000)]
+  found = report(traffic, :by("region version"), Options { max_slices: 1 })
+  expect credits(found) == [(slice("region=eu version=v2"), 3000)]
 }
 
 // As `crowded`, but eu's errors are spread over 50 customers, who each have fewer than 300.
@@ -1379,13 +1339,13 @@ fn crowded_and_spread(sizes: [Int]) -> Traffic {
 
 test "a broad cause that small ones hid isn't broken into pieces that are too small for the list" {
   traffic = crowded_and_spread(List.filled(each(10, 20, 30, 45, 70, 95, 110), 300))
-  expect report_by(traffic, "region customer").credits().first() == (slice("region=eu"), 10_000)
+  expect credits(report(traffic, :by("region customer"))).first() == (slice("region=eu"), 10_000)
 }
 
 test "a cause that lost its place gets it back when the larger one is withdrawn" {
   var traffic = hidden_shift_beside_us()
   traffic.add("region=ap client=app version=v3", (0, 3000), (3000, 3000))
-  found = report_with(traffic, "region client version", Options { budget: 60, max_slices: 1 })
+  found = report(traffic, :by("region client version"), Options { budget: 60, max_slices: 1 })
   expect found.findings.map(finding => finding.excess) == [3000] and found.ending == :list_full
 }
 
@@ -1402,8 +1362,8 @@ test "small causes don't use up the budget before a large one has been tried" {
   }
 
   found =
-    report_with(traffic, "region version client customer", Options { budget: 200, max_slices: 2 })
-  expect found.credits().first() == (slice("region=eu"), 1_800_000)
+    report(traffic, :by("region version client customer"), Options { budget: 200, max_slices: 2 })
+  expect credits(found).first() == (slice("region=eu"), 1_800_000)
 }
 
 test "with queries to spare, a shift isn't taken for a cause that's too small for the list" {
@@ -1455,19 +1415,19 @@ fn bot_moves(web_errors: Int, bot_errors: Int) -> Traffic {
 }
 
 test "a region isn't blamed for taking over a client that was flaky only where it came from" {
-  found = report_by(bot_moves(1000, 3000), "region client")
-  expect found.credits() == [] and (found.excess, found.remaining) == (0, 0)
-  expect found.reasons() == [(slice("region=eu"), :traffic_shift)]
+  found = report(bot_moves(1000, 3000), :by("region client"))
+  expect credits(found) == [] and (found.excess, found.remaining) == (0, 0)
+  expect reasons(found) == [(slice("region=eu"), :traffic_shift)]
 }
 
 test "a bad region isn't credited with the errors of a client that it took over" {
-  found = report_by(bot_moves(11_000, 3000), "region client")
-  expect found.credits() == [(slice("region=eu"), 10_000)] and found.remaining == 0
+  found = report(bot_moves(11_000, 3000), :by("region client"))
+  expect credits(found) == [(slice("region=eu"), 10_000)] and found.remaining == 0
 }
 
 test "a client that got worse as it moved is found" {
-  found = report_by(bot_moves(1000, 8000), "region client")
-  expect found.credits() == [(slice("client=bot"), 5000)] and found.remaining == 0
+  found = report(bot_moves(1000, 8000), :by("region client"))
+  expect credits(found) == [(slice("client=bot"), 5000)] and found.remaining == 0
 }
 
 // As `failed_over`, but each combination has a rate of its own in ap, so its average says little
@@ -1487,8 +1447,9 @@ test "whatever its rates elsewhere, traffic that fails over unchanged gets nothi
   drawn: Failovers,
   in_ap: [Rate; 9],
 ) {
-  expect report(failed_over_unevenly(drawn, in_ap), Options { budget: ample_budget }).credits()
-    == []
+  expect credits(report(failed_over_unevenly(drawn, in_ap), :usual, Options {
+    budget: ample_budget,
+  })) == []
 }
 
 test "however a client is spread over a region, it adds no more there than it has in all" (
@@ -1511,14 +1472,14 @@ test "however a client is spread over a region, it adds no more there than it ha
     traffic.add("region=eu client=bot host=h{n}", (0, 0), (10 * rate.errors, 10_000))
   }
 
-  first = report_by(traffic, "region client host").findings[0]
+  first = report(traffic, :by("region client host")).findings[0]
   expect traffic.cells[0].passes(first.filter) and first.excess <= 10_000 + extra
 }
 
 test "nor is a region blamed if it had a few requests from the client that it took over" {
   var traffic = bot_moves(1000, 3000)
   traffic.add("region=eu client=bot", (0, each(1, 400)), (0, 0))
-  expect report_by(traffic, "region client").credits() == []
+  expect credits(report(traffic, :by("region client"))) == []
 }
 
 test "a client that moves doesn't make a shared rise look like its new region's fault" {
@@ -1529,7 +1490,7 @@ test "a client that moves doesn't make a shared rise look like its new region's 
   traffic.add("region=ap client=web", (requests / 1000, requests), (requests / 1000, requests))
   raise_all(edit traffic, "", 1)
   for budget in least_budget..40 {
-    expect report_by(traffic, "region client", budget).credits() == []
+    expect credits(report(traffic, :by("region client"), Options { budget })) == []
   }
 }
 
@@ -1538,22 +1499,23 @@ test "a region that's first to get a failing new version is still ranked" {
   traffic.add("region=eu version=v1", (1000, 1_000_000), (900, 900_000))
   traffic.add("region=eu version=v2", (0, 0), (5100, 100_000))
   traffic.add("region=us version=v1", (1000, 1_000_000), (1000, 1_000_000))
-  expect report_by(traffic, "region version").credits() == [(slice("region=eu"), 5000)]
+  expect credits(report(traffic, :by("region version"))) == [(slice("region=eu"), 5000)]
 }
 
 // Says whether each cell that passes the filter, and has requests now, was counted by itself.
-fn Failing.counted_all(self, filter: Filter) -> Bool {
-  slices = Set.of(@answered.map(each => each.slice))
-  @traffic.cells.all(
+fn counted_all(traffic: Traffic, answered: [Filter], filter: Filter) -> Bool {
+  slices = Set.of(answered.map(each => each.slice))
+  traffic.cells.all(
     cell => not cell.passes(filter) or cell.counts.during.requests == 0 or slices.has(cell.labels)
   )
 }
 
 // Says whether a finding really rose twice as much as some other traffic, and that could be known.
-fn Failing.shows_twice(self, finding: Finding, other: Filter) -> Bool {
-  (errors, requests) = true_rise(@traffic, finding.filter)
-  (other_errors, other_requests) = true_rise(@traffic, other)
-  most = if @counted_all(other) { other_errors } else { @traffic.true_counts(other).during.errors }
+fn shows_twice(traffic: Traffic, answered: [Filter], finding: Finding, other: Filter) -> Bool {
+  (errors, requests) = true_rise(traffic, finding.filter)
+  (other_errors, other_requests) = true_rise(traffic, other)
+  is_counted = counted_all(traffic, answered, other)
+  most = if is_counted { other_errors } else { traffic.true_counts(other).during.errors }
   other_requests > 0 and errors * other_requests >= 2 * most * requests
 }
 
@@ -1571,15 +1533,17 @@ test "wherever the budget or the service gives out, a fully checked finding was 
     (50, 15 + limit / 5),
     (1000, limit),
   ] {
-    var service = Failing { traffic, answers }
-    found = with Metrics = edit service {
-      explain(0, attributes(), Options { budget, max_slices: 27 })
-    }
+    seen = observe(traffic, :usual, Options { budget, max_slices: 27 }, Faults { answers })
+    expect_checked_findings_are_real(traffic, seen)
+  }
+}
 
-    for finding in found.findings.filter(each => each.is_fully_checked) {
-      expect service.counted_all(finding.filter) and true_rise(traffic, finding.filter).0 > 0
-      expect rivals(finding, found).any(other => service.shows_twice(finding, other))
-    }
+fn expect_checked_findings_are_real(traffic: Traffic, seen: Observed) {
+  for finding in seen.report.findings.filter(each => each.is_fully_checked) {
+    expect counted_all(traffic, seen.answered, finding.filter)
+    expect true_rise(traffic, finding.filter).0 > 0
+    expect rivals(finding, seen.report)
+      .any(other => shows_twice(traffic, seen.answered, finding, other))
   }
 }
 
@@ -1608,23 +1572,21 @@ test "with a budget that covers every combination, each finding is fully checked
     raise_all(edit traffic, likely_causes[choice % likely_causes.size], points)
   }
 
-  found = report(traffic, Options { budget: ample_budget })
+  found = report(traffic, :usual, Options { budget: ample_budget })
   expect found.findings.all(finding => finding.is_fully_checked)
 }
 
-fn Report.marks(self) -> List<Bool> { @findings.map(finding => finding.is_fully_checked) }
-
 test "a first check that covers every combination is enough, though no query is left" {
-  found = report_by(bad_region_with_many_customers(), "region customer", 403)
-  expect found.queries == 403 and found.marks() == [true]
+  found = report(bad_region_with_many_customers(), :by("region customer"), Options { budget: 403 })
+  expect found.queries == 403 and marks(found) == [true]
 }
 
 test "a first check that covers every combination is enough, though the service then fails" {
   var traffic = two_causes()
   traffic.lies[slice("version=v2 client=ios")] = none
   (budget, is_covered) = each((1000, true), (60, false))
-  found = report(traffic, Options { budget })
-  expect found.ending == :source_failed and found.marks() == [is_covered]
+  found = report(traffic, :usual, Options { budget })
+  expect found.ending == :source_failed and marks(found) == [is_covered]
 }
 
 test "other traffic needn't be counted if a finding's rise is twice its whole error rate" {
@@ -1632,44 +1594,34 @@ test "other traffic needn't be counted if a finding's rise is twice its whole er
   var traffic = calm()
   for edit cell in traffic.cells { cell.counts = counts((usual, 10_000), (usual, 10_000)) }
   traffic.worsen("region=eu client=ios", 500)
-  expect report(traffic, Options { budget }).marks() == [is_enough]
+  expect marks(report(traffic, :usual, Options { budget })) == [is_enough]
 }
 
 test "a finding isn't fully checked if a combination's counts are impossible" {
   var traffic = calm()
   traffic.worsen("region=eu", 500)
   traffic.lies[slice("region=eu version=v2 client=ios")] = counts((10, 10_000), (510, -1))
-  expect report(traffic).marks() == [false]
+  expect marks(report(traffic)) == [false]
 }
 
 test "the values that aren't listed have to be split by the other attributes too" {
   var traffic = calm()
   traffic.worsen("region=eu", 500)
   listed = attributes().map(each => Attribute { ..each, values: each.values[..2] })
-  var service = Failing { traffic, answers: default_budget }
-  found = with Metrics = edit service { explain(0, listed, Options {}) }
-  expect found.marks() == [true]
+  found = report(traffic, :given(listed))
+  expect marks(found) == [true]
 
   // Those are the last queries.
-  service = Failing { traffic, answers: found.queries - 1 }
-  cut_short = with Metrics = edit service { explain(0, listed, Options {}) }
-  expect cut_short.marks() == [false]
+  cut_short = report(traffic, :given(listed), faults: Faults { answers: found.queries - 1 })
+  expect marks(cut_short) == [false]
 }
 
 test "a shift on a new build is never fully checked, even if only its origins weren't found" {
   traffic = roll_out(hidden_shift(), 10)
   for budget in 1..100 {
-    expect not report_by(traffic, "region client version build", budget).marks().has(true)
+    expect not marks(report(traffic, :by("region client version build"), Options { budget }))
+      .has(true)
   }
-}
-
-// Returns the named attributes, with version and build marked.
-fn Traffic.marking(self, names: Str) -> List<Attribute> {
-  @listing(names).map(each => Attribute { ..each, is_rollout: each.name is "version" | "build" })
-}
-
-fn rolled(traffic: Traffic, names: Str, options: Options = Options {}) -> Report {
-  with Metrics = traffic { explain(0, traffic.marking(names), options) }
 }
 
 // Each place had 1,000 errors in a million requests, all on v2. It comes with v2's and v3's errors
@@ -1697,7 +1649,7 @@ fn in_eu(v2: (Int, Int), v3: (Int, Int)) -> Traffic {
 }
 
 test "a new version that fails everywhere is ranked, if its attribute is marked" {
-  found = rolled(bad_deploy(), "region version")
+  found = report(bad_deploy(), :marking("region version"))
   expect found.findings == [
     Finding {
       filter: Filter { slice: slice("version=v3"), excluded: [] },
@@ -1709,28 +1661,28 @@ test "a new version that fails everywhere is ranked, if its attribute is marked"
     },
   ]
   expect found.remaining == 0 and found.unranked == []
-  expect report_by(bad_deploy(), "region version").findings == []
+  expect report(bad_deploy(), :by("region version")).findings == []
 }
 
 test "a new version is blamed, and not the one region that it has reached" {
   traffic = in_eu(healthy_v2, failing_v3)
-  found = rolled(traffic, "region version")
-  expect found.credits() == [(slice("version=v3"), 10_000)] and found.remaining == 0
-  expect report_by(traffic, "region version").credits() == [(slice("region=eu"), 10_000)]
+  found = report(traffic, :marking("region version"))
+  expect credits(found) == [(slice("version=v3"), 10_000)] and found.remaining == 0
+  expect credits(report(traffic, :by("region version"))) == [(slice("region=eu"), 10_000)]
 }
 
 test "a region is blamed if its old version fails as often as the new one" {
-  found = rolled(in_eu((40_800, 800_000), failing_v3), "region version")
-  expect found.credits() == [(slice("region=eu"), 50_000)] and found.unranked == []
+  found = report(in_eu((40_800, 800_000), failing_v3), :marking("region version"))
+  expect credits(found) == [(slice("region=eu"), 50_000)] and found.unranked == []
   expect not found.findings[0].is_new and found.findings[0].baseline == Counts.zero().before
 }
 
 test "a new version is narrowed to the endpoint where it fails" {
   traffic =
     deploy([("endpoint=/a", healthy_v2, failing_v3), ("endpoint=/b", healthy_v2, (200, 200_000))])
-  found = rolled(traffic, "endpoint version")
-  expect found.credits() == [(slice("endpoint=/a version=v3"), 10_000)] and found.remaining == 0
-  expect found.findings[0].baseline == traffic.cells[0].counts.before and found.marks() == [true]
+  found = report(traffic, :marking("endpoint version"))
+  expect credits(found) == [(slice("endpoint=/a version=v3"), 10_000)] and found.remaining == 0
+  expect found.findings[0].baseline == traffic.cells[0].counts.before and marks(found) == [true]
 }
 
 test "a new version isn't blamed for taking over a flaky client" {
@@ -1738,7 +1690,7 @@ test "a new version isn't blamed for taking over a flaky client" {
   traffic.add("client=web version=v2", (1000, 1_000_000), (1000, 1_000_000))
   traffic.add("client=bot version=v2", (20_000, 100_000), (10_000, 50_000))
   traffic.add("client=bot version=v3", (0, 0), (10_000, 50_000))
-  found = rolled(traffic, "client version")
+  found = report(traffic, :marking("client version"))
   expect found.excess == 0 and found.findings == [] and found.unranked == []
 }
 
@@ -1749,9 +1701,9 @@ test "nor is it blamed for taking over a flaky version, even if all rates rose" 
   traffic.add("version=v3", (0, 0), (10_000, 100_000))
   points = each(0, 10, 30)
   raise_all(edit traffic, "", points)
-  found = rolled(traffic, "version")
+  found = report(traffic, :marking("version"))
   expect found.excess == 200 * points and found.findings == []
-  expect found.reasons() == [(slice("version=v3"), :traffic_shift)]
+  expect reasons(found) == [(slice("version=v3"), :traffic_shift)]
 }
 
 test "a new version and a bad region share out their errors" {
@@ -1759,19 +1711,19 @@ test "a new version and a bad region share out their errors" {
     cells: bad_deploy().cells + deploy([("region=ap", (24_800, 800_000), (16_200, 200_000))]).cells,
   }
 
-  found = rolled(traffic, "region version")
-  expect found.credits() == [(slice("version=v3"), 36_000), (slice("region=ap"), 24_000)]
-  expect (found.excess, found.remaining) == (60_000, 0) and found.marks() == [true, true]
+  found = report(traffic, :marking("region version"))
+  expect credits(found) == [(slice("version=v3"), 36_000), (slice("region=ap"), 24_000)]
+  expect (found.excess, found.remaining) == (60_000, 0) and marks(found) == [true, true]
   expect found.findings[1].filter.excluded == [slice("version=v3")]
 }
 
 test "a new version needs the minimum sample during the incident" {
-  found = rolled(in_eu((1000, 1_000_000), (100, 100)), "region version")
-  expect found.credits() == [(slice("version=v3"), 99)] and found.remaining == 0
+  found = report(in_eu((1000, 1_000_000), (100, 100)), :marking("region version"))
+  expect credits(found) == [(slice("version=v3"), 99)] and found.remaining == 0
 
-  short = rolled(in_eu((1000, 1_000_000), (99, 99)), "region version")
+  short = report(in_eu((1000, 1_000_000), (99, 99)), :marking("region version"))
   expect short.findings == [] and short.remaining == 98
-  expect short.reasons() == [(slice("version=v3"), :too_small)]
+  expect reasons(short) == [(slice("version=v3"), :too_small)]
 }
 
 // A flaky bot keeps the overall rate high, so v3 doesn't look worse as a whole. It's only on the
@@ -1783,8 +1735,8 @@ fn beside_a_bot(v2: (Int, Int), v3: (Int, Int)) -> Traffic {
 }
 
 test "a wider slice is narrowed to a new value" {
-  found = rolled(beside_a_bot(healthy_v2, failing_v3), "client version")
-  expect found.credits() == [(slice("client=web version=v3"), 10_000)] and found.marks() == [true]
+  found = report(beside_a_bot(healthy_v2, failing_v3), :marking("client version"))
+  expect credits(found) == [(slice("client=web version=v3"), 10_000)] and marks(found) == [true]
 }
 
 test "whatever a new value's few requests did before, it's judged by its baseline" {
@@ -1793,7 +1745,7 @@ test "whatever a new value's few requests did before, it's judged by its baselin
     each<(Traffic, Str)>((bad_deploy(), ""), (beside_a_bot(healthy_v2, failing_v3), "client=web"))
   var traffic = base
   traffic.cells[1].counts.before = counts(canary, canary).before
-  found = rolled(traffic, "region client version")
+  found = report(traffic, :marking("region client version"))
   expect found.findings.map(finding => finding.filter.slice) == [slice("{place} version=v3")]
   expect found.findings[0].counts.before == traffic.cells[1].counts.before
   baseline = traffic.true_counts(Filter { slice: slice(place), excluded: [] })
@@ -1812,9 +1764,9 @@ test "a new value is narrowed though its baseline as a whole has no excess" {
     ("region=us client=web", healthy_v2, (200, 200_000)),
   ])
   traffic.add("region=us client=bot version=v2", (300_000, 1_000_000), (0, 0))
-  found = rolled(traffic, "region client version")
+  found = report(traffic, :marking("region client version"))
   expect found.excess < 0 and found.unranked == []
-  expect found.credits() == [(slice("region=eu version=v3"), 100_000)]
+  expect credits(found) == [(slice("region=eu version=v3"), 100_000)]
 }
 
 test "a slice that falls short is narrowed to a new value too" {
@@ -1822,13 +1774,14 @@ test "a slice that falls short is narrowed to a new value too" {
   raise_all(edit traffic, "", 20)
   raise_all(edit traffic, "client=web", 10)
   raise_all(edit traffic, "client=web version=v3", 5)
-  expect rolled(traffic, "client version").credits() == [(slice("client=web version=v3"), 13_000)]
+  expect credits(report(traffic, :marking("client version")))
+    == [(slice("client=web version=v3"), 13_000)]
 }
 
 test "a region isn't narrowed to a new value that has too little old traffic beside it" {
-  found = rolled(in_eu((0, 99), (500_000, 1_000_000)), "region version")
-  expect found.credits() == [(slice("region=eu"), 498_999)]
-  expect found.reasons() == [(slice("version=v3"), :no_old_traffic)]
+  found = report(in_eu((0, 99), (500_000, 1_000_000)), :marking("region version"))
+  expect credits(found) == [(slice("region=eu"), 498_999)]
+  expect reasons(found) == [(slice("version=v3"), :no_old_traffic)]
 }
 
 test "a new value isn't blamed for only happening to have a failing client that's skipped" {
@@ -1842,7 +1795,7 @@ test "a new value isn't blamed for only happening to have a failing client that'
 
   var listed = traffic.marking("region version client")
   listed[2].values.append(List.filled_by(40, n => "c{n}"))
-  found = with Metrics = traffic { explain(0, listed, Options { budget: 130 }) }
+  found = report(traffic, :given(listed), Options { budget: 130 })
   expect found.skipped_attributes == ["client"]
   expect found.findings.map(finding => finding.filter.slice) == [slice("region=eu")]
 }
@@ -1863,7 +1816,10 @@ fn hidden_rollout() -> Traffic {
 }
 
 test "a new version that only looks worse until its combinations are counted is withdrawn" {
-  found = rolled(hidden_rollout(), "client endpoint version", Options { budget: each(60, 1000) })
+  found = report(hidden_rollout(), :marking("client endpoint version"), Options {
+    budget: each(60, 1000),
+  })
+
   expect found.findings == [] and found.unranked == []
 }
 
@@ -1874,8 +1830,7 @@ test "wherever the budget or the service gives out, an innocent version is never
   )
   for limit in 1..=60 {
     for (budget, answers) in [(limit, limit), (60, limit), (default_budget, limit)] {
-      var service = Failing { traffic, answers }
-      found = with Metrics = edit service { explain(0, traffic.marking(names), Options { budget }) }
+      found = report(traffic, :marking(names), Options { budget }, Faults { answers })
       expect not found.findings.any(finding => finding.is_new and finding.is_fully_checked)
     }
   }
@@ -1885,33 +1840,36 @@ test "the closer look fully checks a new version whose first check couldn't" {
   var traffic = roll_out(calm(), 2)
   raise_all(edit traffic, "build=new", 50)
   (budget, is_covered) = each((60, false), (200, true))
-  found = rolled(traffic, "region version client build", Options { budget })
-  expect found.credits() == [(slice("build=new"), 2700)] and found.marks() == [is_covered]
+  found = report(traffic, :marking("region version client build"), Options { budget })
+  expect credits(found) == [(slice("build=new"), 2700)] and marks(found) == [is_covered]
 }
 
 test "a new slice isn't ranked if its baseline's counts are contradicted" {
   var traffic = beside_a_bot(healthy_v2, failing_v3)
   traffic.lies[slice("client=web version=v2")] = counts((1001, 1_000_000), healthy_v2)
-  expect rolled(traffic, "client version").findings == []
+  expect report(traffic, :marking("client version")).findings == []
 
   traffic = bad_deploy()
   traffic.lies[slice("version=v2")] = counts((2001, 2_000_000), (1600, 1_600_000))
-  expect rolled(traffic, "version").reasons().has((slice("version=v3"), :inconsistent))
+  expect reasons(report(traffic, :marking("version"))).has((slice("version=v3"), :inconsistent))
 }
 
 const replaced = (51_000, 1_000_000)
 
 test "a new version that has all of a region can't be told from it" {
-  found = rolled(in_eu((0, 0), replaced), "region version")
-  expect found.credits() == [(slice("region=eu"), 50_000)]
-  expect found.reasons() == [(slice("version=v3"), :no_old_traffic)]
+  found = report(in_eu((0, 0), replaced), :marking("region version"))
+  expect credits(found) == [(slice("region=eu"), 50_000)]
+  expect reasons(found) == [(slice("version=v3"), :no_old_traffic)]
 }
 
 test "a new version that has all the traffic is only listed, and only if it fails" {
   (v3, remaining) = each((replaced, 100_000), ((1000, 1_000_000), 0))
-  found = rolled(deploy([("region=eu", (0, 0), v3), ("region=us", (0, 0), v3)]), "region version")
+  found = report(
+    deploy([("region=eu", (0, 0), v3), ("region=us", (0, 0), v3)]),
+    :marking("region version"),
+  )
   expect found.findings == [] and found.remaining == remaining
-  expect found.reasons() == [(slice("version=v3"), Reason.no_old_traffic)].first_items(remaining)
+  expect reasons(found) == [(slice("version=v3"), Reason.no_old_traffic)].first_items(remaining)
 }
 
 test "a new version that may have taken over flaky traffic is listed, even if it doesn't stand out" {
@@ -1920,7 +1878,8 @@ test "a new version that may have taken over flaky traffic is listed, even if it
   traffic.add("client=web version=v2", (100, 100_000), (100, 100_000))
   traffic.add("client=web version=v3", (0, 0), (10_000, 100_000))
   traffic.add("client=bot version=v2", (500, 1000), (50_000, 100_000))
-  expect rolled(traffic, "client version").reasons().has((slice("version=v3"), :traffic_shift))
+  expect reasons(report(traffic, :marking("client version")))
+    .has((slice("version=v3"), :traffic_shift))
 }
 
 test "no old traffic is the last of the reasons" {
@@ -1928,7 +1887,7 @@ test "no old traffic is the last of the reasons" {
   traffic.add("region=us version=v4", (0, 0), (50, 50))
   traffic.add("region=ap client=bot version=v2", (1000, 10_000), (9000, 90_000))
   traffic.add("region=ap client=web version=v2", (100, 100_000), (100, 100_000))
-  expect rolled(traffic, "region version client").unranked.map(each => each.reason)
+  expect report(traffic, :marking("region version client")).unranked.map(each => each.reason)
     == [:too_small, :traffic_shift, :no_old_traffic]
 }
 
@@ -1938,38 +1897,35 @@ test "a failing new version isn't lost when the search stops short" {
   // It takes five answers to see v3 at all, and a budget of 13 for it not to be skipped.
   for limit in 5..20 {
     for (budget, answers) in [(8 + limit, 100), (default_budget, limit)] {
-      var service = Failing { traffic, answers }
-      found = with Metrics = edit service {
-        explain(0, traffic.marking("region version"), Options { budget })
-      }
-
-      slices = found.credits().map(each => each.0) + found.reasons().map(each => each.0)
+      found = report(traffic, :marking("region version"), Options { budget }, Faults { answers })
+      slices = credits(found).map(each => each.0) + reasons(found).map(each => each.0)
       expect slices.count(each => each == slice("version=v3")) == 1
     }
   }
 }
 
 test "a marked attribute that's skipped is treated as if it weren't marked" {
-  found = rolled(in_eu(healthy_v2, failing_v3), "region version", Options { budget: 12 })
+  found = report(in_eu(healthy_v2, failing_v3), :marking("region version"), Options { budget: 12 })
   expect found.skipped_attributes == ["version"]
-  expect found == report_by(in_eu(healthy_v2, failing_v3), "region version", 12)
+  expect found
+    == report(in_eu(healthy_v2, failing_v3), :by("region version"), Options { budget: 12 })
 }
 
 test "two new versions aren't compared with each other" {
   var traffic = deploy([("region=eu", (600, 600_000), failing_v3)])
   traffic.add("region=eu version=v4", (0, 0), (8200, 200_000))
-  found = rolled(traffic, "region version")
-  expect found.credits() == [(slice("version=v3"), 10_000), (slice("version=v4"), 8000)]
-  expect found.marks() == [true, true]
+  found = report(traffic, :marking("region version"))
+  expect credits(found) == [(slice("version=v3"), 10_000), (slice("version=v4"), 8000)]
+  expect marks(found) == [true, true]
 }
 
 test "of a new version and a new build, just what fails is named" {
   cause = each("version=v3", "build=new", "version=v3 build=new")
   var traffic = roll_out(deploy([("region=eu", (500, 500_000), (500, 500_000))]), 5)
   raise_all(edit traffic, cause, 100)
-  found = rolled(traffic, "region version build")
-  expect found.credits() == [(slice(cause), found.excess)] and found.unranked == []
-  expect found.findings[0].baseline == found.total.before and found.marks() == [true]
+  found = report(traffic, :marking("region version build"))
+  expect credits(found) == [(slice(cause), found.excess)] and found.unranked == []
+  expect found.findings[0].baseline == found.total.before and marks(found) == [true]
 }
 
 type Moved = Int where 0 <= it <= 5
@@ -2024,7 +1980,7 @@ test "a new version is never blamed for taking over traffic, whichever places go
     raise_all(edit traffic, likely_places[choice % likely_places.size], points)
   }
 
-  found = rolled(traffic, by_place, Options { budget: ample_budget })
+  found = report(traffic, :marking(by_place), Options { budget: ample_budget })
   expect not found.findings.any(finding => finding.is_new)
 }
 
@@ -2035,7 +1991,7 @@ test "a new version isn't blamed for a flaky one's traffic where another new ver
   traffic.add("region=eu version=v2", (60, 60_000), (48, 48_000))
   traffic.add("region=eu version=v3", (0, 0), (12, 12_000))
   raise_all(edit traffic, "", 3)
-  expect rolled(traffic, "region version").findings == []
+  expect report(traffic, :marking("region version")).findings == []
 }
 
 // The ticket's rule, from the cells of `taken_over`. Each old version goes by its own past.
@@ -2078,11 +2034,7 @@ test "wherever the budget or the service gives out, new findings add up and did 
   }
 
   for (budget, answers) in [(27 + limit, 1000), (1000, limit), (ample_budget, ample_budget)] {
-    var service = Failing { traffic, answers }
-    found = with Metrics = edit service {
-      explain(0, traffic.marking(by_place), Options { budget })
-    }
-
+    found = report(traffic, :marking(by_place), Options { budget }, Faults { answers })
     for cell in traffic.cells {
       expect found.findings.count(finding => cell.passes(finding.filter)) <= 1
     }
@@ -2119,8 +2071,8 @@ test "a bad build gets all of its errors, however unevenly it has been rolled ou
   raise_all(edit traffic, "build=new", 100)
   var listed = traffic.marking("region version client build")
   if is_new_listed_alone { listed[3].values = ["new"] }
-  found = with Metrics = traffic { explain(0, listed, Options {}) }
-  expect found.credits() == [(slice("build=new"), found.excess)] and found.marks() == [true]
+  found = report(traffic, :given(listed))
+  expect credits(found) == [(slice("build=new"), found.excess)] and marks(found) == [true]
 }
 
 test "a build that's no worse leaves the findings as they are when it isn't marked" (
@@ -2134,65 +2086,46 @@ test "a build that's no worse leaves the findings as they are when it isn't mark
   }
 
   (built, names) = (roll_out(traffic, tenths), "region version client build")
-  found = rolled(built, names, Options { budget: ample_budget })
-  expect found.findings == report_by(built, names, ample_budget).findings
+  found = report(built, :marking(names), Options { budget: ample_budget })
+  expect found.findings == report(built, :by(names), Options { budget: ample_budget }).findings
 }
 
 test "a mark changes nothing if there's no new value" (
   causes: [(u8, Extra); 3],
   budget: SmallBudget,
 ) {
-  var witness = Witness { traffic: slipping(causes, [], budget) }
+  (traffic, options) = (slipping(causes, [], budget), Options { budget })
   listed = attributes().map(each => Attribute { ..each, is_rollout: true })
-  found = with Metrics = edit witness { explain(0, listed, Options { budget }) }
-  expect (witness.asked, found) == witnessed(witness.traffic, budget)
+  expect observe(traffic, :given(listed), options) == observe(traffic, :usual, options)
 }
-
-// Answers from `traffic`, once a query has failed as often as it's due to. `failures` has that for
-// each query in turn, and the later ones never fail.
-type Flaky { traffic: Traffic, failures: List<Int>, answers: Int = 0, asked: List<Filter> = [] }
-
-Flaky is Metrics {
-  fn count(edit self, _source: Source, filter: Filter) -> Counts? {
-    @asked.push(filter)
-    if @answers < @failures.size and @failures[@answers] > 0 {
-      @failures[@answers] -= 1
-      return none
-    }
-
-    @answers += 1
-    @traffic.answer(filter)
-  }
-
-  fn may_send(self, _source: Source, _filter: Filter) -> Bool { true }
-}
-
-fn retrying(traffic: Traffic, names: Str, failures: [Int], options: Options) -> Report {
-  with Metrics = Flaky { traffic, failures: copy failures } {
-    explain(0, traffic.marking(names), options)
-  }
-}
-
-// One query fails this many times, after so many others have been answered.
-fn burst(after: Int, failures: Int) -> List<Int> { List.filled(after, 0) + [failures] }
 
 test "retries of the first query don't get an attribute skipped" {
   // This is the least budget that searches both.
-  found = retrying(bad_deploy(), "region version", [1], Options { budget: 13, retries: 1 })
+  found = report(
+    bad_deploy(),
+    :marking("region version"),
+    Options { budget: 13, retries: 1 },
+    Faults { failures: [1] },
+  )
   expect found.skipped_attributes == []
 }
 
 test "a failing new version isn't lost when retries use up the budget before any lead" {
-  found =
-    retrying(bad_deploy(), "version region", burst(2, 17), Options { budget: 20, retries: 17 })
+  found = report(
+    bad_deploy(),
+    :marking("version region"),
+    Options { budget: 20, retries: 17 },
+    burst(2, 17),
+  )
   expect (found.queries, found.ending) == (20, :out_of_budget)
-  expect found.reasons() == [(slice("version=v3"), :unchecked)]
+  expect reasons(found) == [(slice("version=v3"), :unchecked)]
 }
 
 test "a slice isn't blamed when retries use up the budget partway through its check" {
   traffic = bad_region_with_many_customers()
-  found = retrying(traffic, "region customer", burst(9, 1), Options { budget: 403, retries: 1 })
-  expect found.credits() == [] and found.reasons() == [(slice("region=eu"), :unchecked)]
+  found =
+    report(traffic, :marking("region customer"), Options { budget: 403, retries: 1 }, burst(9, 1))
+  expect credits(found) == [] and reasons(found) == [(slice("region=eu"), :unchecked)]
   expect found.queries == 403
 }
 
@@ -2200,13 +2133,13 @@ test "a finding stands when retries use up the budget partway through its closer
   var traffic = calm()
   traffic.worsen("region=eu", 500)
   names = "region version client"
-  usual = retrying(traffic, names, [], Options { budget: 40 })
-  expect usual.marks() == [true]
+  usual = report(traffic, :marking(names), Options { budget: 40 })
+  expect marks(usual) == [true]
 
   // The last query but one is answered just as the budget runs out.
-  failures = burst(usual.queries - 2, 41 - usual.queries)
-  found = retrying(traffic, names, failures, Options { budget: 40, retries: 40 })
-  expect found.credits() == usual.credits() and found.marks() == [false]
+  faults = burst(usual.queries - 2, 41 - usual.queries)
+  found = report(traffic, :marking(names), Options { budget: 40, retries: 40 }, faults)
+  expect credits(found) == credits(usual) and marks(found) == [false]
   expect (found.queries, found.ending) == (40, :no_more_leads)
 }
 
@@ -2233,23 +2166,20 @@ test "with queries to spare, a search only differs by its retries, until a last 
   options = Options { budget: 1_000_000 }
   due = failures.map(each => Int(each))
   answers = due.find_where(each => each > retries) else options.budget
-  var plain = Failing { traffic, answers }
-  usual = with Metrics = edit plain { explain(0, traffic.marking(by_place), options) } catch _ {
-    expect retrying(traffic, by_place, due, Options { ..options, retries }) fails :source_failed
+  (retrying, flaky) = (Options { ..options, retries }, Faults { failures: due })
+  plain = observe(traffic, :marking(by_place), options, Faults { answers }) catch _ {
+    expect report(traffic, :marking(by_place), retrying, flaky) fails :source_failed
     return
   }
 
-  var service = Flaky { traffic, failures: due }
-  found = with Metrics = edit service {
-    explain(0, traffic.marking(by_place), Options { ..options, retries })
-  }
-
+  (usual, seen) = (plain.report, observe(traffic, :marking(by_place), retrying, flaky))
   var expected = List<Filter>()
-  for at, filter in plain.answered.keys() { expected.grow_by(1 + (due.get(at) else 0), filter) }
-  if usual.ending == :source_failed { expected.grow_by(1 + retries, service.asked[expected.size]) }
+  for at, filter in plain.answered { expected.grow_by(1 + (due.get(at) else 0), filter) }
+  if usual.ending == :source_failed { expected.grow_by(1 + retries, seen.asked[expected.size]) }
 
-  expect service.asked == expected
-  expect found == Report { ..usual, queries: expected.size, retried: expected.size - usual.queries }
+  expect seen.asked == expected
+  expect seen.report
+    == Report { ..usual, queries: expected.size, retried: expected.size - usual.queries }
 }
 
 test "wherever retries use up the budget, a fully checked finding was counted and is real" (
@@ -2261,28 +2191,19 @@ test "wherever retries use up the budget, a fully checked finding was counted an
 ) {
   var traffic = shuffled(cells)
   raise_all(edit traffic, likely_causes[cause % likely_causes.size], 5 * points)
-  for (budget, due) in retry_storms(28, after, spare) {
-    var service = Flaky { traffic, failures: due }
-    found = with Metrics = edit service {
-      explain(0, attributes(), Options { budget, max_slices: 27, retries: budget })
-    }
-
-    expect found.queries == service.asked.size <= budget
-    answered = Set.of(Set.of(service.asked).keys()[..service.answers])
-    record = Failing { traffic, answers: 0, answered }
-    for finding in found.findings.filter(each => each.is_fully_checked) {
-      expect record.counted_all(finding.filter) and true_rise(traffic, finding.filter).0 > 0
-      expect rivals(finding, found).any(other => record.shows_twice(finding, other))
-    }
+  for (budget, faults) in retry_storms(28, after, spare) {
+    seen = observe(traffic, :usual, Options { budget, max_slices: 27, retries: budget }, faults)
+    expect seen.report.queries == seen.asked.size <= budget
+    expect_checked_findings_are_real(traffic, seen)
   }
 }
 
 // Returns budgets with the failures that are due. One burst leaves just a few queries, or every
 // query fails a little.
-fn retry_storms(least_budget: Int, after: Int, spare: Int) -> List<(Budget, List<Int>)> {
+fn retry_storms(least_budget: Int, after: Int, spare: Int) -> List<(Budget, Faults)> {
   [
     (200, burst(after / 2, 199 - after / 2 - spare % 8)),
-    (least_budget + after - 1, List.filled(200, 1 + spare % 2)),
+    (least_budget + after - 1, Faults { failures: List.filled(200, 1 + spare % 2) }),
   ]
 }
 
@@ -2293,8 +2214,8 @@ test "wherever retries use up the budget, a fully checked new finding did twice 
   spare: SmallBudget,
 ) {
   traffic = troubled(drawn, causes)
-  for (budget, due) in retry_storms(28, after, spare) {
-    found = retrying(traffic, by_place, due, Options { budget, retries: budget })
+  for (budget, faults) in retry_storms(28, after, spare) {
+    found = report(traffic, :marking(by_place), Options { budget, retries: budget }, faults)
     expect not found.unranked.any(each => each.reason == :inconsistent)
     for finding in found.findings.filter(each => each.is_new and each.is_fully_checked) {
       expect did_twice_as_badly(traffic, finding)
@@ -2312,9 +2233,9 @@ test "wherever retries use up the budget, a list that's called full has the larg
   (traffic, sizes) = separate_causes(points, small)
 
   // It takes a budget of 64 for no attribute to be skipped.
-  for (budget, due) in retry_storms(64, after, spare) {
+  for (budget, faults) in retry_storms(64, after, spare) {
     options = Options { budget, max_slices, retries: budget }
-    found = retrying(traffic, "region client customer", due, options)
+    found = report(traffic, :marking("region client customer"), options, faults)
     expect found.ending is :out_of_budget | :source_failed
       or found.findings.map(finding => finding.excess) == sizes[..max_slices]
   }
@@ -2326,47 +2247,47 @@ fn reaching_us(v3: (Int, Int)) -> Traffic {
 }
 
 test "a failing new version is listed until it has enough requests beside the old one" {
-  found = rolled(reaching_us(each((5, 99), (5, 100), (15, 300))), "region version")
-  expect found.credits() == [(slice("region=eu"), 50_000)]
-  expect found.reasons() == [(slice("version=v3"), :no_old_traffic)]
+  found = report(reaching_us(each((5, 99), (5, 100), (15, 300))), :marking("region version"))
+  expect credits(found) == [(slice("region=eu"), 50_000)]
+  expect reasons(found) == [(slice("version=v3"), :no_old_traffic)]
 
-  enough = rolled(reaching_us((20, 400)), "region version")
-  expect enough.credits() == [(slice("version=v3"), 50_019)] and enough.unranked == []
+  enough = report(reaching_us((20, 400)), :marking("region version"))
+  expect credits(enough) == [(slice("version=v3"), 50_019)] and enough.unranked == []
 }
 
 test "a new version that does far better beside the old one is cleared, unless that may be luck" {
-  found = rolled(reaching_us((200, 200_000)), "region version")
-  expect found.credits() == [(slice("region=eu"), 50_000)] and found.unranked == []
-  expect rolled(reaching_us((0, 100)), "region version").reasons()
+  found = report(reaching_us((200, 200_000)), :marking("region version"))
+  expect credits(found) == [(slice("region=eu"), 50_000)] and found.unranked == []
+  expect reasons(report(reaching_us((0, 100)), :marking("region version")))
     == [(slice("version=v3"), :no_old_traffic)]
 }
 
 test "a failing new version is listed when the old one has few requests left" {
   v2 = each((0, 100), (0, 300), (3, 100))
-  found = rolled(deploy([("", v2, replaced)]), "version")
+  found = report(deploy([("", v2, replaced)]), :marking("version"))
   expect found.findings == [] and found.remaining == 49_999 + v2.0
-  expect found.reasons() == [(slice("version=v3"), :no_old_traffic)]
+  expect reasons(found) == [(slice("version=v3"), :no_old_traffic)]
 }
 
 test "a new version is cleared in an outage" {
-  found = rolled(deploy([("", (5100, 100_000), replaced)]), "version")
+  found = report(deploy([("", (5100, 100_000), replaced)]), :marking("version"))
   expect found.findings == [] and found.unranked == []
 }
 
 test "a new version that did worse than the old one is listed if a full list has no cause for it" {
   traffic = deploy([("region=eu", healthy_v2, failing_v3), ("region=us", replaced, (0, 0))])
-  found = rolled(traffic, "version region", Options { max_slices: 1 })
-  expect found.credits() == [(slice("region=us"), 50_000)]
-  expect found.reasons() == [(slice("version=v3"), :no_old_traffic)]
+  found = report(traffic, :marking("version region"), Options { max_slices: 1 })
+  expect credits(found) == [(slice("region=us"), 50_000)]
+  expect reasons(found) == [(slice("version=v3"), :no_old_traffic)]
 }
 
 test "it's listed as not checked if the search stops first, even if it's too small for the list" {
   traffic = deploy([("region=eu", healthy_v2, failing_v3), ("region=us", replaced, (0, 0))])
   options = Options { max_slices: 1 }
-  var service = Failing { traffic, answers: rolled(traffic, "version region", options).queries - 1 }
-  found = with Metrics = edit service { explain(0, traffic.marking("version region"), options) }
-  expect found.credits() == [(slice("region=us"), 50_000)]
-  expect found.reasons() == [(slice("version=v3"), :unchecked)]
+  answers = report(traffic, :marking("version region"), options).queries - 1
+  found = report(traffic, :marking("version region"), options, Faults { answers })
+  expect credits(found) == [(slice("region=us"), 50_000)]
+  expect reasons(found) == [(slice("version=v3"), :unchecked)]
 }
 
 // The requests on one version in one place. Most are few enough for chance to matter.
@@ -2428,7 +2349,7 @@ fn is_plainly_failing(traffic: Traffic) -> Bool {
 
 // Says whether a search by region and version lists v3, or names it in a cause. That may be one
 // that's too small for the list, so a report wouldn't show it.
-fn mentions_v3(edit service: Failing, budget: Budget, max_slices: SliceCount) -> Bool {
+fn mentions_v3(edit service: Service, budget: Budget, max_slices: SliceCount) -> Bool {
   listed = service.traffic.marking("region version")
   ledger = Ledger.new(service.traffic.true_counts(Filter.everything()), 100, proof_only(listed))
   var search = Search.new(Meter.new(0, budget), ledger, [], max_slices)
@@ -2453,7 +2374,7 @@ test "wherever a search stops, a failing new version is named or listed unless i
 
   // It takes five answers to count each value.
   for (budget, answers) in [(1000, 1000), (5 + spare, 1000), (1000, 5 + spare)] {
-    var service = Failing { traffic, answers }
+    var service = Service { traffic, faults: Faults { answers } }
     expect mentions_v3(edit service, budget, max_slices)
   }
 }
@@ -2465,8 +2386,8 @@ test "a healthy new version with many requests beside it isn't listed, whichever
   (v2, v3) = if is_late { (Reach.many, Reach.most) } else { (Reach.most, Reach.many) }
   var stages: Stages = [(:healthy, v2, v3, 0); 3]
   for at, (rate, level) in drawn { stages[at] = (rate, v2, v3, 50 * (level - 1)) }
-  found = rolled(staged(stages, 0, true), "region version")
-  expect not found.reasons().has((slice("version=v3"), :no_old_traffic))
+  found = report(staged(stages, 0, true), :marking("region version"))
+  expect not reasons(found).has((slice("version=v3"), :no_old_traffic))
 }
 
 test "old traffic that's somewhere else doesn't clear a new version when the budget runs out" {
@@ -2476,19 +2397,15 @@ test "old traffic that's somewhere else doesn't clear a new version when the bud
     (:flaky, :many, :absent, 0),
   ]
   for budget in 5..30 {
-    var service = Failing { traffic: staged(stages, 65, false), answers: budget }
+    var service = Service { traffic: staged(stages, 65, false), faults: Faults { answers: budget } }
     expect mentions_v3(edit service, budget, 1)
   }
 }
 
 test "a new version that did worse than the old one is listed as not checked if the search stops" {
   traffic = beside_a_bot(healthy_v2, (150_000, 200_000))
-  for answers in 6..rolled(traffic, "client version").queries {
-    var service = Failing { traffic, answers }
-    found = with Metrics = edit service {
-      explain(0, traffic.marking("client version"), Options {})
-    }
-
+  for answers in 6..report(traffic, :marking("client version")).queries {
+    found = report(traffic, :marking("client version"), faults: Faults { answers })
     expect found.unranked.all(each => each.reason == :unchecked)
   }
 }
@@ -2505,20 +2422,20 @@ fn past_canary(before: (Int, Int), during: (Int, Int)) -> Traffic {
 }
 
 fn marked_or_not(traffic: Traffic, names: Str) -> Report {
-  if each(true, false) { rolled(traffic, names) } else { report_by(traffic, names) }
+  report(traffic, if each(true, false) { :marking(names) } else { :by(names) })
 }
 
 test "a bad version whose canary is too short to show its rise is listed" {
   found = marked_or_not(past_canary((0, each(50, 700)), (5500, 500_000)), "region version")
-  expect found.findings == [] and found.reasons() == [(slice("version=v3"), :too_small)]
+  expect found.findings == [] and reasons(found) == [(slice("version=v3"), :too_small)]
 }
 
 test "a bad version is found if its canary is longer, or if it's marked and the canary is too few" {
   found = marked_or_not(past_canary((0, 900), (5500, 500_000)), "region version")
-  expect found.credits() == [(slice("version=v3"), 11_000)] and found.unranked == []
+  expect credits(found) == [(slice("version=v3"), 11_000)] and found.unranked == []
 
   short = past_canary((0, 700), (5500, 500_000))
-  expect rolled(short, "region version", Options { min_sample: 1401 }).credits()
+  expect credits(report(short, :marking("region version"), Options { min_sample: 1401 }))
     == [(slice("version=v3"), 10_000)]
 }
 
@@ -2532,7 +2449,7 @@ test "a value with a short past is only listed if it grew over 20 times" {
   (requests, listed) = each((10_000, 0), (10_001, 1))
   var traffic = regions([("eu", 1000)])
   traffic.add("region=us", (0, 500), (100, requests))
-  expect report_by(traffic, "region").reasons()
+  expect reasons(report(traffic, :by("region")))
     == List.filled(listed, (slice("region=us"), Reason.too_small))
 }
 
@@ -2555,9 +2472,9 @@ test "however long its healthy canary was, a version that now fails is named or 
   }
 
   names = "region version"
-  found = if is_marked { rolled(traffic, names) } else { report_by(traffic, names) }
+  found = report(traffic, if is_marked { :marking(names) } else { :by(names) })
   v3 = slice("version=v3")
-  slices = found.credits().map(each => each.0) + found.reasons().map(each => each.0)
+  slices = credits(found).map(each => each.0) + reasons(found).map(each => each.0)
   expect slices.any(each => each.conditions.has(v3.conditions[0]))
 }
 
@@ -2587,15 +2504,15 @@ test "a region isn't blamed when unlisted flaky traffic gets busier on a new ver
   traffic.add("region=eu client=bot endpoint=/z version=v3", (0, 0), (5000, 100_000))
   var listed = traffic.listing_but("region client endpoint version", "client=bot endpoint=/z")
   listed[3].is_rollout = each(false, true)
-  found = with Metrics = traffic { explain(0, listed, Options { budget: each(1000, 100_000) }) }
-  expect found.credits() == [] and found.remaining == 4780
+  found = report(traffic, :given(listed), Options { budget: each(1000, 100_000) })
+  expect credits(found) == [] and found.remaining == 4780
 }
 
 test "a region isn't blamed for taking over a flaky client that isn't listed" {
   traffic = bot_moves(1000, 3000)
   listed = traffic.listing_but("region client", "client=bot")
-  found = with Metrics = traffic { explain(0, listed, Options {}) }
-  expect found.credits() == []
+  found = report(traffic, :given(listed))
+  expect credits(found) == []
 }
 
 test "nor is it blamed for a flaky customer that's the only one of very many not to be listed" {
@@ -2603,8 +2520,8 @@ test "nor is it blamed for a flaky customer that's the only one of very many not
   traffic.add("region=us customer=c0", (3000, 10_000), (0, 0))
   traffic.add("region=eu customer=c0", (0, 0), (3000, 10_000))
   listed = traffic.listing_but("region customer", "customer=c0")
-  found = with Metrics = traffic { explain(0, listed, Options {}) }
-  expect found.credits() == []
+  found = report(traffic, :given(listed))
+  expect credits(found) == []
 }
 
 // A search can't tell several unlisted values from one, so this leaves out at most one of each
@@ -2634,9 +2551,9 @@ test "leaving values unlisted gets nothing blamed for a shift that shows if they
   }
 
   options = Options { budget: ample_budget }
-  if_listed = with Metrics = traffic { explain(0, all, options) }
-  found = with Metrics = traffic { explain(0, listed, options) }
-  expect found.credits() == [] or if_listed.findings != []
+  if_listed = report(traffic, :given(all), options)
+  found = report(traffic, :given(listed), options)
+  expect credits(found) == [] or if_listed.findings != []
 }
 
 test "unlisted traffic is split by the other attributes beside very many listed values" {
@@ -2646,15 +2563,15 @@ test "unlisted traffic is split by the other attributes beside very many listed 
   }
 
   listed = traffic.listing_but("region client version", "client=bot version=v2")
-  found = with Metrics = traffic { explain(0, listed, Options { budget: ample_budget }) }
-  expect found.credits() == []
+  found = report(traffic, :given(listed), Options { budget: ample_budget })
+  expect credits(found) == []
 }
 
 test "a bad region is still found beside new traffic that isn't listed" {
   traffic = bot_moves(11_000, 3000)
   listed = traffic.listing_but("region client", "client=bot")
-  found = with Metrics = traffic { explain(0, listed, Options {}) }
-  expect found.credits() == [(slice("region=eu"), 10_000)] and found.marks() == [true]
+  found = report(traffic, :given(listed))
+  expect credits(found) == [(slice("region=eu"), 10_000)] and marks(found) == [true]
 }
 
 test "a slice that has no listed client isn't given the past of the listed ones" {
@@ -2668,8 +2585,8 @@ test "a slice that has no listed client isn't given the past of the listed ones"
   traffic.add("region=us client=web endpoint=/z", (1000, 1_000_000), (1000, 1_000_000))
   traffic.add("region=us client=app endpoint=/z", (1000, 10_000), (10_000, 100_000))
   listed = traffic.listing_but("region client endpoint", "client=bot")
-  found = with Metrics = traffic { explain(0, listed, Options {}) }
-  expect found.credits() == []
+  found = report(traffic, :given(listed))
+  expect credits(found) == []
 }
 
 // Takes the errors and requests of eu's ios clients, and those of each other cell in both windows.
@@ -2685,15 +2602,15 @@ fn retrying_clients(usual: (Int, Int), before: (Int, Int), during: (Int, Int)) -
 
 test "a combination that goes from no errors to failing every request is found" {
   traffic = retrying_clients((50_000, 1_000_000), (0, each(100, 600, 1000)), (100_000, 100_000))
-  found = report_by(traffic, "region client")
-  expect found.credits() == [(slice("region=eu client=ios"), 100_000)] and found.unranked == []
+  found = report(traffic, :by("region client"))
+  expect credits(found) == [(slice("region=eu client=ios"), 100_000)] and found.unranked == []
 }
 
 test "a combination that got far busier is only found if it got worse too" {
-  (errors, credits) = each<(Int, List<Int>)>((20, [145_000]), (600, []))
+  (errors, sizes) = each<(Int, List<Int>)>((20, [145_000]), (600, []))
   traffic = retrying_clients((100_000, 10_000_000), (errors, 2000), (150_000, 500_000))
-  expect report_by(traffic, "region client").credits()
-    == credits.map(excess => (slice("region=eu client=ios"), excess))
+  expect credits(report(traffic, :by("region client")))
+    == sizes.map(excess => (slice("region=eu client=ios"), excess))
 }
 
 // How many times busier a combination got.
@@ -2749,8 +2666,8 @@ fn masked_causes(in_ap: [Int], in_eu: Int, surge: Int) -> Traffic {
 
 test "a list of one has the largest cause, though a small one that's masked hides it" {
   traffic = masked_causes([2000], 20_000, 3)
-  found = report_with(traffic, "region client", Options { max_slices: 1 })
-  expect found.credits() == [(slice("client=web"), 30_100)] and found.ending == :list_full
+  found = report(traffic, :by("region client"), Options { max_slices: 1 })
+  expect credits(found) == [(slice("client=web"), 30_100)] and found.ending == :list_full
 }
 
 test "a larger cause is found in a lead that stopped looking worse when the list filled" {
@@ -2762,7 +2679,7 @@ test "a larger cause is found in a lead that stopped looking worse when the list
   traffic.add("region=us client=ios", (50_000, 1_000_000), (6000, 100_000))
   traffic.add("region=us client=tv", (1000, 100_000), (3000, 100_000))
   traffic.add("region=ap client=tv", (1000, 1_000_000), (1000, 1_000_000))
-  found = report_with(traffic, "region client", Options { max_slices: 2 })
+  found = report(traffic, :by("region client"), Options { max_slices: 2 })
   expect found.findings.map(finding => finding.excess) == [80_000, 2000]
 }
 
@@ -2775,8 +2692,8 @@ test "beside a shift, a short list has causes as large as those at the top of a 
 ) {
   in_ap = small[..count].map(size => 1500 + 50 * size)
   traffic = masked_causes(in_ap, 15_000 + 500 * in_eu, surge + 1)
-  long = report_with(traffic, "region client", Options { max_slices: 27 })
-  short = report_with(traffic, "region client", Options { max_slices })
+  long = report(traffic, :by("region client"), Options { max_slices: 27 })
+  short = report(traffic, :by("region client"), Options { max_slices })
   expect short.findings.size == min(max_slices, long.findings.size)
 
   // The web clients in eu may go to either of the causes that they're in.
@@ -2784,25 +2701,19 @@ test "beside a shift, a short list has causes as large as those at the top of a 
 }
 
 test "a failing new version that's been counted is listed if the service fails in the first scan" {
-  var service = Failing { traffic: in_eu(healthy_v2, failing_v3), answers: each(3, 4, 5) }
-  listed = service.traffic.marking("version region")
-  found = with Metrics = edit service { explain(0, listed, Options {}) }
+  faults = Faults { answers: each(3, 4, 5) }
+  found = report(in_eu(healthy_v2, failing_v3), :marking("version region"), faults: faults)
   expect found.findings == [] and found.ending == :source_failed
-  expect found.reasons() == [(slice("version=v3"), :unchecked)]
+  expect reasons(found) == [(slice("version=v3"), :unchecked)]
 }
 
 test "it's listed even if the search stops partway through its own attribute" {
   traffic = bad_deploy()
   listed = [Attribute { name: "version", values: ["v3", "v2", "v1"], is_rollout: true }]
-  failed = with Metrics = Failing { traffic, answers: 2 } { explain(0, listed, Options {}) }
-  spent = with Metrics = Flaky { traffic, failures: burst(1, 8) } {
-    explain(0, listed, Options { budget: 10, retries: 8 })
-  }
-
+  failed = report(traffic, :given(listed), faults: Faults { answers: 2 })
+  spent = report(traffic, :given(listed), Options { budget: 10, retries: 8 }, burst(1, 8))
   expect (failed.ending, spent.ending) == (:source_failed, :out_of_budget)
-  for found in [failed, spent] {
-    expect found.reasons() == [(slice("version=v3"), :unchecked)]
-  }
+  for found in [failed, spent] { expect reasons(found) == [(slice("version=v3"), :unchecked)] }
 }
 
 test "wherever the first scan stops, each failing value that's been counted is listed" (
@@ -2824,10 +2735,9 @@ test "wherever the first scan stops, each failing value that's been counted is l
   names = if is_version_first { "version region" } else { "region version" }
   listed = if is_marked { traffic.marking(names) } else { traffic.listing(names) }
   for answers in 1..9 {
-    var service = Failing { traffic, answers }
-    found = with Metrics = edit service { explain(0, listed, Options {}) }
-    counted = failing.filter(value => service.answered.has(Filter { slice: value, excluded: [] }))
-    expect Set.of(found.unranked.map(each => each.filter.slice)) == Set.of(counted)
+    seen = observe(traffic, :given(listed), faults: Faults { answers })
+    counted = failing.filter(value => seen.answered.has(Filter { slice: value, excluded: [] }))
+    expect Set.of(seen.report.unranked.map(each => each.filter.slice)) == Set.of(counted)
   }
 }
 
@@ -2835,7 +2745,8 @@ test "a bad version isn't cleared just because it runs on a flaky client" {
   var traffic = deploy([("client=web", (1000, 1_000_000), (0, 0))])
   traffic.add("client=bot version=v2", (20_000, 100_000), each((20, 100), (60, 300)))
   traffic.add("client=bot version=v3", (0, 0), (25_000, 100_000))
-  expect rolled(traffic, "client version").reasons().has((slice("version=v3"), :no_old_traffic))
+  expect reasons(report(traffic, :marking("client version")))
+    .has((slice("version=v3"), :no_old_traffic))
 }
 
 test "a version that fails no more than the old one anywhere isn't listed for where it runs" (
@@ -2851,7 +2762,8 @@ test "a version that fails no more than the old one anywhere isn't listed for wh
     traffic.add("region=r{n} version=v3", (0, 0), (errors * v3, 1000 * v3))
   }
 
-  expect not rolled(traffic, "region version").reasons().has((slice("version=v3"), :no_old_traffic))
+  expect not reasons(report(traffic, :marking("region version")))
+    .has((slice("version=v3"), :no_old_traffic))
 }
 
 test "nor is it listed if where it runs is only a little flakier than the rest" {
@@ -2861,7 +2773,7 @@ test "nor is it listed if where it runs is only a little flakier than the rest" 
   traffic.add("region=us version=v2", (11_000, 1_000_000), (0, 0))
   traffic.add("region=us version=v3", (0, 0), (11_000, 1_000_000))
   traffic.add("region=ap version=v2", (9000, 1_000_000), (9000, 1_000_000))
-  expect rolled(traffic, "region version").unranked == []
+  expect report(traffic, :marking("region version")).unranked == []
 }
 
 test "a bad version is listed if its canary only just shows a rise, and not that it stands out" {
@@ -2872,16 +2784,17 @@ test "a bad version is listed if its canary only just shows a rise, and not that
     traffic.add("region={region} version=v3", past, (v3, 500_000))
   }
 
-  expect report_by(traffic, "region version").reasons() == [(slice("version=v3"), :too_small)]
+  expect reasons(report(traffic, :by("region version"))) == [(slice("version=v3"), :too_small)]
 }
 
 test "a version whose canary shows its rise isn't listed if all traffic shares that" {
   var traffic = past_canary((0, 800), (500, 500_000))
   raise_all(edit traffic, "", 10)
-  expect report_by(traffic, "region version").unranked == []
+  expect report(traffic, :by("region version")).unranked == []
 }
 
 test "a few new requests that had no errors don't clear a version, though the old one rose a little" {
   traffic = deploy([("region=eu", (0, 0), replaced), ("region=us", (1500, 1_000_000), (0, 100))])
-  expect rolled(traffic, "region version").reasons() == [(slice("version=v3"), :no_old_traffic)]
+  expect reasons(report(traffic, :marking("region version")))
+    == [(slice("version=v3"), :no_old_traffic)]
 }

@@ -101,3 +101,8 @@ pub fn Traffic.listing(self, names: Str) -> List<Attribute> {
     Attribute { name, values: Set.of(values).keys() }
   })
 }
+
+// Returns the named attributes, with version and build marked.
+pub fn Traffic.marking(self, names: Str) -> List<Attribute> {
+  @listing(names).map(each => Attribute { ..each, is_rollout: each.name is "version" | "build" })
+}
