@@ -2,7 +2,8 @@ import ./core/evidence { rate }
 import ./core/filter { Slice }
 import ./core/helpers { counts, slice }
 import ./core/ledger { Reason }
-import ./core/service { Faults, Service, burst }
+import ./core/search { searched }
+import ./core/service { Faults, burst }
 import ./core/traffic { Cell, Traffic, attributes, calm }
 import ./tests/reports { Observed, credits, marks, observe, reasons, report }
 
@@ -540,12 +541,8 @@ test "a finding rose twice as much as the traffic outside it, or as another valu
   }
 
   // The ledger has the findings in the order that they were found.
-  total = traffic.true_counts(Filter.everything())
-  ledger = Ledger.new(total, 100, proof_only(attributes()))
-  var search = Search.new(Meter.new(0, 1000), ledger, [], 5)
   var taken = List<Slice>()
-  with Metrics = traffic { search.run(attributes()) }
-  for finding in search.ledger.findings {
+  for finding in searched(traffic).ledger.findings {
     own = finding.filter.slice
     taken.push(own)
     var others: List<Filter> = [Filter { slice: slice(""), excluded: taken }]
@@ -1394,10 +1391,7 @@ test "with queries to spare, a shift isn't taken for a cause that's too small fo
     raise_all(edit traffic, cause, points)
   }
 
-  ledger = Ledger.new(traffic.true_counts(Filter.everything()), 100, proof_only(attributes()))
-  var search = Search.new(Meter.new(0, 1000), ledger, [], 5)
-  with Metrics = traffic { search.run(attributes()) }
-  expect search.ledger.findings.size == 5
+  expect searched(traffic).ledger.findings.size == 5
 }
 
 // A bot that failed 30% of its requests in us moves to eu, and is healthy in ap. This takes eu's
@@ -2349,14 +2343,9 @@ fn is_plainly_failing(traffic: Traffic) -> Bool {
 
 // Says whether a search by region and version lists v3, or names it in a cause. That may be one
 // that's too small for the list, so a report wouldn't show it.
-fn mentions_v3(edit service: Service, budget: Budget, max_slices: SliceCount) -> Bool {
-  listed = service.traffic.marking("region version")
-  ledger = Ledger.new(service.traffic.true_counts(Filter.everything()), 100, proof_only(listed))
-  var search = Search.new(Meter.new(0, budget), ledger, [], max_slices)
-  with Metrics = edit service {
-    search.run(listed) catch _ {}
-  }
-
+fn mentions_v3(traffic: Traffic, budget: Budget, answers: Int, max_slices: SliceCount) -> Bool {
+  listed = traffic.marking("region version")
+  search = searched(traffic, listed, budget, max_slices, faults: Faults { answers }, may_stop: true)
   v3 = slice("version=v3")
   search.unranked.has(v3)
     or search.ledger.findings.any(cause => cause.filter.slice.conditions.has(v3.conditions[0]))
@@ -2374,8 +2363,7 @@ test "wherever a search stops, a failing new version is named or listed unless i
 
   // It takes five answers to count each value.
   for (budget, answers) in [(1000, 1000), (5 + spare, 1000), (1000, 5 + spare)] {
-    var service = Service { traffic, faults: Faults { answers } }
-    expect mentions_v3(edit service, budget, max_slices)
+    expect mentions_v3(traffic, budget, answers, max_slices)
   }
 }
 
@@ -2397,8 +2385,7 @@ test "old traffic that's somewhere else doesn't clear a new version when the bud
     (:flaky, :many, :absent, 0),
   ]
   for budget in 5..30 {
-    var service = Service { traffic: staged(stages, 65, false), faults: Faults { answers: budget } }
-    expect mentions_v3(edit service, budget, 1)
+    expect mentions_v3(staged(stages, 65, false), budget, budget, 1)
   }
 }
 

@@ -1,11 +1,27 @@
 import ./helpers { counts, slice }
+import ./meter { Budget, Retries }
+import ./service { Faults, Service, burst }
 import ./traffic { Traffic, attributes, calm }
 
-fn searched(traffic: Traffic) -> Search {
-  total = traffic.true_counts(Filter.everything())
-  ledger = Ledger.new(total, 100, proof_only(attributes()))
-  var search = Search.new(Meter.new(0, 1000), ledger, [], 5)
-  with Metrics = traffic { search.run(attributes()) }
+// Runs a search and returns it, for tests that look at more than a report shows. It fails if the
+// search stops short, unless it `may_stop`.
+pub fn searched(
+  traffic: Traffic,
+  listed: List<Attribute> = attributes(),
+  budget: Budget = 1000,
+  max_slices: SliceCount = 5,
+  retries: Retries = 0,
+  faults: Faults = Faults {},
+  may_stop: Bool = false,
+) -> Search {
+  ledger = Ledger.new(traffic.true_counts(Filter.everything()), 100, proof_only(listed))
+  var search = Search.new(Meter.new(0, budget, retries), ledger, [], max_slices)
+  with Metrics = Service { traffic, faults } {
+    search.run(listed) catch stop {
+      if not may_stop { fail stop }
+    }
+  }
+
   search
 }
 
@@ -155,12 +171,11 @@ test "a region isn't blamed for taking over flaky traffic that it never had befo
   expect searched(traffic).credits() == [(slice("region=eu"), 9000)]
 }
 
-test "retries don't hurry a search, since they add no answers to go through" with Metrics = calm() {
-  Metrics.worsen("region=eu", 500)
-  for _ in 0..max_unhurried_steps { Metrics.count.answer_next(none) }
-
-  ledger = Ledger.new(Metrics.true_counts(Filter.everything()), 100, proof_only(attributes()))
-  var search = Search.new(Meter.new(0, 1_000_000, retries: max_unhurried_steps), ledger, [], 1)
-  search.run(attributes())
+test "retries don't hurry a search, since they add no answers to go through" {
+  var traffic = calm()
+  traffic.worsen("region=eu", 500)
+  retries = max_unhurried_steps
+  search =
+    searched(traffic, budget: 1_000_000, max_slices: 1, retries: retries, faults: burst(0, retries))
   expect search.is_full() and not search.is_hurried()
 }
