@@ -412,12 +412,12 @@ test "a region isn't blamed for rising a little more than the others" {
   expect credits(found) == [] and found.remaining == 149_000 and found.unranked == []
 }
 
-test "exactly twice the rise is enough" {
+test "a region that rose exactly twice as much as another is found" {
   found = report(regions([("eu", 41_000), ("us", 21_000)]), :by("region"))
   expect credits(found) == [(slice("region=eu"), 40_000)] and found.remaining == 20_000
 }
 
-test "less than twice the rise isn't enough" {
+test "a region that rose less than twice as much as another isn't found" {
   (errors, remaining) = each((40_000, 59_000), (40_999, 59_999))
   found = report(regions([("eu", errors), ("us", 21_000)]), :by("region"))
   expect credits(found) == [] and found.remaining == remaining
@@ -760,7 +760,7 @@ test "a shift between combinations doesn't make a shared rise look like a slice'
   })) == []
 }
 
-test "nor does one that hides the rise in the other traffic" {
+test "a shift between combinations that hides the rise in other traffic gets nothing blamed" {
   // Here eu's traffic moves the other way, to its healthy combinations.
   var traffic = hidden_shift_beside_us()
   for edit cell in traffic.cells { swap(edit cell.counts.before, edit cell.counts.during) }
@@ -1017,7 +1017,7 @@ test "whichever combinations fail over, nothing is blamed if every rate rose by 
   expect credits(report(traffic, :usual, Options { budget: ample_budget })) == []
 }
 
-// Comparing other traffic with its best possible past would meet the tests above, but not this one.
+// This would fail if other traffic were compared with its best possible past.
 test "flaky traffic that fails over doesn't hide a cause beside it" {
   var traffic = Traffic { cells: [] }
   traffic.add("region=eu client=web", (21, 21_000), (651, 21_000))
@@ -1109,7 +1109,7 @@ test "whatever a canary's few requests did, a cause is found and no shift is mad
   expect errors / 2 <= found.explained <= errors and found.shift is none
 }
 
-// Ignoring a thin past would meet the tests above, but not this one.
+// This would fail if a thin past were ignored.
 test "a few requests are enough to show that a client was already flaky" {
   var traffic = Traffic { cells: [] }
   traffic.add("region=eu client=web", (1000, 1_000_000), (11_000, 1_000_000))
@@ -1304,7 +1304,7 @@ test "a list isn't called full while a larger slice can't be checked against a s
   expect found.ending == ending
 }
 
-test "nor is it called full while a larger cause may be a value of a skipped attribute" {
+test "a list isn't called full while a larger cause may be a value of a skipped attribute" {
   (traffic, names) =
     (crowded([210, 220, 230, 240, 250]), each("customer region", "region customer"))
   for budget in 1..60 {
@@ -1470,7 +1470,7 @@ test "however a client is spread over a region, it adds no more there than it ha
   expect traffic.cells[0].passes(first.filter) and first.excess <= 10_000 + extra
 }
 
-test "nor is a region blamed if it had a few requests from the client that it took over" {
+test "a region isn't blamed for taking over a flaky client that it had a few requests from" {
   var traffic = bot_moves(1000, 3000)
   traffic.add("region=eu client=bot", (0, each(1, 400)), (0, 0))
   expect credits(report(traffic, :by("region client"))) == []
@@ -1688,7 +1688,7 @@ test "a new version isn't blamed for taking over a flaky client" {
   expect found.excess == 0 and found.findings == [] and found.unranked == []
 }
 
-test "nor is it blamed for taking over a flaky version, even if all rates rose" {
+test "a new version isn't blamed for taking over a flaky version, even if all rates rose" {
   var traffic = Traffic { cells: [] }
   traffic.add("version=v1", (10_000, 100_000), (0, 0))
   traffic.add("version=v2", (100, 100_000), (100, 100_000))
@@ -1988,7 +1988,8 @@ test "a new version isn't blamed for a flaky one's traffic where another new ver
   expect report(traffic, :marking("region version")).findings == []
 }
 
-// The ticket's rule, from the cells of `taken_over`. Each old version goes by its own past.
+// Says whether a new finding rose twice as much as the old versions beside it, going by the cells
+// of `taken_over`. Each old version goes by its own past.
 fn did_twice_as_badly(traffic: Traffic, finding: Finding) -> Bool {
   var own = 0.0, other = 0.0, requests = 0, old_requests = 0
   for cells in traffic.cells.chunks(6) {
@@ -2275,7 +2276,7 @@ test "a new version that did worse than the old one is listed if a full list has
   expect reasons(found) == [(slice("version=v3"), :no_old_traffic)]
 }
 
-test "it's listed as not checked if the search stops first, even if it's too small for the list" {
+test "a new version that's too small for the list is listed as not checked if the search stops" {
   traffic = deploy([("region=eu", healthy_v2, failing_v3), ("region=us", replaced, (0, 0))])
   options = Options { max_slices: 1 }
   answers = report(traffic, :marking("version region"), options).queries - 1
@@ -2502,7 +2503,7 @@ test "a region isn't blamed for taking over a flaky client that isn't listed" {
   expect credits(found) == []
 }
 
-test "nor is it blamed for a flaky customer that's the only one of very many not to be listed" {
+test "a region isn't blamed for taking over the one flaky customer of very many that's unlisted" {
   var traffic = customers([("eu", 1), ("us", 1)])
   traffic.add("region=us customer=c0", (3000, 10_000), (0, 0))
   traffic.add("region=eu customer=c0", (0, 0), (3000, 10_000))
@@ -2694,7 +2695,7 @@ test "a failing new version that's been counted is listed if the service fails i
   expect reasons(found) == [(slice("version=v3"), :unchecked)]
 }
 
-test "it's listed even if the search stops partway through its own attribute" {
+test "a failing new version is listed even if the scan stops partway through its own attribute" {
   traffic = bad_deploy()
   listed = [Attribute { name: "version", values: ["v3", "v2", "v1"], is_rollout: true }]
   failed = report(traffic, :given(listed), faults: Faults { answers: 2 })
@@ -2753,7 +2754,7 @@ test "a version that fails no more than the old one anywhere isn't listed for wh
     .has((slice("version=v3"), :no_old_traffic))
 }
 
-test "nor is it listed if where it runs is only a little flakier than the rest" {
+test "a healthy new version isn't listed for running in regions that are a little flakier" {
   var traffic = Traffic { cells: [] }
   traffic.add("region=eu version=v2", (1000, 100_000), (800, 80_000))
   traffic.add("region=eu version=v3", (0, 0), (200, 20_000))

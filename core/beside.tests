@@ -70,7 +70,7 @@ test "a new value that took over a flaky one's traffic isn't worse, even if all 
   expect standing([moved], :at_worst) != :worse
 }
 
-test "nor is it if another new value took the rest" {
+test "a new value that took over flaky traffic isn't worse if another new value took the rest" {
   moved = three_versions((0, 0), (50, 50_000), (10_000, 100_000))
   expect standing([Pair { ..moved, crowd: 50_000.0 }]) == :inherited
 }
