@@ -5,14 +5,23 @@ import ./core/ledger { Reason }
 import ./core/search { searched }
 import ./core/service { Faults, burst }
 import ./core/traffic { Cell, Traffic, attributes, calm }
-import ./tests/reports { Observed, credits, marks, observe, reasons, report }
-
-fn two_causes() -> Traffic {
-  var traffic = calm()
-  traffic.worsen("region=eu", 500)
-  traffic.worsen("version=v2", 400)
-  traffic
+import ./tests/deploys {
+  Rollouts, bad_deploy, beside_a_bot, by_place, deploy, failing_v3, healthy_v2, hidden_rollout,
+  in_eu, roll_out, taken_over,
 }
+import ./tests/draws {
+  Extra, Few, Moved, NearFifty, Points, Rate, ShortList, SmallBudget, Tenths, Tries, Volume,
+  ample_budget, likely_causes, likely_places,
+}
+import ./tests/incidents {
+  Failovers, Slip, SmallCauses, bad_region_with_many_customers, bot_moves, customers, failed_over,
+  failed_over_unevenly, hidden_shift, hidden_shift_beside_us, raise, raise_all, regions,
+  separate_causes, shuffled, slipping, two_causes,
+}
+import ./tests/models {
+  did_twice_as_badly, expect_checked_findings_are_real, outside_findings, true_rise,
+}
+import ./tests/reports { Observed, credits, marks, observe, reasons, report }
 
 test "a report accounts for the whole excess" {
   var traffic = two_causes()
@@ -100,28 +109,6 @@ test "when the service fails, what was found is kept and the rest isn't blamed" 
   expect found.ending == :source_failed
 }
 
-// The errors in 1,000 requests.
-table Rate | errors: Int {
-  healthy  | 1
-  shaky    | 50
-  flaky    | 400
-}
-
-type Volume = Int where 0 <= it <= 20
-
-// Returns traffic in which each cell keeps its error rate, and only the volumes change.
-fn shuffled(cells: [(Rate, Volume, Volume); 27]) -> Traffic {
-  var traffic = calm()
-  for at, (rate, before, during) in cells {
-    errors = rate.errors
-    past = before + 1
-    traffic.cells[at].counts =
-      counts((errors * past, 1000 * past), (errors * during, 1000 * during))
-  }
-
-  traffic
-}
-
 test "however traffic moves, nothing is blamed if no rate changed" (
   cells: [(Rate, Volume, Volume); 27],
 ) {
@@ -136,22 +123,6 @@ test "a shift that no single attribute shows isn't blamed" {
   }
 
   expect report(traffic).findings == []
-}
-
-type Extra = Int where 0 <= it <= 600
-type SmallBudget = Int where 1 <= it <= 150
-
-const likely_causes: List<Text> = [
-  "region=eu",
-  "version=v2",
-  "client=ios",
-  "region=eu client=web",
-  "region=us version=v2",
-]
-
-fn outside_findings(traffic: Traffic, found: Report) -> Counts {
-  cells = traffic.cells.filter(cell => not found.findings.any(each => cell.passes(each.filter)))
-  Traffic { cells }.true_counts(Filter.everything())
 }
 
 test "each credit is for the finding's own cells, and no cell is in two findings" (
@@ -249,19 +220,6 @@ test "counts near the largest Int are handled exactly" {
   expect found.excess == 27_000 * scale and 0 <= found.remaining < 1000
 }
 
-// Returns customers c1 to c399, who each send 1,000 requests to each region in both windows. One of
-// those failed before, and each region comes with the number that fail during the incident.
-fn customers(regions: [(Str, Int)]) -> Traffic {
-  var traffic = Traffic { cells: [] }
-  for (region, errors) in regions {
-    for n in 1..400 {
-      traffic.add("region={region} customer=c{n}", (1, 1000), (errors, 1000))
-    }
-  }
-
-  traffic
-}
-
 test "a region isn't blamed because one of very many customers got busier" {
   var traffic = customers([("eu", 1), ("us", 1)])
   traffic.add("region=eu customer=c0", (3000, 10_000), (30_000, 100_000))
@@ -269,12 +227,6 @@ test "a region isn't blamed because one of very many customers got busier" {
   expect credits(found) == [] and found.remaining == 26_576
   expect reasons(found) == [(slice("region=eu"), :traffic_shift)]
   expect found.skipped_attributes == ["customer"]
-}
-
-fn bad_region_with_many_customers() -> Traffic {
-  var traffic = customers([("eu", 51), ("us", 1)])
-  traffic.add("region=eu customer=c0", (3000, 10_000), (3500, 10_000))
-  traffic
 }
 
 test "a region that's worse for each of very many customers is found" {
@@ -397,16 +349,6 @@ test "a tier isn't blamed for having a little more of a bad deploy" {
   expect reasons(found) == [(slice("version=v2"), :too_small)]
 }
 
-// Each region has a million requests in both windows. 1,000 failed before, and this many fail now.
-fn regions(errors: [(Str, Int)]) -> Traffic {
-  var traffic = Traffic { cells: [] }
-  for (region, during) in errors {
-    traffic.add("region={region}", (1000, 1_000_000), (during, 1_000_000))
-  }
-
-  traffic
-}
-
 test "a region isn't blamed for rising a little more than the others" {
   found = report(regions([("eu", 52_000), ("us", 50_000), ("ap", 50_000)]), :by("region"))
   expect credits(found) == [] and found.remaining == 149_000 and found.unranked == []
@@ -502,13 +444,6 @@ test "a flaky customer that went quiet doesn't hide that a rise is shared" {
     == []
 }
 
-// Adds this many errors to each 1,000 of a cell's requests during the incident.
-fn raise(edit cell: Cell, points: Int) {
-  cell.counts.during.errors += points * cell.counts.during.requests / 1000
-}
-
-type NearFifty = Int where 40 <= it <= 60
-
 test "however traffic moves, nothing is blamed if every rate rose by about the same" (
   cells: [(Rate, Volume, Volume); 27],
   rises: [NearFifty; 27],
@@ -517,15 +452,6 @@ test "however traffic moves, nothing is blamed if every rate rose by about the s
   for at, points in rises { raise(edit traffic.cells[at], points) }
   expect credits(report(traffic)) == []
 }
-
-// Returns the errors beyond each cell's own old rate, and the requests, in the cells that pass.
-fn true_rise(traffic: Traffic, filter: Filter) -> (Int, Int) {
-  cells = traffic.cells.filter(cell => cell.passes(filter)).map(cell => cell.counts)
-  usual = cells.sum(each => each.during.requests * each.before.errors / each.before.requests)
-  (cells.sum(each => each.during.errors) - usual, cells.sum(each => each.during.requests))
-}
-
-type Points = Int where 0 <= it <= 100
 
 test "a finding rose twice as much as the traffic outside it, or as another value" (
   cells: [(Rate, Volume, Volume); 27],
@@ -603,34 +529,6 @@ test "a slice isn't ranked with more errors than a wider one" {
     == [(slice("region=us version=v2"), :inconsistent), (slice("region=us"), :inconsistent)]
 }
 
-type Slip = no_errors | no_successes | tripled | failure
-
-// Returns traffic with some causes, and a service that's wrong about a few of the things that a
-// search asks it.
-fn slipping(causes: [(u8, Extra)], slips: [(u8, Slip)], budget: Budget) -> Traffic {
-  var traffic = calm()
-  traffic.worsen("region=us version=v3", 900)
-  for (choice, extra) in causes {
-    traffic.worsen(likely_causes[choice % likely_causes.size], extra)
-  }
-
-  for (choice, slip) in slips {
-    asked = observe(traffic, :usual, Options { budget }).asked
-    filter = asked[1 + (37 * Int(choice)) % (asked.size - 1)]
-    var answer = traffic.true_counts(filter)
-    match slip {
-      :no_errors => answer.during.errors = 0
-      :no_successes => answer.during.requests = answer.during.errors
-      :tripled => answer.during.errors *= 3
-      :failure => {}
-    }
-
-    traffic.slips[filter] = if slip == :failure { none } else { answer }
-  }
-
-  traffic
-}
-
 // Says whether each request that passes one filter passes the other. Some have unlisted values.
 fn is_inside(inner: Filter, outer: Filter) -> Bool {
   var requests: List<Slice> = [inner.slice]
@@ -705,17 +603,6 @@ test "a slice isn't ranked if it and its siblings add up to more than their whol
   expect reasons(found).has((slice("region=eu version=v2"), :inconsistent))
 }
 
-// No combination's rate changes here, but in eu each client and each version looks worse.
-fn hidden_shift() -> Traffic {
-  var traffic = Traffic { cells: [] }
-  traffic.add("region=us client=web version=v2", (2, 1000), (2, 1000))
-  traffic.add("region=eu client=bot version=v1", (1, 1000), (1, 1000))
-  traffic.add("region=eu client=bot version=v2", (100, 1000), (10_000, 100_000))
-  traffic.add("region=eu client=web version=v1", (100, 1000), (500, 5000))
-  traffic.add("region=eu client=web version=v2", (100, 100_000), (1, 1000))
-  traffic
-}
-
 test "a shift between combinations isn't blamed while the budget could show it" {
   for budget in 1..=100 {
     found = report(hidden_shift(), :by("region client version"), Options { budget })
@@ -725,23 +612,6 @@ test "a shift between combinations isn't blamed while the budget could show it" 
     if budget >= 20 {
       expect reasons(found).has((slice("region=eu"), :traffic_shift))
     }
-  }
-}
-
-// Returns eu's cells as in `hidden_shift`, beside a large, calm us.
-fn hidden_shift_beside_us() -> Traffic {
-  var traffic = hidden_shift()
-  traffic.cells.remove(0)
-  for cell in ["bot version=v1", "bot version=v2", "web version=v1", "web version=v2"] {
-    traffic.add("region=us client={cell}", (100, 100_000), (100, 100_000))
-  }
-
-  traffic
-}
-
-fn raise_all(edit traffic: Traffic, text: Str, points: Int) {
-  for edit cell in traffic.cells {
-    if cell.is_in(slice(text)) { raise(edit cell, points) }
   }
 }
 
@@ -875,21 +745,6 @@ test "a search whose findings keep being withdrawn stops, and says that it stopp
   expect found.unranked.count(each => each.reason == :inconsistent) == refuted
 }
 
-// Moves this many tenths of each cell to a new build, which fails as often as the old one would.
-fn roll_out(traffic: Traffic, tenths: Int) -> Traffic {
-  var rolled = Traffic { cells: [] }
-  for cell in traffic.cells {
-    Counts { before, during } = cell.counts
-    moved = counts((0, 0), (during.errors * tenths / 10, during.requests * tenths / 10))
-    rolled.cells.append([
-      Cell { labels: cell.labels.narrowed("build", "old"), counts: cell.counts.without(moved) },
-      Cell { labels: cell.labels.narrowed("build", "new"), counts: moved },
-    ])
-  }
-
-  rolled
-}
-
 test "a shift between combinations isn't blamed when the traffic has moved to a new build" {
   found = report(roll_out(hidden_shift(), 10), :by("region client version build"))
   expect credits(found) == [] and reasons(found).has((slice("region=eu"), :traffic_shift))
@@ -929,11 +784,6 @@ test "a region isn't blamed for taking over a flaky combination" {
   expect credits(report(traffic, :by("region client version"))) == []
 }
 
-// This covers every combination of each slice that a search of `calm` could judge.
-const ample_budget = 10_000
-
-type Tenths = Int where 1 <= it <= 10
-
 test "a new build that's no worse gets nothing blamed, whether or not all rates rose" (
   cells: [(Rate, Volume, Volume); 27],
   tenths: Tenths,
@@ -963,29 +813,6 @@ test "a new build that's no worse doesn't hide a bad region, or change its credi
   })
 
   expect credits(found) == [(slice("region=eu"), 45_000)]
-}
-
-// For each combination of version and client: its rate, its volume in each region, and whether it
-// fails over from us to eu, which had none of it.
-type Failovers = [(Rate, [Volume; 3], Bool); 9]
-
-fn failed_over(drawn: Failovers) -> Traffic {
-  var traffic = calm()
-  for at, (rate, volumes, does_move) in drawn {
-    (eu, us, ap) = (volumes[0] + 1, volumes[1] + 1, volumes[2] + 1)
-    windows: [(Int, Int); 3] = if does_move {
-      [(0, us), (us, 0), (ap, ap)]
-    } else {
-      [(eu, eu), (us, us), (ap, ap)]
-    }
-
-    for region, (before, during) in windows {
-      traffic.cells[9 * region + at].counts =
-        counts((rate.errors * before, 1000 * before), (rate.errors * during, 1000 * during))
-    }
-  }
-
-  traffic
 }
 
 test "whichever combinations fail over, nothing is blamed if no rate changed" (drawn: Failovers) {
@@ -1062,8 +889,6 @@ test "a region isn't credited with a flaky client's errors because it had one re
   traffic.add("region=us client=bot", (30_000, 100_000), (0, 0))
   expect report(traffic, :by("region client")).findings.map(each => each.excess) == sizes
 }
-
-type Few = Int where 1 <= it <= 3
 
 // Rolls half the traffic out to a new build that had a few requests in each cell before. They
 // failed about as often as the old build's, except that one failed in the `unlucky` cell.
@@ -1236,34 +1061,6 @@ test "a large cause is found though the small ones together rose over half as mu
   expect (found.remaining, found.ending) == (7200, :list_full) and found.unranked == []
 }
 
-// Each customer has its errors in hundreds, less one, and its requests for each of those.
-type SmallCauses = [(Volume, Few); 12]
-
-// Returns causes that share no traffic, and their sizes with the largest first. Region r0 is calm
-// apart from the small customers, and the last is altogether. Each region has four clients.
-fn separate_causes(points: [Volume; 2], small: SmallCauses) -> (Traffic, List<Int>) {
-  var traffic = Traffic { cells: [] }, sizes = List<Int>()
-  for n, rise in [0, points[0], points[1], 0] {
-    for client in 0..4 {
-      cell = "region=r{n} client=k{client} customer=big"
-      traffic.add(cell, (250, 250_000), (250 + 250 * rise, 250_000))
-    }
-
-    if rise > 0 { sizes.push(1000 * rise) }
-  }
-
-  for n, (hundreds, few) in small {
-    errors = 100 * (hundreds + 1)
-    requests = errors * few + 10
-    traffic.add("region=r0 client=k{n % 4} customer=c{n}", (5, requests), (5 + errors, requests))
-    sizes.push(errors)
-  }
-
-  (traffic, sizes.sorted_by(size => -size))
-}
-
-type ShortList = Int where 1 <= it <= 6
-
 test "of any causes that share no traffic, a full list has the largest" (
   points: [Volume; 2],
   small: SmallCauses,
@@ -1394,20 +1191,6 @@ test "with queries to spare, a shift isn't taken for a cause that's too small fo
   expect searched(traffic).ledger.findings.size == 5
 }
 
-// A bot that failed 30% of its requests in us moves to eu, and is healthy in ap. This takes eu's
-// errors during the incident.
-fn bot_moves(web_errors: Int, bot_errors: Int) -> Traffic {
-  var traffic = Traffic { cells: [] }
-  for (region, errors) in [("eu", web_errors), ("us", 1000), ("ap", 1000)] {
-    traffic.add("region={region} client=web", (1000, 1_000_000), (errors, 1_000_000))
-  }
-
-  traffic.add("region=eu client=bot", (0, 0), (bot_errors, 10_000))
-  traffic.add("region=us client=bot", (3000, 10_000), (0, 0))
-  traffic.add("region=ap client=bot", (100, 100_000), (100, 100_000))
-  traffic
-}
-
 test "a region isn't blamed for taking over a client that was flaky only where it came from" {
   found = report(bot_moves(1000, 3000), :by("region client"))
   expect credits(found) == [] and (found.excess, found.remaining) == (0, 0)
@@ -1422,19 +1205,6 @@ test "a bad region isn't credited with the errors of a client that it took over"
 test "a client that got worse as it moved is found" {
   found = report(bot_moves(1000, 8000), :by("region client"))
   expect credits(found) == [(slice("client=bot"), 5000)] and found.remaining == 0
-}
-
-// As `failed_over`, but each combination has a rate of its own in ap, so its average says little
-// about the traffic that moved.
-fn failed_over_unevenly(drawn: Failovers, in_ap: [Rate; 9]) -> Traffic {
-  var traffic = failed_over(drawn)
-  for at, rate in in_ap {
-    requests = traffic.cells[18 + at].counts.before.requests
-    window = (rate.errors * requests / 1000, requests)
-    traffic.cells[18 + at].counts = counts(window, window)
-  }
-
-  traffic
 }
 
 test "whatever its rates elsewhere, traffic that fails over unchanged gets nothing blamed" (
@@ -1496,23 +1266,6 @@ test "a region that's first to get a failing new version is still ranked" {
   expect credits(report(traffic, :by("region version"))) == [(slice("region=eu"), 5000)]
 }
 
-// Says whether each cell that passes the filter, and has requests now, was counted by itself.
-fn counted_all(traffic: Traffic, answered: [Filter], filter: Filter) -> Bool {
-  slices = Set.of(answered.map(each => each.slice))
-  traffic.cells.all(
-    cell => not cell.passes(filter) or cell.counts.during.requests == 0 or slices.has(cell.labels)
-  )
-}
-
-// Says whether a finding really rose twice as much as some other traffic, and that could be known.
-fn shows_twice(traffic: Traffic, answered: [Filter], finding: Finding, other: Filter) -> Bool {
-  (errors, requests) = true_rise(traffic, finding.filter)
-  (other_errors, other_requests) = true_rise(traffic, other)
-  is_counted = counted_all(traffic, answered, other)
-  most = if is_counted { other_errors } else { traffic.true_counts(other).during.errors }
-  other_requests > 0 and errors * other_requests >= 2 * most * requests
-}
-
 test "wherever the budget or the service gives out, a fully checked finding was counted and is real" (
   cells: [(Rate, Volume, Volume); 27],
   cause: u8,
@@ -1530,31 +1283,6 @@ test "wherever the budget or the service gives out, a fully checked finding was 
     seen = observe(traffic, :usual, Options { budget, max_slices: 27 }, Faults { answers })
     expect_checked_findings_are_real(traffic, seen)
   }
-}
-
-fn expect_checked_findings_are_real(traffic: Traffic, seen: Observed) {
-  for finding in seen.report.findings.filter(each => each.is_fully_checked) {
-    expect counted_all(traffic, seen.answered, finding.filter)
-    expect true_rise(traffic, finding.filter).0 > 0
-    expect rivals(finding, seen.report)
-      .any(other => shows_twice(traffic, seen.answered, finding, other))
-  }
-}
-
-// Returns all that a finding may have been compared with. A report doesn't say which of the others
-// came first, so this tries every choice of them.
-fn rivals(finding: Finding, found: Report) -> List<Filter> {
-  own = finding.filter.slice
-  var outsides: List<Filter> = [Filter { slice: slice(""), excluded: [own] }]
-  for other in found.findings.filter(each => each != finding) {
-    outsides.append(outsides.map(each => Filter {
-      ..each,
-      excluded: each.excluded + [other.filter.slice],
-    }))
-  }
-
-  values = attributes().flat_map(each => Filter.everything().parts(each.name, each.values))
-  values.filter(value => value.slice.is_apart_from(own)) + outsides
 }
 
 test "with a budget that covers every combination, each finding is fully checked" (
@@ -1616,30 +1344,6 @@ test "a shift on a new build is never fully checked, even if only its origins we
     expect not marks(report(traffic, :by("region client version build"), Options { budget }))
       .has(true)
   }
-}
-
-// Each place had 1,000 errors in a million requests, all on v2. It comes with v2's and v3's errors
-// and requests during the incident.
-fn deploy(places: [(Str, (Int, Int), (Int, Int))]) -> Traffic {
-  var traffic = Traffic { cells: [] }
-  for (place, v2, v3) in places {
-    traffic.add("{place} version=v2", (1000, 1_000_000), v2)
-    traffic.add("{place} version=v3", (0, 0), v3)
-  }
-
-  traffic
-}
-
-const healthy_v2 = (800, 800_000)
-const failing_v3 = (10_200, 200_000)
-
-fn bad_deploy() -> Traffic {
-  deploy([("region=eu", healthy_v2, failing_v3), ("region=us", healthy_v2, failing_v3)])
-}
-
-// Only eu has v3.
-fn in_eu(v2: (Int, Int), v3: (Int, Int)) -> Traffic {
-  deploy([("region=eu", v2, v3), ("region=us", (1000, 1_000_000), (0, 0))])
 }
 
 test "a new version that fails everywhere is ranked, if its attribute is marked" {
@@ -1720,14 +1424,6 @@ test "a new version needs the minimum sample during the incident" {
   expect reasons(short) == [(slice("version=v3"), :too_small)]
 }
 
-// A flaky bot keeps the overall rate high, so v3 doesn't look worse as a whole. It's only on the
-// web.
-fn beside_a_bot(v2: (Int, Int), v3: (Int, Int)) -> Traffic {
-  var traffic = deploy([("client=web", v2, v3), ("client=ios", (1000, 1_000_000), (0, 0))])
-  traffic.add("client=bot version=v2", (300_000, 1_000_000), (300_000, 1_000_000))
-  traffic
-}
-
 test "a wider slice is narrowed to a new value" {
   found = report(beside_a_bot(healthy_v2, failing_v3), :marking("client version"))
   expect credits(found) == [(slice("client=web version=v3"), 10_000)] and marks(found) == [true]
@@ -1792,21 +1488,6 @@ test "a new value isn't blamed for only happening to have a failing client that'
   found = report(traffic, :given(listed), Options { budget: 130 })
   expect found.skipped_attributes == ["client"]
   expect found.findings.map(finding => finding.filter.slice) == [slice("region=eu")]
-}
-
-// Each of eu's clients fails on one endpoint, on any version, and that's where it has most of v3.
-// So v3 looks worse than v2 for each client and each endpoint.
-fn hidden_rollout() -> Traffic {
-  var places = List<(Str, (Int, Int), (Int, Int))>()
-  for place in ["client=web endpoint=/a", "client=app endpoint=/b"] {
-    places.push((place, (5100, 100_000), (45_900, 900_000)))
-  }
-
-  for place in ["client=web endpoint=/b", "client=app endpoint=/a"] {
-    places.push((place, (999, 999_000), (1, 1000)))
-  }
-
-  deploy(places)
 }
 
 test "a new version that only looks worse until its combinations are counted is withdrawn" {
@@ -1922,48 +1603,6 @@ test "of a new version and a new build, just what fails is named" {
   expect found.findings[0].baseline == found.total.before and marks(found) == [true]
 }
 
-type Moved = Int where 0 <= it <= 5
-
-// For an old version in one place: its rate, its volume before, and how many fifths of its traffic
-// have moved to v3. The last says whether half of the rest has moved to v4.
-type OldVersion = (Rate, Volume, Moved, Bool)
-
-// For each of three regions and two clients: v1, v2, and how much busier the place got.
-type Rollouts = [([OldVersion; 2], Few); 6]
-
-const likely_places: List<Text> = [
-  "",
-  "region=eu",
-  "client=web",
-  "region=us client=ios",
-  "region=ap",
-  "client=ios",
-]
-
-// Returns traffic in which every request fails as often as it did on its old version.
-fn taken_over(drawn: Rollouts, has_v4: Bool) -> Traffic {
-  var traffic = Traffic { cells: [] }
-  for at, (versions, surge) in drawn {
-    place = "region={["eu", "us", "ap"][at / 2]} client={["web", "ios"][at % 2]}"
-    for n, (rate, volume, fifths, is_halved) in versions {
-      past = 10 * (volume + 1)
-      v3 = past * fifths / 5
-      v4 = if has_v4 and is_halved { (past - v3) / 2 } else { 0 }
-      for (version, before, during) in [(n + 1, past, past - v3 - v4), (3, 0, v3), (4, 0, v4)] {
-        traffic.add(
-          "{place} version=v{version}",
-          (rate.errors * before, 1000 * before),
-          (rate.errors * during * surge, 1000 * during * surge),
-        )
-      }
-    }
-  }
-
-  traffic
-}
-
-const by_place = "region client version"
-
 test "a new version is never blamed for taking over traffic, whichever places got worse" (
   drawn: Rollouts,
   has_v4: Bool,
@@ -1986,28 +1625,6 @@ test "a new version isn't blamed for a flaky one's traffic where another new ver
   traffic.add("region=eu version=v3", (0, 0), (12, 12_000))
   raise_all(edit traffic, "", 3)
   expect report(traffic, :marking("region version")).findings == []
-}
-
-// Says whether a new finding rose twice as much as the old versions beside it, going by the cells
-// of `taken_over`. Each old version goes by its own past.
-fn did_twice_as_badly(traffic: Traffic, finding: Finding) -> Bool {
-  var own = 0.0, other = 0.0, requests = 0, old_requests = 0
-  for cells in traffic.cells.chunks(6) {
-    place = Traffic { cells: copy cells }
-    newer = place.true_counts(finding.filter).during
-    olders = [cells[0].counts, cells[3].counts]
-    busy = olders.sum(each => each.during.requests)
-    if newer.requests == 0 or busy == 0 { continue }
-
-    baseline = place.true_counts(Filter.everything()).before
-    own += F64(newer.errors) - F64(newer.requests * baseline.errors) / F64(baseline.requests)
-    usual = olders.sum(each => each.during.requests * each.before.errors / each.before.requests)
-    other += F64(newer.requests * (olders.sum(each => each.during.errors) - usual)) / F64(busy)
-    requests += newer.requests
-    old_requests += busy
-  }
-
-  min(requests, old_requests) >= 100 and own > 0.0 and own + 1e-6 >= 2.0 * other
 }
 
 // Returns the requests before the incident in the places where a filter would pass a new version.
@@ -2137,8 +1754,6 @@ test "a finding stands when retries use up the budget partway through its closer
   expect credits(found) == credits(usual) and marks(found) == [false]
   expect (found.queries, found.ending) == (40, :no_more_leads)
 }
-
-type Tries = Int where 0 <= it <= 3
 
 // Returns a rollout in which some places and versions got worse.
 fn troubled(drawn: Rollouts, causes: [(u8, Bool, Points)]) -> Traffic {
