@@ -2,11 +2,11 @@
 
 import ./core/filter { Slice }
 import ./core/helpers { counts, slice }
-import ./core/traffic { Cell, attributes, calm }
+import ./core/traffic { Cell, Traffic, attributes, calm }
 import ./tests/draws { Extra, Rate, SmallBudget, Volume, likely_causes }
-import ./tests/incidents { shuffled, two_causes }
+import ./tests/incidents { regions, shuffled, two_causes }
 import ./tests/models { outside_findings }
-import ./tests/reports { report }
+import ./tests/reports { credits, report }
 
 test "a report accounts for the whole excess" {
   var traffic = two_causes()
@@ -24,6 +24,25 @@ test "more traffic at the same rate is no excess" {
   traffic.make_busier("", 7)
   found = report(traffic)
   expect found.excess == 0 and found.findings == []
+}
+
+test "what remains is negative if other traffic improved by more than a cause added" {
+  var traffic = regions([("eu", 11_000)])
+  traffic.add("region=us", (31_000, 1_000_000), (1000, 1_000_000))
+  found = report(traffic, :by("region"))
+  expect credits(found) == [(slice("region=eu"), 10_000)]
+  expect (found.excess, found.remaining) == (-20_000, -30_000)
+
+  unsliced = report(traffic, :given([]))
+  expect unsliced.findings == [] and (unsliced.queries, unsliced.remaining) == (1, -20_000)
+}
+
+test "an incident with no requests has a report, and nothing in it" {
+  var traffic = Traffic { cells: [] }
+  for region in ["eu", "us"] { traffic.add("region={region}", (1000, 1_000_000), (0, 0)) }
+  found = report(traffic, :by("region"))
+  expect found.findings == [] and found.unranked == []
+  expect (found.excess, found.ending) == (0, :no_more_leads)
 }
 
 test "a shift in traffic is reported apart from a worse rate" {

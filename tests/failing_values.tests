@@ -91,6 +91,18 @@ test "a new version that did worse than the old one is listed if a full list has
   expect reasons(found) == [(slice("version=v3"), :no_old_traffic)]
 }
 
+test "a new version whose own cause is too small for the list is listed beside a bad region" {
+  traffic =
+    deploy([("region=eu", (0, 0), replaced), ("region=us", (1000, 1_000_000), (1200, 200_000))])
+  found = report(traffic, :marking("region version"))
+  expect credits(found) == [(slice("region=eu"), 50_000), (slice("version=v3"), 1000)]
+  expect found.findings[1].filter.excluded == [slice("region=eu")] and found.unranked == []
+
+  short = report(traffic, :marking("region version"), Options { max_slices: 1 })
+  expect credits(short) == [(slice("region=eu"), 50_000)] and short.remaining == 1000
+  expect reasons(short) == [(slice("version=v3"), :no_old_traffic)]
+}
+
 test "a bad version isn't cleared just because it runs on a flaky client" {
   var traffic = deploy([("client=web", (1000, 1_000_000), (0, 0))])
   traffic.add("client=bot version=v2", (20_000, 100_000), each((20, 100), (60, 300)))

@@ -7,7 +7,7 @@ import ../core/traffic { Traffic, calm }
 import ../drilldown { Ending, Options, default_budget }
 import ./draws { Few, Rate, ShortList, SmallBudget, Volume }
 import ./incidents {
-  SmallCauses, customers, hidden_shift_beside_us, raise_all, separate_causes, shuffled,
+  SmallCauses, customers, hidden_shift_beside_us, raise_all, regions, separate_causes, shuffled,
 }
 import ./models { outside_findings }
 import ./reports { credits, report }
@@ -42,6 +42,14 @@ test "a list of one has the largest cause" {
   found = report(traffic, :by("region customer"), Options { max_slices: 1 })
   expect credits(found) == [(slice("region=eu"), 10_000)]
   expect (found.remaining, found.ending) == (1150, :list_full)
+}
+
+test "of two equal causes, a list of one has the value that's listed first" {
+  (first, second) = each(("us", "eu"), ("eu", "us"))
+  traffic = regions([(first, 11_000), (second, 11_000), ("ap", 1000)])
+  found = report(traffic, :by("region"), Options { max_slices: 1 })
+  expect credits(found) == [(slice("region={first}"), 10_000)]
+  expect (found.remaining, found.ending) == (10_000, :list_full)
 }
 
 test "a large cause is found though the small ones together rose over half as much" {

@@ -10,6 +10,20 @@ import ./draws { Extra, Rate, SmallBudget, Volume, likely_causes }
 import ./incidents { bad_region_with_many_customers, customers }
 import ./reports { credits, observe, reasons, report }
 
+test "an attribute is skipped unless the budget has three queries for each value, and one more" {
+  var traffic = Traffic { cells: [] }
+  for n in 0..100 {
+    traffic.add("host=h{n}", (10, 10_000), (if n == 7 { 5000 } else { 10 }, 10_000))
+  }
+
+  short = report(traffic, :by("host"), Options { budget: 300 })
+  expect short.skipped_attributes == ["host"] and short.findings == []
+  expect (short.queries, short.remaining) == (1, 4990)
+
+  enough = report(traffic, :by("host"), Options { budget: 301 })
+  expect credits(enough) == [(slice("host=h7"), 4990)] and enough.queries == 101
+}
+
 test "a region isn't blamed because one of very many customers got busier" {
   var traffic = customers([("eu", 1), ("us", 1)])
   traffic.add("region=eu customer=c0", (3000, 10_000), (30_000, 100_000))

@@ -2,20 +2,13 @@ package main
 
 import (
 	"os"
-	"os/exec"
-	"path/filepath"
 	"strings"
 	"testing"
 
 	"drilldown"
 )
 
-// These go through the built command, for its flags and its exit code.
 func TestTheRolloutFlag(t *testing.T) {
-	program := filepath.Join(t.TempDir(), "drilldown")
-	if output, err := exec.Command("go", "build", "-o", program).CombinedOutput(); err != nil {
-		t.Fatalf("%v\n%s", err, output)
-	}
 	table, err := os.ReadFile("testdata/rollout.csv")
 	if err != nil {
 		t.Fatal(err)
@@ -28,11 +21,7 @@ func TestTheRolloutFlag(t *testing.T) {
 Queries: 9 (no more leads).
 `
 	const noBuild = "-rollout build: the table has no such attribute\n"
-	for _, test := range []struct {
-		flags          string
-		code           int
-		stdout, stderr string
-	}{
+	expectRuns(t, string(table), []commandRun{
 		{flags: "", stdout: `   20000  excess errors in all traffic (2000/2000000 -> 22000/2000000)
    20000  remaining
 
@@ -44,15 +33,7 @@ Queries: 5 (no more leads).
 		{flags: "-rollout build", code: 2, stderr: noBuild},
 		{flags: "-rollout build -rollout version", code: 2, stderr: noBuild},
 		{flags: "-rollout version -rollout build", code: 2, stderr: noBuild},
-	} {
-		var stdout, stderr strings.Builder
-		command := exec.Command(program, strings.Fields(test.flags)...)
-		command.Stdin, command.Stdout, command.Stderr = strings.NewReader(string(table)), &stdout, &stderr
-		err := command.Run()
-		if command.ProcessState.ExitCode() != test.code || stdout.String() != test.stdout || stderr.String() != test.stderr {
-			t.Errorf("with %q, got %v and\n%s%s", test.flags, err, &stdout, &stderr)
-		}
-	}
+	})
 }
 
 func TestTheBaselineComesBeforeTheOtherMark(t *testing.T) {
