@@ -13,6 +13,7 @@ import ./core/meter {
   retries_in, sent,
 }
 import ./core/search { Search, Shift, SliceCount, Unranked }
+import ./core/shares
 import ./core/split { Attribute, is_split_by_all, splits_last }
 
 export const default_budget = 1000
@@ -217,9 +218,7 @@ export fn explain(source: Source, attributes: [Attribute], options: Options) -> 
   if total.before.requests == 0 { fail Problem.no_baseline }
 
   listed = merged(attributes)
-
-  // The total counts as one query here, so that its retries don't get an attribute skipped.
-  (chosen, skipped) = affordable(listed, options.budget - 1)
+  (chosen, skipped) = affordable(listed, options.budget)
   ledger = Ledger.new(total, options.min_sample, proof_only(listed))
   var search = Search.new(meter, ledger, skipped, options.max_slices)
   ending = run(edit search, chosen)
@@ -366,14 +365,13 @@ fn merged(attributes: [Attribute]) -> List<Attribute> {
   })
 }
 
-// Returns the attributes to search, and the others. Each value is asked about once to
-// find the leads, perhaps again to narrow one, and once more to check it. So only a third as many
-// values as queries can be afforded.
-fn affordable(attributes: [Attribute], queries: Int) -> (List<Attribute>, List<Attribute>) {
+// Returns the attributes to search, and those that have too many values for that.
+fn affordable(attributes: [Attribute], budget: Budget) -> (List<Attribute>, List<Attribute>) {
   claim every attribute in attributes { result.0.has(attribute) or result.1.has(attribute) }
   claim every attribute in result.0 { attributes.has(attribute) }
 
-  var chosen = List<Attribute>(), skipped = List<Attribute>(), room = queries / 3
+  var chosen = List<Attribute>(), skipped = List<Attribute>()
+  var room = shares.searchable_values(budget)
   for attribute in attributes {
     if attribute.values.size <= room {
       room -= attribute.values.size

@@ -20,8 +20,8 @@ type Agenda {
 
   second_looks: SecondLooks = 0,
 
-  // Leads that look too small for the list wait once fewer queries than this are left.
-  reserve: Int = 0,
+  // Leads that look too small for the list wait once this is overspent.
+  for_minor: Allowance = Allowance.unlimited(),
 
   // Those leads go in tiers, and this is the least rise in the tier that's been reached.
   floor: F64 = 1.0,

@@ -7,14 +7,15 @@ import ./counts { Counts }
 import ./evidence { Origin, lacks_past }
 import ./filter { Condition, Filter, Slice }
 import ./meter { Meter, Metrics, Stop, keeps, sent }
+import ./shares { Allowance }
 import ./split { Attribute, Part }
 
-// Traces one part of `whole`, and leaves `reserve` queries for other work.
+// Traces one part of `whole`.
 pub data Tracer {
   part: read Part,
   whole: read Part,
   total: Counts,
-  reserve: Int,
+  allowance: Allowance,
 
   // The part has none of these values.
   listed: List<Attribute> = [],
@@ -135,7 +136,7 @@ fn Tracer.with_past(self, edit meter: Meter, scope: Scope) -> Counts? fails Stop
 
   filter = @filter_for(scope)
   if filter == @whole.filter { return @whole.counts }
-  if meter.left() <= @reserve and not meter.knows(filter) { fail :out_of_budget }
+  if @allowance.room(meter) <= 0 and not meter.knows(filter) { fail :out_of_budget }
 
   counts = meter.count(filter)
   if @has_past(counts) { counts } else { none }

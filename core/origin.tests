@@ -7,11 +7,12 @@ fn part_of(traffic: Traffic, text: Str) -> Part {
 }
 
 // Traces a part of eu that's new, and returns its origins and the queries that they took.
-fn traced(new: Str, part: Str, reserve: Int = 0) -> (Set<Counts>, Int) {
+fn traced(new: Str, part: Str, room: Int = 100) -> (Set<Counts>, Int) {
   traffic = with_new(new)
   (whole, total) = (part_of(traffic, "region=eu"), part_of(traffic, "").counts)
-  tracer = Tracer { part: part_of(traffic, part), whole, total, reserve }
   var meter = Meter.new(0, 100)
+  allowance = Allowance.new(meter, room)
+  tracer = Tracer { part: part_of(traffic, part), whole, total, allowance }
   origins = with Metrics = traffic { tracer.origins(edit meter).origins }
   (Set.of(origins.map(origin => origin.counts)), meter.used)
 }
@@ -42,5 +43,5 @@ test "a part's origins are the narrowest traffic around it that has a past" {
 test "with no queries to spare, they're the whole and each of the part's values" {
   wider =
     ["region=eu", "version=v3", "client=ios"].map(text => part_of(with_new(corner), text).counts)
-  expect traced(corner, corner, 100) == (Set.of(wider), 2)
+  expect traced(corner, corner, room: 0) == (Set.of(wider), 2)
 }

@@ -7,8 +7,7 @@ part of search
 type Look { evidence: Evidence, is_complete: Bool }
 
 // The order in which the queries that are left get spent: on the findings whose combinations can
-// all be counted, on the other findings, and on the traffic that they were compared with. With
-// dozens of attributes no budget is enough, so a costly look stops once half of it has gone.
+// all be counted, on the other findings, and on the traffic that they were compared with.
 type Turn = affordable | costly | other_traffic
 
 // Withdraws the listed findings whose counts are contradicted, and returns true if there were none.
@@ -84,7 +83,7 @@ fn Search.look_closer(edit self) -> Bool fails Stop {
       invariant @meter.log == old @meter.log + sent() and keeps(@meter.answers, old @meter.answers)
 
       (finding, contrast) = (@ledger.findings[at], @ledger.contrasts[at])
-      spare = @meter.budget / 2 - @meter.used
+      spare = shares.for_rough_looks(@meter)
       match turn {
         :affordable => @look_at(@part_of(finding), 0)
         :costly => {
@@ -107,22 +106,27 @@ fn Search.look_closer(edit self) -> Bool fails Stop {
   true
 }
 
-// A new slice's share also has to cover the old values beside it.
-fn Search.look_roughly_at(edit self, whole: Part, share: Int) fails Stop {
-  if share <= 0 or @trials.get(whole.filter)?.is_coarse != true { return @look_at(whole, share) }
+// A new slice's room also has to cover the old values beside it.
+fn Search.look_roughly_at(edit self, whole: Part, room: Int) fails Stop {
+  if room <= 0 or @trials.get(whole.filter)?.is_coarse != true { return @look_at(whole, room) }
 
-  _ = @try_finer(whole, share / 2) catch :out_of_budget {}
-  @look_at(whole, share / 2)
+  _ = @try_finer(whole, shares.for_each_comparison(room)) catch :out_of_budget {}
+  @look_at(whole, shares.for_each_comparison(room))
+}
+
+// A check can be thorough if the queries that are left cover every combination.
+fn Search.effort_for(self, whole: Part, attributes: [Attribute]) -> Effort {
+  if can_combine(attributes, @meter.left() / whole.queries_each()) { :thorough } else { :quick }
 }
 
 // Counts every combination if the queries that are left cover them, and otherwise spends at most
-// `share`. This only fails if the service does.
-fn Search.look_at(edit self, whole: Part, share: Int) fails Stop {
+// `rough_room`. This only fails if the service does.
+fn Search.look_at(edit self, whole: Part, rough_room: Int) fails Stop {
   if @looks.has(whole.filter) { return }
 
   attributes = @worth_combining(whole)
-  is_affordable = can_combine(attributes, @meter.left() / whole.queries_each())
-  room = if is_affordable { @meter.left() } else { share }
+  effort = @effort_for(whole, attributes)
+  room = if effort == :thorough { @meter.left() } else { rough_room }
   if room <= 0 { return }
 
   // Retries may use up the queries that this was counting on.
@@ -133,11 +137,11 @@ fn Search.look_at(edit self, whole: Part, share: Int) fails Stop {
     @set_aside(whole, :inconsistent)
   }
 
-  evidence = @weigh_inside(whole, cells, is_affordable) catch :out_of_budget { return }
+  evidence = @weigh_inside(whole, cells, effort) catch :out_of_budget { return }
 
   is_complete = cells.attributes.size == attributes.size and cells.others.is_empty()
   @looks[whole.filter] = Look { evidence, is_complete }
-  if is_affordable and @trials.get(whole.filter)?.is_complete == false {
+  if effort == :thorough and @trials.get(whole.filter)?.is_complete == false {
     _ = @try_beside(whole, attributes, @meter.left()) catch :out_of_budget {}
   }
 }

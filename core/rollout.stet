@@ -179,7 +179,7 @@ fn Search.judge_any(edit self, suspect: Part, is_second_look: Bool) -> Verdict f
   if verdict is :guilty(_, _) and not @unsearched.is_empty() {
     // It has now been counted along the skipped attributes too.
     spec judged = @meter.answers
-    if objection(@try_finer(suspect, @meter.left() / 10)) is some(late) { return late }
+    if objection(@try_finer(suspect, shares.for_detail(@meter))) is some(late) { return late }
     proof splits_last(@meter.answers, judged)
   }
 
@@ -204,7 +204,7 @@ fn Search.screen(edit self, suspect: Part, is_second_look: Bool) -> Verdict? fai
     if verdict is not :refused(:traffic_shift) { return verdict }
   }
 
-  objection(@standing_of(suspect, is_second_look))
+  objection(@standing_of(suspect, if is_second_look { :thorough } else { :quick }))
 }
 
 fn objection(standing: Standing) -> Verdict? {
@@ -233,7 +233,7 @@ fn Search.try_unnamed(edit self) fails Stop {
   for value in @unnamed(@failing) {
     invariant Metrics.count.calls.size + @meter.left() == old @meter.left()
 
-    _ = @standing_of(value, may_spend_all: true) catch :out_of_budget {}
+    _ = @standing_of(value, :thorough) catch :out_of_budget {}
   }
 }
 

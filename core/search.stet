@@ -21,6 +21,7 @@ import ./ledger {
 }
 import ./meter { Answers, Meter, Metrics, Stop, agrees_with, keeps, sent }
 import ./origin { Trace, Tracer }
+import ./shares { Allowance, Effort }
 import ./split {
   Attribute, Baseline, Cells, Overcounts, Part, Split, can_afford, can_combine, is_answered,
   is_narrower, is_overcounted, is_split_by, is_split_by_all, known_split, max_left_out,
@@ -287,11 +288,11 @@ fn Search.next_cause(edit self, edit agenda: Agenda, may_pause: Bool = false) ->
 
     (lead, is_second_look) = try agenda.next(proof_only(@ledger.findings))
     may_be_done = @may_hold_larger(lead.part.counts)
-    outcome = @try_lead(lead.part, is_second_look, agenda.reserve)
+    outcome = @try_lead(lead.part, is_second_look, agenda.for_minor)
     prove agenda.rests_on(@meter.answers) and is_answered(@meter.answers, lead.part)
     match outcome {
       :found(siblings) => {
-        if @is_full() { @follow_siblings(siblings, agenda.reserve) }
+        if @is_full() { @follow_siblings(siblings, agenda.for_minor) }
 
         // Small causes mustn't use up the second looks that a larger one needs.
         if @is_full() and not @is_hurried() { agenda.second_looks = 0 }
@@ -308,7 +309,7 @@ fn Search.next_cause(edit self, edit agenda: Agenda, may_pause: Bool = false) ->
   }
 }
 
-fn Search.try_lead(edit self, lead: Part, is_second_look: Bool, reserve: Int) -> Outcome
+fn Search.try_lead(edit self, lead: Part, is_second_look: Bool, for_minor: Allowance) -> Outcome
     fails Stop {
   proved require is_answered(@meter.answers, lead) and @covers(@attributes)
   claim if succeeds and result is :found(_) {
@@ -322,7 +323,7 @@ fn Search.try_lead(edit self, lead: Part, is_second_look: Bool, reserve: Int) ->
       and steps_for(@ledger.findings, rest.part) < steps_for(@ledger.findings, lead)
   }
 
-  if @can_wait(lead, reserve) { return :put_off }
+  if @can_wait(lead, for_minor) { return :put_off }
 
   filter = @ledger.uncredited(lead.filter.slice)
   if filter != lead.filter {
@@ -716,14 +717,10 @@ fn Search.examine(
 }
 
 // Traffic that's new to a slice may have been flaky somewhere else, as when a client fails over to
-// another region. Tracing it gets a tenth of the queries that are left, unless it `may_spend_all`.
-fn Search.weigh_inside(
-  edit self,
-  whole: Part,
-  cells: Cells,
-  may_spend_all: Bool = false,
-) -> Evidence fails Stop {
-  reserve = if may_spend_all { 0 } else { @meter.left() - @meter.left() / 10 }
+// another region. So that's traced to its origins, as far as the `effort` allows.
+fn Search.weigh_inside(edit self, whole: Part, cells: Cells, effort: Effort = :quick) -> Evidence
+    fails Stop {
+  allowance = Allowance.new(@meter, shares.for_detail(@meter, effort))
   most_left_out = @most_left_out(cells)
   var traced = List<Traced>(), is_rough = false
   for parts in [cells.others[..], cells.parts[..]] {
@@ -731,10 +728,10 @@ fn Search.weigh_inside(
 
     for part in parts {
       (own, was_rough) = if part.baseline is some(baseline) and whole.baseline is some(wider) {
-        (lender, was_rough) = @trace(part.lender(), wider.as_part(), reserve, most_left_out)
+        (lender, was_rough) = @trace(part.lender(), wider.as_part(), allowance, most_left_out)
         (lender.lent_to(part.counts, baseline.filter.slice), was_rough)
       } else {
-        @trace(part, whole, reserve, most_left_out)
+        @trace(part, whole, allowance, most_left_out)
       }
 
       if was_rough { is_rough = true }
@@ -763,7 +760,7 @@ fn Search.trace(
   edit self,
   part: Part,
   whole: Part,
-  reserve: Int,
+  allowance: Allowance,
   most_left_out: Int,
 ) -> (Traced, Bool) fails Stop {
   claim identical(self, Search { ..old self, meter: @meter })
@@ -777,7 +774,7 @@ fn Search.trace(
     if attribute is some(known) and known.values.size <= most_left_out { listed.push(known) }
   }
 
-  found = Tracer { part, whole, total: @ledger.total, reserve, listed }.origins(edit @meter)
+  found = Tracer { part, whole, total: @ledger.total, allowance, listed }.origins(edit @meter)
   is_rough = found.is_rough or listed.size < part.unlisted.size
   (Traced { counts: part.counts, origins: found.origins }, is_rough)
 }
@@ -858,10 +855,11 @@ fn Search.shifts_in(edit self, whole: Part) -> Shifts fails Stop {
 fn Search.cells_of(edit self, whole: Part, shifts: Shifts) -> Cells fails Stop {
   claim identical(self, Search { ..old self, meter: @meter })
 
-  attributes = @most_shifted_first(shifts)
-  if @withdrawn.is_empty() { return split_into_cells(edit @meter, whole, attributes) }
+  (attributes, room) = (@most_shifted_first(shifts), shares.for_detail(@meter))
+  if @withdrawn.is_empty() {
+    return split_into_cells(edit @meter, whole, attributes, room)
+  }
 
-  room = @meter.left() / 10
   split_finely(edit @meter, whole, attributes, room)
 }
 

@@ -61,12 +61,12 @@ fn Search.is_hurried(self) -> Bool {
 
 // Cells are costly, so a slice that won't be reported only gets them while there's plenty to spare.
 fn Search.skips_cells(self, counts: Counts) -> Bool {
-  @is_minor(counts) and (@is_hurried() or @meter.used > @meter.budget / 4)
+  @is_minor(counts) and (@is_hurried() or not shares.has_plenty(@meter))
 }
 
 // A lead that can't hold a larger cause only matters if it may stand out, and so could hide one.
-fn Search.can_wait(self, lead: Part, reserve: Int) -> Bool {
-  if @is_minor(lead.judged()) and @meter.left() < reserve { return true }
+fn Search.can_wait(self, lead: Part, for_minor: Allowance) -> Bool {
+  if @is_minor(lead.judged()) and for_minor.is_overspent(@meter) { return true }
 
   not @may_hold_larger(lead.counts)
     and lead.counts.fits_in(@ledger.rest)
@@ -74,14 +74,14 @@ fn Search.can_wait(self, lead: Part, reserve: Int) -> Bool {
     and not @may_be_masked(lead)
 }
 
-// The minor leads only get half of the queries until the others have been tried.
+// The minor leads only get their share of the queries until the others have been tried.
 fn Search.look_for_larger(edit self, edit agenda: Agenda) fails Stop {
   proved require agenda.rests_on(@meter.answers) and @covers(@attributes)
 
-  agenda.reserve = @meter.left() / 2
+  agenda.for_minor = Allowance.new(@meter, shares.for_minor_leads(@meter))
   @find_causes(edit agenda)
-  if @meter.left() < agenda.reserve {
-    agenda.reserve = 0
+  if agenda.for_minor.is_overspent(@meter) {
+    agenda.for_minor = Allowance.unlimited()
     @find_causes(edit agenda)
   }
 
@@ -155,12 +155,12 @@ fn siblings_of(chosen: Part, parts: [Part]) -> List<Part> {
 }
 
 // These come to no harm if they're dropped, since the lead that they're in is followed again.
-fn Search.follow_siblings(edit self, take siblings: List<Part>, reserve: Int) fails Stop {
+fn Search.follow_siblings(edit self, take siblings: List<Part>, for_minor: Allowance) fails Stop {
   proved require @covers(@attributes)
   claim @ledger.rest.during.errors <= old @ledger.rest.during.errors
 
   siblings.sort_by(part => excess(part.judged()))
-  while @meter.left() >= reserve and siblings.pop() is some(part) {
+  while not for_minor.is_overspent(@meter) and siblings.pop() is some(part) {
     decreases (@ledger.rest.during.errors, siblings.size)
 
     // One that overlaps a newer finding would cost a query.

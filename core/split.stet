@@ -4,6 +4,7 @@ import ./counts { Counts }
 import ./evidence { Origin, Traced, excess, lacks_past, weigh }
 import ./filter { Condition, Filter, Slice, is_one_deeper, is_part_of, passes, rules_out }
 import ./meter { Meter, Metrics, Answers, Stop, keeps, sent }
+import ./shares { Allowance }
 
 // Asking about the values that aren't listed takes an exclusion for each one that is. There are
 // only more than this if the budget has a query for each of them, in each cell.
@@ -377,24 +378,24 @@ pub fn Split.into_cells(take self, whole: Part) -> Cells {
   Cells { attributes: [attribute], parts, others, inconsistent, contradicts_whole }
 }
 
-// Takes the attributes in order, and passes over those that would use up more than a tenth of the
-// queries that are left.
-pub fn split_into_cells(edit meter: Meter, whole: Part, attributes: [Attribute]) -> Cells
+// Takes the attributes in order, and passes over those that would take it over `room` queries, even
+// if their answers are known.
+pub fn split_into_cells(edit meter: Meter, whole: Part, attributes: [Attribute], room: Int) -> Cells
     fails Stop {
   claim Metrics.count.calls.size == meter.used - old meter.used
   claim Metrics.count.calls.size <= old meter.left()
   claim meter.budget == old meter.budget
   claim meter.log == old meter.log + sent() and keeps(meter.answers, old meter.answers)
 
-  var cells = Cells { parts: [whole] }, room = meter.left() / 10
+  var cells = Cells { parts: [whole] }, left = room
   for attribute in attributes {
     invariant Metrics.count.calls.size + meter.left() == old meter.left()
 
     queries =
       cells.parts.size.checked_mul(attribute.values.size * whole.queries_each()) else continue
-    if queries == 0 or queries > room { continue }
+    if queries == 0 or queries > left { continue }
 
-    room -= queries
+    left -= queries
     cells.attributes.push(attribute.name)
     for cell in replace(edit cells.parts, []) {
       cells.add(cell, split(edit meter, cell, attribute))
@@ -416,7 +417,7 @@ pub fn split_finely(edit meter: Meter, whole: Part, attributes: [Attribute], roo
   claim meter.log == old meter.log + sent() and keeps(meter.answers, old meter.answers)
 
   var cells = Cells { parts: [whole] }
-  reserve = meter.left() - room.clamp(0, meter.left())
+  allowance = Allowance.new(meter, room)
   most_left_out = if can_combine(attributes, room) { Int.max_value() } else { max_left_out }
   for may_stop_partway in [false, true] {
     invariant Metrics.count.calls.size + meter.left() == old meter.left()
@@ -424,7 +425,7 @@ pub fn split_finely(edit meter: Meter, whole: Part, attributes: [Attribute], roo
     for attribute in attributes {
       if cells.attributes.has(attribute.name) { continue }
 
-      if can_afford(meter, cells.parts, attribute, reserve) {
+      if can_afford(meter, cells.parts, attribute, allowance.room(meter)) {
         cells.attributes.push(attribute.name)
       } else if not may_stop_partway {
         continue
@@ -435,7 +436,7 @@ pub fn split_finely(edit meter: Meter, whole: Part, attributes: [Attribute], roo
         invariant meter.log == old meter.log + sent() and keeps(meter.answers, old meter.answers)
 
         queries = attribute.values.size * cell.queries_each()
-        if queries <= meter.left() - reserve or cells.attributes.has(attribute.name) {
+        if queries <= allowance.room(meter) or cells.attributes.has(attribute.name) {
           cells.add(cell, split(edit meter, cell, attribute), most_left_out)
           if cells.contradicts_whole { return cells.undone(whole) }
         } else {
@@ -466,15 +467,15 @@ pub fn can_combine(attributes: [Attribute], queries: Int) -> Bool {
   each >= 1
 }
 
-// Says whether all the cells can be split with `reserve` queries to spare.
-pub fn can_afford(meter: Meter, cells: [Part], attribute: Attribute, reserve: Int) -> Bool {
-  require reserve >= 0
-
-  var left = meter.left()
+// Says whether `room` queries are enough to split all the cells.
+pub fn can_afford(meter: Meter, cells: [Part], attribute: Attribute, room: Int) -> Bool {
+  var left = room
   for cell in cells {
-    left -= unknown_parts(meter, cell.filter, attribute)
-    if cell.baseline is some(wider) { left -= unknown_parts(meter, wider.filter, attribute) }
-    if left < reserve { return false }
+    var queries: Int = unknown_parts(meter, cell.filter, attribute)
+    if cell.baseline is some(wider) { queries += unknown_parts(meter, wider.filter, attribute) }
+    if queries > left { return false }
+
+    left -= queries
   }
 
   true

@@ -20,16 +20,16 @@ type Sides { own: Part, both: Part, condition: Condition, rollout: Frozen<Rollou
 // A combination in which both sides have requests, and their traffic if that can be asked about.
 type Meeting { pair: Pair, parts: (Part, Part)? = none }
 
-// This gets a tenth of the queries that are left, unless it `may_spend_all` on every combination.
-fn Search.standing_of(edit self, own: Part, may_spend_all: Bool = false) -> Standing fails Stop {
+// A thorough trial is only made if the queries that are left cover every combination.
+fn Search.standing_of(edit self, own: Part, effort: Effort = :quick) -> Standing fails Stop {
   known = @trials.get(own.filter)
-  if known is some(trial) and (trial.is_complete or not may_spend_all) { return trial.standing }
+  if known is some(trial) and (trial.is_complete or effort == :quick) { return trial.standing }
 
   attributes = @worth_combining(own)
-  is_affordable = may_spend_all and can_combine(attributes, @meter.left() / own.queries_each())
-  if known is some(trial) and not is_affordable { return trial.standing }
+  affordable = if effort == :thorough { @effort_for(own, attributes) } else { effort }
+  if known is some(trial) and affordable == :quick { return trial.standing }
 
-  @try_beside(own, attributes, if is_affordable { @meter.left() } else { @meter.left() / 10 })
+  @try_beside(own, attributes, shares.for_detail(@meter, affordable))
 }
 
 // Goes on with a coarse trial, as far as the known answers and `room` more queries allow.
@@ -104,7 +104,7 @@ fn Search.compare_sides(edit self, sides: Sides, attributes: [Attribute], room: 
 }
 
 // Puts first the attributes along which the new value looks least guilty, since the combinations
-// may not reach the others. One that would take over half the queries that are left comes last.
+// may not reach the others. One that costs too much to try comes last.
 fn Search.most_telling_first(edit self, sides: Sides, attributes: [Attribute]) -> List<Attribute>
     fails Stop {
   whole = [sides.both]
@@ -113,7 +113,7 @@ fn Search.most_telling_first(edit self, sides: Sides, attributes: [Attribute]) -
     invariant Metrics.count.calls.size + @meter.left() == old @meter.left()
 
     var margin = F64.infinity()
-    if can_afford(@meter, whole, attribute, @meter.left() / 2) {
+    if can_afford(@meter, whole, attribute, shares.for_ordering(@meter)) {
       cells = split(edit @meter, sides.both, attribute).into_cells(sides.both)
       (meetings, _) = @meetings_in(sides, cells, 0) else (List<Meeting>(), false)
       margin = Balance.of(meetings.map(each => each.pair), :by_value).margin(@ledger.min_sample)
@@ -132,7 +132,7 @@ fn Search.meetings_in(edit self, sides: Sides, cells: Cells, room: Int) -> (List
   if cells.contradicts_whole { return none }
 
   whole = (try sides.own.baseline).as_part()
-  reserve = @meter.left() - room.clamp(0, @meter.left())
+  allowance = Allowance.new(@meter, room)
   most_left_out = @most_left_out(cells)
   var meetings = List<Meeting>(), is_rough = false
   for at, part in cells.others + cells.parts {
@@ -150,7 +150,7 @@ fn Search.meetings_in(edit self, sides: Sides, cells: Cells, room: Int) -> (List
       continue
     }
 
-    (traced, was_rough) = @trace(older, whole, reserve, most_left_out)
+    (traced, was_rough) = @trace(older, whole, allowance, most_left_out)
     if was_rough { is_rough = true }
     past = traced.likeliest_origin() else whole.counts
     meetings.push(Meeting { pair: Pair.of(part.counts, counts, past) })
@@ -178,10 +178,10 @@ fn Search.settle(
 
   rollout = sides.rollout
   olders = meetings.filter_map(each => each.parts?.1)
-  reserve = @meter.left() - room.clamp(0, @meter.left())
   for_crowds = if rollout.is_crowded() { olders.size } else { 0 }
+  for_values = min(Allowance.new(@meter, room).room(@meter), @meter.left() - for_crowds)
   var is_complete = not rollout.is_mixed
-  if rollout.is_mixed and can_afford(@meter, olders, rollout.older, max(reserve, for_crowds)) {
+  if rollout.is_mixed and can_afford(@meter, olders, rollout.older, for_values) {
     is_complete = true
     for at, meeting in meetings {
       invariant Metrics.count.calls.size + @meter.left() == old @meter.left()
