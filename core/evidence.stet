@@ -15,7 +15,12 @@ const max_growth = 20.0
 
 // Some parts are tested together once for each of these limits on a part's say. Without a limit,
 // the chance in large, steady parts drowns out one that got far busier, however badly it fails.
+//
+// A part that grew n times has a say of 1 / (n + 1), so the first is no limit at all. Each of the
+// others is about an eighth of the one before. They give an equal say to all the parts that grew up
+// to about 7, 60, 500 and 4,000 times, so that one test comes near any growth in that range.
 const say_limits = [1.0, 0.125, 0.016, 0.002, 0.00025]
+const say_tests = say_limits.size
 
 // Exactly twice a rise is enough, so this allows for a float's relative error.
 pub const max_rounding = 1e-13
@@ -35,8 +40,8 @@ pub data Evidence {
   // The errors beyond the old rates, and their variance. They're weighted as in the
   // Cochran-Mantel-Haenszel test, so that a part with hardly any past has hardly any say.
   // There's one of each for each of `say_limits`.
-  signal: [F64; 5] = [0.0; 5],
-  variance: [F64; 5] = [0.0; 5],
+  signal: [F64; say_tests] = [0.0; say_tests],
+  variance: [F64; say_tests] = [0.0; say_tests],
 }
 
 // Says whether a part had no requests before, or so few that its old rate is mostly chance.
