@@ -21,16 +21,27 @@ pub fn Pair.of(newer: Counts, older: Counts, past: Counts) -> Pair {
   Pair { newer, older: together, values: [together] }
 }
 
-// How a new value did.
+// How a new value's rise compares with the old values' beside it.
+pub type Gap =
+  // It's clearly twice theirs.
+  | twice
+  // It's only twice theirs if the new value didn't take over traffic that already failed.
+  | twice_unless_inherited
+  // It isn't clearly twice theirs. That alone doesn't clear the new value.
+  | not_twice
+  // One side has under the minimum sample where they meet.
+  | too_few
+
+// What a new value's trial comes to.
 pub type Standing =
   // It rose twice as much as the old values.
   | worse
-  // It didn't clearly do so. A trial only says this if the old values clear it.
-  | alike
   // It did worse than they did, but may only have taken over traffic that already failed.
   | inherited
-  // One side has too few requests where they meet, for the minimum sample or to tell either way.
-  | alone
+  // Beyond chance, they did about as badly, or it did far better beside them than overall.
+  | cleared
+  // There are too few requests where they meet to tell either way.
+  | undecided
   // The two sides' counts contradict each other.
   | inconsistent
 
@@ -130,11 +141,22 @@ fn Pair.most_taken_over(self, growth: F64) -> F64 {
   errors + left * @baseline()
 }
 
-pub fn Balance.standing(self, min_sample: Int) -> Standing {
-  if min(@requests, @old_requests) < min_sample { return :alone }
-  if @is_twice(min(@within_limit, @beyond_takeover)) { return :worse }
+pub fn Balance.gap(self, min_sample: Int) -> Gap {
+  if min(@requests, @old_requests) < min_sample { return :too_few }
+  if @is_twice(min(@within_limit, @beyond_takeover)) { return :twice }
 
-  if @is_twice(@excess) { :inherited } else { :alike }
+  if @is_twice(@excess) { :twice_unless_inherited } else { :not_twice }
+}
+
+// This takes all of the new value's traffic, and what that shows when each combination is compared
+// with its own baseline.
+pub fn Balance.standing(self, min_sample: Int, overall: Counts, by_cells: Evidence) -> Standing {
+  match @gap(min_sample) {
+    :twice => :worse
+    :twice_unless_inherited => :inherited
+    :not_twice if @clears(overall, by_cells) => :cleared
+    :not_twice | :too_few => :undecided
+  }
 }
 
 // Old values that improved don't make a new one's rise any more real.
@@ -144,9 +166,8 @@ fn Balance.is_twice(self, excess: F64) -> Bool {
     and is_beyond_chance(excess - low, max(@variance, @if_shared))
 }
 
-// Says whether the pairs speak for a new value, beyond chance. This takes all of its traffic, and
-// what that shows when each combination is compared with its own baseline.
-pub fn Balance.clears(self, overall: Counts, by_cells: Evidence) -> Bool {
+// Says whether the pairs speak for a new value, beyond chance.
+fn Balance.clears(self, overall: Counts, by_cells: Evidence) -> Bool {
   if @is_near(@excess, @old_excess) { return true }
 
   // If it only runs where traffic already failed, there are no rises to compare.
@@ -171,7 +192,7 @@ fn Balance.is_far_below(self, overall_rise: F64) -> Bool {
 
 // Returns how far the new value's rise is beyond twice the old ones'.
 pub fn Balance.margin(self, min_sample: Int) -> F64 {
-  if @standing(min_sample) == :alone { return -F64.infinity() }
+  if @gap(min_sample) == :too_few { return -F64.infinity() }
 
   (@within_limit - 2.0 * @old_excess) / F64(@requests)
 }

@@ -259,7 +259,7 @@ fn Search.withdraw_from(edit self, first: Size) {
 fn Search.list_withdrawn(edit self) {
   for part in @withdrawn.map(lead => lead.part) {
     is_found = @ledger.findings.any(finding => finding.filter.slice == part.filter.slice)
-    if is_found or @is_cleared(part.filter) or @unranked.has(part.filter.slice) { continue }
+    if is_found or @is_not_shown_worse(part.filter) or @unranked.has(part.filter.slice) { continue }
 
     @refuse(part, :unchecked)
   }

@@ -111,7 +111,7 @@ fn Search.with_baselines(
 }
 
 // Drops the most promising part for as long as it names a new value that the whole doesn't, and
-// that did no worse than the old ones. The whole is then judged as if that value weren't new.
+// that isn't shown worse than the old ones. The whole is then judged as if that value weren't new.
 fn Search.vetted(edit self, take parts: List<Part>, whole: Part) -> List<Part> fails Stop {
   proved require @are_smaller(parts, whole)
   claim if succeeds { @are_smaller(result, whole) }
@@ -125,7 +125,7 @@ fn Search.vetted(edit self, take parts: List<Part>, whole: Part) -> List<Part> f
     invariant Metrics.count.calls.size + @meter.left() == old @meter.left()
 
     if @new_in(left[at].filter.slice) == named { break }
-    if not @is_whole_of_cleared(left[at]) and @standing_of(left[at]) == :worse { break }
+    if not @is_value_not_shown_worse(left[at]) and @standing_of(left[at]) == :worse { break }
 
     _ = left.remove(at)
   }
@@ -135,7 +135,7 @@ fn Search.vetted(edit self, take parts: List<Part>, whole: Part) -> List<Part> f
 
 // A slice that's no worse part by part may still hold a new one that is, since that has its own
 // baseline. A canary's few requests can hide it, and so can the limit on a wider baseline.
-fn Search.clear(edit self, suspect: Part, hot_spots: [Part]) -> Verdict fails Stop {
+fn Search.put_down_to_shift(edit self, suspect: Part, hot_spots: [Part]) -> Verdict fails Stop {
   proved require @are_smaller(hot_spots, suspect)
   claim if succeeds {
     result is :refused(_) or (result is :narrower(parts) and @are_smaller(parts, suspect))
@@ -145,15 +145,16 @@ fn Search.clear(edit self, suspect: Part, hot_spots: [Part]) -> Verdict fails St
   if parts.is_empty() { :refused(:traffic_shift) } else { :narrower(parts) }
 }
 
-// Says whether a part is all the traffic of a new value that did no worse than the old ones.
+// Says whether a part is all the traffic of a new value that wasn't shown worse in its trial.
 // Finding that out again could leave too few queries for the place where it runs.
-fn Search.is_whole_of_cleared(self, part: Part) -> Bool {
+fn Search.is_value_not_shown_worse(self, part: Part) -> Bool {
   value = Filter { slice: Slice { conditions: @new_in(part.filter.slice) }, excluded: [] }
-  @meter.answers.get(value) == part.counts and @is_cleared(value)
+  @meter.answers.get(value) == part.counts and @is_not_shown_worse(value)
 }
 
-fn Search.is_cleared(self, filter: Filter) -> Bool {
-  @trials.get(filter)?.standing is some(:alike | :alone)
+// Says whether a slice has had a trial, which left no case against it.
+fn Search.is_not_shown_worse(self, filter: Filter) -> Bool {
+  @trials.get(filter)?.standing is some(:cleared | :undecided)
 }
 
 // A new slice has to do worse than the old values beside it, as well as pass the usual checks.
@@ -210,7 +211,7 @@ fn Search.screen(edit self, suspect: Part, is_second_look: Bool) -> Verdict? fai
 fn objection(standing: Standing) -> Verdict? {
   match standing {
     :worse => none
-    :alike | :alone => :shared
+    :cleared | :undecided => :shared
     :inherited => :refused(:traffic_shift)
     :inconsistent => :refused(:inconsistent)
   }
@@ -246,19 +247,32 @@ fn Search.list_unnamed(edit self, has_stopped_short: Bool) {
 
   for value in @unnamed(@failing) {
     trial = @trials.get(value.filter)
-    reason: Reason = match trial?.standing {
-      some(:alike | :worse) if trial?.is_lumped == true => :unchecked
-      some(:worse) if has_stopped_short => :unchecked
-      some(:alike) => continue
-      some(:alone | :worse) => :no_old_traffic
-      some(:inherited) => :traffic_shift
-      some(:inconsistent) => :inconsistent
+    if @unranked.get(value.filter.slice) is some(earlier) and keeps_reason(earlier.reason, trial) {
+      continue
+    }
+
+    reason: Reason? = match trial {
+      some(made) => reason_to_list(made.standing, made.is_lumped, has_stopped_short)
       none => :unchecked
     }
 
-    listed = @unranked.get(value.filter.slice)?.reason
-    if listed is none or (trial?.standing == :alone and listed != :inconsistent) {
-      @set_aside(value, reason)
-    }
+    if reason is some(why) { @set_aside(value, why) }
   }
+}
+
+// A lumped trial can't clear a value or speak against it, since the old traffic may be elsewhere.
+// A search that stopped short might have gone on to name a value that did worse.
+table reason_to_list(standing: Standing, is_lumped: Bool, has_stopped_short: Bool) -> Reason? {
+  :cleared or :worse   | true | _    => :unchecked
+  :worse               | _    | true => :unchecked
+  :cleared             | _    | _    => none
+  :worse or :undecided | _    | _    => :no_old_traffic
+  :inherited           | _    | _    => :traffic_shift
+  :inconsistent        | _    | _    => :inconsistent
+}
+
+// A value that's already listed keeps its reason, unless its trial couldn't decide. That's then the
+// more useful thing to know, as long as its counts are consistent.
+fn keeps_reason(earlier: Reason, trial: Trial?) -> Bool {
+  earlier == :inconsistent or trial?.standing != :undecided
 }

@@ -366,7 +366,7 @@ fn Search.scan(edit self, attributes: [Attribute]) -> List<Lead> fails Stop {
     if found.inconsistent.is_empty() {
       @learn_from(found, attribute)
     } else {
-      // The values that are dropped give no leads, but they may still clear a slice.
+      // The values that are dropped give no leads, but they may still show a shift in a slice.
       values = found.parts.flat_map(part => part.filter.slice.conditions.map(each => each.value))
       @learn_from(found, Attribute { name: attribute.name, values })
       @unsearched.edit_value(list => list.push(attribute))
@@ -423,7 +423,7 @@ fn Search.learn_from(edit self, found: Split, usable: Attribute) {
   if errors > (@largest_shift?.errors else 0) {
     @largest_shift = Shift { attribute: found.attribute, errors }
 
-    // This is the likeliest to clear a slice, which then costs no more queries.
+    // This is the likeliest to show a shift in a slice, which then costs no more queries.
     @promising = Frozen.of([usable] + @promising.filter(other => other.name != usable.name))
   }
 }
@@ -557,8 +557,8 @@ fn Search.refuse(edit self, suspect: Part, reason: Reason) {
   if reason != :unchecked or @may_hold_larger(suspect.counts) { @set_aside(suspect, reason) }
 }
 
-// The promising attributes are usually enough to narrow a slice or to clear it, so the others are
-// only paid for when it's about to be blamed.
+// The promising attributes are usually enough to narrow a slice or to show a shift, so the others
+// are only paid for when it's about to be blamed.
 fn Search.judge(edit self, suspect: Part, is_second_look: Bool) -> Verdict fails Stop {
   proved require @is_suspect(suspect) and @covers(@attributes)
   claim if succeeds and result is :guilty(_, contrast) {
@@ -628,7 +628,7 @@ fn Search.judge(edit self, suspect: Part, is_second_look: Bool) -> Verdict fails
   }
 }
 
-// The last checks can be the most costly. An attribute that wasn't searched can clear a slice or
+// The last checks can be the most costly. An attribute that wasn't searched can rule a slice out or
 // lower its credit, but doesn't narrow it.
 fn Search.confirm(
   edit self,
@@ -706,11 +706,14 @@ fn Search.examine(
     proof splits_last(@meter.answers, divided)
 
     if evidence.shows_worsening() { continue }
-    if not may_narrow or suspect.baseline is none { return :decided(@clear(suspect, hot_spots)) }
+    if not may_narrow or suspect.baseline is none {
+      return :decided(@put_down_to_shift(suspect, hot_spots))
+    }
+
     is_shift = true
   }
 
-  if is_shift { return :decided(@clear(suspect, hot_spots)) }
+  if is_shift { return :decided(@put_down_to_shift(suspect, hot_spots)) }
 
   hot_spots = @vetted(hot_spots, suspect)
   if hot_spots.is_empty() { :worse(expected, excusing) } else { :decided(:narrower(hot_spots)) }

@@ -147,11 +147,11 @@ fn Search.starts_lower_tier(self, edit agenda: Agenda) -> Bool {
 // Returns the other values of the attribute that a slice was narrowed by, if they rose about as
 // much and there are many of them.
 fn siblings_of(chosen: Part, parts: [Part]) -> List<Part> {
-  alike = parts.filter(
+  similar = parts.filter(
     part => part.filter.slice.is_apart_from(chosen.filter.slice)
       and rise(part.judged()) >= rise(chosen.judged()) / 2.0
   )
-  if alike.size > max_siblings_in_turn { alike } else { [] }
+  if similar.size > max_siblings_in_turn { similar } else { [] }
 }
 
 // These come to no harm if they're dropped, since the lead that they're in is followed again.

@@ -84,7 +84,7 @@ fn Search.compare_sides(edit self, sides: Sides, attributes: [Attribute], room: 
     fails Stop {
   refuted = Trial { standing: :inconsistent }
   older = sides.older(sides.own.counts, sides.both.baseline?.counts) else return refuted
-  if older.during.requests < @ledger.min_sample { return Trial { standing: :alone } }
+  if older.during.requests < @ledger.min_sample { return Trial { standing: :undecided } }
 
   is_coarse = not can_combine(attributes, room / sides.both.queries_each())
   ordered = if is_coarse { @most_telling_first(sides, attributes) } else { copy attributes }
@@ -173,8 +173,11 @@ fn Search.settle(
   room: Int,
 ) -> Trial fails Stop {
   var pairs = meetings.map(each => each.pair)
-  at_worst = Balance.of(pairs, :at_worst).standing(@ledger.min_sample)
-  if at_worst is :worse | :alone { return Trial { standing: at_worst } }
+  match Balance.of(pairs, :at_worst).gap(@ledger.min_sample) {
+    :twice => return Trial { standing: :worse }
+    :too_few => return Trial { standing: :undecided }
+    :twice_unless_inherited | :not_twice => {}
+  }
 
   rollout = sides.rollout
   olders = meetings.filter_map(each => each.parts?.1)
@@ -200,7 +203,6 @@ fn Search.settle(
   }
 
   balance = Balance.of(pairs, :by_value)
-  standing = balance.standing(@ledger.min_sample)
-  is_undecided = standing == :alike and not balance.clears(sides.own.judged(), by_cells)
-  Trial { standing: if is_undecided { :alone } else { standing }, is_complete }
+  standing = balance.standing(@ledger.min_sample, sides.own.judged(), by_cells)
+  Trial { standing, is_complete }
 }
