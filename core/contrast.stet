@@ -87,7 +87,7 @@ fn Search.find_contrast(
   if likely_shift is not none and @false_alarms >= max_false_alarms { return none }
 
   // The outside is otherwise the cheapest, but now the budget may only cover one of them.
-  if not @unsearched.is_empty() { others.sort_by(other => rise(other.counts)) }
+  if @catalog.has_last_checks() { others.sort_by(other => rise(other.counts)) }
 
   for other in others {
     invariant @are_others(others, suspect)
@@ -116,11 +116,11 @@ fn Search.find_contrast(
 fn Search.measure(edit self, other: Part, outside: Shifts) -> Rise fails Stop {
   claim if succeeds { result.counts == other.judged() }
 
-  require_budget(@meter, other.filter, @unsearched)
+  require_budget(@meter, other.filter, @catalog.last_checks())
   shifts = if other.filter.slice == Slice.everything() { outside } else { @shifts_in(other) }
   cells = @cells_of(other, shifts)
   searched = @rise_of(other, cells, shifts, :other)
-  @after_look(other.filter, @refine(searched, other, @unsearched, :other), :other)
+  @after_look(other.filter, @refine(searched, other, @catalog.last_checks(), :other), :other)
 }
 
 // Errors that only moved into a slice are no part of its rise, even if the cells don't show them.
@@ -129,9 +129,9 @@ fn Search.own_rise(edit self, suspect: Part, cells: Cells, shifts: Shifts, excus
   claim if succeeds { result.counts == suspect.judged() }
 
   by_cells = @rise_of(suspect, cells, shifts, :suspect)
-  lacking =
-    @attributes.filter(each => excusing.has(each.name) and not cells.attributes.has(each.name))
-  @refine(by_cells, suspect, Frozen.of(lacking), :suspect)
+  lacking = @catalog.searched()
+    .filter(each => excusing.has(each.name) and not cells.attributes.has(each.name))
+  @refine(by_cells, suspect, lacking, :suspect)
 }
 
 // Leaves out the shift that the cells show, or a larger one along an attribute that they lack.
@@ -145,7 +145,7 @@ fn Search.rise_of(edit self, whole: Part, cells: Cells, shifts: Shifts, role: Ro
   least = max(by_cells.shifted_errors().abs(), F64(whole.counts.during.errors).sqrt())
   larger = @most_shifted_first(shifts)
     .filter(each => not cells.attributes.has(each.name) and shifts[each.name].abs() > least)
-  @refine(by_cells, whole, Frozen.of(copy larger.first_items(1)), role)
+  @refine(by_cells, whole, copy larger.first_items(1), role)
 }
 
 // Returns `known`, unless one of the attributes shows a larger shift.
@@ -176,7 +176,7 @@ fn Search.fall_short(edit self, suspect: Part, own: Rise, likely_shift: F64) -> 
   claim if succeeds { result is :narrower(parts) and @are_smaller(parts, suspect) }
 
   var parts = List<Part>()
-  for attribute in copy @attributes {
+  for attribute in @catalog.searched() {
     invariant Metrics.count.calls.size + @meter.left() == old @meter.left()
     invariant @meter.log == old @meter.log + sent() and keeps(@meter.answers, old @meter.answers)
     invariant @are_smaller(parts, suspect)

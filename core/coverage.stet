@@ -21,18 +21,15 @@ fn Search.covered_by(self, cells: Cells) -> List<Text> {
   var attributes = List<Text>()
   for name in cells.attributes {
     has_unlisted = cells.others.any(other => other.unlisted.last() == name)
-    if not (has_unlisted and @has_dropped_values(name)) { attributes.push(name) }
+
+    // Values whose overall counts are inconsistent may have been lumped in with the unlisted ones.
+    if not (has_unlisted and @catalog.is_trimmed(name)) { attributes.push(name) }
 
     // That traffic wasn't split by the later attributes.
     if has_unlisted { break }
   }
 
   attributes
-}
-
-// Values whose overall counts are inconsistent may have been lumped in with the unlisted ones.
-fn Search.has_dropped_values(self, name: Str) -> Bool {
-  @attributes.any(each => each.name == name) and @unsearched.any(each => each.name == name)
 }
 
 // Returns the filters of the listed findings that were fully checked.

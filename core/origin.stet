@@ -8,7 +8,7 @@ import ./evidence { Origin, lacks_past }
 import ./filter { Condition, Filter, Slice }
 import ./meter { Meter, Metrics, Stop, keeps, sent }
 import ./shares { Allowance }
-import ./split { Attribute, Part }
+import ./split { Attributes, Part }
 
 // Traces one part of `whole`.
 pub data Tracer {
@@ -18,7 +18,7 @@ pub data Tracer {
   allowance: Allowance,
 
   // The part has none of these values.
-  listed: List<Attribute> = [],
+  listed: Attributes = [],
 }
 
 // The requests that pass a filter, and have none of the listed values of these attributes.

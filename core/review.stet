@@ -53,10 +53,8 @@ fn Search.first_refuted(edit self) -> Size? {
 fn Search.is_contradicted(self, part: Part, near: Answers, edit seen: Overcounts) -> Bool {
   proved require @meter.has_all_near(near, part.filter)
 
-  // An attribute may be in both lists, and then it's the unsearched one that has all its values.
   @meter.contradicts(near, part.filter, part.counts)
-    or @unsearched.any(attribute => is_overcounted(@meter, near, part.filter, attribute, edit seen))
-    or @attributes.any(attribute => is_overcounted(@meter, near, part.filter, attribute, edit seen))
+    or @catalog.any(attribute => is_overcounted(@meter, near, part.filter, attribute, edit seen))
 }
 
 fn Search.part_of(self, finding: Finding) -> Part {
@@ -115,7 +113,7 @@ fn Search.look_roughly_at(edit self, whole: Part, room: Int) fails Stop {
 }
 
 // A check can be thorough if the queries that are left cover every combination.
-fn Search.effort_for(self, whole: Part, attributes: [Attribute]) -> Effort {
+fn Search.effort_for(self, whole: Part, attributes: Attributes) -> Effort {
   if can_combine(attributes, @meter.left() / whole.queries_each()) { :thorough } else { :quick }
 }
 
@@ -148,51 +146,47 @@ fn Search.look_at(edit self, whole: Part, rough_room: Int) fails Stop {
 
 // Returns the attributes that `whole` doesn't name, without the values that it's known not to have.
 // The most shifted come first, unless they have too many values to be combined with another.
-fn Search.worth_combining(self, whole: Part) -> List<Attribute> {
-  var ranked = List<((Bool, F64, F64), Attribute)>()
-  for list in [@unsearched, @attributes] {
-    for attribute in list {
-      is_listed = ranked.any(each => each.1.name == attribute.name)
-      if is_listed or whole.filter.slice.names(attribute.name) { continue }
+fn Search.worth_combining(self, whole: Part) -> Attributes {
+  var ranked = @catalog.filter_map(attribute => @rank_for_combining(whole, attribute))
+  ranked.sort_by(each => each.0)
+  ranked.map(each => each.1)
+}
 
-      // The unlisted values' baseline has to leave out even the values that a new slice lacks.
-      found = known_split(@meter, whole, attribute)
-      around = if found.others.during.requests > 0 and whole.baseline is some(wider) {
-        wider.filter
-      } else {
-        whole.filter
-      }
+fn Search.rank_for_combining(
+  self,
+  whole: Part,
+  attribute: Attribute,
+) -> ((Bool, F64, F64), Frozen<Attribute>)? {
+  if whole.filter.slice.names(attribute.name) { return none }
 
-      var values = List<Text>()
-      for at, part in around.parts(attribute.name, attribute.values) {
-        is_absent = @meter.answers.get(part) is some(known) and not known.has_requests()
-        if not is_absent { values.push(attribute.values[at]) }
-      }
-
-      if values.is_empty() { continue }
-
-      overall = @shifts.get(attribute.name) else 0.0
-      rank = (values.size > @meter.left(), -found.shift().abs(), -overall.abs())
-      ranked.push((rank, Attribute { name: attribute.name, values }))
-    }
+  // The unlisted values' baseline has to leave out even the values that a new slice lacks.
+  found = known_split(@meter, whole, attribute)
+  around = if found.others.during.requests > 0 and whole.baseline is some(wider) {
+    wider.filter
+  } else {
+    whole.filter
   }
 
-  ranked.sorted_by(each => each.0).map(each => each.1)
+  var values = List<Text>()
+  for at, part in around.parts(attribute.name, attribute.values) {
+    is_absent = @meter.answers.get(part) is some(known) and not known.has_requests()
+    if not is_absent { values.push(attribute.values[at]) }
+  }
+
+  if values.is_empty() { return none }
+
+  overall = @shifts.get(attribute.name) else 0.0
+  rank = (values.size > @meter.left(), -found.shift().abs(), -overall.abs())
+  (rank, Frozen.of(Attribute { name: attribute.name, values }))
 }
 
 // Returns the attributes that aren't worth combining because `whole` has none of their listed
 // values.
-fn Search.only_unlisted(self, whole: Part, combined: [Attribute]) -> List<Text> {
-  var names = Set<Text>()
-  for list in [@unsearched, @attributes] {
-    for each in list {
-      is_split =
-        whole.filter.slice.names(each.name) or combined.any(other => other.name == each.name)
-      if not is_split and not each.values.is_empty() { names.add(each.name) }
-    }
-  }
-
-  names.keys()
+fn Search.only_unlisted(self, whole: Part, combined: Attributes) -> List<Text> {
+  @catalog.filter_map(each => {
+    is_split = whole.filter.slice.names(each.name) or combined.any(other => other.name == each.name)
+    if is_split or each.values.is_empty() { none } else { copy each.name }
+  })
 }
 
 // A credit isn't worked out again for a difference that's smaller than the chance in its errors.

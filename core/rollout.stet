@@ -159,7 +159,7 @@ fn Search.is_not_shown_worse(self, filter: Filter) -> Bool {
 
 // A new slice has to do worse than the old values beside it, as well as pass the usual checks.
 fn Search.judge_any(edit self, suspect: Part, is_second_look: Bool) -> Verdict fails Stop {
-  proved require @is_suspect(suspect) and @covers(@attributes)
+  proved require @is_suspect(suspect) and @knows_all_listed()
   claim if succeeds and result is :guilty(_, contrast) {
     @ledger.is_contrast(@meter.answers, suspect, contrast)
   }
@@ -177,7 +177,7 @@ fn Search.judge_any(edit self, suspect: Part, is_second_look: Bool) -> Verdict f
   if @screen(suspect, is_second_look) is some(early) { return early }
 
   verdict = @judge(suspect, is_second_look)
-  if verdict is :guilty(_, _) and not @unsearched.is_empty() {
+  if verdict is :guilty(_, _) and @catalog.has_last_checks() {
     // It has now been counted along the skipped attributes too.
     spec judged = @meter.answers
     if objection(@try_finer(suspect, shares.for_detail(@meter))) is some(late) { return late }
@@ -196,7 +196,7 @@ fn Search.screen(edit self, suspect: Part, is_second_look: Bool) -> Verdict? fai
       or (verdict is :narrower(parts) and @are_smaller(parts, suspect))
   }
 
-  for attributes in [@promising, @attributes] {
+  for attributes in [@promising, @catalog.searched()] {
     invariant Metrics.count.calls.size + @meter.left() == old @meter.left()
 
     :decided(verdict) = @examine(suspect, attributes) else continue

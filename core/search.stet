@@ -9,6 +9,7 @@
 part agenda, contrast, coverage, review, rollout, shortlist, trial
 
 import ./beside { Balance, Pair, Standing }
+import ./catalog { Catalog }
 import ./counts { Counts }
 import ./evidence {
   Evidence, Rise, Role, Traced, excess, highest_rise, is_worse, lacks_past, may_hide_rise, promise,
@@ -23,9 +24,9 @@ import ./meter { Answers, Meter, Metrics, Stop, agrees_with, keeps, sent }
 import ./origin { Trace, Tracer }
 import ./shares { Allowance, Effort }
 import ./split {
-  Attribute, Baseline, Cells, Overcounts, Part, Split, can_afford, can_combine, is_answered,
-  is_narrower, is_overcounted, is_split_by, is_split_by_all, known_split, max_left_out,
-  require_budget, split, split_finely, split_into_cells, splits_last,
+  Attribute, Attributes, Baseline, Cells, Overcounts, Part, Split, can_afford, can_combine,
+  is_answered, is_narrower, is_overcounted, is_split_by, is_split_by_all, is_split_by_each,
+  known_split, max_left_out, require_budget, split, split_finely, split_into_cells, splits_last,
 }
 
 // A slice is narrowed to one part if the rate there rose this many times more than in the rest of
@@ -67,15 +68,10 @@ pub type Search {
   // The excess that a cause has to beat to get on the list. It's 0 until that's full.
   bar: Int = 0,
 
-  // These have only the values whose overall counts are consistent.
-  attributes: Attributes = Frozen.of([]),
-
-  // These give no leads, because they have too many values or their overall counts are
-  // inconsistent. A slice still has to be checked against them.
-  unsearched: Attributes,
+  catalog: Catalog,
 
   // The attributes that show a shift or a value that stands out, which are tried first.
-  promising: Attributes = Frozen.of([]),
+  promising: Attributes = [],
 
   // For each attribute, the values whose rates rose least, with the calmest first.
   calmest: Map<Text, List<Part>> = Map(),
@@ -133,9 +129,6 @@ pub type Search {
   }
   claim every name, _ in @rollouts { is_marked(@ledger.listed, name) }
 
-// These may have very many values, so they're shared and not copied for each lead.
-type Attributes = Frozen<List<Attribute>>
-
 // For each attribute, the errors that come from traffic moving between its values.
 type Shifts = Map<Text, F64>
 
@@ -189,12 +182,16 @@ pub fn Search.new(
 ) -> Search {
   proved require ledger.answers.is_empty()
 
-  Search { meter, ledger, max_slices, unsearched: Frozen.of(skipped) }
+  Search { meter, ledger, max_slices, catalog: Catalog.new(skipped) }
 }
 
-// No listed attribute has been lost.
-pub spec fn Search.covers(self, searched: [Attribute]) -> Bool {
-  every attribute in @ledger.listed { searched.has(attribute) or @unsearched.has(attribute) }
+// No listed attribute has been lost, since each is in the catalog or is still to be counted.
+pub spec fn Search.covers(self, uncounted: [Attribute]) -> Bool {
+  every attribute in @ledger.listed { uncounted.has(attribute) or @catalog.has(attribute) }
+}
+
+spec fn Search.knows_all_listed(self) -> Bool {
+  every attribute in @ledger.listed { @catalog.has(attribute) }
 }
 
 // No answer so far contradicts a finding that's to be reported.
@@ -242,7 +239,7 @@ pub fn Search.run(edit self, attributes: [Attribute]) fails Stop {
 }
 
 fn Search.follow_all(edit self, scanned: [Lead]) fails Stop {
-  proved require are_answered(@meter.answers, scanned) and @covers(@attributes)
+  proved require are_answered(@meter.answers, scanned) and @knows_all_listed()
 
   var agenda = Agenda { ready: Heap.of(scanned + @withdrawn, is_more_promising) }
   while not @is_full() {
@@ -265,7 +262,7 @@ fn Search.follow_all(edit self, scanned: [Lead]) fails Stop {
 // Follows leads until one gives a finding, and returns that lead. It gives up when none that's left
 // could change the list. If it `may_pause`, it also does so where the leads should be reordered.
 fn Search.next_cause(edit self, edit agenda: Agenda, may_pause: Bool = false) -> Lead? fails Stop {
-  proved require agenda.rests_on(@meter.answers) and @covers(@attributes)
+  proved require agenda.rests_on(@meter.answers) and @knows_all_listed()
   claim if succeeds { agenda.rests_on(@meter.answers) }
   claim if succeeds and result is some(lead) {
     is_answered(@meter.answers, lead.part)
@@ -311,7 +308,7 @@ fn Search.next_cause(edit self, edit agenda: Agenda, may_pause: Bool = false) ->
 
 fn Search.try_lead(edit self, lead: Part, is_second_look: Bool, for_minor: Allowance) -> Outcome
     fails Stop {
-  proved require is_answered(@meter.answers, lead) and @covers(@attributes)
+  proved require is_answered(@meter.answers, lead) and @knows_all_listed()
   claim if succeeds and result is :found(_) {
     @ledger.rest.during.errors < old @ledger.rest.during.errors
   } else {
@@ -343,11 +340,7 @@ fn Search.try_lead(edit self, lead: Part, is_second_look: Bool, for_minor: Allow
 fn Search.scan(edit self, attributes: [Attribute]) -> List<Lead> fails Stop {
   proved require every attribute in attributes { @ledger.listed.has(attribute) }
   claim if succeeds { are_answered(@meter.answers, result) }
-  claim if succeeds {
-    every attribute in attributes + old @unsearched.value {
-      @attributes.has(attribute) or @unsearched.has(attribute)
-    }
-  }
+  claim if succeeds and (old self).covers(attributes) { @knows_all_listed() }
 
   everything = Part { filter: Filter.everything(), counts: @ledger.total }
   var leads = List<Lead>()
@@ -363,14 +356,7 @@ fn Search.scan(edit self, attributes: [Attribute]) -> List<Lead> fails Stop {
 
     // Without this, the proof only just passes.
     prove found.whole == everything.counts and @are_inside(found.parts, everything)
-    if found.inconsistent.is_empty() {
-      @learn_from(found, attribute)
-    } else {
-      // The values that are dropped give no leads, but they may still show a shift in a slice.
-      values = found.parts.flat_map(part => part.filter.slice.conditions.map(each => each.value))
-      @learn_from(found, Attribute { name: attribute.name, values })
-      @unsearched.edit_value(list => list.push(attribute))
-    }
+    @learn_from(found, attribute)
 
     for part in found.parts {
       if @is_lead(part) {
@@ -402,16 +388,23 @@ fn Search.note_values(edit self, attribute: Attribute, take counted: Split) -> S
 }
 
 // Notes what a split of all the traffic shows about its attribute.
-fn Search.learn_from(edit self, found: Split, usable: Attribute) {
+fn Search.learn_from(edit self, found: Split, attribute: Attribute) {
   proved require every part in found.parts {
     is_value(@meter.answers, part.filter, part.counts) and part.counts.fits_in(found.whole)
   }
 
-  claim @attributes.value == old @attributes.value + [usable]
+  claim @catalog.has(attribute)
+  claim every other: Attribute { not (old @catalog).has(other) or @catalog.has(other) }
 
-  @attributes.edit_value(list => list.push(usable))
+  consistent = if found.inconsistent.is_empty() {
+    none
+  } else {
+    found.parts.flat_map(part => part.filter.slice.conditions.map(each => copy each.value))
+  }
+
+  usable = @catalog.add(attribute, consistent)
   if found.parts.any(part => stands_out(part.counts, found.whole.without(part.counts))) {
-    @promising.edit_value(list => list.push(usable))
+    @promising.push(usable)
   }
 
   calmest = found.parts.sorted_by(part => highest_rise(part.counts))
@@ -424,7 +417,7 @@ fn Search.learn_from(edit self, found: Split, usable: Attribute) {
     @largest_shift = Shift { attribute: found.attribute, errors }
 
     // This is the likeliest to show a shift in a slice, which then costs no more queries.
-    @promising = Frozen.of([usable] + @promising.filter(other => other.name != usable.name))
+    @promising = [usable] + @promising.filter(other => other.name != usable.name)
   }
 }
 
@@ -487,7 +480,7 @@ fn Search.recount(edit self, lead: Part, filter: Filter) -> Lead? fails Stop {
 // A lead that's on its second look never looked guilty, so it isn't listed if that comes to
 // nothing.
 fn Search.follow(edit self, lead: Part, is_second_look: Bool) -> Outcome fails Stop {
-  proved require @is_suspect(lead) and @covers(@attributes)
+  proved require @is_suspect(lead) and @knows_all_listed()
   claim if succeeds and result is :found(_) {
     @ledger.rest.during.errors < old @ledger.rest.during.errors
   } else {
@@ -560,7 +553,7 @@ fn Search.refuse(edit self, suspect: Part, reason: Reason) {
 // The promising attributes are usually enough to narrow a slice or to show a shift, so the others
 // are only paid for when it's about to be blamed.
 fn Search.judge(edit self, suspect: Part, is_second_look: Bool) -> Verdict fails Stop {
-  proved require @is_suspect(suspect) and @covers(@attributes)
+  proved require @is_suspect(suspect) and @knows_all_listed()
   claim if succeeds and result is :guilty(_, contrast) {
     @ledger.is_contrast(@meter.answers, suspect, contrast)
   }
@@ -580,7 +573,7 @@ fn Search.judge(edit self, suspect: Part, is_second_look: Bool) -> Verdict fails
 
   if @examine(suspect, @promising) is :decided(verdict) { return verdict }
 
-  (by_parts, excusing) = match @examine(suspect, @attributes) {
+  (by_parts, excusing) = match @examine(suspect, @catalog.searched()) {
     :worse(expected, names) => (expected, copy names)
     :decided(verdict) => return verdict
   }
@@ -643,18 +636,18 @@ fn Search.confirm(
   }
 
   claim if succeeds and result is :guilty(_, _) {
-    is_split_by_all(@meter.answers, suspect.filter, @unsearched)
+    is_split_by_each(@meter.answers, suspect.filter, @catalog.last_checks())
   }
 
   claim if succeeds and result is :narrower(parts) { @are_smaller(parts, suspect) }
 
-  by_unsearched = match @examine(suspect, @unsearched, may_narrow: false) {
+  by_unsearched = match @examine(suspect, @catalog.last_checks(), may_narrow: false) {
     :worse(expected, _) => expected
     :decided(verdict) => return verdict
   }
 
   spec examined = @meter.answers
-  refined = @refine(searched, suspect, @unsearched, :suspect)
+  refined = @refine(searched, suspect, @catalog.last_checks(), :suspect)
   @unsearched_shift = max(@unsearched_shift, refined.shift - searched.shift)
   own = @after_look(suspect.filter, refined, :suspect)
   contrast = @find_contrast(suspect, own, outside, likely_shift) else return :shared
@@ -672,7 +665,7 @@ fn Search.examine(
 ) -> Check fails Stop {
   proved require suspect.counts.fits_in(@ledger.rest)
   claim if succeeds and result is :worse(_, _) {
-    is_split_by_all(@meter.answers, suspect.filter, attributes)
+    is_split_by_each(@meter.answers, suspect.filter, attributes)
   }
 
   claim if succeeds and result is :decided(verdict) {
@@ -682,7 +675,7 @@ fn Search.examine(
   require_budget(@meter, suspect.filter, attributes)
 
   var expected = 0.0, excusing = List<Text>(), hot_spots = List<Part>(), is_shift = false
-  for attribute in attributes.value {
+  for attribute in attributes {
     // Without these, the proofs only just pass.
     invariant Metrics.count.calls.size + @meter.left() == old @meter.left()
     invariant @meter.log == old @meter.log + sent() and keeps(@meter.answers, old @meter.answers)
@@ -770,13 +763,9 @@ fn Search.trace(
 
   if not needs_tracing(part, whole) { return (Traced { counts: part.counts, origins: [] }, false) }
 
-  var listed = List<Attribute>()
-  for name in part.unlisted {
-    attribute = @attributes.first_where(each => each.name == name)
-      else @unsearched.first_where(each => each.name == name)
-    if attribute is some(known) and known.values.size <= most_left_out { listed.push(known) }
-  }
-
+  listed = part.unlisted
+    .filter_map(name => @catalog.consistent(name))
+    .filter(attribute => attribute.values.size <= most_left_out)
   found = Tracer { part, whole, total: @ledger.total, allowance, listed }.origins(edit @meter)
   is_rough = found.is_rough or listed.size < part.unlisted.size
   (Traced { counts: part.counts, origins: found.origins }, is_rough)
@@ -828,11 +817,12 @@ fn Search.cross_examine(edit self, suspect: Part, cells: Cells) -> Check fails S
 // Splits some traffic by each searched attribute that it doesn't name. A suspect has been already,
 // so that costs no queries.
 fn Search.shifts_in(edit self, whole: Part) -> Shifts fails Stop {
-  require_budget(@meter, whole.filter, @attributes)
+  attributes = @catalog.searched()
+  require_budget(@meter, whole.filter, attributes)
 
   is_unweighed = not @comparisons.has(whole.filter)
   var shifts = Shifts()
-  for attribute in copy @attributes {
+  for attribute in attributes {
     // Without this, the budget's proof only just passes.
     invariant Metrics.count.calls.size + @meter.left() == old @meter.left()
 
@@ -866,8 +856,10 @@ fn Search.cells_of(edit self, whole: Part, shifts: Shifts) -> Cells fails Stop {
   split_finely(edit @meter, whole, attributes, room)
 }
 
-fn Search.most_shifted_first(self, shifts: Shifts) -> List<Attribute> {
-  @attributes.filter(each => shifts.has(each.name)).sorted_by(each => -shifts[each.name].abs())
+fn Search.most_shifted_first(self, shifts: Shifts) -> Attributes {
+  @catalog.searched()
+    .filter(each => shifts.has(each.name))
+    .sorted_by(each => -shifts[each.name].abs())
 }
 
 fn Search.credit(edit self, suspect: Part, expected: F64, contrast: Contrast) -> Reason? {

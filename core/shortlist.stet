@@ -76,7 +76,7 @@ fn Search.can_wait(self, lead: Part, for_minor: Allowance) -> Bool {
 
 // The minor leads only get their share of the queries until the others have been tried.
 fn Search.look_for_larger(edit self, edit agenda: Agenda) fails Stop {
-  proved require agenda.rests_on(@meter.answers) and @covers(@attributes)
+  proved require agenda.rests_on(@meter.answers) and @knows_all_listed()
 
   agenda.for_minor = Allowance.new(@meter, shares.for_minor_leads(@meter))
   @find_causes(edit agenda)
@@ -90,8 +90,7 @@ fn Search.look_for_larger(edit self, edit agenda: Agenda) fails Stop {
 
 // Says whether more queries might have found a cause that belongs on the list.
 fn Search.may_have_missed_larger(self, agenda: Agenda) -> Bool {
-  has_skipped = @unsearched.any(attribute => not @has_dropped_values(attribute.name))
-  if has_skipped and excess(@ledger.rest).round() > F64(@bar) { return true }
+  if @catalog.has_skipped() and excess(@ledger.rest).round() > F64(@bar) { return true }
 
   // Even a small lead that went unchecked may be what hides a large one.
   most = @most_unchecked else return false
@@ -99,7 +98,7 @@ fn Search.may_have_missed_larger(self, agenda: Agenda) -> Bool {
 }
 
 fn Search.find_causes(edit self, edit agenda: Agenda) fails Stop {
-  proved require agenda.rests_on(@meter.answers) and @covers(@attributes)
+  proved require agenda.rests_on(@meter.answers) and @knows_all_listed()
   claim if succeeds { agenda.rests_on(@meter.answers) }
 
   loop {
@@ -118,7 +117,7 @@ fn Search.find_causes(edit self, edit agenda: Agenda) fails Stop {
 // Trying the waiting leads again after each of thousands of causes would take far too long. So the
 // causes are found in batches, which grow. Returns false if there were none.
 fn Search.find_batch(edit self, edit agenda: Agenda) -> Bool fails Stop {
-  proved require agenda.rests_on(@meter.answers) and @covers(@attributes)
+  proved require agenda.rests_on(@meter.answers) and @knows_all_listed()
   claim if succeeds { agenda.rests_on(@meter.answers) }
   claim if succeeds and result { @ledger.rest.during.errors < old @ledger.rest.during.errors }
   claim if succeeds { @ledger.rest.during.errors <= old @ledger.rest.during.errors }
@@ -156,7 +155,7 @@ fn siblings_of(chosen: Part, parts: [Part]) -> List<Part> {
 
 // These come to no harm if they're dropped, since the lead that they're in is followed again.
 fn Search.follow_siblings(edit self, take siblings: List<Part>, for_minor: Allowance) fails Stop {
-  proved require @covers(@attributes)
+  proved require @knows_all_listed()
   claim @ledger.rest.during.errors <= old @ledger.rest.during.errors
 
   siblings.sort_by(part => excess(part.judged()))

@@ -19,6 +19,9 @@ pub data Attribute {
   is_rollout: Bool = false,
 }
 
+// An attribute may have very many values, so it's shared and not copied for each lead.
+pub type Attributes = List<Frozen<Attribute>>
+
 // Some traffic. If it's on a new value, it's judged by the past of its baseline, and not by its
 // own.
 pub data Part {
@@ -117,6 +120,10 @@ pub spec fn is_split_by_all(answers: Answers, whole: Filter, attributes: [Attrib
   every attribute in attributes { is_split_by(answers, whole, attribute) }
 }
 
+pub spec fn is_split_by_each(answers: Answers, whole: Filter, attributes: Attributes) -> Bool {
+  every attribute in attributes { is_split_by(answers, whole, attribute) }
+}
+
 pub proof fn splits_last(answers: Answers, earlier: Answers) {
   require keeps(answers, earlier)
   claim every whole: Filter {
@@ -147,7 +154,8 @@ pub fn split(edit meter: Meter, whole: Part, attribute: Attribute) -> Split fail
   baseline = whole.baseline else return found
 
   // The unlisted values' baseline is what all the listed ones leave.
-  needed = if found.others.during.requests > 0 { copy attribute } else { found.busy_values() }
+  needed =
+    Frozen.of(if found.others.during.requests > 0 { copy attribute } else { found.busy_values() })
   require_budget(meter, baseline.filter, [needed])
   wider = split_alone(edit meter, baseline.as_part(), needed)
   found.with_baselines(wider)
@@ -282,7 +290,7 @@ pub fn is_overcounted(
 
 // Fails unless the queries that are left cover a split by each attribute that `whole` doesn't name.
 // Half a check is no use, so its queries are better left for another.
-pub fn require_budget(meter: Meter, whole: Filter, attributes: [Attribute]) fails Stop {
+pub fn require_budget(meter: Meter, whole: Filter, attributes: Attributes) fails Stop {
   parts =
     attributes.sum(each => i128(if whole.slice.names(each.name) { 0 } else { each.values.size }))
   if parts <= meter.left() { return }
@@ -380,7 +388,7 @@ pub fn Split.into_cells(take self, whole: Part) -> Cells {
 
 // Takes the attributes in order, and passes over those that would take it over `room` queries, even
 // if their answers are known.
-pub fn split_into_cells(edit meter: Meter, whole: Part, attributes: [Attribute], room: Int) -> Cells
+pub fn split_into_cells(edit meter: Meter, whole: Part, attributes: Attributes, room: Int) -> Cells
     fails Stop {
   claim Metrics.count.calls.size == meter.used - old meter.used
   claim Metrics.count.calls.size <= old meter.left()
@@ -409,7 +417,7 @@ pub fn split_into_cells(edit meter: Meter, whole: Part, attributes: [Attribute],
 // Splits as finely as `room` more queries allow, with known answers for free. It takes each
 // attribute that it can afford for all the cells, and then the others for the cells whose rates
 // changed most.
-pub fn split_finely(edit meter: Meter, whole: Part, attributes: [Attribute], room: Int) -> Cells
+pub fn split_finely(edit meter: Meter, whole: Part, attributes: Attributes, room: Int) -> Cells
     fails Stop {
   claim Metrics.count.calls.size == meter.used - old meter.used
   claim Metrics.count.calls.size <= old meter.left()
@@ -461,7 +469,7 @@ fn leaving_out(take rest: Part, listed: [Part]) -> Part {
   rest
 }
 
-pub fn can_combine(attributes: [Attribute], queries: Int) -> Bool {
+pub fn can_combine(attributes: Attributes, queries: Int) -> Bool {
   var each = queries
   for attribute in attributes { each /= max(attribute.values.size, 1) }
   each >= 1

@@ -23,7 +23,7 @@ test "traffic with a value that wasn't listed is left over" {
 }
 
 test "a split only has to pay for the parts that aren't known or excluded" {
-  version = Attribute { name: "version", values: ["v1", "v2", "v3", "v4"] }
+  version = Frozen.of(Attribute { name: "version", values: ["v1", "v2", "v3", "v4"] })
   whole = Filter { slice: slice("region=eu"), excluded: [slice("version=v1")] }
   (budget, is_enough) = each((2, false), (3, true))
   var meter = Meter.new(0, budget)
@@ -84,7 +84,7 @@ test "a part's baseline is only asked about where the part has requests" {
 test "the unlisted values' baseline leaves out a listed value that the new one hasn't reached" {
   traffic = rollout()
   var meter = Meter.new(0, 10)
-  listed = Attribute { name: "region", values: ["eu", "us"] }
+  listed = Frozen.of(Attribute { name: "region", values: ["eu", "us"] })
   cells = with Metrics = traffic { split_finely(edit meter, traffic.v3(), [listed], 10) }
   baseline = cells.parts.last()?.baseline else panic("ap is a part")
   expect baseline.counts == steady(30, 1000) and traffic.answer(baseline.filter) == baseline.counts
@@ -106,7 +106,7 @@ test "baselines are paid for out of the same room" {
   (traffic, room) = (rollout(), each(0..8))
   var meter = Meter.new(0, 100)
   _ = with Metrics = traffic {
-    split_finely(edit meter, traffic.v3(), traffic.listing("region"), room)
+    split_finely(edit meter, traffic.v3(), [Frozen.of(traffic.listing("region")[0])], room)
   }
 
   expect meter.used == if room < 6 { 0 } else { 5 }

@@ -40,7 +40,7 @@ fn Search.try_finer(edit self, own: Part, room: Int) -> Standing fails Stop {
 }
 
 // A slice has to do worse than the old values for each new value that it names.
-fn Search.try_beside(edit self, own: Part, attributes: [Attribute], room: Int) -> Standing
+fn Search.try_beside(edit self, own: Part, attributes: Attributes, room: Int) -> Standing
     fails Stop {
   var trial = Trial { standing: :worse }
   for condition in @new_in(own.filter.slice) {
@@ -80,7 +80,7 @@ fn Sides.older(self, own: Counts, baseline: Counts?) -> Counts? {
   if own.fits_in(counts) { counts.without(own) } else { none }
 }
 
-fn Search.compare_sides(edit self, sides: Sides, attributes: [Attribute], room: Int) -> Trial
+fn Search.compare_sides(edit self, sides: Sides, attributes: Attributes, room: Int) -> Trial
     fails Stop {
   refuted = Trial { standing: :inconsistent }
   older = sides.older(sides.own.counts, sides.both.baseline?.counts) else return refuted
@@ -105,10 +105,10 @@ fn Search.compare_sides(edit self, sides: Sides, attributes: [Attribute], room: 
 
 // Puts first the attributes along which the new value looks least guilty, since the combinations
 // may not reach the others. One that costs too much to try comes last.
-fn Search.most_telling_first(edit self, sides: Sides, attributes: [Attribute]) -> List<Attribute>
+fn Search.most_telling_first(edit self, sides: Sides, attributes: Attributes) -> Attributes
     fails Stop {
   whole = [sides.both]
-  var ranked = List<(F64, Attribute)>()
+  var ranked = List<(F64, Frozen<Attribute>)>()
   for attribute in attributes {
     invariant Metrics.count.calls.size + @meter.left() == old @meter.left()
 
