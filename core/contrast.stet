@@ -162,7 +162,7 @@ fn Search.refine(edit self, known: Rise, whole: Part, attributes: Attributes, ro
     if whole.filter.slice.names(attribute.name) { continue }
 
     found = split(edit @meter, whole, attribute)
-    next = Rise.beyond(whole.judged(), @weigh_inside(whole, found.into_cells(whole)), role)
+    next = Rise.beyond(whole.judged(), @weigh_inside(whole, Cells.of(found, whole)), role)
     if next.shift.abs() > best.shift.abs() { best = next }
   }
 

@@ -20,13 +20,13 @@ fn Search.covered_by(self, cells: Cells) -> List<Text> {
 
   var attributes = List<Text>()
   for name in cells.attributes {
-    has_unlisted = cells.others.any(other => other.unlisted.last() == name)
+    has_remainder = cells.cut_short_by.has(name)
 
-    // Values whose overall counts are inconsistent may have been lumped in with the unlisted ones.
-    if not (has_unlisted and @catalog.is_trimmed(name)) { attributes.push(name) }
+    // Values whose overall counts are inconsistent may be in the remainder too.
+    if not (has_remainder and @catalog.is_trimmed(name)) { attributes.push(name) }
 
-    // That traffic wasn't split by the later attributes.
-    if has_unlisted { break }
+    // The remainder wasn't split by the later attributes.
+    if has_remainder { break }
   }
 
   attributes

@@ -3,6 +3,7 @@
 // A new version takes over the traffic of an old one, and a client that fails over brings its
 // errors along from another region. Either way, the part's past is that of slightly wider traffic.
 
+import ./cells { Cell }
 import ./counts { Counts }
 import ./evidence { Origin, lacks_past }
 import ./filter { Condition, Filter, Slice }
@@ -10,14 +11,14 @@ import ./meter { Meter, Metrics, Stop, keeps, sent }
 import ./shares { Allowance }
 import ./split { Attributes, Part }
 
-// Traces one part of `whole`.
+// Traces one cell of `whole`.
 pub data Tracer {
-  part: read Part,
+  cell: read Cell,
   whole: read Part,
   total: Counts,
   allowance: Allowance,
 
-  // The part has none of these values.
+  // The cell has none of these values.
   listed: Attributes = [],
 }
 
@@ -47,16 +48,16 @@ pub fn Tracer.origins(self, edit meter: Meter) -> Trace fails Stop {
   claim meter.budget == old meter.budget
   claim meter.log == old meter.log + sent() and keeps(meter.answers, old meter.answers)
 
-  var cell = Scope { filter: @whole.filter, unlisted: @listed.map(each => each.name) }
-  var values = cell.unlisted.map(name => Scope { filter: Filter.everything(), unlisted: [name] })
+  var own = Scope { filter: @whole.filter, unlisted: @listed.map(each => each.name) }
+  var values = own.unlisted.map(name => Scope { filter: Filter.everything(), unlisted: [name] })
 
   // As with any other value, an exclusion of a different one no longer matters.
-  cell.filter.excluded.retain(other => not @listed.any(each => other.names(each.name)))
+  own.filter.excluded.retain(other => not @listed.any(each => other.names(each.name)))
 
   var clues = List<Scope>()
-  for condition in @part.filter.slice.conditions {
+  for condition in @cell.slice().conditions {
     if @whole.filter.slice.names(condition.attribute) { continue }
-    cell.filter = cell.filter.narrowed(condition.attribute, condition.value)
+    own.filter = own.filter.narrowed(condition.attribute, condition.value)
     values.push(Scope { filter: Filter.of(condition) })
 
     inside = @whole.filter.narrowed(condition.attribute, condition.value)
@@ -76,7 +77,7 @@ pub fn Tracer.origins(self, edit meter: Meter) -> Trace fails Stop {
     }
   }
 
-  origins = @nearest(edit meter, cell, clues) catch :out_of_budget {
+  origins = @nearest(edit meter, own, clues) catch :out_of_budget {
     return Trace { origins: rough, is_rough: true }
   }
 
@@ -146,7 +147,7 @@ fn Tracer.with_past(self, edit meter: Meter, scope: Scope) -> Counts? fails Stop
 fn Tracer.has_past(self, counts: Counts) -> Bool {
   counts.fits_in(@total)
     and counts.before.requests > 0
-    and (@part.counts.before.requests == 0 or not lacks_past(counts, @whole.counts))
+    and (@cell.counts().before.requests == 0 or not lacks_past(counts, @whole.counts))
 }
 
 // One of the things that keep requests out of a scope.

@@ -12,7 +12,7 @@ fn traced(new: Str, part: Str, room: Int = 100) -> (Set<Counts>, Int) {
   (whole, total) = (part_of(traffic, "region=eu"), part_of(traffic, "").counts)
   var meter = Meter.new(0, 100)
   allowance = Allowance.new(meter, room)
-  tracer = Tracer { part: part_of(traffic, part), whole, total, allowance }
+  tracer = Tracer { cell: Cell.of(part_of(traffic, part)), whole, total, allowance }
   origins = with Metrics = traffic { tracer.origins(edit meter).origins }
   (Set.of(origins.map(origin => origin.counts)), meter.used)
 }

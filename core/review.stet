@@ -128,7 +128,7 @@ fn Search.look_at(edit self, whole: Part, rough_room: Int) fails Stop {
   if room <= 0 { return }
 
   // Retries may use up the queries that this was counting on.
-  first = Part { ..whole, unlisted: @only_unlisted(whole, attributes) }
+  first = Cell.of(whole, @only_unlisted(whole, attributes))
   cells = split_finely(edit @meter, first, attributes, room) catch :out_of_budget { return }
   for part in cells.inconsistent { @set_aside(part, :inconsistent) }
   if cells.contradicts_whole and whole.filter.slice != Slice.everything() {
@@ -137,7 +137,7 @@ fn Search.look_at(edit self, whole: Part, rough_room: Int) fails Stop {
 
   evidence = @weigh_inside(whole, cells, effort) catch :out_of_budget { return }
 
-  is_complete = cells.attributes.size == attributes.size and cells.others.is_empty()
+  is_complete = cells.attributes.size == attributes.size and cells.cut_short_by.is_empty()
   @looks[whole.filter] = Look { evidence, is_complete }
   if effort == :thorough and @trials.get(whole.filter)?.is_complete == false {
     _ = @try_beside(whole, attributes, @meter.left()) catch :out_of_budget {}
@@ -161,7 +161,7 @@ fn Search.rank_for_combining(
 
   // The unlisted values' baseline has to leave out even the values that a new slice lacks.
   found = known_split(@meter, whole, attribute)
-  around = if found.others.during.requests > 0 and whole.baseline is some(wider) {
+  around = if found.remainder.counts.during.requests > 0 and whole.baseline is some(wider) {
     wider.filter
   } else {
     whole.filter

@@ -37,7 +37,7 @@ fn Search.learn_rollout(edit self, name: Str, take found: Split) -> Split {
     }
   }
 
-  is_mixed = older.values.size > if found.others.has_requests() { 0 } else { 1 }
+  is_mixed = older.values.size > if found.remainder.counts.has_requests() { 0 } else { 1 }
   @rollouts[name] = Frozen.of(Rollout { new_values, newer, older, is_mixed })
   found
 }

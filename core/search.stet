@@ -10,6 +10,9 @@ part agenda, contrast, coverage, review, rollout, shortlist, trial
 
 import ./beside { Balance, Pair, Standing }
 import ./catalog { Catalog }
+import ./cells {
+  Cell, Cells, ExclusionLimit, can_afford, can_combine, split_finely, split_into_cells,
+}
 import ./counts { Counts }
 import ./evidence {
   Evidence, Rise, Role, Traced, excess, highest_rise, is_worse, lacks_past, may_hide_rise, promise,
@@ -24,9 +27,9 @@ import ./meter { Answers, Meter, Metrics, Stop, agrees_with, keeps, sent }
 import ./origin { Trace, Tracer }
 import ./shares { Allowance, Effort }
 import ./split {
-  Attribute, Attributes, Baseline, Cells, Overcounts, Part, Split, can_afford, can_combine,
-  is_answered, is_narrower, is_overcounted, is_split_by, is_split_by_all, is_split_by_each,
-  known_split, max_left_out, require_budget, split, split_finely, split_into_cells, splits_last,
+  Attribute, Attributes, Baseline, Overcounts, Part, Split, is_answered, is_narrower,
+  is_overcounted, is_split_by, is_split_by_all, is_split_by_each, known_split, require_budget,
+  split, splits_last,
 }
 
 // A slice is narrowed to one part if the rate there rose this many times more than in the rest of
@@ -582,7 +585,7 @@ fn Search.judge(edit self, suspect: Part, is_second_look: Bool) -> Verdict fails
   prove keeps(@meter.answers, old @meter.answers)
   shifts = @shifts_in(suspect)
   cells = if @skips_cells(suspect.judged()) {
-    Cells { parts: [suspect] }
+    Cells { all: [Cell.of(suspect)] }
   } else {
     @cells_of(suspect, shifts)
   }
@@ -687,12 +690,12 @@ fn Search.examine(
     spec divided = @meter.answers
     if found.contradicts_whole { return :decided(:refused(:inconsistent)) }
 
-    cells = found.into_cells(suspect)
+    cells = Cells.of(found, suspect)
     evidence = @weigh_inside(suspect, cells)
     expected = max(expected, evidence.expected)
     if evidence.excused >= 1.0 { excusing.push(attribute.name) }
     if may_narrow {
-      hot_spots.append(@hot_spots_in(suspect, take cells.parts, attribute))
+      hot_spots.append(@hot_spots_in(suspect, cells.into_parts(), attribute))
     }
 
     proof splits_last(@meter.answers, earlier)
@@ -717,22 +720,21 @@ fn Search.examine(
 fn Search.weigh_inside(edit self, whole: Part, cells: Cells, effort: Effort = :quick) -> Evidence
     fails Stop {
   allowance = Allowance.new(@meter, shares.for_detail(@meter, effort))
-  most_left_out = @most_left_out(cells)
+  limit = ExclusionLimit.for_tracing(cells, @meter)
   var traced = List<Traced>(), is_rough = false
-  for parts in [cells.others[..], cells.parts[..]] {
+  for cell in cells.all {
     invariant Metrics.count.calls.size + @meter.left() == old @meter.left()
 
-    for part in parts {
-      (own, was_rough) = if part.baseline is some(baseline) and whole.baseline is some(wider) {
-        (lender, was_rough) = @trace(part.lender(), wider.as_part(), allowance, most_left_out)
-        (lender.lent_to(part.counts, baseline.filter.slice), was_rough)
-      } else {
-        @trace(part, whole, allowance, most_left_out)
-      }
-
-      if was_rough { is_rough = true }
-      traced.push(own)
+    (own, was_rough) = if cell.baseline() is some(counts) and whole.baseline is some(wider) {
+      lender = cell.in_baseline(counts)
+      (lent, was_rough) = @trace(lender, wider.as_part(), allowance, limit)
+      (lent.lent_to(cell.counts(), lender.slice()), was_rough)
+    } else {
+      @trace(cell, whole, allowance, limit)
     }
+
+    if was_rough { is_rough = true }
+    traced.push(own)
   }
 
   evidence = if whole.baseline is some(wider) {
@@ -745,34 +747,29 @@ fn Search.weigh_inside(edit self, whole: Part, cells: Cells, effort: Effort = :q
   evidence
 }
 
-// Returns how many listed values an attribute may have, for its unlisted traffic to be traced.
-fn Search.most_left_out(self, cells: Cells) -> Int {
-  unlisted = cells.others.size + cells.parts.count(part => not part.unlisted.is_empty())
-  max(max_left_out, @meter.budget / max(unlisted, 1))
-}
-
-// Finds a part's origins if it needs any, and says whether they're only rough.
+// Finds a cell's origins if it needs any, and says whether they're only rough.
 fn Search.trace(
   edit self,
-  part: Part,
+  cell: Cell,
   whole: Part,
   allowance: Allowance,
-  most_left_out: Int,
+  limit: ExclusionLimit,
 ) -> (Traced, Bool) fails Stop {
   claim identical(self, Search { ..old self, meter: @meter })
 
-  if not needs_tracing(part, whole) { return (Traced { counts: part.counts, origins: [] }, false) }
+  counts = cell.counts()
+  if not needs_tracing(cell, whole) { return (Traced { counts, origins: [] }, false) }
 
-  listed = part.unlisted
+  listed = cell.unlisted
     .filter_map(name => @catalog.consistent(name))
-    .filter(attribute => attribute.values.size <= most_left_out)
-  found = Tracer { part, whole, total: @ledger.total, allowance, listed }.origins(edit @meter)
-  is_rough = found.is_rough or listed.size < part.unlisted.size
-  (Traced { counts: part.counts, origins: found.origins }, is_rough)
+    .filter(attribute => limit.allows(attribute.values.size))
+  found = Tracer { cell, whole, total: @ledger.total, allowance, listed }.origins(edit @meter)
+  is_rough = found.is_rough or listed.size < cell.unlisted.size
+  (Traced { counts, origins: found.origins }, is_rough)
 }
 
-fn needs_tracing(part: Part, whole: Part) -> Bool {
-  part.counts.during.requests > 0 and lacks_past(part.counts, whole.counts)
+fn needs_tracing(cell: Cell, whole: Part) -> Bool {
+  cell.counts().during.requests > 0 and lacks_past(cell.counts(), whole.counts)
 }
 
 fn Search.hot_spots_in(
@@ -833,9 +830,8 @@ fn Search.shifts_in(edit self, whole: Part) -> Shifts fails Stop {
 
     // This may be all the comparison that it gets, so it's recorded if that's free.
     if is_unweighed {
-      cells = found.into_cells(whole)
-      is_free = not cells.parts.any(part => needs_tracing(part, whole))
-        and not cells.others.any(part => needs_tracing(part, whole))
+      cells = Cells.of(found, whole)
+      is_free = not cells.all.any(cell => needs_tracing(cell, whole))
       if is_free { _ = @weigh_inside(whole, cells) }
     }
   }
@@ -850,10 +846,10 @@ fn Search.cells_of(edit self, whole: Part, shifts: Shifts) -> Cells fails Stop {
 
   (attributes, room) = (@most_shifted_first(shifts), shares.for_detail(@meter))
   if @withdrawn.is_empty() {
-    return split_into_cells(edit @meter, whole, attributes, room)
+    return split_into_cells(edit @meter, Cell.of(whole), attributes, room)
   }
 
-  split_finely(edit @meter, whole, attributes, room)
+  split_finely(edit @meter, Cell.of(whole), attributes, room)
 }
 
 fn Search.most_shifted_first(self, shifts: Shifts) -> Attributes {

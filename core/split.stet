@@ -1,14 +1,9 @@
 // Divides some traffic by the values of one attribute, and checks that the counts agree.
 
 import ./counts { Counts }
-import ./evidence { Origin, Traced, excess, lacks_past, weigh }
+import ./evidence { Origin, weigh }
 import ./filter { Condition, Filter, Slice, is_one_deeper, is_part_of, passes, rules_out }
 import ./meter { Meter, Metrics, Answers, Stop, keeps, sent }
-import ./shares { Allowance }
-
-// Asking about the values that aren't listed takes an exclusion for each one that is. There are
-// only more than this if the budget has a query for each of them, in each cell.
-pub const max_left_out = 50
 
 // A way to slice the traffic. The values needn't cover all of it.
 pub data Attribute {
@@ -24,15 +19,7 @@ pub type Attributes = List<Frozen<Attribute>>
 
 // Some traffic. If it's on a new value, it's judged by the past of its baseline, and not by its
 // own.
-pub data Part {
-  filter: Filter,
-  counts: Counts,
-  baseline: Frozen<Baseline>? = none,
-
-  // The attributes for which a cell has only the values that aren't listed. Those count as one more
-  // value, which its slice has no way to name.
-  unlisted: List<Text> = [],
-}
+pub data Part { filter: Filter, counts: Counts, baseline: Frozen<Baseline>? = none }
 
 // The same traffic on any value of the attribute. A part only points to it, since a search moves
 // very many parts around, and most have none.
@@ -67,13 +54,11 @@ pub fn Part.queries_each(self) -> Int {
   if @baseline is none { 1 } else { 2 }
 }
 
-// Returns the traffic whose past it's judged by, which is its baseline if it has one.
-pub fn Part.lender(self) -> Part {
-  wider = @baseline else return self
-  Part { ..wider.as_part(), unlisted: @unlisted }
-}
-
 pub fn Part.as_origin(self) -> Origin { Origin { slice: @filter.slice, counts: @counts } }
+
+// What some parts leave of their whole, and of its baseline if it has one. That's the traffic on
+// the unlisted values, and on any whose counts are inconsistent. It has no filter.
+pub data Remainder { counts: Counts, baseline: Counts? = none }
 
 pub data Split {
   attribute: Text,
@@ -81,7 +66,7 @@ pub data Split {
 
   // The parts whose counts are consistent, and the traffic that's in none of those.
   parts: List<Part>,
-  others: Counts,
+  remainder: Remainder,
 
   inconsistent: List<Part>,
 
@@ -91,7 +76,6 @@ pub data Split {
 
   // If the whole has a baseline, so does each part that has requests during the incident.
   whole_baseline: Counts? = none,
-  others_baseline: Counts? = none,
 }
 
 pub spec fn is_answered(answers: Answers, part: Part) -> Bool {
@@ -154,8 +138,9 @@ pub fn split(edit meter: Meter, whole: Part, attribute: Attribute) -> Split fail
   baseline = whole.baseline else return found
 
   // The unlisted values' baseline is what all the listed ones leave.
-  needed =
-    Frozen.of(if found.others.during.requests > 0 { copy attribute } else { found.busy_values() })
+  needed = Frozen.of(
+    if found.remainder.counts.during.requests > 0 { copy attribute } else { found.busy_values() }
+  )
   require_budget(meter, baseline.filter, [needed])
   wider = split_alone(edit meter, baseline.as_part(), needed)
   found.with_baselines(wider)
@@ -191,12 +176,13 @@ fn Split.with_baselines(self, wider: Split) -> Split {
     }
   }
 
+  own = reconcile(@attribute, @whole, usable)
   Split {
-    ..reconcile(@attribute, @whole, usable),
+    ..own,
+    remainder: Remainder { counts: own.remainder.counts, baseline: wider.remainder.counts },
     inconsistent,
     contradicts_whole: @contradicts_whole or wider.contradicts_whole,
     whole_baseline: wider.whole,
-    others_baseline: wider.others,
   }
 }
 
@@ -306,6 +292,15 @@ pub fn require_budget(meter: Meter, whole: Filter, attributes: Attributes) fails
   }
 }
 
+// Returns what a split would cost at most. Known answers are free.
+pub fn queries_to_split(meter: Meter, whole: Part, attribute: Attribute) -> Int {
+  claim result >= 0
+
+  own = unknown_parts(meter, whole.filter, attribute)
+  wider = whole.baseline else return own
+  own + unknown_parts(meter, wider.filter, attribute)
+}
+
 fn unknown_parts(meter: Meter, whole: Filter, attribute: Attribute) -> Size {
   parts = whole.parts(attribute.name, attribute.values)
   parts.count(part => not part.is_empty() and not meter.knows(part))
@@ -316,10 +311,11 @@ fn reconcile(attribute: Str, whole: Counts, answers: [Part]) -> Split {
   claim result.whole == whole
 
   parts = answers.filter(part => part.counts.fits_in(whole))
-  if left_over(whole, parts) is some(others) {
+  if left_over(whole, parts) is some(counts) {
     inconsistent = answers.filter(part => not part.counts.fits_in(whole))
     contradicts_whole = inconsistent.any(part => part.counts.is_valid())
-    return Split { attribute, whole, parts, others, inconsistent, contradicts_whole }
+    remainder = Remainder { counts }
+    return Split { attribute, whole, parts, remainder, inconsistent, contradicts_whole }
   }
 
   // Together they're more than the whole, and nothing says which of them is wrong.
@@ -327,7 +323,7 @@ fn reconcile(attribute: Str, whole: Counts, answers: [Part]) -> Split {
     attribute,
     whole,
     parts: [],
-    others: whole,
+    remainder: Remainder { counts: whole },
     inconsistent: answers,
     contradicts_whole: true,
   }
@@ -346,169 +342,9 @@ fn left_over(whole: Counts, parts: [Part]) -> Counts? {
 // Returns how many more errors there would be just because traffic moved between the parts.
 pub fn Split.shift(self) -> F64 {
   whole = @whole.against(@whole_baseline)
-  apart = weigh(@parts.map(part => part.judged()) + [@others.against(@others_baseline)], whole)
-  apart.expected - apart.doubt - weigh([whole], whole).expected
-}
-
-// Returns the traffic that's in none of the parts, if there's any during the incident. It has the
-// whole's filter, so it can't be split any further.
-fn Split.unlisted(self, whole: Part) -> Part? {
-  if @others.during.requests == 0 { return none }
-
-  var rest = Part { filter: whole.filter, counts: @others, unlisted: whole.unlisted }
-  rest.unlisted.push(@attribute)
-  if whole.baseline is some(wider) and @others_baseline is some(counts) {
-    rest.baseline = Frozen.of(Baseline { filter: wider.filter, counts })
-  }
-
-  rest
-}
-
-// Some traffic that has been split by several attributes at once.
-pub data Cells {
-  // These are the ones that all of it was split by.
-  attributes: List<Text> = [],
-  parts: List<Part>,
-
-  // The unlisted traffic that wasn't split by any later attribute.
-  others: List<Part> = [],
-  inconsistent: List<Part> = [],
-
-  // If this is true, the traffic is left whole.
-  contradicts_whole: Bool = false,
-}
-
-pub fn Split.into_cells(take self, whole: Part) -> Cells {
-  claim result.parts == old @parts
-
-  others: List<Part> = if @unlisted(whole) is some(rest) { [rest] } else { [] }
-  Split { attribute, parts, inconsistent, contradicts_whole, .. } = take self
-  Cells { attributes: [attribute], parts, others, inconsistent, contradicts_whole }
-}
-
-// Takes the attributes in order, and passes over those that would take it over `room` queries, even
-// if their answers are known.
-pub fn split_into_cells(edit meter: Meter, whole: Part, attributes: Attributes, room: Int) -> Cells
-    fails Stop {
-  claim Metrics.count.calls.size == meter.used - old meter.used
-  claim Metrics.count.calls.size <= old meter.left()
-  claim meter.budget == old meter.budget
-  claim meter.log == old meter.log + sent() and keeps(meter.answers, old meter.answers)
-
-  var cells = Cells { parts: [whole] }, left = room
-  for attribute in attributes {
-    invariant Metrics.count.calls.size + meter.left() == old meter.left()
-
-    queries =
-      cells.parts.size.checked_mul(attribute.values.size * whole.queries_each()) else continue
-    if queries == 0 or queries > left { continue }
-
-    left -= queries
-    cells.attributes.push(attribute.name)
-    for cell in replace(edit cells.parts, []) {
-      cells.add(cell, split(edit meter, cell, attribute))
-      if cells.contradicts_whole { return cells.undone(whole) }
-    }
-  }
-
-  cells
-}
-
-// Splits as finely as `room` more queries allow, with known answers for free. It takes each
-// attribute that it can afford for all the cells, and then the others for the cells whose rates
-// changed most.
-pub fn split_finely(edit meter: Meter, whole: Part, attributes: Attributes, room: Int) -> Cells
-    fails Stop {
-  claim Metrics.count.calls.size == meter.used - old meter.used
-  claim Metrics.count.calls.size <= old meter.left()
-  claim meter.budget == old meter.budget
-  claim meter.log == old meter.log + sent() and keeps(meter.answers, old meter.answers)
-
-  var cells = Cells { parts: [whole] }
-  allowance = Allowance.new(meter, room)
-  most_left_out = if can_combine(attributes, room) { Int.max_value() } else { max_left_out }
-  for may_stop_partway in [false, true] {
-    invariant Metrics.count.calls.size + meter.left() == old meter.left()
-
-    for attribute in attributes {
-      if cells.attributes.has(attribute.name) { continue }
-
-      if can_afford(meter, cells.parts, attribute, allowance.room(meter)) {
-        cells.attributes.push(attribute.name)
-      } else if not may_stop_partway {
-        continue
-      }
-
-      for cell in replace(edit cells.parts, []).sorted_by(each => -excess(each.counts).abs()) {
-        invariant Metrics.count.calls.size + meter.left() == old meter.left()
-        invariant meter.log == old meter.log + sent() and keeps(meter.answers, old meter.answers)
-
-        queries = attribute.values.size * cell.queries_each()
-        if queries <= allowance.room(meter) or cells.attributes.has(attribute.name) {
-          cells.add(cell, split(edit meter, cell, attribute), most_left_out)
-          if cells.contradicts_whole { return cells.undone(whole) }
-        } else {
-          cells.parts.push(cell)
-        }
-      }
-    }
-  }
-
-  cells
-}
-
-// Leaves the listed parts out of the unlisted traffic's filter, so that it can be split further.
-fn leaving_out(take rest: Part, listed: [Part]) -> Part {
-  rest.filter.excluded.append(listed.map(part => part.filter.slice))
-  if rest.baseline is some(wider) {
-    slices = listed.filter_map(part => part.baseline).map(each => each.filter.slice)
-    filter = wider.filter.excluding(slices)
-    rest.baseline = Frozen.of(Baseline { filter, counts: wider.counts })
-  }
-
-  rest
-}
-
-pub fn can_combine(attributes: Attributes, queries: Int) -> Bool {
-  var each = queries
-  for attribute in attributes { each /= max(attribute.values.size, 1) }
-  each >= 1
-}
-
-// Says whether `room` queries are enough to split all the cells.
-pub fn can_afford(meter: Meter, cells: [Part], attribute: Attribute, room: Int) -> Bool {
-  var left = room
-  for cell in cells {
-    var queries: Int = unknown_parts(meter, cell.filter, attribute)
-    if cell.baseline is some(wider) { queries += unknown_parts(meter, wider.filter, attribute) }
-    if queries > left { return false }
-
-    left -= queries
-  }
-
-  true
-}
-
-// The unlisted traffic becomes a part too, if that takes no more than `most_left_out` exclusions.
-fn Cells.add(edit self, cell: Part, found: Split, most_left_out: Int? = none) {
-  for part in found.parts {
-    if part.counts.during.requests > 0 { @parts.push(Part { ..part, unlisted: cell.unlisted }) }
-  }
-
-  @inconsistent.extend(found.inconsistent)
-  if found.contradicts_whole { @contradicts_whole = true }
-
-  rest = found.unlisted(cell) else return
-  listed = found.parts.filter(
-    part => part.counts.has_requests() or part.baseline?.counts.has_requests() == true
+  apart = weigh(
+    @parts.map(part => part.judged()) + [@remainder.counts.against(@remainder.baseline)],
+    whole,
   )
-  if most_left_out is some(most) and listed.size <= most {
-    @parts.push(leaving_out(rest, listed))
-  } else {
-    @others.push(rest)
-  }
-}
-
-fn Cells.undone(self, whole: Part) -> Cells {
-  Cells { parts: [whole], inconsistent: @inconsistent, contradicts_whole: true }
+  apart.expected - apart.doubt - weigh([whole], whole).expected
 }

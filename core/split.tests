@@ -1,3 +1,4 @@
+import ./cells { Cell, split_finely }
 import ./helpers { counts, slice }
 import ./traffic { Traffic }
 
@@ -18,7 +19,7 @@ fn steady(errors: Int, requests: Int) -> Counts { counts((errors, requests), (er
 test "traffic with a value that wasn't listed is left over" {
   found = by_region(steady(10, 300), steady(20, 400))
   expect found.parts.map(part => part.filter.slice) == [slice("region=eu"), slice("region=us")]
-  expect found.others == steady(70, 300)
+  expect found.remainder.counts == steady(70, 300)
   expect found.inconsistent == [] and not found.contradicts_whole
 }
 
@@ -85,8 +86,11 @@ test "the unlisted values' baseline leaves out a listed value that the new one h
   traffic = rollout()
   var meter = Meter.new(0, 10)
   listed = Frozen.of(Attribute { name: "region", values: ["eu", "us"] })
-  cells = with Metrics = traffic { split_finely(edit meter, traffic.v3(), [listed], 10) }
-  baseline = cells.parts.last()?.baseline else panic("ap is a part")
+  cells = with Metrics = traffic {
+    split_finely(edit meter, Cell.of(traffic.v3()), [listed], 10)
+  }
+
+  baseline = cells.into_parts().last()?.baseline else panic("ap is a part")
   expect baseline.counts == steady(30, 1000) and traffic.answer(baseline.filter) == baseline.counts
 }
 
@@ -99,14 +103,14 @@ test "a part whose baseline is nonsense is set aside" {
   }
 
   expect found.inconsistent.map(part => part.filter.slice) == [slice("region=ap version=v3")]
-  expect found.others == counts((0, 0), (3, 100)) and not found.contradicts_whole
+  expect found.remainder.counts == counts((0, 0), (3, 100)) and not found.contradicts_whole
 }
 
 test "baselines are paid for out of the same room" {
   (traffic, room) = (rollout(), each(0..8))
   var meter = Meter.new(0, 100)
   _ = with Metrics = traffic {
-    split_finely(edit meter, traffic.v3(), [Frozen.of(traffic.listing("region")[0])], room)
+    split_finely(edit meter, Cell.of(traffic.v3()), [Frozen.of(traffic.listing("region")[0])], room)
   }
 
   expect meter.used == if room < 6 { 0 } else { 5 }

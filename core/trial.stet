@@ -88,14 +88,14 @@ fn Search.compare_sides(edit self, sides: Sides, attributes: Attributes, room: I
 
   is_coarse = not can_combine(attributes, room / sides.both.queries_each())
   ordered = if is_coarse { @most_telling_first(sides, attributes) } else { copy attributes }
-  cells = split_finely(edit @meter, sides.both, ordered, room)
+  cells = split_finely(edit @meter, Cell.of(sides.both), ordered, room)
   (found, is_rough) = @meetings_in(sides, cells, room) else return refuted
   var meetings = found
 
   crowd = crowd_in((sides.own.baseline?.counts else older), sides.own.counts, older)
   for edit meeting in meetings { meeting.pair.crowd = crowd }
 
-  by_cells = weigh((cells.others + cells.parts).map(part => part.judged()), sides.both.judged())
+  by_cells = weigh(cells.all.map(cell => cell.judged()), sides.both.judged())
   trial = @settle(sides, meetings, by_cells, room)
   covered = @covered_by(cells)
   is_covered = not is_rough and attributes.all(attribute => covered.has(attribute.name))
@@ -107,14 +107,14 @@ fn Search.compare_sides(edit self, sides: Sides, attributes: Attributes, room: I
 // may not reach the others. One that costs too much to try comes last.
 fn Search.most_telling_first(edit self, sides: Sides, attributes: Attributes) -> Attributes
     fails Stop {
-  whole = [sides.both]
+  whole = [Cell.of(sides.both)]
   var ranked = List<(F64, Frozen<Attribute>)>()
   for attribute in attributes {
     invariant Metrics.count.calls.size + @meter.left() == old @meter.left()
 
     var margin = F64.infinity()
     if can_afford(@meter, whole, attribute, shares.for_ordering(@meter)) {
-      cells = split(edit @meter, sides.both, attribute).into_cells(sides.both)
+      cells = Cells.of(split(edit @meter, sides.both, attribute), sides.both)
       (meetings, _) = @meetings_in(sides, cells, 0) else (List<Meeting>(), false)
       margin = Balance.of(meetings.map(each => each.pair), :by_value).margin(@ledger.min_sample)
     }
@@ -133,30 +133,36 @@ fn Search.meetings_in(edit self, sides: Sides, cells: Cells, room: Int) -> (List
 
   whole = (try sides.own.baseline).as_part()
   allowance = Allowance.new(@meter, room)
-  most_left_out = @most_left_out(cells)
+  limit = ExclusionLimit.for_tracing(cells, @meter)
   var meetings = List<Meeting>(), is_rough = false
-  for at, part in cells.others + cells.parts {
+  for cell in cells.all {
     invariant Metrics.count.calls.size + @meter.left() == old @meter.left()
 
-    if part.counts.during.requests == 0 { continue }
+    own = cell.counts()
+    if own.during.requests == 0 { continue }
 
-    counts = try sides.older(part.counts, part.baseline?.counts)
-    older = Part { ..part.lender(), counts }
-    if counts.during.requests == 0 { continue }
+    older = try sides.older(own, cell.baseline())
+    if older.during.requests == 0 { continue }
 
-    if not lacks_past(counts, whole.counts) {
-      parts = if at < cells.others.size { none } else { (part, older) }
-      meetings.push(Meeting { pair: Pair.of(part.counts, counts, counts), parts })
+    if not lacks_past(older, whole.counts) {
+      meetings.push(Meeting { pair: Pair.of(own, older, older), parts: parts_in(cell, older) })
       continue
     }
 
-    (traced, was_rough) = @trace(older, whole, allowance, most_left_out)
+    (traced, was_rough) = @trace(cell.in_baseline(older), whole, allowance, limit)
     if was_rough { is_rough = true }
     past = traced.likeliest_origin() else whole.counts
-    meetings.push(Meeting { pair: Pair.of(part.counts, counts, past) })
+    meetings.push(Meeting { pair: Pair.of(own, older, past) })
   }
 
   (meetings, is_rough)
+}
+
+// Returns each side's traffic in a cell, if that has a filter. The old side's filter may pass the
+// new value too, so it's only good for a split by the old values.
+fn parts_in(cell: Cell, older: Counts) -> (Part, Part)? {
+  own = try cell.part()
+  (own, Part { filter: (try own.baseline).filter, counts: older })
 }
 
 // Returns the requests that are on neither side, and so on other new values.
@@ -180,7 +186,7 @@ fn Search.settle(
   }
 
   rollout = sides.rollout
-  olders = meetings.filter_map(each => each.parts?.1)
+  olders = meetings.filter_map(each => each.parts?.1).map(part => Cell.of(part))
   for_crowds = if rollout.is_crowded() { olders.size } else { 0 }
   for_values = min(Allowance.new(@meter, room).room(@meter), @meter.left() - for_crowds)
   var is_complete = not rollout.is_mixed
@@ -194,7 +200,7 @@ fn Search.settle(
       if found.contradicts_whole { return Trial { standing: :inconsistent } }
       if not found.inconsistent.is_empty() { is_complete = false }
 
-      pairs[at].values = found.parts.map(part => part.counts) + [found.others]
+      pairs[at].values = found.parts.map(part => part.counts) + [found.remainder.counts]
       if rollout.is_crowded() {
         on_any = @meter.count(own.filter.on_any([sides.condition]))
         pairs[at].crowd = crowd_in(on_any, own.counts, older.counts)
