@@ -12,9 +12,10 @@ import ./core/meter {
   Budget, Meter, Metrics, Query, Retries, Source, agrees_with, has_answer, is_orderly, keeps,
   retries_in, sent,
 }
-import ./core/search { Search, Shift, SliceCount, Unranked }
+import ./core/search { Search, SliceCount, Unranked }
 import ./core/shares
 import ./core/split { Attribute, is_split_by_all, splits_last }
+import ./core/survey { Shift }
 
 export const default_budget = 1000
 export const default_min_sample = 100
@@ -281,7 +282,7 @@ fn summarize(search: Search, skipped: [Attribute], ending: Ending) -> Report {
     findings,
     explained,
     remaining: excess - explained,
-    shift: search.largest_shift,
+    shift: search.survey.largest_shift,
     rest,
     unranked: search.unranked.values().sorted_by(reading_order),
     skipped_attributes: skipped.map(attribute => attribute.name),

@@ -20,7 +20,7 @@ fn Search.other_traffic(self, suspect: Part) -> List<Other> {
   claim @are_others(result, suspect)
 
   var others: List<Other> = [Other { value: none, counts: @ledger.rest.without(suspect.counts) }]
-  for name, values in @calmest {
+  for name, values in @survey.calmest {
     invariant every other in others {
       not other.counts.has_sample(1)
         or @ledger.is_other_traffic(@meter.answers, suspect, other.value, other.counts)
@@ -36,7 +36,7 @@ fn Search.other_traffic(self, suspect: Part) -> List<Other> {
 
 // Guesses the shifts outside a slice from those inside it, which costs no queries.
 fn Search.shifts_outside(self, inside: Shifts) -> Shifts {
-  Map.of_pairs(@shifts.map((name, overall) => (name, overall - (inside.get(name) else 0.0))))
+  Map.of_pairs(@survey.shifts.map((name, overall) => (name, overall - (inside.get(name) else 0.0))))
 }
 
 // Returns how much of the rise in other traffic may well turn out to be a shift.
@@ -87,7 +87,7 @@ fn Search.find_contrast(
   if likely_shift is not none and @false_alarms >= max_false_alarms { return none }
 
   // The outside is otherwise the cheapest, but now the budget may only cover one of them.
-  if @catalog.has_last_checks() { others.sort_by(other => rise(other.counts)) }
+  if @survey.catalog.has_last_checks() { others.sort_by(other => rise(other.counts)) }
 
   for other in others {
     invariant @are_others(others, suspect)
@@ -116,11 +116,11 @@ fn Search.find_contrast(
 fn Search.measure(edit self, other: Part, outside: Shifts) -> Rise fails Stop {
   claim if succeeds { result.counts == other.judged() }
 
-  require_budget(@meter, other.filter, @catalog.last_checks())
+  require_budget(@meter, other.filter, @survey.catalog.last_checks())
   shifts = if other.filter.slice == Slice.everything() { outside } else { @shifts_in(other) }
   cells = @cells_of(other, shifts)
   searched = @rise_of(other, cells, shifts, :other)
-  @after_look(other.filter, @refine(searched, other, @catalog.last_checks(), :other), :other)
+  @after_look(other.filter, @refine(searched, other, @survey.catalog.last_checks(), :other), :other)
 }
 
 // Errors that only moved into a slice are no part of its rise, even if the cells don't show them.
@@ -129,7 +129,7 @@ fn Search.own_rise(edit self, suspect: Part, cells: Cells, shifts: Shifts, excus
   claim if succeeds { result.counts == suspect.judged() }
 
   by_cells = @rise_of(suspect, cells, shifts, :suspect)
-  lacking = @catalog.searched()
+  lacking = @survey.catalog.searched()
     .filter(each => excusing.has(each.name) and not cells.attributes.has(each.name))
   @refine(by_cells, suspect, lacking, :suspect)
 }
@@ -176,7 +176,7 @@ fn Search.fall_short(edit self, suspect: Part, own: Rise, likely_shift: F64) -> 
   claim if succeeds { result is :narrower(parts) and @are_smaller(parts, suspect) }
 
   var parts = List<Part>()
-  for attribute in @catalog.searched() {
+  for attribute in @survey.catalog.searched() {
     invariant Metrics.count.calls.size + @meter.left() == old @meter.left()
     invariant @meter.log == old @meter.log + sent() and keeps(@meter.answers, old @meter.answers)
     invariant @are_smaller(parts, suspect)

@@ -23,7 +23,7 @@ fn Search.covered_by(self, cells: Cells) -> List<Text> {
     has_remainder = cells.cut_short_by.has(name)
 
     // Values whose overall counts are inconsistent may be in the remainder too.
-    if not (has_remainder and @catalog.is_trimmed(name)) { attributes.push(name) }
+    if not (has_remainder and @survey.catalog.is_trimmed(name)) { attributes.push(name) }
 
     // The remainder wasn't split by the later attributes.
     if has_remainder { break }

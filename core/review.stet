@@ -54,7 +54,9 @@ fn Search.is_contradicted(self, part: Part, near: Answers, edit seen: Overcounts
   proved require @meter.has_all_near(near, part.filter)
 
   @meter.contradicts(near, part.filter, part.counts)
-    or @catalog.any(attribute => is_overcounted(@meter, near, part.filter, attribute, edit seen))
+    or @survey.catalog.any(
+      attribute => is_overcounted(@meter, near, part.filter, attribute, edit seen)
+    )
 }
 
 fn Search.part_of(self, finding: Finding) -> Part {
@@ -63,7 +65,7 @@ fn Search.part_of(self, finding: Finding) -> Part {
   part = Part { filter: finding.filter, counts: finding.counts }
   if not finding.is_new { return part }
 
-  filter = finding.filter.on_any(@new_in(finding.filter.slice))
+  filter = finding.filter.on_any(@survey.new_in(finding.filter.slice))
   Part {
     ..part,
     baseline: @meter.answers.get(filter).map(counts => Frozen.of(Baseline { filter, counts })),
@@ -147,7 +149,7 @@ fn Search.look_at(edit self, whole: Part, rough_room: Int) fails Stop {
 // Returns the attributes that `whole` doesn't name, without the values that it's known not to have.
 // The most shifted come first, unless they have too many values to be combined with another.
 fn Search.worth_combining(self, whole: Part) -> Attributes {
-  var ranked = @catalog.filter_map(attribute => @rank_for_combining(whole, attribute))
+  var ranked = @survey.catalog.filter_map(attribute => @rank_for_combining(whole, attribute))
   ranked.sort_by(each => each.0)
   ranked.map(each => each.1)
 }
@@ -175,7 +177,7 @@ fn Search.rank_for_combining(
 
   if values.is_empty() { return none }
 
-  overall = @shifts.get(attribute.name) else 0.0
+  overall = @survey.shifts.get(attribute.name) else 0.0
   rank = (values.size > @meter.left(), -found.shift().abs(), -overall.abs())
   (rank, Frozen.of(Attribute { name: attribute.name, values }))
 }
@@ -183,7 +185,7 @@ fn Search.rank_for_combining(
 // Returns the attributes that aren't worth combining because `whole` has none of their listed
 // values.
 fn Search.only_unlisted(self, whole: Part, combined: Attributes) -> List<Text> {
-  @catalog.filter_map(each => {
+  @survey.catalog.filter_map(each => {
     is_split = whole.filter.slice.names(each.name) or combined.any(other => other.name == each.name)
     if is_split or each.values.is_empty() { none } else { copy each.name }
   })

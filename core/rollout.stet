@@ -2,63 +2,13 @@
 
 part of search
 
-// What the overall counts say of a marked attribute.
-type Rollout {
-  new_values: Set<Text>,
-
-  // The new values that have any requests, and the listed old ones.
-  newer: List<Slice>,
-  older: Attribute,
-
-  // True if the old traffic has several values, so that it can shift between them.
-  is_mixed: Bool,
-}
-
-fn Rollout.is_crowded(self) -> Bool { @newer.size > 1 }
-
-// Finds the new values in a split of all the traffic, which is their baseline.
-fn Search.learn_rollout(edit self, name: Str, take found: Split) -> Split {
-  proved require is_marked(@ledger.listed, name)
-
-  var new_values = Set<Text>(), newer = List<Slice>()
-  var older = Attribute { name, values: [] }
-  for edit part in found.parts {
-    condition = copy part.filter.slice.condition_on(name) else continue
-    if part.counts.before.requests < @ledger.min_sample {
-      part.baseline = Frozen.of(Baseline { filter: Filter.everything(), counts: @ledger.total })
-      if part.counts.has_requests() { newer.push(part.filter.slice) }
-      if part.counts.during.requests >= @ledger.min_sample and is_worse(part.judged()) {
-        @failing.push(part)
-      }
-
-      new_values.add(condition.value)
-    } else {
-      older.values.push(condition.value)
-    }
-  }
-
-  is_mixed = older.values.size > if found.remainder.counts.has_requests() { 0 } else { 1 }
-  @rollouts[name] = Frozen.of(Rollout { new_values, newer, older, is_mixed })
-  found
-}
-
-fn Search.new_in(self, slice: Slice) -> List<Condition> {
-  claim every condition in result {
-    @rollouts.has(condition.attribute) and slice.conditions.has(condition)
-  }
-
-  slice.conditions.filter(
-    each => @rollouts.get(each.attribute) is some(rollout) and rollout.new_values.has(each.value)
-  )
-}
-
 // Adds a part's baseline if it names a new value, or sets it aside if the two don't agree.
 fn Search.with_baseline(edit self, take part: Part) -> Part? fails Stop {
   claim if succeeds and result is some(same) {
     same.filter == old part.filter and same.counts == old part.counts
   }
 
-  lifted = @new_in(part.filter.slice)
+  lifted = @survey.new_in(part.filter.slice)
   if lifted.is_empty() { return part }
 
   filter = part.filter.on_any(lifted)
@@ -81,7 +31,7 @@ fn Search.has_own_baseline(self, part: Part) -> Bool {
   }
 
   wider = part.baseline else return true
-  lifted = @new_in(part.filter.slice)
+  lifted = @survey.new_in(part.filter.slice)
   overall = @meter.answers.get(Filter.of(lifted.first() else return false)) else return false
   overall.before.requests < @ledger.min_sample
     and @meter.answers.get(part.filter.on_any(lifted)) == wider.counts
@@ -97,7 +47,7 @@ fn Search.with_baselines(
   proved require @are_inside(parts, whole)
   claim if succeeds { @are_inside(result, whole) }
 
-  if not @rollouts.has(attribute.name) { return parts }
+  if not @survey.rollouts.has(attribute.name) { return parts }
 
   var ready = List<Part>()
   for part in parts {
@@ -116,15 +66,15 @@ fn Search.vetted(edit self, take parts: List<Part>, whole: Part) -> List<Part> f
   proved require @are_smaller(parts, whole)
   claim if succeeds { @are_smaller(result, whole) }
 
-  if @rollouts.is_empty() { return parts }
+  if @survey.rollouts.is_empty() { return parts }
 
-  named = @new_in(whole.filter.slice)
+  named = @survey.new_in(whole.filter.slice)
   var left = parts
   while most_promising(left, whole) is some(at) {
     decreases left.size
     invariant Metrics.count.calls.size + @meter.left() == old @meter.left()
 
-    if @new_in(left[at].filter.slice) == named { break }
+    if @survey.new_in(left[at].filter.slice) == named { break }
     if not @is_value_not_shown_worse(left[at]) and @standing_of(left[at]) == :worse { break }
 
     _ = left.remove(at)
@@ -148,7 +98,7 @@ fn Search.put_down_to_shift(edit self, suspect: Part, hot_spots: [Part]) -> Verd
 // Says whether a part is all the traffic of a new value that wasn't shown worse in its trial.
 // Finding that out again could leave too few queries for the place where it runs.
 fn Search.is_value_not_shown_worse(self, part: Part) -> Bool {
-  value = Filter { slice: Slice { conditions: @new_in(part.filter.slice) }, excluded: [] }
+  value = Filter { slice: Slice { conditions: @survey.new_in(part.filter.slice) }, excluded: [] }
   @meter.answers.get(value) == part.counts and @is_not_shown_worse(value)
 }
 
@@ -177,7 +127,7 @@ fn Search.judge_any(edit self, suspect: Part, is_second_look: Bool) -> Verdict f
   if @screen(suspect, is_second_look) is some(early) { return early }
 
   verdict = @judge(suspect, is_second_look)
-  if verdict is :guilty(_, _) and @catalog.has_last_checks() {
+  if verdict is :guilty(_, _) and @survey.catalog.has_last_checks() {
     // It has now been counted along the skipped attributes too.
     spec judged = @meter.answers
     if objection(@try_finer(suspect, shares.for_detail(@meter))) is some(late) { return late }
@@ -196,7 +146,7 @@ fn Search.screen(edit self, suspect: Part, is_second_look: Bool) -> Verdict? fai
       or (verdict is :narrower(parts) and @are_smaller(parts, suspect))
   }
 
-  for attributes in [@promising, @catalog.searched()] {
+  for attributes in [@survey.promising, @survey.catalog.searched()] {
     invariant Metrics.count.calls.size + @meter.left() == old @meter.left()
 
     :decided(verdict) = @examine(suspect, attributes) else continue
@@ -231,7 +181,7 @@ fn Search.unnamed(self, values: [Part]) -> List<Part> {
 // A new value may never have been judged, as when there's no other traffic for it to stand out
 // from. This only fails if the service does.
 fn Search.try_unnamed(edit self) fails Stop {
-  for value in @unnamed(@failing) {
+  for value in @unnamed(@survey.failing) {
     invariant Metrics.count.calls.size + @meter.left() == old @meter.left()
 
     _ = @standing_of(value, :thorough) catch :out_of_budget {}
@@ -241,11 +191,11 @@ fn Search.try_unnamed(edit self) fails Stop {
 // Lists the failing values that no cause names. A new one is only left out if the old traffic
 // beside it has cleared it.
 fn Search.list_unnamed(edit self, has_stopped_short: Bool) {
-  for value in @unnamed(@outgrown) {
+  for value in @unnamed(@survey.outgrown) {
     if not @unranked.has(value.filter.slice) { @set_aside(value, :too_small) }
   }
 
-  for value in @unnamed(@failing) {
+  for value in @unnamed(@survey.failing) {
     trial = @trials.get(value.filter)
     if @unranked.get(value.filter.slice) is some(earlier) and keeps_reason(earlier.reason, trial) {
       continue

@@ -6,17 +6,13 @@
 // traffic, before proposing it. When no lead is left that could add to the list or improve it, it
 // reviews the findings on that list.
 
-part agenda, contrast, coverage, review, rollout, shortlist, trial
+part agenda, contrast, coverage, review, rollout, scan, shortlist, trial
 
 import ./beside { Balance, Pair, Standing }
-import ./catalog { Catalog }
-import ./cells {
-  Cell, Cells, ExclusionLimit, can_afford, can_combine, split_finely, split_into_cells,
-}
+import ./cells { Cell, Cells, can_afford, can_combine, split_finely, split_into_cells }
 import ./counts { Counts }
 import ./evidence {
-  Evidence, Rise, Role, Traced, excess, highest_rise, is_worse, lacks_past, may_hide_rise, promise,
-  rise, stands_out, weigh, weigh_traced,
+  Evidence, Rise, Role, excess, is_worse, lacks_past, promise, rise, stands_out, weigh,
 }
 import ./filter { Condition, Filter, Slice }
 import ./ledger {
@@ -24,21 +20,18 @@ import ./ledger {
   overlapping,
 }
 import ./meter { Answers, Meter, Metrics, Stop, agrees_with, keeps, sent }
-import ./origin { Trace, Tracer }
 import ./shares { Allowance, Effort }
 import ./split {
   Attribute, Attributes, Baseline, Overcounts, Part, Split, is_answered, is_narrower,
   is_overcounted, is_split_by, is_split_by_all, is_split_by_each, known_split, require_budget,
   split, splits_last,
 }
+import ./survey { Rollout, Shifts, Survey }
+import ./weighing { Weigher, needs_tracing }
 
 // A slice is narrowed to one part if the rate there rose this many times more than in the rest of
 // it. A lower number would break a broad cause into many small findings.
 const min_concentration = 4.0
-
-// A slice is compared with at most this many values of an attribute, since each may take a split by
-// every other attribute.
-const max_calm_values = 10
 
 // A slice may only seem to fall short because of a shift that takes many queries to see. So when
 // the leads run out, this many of those slices get a second look, with whatever is left. Once the
@@ -58,29 +51,15 @@ pub type SliceCount = Int where it >= 1
 // A slice that may matter, but wasn't ranked.
 pub data Unranked { filter: Filter, counts: Counts, reason: Reason }
 
-// An estimate of the errors that come from traffic moving to an attribute's flakier values.
-pub data Shift { attribute: Text, errors: Int }
-
 pub type Search {
   pub readonly meter: Meter,
   pub readonly ledger: Ledger,
   pub readonly unranked: Map<Slice, Unranked> = Map(),
-  pub readonly largest_shift: Shift? = none,
+  pub readonly survey: Survey,
   pub readonly max_slices: SliceCount,
 
   // The excess that a cause has to beat to get on the list. It's 0 until that's full.
   bar: Int = 0,
-
-  catalog: Catalog,
-
-  // The attributes that show a shift or a value that stands out, which are tried first.
-  promising: Attributes = [],
-
-  // For each attribute, the values whose rates rose least, with the calmest first.
-  calmest: Map<Text, List<Part>> = Map(),
-
-  // The shifts in all traffic.
-  shifts: Shifts = Map(),
 
   // The most that an unsearched attribute has been seen to add to a slice's rise.
   unsearched_shift: F64 = 0.0,
@@ -103,15 +82,6 @@ pub type Search {
   // Each time that some traffic was compared with its past, part by part.
   comparisons: Map<Filter, List<Comparison>> = Map(),
 
-  // The marked attributes that are searched.
-  rollouts: Map<Text, Frozen<Rollout>> = Map(),
-
-  // The new values that fail clearly more often than all traffic did before.
-  failing: List<Part> = [],
-
-  // The other values that do, but whose past is too short to say whether they got worse.
-  outgrown: List<Part> = [],
-
   // The finest comparison so far of each new slice with the old values beside it.
   trials: Map<Filter, Trial> = Map(),
 }
@@ -127,13 +97,10 @@ pub type Search {
   // The attributes to check against never change, and the calm values have the service's counts
   // too.
   claim every method { @ledger.listed == old @ledger.listed }
-  claim every _, values in @calmest {
+  claim every _, values in @survey.calmest {
     every value in values { is_value(@meter.answers, value.filter, value.counts) }
   }
-  claim every name, _ in @rollouts { is_marked(@ledger.listed, name) }
-
-// For each attribute, the errors that come from traffic moving between its values.
-type Shifts = Map<Text, F64>
+  claim every name, _ in @survey.rollouts { is_marked(@ledger.listed, name) }
 
 type Lead { part: Part, promise: F64 }
 
@@ -185,16 +152,16 @@ pub fn Search.new(
 ) -> Search {
   proved require ledger.answers.is_empty()
 
-  Search { meter, ledger, max_slices, catalog: Catalog.new(skipped) }
+  Search { meter, ledger, max_slices, survey: Survey.new(skipped) }
 }
 
 // No listed attribute has been lost, since each is in the catalog or is still to be counted.
 pub spec fn Search.covers(self, uncounted: [Attribute]) -> Bool {
-  every attribute in @ledger.listed { uncounted.has(attribute) or @catalog.has(attribute) }
+  every attribute in @ledger.listed { uncounted.has(attribute) or @survey.catalog.has(attribute) }
 }
 
 spec fn Search.knows_all_listed(self) -> Bool {
-  every attribute in @ledger.listed { @catalog.has(attribute) }
+  every attribute in @ledger.listed { @survey.catalog.has(attribute) }
 }
 
 // No answer so far contradicts a finding that's to be reported.
@@ -339,102 +306,8 @@ fn Search.try_lead(edit self, lead: Part, is_second_look: Bool, for_minor: Allow
   }
 }
 
-// Splits all the traffic by each attribute, and returns the leads.
-fn Search.scan(edit self, attributes: [Attribute]) -> List<Lead> fails Stop {
-  proved require every attribute in attributes { @ledger.listed.has(attribute) }
-  claim if succeeds { are_answered(@meter.answers, result) }
-  claim if succeeds and (old self).covers(attributes) { @knows_all_listed() }
-
-  everything = Part { filter: Filter.everything(), counts: @ledger.total }
-  var leads = List<Lead>()
-  for attribute in attributes {
-    invariant are_answered(@meter.answers, leads)
-
-    counted = @divide(everything, attribute) catch why {
-      _ = @note_values(attribute, known_split(@meter, everything, attribute))
-      fail why
-    }
-
-    found = @note_values(attribute, counted)
-
-    // Without this, the proof only just passes.
-    prove found.whole == everything.counts and @are_inside(found.parts, everything)
-    @learn_from(found, attribute)
-
-    for part in found.parts {
-      if @is_lead(part) {
-        leads.push(Lead { part, promise: promise(part.judged(), found.whole.without(part.counts)) })
-      }
-    }
-  }
-
-  leads
-}
-
-// Notes the values that have to be mentioned even if the search goes no further, and gives the new
-// ones their baselines.
-fn Search.note_values(edit self, attribute: Attribute, take counted: Split) -> Split {
-  proved require @ledger.listed.has(attribute)
-  proved require every part in counted.parts { part.counts.fits_in(@ledger.total) }
-
-  found = if attribute.is_rollout { @learn_rollout(attribute.name, counted) } else { counted }
-  for part in found.inconsistent { @set_aside(part, :inconsistent) }
-  for part in found.parts {
-    if @is_small_but_failing(part) {
-      @set_aside(part, :too_small)
-    } else if part.baseline is none and may_hide_rise(part.counts, @ledger.total) {
-      @outgrown.push(part)
-    }
-  }
-
-  found
-}
-
-// Notes what a split of all the traffic shows about its attribute.
-fn Search.learn_from(edit self, found: Split, attribute: Attribute) {
-  proved require every part in found.parts {
-    is_value(@meter.answers, part.filter, part.counts) and part.counts.fits_in(found.whole)
-  }
-
-  claim @catalog.has(attribute)
-  claim every other: Attribute { not (old @catalog).has(other) or @catalog.has(other) }
-
-  consistent = if found.inconsistent.is_empty() {
-    none
-  } else {
-    found.parts.flat_map(part => part.filter.slice.conditions.map(each => copy each.value))
-  }
-
-  usable = @catalog.add(attribute, consistent)
-  if found.parts.any(part => stands_out(part.counts, found.whole.without(part.counts))) {
-    @promising.push(usable)
-  }
-
-  calmest = found.parts.sorted_by(part => highest_rise(part.counts))
-  @calmest[found.attribute] = copy calmest.first_items(max_calm_values)
-  @shifts[found.attribute] = found.shift()
-
-  // The shift can't be more than a count, but near the largest one a float may round above it.
-  errors = @shifts[found.attribute].round().to_int_clamped()
-  if errors > (@largest_shift?.errors else 0) {
-    @largest_shift = Shift { attribute: found.attribute, errors }
-
-    // This is the likeliest to show a shift in a slice, which then costs no more queries.
-    @promising = [usable] + @promising.filter(other => other.name != usable.name)
-  }
-}
-
 fn Search.is_lead(self, part: Part) -> Bool {
   part.judged().has_sample(@ledger.min_sample) and is_worse(part.judged())
-}
-
-// A value with too few requests can't be ranked, but it's worth a mention if it's failing. A new
-// one only needs them during the incident.
-fn Search.is_small_but_failing(self, part: Part) -> Bool {
-  Counts { before, during } = part.counts
-  lacks_before = before.requests < @ledger.min_sample and part.baseline is none
-  (lacks_before or during.requests < @ledger.min_sample)
-    and is_worse(part.counts.against(@ledger.total))
 }
 
 // A lead is only worth following if it rose more than other traffic. A shift can inflate the rise
@@ -443,7 +316,7 @@ fn Search.is_distinct(self, lead: Part) -> Bool {
   proved require lead.counts.fits_in(@ledger.rest)
 
   stands_out(lead.judged(), @ledger.rest.without(lead.counts))
-    or @calmest.any(
+    or @survey.calmest.any(
       (name, values) => lead.filter.slice.names(name)
         and values.first() is some(calm)
         and stands_out(lead.judged(), calm.counts)
@@ -454,7 +327,11 @@ fn Search.is_distinct(self, lead: Part) -> Bool {
 fn Search.may_be_masked(self, lead: Part) -> Bool {
   proved require lead.counts.fits_in(@ledger.rest)
 
-  @looks_twice(lead, Rise { counts: lead.judged(), shift: 0.0 }, @likely_shift(lead, @shifts))
+  @looks_twice(
+    lead,
+    Rise { counts: lead.judged(), shift: 0.0 },
+    @likely_shift(lead, @survey.shifts),
+  )
 }
 
 // Returns the part of a lead that passes a newer filter, if that's still a lead. The filter is
@@ -574,9 +451,9 @@ fn Search.judge(edit self, suspect: Part, is_second_look: Bool) -> Verdict fails
     return :refused(:traffic_shift)
   }
 
-  if @examine(suspect, @promising) is :decided(verdict) { return verdict }
+  if @examine(suspect, @survey.promising) is :decided(verdict) { return verdict }
 
-  (by_parts, excusing) = match @examine(suspect, @catalog.searched()) {
+  (by_parts, excusing) = match @examine(suspect, @survey.catalog.searched()) {
     :worse(expected, names) => (expected, copy names)
     :decided(verdict) => return verdict
   }
@@ -639,18 +516,18 @@ fn Search.confirm(
   }
 
   claim if succeeds and result is :guilty(_, _) {
-    is_split_by_each(@meter.answers, suspect.filter, @catalog.last_checks())
+    is_split_by_each(@meter.answers, suspect.filter, @survey.catalog.last_checks())
   }
 
   claim if succeeds and result is :narrower(parts) { @are_smaller(parts, suspect) }
 
-  by_unsearched = match @examine(suspect, @catalog.last_checks(), may_narrow: false) {
+  by_unsearched = match @examine(suspect, @survey.catalog.last_checks(), may_narrow: false) {
     :worse(expected, _) => expected
     :decided(verdict) => return verdict
   }
 
   spec examined = @meter.answers
-  refined = @refine(searched, suspect, @catalog.last_checks(), :suspect)
+  refined = @refine(searched, suspect, @survey.catalog.last_checks(), :suspect)
   @unsearched_shift = max(@unsearched_shift, refined.shift - searched.shift)
   own = @after_look(suspect.filter, refined, :suspect)
   contrast = @find_contrast(suspect, own, outside, likely_shift) else return :shared
@@ -715,61 +592,14 @@ fn Search.examine(
   if hot_spots.is_empty() { :worse(expected, excusing) } else { :decided(:narrower(hot_spots)) }
 }
 
-// Traffic that's new to a slice may have been flaky somewhere else, as when a client fails over to
-// another region. So that's traced to its origins, as far as the `effort` allows.
+// Compares some traffic with its past, and records that unless it had to guess at any origins.
 fn Search.weigh_inside(edit self, whole: Part, cells: Cells, effort: Effort = :quick) -> Evidence
     fails Stop {
-  allowance = Allowance.new(@meter, shares.for_detail(@meter, effort))
-  limit = ExclusionLimit.for_tracing(cells, @meter)
-  var traced = List<Traced>(), is_rough = false
-  for cell in cells.all {
-    invariant Metrics.count.calls.size + @meter.left() == old @meter.left()
-
-    (own, was_rough) = if cell.baseline() is some(counts) and whole.baseline is some(wider) {
-      lender = cell.in_baseline(counts)
-      (lent, was_rough) = @trace(lender, wider.as_part(), allowance, limit)
-      (lent.lent_to(cell.counts(), lender.slice()), was_rough)
-    } else {
-      @trace(cell, whole, allowance, limit)
-    }
-
-    if was_rough { is_rough = true }
-    traced.push(own)
-  }
-
-  evidence = if whole.baseline is some(wider) {
-    weigh_traced(traced, wider.counts, max(excess(wider.counts), 0.0))
-  } else {
-    weigh_traced(traced, whole.counts)
-  }
-
+  weigher =
+    Weigher.new(@meter, @survey.catalog, @ledger.total, cells, shares.for_detail(@meter, effort))
+  (evidence, is_rough) = weigher.weigh(edit @meter, whole, cells)
   if not is_rough { @record(whole.filter, cells, evidence) }
   evidence
-}
-
-// Finds a cell's origins if it needs any, and says whether they're only rough.
-fn Search.trace(
-  edit self,
-  cell: Cell,
-  whole: Part,
-  allowance: Allowance,
-  limit: ExclusionLimit,
-) -> (Traced, Bool) fails Stop {
-  claim identical(self, Search { ..old self, meter: @meter })
-
-  counts = cell.counts()
-  if not needs_tracing(cell, whole) { return (Traced { counts, origins: [] }, false) }
-
-  listed = cell.unlisted
-    .filter_map(name => @catalog.consistent(name))
-    .filter(attribute => limit.allows(attribute.values.size))
-  found = Tracer { cell, whole, total: @ledger.total, allowance, listed }.origins(edit @meter)
-  is_rough = found.is_rough or listed.size < cell.unlisted.size
-  (Traced { counts, origins: found.origins }, is_rough)
-}
-
-fn needs_tracing(cell: Cell, whole: Part) -> Bool {
-  cell.counts().during.requests > 0 and lacks_past(cell.counts(), whole.counts)
 }
 
 fn Search.hot_spots_in(
@@ -814,7 +644,7 @@ fn Search.cross_examine(edit self, suspect: Part, cells: Cells) -> Check fails S
 // Splits some traffic by each searched attribute that it doesn't name. A suspect has been already,
 // so that costs no queries.
 fn Search.shifts_in(edit self, whole: Part) -> Shifts fails Stop {
-  attributes = @catalog.searched()
+  attributes = @survey.catalog.searched()
   require_budget(@meter, whole.filter, attributes)
 
   is_unweighed = not @comparisons.has(whole.filter)
@@ -853,7 +683,7 @@ fn Search.cells_of(edit self, whole: Part, shifts: Shifts) -> Cells fails Stop {
 }
 
 fn Search.most_shifted_first(self, shifts: Shifts) -> Attributes {
-  @catalog.searched()
+  @survey.catalog.searched()
     .filter(each => shifts.has(each.name))
     .sorted_by(each => -shifts[each.name].abs())
 }

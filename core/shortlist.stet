@@ -90,7 +90,7 @@ fn Search.look_for_larger(edit self, edit agenda: Agenda) fails Stop {
 
 // Says whether more queries might have found a cause that belongs on the list.
 fn Search.may_have_missed_larger(self, agenda: Agenda) -> Bool {
-  if @catalog.has_skipped() and excess(@ledger.rest).round() > F64(@bar) { return true }
+  if @survey.catalog.has_skipped() and excess(@ledger.rest).round() > F64(@bar) { return true }
 
   // Even a small lead that went unchecked may be what hides a large one.
   most = @most_unchecked else return false

@@ -43,7 +43,7 @@ fn Search.try_finer(edit self, own: Part, room: Int) -> Standing fails Stop {
 fn Search.try_beside(edit self, own: Part, attributes: Attributes, room: Int) -> Standing
     fails Stop {
   var trial = Trial { standing: :worse }
-  for condition in @new_in(own.filter.slice) {
+  for condition in @survey.new_in(own.filter.slice) {
     next = @compare_sides(@sides_of(own, condition), attributes, room)
     trial = Trial {
       ..next,
@@ -61,9 +61,9 @@ fn Search.try_beside(edit self, own: Part, attributes: Attributes, room: Int) ->
 // If there's just one new value, the old ones are what it leaves of the traffic on any value. That
 // has to be counted anyway, so they cost no more queries.
 fn Search.sides_of(edit self, own: Part, condition: Condition) -> Sides fails Stop {
-  proved require @rollouts.has(condition.attribute)
+  proved require @survey.rollouts.has(condition.attribute)
 
-  rollout = copy @rollouts[condition.attribute]
+  rollout = copy @survey.rollouts[condition.attribute]
   on_any = own.filter.on_any([condition])
   filter = if rollout.is_crowded() { on_any.excluding(rollout.newer) } else { on_any }
   baseline = Frozen.of(Baseline { filter, counts: @meter.count(filter) })
@@ -132,8 +132,7 @@ fn Search.meetings_in(edit self, sides: Sides, cells: Cells, room: Int) -> (List
   if cells.contradicts_whole { return none }
 
   whole = (try sides.own.baseline).as_part()
-  allowance = Allowance.new(@meter, room)
-  limit = ExclusionLimit.for_tracing(cells, @meter)
+  weigher = Weigher.new(@meter, @survey.catalog, @ledger.total, cells, room)
   var meetings = List<Meeting>(), is_rough = false
   for cell in cells.all {
     invariant Metrics.count.calls.size + @meter.left() == old @meter.left()
@@ -149,7 +148,7 @@ fn Search.meetings_in(edit self, sides: Sides, cells: Cells, room: Int) -> (List
       continue
     }
 
-    (traced, was_rough) = @trace(cell.in_baseline(older), whole, allowance, limit)
+    (traced, was_rough) = weigher.trace(edit @meter, cell.in_baseline(older), whole)
     if was_rough { is_rough = true }
     past = traced.likeliest_origin() else whole.counts
     meetings.push(Meeting { pair: Pair.of(own, older, past) })
