@@ -46,8 +46,9 @@ spec fn steps_left(findings: [Finding], leads: [Lead]) -> Int {
 
 fn is_more_promising(a: Lead, b: Lead) -> Bool { a.promise > b.promise }
 
-// Takes the next lead, and says whether it's for a second look.
-fn Agenda.next(edit self, findings: ProofOnly<List<Finding>>) -> (Lead, Bool)? {
+// Takes the next lead, with the effort that it gets. A second look is thorough, so it goes by no
+// guess about what's worth paying for.
+fn Agenda.next(edit self, findings: ProofOnly<List<Finding>>) -> (Lead, Effort)? {
   claim every answers: Answers {
     if (old self).rests_on(answers) {
       @rests_on(answers) and if result is some((lead, _)) { is_answered(answers, lead.part) }
@@ -60,13 +61,13 @@ fn Agenda.next(edit self, findings: ProofOnly<List<Finding>>) -> (Lead, Bool)? {
       and steps_left(findings, @ready.items()) + steps_for(findings, (result else never).0.part)
         == steps_left(findings, (old @ready).items()))
 
-  if @ready.pop(is_more_promising) is some(lead) { return (lead, false) }
+  if @ready.pop(is_more_promising) is some(lead) { return (lead, :quick) }
   if @second_looks >= max_second_looks { return none }
 
   @second_looks += 1
-  if @fell_short.pop(is_more_promising) is some(lead) { return (lead, true) }
+  if @fell_short.pop(is_more_promising) is some(lead) { return (lead, :thorough) }
 
-  (try @small_fell_short.pop(is_more_promising), true)
+  (try @small_fell_short.pop(is_more_promising), :thorough)
 }
 
 // Makes all the leads ready.

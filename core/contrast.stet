@@ -7,6 +7,13 @@ part of search
 // built when it's needed, since that lists every finding.
 type Other { value: Filter?, counts: Counts }
 
+// What's guessed about the traffic outside a slice before it's measured. A quick check goes by the
+// guess, and a thorough one measures even the traffic that looks hopeless.
+type Outlook { shifts: Shifts, likely_shift: F64, effort: Effort }
+
+// Returns the rise that some other traffic is guessed to have.
+fn Outlook.guess(self, other: Other) -> Rise { Rise { counts: other.counts, shift: @likely_shift } }
+
 spec fn Search.are_others(self, others: [Other], suspect: Part) -> Bool {
   every other in others {
     @ledger.is_other_traffic(@meter.answers, suspect, other.value, other.counts)
@@ -60,14 +67,9 @@ fn Search.looks_twice(self, suspect: Part, own: Rise, likely_shift: F64) -> Bool
 // Returns some other traffic that the slice rose twice as much as.
 //
 // A shift can hide the rise in other traffic as well as inflate it, so that's measured before it
-// counts. Without a `likely_shift`, even the traffic that looks hopeless is measured.
-fn Search.find_contrast(
-  edit self,
-  suspect: Part,
-  own: Rise,
-  outside: Shifts,
-  likely_shift: F64?,
-) -> Contrast? fails Stop {
+// counts.
+fn Search.find_contrast(edit self, suspect: Part, own: Rise, outlook: Outlook) -> Contrast?
+    fails Stop {
   proved require suspect.counts.fits_in(@ledger.rest) and own.counts == suspect.judged()
   claim if succeeds and result is some(contrast) {
     @ledger.is_contrast(@meter.answers, suspect, contrast)
@@ -79,12 +81,13 @@ fn Search.find_contrast(
   }
 
   // A slice that won't be reported only has to be got out of the way, so a guess will do.
-  if @is_minor(suspect.judged()) and @is_hurried() and likely_shift is some(shift) {
-    calm = try others.first_where(other => own.is_twice(Rise { counts: other.counts, shift }))
-    return Contrast { own, other: Rise { counts: calm.counts, shift }, other_value: calm.value }
+  is_quick = outlook.effort == :quick
+  if is_quick and @is_minor(suspect.judged()) and @is_hurried() {
+    calm = try others.first_where(other => own.is_twice(outlook.guess(other)))
+    return Contrast { own, other: outlook.guess(calm), other_value: calm.value }
   }
 
-  if likely_shift is not none and @false_alarms >= max_false_alarms { return none }
+  if is_quick and @false_alarms >= max_false_alarms { return none }
 
   // The outside is otherwise the cheapest, but now the budget may only cover one of them.
   if @survey.catalog.has_last_checks() { others.sort_by(other => rise(other.counts)) }
@@ -98,12 +101,10 @@ fn Search.find_contrast(
 
     // A rise can't be measured from a past that's mostly chance.
     if lacks_past(other.counts, @ledger.total) { continue }
-    if likely_shift is some(shift) and not own.is_twice(Rise { counts: other.counts, shift }) {
-      continue
-    }
+    if is_quick and not own.is_twice(outlook.guess(other)) { continue }
 
     filter = other.value else outside_of(suspect.filter.slice, @ledger.findings)
-    measured = @measure(Part { filter, counts: other.counts }, outside)
+    measured = @measure(Part { filter, counts: other.counts }, outlook.shifts)
     if own.is_twice(measured) {
       return Contrast { own, other: measured, other_value: other.value }
     }

@@ -83,18 +83,6 @@ fn Search.vetted(edit self, take parts: List<Part>, whole: Part) -> List<Part> f
   left
 }
 
-// A slice that's no worse part by part may still hold a new one that is, since that has its own
-// baseline. A canary's few requests can hide it, and so can the limit on a wider baseline.
-fn Search.put_down_to_shift(edit self, suspect: Part, hot_spots: [Part]) -> Verdict fails Stop {
-  proved require @are_smaller(hot_spots, suspect)
-  claim if succeeds {
-    result is :refused(_) or (result is :narrower(parts) and @are_smaller(parts, suspect))
-  }
-
-  parts = @vetted(hot_spots.filter(part => part.baseline is not none), suspect)
-  if parts.is_empty() { :refused(:traffic_shift) } else { :narrower(parts) }
-}
-
 // Says whether a part is all the traffic of a new value that wasn't shown worse in its trial.
 // Finding that out again could leave too few queries for the place where it runs.
 fn Search.is_value_not_shown_worse(self, part: Part) -> Bool {
@@ -105,66 +93,6 @@ fn Search.is_value_not_shown_worse(self, part: Part) -> Bool {
 // Says whether a slice has had a trial, which left no case against it.
 fn Search.is_not_shown_worse(self, filter: Filter) -> Bool {
   @trials.get(filter)?.standing is some(:cleared | :undecided)
-}
-
-// A new slice has to do worse than the old values beside it, as well as pass the usual checks.
-fn Search.judge_any(edit self, suspect: Part, is_second_look: Bool) -> Verdict fails Stop {
-  proved require @is_suspect(suspect) and @knows_all_listed()
-  claim if succeeds and result is :guilty(_, contrast) {
-    @ledger.is_contrast(@meter.answers, suspect, contrast)
-  }
-
-  claim if succeeds and result is :guilty(_, _) {
-    is_split_by_all(@meter.answers, suspect.filter, @ledger.listed)
-  }
-
-  claim if succeeds and result is :narrower(parts) { @are_smaller(parts, suspect) }
-
-  if suspect.baseline is none or @unranked.has(suspect.filter.slice) {
-    return @judge(suspect, is_second_look)
-  }
-
-  if @screen(suspect, is_second_look) is some(early) { return early }
-
-  verdict = @judge(suspect, is_second_look)
-  if verdict is :guilty(_, _) and @survey.catalog.has_last_checks() {
-    // It has now been counted along the skipped attributes too.
-    spec judged = @meter.answers
-    if objection(@try_finer(suspect, shares.for_detail(@meter))) is some(late) { return late }
-    proof splits_last(@meter.answers, judged)
-  }
-
-  verdict
-}
-
-// Returns what becomes of a new slice without its usual checks, or none if it goes on to those.
-// Comparing it with the old values is costly, so it's narrowed first.
-fn Search.screen(edit self, suspect: Part, is_second_look: Bool) -> Verdict? fails Stop {
-  proved require suspect.counts.fits_in(@ledger.rest)
-  claim if succeeds and result is some(verdict) {
-    verdict is :refused(_) | :shared
-      or (verdict is :narrower(parts) and @are_smaller(parts, suspect))
-  }
-
-  for attributes in [@survey.promising, @survey.catalog.searched()] {
-    invariant Metrics.count.calls.size + @meter.left() == old @meter.left()
-
-    :decided(verdict) = @examine(suspect, attributes) else continue
-
-    // It isn't even listed as a possible shift if the old values did as badly.
-    if verdict is not :refused(:traffic_shift) { return verdict }
-  }
-
-  objection(@standing_of(suspect, if is_second_look { :thorough } else { :quick }))
-}
-
-fn objection(standing: Standing) -> Verdict? {
-  match standing {
-    :worse => none
-    :cleared | :undecided => :shared
-    :inherited => :refused(:traffic_shift)
-    :inconsistent => :refused(:inconsistent)
-  }
 }
 
 // Returns the values that no cause names, with the most errors first.

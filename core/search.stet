@@ -6,7 +6,7 @@
 // traffic, before proposing it. When no lead is left that could add to the list or improve it, it
 // reviews the findings on that list.
 
-part agenda, contrast, coverage, review, rollout, scan, shortlist, trial
+part agenda, contrast, coverage, examine, judge, review, rollout, scan, shortlist, trial
 
 import ./beside { Balance, Pair, Standing }
 import ./cells { Cell, Cells, can_afford, can_combine, split_finely, split_into_cells }
@@ -28,10 +28,6 @@ import ./split {
 }
 import ./survey { Rollout, Shifts, Survey }
 import ./weighing { Weigher, needs_tracing }
-
-// A slice is narrowed to one part if the rate there rose this many times more than in the rest of
-// it. A lower number would break a broad cause into many small findings.
-const min_concentration = 4.0
 
 // A slice may only seem to fall short because of a shift that takes many queries to see. So when
 // the leads run out, this many of those slices get a second look, with whatever is left. Once the
@@ -103,15 +99,6 @@ pub type Search {
   claim every name, _ in @survey.rollouts { is_marked(@ledger.listed, name) }
 
 type Lead { part: Part, promise: F64 }
-
-// What a slice's checks come to. `guilty` has the errors that it was expected to have, `narrower`
-// has the parts that it could be narrowed to, and `shared` means that it didn't rise twice as much
-// as other traffic.
-type Verdict = guilty(F64, Contrast) | narrower(List<Part>) | shared | refused(Reason)
-
-// What one check says. If the slice still looks `worse`, it goes on to the next. That has the
-// errors that it was expected to have, and the attributes along which some were excused.
-type Check = worse(F64, List<Text>) | decided(Verdict)
 
 spec fn are_answered(answers: Answers, leads: [Lead]) -> Bool {
   every lead in leads { is_answered(answers, lead.part) }
@@ -253,9 +240,9 @@ fn Search.next_cause(edit self, edit agenda: Agenda, may_pause: Bool = false) ->
     if may_be_done and not agenda.any(counts => @may_hold_larger(counts)) { return none }
     if @starts_lower_tier(edit agenda) and may_pause { return none }
 
-    (lead, is_second_look) = try agenda.next(proof_only(@ledger.findings))
+    (lead, effort) = try agenda.next(proof_only(@ledger.findings))
     may_be_done = @may_hold_larger(lead.part.counts)
-    outcome = @try_lead(lead.part, is_second_look, agenda.for_minor)
+    outcome = @try_lead(lead.part, effort, agenda.for_minor)
     prove agenda.rests_on(@meter.answers) and is_answered(@meter.answers, lead.part)
     match outcome {
       :found(siblings) => {
@@ -266,9 +253,9 @@ fn Search.next_cause(edit self, edit agenda: Agenda, may_pause: Bool = false) ->
         return lead
       }
       :recounted(rest) => agenda.ready.push(rest, is_more_promising)
-      :fell_short if not is_second_look and @may_hold_larger(lead.part.counts) =>
+      :fell_short if effort == :quick and @may_hold_larger(lead.part.counts) =>
         agenda.fell_short.push(lead, is_more_promising)
-      :fell_short if not is_second_look => agenda.small_fell_short.push(lead, is_more_promising)
+      :fell_short if effort == :quick => agenda.small_fell_short.push(lead, is_more_promising)
       :fell_short | :put_off => agenda.waiting.push(lead)
       :faded if @is_full() and @may_hold_larger(lead.part.counts) => agenda.faded.push(lead)
       :faded | :set_aside => {}
@@ -276,7 +263,7 @@ fn Search.next_cause(edit self, edit agenda: Agenda, may_pause: Bool = false) ->
   }
 }
 
-fn Search.try_lead(edit self, lead: Part, is_second_look: Bool, for_minor: Allowance) -> Outcome
+fn Search.try_lead(edit self, lead: Part, effort: Effort, for_minor: Allowance) -> Outcome
     fails Stop {
   proved require is_answered(@meter.answers, lead) and @knows_all_listed()
   claim if succeeds and result is :found(_) {
@@ -299,10 +286,10 @@ fn Search.try_lead(edit self, lead: Part, is_second_look: Bool, for_minor: Allow
   } else if not lead.counts.fits_in(@ledger.rest) {
     @set_aside(lead, :inconsistent)
     :set_aside
-  } else if not is_second_look and not @is_distinct(lead) {
+  } else if effort == :quick and not @is_distinct(lead) {
     if @may_be_masked(lead) { :fell_short } else { :put_off }
   } else {
-    @follow(lead, is_second_look)
+    @follow(lead, effort)
   }
 }
 
@@ -359,7 +346,7 @@ fn Search.recount(edit self, lead: Part, filter: Filter) -> Lead? fails Stop {
 
 // A lead that's on its second look never looked guilty, so it isn't listed if that comes to
 // nothing.
-fn Search.follow(edit self, lead: Part, is_second_look: Bool) -> Outcome fails Stop {
+fn Search.follow(edit self, lead: Part, effort: Effort) -> Outcome fails Stop {
   proved require @is_suspect(lead) and @knows_all_listed()
   claim if succeeds and result is :found(_) {
     @ledger.rest.during.errors < old @ledger.rest.during.errors
@@ -378,9 +365,9 @@ fn Search.follow(edit self, lead: Part, is_second_look: Bool) -> Outcome fails S
     invariant Metrics.count.calls.size + @meter.left() == old @meter.left()
     invariant @meter.log == old @meter.log + sent() and keeps(@meter.answers, old @meter.answers)
 
-    verdict = @judge_any(suspect, is_second_look) catch stop {
+    verdict = @judge(suspect, effort) catch stop {
       @give_up_on(lead.counts)
-      if is_second_look and stop is :out_of_budget { return :fell_short }
+      if effort == :thorough and stop is :out_of_budget { return :fell_short }
 
       @refuse(suspect, :unchecked)
       if stop is :source_failed { fail stop }
@@ -397,7 +384,7 @@ fn Search.follow(edit self, lead: Part, is_second_look: Bool) -> Outcome fails S
         continue
       }
       :shared => return :fell_short
-      :refused(:traffic_shift) if is_second_look => return :fell_short
+      :refused(:traffic_shift) if effort == :thorough => return :fell_short
       :guilty(expected, contrast) => @credit(suspect, expected, contrast)
       :refused(reason) => reason
     }
@@ -428,264 +415,6 @@ fn most_promising(parts: [Part], whole: Part) -> Size? {
 // Nobody needs to check a slice that's too small for the list.
 fn Search.refuse(edit self, suspect: Part, reason: Reason) {
   if reason != :unchecked or @may_hold_larger(suspect.counts) { @set_aside(suspect, reason) }
-}
-
-// The promising attributes are usually enough to narrow a slice or to show a shift, so the others
-// are only paid for when it's about to be blamed.
-fn Search.judge(edit self, suspect: Part, is_second_look: Bool) -> Verdict fails Stop {
-  proved require @is_suspect(suspect) and @knows_all_listed()
-  claim if succeeds and result is :guilty(_, contrast) {
-    @ledger.is_contrast(@meter.answers, suspect, contrast)
-  }
-
-  claim if succeeds and result is :guilty(_, _) {
-    is_split_by_all(@meter.answers, suspect.filter, @ledger.listed)
-  }
-
-  claim if succeeds and result is :narrower(parts) { @are_smaller(parts, suspect) }
-
-  if @unranked.get(suspect.filter.slice) is some(earlier) { return :refused(earlier.reason) }
-
-  look = @looks.get(suspect.filter)
-  if look is some(closer) and not closer.evidence.shows_worsening() {
-    return :refused(:traffic_shift)
-  }
-
-  if @examine(suspect, @survey.promising) is :decided(verdict) { return verdict }
-
-  (by_parts, excusing) = match @examine(suspect, @survey.catalog.searched()) {
-    :worse(expected, names) => (expected, copy names)
-    :decided(verdict) => return verdict
-  }
-
-  spec examined = @meter.answers
-  prove keeps(@meter.answers, old @meter.answers)
-  shifts = @shifts_in(suspect)
-  cells = if @skips_cells(suspect.judged()) {
-    Cells { all: [Cell.of(suspect)] }
-  } else {
-    @cells_of(suspect, shifts)
-  }
-
-  by_cells = match @cross_examine(suspect, cells) {
-    :worse(expected, _) => expected
-    :decided(verdict) => return verdict
-  }
-
-  prove keeps(@meter.answers, examined)
-  own = @own_rise(suspect, cells, shifts, excusing)
-  prove keeps(@meter.answers, old @meter.answers)
-  outside = @shifts_outside(shifts)
-  likely_shift = @likely_shift(suspect, outside)
-  looks_twice = @looks_twice(suspect, own, likely_shift)
-  if not looks_twice and not is_second_look { return @fall_short(suspect, own, likely_shift) }
-
-  last = @confirm(
-    suspect,
-    own,
-    outside,
-    if is_second_look { none } else { likely_shift },
-  ) catch :out_of_budget {
-    @give_up_on(suspect.counts)
-    if looks_twice { :refused(:unchecked) } else { :shared }
-  }
-
-  proof splits_last(@meter.answers, examined)
-  match last {
-    :guilty(by_unsearched, contrast) => {
-      by_look = look?.evidence.expected else 0.0
-      :guilty(max(max(by_parts, by_cells), max(by_unsearched, by_look)), contrast)
-    }
-    :shared => @fall_short(suspect, own, likely_shift)
-    :narrower(_) | :refused(_) => last
-  }
-}
-
-// The last checks can be the most costly. An attribute that wasn't searched can rule a slice out or
-// lower its credit, but doesn't narrow it.
-fn Search.confirm(
-  edit self,
-  suspect: Part,
-  searched: Rise,
-  outside: Shifts,
-  likely_shift: F64?,
-) -> Verdict fails Stop {
-  proved require suspect.counts.fits_in(@ledger.rest) and searched.counts == suspect.judged()
-  claim if succeeds and result is :guilty(_, contrast) {
-    @ledger.is_contrast(@meter.answers, suspect, contrast)
-  }
-
-  claim if succeeds and result is :guilty(_, _) {
-    is_split_by_each(@meter.answers, suspect.filter, @survey.catalog.last_checks())
-  }
-
-  claim if succeeds and result is :narrower(parts) { @are_smaller(parts, suspect) }
-
-  by_unsearched = match @examine(suspect, @survey.catalog.last_checks(), may_narrow: false) {
-    :worse(expected, _) => expected
-    :decided(verdict) => return verdict
-  }
-
-  spec examined = @meter.answers
-  refined = @refine(searched, suspect, @survey.catalog.last_checks(), :suspect)
-  @unsearched_shift = max(@unsearched_shift, refined.shift - searched.shift)
-  own = @after_look(suspect.filter, refined, :suspect)
-  contrast = @find_contrast(suspect, own, outside, likely_shift) else return :shared
-  proof splits_last(@meter.answers, examined)
-  :guilty(by_unsearched, contrast)
-}
-
-// A slice's rate also rises when a flaky part of it gets busier. So it's only called worse if it
-// still is when it's compared part by part, whichever attribute it's split by.
-fn Search.examine(
-  edit self,
-  suspect: Part,
-  attributes: Attributes,
-  may_narrow: Bool = true,
-) -> Check fails Stop {
-  proved require suspect.counts.fits_in(@ledger.rest)
-  claim if succeeds and result is :worse(_, _) {
-    is_split_by_each(@meter.answers, suspect.filter, attributes)
-  }
-
-  claim if succeeds and result is :decided(verdict) {
-    verdict is :refused(_) or (verdict is :narrower(parts) and @are_smaller(parts, suspect))
-  }
-
-  require_budget(@meter, suspect.filter, attributes)
-
-  var expected = 0.0, excusing = List<Text>(), hot_spots = List<Part>(), is_shift = false
-  for attribute in attributes {
-    // Without these, the proofs only just pass.
-    invariant Metrics.count.calls.size + @meter.left() == old @meter.left()
-    invariant @meter.log == old @meter.log + sent() and keeps(@meter.answers, old @meter.answers)
-
-    if suspect.filter.slice.names(attribute.name) { continue }
-
-    spec earlier = @meter.answers
-    found = @divide(suspect, attribute)
-    spec divided = @meter.answers
-    if found.contradicts_whole { return :decided(:refused(:inconsistent)) }
-
-    cells = Cells.of(found, suspect)
-    evidence = @weigh_inside(suspect, cells)
-    expected = max(expected, evidence.expected)
-    if evidence.excused >= 1.0 { excusing.push(attribute.name) }
-    if may_narrow {
-      hot_spots.append(@hot_spots_in(suspect, cells.into_parts(), attribute))
-    }
-
-    proof splits_last(@meter.answers, earlier)
-    proof splits_last(@meter.answers, divided)
-
-    if evidence.shows_worsening() { continue }
-    if not may_narrow or suspect.baseline is none {
-      return :decided(@put_down_to_shift(suspect, hot_spots))
-    }
-
-    is_shift = true
-  }
-
-  if is_shift { return :decided(@put_down_to_shift(suspect, hot_spots)) }
-
-  hot_spots = @vetted(hot_spots, suspect)
-  if hot_spots.is_empty() { :worse(expected, excusing) } else { :decided(:narrower(hot_spots)) }
-}
-
-// Compares some traffic with its past, and records that unless it had to guess at any origins.
-fn Search.weigh_inside(edit self, whole: Part, cells: Cells, effort: Effort = :quick) -> Evidence
-    fails Stop {
-  weigher =
-    Weigher.new(@meter, @survey.catalog, @ledger.total, cells, shares.for_detail(@meter, effort))
-  (evidence, is_rough) = weigher.weigh(edit @meter, whole, cells)
-  if not is_rough { @record(whole.filter, cells, evidence) }
-  evidence
-}
-
-fn Search.hot_spots_in(
-  edit self,
-  whole: Part,
-  take parts: List<Part>,
-  attribute: Attribute,
-) -> List<Part> fails Stop {
-  proved require whole.counts.fits_in(@ledger.rest) and @are_inside(parts, whole)
-  claim if succeeds { @are_smaller(result, whole) }
-
-  @with_baselines(whole, parts, attribute).filter(part => @is_hot_spot(part, whole))
-}
-
-// Says whether a slice's rise is concentrated in this part of it. A rise that the traffic outside
-// the slice shares says nothing about where in the slice to look, so that's taken off first.
-fn Search.is_hot_spot(self, part: Part, whole: Part) -> Bool {
-  proved require part.counts.fits_in(whole.counts) and whole.counts.fits_in(@ledger.rest)
-  claim if result { part.counts.during.requests < whole.counts.during.requests }
-
-  others = whole.without(part)
-  outside = rise(@ledger.rest.without(whole.counts))
-  background = if 0.0 < outside < rise(whole.judged()) { outside } else { 0.0 }
-  @is_lead(part)
-    and stands_out(part.judged(), others)
-    and rise(part.judged()) - background >= min_concentration * (rise(others) - background)
-}
-
-// Traffic can also move between combinations in a way that no one attribute shows. So this compares
-// a slice cell by cell.
-fn Search.cross_examine(edit self, suspect: Part, cells: Cells) -> Check fails Stop {
-  claim if succeeds and result is :decided(verdict) { verdict is :refused(_) }
-
-  for part in cells.inconsistent { @set_aside(part, :inconsistent) }
-  if cells.contradicts_whole { return :decided(:refused(:inconsistent)) }
-
-  evidence = @weigh_inside(suspect, cells)
-  if not evidence.shows_worsening() { return :decided(:refused(:traffic_shift)) }
-  :worse(evidence.expected, [])
-}
-
-// Splits some traffic by each searched attribute that it doesn't name. A suspect has been already,
-// so that costs no queries.
-fn Search.shifts_in(edit self, whole: Part) -> Shifts fails Stop {
-  attributes = @survey.catalog.searched()
-  require_budget(@meter, whole.filter, attributes)
-
-  is_unweighed = not @comparisons.has(whole.filter)
-  var shifts = Shifts()
-  for attribute in attributes {
-    // Without this, the budget's proof only just passes.
-    invariant Metrics.count.calls.size + @meter.left() == old @meter.left()
-
-    if whole.filter.slice.names(attribute.name) { continue }
-
-    found = split(edit @meter, whole, attribute)
-    shifts[attribute.name] = found.shift()
-
-    // This may be all the comparison that it gets, so it's recorded if that's free.
-    if is_unweighed {
-      cells = Cells.of(found, whole)
-      is_free = not cells.all.any(cell => needs_tracing(cell, whole))
-      if is_free { _ = @weigh_inside(whole, cells) }
-    }
-  }
-
-  shifts
-}
-
-// After a review there are fewer queries left. Known answers then have to be free, or a slice's
-// second check would see less than its first did.
-fn Search.cells_of(edit self, whole: Part, shifts: Shifts) -> Cells fails Stop {
-  claim identical(self, Search { ..old self, meter: @meter })
-
-  (attributes, room) = (@most_shifted_first(shifts), shares.for_detail(@meter))
-  if @withdrawn.is_empty() {
-    return split_into_cells(edit @meter, Cell.of(whole), attributes, room)
-  }
-
-  split_finely(edit @meter, Cell.of(whole), attributes, room)
-}
-
-fn Search.most_shifted_first(self, shifts: Shifts) -> Attributes {
-  @survey.catalog.searched()
-    .filter(each => shifts.has(each.name))
-    .sorted_by(each => -shifts[each.name].abs())
 }
 
 fn Search.credit(edit self, suspect: Part, expected: F64, contrast: Contrast) -> Reason? {

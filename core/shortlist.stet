@@ -167,7 +167,7 @@ fn Search.follow_siblings(edit self, take siblings: List<Part>, for_minor: Allow
     if filter != part.filter { continue }
 
     lead = @recount(part, filter) else continue
-    if @follow(lead.part, false) is :found(more) { siblings.extend(more) }
+    if @follow(lead.part, :quick) is :found(more) { siblings.extend(more) }
   }
 }
 
