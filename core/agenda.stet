@@ -2,6 +2,17 @@
 
 part of search
 
+// A slice may only seem to fall short because of a shift that takes many queries to see. So when
+// the leads run out, this many of those slices get a second look, with whatever is left. Once the
+// list is full, there are as many again after each cause.
+const max_second_looks = 20
+
+type Lead { part: Part, promise: F64 }
+
+spec fn are_answered(answers: Answers, leads: [Lead]) -> Bool {
+  every lead in leads { is_answered(answers, lead.part) }
+}
+
 type SecondLooks = Int where 0 <= it <= max_second_looks
 
 type Agenda {

@@ -3,6 +3,10 @@
 
 part of search
 
+// Measuring other traffic may go through every value of an attribute. Known answers are free, so
+// the budget doesn't stop very many leads from each doing that in vain, and this does.
+const max_false_alarms = 50
+
 // Traffic that a slice may be compared with. The outside has no `value`, and its filter is only
 // built when it's needed, since that lists every finding.
 type Other { value: Filter?, counts: Counts }
