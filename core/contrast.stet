@@ -7,6 +7,15 @@ part of search
 // the budget doesn't stop very many leads from each doing that in vain, and this does.
 const max_false_alarms = 50
 
+// What the earlier comparisons suggest about the next.
+type Hints {
+  // The most that an unsearched attribute has been seen to add to a slice's rise.
+  unsearched_shift: F64 = 0.0,
+
+  // How many slices looked twice as bad as other traffic, until that was measured.
+  false_alarms: Int = 0,
+}
+
 // Traffic that a slice may be compared with. The outside has no `value`, and its filter is only
 // built when it's needed, since that lists every finding.
 type Other { value: Filter?, counts: Counts }
@@ -55,9 +64,9 @@ fn Search.likely_shift(self, suspect: Part, outside: Shifts) -> F64 {
   proved require suspect.counts.fits_in(@ledger.rest)
 
   requests = @ledger.rest.without(suspect.counts).during.requests
-  if requests == 0 { return @unsearched_shift }
+  if requests == 0 { return @hints.unsearched_shift }
 
-  outside.values().sum(errors => max(errors, 0.0)) / F64(requests) + @unsearched_shift
+  outside.values().sum(errors => max(errors, 0.0)) / F64(requests) + @hints.unsearched_shift
 }
 
 // Says whether it's worth paying to compare a slice.
@@ -91,7 +100,7 @@ fn Search.find_contrast(edit self, suspect: Part, own: Rise, outlook: Outlook) -
     return Contrast { own, other: outlook.guess(calm), other_value: calm.value }
   }
 
-  if is_quick and @false_alarms >= max_false_alarms { return none }
+  if is_quick and @hints.false_alarms >= max_false_alarms { return none }
 
   // The outside is otherwise the cheapest, but now the budget may only cover one of them.
   if @survey.catalog.has_last_checks() { others.sort_by(other => rise(other.counts)) }
@@ -114,7 +123,7 @@ fn Search.find_contrast(edit self, suspect: Part, own: Rise, outlook: Outlook) -
     }
   }
 
-  if @false_alarms < max_false_alarms { @false_alarms += 1 }
+  if @hints.false_alarms < max_false_alarms { @hints.false_alarms += 1 }
   none
 }
 

@@ -162,7 +162,7 @@ fn Search.cells_of(edit self, whole: Part, shifts: Shifts) -> Cells fails Stop {
   claim identical(self, Search { ..old self, meter: @meter })
 
   (attributes, room) = (@most_shifted_first(shifts), shares.for_detail(@meter))
-  if @withdrawn.is_empty() {
+  if @review.withdrawn.is_empty() {
     return split_into_cells(edit @meter, Cell.of(whole), attributes, room)
   }
 

@@ -98,7 +98,7 @@ fn Search.check_inside(edit self, suspect: Part) -> Check<Case> fails Stop {
 
   claim if succeeds and result is :decided(verdict) { @is_early_verdict(verdict, suspect) }
 
-  by_look = @looks.get(suspect.filter)?.evidence
+  by_look = @review.looks.get(suspect.filter)?.evidence
   if by_look?.shows_worsening() == false { return :decided(:refused(:traffic_shift)) }
   if @examine(suspect, @survey.promising) is :decided(verdict) { return :decided(verdict) }
 
@@ -147,7 +147,7 @@ fn Search.check_outside(edit self, suspect: Part, case: Case, effort: Effort) ->
   if effort == :quick and not looks_twice { return @fall_short(suspect, case.own, likely_shift) }
 
   verdict = @confirm(suspect, case, Outlook { shifts, likely_shift, effort }) catch :out_of_budget {
-    @give_up_on(suspect.counts)
+    @shortfall.give_up_on(suspect.counts)
     if looks_twice { :refused(:unchecked) } else { :shared }
   }
 
@@ -176,7 +176,7 @@ fn Search.confirm(edit self, suspect: Part, case: Case, outlook: Outlook) -> Ver
 
   spec examined = @meter.answers
   refined = @refine(case.own, suspect, attributes, :suspect)
-  @unsearched_shift = max(@unsearched_shift, refined.shift - case.own.shift)
+  @hints.unsearched_shift = max(@hints.unsearched_shift, refined.shift - case.own.shift)
   own = @after_look(suspect.filter, refined, :suspect)
   contrast = @find_contrast(suspect, own, outlook) else return :shared
   proof splits_last(@meter.answers, examined)

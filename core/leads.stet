@@ -5,16 +5,30 @@ part of search
 // What became of a lead. A finding comes with any siblings that were seen on the way to it.
 type Outcome = found(List<Part>) | recounted(Lead) | faded | fell_short | put_off | set_aside
 
+// What the budget couldn't cover, which decides how the search ends.
+type Shortfall {
+  // True if a lead was left because its split by the searched attributes cost too much.
+  is_over_budget: Bool = false,
+
+  // The most errors in a lead that was left because any of its checks cost too much.
+  most_unchecked: Int? = none,
+}
+
+// Notes that the budget couldn't cover the checks of some traffic.
+fn Shortfall.give_up_on(edit self, counts: Counts) {
+  @most_unchecked = max(@most_unchecked else 0, counts.during.errors)
+}
+
 fn Search.follow_all(edit self, scanned: [Lead]) fails Stop {
   proved require are_answered(@meter.answers, scanned) and @knows_all_listed()
 
-  var agenda = Agenda { ready: Heap.of(scanned + @withdrawn, is_more_promising) }
+  var agenda = Agenda { ready: Heap.of(scanned + @review.withdrawn, is_more_promising) }
   while not @is_full() {
     decreases @ledger.rest.during.errors
     invariant Metrics.count.calls.size + @meter.left() == old @meter.left()
 
     lead = @next_cause(edit agenda) else {
-      if @is_over_budget { fail :out_of_budget }
+      if @shortfall.is_over_budget { fail :out_of_budget }
       return
     }
 
@@ -176,14 +190,14 @@ fn Search.follow(edit self, lead: Part, effort: Effort) -> Outcome fails Stop {
     invariant @meter.log == old @meter.log + sent() and keeps(@meter.answers, old @meter.answers)
 
     verdict = @judge(suspect, effort) catch stop {
-      @give_up_on(lead.counts)
+      @shortfall.give_up_on(lead.counts)
       if effort == :thorough and stop is :out_of_budget { return :fell_short }
 
       @refuse(suspect, :unchecked)
       if stop is :source_failed { fail stop }
 
       // Another lead may be cheaper to check.
-      @is_over_budget = true
+      @shortfall.is_over_budget = true
       return :set_aside
     }
 
@@ -200,7 +214,7 @@ fn Search.follow(edit self, lead: Part, effort: Effort) -> Outcome fails Stop {
     }
 
     reason = refusal else return :found(siblings)
-    if reason == :unchecked { @give_up_on(lead.counts) }
+    if reason == :unchecked { @shortfall.give_up_on(lead.counts) }
     @refuse(suspect, reason)
     return :set_aside
   }

@@ -2,6 +2,14 @@
 
 part of search
 
+type Review {
+  // The findings that were taken back, which are leads again.
+  withdrawn: List<Lead> = [],
+
+  // The traffic that has been split into finer cells.
+  looks: Map<Filter, Look> = Map(),
+}
+
 // What some traffic shows in the finest cells that the budget covered. It's complete if those are
 // the combinations of all the attributes.
 type Look { evidence: Evidence, is_complete: Bool }
@@ -87,7 +95,8 @@ fn Search.look_closer(edit self) -> Bool fails Stop {
       match turn {
         :affordable => @look_at(@part_of(finding), 0)
         :costly => {
-          waiting = places[nth + 1..].count(later => not @looks.has(@ledger.findings[later].filter))
+          waiting =
+            places[nth + 1..].count(later => not @review.looks.has(@ledger.findings[later].filter))
           @look_roughly_at(@part_of(finding), spare / (waiting + 1))
         }
         :other_traffic if @beats_any_shift(finding, contrast) => {}
@@ -122,7 +131,7 @@ fn Search.effort_for(self, whole: Part, attributes: Attributes) -> Effort {
 // Counts every combination if the queries that are left cover them, and otherwise spends at most
 // `rough_room`. This only fails if the service does.
 fn Search.look_at(edit self, whole: Part, rough_room: Int) fails Stop {
-  if @looks.has(whole.filter) { return }
+  if @review.looks.has(whole.filter) { return }
 
   attributes = @worth_combining(whole)
   effort = @effort_for(whole, attributes)
@@ -140,7 +149,7 @@ fn Search.look_at(edit self, whole: Part, rough_room: Int) fails Stop {
   evidence = @weigh_inside(whole, cells, effort) catch :out_of_budget { return }
 
   is_complete = cells.attributes.size == attributes.size and cells.cut_short_by.is_empty()
-  @looks[whole.filter] = Look { evidence, is_complete }
+  @review.looks[whole.filter] = Look { evidence, is_complete }
   if effort == :thorough and @trials.get(whole.filter)?.is_complete == false {
     _ = @try_beside(whole, attributes, @meter.left()) catch :out_of_budget {}
   }
@@ -201,7 +210,7 @@ fn Search.holds_up(self, at: Size) -> Bool {
   proved require at < @ledger.findings.size
 
   (finding, contrast) = (@ledger.findings[at], @ledger.contrasts[at])
-  if @looks.get(finding.filter) is some(look) and not bears_out(look.evidence, finding) {
+  if @review.looks.get(finding.filter) is some(look) and not bears_out(look.evidence, finding) {
     return false
   }
 
@@ -226,7 +235,7 @@ fn Search.beats_any_shift(self, finding: Finding, contrast: Contrast) -> Bool {
 
 // Returns `known`, unless a closer look has shown a larger shift, or all of the shift.
 fn Search.after_look(self, filter: Filter, known: Rise, role: Role) -> Rise {
-  look = @looks.get(filter) else return known
+  look = @review.looks.get(filter) else return known
   seen = Rise.beyond(known.counts, look.evidence, role)
   if look.is_complete or seen.shift.abs() > known.shift.abs() { seen } else { known }
 }
@@ -242,7 +251,7 @@ fn Search.withdraw_from(edit self, first: Size) {
     @unranked.retain(
       (_, each) => each.reason == :inconsistent or not each.filter.excluded.has(part.filter.slice)
     )
-    @withdrawn.push(Lead {
+    @review.withdrawn.push(Lead {
       part,
       promise: promise(part.judged(), @ledger.rest.without(part.counts)),
     })
@@ -253,7 +262,7 @@ fn Search.withdraw_from(edit self, first: Size) {
 
 // A search that stops short may not have come back to a finding that it withdrew.
 fn Search.list_withdrawn(edit self) {
-  for part in @withdrawn.map(lead => lead.part) {
+  for part in @review.withdrawn.map(lead => lead.part) {
     is_found = @ledger.findings.any(finding => finding.filter.slice == part.filter.slice)
     if is_found or @is_not_shown_worse(part.filter) or @unranked.has(part.filter.slice) { continue }
 

@@ -1,10 +1,12 @@
 // Decides which slices to ask about, and which to propose to the ledger.
 //
-// It first counts every value of every attribute. Those that got worse are its leads, which it
-// follows in order of their promise. It narrows a lead for as long as the rise is concentrated in
-// one part of it, and checks the slice that's left against every attribute, and against other
-// traffic, before proposing it. When no lead is left that could add to the list or improve it, it
-// reviews the findings on that list.
+// It first counts every value of every attribute (scan). Those that got worse are its leads, which
+// it follows in order of their promise (leads, agenda). It narrows a lead for as long as the rise
+// is concentrated in one part of it, and judges the slice that's left (judge). That checks it
+// against its past (examine) and against other traffic (contrast), and a new one against the old
+// values too (rollout, trial). When no lead is left that could add to the list or improve it
+// (shortlist), it reviews the findings on that list (review, coverage), and lists the failing
+// values that none of its causes names (unnamed).
 
 part agenda
 part contrast
@@ -59,23 +61,9 @@ pub type Search {
   // The excess that a cause has to beat to get on the list. It's 0 until that's full.
   bar: Int = 0,
 
-  // The most that an unsearched attribute has been seen to add to a slice's rise.
-  unsearched_shift: F64 = 0.0,
-
-  // How many slices looked twice as bad as other traffic, until that was measured.
-  false_alarms: Int = 0,
-
-  // True if a lead was left because its split by the searched attributes cost too much.
-  is_over_budget: Bool = false,
-
-  // The most errors in a lead that was left because any of its checks cost too much.
-  most_unchecked: Int? = none,
-
-  // The findings that were taken back in a review, which are leads again.
-  withdrawn: List<Lead> = [],
-
-  // The traffic that a review has split into finer cells.
-  looks: Map<Filter, Look> = Map(),
+  hints: Hints = Hints {},
+  shortfall: Shortfall = Shortfall {},
+  review: Review = Review {},
 
   // Each time that some traffic was compared with its past, part by part.
   comparisons: Map<Filter, List<Comparison>> = Map(),
@@ -91,7 +79,7 @@ pub type Search {
   claim every method { @meter.log == old @meter.log + sent() }
   claim every method { keeps(@meter.answers, old @meter.answers) }
   // The findings, and those that were withdrawn, have the service's own counts.
-  claim keeps(@meter.answers, @ledger.answers) and are_answered(@ledger.answers, @withdrawn)
+  claim keeps(@meter.answers, @ledger.answers) and are_answered(@ledger.answers, @review.withdrawn)
   // The attributes to check against never change, and the calm values have the service's counts
   // too.
   claim every method { @ledger.listed == old @ledger.listed }

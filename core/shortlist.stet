@@ -93,7 +93,7 @@ fn Search.may_have_missed_larger(self, agenda: Agenda) -> Bool {
   if @survey.catalog.has_skipped() and excess(@ledger.rest).round() > F64(@bar) { return true }
 
   // Even a small lead that went unchecked may be what hides a large one.
-  most = @most_unchecked else return false
+  most = @shortfall.most_unchecked else return false
   most > @bar or agenda.any(counts => @may_hold_larger(counts))
 }
 
@@ -193,9 +193,4 @@ fn Search.score(self, lead: Part) -> F64 {
 
   score = promise(lead.judged(), @ledger.rest.without(lead.counts))
   if score <= 0.0 and @is_full() { -1.0 / excess(lead.judged()) } else { score }
-}
-
-// Notes that the budget couldn't cover the checks of some traffic.
-fn Search.give_up_on(edit self, counts: Counts) {
-  @most_unchecked = max(@most_unchecked else 0, counts.during.errors)
 }
