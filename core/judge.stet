@@ -108,6 +108,7 @@ fn Search.check_inside(edit self, suspect: Part) -> Check<Case> fails Stop {
   }
 
   spec examined = @meter.answers
+  prove keeps(@meter.answers, old @meter.answers)
   shifts = @shifts_in(suspect)
   cells = if @skips_cells(suspect.judged()) {
     Cells { all: [Cell.of(suspect)] }
@@ -120,6 +121,7 @@ fn Search.check_inside(edit self, suspect: Part) -> Check<Case> fails Stop {
     :decided(verdict) => return :decided(verdict)
   }
 
+  prove keeps(@meter.answers, examined) and keeps(@meter.answers, old @meter.answers)
   own = @own_rise(suspect, cells, shifts, by_parts.excusing)
   proof splits_last(@meter.answers, examined)
   expected = max(max(by_parts.expected, by_cells), by_look?.expected else 0.0)

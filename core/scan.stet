@@ -10,8 +10,12 @@ fn Search.scan(edit self, attributes: [Attribute]) -> List<Lead> fails Stop {
 
   everything = Part { filter: Filter.everything(), counts: @ledger.total }
   var leads = List<Lead>()
-  for attribute in attributes {
+  for at, attribute in attributes {
     invariant are_answered(@meter.answers, leads)
+    invariant every done in attributes[..at] { @survey.catalog.has(done) }
+    invariant every other: Attribute {
+      not (old @survey.catalog).has(other) or @survey.catalog.has(other)
+    }
 
     counted = @divide(everything, attribute) catch why {
       _ = @note_values(attribute, known_split(@meter, everything, attribute))
@@ -22,6 +26,7 @@ fn Search.scan(edit self, attributes: [Attribute]) -> List<Lead> fails Stop {
 
     // Without this, the proof only just passes.
     prove found.whole == everything.counts and @are_inside(found.parts, everything)
+    prove every part in found.parts { is_value(@meter.answers, part.filter, part.counts) }
     @survey.learn_from(found, attribute)
 
     for part in found.parts {
@@ -39,6 +44,10 @@ fn Search.scan(edit self, attributes: [Attribute]) -> List<Lead> fails Stop {
 fn Search.note_values(edit self, attribute: Attribute, take counted: Split) -> Split {
   proved require @ledger.listed.has(attribute)
   proved require every part in counted.parts { part.counts.fits_in(@ledger.total) }
+  claim result.whole == old counted.whole
+  claim every part in result.parts {
+    any same in old counted.parts { same.filter == part.filter and same.counts == part.counts }
+  }
 
   found = if attribute.is_rollout {
     @survey.learn_rollout(attribute.name, counted, @ledger.total, @ledger.min_sample)

@@ -60,6 +60,12 @@ pub fn Survey.new(take skipped: List<Attribute>) -> Survey {
 // Notes what a whole split of all the traffic shows about its attribute.
 pub fn Survey.learn_from(edit self, found: Split, attribute: Attribute) {
   proved require every part in found.parts { part.counts.fits_in(found.whole) }
+  claim every _, values in @calmest {
+    every value in values {
+      found.parts.has(value) or any _, earlier in old @calmest { earlier.has(value) }
+    }
+  }
+
   claim @catalog.has(attribute)
   claim every other: Attribute { not (old @catalog).has(other) or @catalog.has(other) }
 
@@ -96,6 +102,11 @@ pub fn Survey.learn_rollout(
   total: Counts,
   min_sample: Int,
 ) -> Split {
+  claim result.whole == old found.whole and result.parts.size == old found.parts.size
+  claim every at, part in result.parts {
+    part.filter == (old found.parts)[at].filter and part.counts == (old found.parts)[at].counts
+  }
+
   var new_values = Set<Text>(), newer = List<Slice>()
   var older = Attribute { name, values: [] }
   for edit part in found.parts {
