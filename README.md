@@ -1,16 +1,20 @@
 # drilldown
-A library for Go that finds the few slices of traffic that explain a rise in errors. You give it the
-ways to slice the traffic, and a service that counts requests and errors for a filter, before and
-during the incident. It drills into the promising combinations within a query budget, and says how
-many of the excess errors each slice explains. The logic is written in Stet, and go/ calls it through
-cgo.
+drilldown is a Go library that tells an on-call engineer where a rise in errors comes from. You give it
+the ways to slice your traffic, such as region and version, and a service that counts requests and
+errors before and during the incident. It drills into the promising combinations within a query budget.
+It then reports the few slices whose error rates got worse, and how many of the extra errors each one
+explains. The logic is written in Stet, and the package in go/ calls it through cgo.
 
 ## Try it
+You need Stet, Go 1.24 or later and a C compiler. From the top of this project, build the library and run
+the sample command:
+
     stet release drilldown.stet --lib c -o go/lib
     cd go
     go run ./cmd/drilldown < cmd/drilldown/testdata/incident.csv
 
-The command stands a CSV table in for the service, and prints errors/requests before and during:
+The command reads a CSV table in place of a service. Its counts are errors/requests, before the incident
+and during it:
 
         8398  excess errors in all traffic (2900/1000000 -> 10140/600400)
         4590  region=eu version=v2 (348/120000 -> 5004/72000)
@@ -21,9 +25,120 @@ The command stands a CSV table in for the service, and prints errors/requests be
     Not ranked: version=v3 (0/0 -> 120/400): too few requests.
     Queries: 80 (no more leads).
 
-The *excess* is the errors beyond what the earlier rate would give for the same requests. **Read the
-unranked slices too:** a version that's new in the incident has no earlier rate, so it's listed there,
-unless you mark its attribute as a rollout.
+The *excess* is the errors beyond what the earlier rate would give for the same requests. Each line
+below the first is a *finding*, and no error is in two of them. **Read the unranked slices too.** A
+version that's new in the incident has no earlier rate, so it's listed there, unless you mark its
+attribute as a rollout.
+
+## Call it from Go
+Your service needs one method, `Count`. It counts the requests that meet all the conditions of
+`filter.Slice` and aren't in any of `filter.Excluded`, which `filter.Passes` spells out. Both windows
+have to stay fixed during a search. This whole program keeps its metrics in a slice of rows, where yours
+would query a database:
+
+```go
+package main
+
+import (
+	"context"
+	"fmt"
+	"log"
+
+	"drilldown"
+)
+
+type row struct {
+	region, version              string
+	requestsBefore, errorsBefore int64
+	requestsDuring, errorsDuring int64
+}
+
+type service []row
+
+func (s service) Count(_ context.Context, filter drilldown.Filter) (drilldown.Counts, error) {
+	var sum drilldown.Counts
+	for _, r := range s {
+		if filter.Passes(map[string]string{"region": r.region, "version": r.version}) {
+			sum.Before.Requests += r.requestsBefore
+			sum.Before.Errors += r.errorsBefore
+			sum.During.Requests += r.requestsDuring
+			sum.During.Errors += r.errorsDuring
+		}
+	}
+	return sum, nil
+}
+
+func main() {
+	metrics := service{
+		{"eu", "v1", 100_000, 100, 100_000, 100},
+		{"eu", "v2", 100_000, 100, 100_000, 5100},
+		{"us", "v1", 100_000, 100, 100_000, 100},
+		{"us", "v2", 100_000, 100, 100_000, 100},
+		{"us", "v3", 0, 0, 50, 50},
+	}
+	attributes := []drilldown.Attribute{
+		{Name: "region", Values: []string{"eu", "us"}},
+		{Name: "version", Values: []string{"v1", "v2", "v3"}, Rollout: true},
+	}
+
+	report, err := drilldown.Explain(context.Background(), metrics, attributes, drilldown.Options{})
+	if report == nil {
+		log.Fatal(err)
+	}
+	if err != nil {
+		log.Print("the service failed partway, so the report may be incomplete: ", err)
+	}
+	for _, finding := range report.Findings {
+		fmt.Println(finding.Filter, "explains", finding.Excess, "of", report.Excess, "excess errors")
+		if !finding.FullyChecked {
+			fmt.Println("  but it may only be a shift in traffic")
+		}
+	}
+	for _, slice := range report.Unranked {
+		fmt.Println(slice.Filter, "isn't ranked:", slice.Reason)
+	}
+	for _, name := range report.SkippedAttributes {
+		fmt.Println(name, "has too many values for the budget")
+	}
+	fmt.Println("The search ended:", report.Ending)
+}
+```
+
+Build go/lib as above, and save the program as main.go in an empty folder. Then run these commands there,
+with `DRILLDOWN` set to the full path of this project:
+
+```sh
+go mod init example
+go mod edit -require drilldown@v0.0.0 -replace "drilldown=$DRILLDOWN/go"
+go run .
+```
+
+It prints:
+
+```text
+region=eu version=v2 explains 5000 of 5049 excess errors
+version=v3 isn't ranked: too few requests
+The search ended: no more leads
+```
+
+go/drilldown.go describes the rest of the report. An option that you leave at zero gets its default:
+
+| Option | Default | Meaning |
+|-|-|-|
+| `Budget` | 1,000 | The most queries to send, including any retries. |
+| `MinSample` | 100 | The fewest requests that a ranked slice may have, in each window. A new one's baseline stands in for its past. |
+| `MaxSlices` | 5 | The most findings to return. The largest are kept. |
+| `Retries` | 0 | How many more times a query that fails may be sent. Each query has its own allowance. |
+
+**Give `Budget` at least three queries for each value that you list, and one more.** With less, an
+attribute is skipped: 100 hosts need 301. If you expect several causes, allow one query for each value,
+and about one and a half more for each value and cause. That includes the causes that are too small for
+the list. Spare queries go on checking the findings more closely.
+
+A query that fails is sent again at once, so a service that wants a pause has to wait by itself. Its own
+timeouts are failures like any other, but nothing is tried again once `ctx` has ended or the service has
+panicked. If a query's last try fails, the ending is "the source failed", and the error is that try's.
+The report's `Retried` is how many times a query was sent again, and `Queries` includes those.
 
 ## Rank a new version
 Mark an attribute whose new values take over traffic from old ones with `Rollout`, or with the command's
@@ -32,7 +147,7 @@ requests before the incident, and the others are *old*. A slice that names a new
 its *baseline*: the same traffic on any value, before the incident. It also has to have risen twice as
 much as the old values beside it.
 
-Here's a bad v3 from start to end. Each of eu and us had 1,000 errors in a million requests, all on v2.
+Here's what the report says of a bad v3 as it's rolled out. Each of eu and us had 1,000 errors in a million requests, all on v2.
 
 1. It has had 99 requests, which is too few:
 
@@ -55,60 +170,14 @@ Here's a bad v3 from start to end. Each of eu and us had 1,000 errors in a milli
 
        Not ranked: version=v3 (0/0 -> 102000/2000000): no old traffic beside it.
 
-To try one, run `go run ./cmd/drilldown -rollout version < cmd/drilldown/testdata/rollout.csv`.
+To try a rollout, run this in go/:
 
-## Use it
-Build go/lib as above, and add the package to your module, with the path to this project's go/:
-
-    go mod edit -require drilldown@v0.0.0 -replace drilldown=../drilldown/go
-
-Give your service a method `Count(ctx, drilldown.Filter) (drilldown.Counts, error)`. It counts the
-requests that meet all the conditions of `filter.Slice` and aren't in any of `filter.Excluded`, which
-`filter.Passes` spells out. Both windows have to stay fixed during a search. Then:
-
-```go
-report, err := drilldown.Explain(ctx, service, []drilldown.Attribute{
-	{Name: "region", Values: []string{"eu", "us", "ap"}},
-	{Name: "version", Values: []string{"v1", "v2", "v3"}, Rollout: true},
-}, drilldown.Options{Budget: 500})
-if err != nil {
-	return err // If the service failed partway, report still has what was found.
-}
-for _, finding := range report.Findings {
-	fmt.Println(finding.Filter, "explains", finding.Excess, "of", report.Excess)
-	if finding.New {
-		fmt.Println("  on a new value, whose baseline is", finding.Baseline)
-	}
-	if !finding.FullyChecked {
-		fmt.Println("  but it may only be a shift in traffic")
-	}
-}
-for _, slice := range report.Unranked {
-	fmt.Println(slice.Filter, "isn't ranked:", slice.Reason)
-}
-```
-
-| Option | Default | Meaning |
-|-|-|-|
-| `Budget` | 1,000 | The most queries to send, including any retries. Allow one for each attribute value to start, and about one and a half more for each value and cause, including those that are too small for the list. Spare ones go on checking the findings more closely. |
-| `MinSample` | 100 | The fewest requests that a ranked slice may have, in each window. A new one's baseline stands in for its past. |
-| `MaxSlices` | 5 | The most findings to return. The largest are kept. |
-| `Retries` | 0 | How many more times a query that fails may be sent. Each query has its own allowance. |
-
-A query that fails is sent again at once, so a service that wants a pause has to wait by itself. Its own
-timeouts are failures like any other, but nothing is tried again once `ctx` has ended or the service has
-panicked. If a query's last try fails, the ending is "the source failed", and the error is that try's.
-The report's `Retried` is how many times a query was sent again, and `Queries` includes those.
-
-go/drilldown.go describes the rest of the report.
+    go run ./cmd/drilldown -rollout version < cmd/drilldown/testdata/rollout.csv
 
 ## Limits
-**A slice has to rise twice as much as some other traffic.** Its rise is its error rate during the
-incident less its rate before. That must be at least twice the rise of the traffic outside it that's in
-no earlier finding, or of another value of an attribute that it names. What a visible shift in traffic
-accounts for is left out of both. So a rise that all traffic shares, near enough, gives no finding, and
-its errors are among the remaining ones. So are those of a real cause that falls short.
+The ones that you'll meet most often come first.
 
+### In most incidents
 **An attribute with many values is costly.** Attributes are searched for leads in order, while their
 values fit in a third of the budget. The others are named in `SkippedAttributes`, but a slice is still
 checked against them before it's blamed. That costs a query for each value, for each slice, and one
@@ -117,15 +186,11 @@ at most. The traffic that a slice is compared with costs as much again, unless t
 twice that traffic's whole error rate. A slice that the budget can't cover is listed as unranked and
 not checked. You can then raise the budget, or leave the attribute out.
 
-**Retries come out of the budget.** If one call in five fails, allow a quarter as much again. Otherwise
-the search may run out sooner, or check its findings less closely. A query that fails on the last of the
-budget isn't sent again, and the ending is "the source failed".
-
-**A shift between combinations is only seen as far as the budget goes.** Traffic can move between, say,
-combinations of client and version in a way that neither shows by itself. So when the leads run out,
-each finding is compared with its past in every combination of the other attributes, if the queries
-that are left cover them. Otherwise it's split as finely as they allow until half the budget is spent,
-so a search of many attributes that finds something uses about half its budget, or more.
+**A slice has to rise twice as much as some other traffic.** Its rise is its error rate during the
+incident less its rate before. That must be at least twice the rise of the traffic outside it that's in
+no earlier finding, or of another value of an attribute that it names. What a visible shift in traffic
+accounts for is left out of both. So a rise that all traffic shares, near enough, gives no finding, and
+its errors are among the remaining ones. So are those of a real cause that falls short.
 
 **A finding may be only partly checked.** `FullyChecked` is true if the finding was compared with its
 past in every combination of the listed attributes that it doesn't name, and so was the traffic that
@@ -136,20 +201,33 @@ more than a shift in traffic, so confirm it before you act: search again with a 
 once the service is back. With dozens of attributes no budget is enough, so list just those that the
 finding names and the few along which traffic may have moved.
 
+**A shift between combinations is only seen as far as the budget goes.** Traffic can move between, say,
+combinations of client and version in a way that neither shows by itself. So when the leads run out,
+each finding is compared with its past in every combination of the other attributes, if the queries
+that are left cover them. Otherwise it's split as finely as they allow until half the budget is spent,
+so a search of many attributes that finds something uses about half its budget, or more.
+
+**A shift in traffic along an attribute that isn't listed can't be seen,** and looks like a worse rate.
+
 **The values that you don't list count as one more.** A shift among them can't be seen. The service is
 asked about them by a filter that excludes the listed ones, however many those are, so list them all if
 it can't take a long filter. No slice is narrowed to them, so the search can take another path than if
 they had a name, and a borrowed past may then mislead it where it otherwise wouldn't.
 
-**New traffic has a borrowed past.** A combination that had no requests before, or hardly any, is
-compared with the most similar traffic that had: the same clients on the old version, say, or in the
-other regions. Those are its *origins*, and it counts for no more excess errors than any one of them has
-as a whole. So a client that moves to eu and fails no more than before doesn't get eu blamed. But counts
-can't always say where traffic came from. If that client has an excess for another reason, as when it
-also got busier or got worse elsewhere, eu can be blamed for that much. If it improved elsewhere, a real
-rise in eu is missed by that much. A region that's first to get a failing new version may be blamed too,
-if the version isn't ranked.
+**A cause can go unmentioned.** That happens if no single value looks worse for it, as when flaky traffic
+went quiet at the same time, or when the cause's own healthy part got busier. Two causes that mirror each
+other, such as v1 clients on v2 servers and v2 clients on v1 servers, can both be missed, since no value
+stands out. So can a failing region whose only neighbor is a standby, since traffic that's missing from
+either window can't be compared with.
 
+**A full list leaves causes out.** It has the largest that were found, and the smaller ones are among the
+remaining errors, so raise `MaxSlices` if many remain. If the ending is "out of budget" or "the source
+failed", a larger cause may be among them too. Overlapping causes share out their errors in the order
+that they're found, so a broad cause can also be left out because smaller ones inside it took most of
+its errors. Beside large shifts, that order can also decide whether a cause stands out at all, so a
+longer list does very occasionally find one that a short list misses.
+
+### During a rollout or a failover
 **A new value needs old traffic beside it.** The two are only compared in the combinations of the other
 listed attributes where both have requests during the incident, and each needs `MinSample` requests
 there, and enough for the gap to be beyond chance. Otherwise the value isn't named, and the place where
@@ -168,6 +246,19 @@ such a value is listed with "too few requests" if its requests grew over 20 time
 more often than all traffic did before, while its own past didn't. One that grew less isn't mentioned.
 A `MinSample` above the canary's requests makes a marked value new, so that it can be ranked.
 
+**New traffic has a borrowed past.** A combination that had no requests before, or hardly any, is
+compared with the most similar traffic that had: the same clients on the old version, say, or in the
+other regions. Those are its *origins*, and it counts for no more excess errors than any one of them has
+as a whole. So a client that moves to eu and fails no more than before doesn't get eu blamed. But counts
+can't always say where traffic came from. If that client has an excess for another reason, as when it
+also got busier or got worse elsewhere, eu can be blamed for that much. If it improved elsewhere, a real
+rise in eu is missed by that much. A region that's first to get a failing new version may be blamed too,
+if the version isn't ranked.
+
+**A borrowed past can get a healthy region a fully checked finding.** Say that a harmless new version
+takes over from a flaky old one in eu, and a bad one arrives there too. Then eu can be credited with some
+of the errors, though only the bad version got worse.
+
 **A new value's baseline is a borrowed past too.** It counts for no more excess than the same traffic on
 any value has, so a small canary among many other errors may only be listed as a possible shift. So is
 one that may have taken over a flaky old value's traffic, since counts don't say which value a request
@@ -175,22 +266,35 @@ came from. A marked attribute that's skipped gives no findings, so list it early
 takes about twice the queries, or three times if there are several new values. It can take one more for
 each old value in each combination, and without those the finding may be only partly checked.
 
-**A cause can be missed** if no single value looks worse for it, as when flaky traffic went quiet at
-the same time. A full list has the largest causes that were found, and the smaller ones are among the
-remaining errors, so raise `MaxSlices` if many remain. If the ending is "out of budget" or "the source
-failed", a larger cause may be among them too. Overlapping causes share out their errors in the order
-that they're found, so a broad cause can also be left out because smaller ones inside it took most of
-its errors. Beside large shifts, that order can also decide whether a cause stands out at all, so a
-longer list does very occasionally find one that a short list misses.
+### Less often
+**A lucky short past can get a slice blamed.** If some other traffic had a few more errors than usual in
+a short past, it seems calm now, and a slice can be blamed for a rise that they share. If a flaky part
+happened to have no errors in its few earlier requests, and then got far busier, the slice that it's in
+can be blamed for that.
 
 **A slice can be blamed by chance.** Among some 100,000 values whose rates didn't change, one may be.
+
+**A very small budget can end with "no more leads" while slices are unchecked.** They're listed as "not
+checked before the search stopped", so raise `Budget` if you see that, whatever the ending is.
+
+**Retries come out of the budget.** If one call in five fails, allow a quarter as much again. Otherwise
+the search may run out sooner, or check its findings less closely. A query that fails on the last of the
+budget isn't sent again, and the ending is "the source failed".
+
+**Failing new builds beside a large skipped attribute are slow, and a deadline doesn't stop that.** The
+context is only looked at before a query is sent, and this work sends none. A search of 100 builds and
+10,000 customers took 37 seconds, under a deadline of 3. Leave the large attribute out to avoid it.
 
 **A long list is slow.** With `MaxSlices` in the hundreds and very many values, a search can take
 minutes. A short list takes a second or two beside 5,000 small causes, and that grows with the square
 of their number. Each of them costs queries too, and a finding's filter may exclude them all. Time
 also grows with the square of the number of new values that fail: 2,000 of them take about 8 seconds.
 
-**A shift in traffic along an attribute that isn't listed can't be seen,** and looks like a worse rate.
+**A new slice can be ranked while its baseline is listed as inconsistent.** That takes a wrong answer
+from the service. Don't trust such a finding, even if it's fully checked.
+
+**`-rollout` can't name a first column that follows a byte order mark.** The command takes the mark as
+part of the name. Spreadsheets often export one, so remove it from the file first.
 
 ## What's proved
 These hold for every search, whatever the service answers. The proofs cover the Stet code, and rely on
@@ -240,35 +344,47 @@ don't say that the right slices are found: a search that found nothing would mee
   it takes, or about running out of memory.
 
 ## What's only tested
-- That the right slices are found at all. The search is greedy, so it can miss a cause or give a wider
-  slice. It's tested on planted causes, including noisy traffic with 24 attributes.
-- That a slice isn't blamed when its rate rose only because a flaky part of it got busier. It's tested
-  on drawn traffic in which no combination's rate changed, at small budgets and large.
-- That a full list has the largest of the separate causes, or an ending that says it may not. It's
-  tested on planted causes, wherever the budget or the service gives out, and against a longer list
-  when a shift masks them.
-- `FullyChecked`. It's tested on drawn traffic against what the service answered, at any budget and with
+The rest has tests but no proof. "Drawn" traffic is generated at random by a test.
+
+**Finding the causes**
+- Finding the right slices at all is tested on planted causes, including noisy traffic with 24
+  attributes. The search is greedy, so it can miss a cause or give a wider slice.
+- A combination that got both far busier and far worse is found in drawn traffic.
+- A full list has the largest of the separate causes, or an ending that says it may not. That's tested on
+  planted causes, wherever the budget or the service gives out, and against a longer list when a shift
+  masks them.
+
+**Shifts in traffic**
+- A slice isn't blamed when its rate rose only because a flaky part of it got busier. That's tested on
+  drawn traffic in which no combination's rate changed, at small budgets and large.
+- The shifts that are left out when two rises are compared are tested on drawn traffic, against rises
+  worked out from its cells, and on noisy bad deploys and outages.
+- `FullyChecked` is tested on drawn traffic against what the service answered, at any budget and with
   the service failing partway.
-- That new traffic is compared with the right past, and counts for no more than its origins. It's
-  tested on drawn rollouts, canaries and failovers, with a budget that covers every combination.
-- That a fully checked finding only names a new value that did twice as badly as the old values beside
-  it, at any budget and with the service failing partway. It's tested on drawn rollouts against rises
-  worked out from the cells, along with each finding's baseline and the limit on its credit.
-- That a new value isn't blamed for taking over traffic that already failed, and that a bad one is found.
-  They're tested on drawn rollouts with a budget that covers every combination, and on noisy deploys.
-- That a failing new value is named or listed unless it's cleared. It's tested on drawn rollouts with
-  few requests or many on each side, wherever the budget or the service gives out.
-- That a combination which got both far busier and far worse is found. It's tested on drawn traffic.
-- That leaving values unlisted gets no slice blamed for a shift. It's tested on drawn failovers and
+- New traffic is compared with the right past, and counts for no more than its origins. That's tested on
+  drawn rollouts, canaries and failovers, with a budget that covers every combination.
+- Leaving values unlisted gets no slice blamed for a shift. That's tested on drawn failovers and
   rollouts, against a search that lists them as one more value.
-- That a failing version is named or listed, however long its canary was. It's tested on drawn canaries
+
+**New values**
+- A fully checked finding only names a new value that did twice as badly as the old values beside it.
+  That's tested on drawn rollouts, at any budget and with the service failing partway, along with each
+  finding's baseline and the limit on its credit.
+- A new value isn't blamed for taking over traffic that already failed, and a bad one is found. Those are
+  tested on drawn rollouts with a budget that covers every combination, and on noisy deploys.
+- A failing new value is named or listed unless it's cleared. That's tested on drawn rollouts with few
+  requests or many on each side, wherever the budget or the service gives out.
+- A failing version is named or listed, however long its canary was. That's tested on drawn canaries
   beside steady traffic.
-- The shifts that are left out when two rises are compared. They're tested on drawn traffic against
-  rises worked out from the cells, and on noisy bad deploys and outages.
-- That a slice isn't ranked when its parts add up to more than it, or when it and its siblings add up
-  to more than their whole.
-- That one filter is known to lie in another whenever it does. It's tested on all the pairs of some
-  small filters, and on searches with wrong answers.
-- That retries change nothing else in a search that has queries to spare. It's tested on drawn rollouts
-  and failures. So are `FullyChecked` and a full list, when retries use up the budget.
-- The estimate of the shift, the unranked list, the ending, and everything in go/.
+
+**Wrong answers and failures**
+- A slice isn't ranked when its parts add up to more than it, or when it and its siblings add up to more
+  than their whole. That's tested on searches with wrong answers.
+- One filter is known to lie in another whenever it does. That's tested on all the pairs of some small
+  filters, and on searches with wrong answers.
+- Retries change nothing else in a search that has queries to spare. That's tested on drawn rollouts and
+  failures. So are `FullyChecked` and a full list, when retries use up the budget.
+
+The estimate of the shift, the unranked list, the ending and everything in go/ are only tested too.
+
+To check all of this, run `stet prove --thorough`, and then `stet test --thorough --scripts`.
