@@ -147,7 +147,8 @@ requests before the incident, and the others are *old*. A slice that names a new
 its *baseline*: the same traffic on any value, before the incident. It also has to have risen twice as
 much as the old values beside it.
 
-Here's what the report says of a bad v3 as it's rolled out. Each of eu and us had 1,000 errors in a million requests, all on v2.
+Here's what the report says of a bad v3 as it's rolled out. Each of eu and us had 1,000 errors in a
+million requests, all on v2.
 
 1. It has had 99 requests, which is too few:
 
