@@ -186,8 +186,10 @@ fn Search.settle(
 
   rollout = sides.rollout
   olders = meetings.filter_map(each => each.parts?.1).map(part => Cell.of(part))
+
+  // Beside other new values, each meeting takes one more query to count those.
   for_crowds = if rollout.is_crowded() { olders.size } else { 0 }
-  for_values = min(Allowance.new(@meter, room).room(@meter), @meter.left() - for_crowds)
+  for_values = min(room, @meter.left() - for_crowds)
   var is_complete = not rollout.is_mixed
   if rollout.is_mixed and can_afford(@meter, olders, rollout.older, for_values) {
     is_complete = true
